@@ -15,3 +15,13 @@ main { overflow-wrap: anywhere }
 .sign-in-again > .row { order: -1 }
 .sign-in-again::backdrop { background: var(--background) }
 fieldset[name=code] { display: contents }
+
+/* Several screens list studies as a swatch, a title and what there is to do about each. */
+.study-rows { display: grid; gap: 0.75rem; margin-bottom: 0; padding: 0; list-style: none }
+.study-rows:empty { display: none }
+.study-rows > li { display: flex; flex-wrap: wrap; align-items: center; gap: 0.75rem 1rem; margin: 0; padding: 1rem }
+.study-rows :is(h2, h3) { font-size: 1.05rem }
+.study-rows :is(h2, h3) a { color: inherit; text-decoration: none }
+.study-rows :is(h2, h3) a:hover { text-decoration: underline }
+.study-rows .grow { display: grid; flex: 1 1 13rem; gap: 0.2rem; min-width: 0 }
+.swatch { flex: none; width: 3.25rem; height: 3.25rem; border-radius: var(--radius) }

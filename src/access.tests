@@ -14,6 +14,9 @@ test "each route keeps users apart" with scenarios {
     :shared("/_calls/account/join"),
     :shared("/_calls/reset/*"),
     :shared("/_calls/board/list"),
+    // A researcher may name anyone's study as a spoiler.
+    :shared_reply("/_calls/studies/spoiler_choices"),
+    :shared_input("POST /_calls/studies/post", "spoilers"),
   ])
 }
 
@@ -32,7 +35,6 @@ test "only an admin can tell what a member's email address is" with scenarios {
   })
 }
 
-// What a volunteer may use comes after `except`, so that a route that's added later is refused too.
 const only_for_researchers = "/_calls/studies/*"
 
 // This is called for each of two labs, on one server. If the test can't make an export work, it
@@ -43,6 +45,7 @@ fn set_up_users(name: Str) -> Customer {
   ((researcher, _), (leaver, leaver_id)) =
     (invited("lab-{name}", :researcher), invited("left-{name}", :researcher))
   _ = post_study(researcher, "Study of {name}")
+  _ = post_study(leaver, "Old study of {name}")
   Customer {
     people: [researcher, copy volunteer],
     staff: [copy admin],

@@ -51,7 +51,7 @@ pub State is saved_state.Stored {
     )
 
     kept_studies = tx.keeps_rule(
-      "a study is only changed by its researcher, and is never deleted",
+      "a study is only changed by its researcher or closed by an admin, and is never deleted",
       only_own_studies(before, after, tx),
     )
     proved require kept_studies

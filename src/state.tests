@@ -28,7 +28,7 @@ test "only an admin can set someone else's name" {
   expect is_allowed("ada", :admin, db => db.names.put("vic", "Vic"))
 }
 
-test "a study is only changed by its researcher, and is never deleted" {
+test "a study is only changed by its researcher or closed by an admin, and is never deleted" {
   expect is_allowed(
     "rae",
     :researcher,
@@ -44,4 +44,8 @@ test "a study is only changed by its researcher, and is never deleted" {
     "x",
   ])))
   expect not is_allowed("rae", :researcher, db => db.studies.remove("doors"))
+
+  closed = Study { ..study_of("rae"), is_open: false }
+  expect is_allowed("ada", :admin, db => db.studies.put("doors", closed))
+  expect not is_allowed("sam", :researcher, db => db.studies.put("doors", closed))
 }

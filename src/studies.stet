@@ -1,12 +1,65 @@
 // What a researcher does with their own studies.
+import calls { Edit }
 import server/backend { Tx, User }
+import ./account
 import ./rows/study { Details, Study }
 import ./state { State }
+
+pub data OwnStudy { key id: Text, details: Details, is_open: Bool }
+
+// A study that could be named as a spoiler.
+pub data Choice { key id: Text, title: Text, researcher: Text }
+
+// The newest comes first.
+export query mine(user: User, db: State) -> List<OwnStudy> {
+  db.own_studies(user).map((id, study) => shown(id, study)).reversed()
+}
+
+export query one(user: User, db: State, id: Text) -> OwnStudy { shown(id, db.own_study(user, id)) }
+
+fn shown(id: Str, study: Study) -> OwnStudy {
+  OwnStudy { id, details: study.details, is_open: study.is_open }
+}
+
+// Closed studies are here too, since people who did one still know its trick.
+export query spoiler_choices(user: User, db: State) -> List<Choice> {
+  state.check_researcher(user)
+  db.studies.all().reversed().map(row => Choice {
+    id: row.key(),
+    title: row.value().details.title,
+    researcher: account.name_of(db, row.value().researcher_id),
+  })
+}
 
 // Returns the new study's id.
 export mutation post(user: User, edit db: State, edit tx: Tx, details: Details) -> Text {
   state.check_researcher(user)
   id = tx.new_id()
+  check_spoilers(db, id, details.spoilers)
   db.studies.insert(id, Study { researcher_id: user.id, details })
   id
+}
+
+export mutation revise(user: User, edit db: State, id: Text, change: Edit<Details>) -> Details {
+  var study = db.own_study(user, id)
+  study.details = change.over(study.details)
+  check_spoilers(db, id, study.details.spoilers)
+  db.studies.put(id, study)
+  study.details
+}
+
+fn check_spoilers(db: State, id: Str, spoilers: [Text]) {
+  if spoilers.has(id) { fail calls.invalid("A study can't spoil itself.") }
+  if Set.of(spoilers).size < spoilers.size { fail calls.invalid("Name each study just once.") }
+  if not spoilers.all(spoiler => db.studies.has(spoiler)) {
+    fail calls.invalid("One of the studies that you named isn't on the board.")
+  }
+}
+
+export mutation close(user: User, edit db: State, id: Text) {
+  db.studies.put(id, Study { ..db.study_to_close(user, id), is_open: false })
+}
+
+export mutation reopen(user: User, edit db: State, id: Text) {
+  db.studies.put(id, Study { ..db.own_study(user, id), is_open: true })
 }

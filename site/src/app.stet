@@ -5,9 +5,12 @@ import site
 import ./layout { Layout }
 import ./account_screen
 import ./board_screen
+import ./lab_screen
+import ./manage_screen
 import ./people_screen
 import ./reset_screens
 import ./sign_in { SignInForm }
+import ./study_form
 
 // The page's settings, which an ordinary app leaves as they are.
 const config = site.Config {}

@@ -40,6 +40,12 @@ pub view Shell(children: view()) in Layout {
           <Icon name={icons.layout_grid}/>
           "Studies"
         </a>
+        if @me.role is not :volunteer {
+          <a href="/lab" aria-current={if @section == "lab" { "page" }}>
+            <Icon name={icons.flask_conical}/>
+            "My lab"
+          </a>
+        }
         if @me.role is :admin {
           <a href="/people" aria-current={if @section == "people" { "page" }}>
             <Icon name={icons.users}/>
