@@ -4,7 +4,8 @@ import server/two_worlds
 import ./account { joined, signed_in }
 import ./main { play }
 import ./people { invited }
-import ./studies { post_study }
+import ./sessions { add_session }
+import ./studies { name_spoilers, post_study }
 
 // This fails if a user can see or change what's another's, or use what's only for a higher role. It
 // finds each export by itself, and the list has what's meant to be shared.
@@ -16,7 +17,7 @@ test "each route keeps users apart" with scenarios {
     :shared("/_calls/board/list"),
     // A researcher may name anyone's study as a spoiler.
     :shared_reply("/_calls/studies/spoiler_choices"),
-    :shared_input("POST /_calls/studies/post", "spoilers"),
+    :shared_input("POST /_calls/studies/post /_calls/studies/revise", "spoilers"),
   ])
 }
 
@@ -35,7 +36,7 @@ test "only an admin can tell what a member's email address is" with scenarios {
   })
 }
 
-const only_for_researchers = "/_calls/studies/*"
+const only_for_researchers = "/_calls/studies/* /_calls/sessions/*"
 
 // This is called for each of two labs, on one server. If the test can't make an export work, it
 // prints a line to add here, and a release waits for that.
@@ -44,7 +45,10 @@ fn set_up_users(name: Str) -> Customer {
   expect signed_out.post("/_calls/sign_out", "").status() == 204
   ((researcher, _), (leaver, leaver_id)) =
     (invited("lab-{name}", :researcher), invited("left-{name}", :researcher))
-  _ = post_study(researcher, "Study of {name}")
+  (study, spoiler) =
+    (post_study(researcher, "Study of {name}"), post_study(researcher, "Spoiler of {name}"))
+  name_spoilers(researcher, study, [spoiler])
+  _ = add_session(researcher, study, 10)
   _ = post_study(leaver, "Old study of {name}")
   Customer {
     people: [researcher, copy volunteer],

@@ -6,6 +6,7 @@ import ./account_mail
 import ./board
 import ./people
 import ./reset
+import ./sessions
 import ./state { database }
 import ./studies
 
@@ -22,6 +23,7 @@ pub fn add(edit router: backend.Router) {
   board.add_routes(edit router)
   people.add_routes(edit router)
   reset.add_routes(edit router)
+  sessions.add_routes(edit router)
   studies.add_routes(edit router)
   backend.add_sign_out(edit router, database)
   router.background(() => account_mail.send_codes(database))

@@ -11,6 +11,18 @@ fn only_own_studies(before: State, after: State, tx: Tx) -> Bool {
   })
 }
 
+fn only_own_sessions(before: State, after: State, tx: Tx) -> Bool {
+  after.sessions.all_changes(before.sessions, ((study_id, _), old_session, new_session) => {
+    changed = new_session else return false
+    study = after.studies.get(study_id) else return false
+    previous = old_session else changed
+    is_run_by(study, tx)
+      and tx.now < changed.starts
+      and (changed.day, changed.time, changed.starts)
+        == (previous.day, previous.time, previous.starts)
+  })
+}
+
 fn is_run_by(study: Study, tx: Tx) -> Bool {
   study.researcher_id == tx.user_id and tx.role >= Role.researcher.rank()
 }

@@ -1,6 +1,7 @@
 // What the server saves, and the rules that every change has to follow. Rows are held in memory,
 // and each change is synced to a log on disk before the reply is sent.
 part access
+part calendar
 part rules
 
 import calls
@@ -9,6 +10,7 @@ import server/members
 import server/saved_state { Tx }
 import server/store
 import ./roles { Role }
+import ./rows/session { Session }
 import ./rows/study { Study }
 
 pub type UserName = Text
@@ -16,8 +18,9 @@ pub type UserName = Text
 
 // Every user may read the tables that are `pub`.
 pub type State {
-  pub names: store.Table<Text, UserName> = store.Table(),  // by user id
-  pub studies: store.Table<Text, Study> = store.Table(),   // by id
+  pub names: store.Table<Text, UserName> = store.Table(),            // by user id
+  pub studies: store.Table<Text, Study> = store.Table(),             // by id
+  pub sessions: store.Table<(Text, Text), Session> = store.Table(),  // by study and id
 }
 
 pub State is store.Tables
@@ -42,7 +45,7 @@ pub State is saved_state.Stored {
   // shows that no mutation can break its rule. rules.stet spells them out.
   fn rules(before: State, after: State, edit tx: Tx) {
     // A new table won't compile until it's listed here.
-    State { names, studies: _ } = after
+    State { names, studies: _, sessions: _ } = after
 
     only_own_name = names.all_changes(before.names, (member_id, _, _) => member_id == tx.user_id)
     tx.guard_rule(
@@ -55,5 +58,11 @@ pub State is saved_state.Stored {
       only_own_studies(before, after, tx),
     )
     proved require kept_studies
+
+    kept_sessions = tx.keeps_rule(
+      "a session is only changed by its researcher, before it begins, and is never moved",
+      only_own_sessions(before, after, tx),
+    )
+    proved require kept_sessions
   }
 }

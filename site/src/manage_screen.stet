@@ -1,11 +1,14 @@
 // Where a researcher runs one of their studies.
 import icons { Icon }
 import ./layout { Shell }
+import ./session_list { SessionList }
 import ./study_parts { Facts }
 import ../../src/studies
+import ../../src/sessions
 
 view ManageScreen(id: Text) at "/lab/{id}" in Shell {
   live study = await Server.studies.one(id)
+  live sessions = await Server.sessions.upcoming(id)
 
   <title>{@study.details.title}</title>
   <header>
@@ -27,4 +30,8 @@ view ManageScreen(id: Text) at "/lab/{id}" in Shell {
       "This study is off the board, and takes no new applications. Its bookings stand."
     </p>
   }
+  <section>
+    <h2>"Dates"</h2>
+    <SessionList study_id={id} sessions={@sessions}/>
+  </section>
 }

@@ -1,11 +1,21 @@
 // How amounts, dates and names are put into words, so that every screen agrees.
 import locale
+import time
 import /share/money { Money, currency }
 import ../../src/rows/study { Topic }
 
 // Whole amounts leave out their cents.
 pub fn pay(amount: Money) -> Text {
   locale.money(amount, currency, decimals: if amount.units % 100 == 0 { 0 } else { 2 })
+}
+
+// Such as "Thu, Mar 4".
+pub fn day(date: time.Date) -> Text {
+  "{locale.date(date, :short_weekday)}, {locale.date(date, :month_and_day)}"
+}
+
+pub fn when(date: time.Date, of_day: time.TimeOfDay) -> Text {
+  "{day(date)} at {locale.time(of_day)}"
 }
 
 pub table topic(of: Topic) -> Str {

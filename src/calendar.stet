@@ -1,0 +1,17 @@
+// Looking up sessions. Every user may know all that these return.
+part of state
+
+// The study's sessions that are still to come, each with its id, soonest first.
+pub fn State.upcoming_sessions(self, study_id: Str, now: Moment) -> List<(Text, Session)> {
+  var found = @sessions.all().under(study_id).map(row => (row.key().1, row.value()))
+  found.retain(((_, session)) => not session.is_canceled and not session.has_begun(now))
+  found.sorted_by(((_, session)) => session.starts)
+}
+
+// Refuses if the session isn't still to come.
+pub fn State.upcoming_session(self, study_id: Str, id: Str, now: Moment) -> Session {
+  found = @sessions.get((study_id, id)) else fail calls.not_found("There's no such session.")
+  if found.is_canceled { fail calls.invalid("That session has been canceled.") }
+  if found.has_begun(now) { fail calls.invalid("That session has already begun.") }
+  found
+}

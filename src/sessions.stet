@@ -1,0 +1,92 @@
+// The dates that a researcher offers for a study.
+import calls { Edit, Seen }
+import time
+import zone
+import server/backend { Now, ServerZone, Tx, User }
+import ./rows/session { Places, Session }
+import ./state { State }
+
+pub type Weeks = Int where 1 <= it <= 12, "Repeat it for 1 to 12 weeks."
+
+// A session, and its repeats at the same time on the following weeks.
+pub data Series { day: time.Date, time: time.TimeOfDay, places: Places, weeks: Weeks = 1 }
+
+pub data OwnSession { key id: Text, day: time.Date, time: time.TimeOfDay, places: Places }
+
+// A later date is surely a slip of the finger.
+const max_days_ahead = 730
+
+// The sessions that are still to come, soonest first.
+export query upcoming(user: User, db: State, now: Now, study_id: Text) -> List<OwnSession> {
+  _ = db.own_study(user, study_id)
+  db.upcoming_sessions(study_id, now).map(((id, session)) => shown(id, session))
+}
+
+fn shown(id: Str, session: Session) -> OwnSession {
+  OwnSession { id, day: session.day, time: session.time, places: session.places }
+}
+
+export mutation add(
+  user: User,
+  edit db: State,
+  edit tx: Tx,
+  lab_zone: ServerZone,
+  study_id: Text,
+  series: Series,
+) {
+  _ = db.own_study(user, study_id)
+  if time.days_between(time.date(tx.now), series.day) > max_days_ahead {
+    fail calls.invalid("Choose a date within the next two years.", field: "day")
+  }
+
+  for week in 0..series.weeks {
+    day = series.day.plus_days(7 * week) else panic("that's within a few years")
+    starts = moment_of(lab_zone, zone.LocalTime { date: day, time: series.time })
+    session = Session { day, time: series.time, starts, places: series.places }
+    if session.has_begun(tx.now) { fail calls.invalid("That time has passed.", field: "day") }
+    if db.upcoming_sessions(study_id, tx.now).any(((_, other)) => other.starts == starts) {
+      fail calls.invalid("There's already a session at that time on {day}.", field: "day")
+    }
+
+    db.sessions.insert((study_id, tx.new_id()), session)
+  }
+}
+
+fn moment_of(lab_zone: zone.Zone, wall: zone.LocalTime) -> Moment {
+  match lab_zone.to_moment(wall) {
+    :unique(moment) | :ambiguous(moment, _) => moment
+    :skipped(_, _) => fail calls.invalid("The clocks skip that time on {wall.date}.", field: "time")
+  }
+}
+
+export mutation set_places(
+  user: User,
+  edit db: State,
+  now: Now,
+  study_id: Text,
+  id: Text,
+  places: Edit<Places>,
+) -> Places {
+  var session = session_to_change(user, db, now, study_id, id)
+  session.places = places.over(session.places)
+  db.sessions.put((study_id, id), session)
+  session.places
+}
+
+export mutation cancel(
+  user: User,
+  edit db: State,
+  now: Now,
+  study_id: Text,
+  seen: Seen<OwnSession>,
+) {
+  id = seen.value.id
+  session = session_to_change(user, db, now, study_id, id)
+  seen.check_unchanged(shown(id, session))
+  db.sessions.put((study_id, id), Session { ..session, is_canceled: true })
+}
+
+fn session_to_change(user: User, db: State, now: Moment, study_id: Str, id: Str) -> Session {
+  _ = db.own_study(user, study_id)
+  db.upcoming_session(study_id, id, now)
+}

@@ -1,0 +1,96 @@
+import calls { Seen }
+import test_tabs { css }
+import server/scenarios { TestClient, wait }
+import ./main { play, play_in }
+import ./studies { post_study, researcher }
+
+// A scene starts on Monday 1 March 2027, just after 09:00.
+pub fn march(day: Int) -> time.Date { time.Date.of(2027, 3, day) else panic("there's no such day") }
+
+pub fn at_hour(hour: Int) -> time.TimeOfDay {
+  time.TimeOfDay.of(hour, 0, 0) else panic("no such hour")
+}
+
+// Adds a session on that day of March, and returns its id.
+pub fn add_session(
+  by: TestClient,
+  study_id: Str,
+  day: Int,
+  hour: Int = 10,
+  places: Int = 1,
+) -> Text {
+  by.send(Server.sessions.add(study_id, Series { day: march(day), time: at_hour(hour), places }))
+  sessions = by.send(Server.sessions.upcoming(study_id))
+  (sessions.first_where(it => it.day == march(day) and it.time == at_hour(hour)) else never).id
+}
+
+test "a researcher adds weekly dates, resizes one and cancels another" with scenarios, test_tabs {
+  play(() => {
+    rae = researcher("rae")
+    doors = post_study(rae, "Doors")
+    _ = add_session(rae, doors, 10)
+    tab = rae.open_tab("/lab/{doors}")
+    tab.type("Day", "2027-03-04")
+    tab.type("Time", "14:30")
+    tab.type(css("[name=places]"), "2")
+    tab.type("Repeat", "2")
+    tab.click("Add date")
+    expect tab.texts(css(".sessions .when"))
+      == ["Thu, Mar 4 at 2:30 PM", "Wed, Mar 10 at 10:00 AM", "Thu, Mar 11 at 2:30 PM"]
+
+    tab.click("Change the places on Thu, Mar 4 at 2:30 PM")
+    tab.type("Number of places", "5")
+    tab.click("Save")
+    tab.click("Cancel Wed, Mar 10 at 10:00 AM")
+    tab.click("Cancel session")
+    expect tab.texts(css(".sessions small")) == ["5 places", "2 places"]
+  })
+}
+
+test "a date that has passed, is years away or is there already is refused" with scenarios {
+  play(() => {
+    rae = researcher("rae")
+    doors = post_study(rae, "Doors")
+    expect add_session(rae, doors, 1, hour: 9) fails e and e.message == "That time has passed."
+    far_off = Series {
+      day: time.Date.of(9999, 12, 31) else never,
+      time: at_hour(9),
+      places: 1,
+      weeks: 12,
+    }
+
+    expect rae.send(Server.sessions.add(doors, far_off)) fails e and e.message.contains("two years")
+
+    // A series is saved whole or not at all.
+    _ = add_session(rae, doors, 11)
+    weekly = Series { day: march(4), time: at_hour(10), places: 1, weeks: 3 }
+    expect rae.send(Server.sessions.add(doors, weekly)) fails e
+      and e.message == "There's already a session at that time on 2027-03-11."
+    expect rae.send(Server.sessions.upcoming(doors)).size == 1
+  })
+}
+
+test "a session that has begun leaves the list, and can't be canceled" with scenarios {
+  play(() => {
+    rae = researcher("rae")
+    doors = post_study(rae, "Doors")
+    _ = add_session(rae, doors, 1)
+    seen = Seen.of(rae.send(Server.sessions.upcoming(doors))[0])
+    wait(1h)
+    expect rae.send(Server.sessions.upcoming(doors)).is_empty()
+    expect rae.send(Server.sessions.cancel(doors, seen)) fails e
+      and e.message == "That session has already begun."
+  })
+}
+
+test "times are on the lab's clock" with scenarios {
+  // It's 18:00 in Tokyo when the scene starts.
+  play_in("JST-9", () => {
+    rae = researcher("rae")
+    doors = post_study(rae, "Doors")
+    expect add_session(rae, doors, 1, hour: 17) fails e and e.message == "That time has passed."
+    _ = add_session(rae, doors, 1, hour: 19)
+    wait(1h)
+    expect rae.send(Server.sessions.upcoming(doors)).is_empty()
+  })
+}
