@@ -51,3 +51,17 @@ pub fn State.study_to_close(self, user: User, id: Str) -> Study {
   if not may_close(user, found) { fail calls.forbidden("That's someone else's study.") }
   found
 }
+
+// ## Applications
+// An application is only for its volunteer and its study's researcher to see.
+
+pub fn State.own_application(self, user: User, study_id: Str) -> Application? {
+  claim result == @applications.row((user.id, study_id))
+
+  @applications.get((user.id, study_id))
+}
+
+// Each comes with its study's id.
+pub fn State.own_applications(self, user: User) -> List<(Text, Application)> {
+  @applications.all().under(user.id).map(row => (row.key().1, row.value()))
+}

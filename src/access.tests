@@ -2,6 +2,7 @@ import server/access_test { Customer }
 import server/scenarios { anonymous }
 import server/two_worlds
 import ./account { joined, signed_in }
+import ./applications { applying }
 import ./main { play }
 import ./people { invited }
 import ./sessions { add_session }
@@ -15,6 +16,7 @@ test "each route keeps users apart" with scenarios {
     :shared("/_calls/account/join"),
     :shared("/_calls/reset/*"),
     :shared("/_calls/board/list"),
+    :shared_input("POST /_calls/applications/apply", "study_id"),
     // A researcher may name anyone's study as a spoiler.
     :shared_reply("/_calls/studies/spoiler_choices"),
     :shared_input("POST /_calls/studies/post /_calls/studies/revise", "spoilers"),
@@ -48,7 +50,7 @@ fn set_up_users(name: Str) -> Customer {
   (study, spoiler) =
     (post_study(researcher, "Study of {name}"), post_study(researcher, "Spoiler of {name}"))
   name_spoilers(researcher, study, [spoiler])
-  _ = add_session(researcher, study, 10)
+  volunteer.send(applying(study, [add_session(researcher, study, 10)]))
   _ = post_study(leaver, "Old study of {name}")
   Customer {
     people: [researcher, copy volunteer],

@@ -26,3 +26,31 @@ fn only_own_sessions(before: State, after: State, tx: Tx) -> Bool {
 fn is_run_by(study: Study, tx: Tx) -> Bool {
   study.researcher_id == tx.user_id and tx.role >= Role.researcher.rank()
 }
+
+fn only_allowed_moves(before: State, after: State, tx: Tx) -> Bool {
+  after.applications.all_changes(
+    before.applications,
+    ((volunteer_id, study_id), old_row, new_row) => {
+      changed = new_row else return false
+      study = before.studies.get(study_id) else return false
+      by: Party = if volunteer_id == tx.user_id { :volunteer } else { :researcher }
+      if by is :researcher and not is_run_by(study, tx) { return false }
+      if changed.status is :waiting and not is_fresh(changed, study, tx) { return false }
+      previous = old_row else return by is :volunteer and changed.status is :waiting
+      has_begun = before.has_begun(study_id, previous, tx.now)
+      may_move(by, previous.status, changed.status, has_begun) and keeps_terms(previous, changed)
+    },
+  )
+}
+
+// An application starts at the pay that an open study of someone else's is offering.
+fn is_fresh(sent: Application, study: Study, tx: Tx) -> Bool {
+  study.is_open and study.researcher_id != tx.user_id and sent.pay == study.details.pay
+}
+
+// Only applying changes the dates and the pay, and only accepting chooses the session.
+fn keeps_terms(previous: Application, changed: Application) -> Bool {
+  changed.status is :waiting
+    or ((changed.offered, changed.pay) == (previous.offered, previous.pay)
+      and (changed.status is :accepted or changed.session_id == previous.session_id))
+}

@@ -1,17 +1,19 @@
 // What the server saves, and the rules that every change has to follow. Rows are held in memory,
 // and each change is synced to a log on disk before the reply is sent.
 part access
+part booking
 part calendar
 part rules
 
-import calls
+import calls { Seen }
 import server/backend { User }
 import server/members
 import server/saved_state { Tx }
 import server/store
 import ./roles { Role }
+import ./rows/application { Application, Party, Status, may_move }
 import ./rows/session { Session }
-import ./rows/study { Study }
+import ./rows/study { Note, Study }
 
 pub type UserName = Text
   where not it.is_blank() and it.char_count() <= 100, "Enter a name of up to 100 characters."
@@ -21,6 +23,10 @@ pub type State {
   pub names: store.Table<Text, UserName> = store.Table(),            // by user id
   pub studies: store.Table<Text, Study> = store.Table(),             // by id
   pub sessions: store.Table<(Text, Text), Session> = store.Table(),  // by study and id
+
+  // These are by volunteer and study, so nobody can be booked twice for one study. Other modules
+  // only get them through access.stet.
+  applications: store.Table<(Text, Text), Application> = store.Table(),
 }
 
 pub State is store.Tables
@@ -45,7 +51,7 @@ pub State is saved_state.Stored {
   // shows that no mutation can break its rule. rules.stet spells them out.
   fn rules(before: State, after: State, edit tx: Tx) {
     // A new table won't compile until it's listed here.
-    State { names, studies: _, sessions: _ } = after
+    State { names, studies: _, sessions: _, applications: _ } = after
 
     only_own_name = names.all_changes(before.names, (member_id, _, _) => member_id == tx.user_id)
     tx.guard_rule(
@@ -64,5 +70,11 @@ pub State is saved_state.Stored {
       only_own_sessions(before, after, tx),
     )
     proved require kept_sessions
+
+    kept_moves = tx.keeps_rule(
+      "an application only takes the steps that its volunteer or its researcher may take",
+      only_allowed_moves(before, after, tx),
+    )
+    proved require kept_moves
   }
 }

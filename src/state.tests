@@ -3,12 +3,29 @@
 import ./sessions { at_hour, march }
 import ./studies { study_details }
 
-// It's noon on 5 March. Rae runs the study "doors", whose sessions are named after their days.
+// It's noon on 5 March. Rae runs the study "doors", whose sessions are named after their days. Vic
+// has applied to it, Wen is booked for the 12th, and Xia was for the 4th.
 fn sample_state() -> State {
   var sample = State {}
   sample.studies.insert("doors", study_of("rae"))
   for day in [4, 10, 11, 12] { sample.sessions.insert(("doors", "{day}"), session_on(day)) }
+  sample.applications.insert(("vic", "doors"), application(:waiting))
+  sample.applications.insert(("wen", "doors"), application(:accepted, "12"))
+  sample.applications.insert(("xia", "doors"), application(:accepted, "4"))
   sample
+}
+
+fn application(status: Status, session_id: Text? = none) -> Application {
+  offered: List<Text> = ["4", "10", "11", "12"]
+  Application {
+    status,
+    session_id,
+    offered,
+    applied_at: Moment.epoch(),
+    pay: 20.00,
+    email: "",
+    note: "",
+  }
 }
 
 fn session_on(day: Int, places: Int = 1) -> Session {
@@ -65,4 +82,32 @@ test "a session is only changed by its researcher, before it begins, and is neve
 
   canceled_late = Session { ..session_on(4), is_canceled: true }
   expect not is_allowed("rae", :researcher, db => db.sessions.put(("doors", "4"), canceled_late))
+}
+
+// Returns whether the user may save this as the volunteer's application to "doors".
+fn may_save(user_id: Str, volunteer_id: Str, saved: Application) -> Bool {
+  is_allowed(user_id, :admin, db => db.applications.put((volunteer_id, "doors"), saved))
+}
+
+test "only a volunteer applies or withdraws for themselves, at the study's pay" {
+  expect may_save("yan", "yan", application(:waiting))
+  expect not may_save(each("rae", "vic"), "yan", application(:waiting))
+  expect not may_save("rae", "rae", application(:waiting))
+  expect not may_save("yan", "yan", Application { ..application(:waiting), pay: 99.00 })
+  expect may_save("vic", "vic", application(:withdrawn))
+  expect not may_save("rae", "vic", application(:withdrawn))
+}
+
+test "only the study's researcher answers an application, and can't change its pay" {
+  expect may_save("rae", "vic", application(:accepted, "10"))
+  expect not may_save(each("vic", "sam"), "vic", application(:accepted, "10"))
+  expect not may_save("rae", "yan", application(:accepted, "10"))
+  expect not may_save("rae", "vic", Application { ..application(:accepted, "10"), pay: 1.00 })
+}
+
+test "a session that has begun stays on a volunteer's record" {
+  expect may_save("wen", "wen", application(:withdrawn, "12"))
+  expect not may_save("xia", "xia", each(application(:withdrawn, "4"), application(:waiting)))
+  expect not may_save("rae", "xia", each(application(:canceled, "4"), application(:attended, "10")))
+  expect not is_allowed("xia", :volunteer, db => db.applications.remove(("xia", "doors")))
 }

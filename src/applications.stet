@@ -1,0 +1,74 @@
+// A volunteer's own applications.
+import calls { Seen }
+import time
+import server/backend { Now, Tx, User }
+import /share/money { Money }
+import ./rows/application { Application }
+import ./rows/session { Session }
+import ./rows/study { Details }
+import ./state { Offer, Standing, State }
+
+// When a session is, as the page shows it.
+pub data Slot { key id: Text, day: time.Date, time: time.TimeOfDay }
+
+pub fn Slot.new(id: Str, session: Session) -> Slot {
+  Slot { id, day: session.day, time: session.time }
+}
+
+pub data OwnApplication {
+  standing: Standing,
+  study: Details,
+  pay: Money,
+  // The dates that were offered, and are still to come.
+  offered: List<Slot>,
+  booked: Slot?,
+  has_begun: Bool,
+  note: Text,
+  reply: Text,
+}
+
+// What a volunteer agrees to by applying. If it changes while they read, they're asked again.
+pub data Terms { study_id: Text, pay: Money, minutes: Int, place: Text }
+
+pub fn Terms.new(study_id: Str, details: Details) -> Terms {
+  Terms { study_id, pay: details.pay, minutes: details.minutes, place: details.place }
+}
+
+export query mine(user: User, db: State, now: Now) -> List<OwnApplication> {
+  db.own_applications(user).map(((study_id, saved)) => shown(user, db, now, study_id, saved))
+}
+
+pub fn shown(
+  user: User,
+  db: State,
+  now: Moment,
+  study_id: Str,
+  saved: Application,
+) -> OwnApplication {
+  upcoming = db.upcoming_sessions(study_id, now).map(((id, session)) => Slot(id, session))
+  OwnApplication {
+    standing: Standing(user.id, study_id, saved),
+    study: db.study(study_id).details,
+    pay: saved.pay,
+    offered: upcoming.filter(slot => saved.offered.has(slot.id)),
+    booked: booked_slot(db, study_id, saved),
+    has_begun: db.has_begun(study_id, saved, now),
+    note: saved.note,
+    reply: saved.reply,
+  }
+}
+
+pub fn booked_slot(db: State, study_id: Str, saved: Application) -> Slot? {
+  Slot(try saved.session_id, try db.session_of(study_id, saved))
+}
+
+export mutation apply(edit db: State, edit tx: Tx, terms: Seen<Terms>, offer: Offer) {
+  study_id = terms.value.study_id
+  terms.check_unchanged(Terms(study_id, db.study(study_id).details))
+  email = tx.members.get(tx.user_id)?.name else panic("whoever is signed in has an account")
+  db.apply(tx, study_id, offer, email)
+}
+
+export mutation withdraw(edit db: State, edit tx: Tx, seen: Seen<Standing>) {
+  db.withdraw(tx, seen)
+}

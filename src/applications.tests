@@ -1,0 +1,95 @@
+import server/scenarios { TestClient, kill, start, wait }
+import ./account { joined }
+import ./main { play }
+import ./sessions { add_session }
+import ./studies { post_study, researcher, study_details }
+
+// The call that applies to a study from `post_study`.
+pub fn applying(study_id: Str, session_ids: List<Text>) -> calls.ExportCall<()> {
+  terms = Seen.of(Terms(study_id, study_details("Any")))
+  Server.applications.apply(terms, Offer { session_ids })
+}
+
+pub fn application_to(volunteer: TestClient, study_id: Str) -> OwnApplication {
+  all = volunteer.send(Server.applications.mine())
+  all.first_where(it => it.standing.study_id == study_id) else panic("they haven't applied")
+}
+
+pub fn withdraw_from(volunteer: TestClient, study_id: Str) {
+  volunteer.send(
+    Server.applications.withdraw(Seen.of(application_to(volunteer, study_id).standing))
+  )
+}
+
+test "a volunteer applies, changes their dates, withdraws and applies again" with scenarios {
+  play(() => {
+    (rae, vic) = (researcher("rae"), joined("vic"))
+    doors = post_study(rae, "Doors")
+    (early, late) = (add_session(rae, doors, 4), add_session(rae, doors, 9))
+    vic.send(applying(doors, [late]))
+    vic.send(applying(doors, [late, early]))
+    expect application_to(vic, doors).offered.map(slot => slot.day.day) == [4, 9]
+
+    withdraw_from(vic, doors)
+    expect application_to(vic, doors).standing.status is :withdrawn
+    expect withdraw_from(vic, doors) fails e and e.message == "There's nothing to withdraw from."
+    vic.send(applying(doors, [early]))
+    expect vic.send(Server.applications.mine()).map(it => it.standing.status) == [:waiting]
+  })
+}
+
+test "an application needs an open study of someone else's, and dates that are to come"
+    with scenarios {
+  play(() => {
+    (rae, vic) = (researcher("rae"), joined("vic"))
+    (doors, rooms) = (post_study(rae, "Doors"), post_study(rae, "Rooms"))
+    (today, later) = (add_session(rae, doors, 1), add_session(rae, doors, 9))
+    wait(1h)
+    expect vic.send(applying(doors, [])) fails e and e.message.contains("at least one date")
+    expect vic.send(applying(doors, [later, later])) fails e and e.message.contains("just once")
+    expect vic.send(applying(doors, [later, today])) fails e and e.message.contains("already begun")
+    expect vic.send(applying(rooms, [later])) fails e and e.message == "There's no such session."
+    expect rae.send(applying(doors, [later])) fails e and e.message.contains("your own study")
+    rae.send(Server.studies.close(doors))
+    expect vic.send(applying(doors, [later])) fails e and e.message.contains("no longer taking")
+    expect vic.send(Server.applications.mine()).is_empty()
+  })
+}
+
+test "a cut in pay stops an application that hasn't seen it, and spares one that's in"
+    with scenarios {
+  play(() => {
+    (rae, vic, wen) = (researcher("rae"), joined("vic"), joined("wen"))
+    doors = post_study(rae, "Doors")
+    session = add_session(rae, doors, 4)
+    vic.send(applying(doors, [session]))
+    cheaper = Details { ..study_details("Doors"), pay: 5.00 }
+    _ = rae.send(Server.studies.revise(doors, calls.Edit.of(study_details("Doors"), cheaper)))
+    expect wen.send(applying(doors, [session])) fails e and e.code == "changed_elsewhere"
+    expect application_to(vic, doors).pay == 20.00
+  })
+}
+
+test "nobody can withdraw someone else's application" with scenarios {
+  play(() => {
+    (rae, vic, wen) = (researcher("rae"), joined("vic"), joined("wen"))
+    doors = post_study(rae, "Doors")
+    vic.send(applying(doors, [add_session(rae, doors, 4)]))
+    theirs = Server.applications.withdraw(Seen.of(application_to(vic, doors).standing))
+    for other in [rae, wen] { expect other.send(theirs) fails e and e.kind is :not_found }
+  })
+}
+
+test "an application that's sent again after a restart is saved once" with scenarios {
+  play(() => {
+    (rae, vic) = (researcher("rae"), joined("vic"))
+    doors = post_study(rae, "Doors")
+    call = applying(doors, [add_session(rae, doors, 4)])
+    same_call = vic.with_header("idempotency-key", "first")
+    same_call.send(call)
+    kill()
+    start([])
+    same_call.send(call)
+    expect application_to(vic, doors).standing.attempt == 1
+  })
+}

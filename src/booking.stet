@@ -1,0 +1,79 @@
+// Every change to an application is made here. access.stet has found the row, and checked that it's
+// this user's to change.
+part of state
+
+// What a volunteer sends to apply.
+pub data Offer { session_ids: List<Text>, note: Note = "" }
+
+// An application as someone saw it when they decided what to do. If it has moved on since, the
+// decision is refused, so a late Withdraw can't undo a booking that its sender never saw.
+pub data Standing { volunteer_id: Text, study_id: Text, attempt: Int, status: Status }
+
+pub fn Standing.new(volunteer_id: Str, study_id: Str, saved: Application) -> Standing {
+  Standing { volunteer_id, study_id, attempt: saved.attempt, status: saved.status }
+}
+
+// This also changes the dates of an application that's waiting.
+pub fn State.apply(edit self, tx: Tx, study_id: Str, offer: Offer, email: Str) {
+  wanted = @study(study_id)
+  previous = @applications.get((tx.user_id, study_id))
+  if wanted.researcher_id == tx.user_id {
+    fail calls.forbidden("You can't apply to your own study.")
+  }
+
+  if not wanted.is_open {
+    fail calls.invalid("This study is no longer taking applications.")
+  }
+
+  match previous?.status {
+    some(:accepted) => fail calls.invalid("You're already booked for this study.")
+    some(:attended) => fail calls.invalid("You've already taken part in this study.")
+    else => @check_offer(tx, study_id, offer.session_ids)
+  }
+
+  @applications.put((tx.user_id, study_id), Application {
+    attempt: (previous?.attempt else 0) + 1,
+    applied_at: tx.now,
+    offered: offer.session_ids,
+    pay: wanted.details.pay,
+    email,
+    note: offer.note,
+  })
+}
+
+fn State.check_offer(self, tx: Tx, study_id: Str, session_ids: [Text]) {
+  if session_ids.is_empty() {
+    fail calls.invalid("Tick at least one date that you can make.")
+  }
+
+  if Set.of(session_ids).size < session_ids.size {
+    fail calls.invalid("Offer each date just once.")
+  }
+
+  for id in session_ids { _ = @upcoming_session(study_id, id, tx.now) }
+}
+
+pub fn State.withdraw(edit self, tx: Tx, seen: Seen<Standing>) {
+  study_id = seen.value.study_id
+  saved = @applications.get((tx.user_id, study_id))
+    else fail calls.not_found("You haven't applied to that study.")
+  seen.check_unchanged(Standing(tx.user_id, study_id, saved))
+  if saved.status is not :waiting | :accepted {
+    fail calls.invalid("There's nothing to withdraw from.")
+  }
+
+  if saved.status is :accepted and @has_begun(study_id, saved, tx.now) {
+    fail calls.invalid("That session has already begun. If you weren't there, tell the researcher.")
+  }
+
+  @applications.put((tx.user_id, study_id), Application { ..saved, status: :withdrawn })
+}
+
+// Whether the session that the application was accepted for has begun.
+pub fn State.has_begun(self, study_id: Str, saved: Application, now: Moment) -> Bool {
+  @session_of(study_id, saved)?.has_begun(now) else false
+}
+
+pub fn State.session_of(self, study_id: Str, saved: Application) -> Session? {
+  @sessions.get((study_id, try saved.session_id))
+}

@@ -1,0 +1,53 @@
+// A volunteer's application to a study, as it's saved, and the steps that it may take.
+import /share/money { Money }
+import ./study { Note }
+
+pub type Status = waiting | accepted | attended | missed | declined | withdrawn | canceled
+
+// A volunteer offers the dates that they can make, and the researcher accepts them for one.
+pub data Application {
+  status: Status = :waiting,
+  // This goes up each time that they apply, so that an answer to an earlier try can be refused.
+  attempt: Int = 1,
+  applied_at: Moment,
+  offered: List<Text>,
+  // The session that they were accepted for. It stays if that's called off, to say which it was.
+  session_id: Text? = none,
+  pay: Money,
+  email: Text,
+  note: Note,
+  reply: Note = "",
+}
+
+pub type Party = volunteer | researcher
+
+// Who may take an application from one status to another. `has_begun` is about its session.
+pub table may_move(by: Party, from: Status, to: Status, has_begun: Bool) -> Bool {
+  :volunteer  | :accepted or :attended            | :waiting               | _     => false
+  :volunteer  | _                                 | :waiting               | _     => true
+  :volunteer  | :waiting                          | :withdrawn             | _     => true
+  :volunteer  | :accepted                         | :withdrawn             | false => true
+  :researcher | :waiting                          | :accepted or :declined | _     => true
+  :researcher | :accepted                         | :canceled              | false => true
+  :researcher | :accepted or :attended or :missed | :attended or :missed   | true  => true
+  _           | _                                 | _                      | _     => false
+}
+
+// Volunteers can't book themselves in or say that they came.
+claim every from: Status {
+  every to: Status {
+    every has_begun: Bool {
+      if may_move(:volunteer, from, to, has_begun) { to is :waiting | :withdrawn }
+    }
+  }
+}
+
+// Once a session has begun, only its researcher's word that they missed it can take it off a
+// volunteer's record. Otherwise someone who has seen a trick could pass for a newcomer.
+claim every by: Party {
+  every to: Status {
+    if may_move(by, :accepted, to, true) or may_move(by, :attended, to, true) {
+      by is :researcher and to is :attended | :missed
+    }
+  }
+}
