@@ -65,3 +65,31 @@ pub fn State.own_application(self, user: User, study_id: Str) -> Application? {
 pub fn State.own_applications(self, user: User) -> List<(Text, Application)> {
   @applications.all().under(user.id).map(row => (row.key().1, row.value()))
 }
+
+// Each comes with its volunteer's id.
+pub fn State.applicants(self, user: User, study_id: Str) -> List<(Text, Application)> {
+  claim if succeeds { @studies.row(study_id)?.researcher_id == user.id }
+
+  _ = @own_study(user, study_id)
+  @applications.all_with_key(it => it.study, study_id).map(row => (row.key().0, row.value()))
+}
+
+// This is all that a researcher learns of an applicant's other studies.
+pub fn State.applicant_clashes(self, user: User, standing: Standing, session: Session) -> Bool {
+  visit = Visit(standing.study_id, @own_study(user, standing.study_id), session)
+  @first_clash(standing.volunteer_id, visit) is not none
+}
+
+// A stranger is refused before the row is looked for, so they can't tell who has applied.
+fn State.application_to_answer(self, tx: Tx, seen: Seen<Standing>) -> Application {
+  Standing { volunteer_id, study_id, .. } = seen.value
+  if not is_run_by(@study(study_id), tx) { fail calls.forbidden("That's someone else's study.") }
+  if volunteer_id == tx.user_id {
+    fail calls.forbidden("You can't answer your own application.")
+  }
+
+  saved =
+    @applications.get((volunteer_id, study_id)) else fail calls.not_found("They haven't applied.")
+  seen.check_unchanged(Standing(volunteer_id, study_id, saved))
+  saved
+}

@@ -15,3 +15,11 @@ pub fn State.upcoming_session(self, study_id: Str, id: Str, now: Moment) -> Sess
   if found.has_begun(now) { fail calls.invalid("That session has already begun.") }
   found
 }
+
+pub fn State.places_taken(self, study_id: Str, id: Str) -> Int {
+  @applications.count_by(it => it.place, (study_id, id))
+}
+
+pub fn State.places_left(self, study_id: Str, id: Str, session: Session) -> Int {
+  max(0, session.places - @places_taken(study_id, id))
+}

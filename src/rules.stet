@@ -54,3 +54,47 @@ fn keeps_terms(previous: Application, changed: Application) -> Bool {
     or ((changed.offered, changed.pay) == (previous.offered, previous.pay)
       and (changed.status is :accepted or changed.session_id == previous.session_id))
 }
+
+// ## Acceptances
+
+// Whether `rule` holds of the volunteer and the study of each application that has been accepted.
+fn all_acceptances(before: State, after: State, rule: fn(Text, Text) -> Bool) -> Bool {
+  after.applications.all_changes(before.applications, ((volunteer_id, study_id), _, new_row) => {
+    new_row?.status != :accepted or rule(volunteer_id, study_id)
+  })
+}
+
+fn State.is_bookable(self, volunteer_id: Str, study_id: Str, now: Moment) -> Bool {
+  saved = @applications.get((volunteer_id, study_id)) else return false
+  id = saved.session_id else return false
+  session = @sessions.get((study_id, id)) else return false
+  saved.offered.has(id)
+    and not session.is_canceled
+    and now < session.starts
+    and @places_taken(study_id, id) <= session.places
+}
+
+// This is the brief's rule. It doesn't use planning/clash.stet, so that each checks the other.
+fn State.is_in_order(self, volunteer_id: Str, study_id: Str) -> Bool {
+  @applications.all().under(volunteer_id).keys().all(((_, other_id)) => {
+    other_id == study_id
+      or not (@is_spoiled(volunteer_id, study_id, other_id)
+        or @is_spoiled(volunteer_id, other_id, study_id))
+  })
+}
+
+// Whether the volunteer has a spoiler on or before the day of the study that it spoils.
+fn State.is_spoiled(self, volunteer_id: Str, sensitive_id: Str, spoiler_id: Str) -> Bool {
+  sensitive = @booked_session(volunteer_id, sensitive_id) else return false
+  spoiler = @booked_session(volunteer_id, spoiler_id) else return false
+  names_it = @studies.get(sensitive_id)?.details.spoilers.has(spoiler_id) else false
+  names_it and @studies.has(spoiler_id) and spoiler.day <= sensitive.day
+}
+
+fn State.is_free_then(self, volunteer_id: Str, study_id: Str) -> Bool {
+  wanted = @booked_visit(volunteer_id, study_id) else return false
+  @applications.all().under(volunteer_id).keys().all(((_, other_id)) => {
+    other = @booked_visit(volunteer_id, other_id) else return true
+    other_id == study_id or other.ends <= wanted.starts or wanted.ends <= other.starts
+  })
+}

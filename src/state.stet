@@ -1,17 +1,20 @@
 // What the server saves, and the rules that every change has to follow. Rows are held in memory,
 // and each change is synced to a log on disk before the reply is sent.
 part access
-part booking
+part answering
+part applying
 part calendar
 part rules
+part visits
 
 import calls { Seen }
 import server/backend { User }
 import server/members
 import server/saved_state { Tx }
 import server/store
+import ./planning/clash { Visit }
 import ./roles { Role }
-import ./rows/application { Application, Party, Status, may_move }
+import ./rows/application { Application, ApplicationIndexes, Party, Status, may_move }
 import ./rows/session { Session }
 import ./rows/study { Note, Study }
 
@@ -26,7 +29,8 @@ pub type State {
 
   // These are by volunteer and study, so nobody can be booked twice for one study. Other modules
   // only get them through access.stet.
-  applications: store.Table<(Text, Text), Application> = store.Table(),
+  applications: store.Table<(Text, Text), Application, store.InMemory, ApplicationIndexes> =
+    store.Table(),
 }
 
 pub State is store.Tables
@@ -76,5 +80,27 @@ pub State is saved_state.Stored {
       only_allowed_moves(before, after, tx),
     )
     proved require kept_moves
+
+    kept_order = tx.keeps_rule(
+      "no acceptance puts a spoiler on or before the day of a study that it spoils",
+      all_acceptances(before, after, (volunteer, study) => after.is_in_order(volunteer, study)),
+    )
+    proved require kept_order
+
+    kept_times = tx.keeps_rule(
+      "nobody is accepted for two sessions at the same time",
+      all_acceptances(before, after, (volunteer, study) => after.is_free_then(volunteer, study)),
+    )
+    proved require kept_times
+
+    kept_dates = tx.keeps_rule(
+      "an acceptance is for a date that was offered, is still to come and has a place",
+      all_acceptances(
+        before,
+        after,
+        (volunteer, study) => after.is_bookable(volunteer, study, tx.now),
+      ),
+    )
+    proved require kept_dates
   }
 }

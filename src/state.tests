@@ -38,7 +38,10 @@ fn study_of(researcher_id: Str, spoilers: List<Text> = []) -> Study {
 
 // Returns whether the rules let this user make this edit to the sample.
 fn is_allowed(user_id: Str, role: Role, make_edit: fn(edit State)) -> Bool {
-  before = sample_state()
+  is_allowed_from(sample_state(), user_id, role, make_edit)
+}
+
+fn is_allowed_from(before: State, user_id: Str, role: Role, make_edit: fn(edit State)) -> Bool {
   var after = copy before, tx = saved_state.fake_tx(user_id, march(5).at(at_hour(12)), role.rank())
   make_edit(edit after)
   saved_state.run_rules(before, after, edit tx)
@@ -110,4 +113,47 @@ test "a session that has begun stays on a volunteer's record" {
   expect not may_save("xia", "xia", each(application(:withdrawn, "4"), application(:waiting)))
   expect not may_save("rae", "xia", each(application(:canceled, "4"), application(:attended, "10")))
   expect not is_allowed("xia", :volunteer, db => db.applications.remove(("xia", "doors")))
+}
+
+test "an acceptance is for a date that was offered, is still to come and has a place" {
+  expect not may_save("rae", "vic", application(:accepted, each("4", "12", "unknown")))
+  expect not is_allowed("rae", :researcher, db => {
+    db.sessions.put(("doors", "20"), session_on(20))
+    db.applications.put(("vic", "doors"), application(:accepted, "20"))
+  })
+}
+
+// Returns whether Vic may be accepted for "doors" on the 11th, if they're booked for "rooms" then.
+fn may_accept_with_rooms_on(
+  day: Int,
+  hour: Int,
+  doors_spoilers: List<Text>,
+  rooms_spoilers: List<Text>,
+) -> Bool {
+  var before = sample_state()
+  before.studies.put("doors", study_of("rae", doors_spoilers))
+  before.studies.put("rooms", study_of("sam", rooms_spoilers))
+  before.sessions.put(("rooms", "1"), Session {
+    ..session_on(day),
+    starts: march(day).at(at_hour(hour)),
+  })
+
+  before.applications.put(("vic", "rooms"), application(:accepted, "1"))
+  is_allowed_from(
+    before,
+    "rae",
+    :researcher,
+    db => db.applications.put(("vic", "doors"), application(:accepted, "11")),
+  )
+}
+
+test "no acceptance puts a spoiler on or before the day of a study that it spoils" {
+  day = each(10, 11, 12)
+  expect may_accept_with_rooms_on(day, 15, ["rooms"], []) == (day == 12)
+  expect may_accept_with_rooms_on(day, 15, [], ["doors"]) == (day == 10)
+}
+
+test "nobody is accepted for two sessions at the same time" {
+  hour = each(9, 10, 11)
+  expect may_accept_with_rooms_on(11, hour, [], []) == (hour != 10)
 }

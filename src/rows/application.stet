@@ -1,4 +1,5 @@
 // A volunteer's application to a study, as it's saved, and the steps that it may take.
+import server/store
 import /share/money { Money }
 import ./study { Note }
 
@@ -17,6 +18,18 @@ pub data Application {
   email: Text,
   note: Note,
   reply: Note = "",
+}
+
+pub data ApplicationIndexes { study: store.Index<Text>, place: store.Index<(Text, Text)> }
+
+// An application's key is its volunteer and its study. A place's is its study and its session.
+pub ApplicationIndexes is store.Indexes<(Text, Text), Application> {
+  fn add_keys(edit self, key: (Text, Text), row: Application) {
+    @study.add(key.1)
+    if row.status is :accepted | :attended | :missed and row.session_id is some(id) {
+      @place.add((key.1, id))
+    }
+  }
 }
 
 pub type Party = volunteer | researcher

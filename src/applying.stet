@@ -1,5 +1,4 @@
-// Every change to an application is made here. access.stet has found the row, and checked that it's
-// this user's to change.
+// What a volunteer does to an application.
 part of state
 
 // What a volunteer sends to apply.

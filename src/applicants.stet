@@ -1,0 +1,94 @@
+// The people who have applied to a researcher's study, and the researcher's answers.
+import calls { Seen }
+import server/backend { Now, Tx, User }
+import /share/money { Money }
+import ./account
+import ./applications { Slot, booked_slot }
+import ./rows/application { Application }
+import ./rows/study { Note }
+import ./state { Standing, State }
+
+// A researcher learns whether a date can be booked, but nothing of what it would clash with.
+pub type Availability = free | full | clashes
+
+pub data OfferedDate { slot: Slot, availability: Availability }
+
+pub data Applicant {
+  standing: Standing,
+  name: Text,
+  email: Text,
+  note: Text,
+  pay: Money,
+  applied_at: Moment,
+  // While they're waiting, these are the dates that they offered which are still to come.
+  offered: List<OfferedDate>,
+  booked: Slot?,
+  has_begun: Bool,
+}
+
+// Whoever applied first comes first.
+export query list(user: User, db: State, now: Now, study_id: Text) -> List<Applicant> {
+  db.applicants(user, study_id)
+    .map(
+      ((volunteer_id, saved)) => shown(
+        user,
+        db,
+        now,
+        Standing(volunteer_id, study_id, saved),
+        saved,
+      )
+    )
+    .sorted_by(applicant => applicant.applied_at)
+}
+
+fn shown(user: User, db: State, now: Moment, standing: Standing, saved: Application) -> Applicant {
+  Applicant {
+    standing,
+    name: account.name_of(db, standing.volunteer_id),
+    email: saved.email,
+    note: saved.note,
+    pay: saved.pay,
+    applied_at: saved.applied_at,
+    offered: if saved.status is :waiting {
+      offered_dates(user, db, now, standing, saved)
+    } else {
+      []
+    },
+    booked: booked_slot(db, standing.study_id, saved),
+    has_begun: db.has_begun(standing.study_id, saved, now),
+  }
+}
+
+fn offered_dates(
+  user: User,
+  db: State,
+  now: Moment,
+  standing: Standing,
+  saved: Application,
+) -> List<OfferedDate> {
+  study_id = standing.study_id
+  var dates = List<OfferedDate>()
+  for (id, session) in db.upcoming_sessions(study_id, now) {
+    if not saved.offered.has(id) { continue }
+    availability: Availability = if db.places_left(study_id, id, session) == 0 {
+      :full
+    } else if db.applicant_clashes(user, standing, session) {
+      :clashes
+    } else {
+      :free
+    }
+
+    dates.push(OfferedDate { slot: Slot(id, session), availability })
+  }
+
+  dates
+}
+
+export mutation accept(edit db: State, edit tx: Tx, seen: Seen<Standing>, session_id: Text) {
+  db.accept(tx, seen, session_id)
+}
+
+// This turns down an application that's waiting, or calls off a booking.
+export mutation turn_down(edit db: State, edit tx: Tx, seen: Seen<Standing>, reply: Note = "") {
+  db.turn_down(tx, seen, reply)
+}

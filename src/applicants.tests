@@ -1,0 +1,142 @@
+import tasks
+import server/scenarios { TestClient, wait }
+import ./account { joined, signed_in }
+import ./applications { application_to, applying, withdraw_from }
+import ./main { play }
+import ./sessions { add_session }
+import ./studies { post_study, researcher }
+
+// The call that accepts the volunteer's application as it stands now.
+pub fn accepting(volunteer: TestClient, study_id: Str, session_id: Str) -> calls.ExportCall<()> {
+  Server.applicants.accept(Seen.of(application_to(volunteer, study_id).standing), session_id)
+}
+
+pub fn book(by: TestClient, volunteer: TestClient, study_id: Str, session_id: Str) {
+  volunteer.send(applying(study_id, [session_id]))
+  by.send(accepting(volunteer, study_id, session_id))
+}
+
+// Rae runs Doors, which Sam's study Rooms spoils. Vic is a volunteer.
+pub data Cast { rae: TestClient, sam: TestClient, vic: TestClient, doors: Text, rooms: Text }
+
+pub fn Cast.new() -> Cast {
+  (rae, sam) = (researcher("rae"), researcher("sam"))
+  rooms = post_study(sam, "Rooms")
+  doors = post_study(rae, "Doors", [rooms])
+  Cast { rae, sam, vic: joined("vic"), doors, rooms }
+}
+
+test "a spoiler has to be on a later day, whichever is accepted first" with scenarios {
+  (rooms_day, is_doors_first) = (each(9, 10, 11), each(true, false))
+  play(() => {
+    Cast { rae, sam, vic, doors, rooms } = Cast()
+    (at_doors, at_rooms) =
+      (add_session(rae, doors, 10), add_session(sam, rooms, rooms_day, hour: 16))
+    vic.send(applying(doors, [at_doors]))
+    vic.send(applying(rooms, [at_rooms]))
+    var calls = [
+      rae.new_call(accepting(vic, doors, at_doors)),
+      sam.new_call(accepting(vic, rooms, at_rooms)),
+    ]
+    if not is_doors_first { calls.reverse() }
+
+    expect calls[0].send().status() < 300
+    second = calls[1].send()
+    expect (second.status() < 300) == (rooms_day == 11)
+    expect second.contains("would clash with another study") == (rooms_day != 11)
+    expect not second.contains("Rooms") and not second.contains("Doors")
+  })
+}
+
+test "of two clashing acceptances that are sent at once, just one is saved" with scenarios {
+  play(() => {
+    Cast { rae, sam, vic, doors, rooms } = Cast()
+    (at_doors, at_rooms) = (add_session(rae, doors, 10), add_session(sam, rooms, 9))
+    vic.send(applying(doors, [at_doors]))
+    vic.send(applying(rooms, [at_rooms]))
+    both = [
+      rae.new_call(accepting(vic, doors, at_doors)),
+      sam.new_call(accepting(vic, rooms, at_rooms)),
+    ]
+    simulate(only: [], () => {
+      replies = tasks.map_index(2, i => both[i].send())
+      expect replies.count(reply => reply.contains("would clash")) == 1
+      expect vic.send(Server.applications.mine()).count(it => it.standing.status is :accepted) == 1
+    })
+  })
+}
+
+test "withdrawing from a spoiler frees the other study, but only before it has begun"
+    with scenarios {
+  has_begun = each(false, true)
+  play(() => {
+    Cast { rae, sam, vic, doors, rooms } = Cast()
+    at_doors = add_session(rae, doors, 10)
+    vic.send(applying(doors, [at_doors]))
+    book(sam, vic, rooms, add_session(sam, rooms, 1))
+    if has_begun { wait(1h) }
+    expect (withdraw_from(vic, rooms) fails e and e.message.contains("already begun")) == has_begun
+    expect (rae.send(accepting(vic, doors, at_doors)) fails _) == has_begun
+  })
+}
+
+test "a volunteer isn't accepted for two studies at the same time" with scenarios {
+  play(() => {
+    Cast { rae, vic, doors, .. } = Cast()
+    hands = post_study(rae, "Hands")
+    (at_ten, at_eleven) = (add_session(rae, hands, 10), add_session(rae, hands, 10, hour: 11))
+    vic.send(applying(hands, [at_ten, at_eleven]))
+    book(rae, vic, doors, add_session(rae, doors, 10))
+    expect rae.send(accepting(vic, hands, at_ten)) fails e and e.message.contains("would clash")
+    rae.send(accepting(vic, hands, at_eleven))
+  })
+}
+
+test "an acceptance needs a date that they offered, with a place, that's still to come"
+    with scenarios {
+  play(() => {
+    Cast { rae, vic, doors, .. } = Cast()
+    [today, full, other] = [1, 9, 10].map(day => add_session(rae, doors, day)) else never
+    vic.send(applying(doors, [today, full]))
+    book(rae, joined("wen"), doors, full)
+    wait(1h)
+    expect rae.send(accepting(vic, doors, today)) fails e and e.message.contains("already begun")
+    expect rae.send(accepting(vic, doors, full)) fails e and e.message == "That session is full."
+    expect rae.send(accepting(vic, doors, other)) fails e and e.message.contains("didn't offer")
+  })
+}
+
+test "neither side can act on an application that has moved on since they saw it" with scenarios {
+  play(() => {
+    Cast { rae, vic, doors, .. } = Cast()
+    (early, late) = (add_session(rae, doors, 4), add_session(rae, doors, 9))
+    vic.send(applying(doors, [early]))
+    late_acceptance = accepting(vic, doors, early)
+    vic.send(applying(doors, [early, late]))
+    expect rae.send(late_acceptance) fails e and e.code == "changed_elsewhere"
+
+    late_withdrawal = Server.applications.withdraw(Seen.of(application_to(vic, doors).standing))
+    rae.send(accepting(vic, doors, late))
+    expect vic.send(late_withdrawal) fails e and e.code == "changed_elsewhere"
+    expect vic.send(applying(doors, [early])) fails e and e.message.contains("already booked")
+    expect rae.send(accepting(vic, doors, early)) fails e and e.message.contains("isn't waiting")
+  })
+}
+
+test "only its own researcher sees or answers a study's applicants" with scenarios {
+  play(() => {
+    Cast { rae, sam, vic, doors, .. } = Cast()
+    session = add_session(rae, doors, 4)
+    vic.send(applying(doors, [session]))
+    declining = Server.applicants.turn_down(Seen.of(application_to(vic, doors).standing), "No.")
+    for other in [sam, copy vic, signed_in("admin")] {
+      expect other.send(Server.applicants.list(doors)) fails e and e.kind is :forbidden
+      expect other.send(accepting(vic, doors, session)) fails e and e.kind is :forbidden
+      expect other.send(declining) fails e and e.kind is :forbidden
+    }
+
+    expect rae.send(Server.applicants.list(doors)).map(it => it.email) == ["vic@example.com"]
+    rae.send(declining)
+    expect application_to(vic, doors).standing.status is :declined
+  })
+}

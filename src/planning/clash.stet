@@ -1,0 +1,56 @@
+// Whether one volunteer can go to both of two sessions.
+import time
+import ../rows/session { Session }
+import ../rows/study { Study }
+
+// A volunteer's trip to one session of a study.
+pub data Visit {
+  study_id: Text,
+  // The ids of the studies that would spoil this one.
+  spoilers: List<Text>,
+  day: time.Date,
+  starts: Moment,
+  ends: Moment,
+}
+
+pub fn Visit.new(study_id: Str, study: Study, session: Session) -> Visit {
+  ends = session.starts + 1m * study.details.minutes
+  Visit {
+    study_id,
+    spoilers: study.details.spoilers,
+    day: session.day,
+    starts: session.starts,
+    ends,
+  }
+}
+
+// What's wrong with a visit, given another.
+pub type Clash =
+  | too_late   // The other would have spoiled it by then.
+  | too_early  // It would spoil the other.
+  | overlaps
+
+pub fn Visit.clash_with(self, other: Visit) -> Clash? {
+  claim (result is none)
+    == ((if @spoilers.has(other.study_id) { @day < other.day })
+      and (if other.spoilers.has(@study_id) { other.day < @day })
+      and (@ends <= other.starts or other.ends <= @starts))
+
+  if other.spoils(self) { return :too_late }
+  if @spoils(other) { return :too_early }
+  if @starts < other.ends and other.starts < @ends { return :overlaps }
+  none
+}
+
+// The time of day makes no difference, so a spoiler has to wait until the next day.
+fn Visit.spoils(self, other: Visit) -> Bool { other.spoilers.has(@study_id) and @day <= other.day }
+
+pub proof fn either_may_be_arranged_first(one: Visit, other: Visit) {
+  claim (one.clash_with(other) is none) == (other.clash_with(one) is none)
+}
+
+pub proof fn nobody_does_both_if_each_spoils_the_other(one: Visit, other: Visit) {
+  claim if one.spoilers.has(other.study_id) and other.spoilers.has(one.study_id) {
+    one.clash_with(other) is not none
+  }
+}

@@ -1,0 +1,20 @@
+import ../sessions { at_hour, march }
+
+// An hour's visit on that day of March.
+pub fn visit(study_id: Str, day: Int, hour: Int = 10, spoilers: List<Text> = []) -> Visit {
+  starts = march(day).at(at_hour(hour))
+  Visit { study_id, spoilers, day: march(day), starts, ends: starts + 1h }
+}
+
+test "a spoiler clashes on or before the day of the study that it spoils" {
+  doors = visit("doors", 10, spoilers: ["rooms"])
+  rooms = each(visit("rooms", 9), visit("rooms", 10, hour: 8), visit("rooms", 10, hour: 23))
+  expect doors.clash_with(rooms) == :too_late and rooms.clash_with(doors) == :too_early
+  expect doors.clash_with(visit("rooms", 11, hour: 0)) is none
+}
+
+test "other studies only clash if they overlap" {
+  doors = visit("doors", 10)
+  expect doors.clash_with(visit("hands", 10)) == :overlaps
+  expect doors.clash_with(visit("hands", 10, hour: each(9, 11))) is none
+}

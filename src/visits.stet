@@ -1,0 +1,46 @@
+// The sessions that a volunteer is booked for or has been to. These read anyone's, so other modules
+// only reach them through access.stet.
+part of state
+
+// Returns none unless the volunteer is booked for the study or has done it. Someone who missed
+// their session saw nothing, so that doesn't count.
+fn State.booked_session(self, volunteer_id: Str, study_id: Str) -> Session? {
+  // The rules and the code both call this, so only this claim would notice a mistake in it.
+  claim if @applications.row((volunteer_id, study_id)) is some(row)
+      and row.status is :accepted | :attended
+      and row.session_id is some(id) {
+    result == @sessions.row((study_id, id))
+  } else {
+    result is none
+  }
+
+  saved = try @applications.get((volunteer_id, study_id))
+  if saved.status is :accepted | :attended { @session_of(study_id, saved) } else { none }
+}
+
+fn State.booked_visit(self, volunteer_id: Str, study_id: Str) -> Visit? {
+  session = try @booked_session(volunteer_id, study_id)
+  Visit(study_id, try @studies.get(study_id), session)
+}
+
+pub fn State.visit_to(self, study_id: Str, session: Session) -> Visit {
+  Visit(study_id, @study(study_id), session)
+}
+
+// Returns one of the volunteer's other visits that rules this one out, if there is one.
+fn State.first_clash(self, volunteer_id: Str, wanted: Visit) -> Visit? {
+  // The rules would all hold if everyone were refused, so this says exactly when nobody is.
+  claim (result is none) == every other_id: Text {
+    if other_id != wanted.study_id and @booked_visit(volunteer_id, other_id) is some(other) {
+      wanted.clash_with(other) is none
+    }
+  }
+
+  for key in @applications.all().under(volunteer_id).keys() {
+    if key.1 == wanted.study_id { continue }
+    booked = @booked_visit(volunteer_id, key.1) else continue
+    if wanted.clash_with(booked) is not none { return booked }
+  }
+
+  none
+}
