@@ -1,8 +1,10 @@
+import calls { Seen }
 import server/access_test { Customer }
-import server/scenarios { anonymous }
+import server/scenarios { TestClient, anonymous, wait }
 import server/two_worlds
 import ./account { joined, signed_in }
-import ./applications { applying }
+import ./applicants { book, record }
+import ./applications { application_to, applying, withdraw_from }
 import ./main { play }
 import ./people { invited }
 import ./sessions { add_session }
@@ -38,7 +40,7 @@ test "only an admin can tell what a member's email address is" with scenarios {
   })
 }
 
-const only_for_researchers = "/_calls/studies/* /_calls/sessions/*"
+const only_for_researchers = "/_calls/studies/* /_calls/sessions/* /_calls/applicants/*"
 
 // This is called for each of two labs, on one server. If the test can't make an export work, it
 // prints a line to add here, and a release waits for that.
@@ -47,11 +49,8 @@ fn set_up_users(name: Str) -> Customer {
   expect signed_out.post("/_calls/sign_out", "").status() == 204
   ((researcher, _), (leaver, leaver_id)) =
     (invited("lab-{name}", :researcher), invited("left-{name}", :researcher))
-  (study, spoiler) =
-    (post_study(researcher, "Study of {name}"), post_study(researcher, "Spoiler of {name}"))
-  name_spoilers(researcher, study, [spoiler])
-  volunteer.send(applying(study, [add_session(researcher, study, 10)]))
   _ = post_study(leaver, "Old study of {name}")
+  run_a_study(name, researcher, volunteer)
   Customer {
     people: [researcher, copy volunteer],
     staff: [copy admin],
@@ -59,4 +58,23 @@ fn set_up_users(name: Str) -> Customer {
     refused: [(signed_out, "/_calls/account/me"), (volunteer, only_for_researchers)],
     leavers: [(leaver, admin.new_call(Server.people.set_disabled(leaver_id, true)))],
   }
+}
+
+// This makes each call that needs several things to agree, so that the test has one to start from.
+fn run_a_study(name: Str, researcher: TestClient, volunteer: TestClient) {
+  [study, first, second] =
+    ["Study", "Spoiler", "Sequel"].map(it => post_study(researcher, "{it} of {name}")) else never
+  name_spoilers(researcher, study, [first, second])
+  dates = [10, 11].map(day => add_session(researcher, study, day))
+  volunteer.send(applying(study, dates))
+  withdraw_from(volunteer, study)
+  volunteer.send(applying(first, [add_session(researcher, first, 20)]))
+  seen = Seen.of(application_to(volunteer, first).standing)
+  researcher.send(Server.applicants.turn_down(seen, "Sorry, {name}."))
+
+  // The second lab is set up two hours after the first.
+  hour = if name == access_test.names[0] { 10 } else { 12 }
+  book(researcher, volunteer, second, add_session(researcher, second, 1, hour))
+  wait(2h)
+  record(researcher, volunteer, second, true)
 }

@@ -41,3 +41,51 @@ pub fn State.turn_down(edit self, tx: Tx, seen: Seen<Standing>, reply: Note) {
 
   @applications.put((volunteer_id, study_id), Application { ..saved, status, reply })
 }
+
+// A mistake can be put right, so this also changes an earlier answer.
+pub fn State.record_attendance(edit self, tx: Tx, seen: Seen<Standing>, did_attend: Bool) {
+  Standing { volunteer_id, study_id, .. } = seen.value
+  saved = @application_to_answer(tx, seen)
+  if saved.status is not :accepted | :attended | :missed {
+    fail calls.invalid("They weren't booked.")
+  }
+
+  if not @has_begun(study_id, saved, tx.now) {
+    fail calls.invalid("That session hasn't begun yet.")
+  }
+
+  status: Status = if did_attend { :attended } else { :missed }
+  @applications.put((volunteer_id, study_id), Application { ..saved, status })
+}
+
+// Cancels the session, and the booking of everyone who was to come.
+pub fn State.cancel_session(edit self, tx: Tx, study_id: Str, id: Str) {
+  if not @is_study_of(study_id, tx) { fail calls.forbidden("That's someone else's study.") }
+  session = @upcoming_session(study_id, id, tx.now)
+  for key in @applications.all_with_key(it => it.place, (study_id, id)).keys() {
+    invariant every other: (Text, Text) {
+      @applications.row(other) == (old @applications).row(other)
+        or is_called_off(old self, tx, other, @applications.row(other))
+    }
+
+    saved = @applications.get(key) else panic("the index has just listed it")
+    if key.0 == tx.user_id { panic("nobody is booked for their own study") }
+    if saved.status is not :accepted { panic("nobody has been to a session that's still to come") }
+    if key.1 != study_id or saved.session_id != id { panic("the index has just listed it") }
+    @applications.put(key, Application { ..saved, status: :canceled, reply: session_canceled })
+  }
+
+  if @places_taken(study_id, id) > 0 { panic("every booking has just been canceled") }
+  @sessions.put((study_id, id), Session { ..session, is_canceled: true })
+}
+
+const session_canceled = "The session was canceled."
+
+spec fn is_called_off(before: State, tx: Tx, key: (Text, Text), after: Application?) -> Bool {
+  before.applications.row(key) is some(booked)
+    and booked.status is :accepted
+    and key.0 != tx.user_id
+    and before.is_study_of(key.1, tx)
+    and not before.has_begun(key.1, booked, tx.now)
+    and after == Application { ..booked, status: :canceled, reply: session_canceled }
+}

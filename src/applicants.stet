@@ -92,3 +92,12 @@ export mutation accept(edit db: State, edit tx: Tx, seen: Seen<Standing>, sessio
 export mutation turn_down(edit db: State, edit tx: Tx, seen: Seen<Standing>, reply: Note = "") {
   db.turn_down(tx, seen, reply)
 }
+
+export mutation record_attendance(
+  edit db: State,
+  edit tx: Tx,
+  seen: Seen<Standing>,
+  did_attend: Bool,
+) {
+  db.record_attendance(tx, seen, did_attend)
+}

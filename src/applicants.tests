@@ -16,6 +16,11 @@ pub fn book(by: TestClient, volunteer: TestClient, study_id: Str, session_id: St
   by.send(accepting(volunteer, study_id, session_id))
 }
 
+pub fn record(by: TestClient, volunteer: TestClient, study_id: Str, did_attend: Bool) {
+  seen = Seen.of(application_to(volunteer, study_id).standing)
+  by.send(Server.applicants.record_attendance(seen, did_attend))
+}
+
 // Rae runs Doors, which Sam's study Rooms spoils. Vic is a volunteer.
 pub data Cast { rae: TestClient, sam: TestClient, vic: TestClient, doors: Text, rooms: Text }
 
@@ -133,10 +138,44 @@ test "only its own researcher sees or answers a study's applicants" with scenari
       expect other.send(Server.applicants.list(doors)) fails e and e.kind is :forbidden
       expect other.send(accepting(vic, doors, session)) fails e and e.kind is :forbidden
       expect other.send(declining) fails e and e.kind is :forbidden
+      expect record(other, vic, doors, true) fails e and e.kind is :forbidden
     }
 
     expect rae.send(Server.applicants.list(doors)).map(it => it.email) == ["vic@example.com"]
     rae.send(declining)
     expect application_to(vic, doors).standing.status is :declined
+  })
+}
+
+test "a spoiler that was attended rules the other study out, but one that was missed doesn't"
+    with scenarios {
+  did_attend = each(true, false)
+  play(() => {
+    Cast { rae, sam, vic, doors, rooms } = Cast()
+    at_doors = add_session(rae, doors, 10)
+    vic.send(applying(doors, [at_doors]))
+    book(sam, vic, rooms, add_session(sam, rooms, 1))
+    expect record(sam, vic, rooms, did_attend) fails e and e.message.contains("hasn't begun")
+    wait(2h)
+    record(sam, vic, rooms, not did_attend)
+    record(sam, vic, rooms, did_attend)
+    expect (rae.send(accepting(vic, doors, at_doors)) fails _) == did_attend
+    expect (vic.send(applying(rooms, [add_session(sam, rooms, 20)])) fails _) == did_attend
+  })
+}
+
+test "a booking is saved once and still counts, even if the server crashes or its disk fails"
+    with scenarios {
+  play(() => {
+    Cast { rae, sam, vic, doors, rooms } = Cast()
+    (at_doors, at_rooms) = (add_session(rae, doors, 10), add_session(sam, rooms, 9, places: 2))
+    vic.send(applying(doors, [at_doors]))
+    vic.send(applying(rooms, [at_rooms]))
+    (same_call, call) =
+      (sam.with_header("idempotency-key", "first"), accepting(vic, rooms, at_rooms))
+    _ = simulate(() => same_call.post_call(call))
+    same_call.send(call)
+    expect sam.send(Server.sessions.upcoming(rooms))[0].taken == 1
+    expect rae.send(accepting(vic, doors, at_doors)) fails e and e.message.contains("would clash")
   })
 }

@@ -1,6 +1,8 @@
 // The rules that State.rules holds every change to. Each looks only at the rows that changed.
 part of state
 
+// ## Studies and sessions
+
 fn only_own_studies(before: State, after: State, tx: Tx) -> Bool {
   after.studies.all_changes(before.studies, (_, old_study, new_study) => {
     changed = new_study else return false
@@ -14,12 +16,20 @@ fn only_own_studies(before: State, after: State, tx: Tx) -> Bool {
 fn only_own_sessions(before: State, after: State, tx: Tx) -> Bool {
   after.sessions.all_changes(before.sessions, ((study_id, _), old_session, new_session) => {
     changed = new_session else return false
-    study = after.studies.get(study_id) else return false
     previous = old_session else changed
-    is_run_by(study, tx)
+    after.is_study_of(study_id, tx)
       and tx.now < changed.starts
       and (changed.day, changed.time, changed.starts)
         == (previous.day, previous.time, previous.starts)
+  })
+}
+
+// A canceled session has no places.
+fn sessions_hold_their_bookings(before: State, after: State) -> Bool {
+  after.sessions.all_changes(before.sessions, ((study_id, id), old_session, new_session) => {
+    changed = new_session else return false
+    room = if changed.is_canceled { 0 } else { Int(changed.places) }
+    old_session is none or after.places_taken(study_id, id) <= room
   })
 }
 
@@ -27,25 +37,32 @@ fn is_run_by(study: Study, tx: Tx) -> Bool {
   study.researcher_id == tx.user_id and tx.role >= Role.researcher.rank()
 }
 
+// ## Applications
+
 fn only_allowed_moves(before: State, after: State, tx: Tx) -> Bool {
-  after.applications.all_changes(
-    before.applications,
-    ((volunteer_id, study_id), old_row, new_row) => {
-      changed = new_row else return false
-      study = before.studies.get(study_id) else return false
-      by: Party = if volunteer_id == tx.user_id { :volunteer } else { :researcher }
-      if by is :researcher and not is_run_by(study, tx) { return false }
-      if changed.status is :waiting and not is_fresh(changed, study, tx) { return false }
-      previous = old_row else return by is :volunteer and changed.status is :waiting
-      has_begun = before.has_begun(study_id, previous, tx.now)
-      may_move(by, previous.status, changed.status, has_begun) and keeps_terms(previous, changed)
-    },
-  )
+  after.applications.all_changes(before.applications, (key, old_row, new_row) => {
+    (volunteer_id, study_id) = key
+    changed = new_row else return false
+    by: Party = if volunteer_id == tx.user_id { :volunteer } else { :researcher }
+    if by is :researcher and not before.is_study_of(study_id, tx) { return false }
+    if changed.status is :waiting and not before.is_on_offer(study_id, changed.pay, tx) {
+      return false
+    }
+
+    previous = old_row else return by is :volunteer and changed.status is :waiting
+    has_begun = before.has_begun(study_id, previous, tx.now)
+    may_move(by, previous.status, changed.status, has_begun) and keeps_terms(previous, changed)
+  })
+}
+
+fn State.is_study_of(self, study_id: Str, tx: Tx) -> Bool {
+  @studies.get(study_id) is some(found) and is_run_by(found, tx)
 }
 
 // An application starts at the pay that an open study of someone else's is offering.
-fn is_fresh(sent: Application, study: Study, tx: Tx) -> Bool {
-  study.is_open and study.researcher_id != tx.user_id and sent.pay == study.details.pay
+fn State.is_on_offer(self, study_id: Str, pay: Money, tx: Tx) -> Bool {
+  found = @studies.get(study_id) else return false
+  found.is_open and found.researcher_id != tx.user_id and pay == found.details.pay
 }
 
 // Only applying changes the dates and the pay, and only accepting chooses the session.

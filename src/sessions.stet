@@ -11,7 +11,13 @@ pub type Weeks = Int where 1 <= it <= 12, "Repeat it for 1 to 12 weeks."
 // A session, and its repeats at the same time on the following weeks.
 pub data Series { day: time.Date, time: time.TimeOfDay, places: Places, weeks: Weeks = 1 }
 
-pub data OwnSession { key id: Text, day: time.Date, time: time.TimeOfDay, places: Places }
+pub data OwnSession {
+  key id: Text,
+  day: time.Date,
+  time: time.TimeOfDay,
+  places: Places,
+  taken: Int,
+}
 
 // A later date is surely a slip of the finger.
 const max_days_ahead = 730
@@ -19,11 +25,12 @@ const max_days_ahead = 730
 // The sessions that are still to come, soonest first.
 export query upcoming(user: User, db: State, now: Now, study_id: Text) -> List<OwnSession> {
   _ = db.own_study(user, study_id)
-  db.upcoming_sessions(study_id, now).map(((id, session)) => shown(id, session))
+  db.upcoming_sessions(study_id, now).map(((id, session)) => shown(db, study_id, id, session))
 }
 
-fn shown(id: Str, session: Session) -> OwnSession {
-  OwnSession { id, day: session.day, time: session.time, places: session.places }
+fn shown(db: State, study_id: Str, id: Str, session: Session) -> OwnSession {
+  taken = db.places_taken(study_id, id)
+  OwnSession { id, day: session.day, time: session.time, places: session.places, taken }
 }
 
 export mutation add(
@@ -62,28 +69,34 @@ fn moment_of(lab_zone: zone.Zone, wall: zone.LocalTime) -> Moment {
 export mutation set_places(
   user: User,
   edit db: State,
-  now: Now,
+  edit tx: Tx,
   study_id: Text,
   id: Text,
   places: Edit<Places>,
 ) -> Places {
-  var session = session_to_change(user, db, now, study_id, id)
+  var session = session_to_change(user, db, tx.now, study_id, id)
   session.places = places.over(session.places)
+  taken = db.places_taken(study_id, id)
+  if session.places < taken {
+    fail calls.invalid("{taken} people are already booked for it.")
+  }
+
   db.sessions.put((study_id, id), session)
   session.places
 }
 
+// `seen` has the number of bookings, so one that the researcher hasn't seen stops this.
 export mutation cancel(
   user: User,
   edit db: State,
-  now: Now,
+  edit tx: Tx,
   study_id: Text,
   seen: Seen<OwnSession>,
 ) {
   id = seen.value.id
-  session = session_to_change(user, db, now, study_id, id)
-  seen.check_unchanged(shown(id, session))
-  db.sessions.put((study_id, id), Session { ..session, is_canceled: true })
+  session = session_to_change(user, db, tx.now, study_id, id)
+  seen.check_unchanged(shown(db, study_id, id, session))
+  db.cancel_session(tx, study_id, id)
 }
 
 fn session_to_change(user: User, db: State, now: Moment, study_id: Str, id: Str) -> Session {

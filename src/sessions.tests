@@ -1,6 +1,10 @@
 import calls { Seen }
+import tasks
 import test_tabs { css }
 import server/scenarios { TestClient, wait }
+import ./account { joined }
+import ./applicants { Cast, accepting, book }
+import ./applications { application_to, applying }
 import ./main { play, play_in }
 import ./studies { post_study, researcher }
 
@@ -43,7 +47,7 @@ test "a researcher adds weekly dates, resizes one and cancels another" with scen
     tab.click("Save")
     tab.click("Cancel Wed, Mar 10 at 10:00 AM")
     tab.click("Cancel session")
-    expect tab.texts(css(".sessions small")) == ["5 places", "2 places"]
+    expect tab.texts(css(".sessions small")) == ["0 of 5 booked", "0 of 2 booked"]
   })
 }
 
@@ -92,5 +96,41 @@ test "times are on the lab's clock" with scenarios {
     _ = add_session(rae, doors, 1, hour: 19)
     wait(1h)
     expect rae.send(Server.sessions.upcoming(doors)).is_empty()
+  })
+}
+
+test "canceling a session cancels just its own bookings, once they've all been seen"
+    with scenarios {
+  play(() => {
+    (Cast { rae, vic, doors, .. }, wen, xia) = (Cast(), joined("wen"), joined("xia"))
+    (session, other) = (add_session(rae, doors, 4, places: 2), add_session(rae, doors, 9))
+    book(rae, xia, doors, other)
+    book(rae, vic, doors, session)
+    behind = Seen.of(rae.send(Server.sessions.upcoming(doors))[0])
+    book(rae, wen, doors, session)
+    expect rae.send(Server.sessions.cancel(doors, behind)) fails e and e.code == "changed_elsewhere"
+    expect rae.send(Server.sessions.set_places(doors, session, Edit.of(2, 1))) fails e
+      and e.message == "2 people are already booked for it."
+
+    rae.send(Server.sessions.cancel(doors, Seen.of(rae.send(Server.sessions.upcoming(doors))[0])))
+    expect [copy vic, wen, xia].map(it => application_to(it, doors).standing.status)
+      == [:canceled, :canceled, :accepted]
+    expect vic.send(applying(doors, [session])) fails e and e.message.contains("has been canceled")
+  })
+}
+
+test "of four acceptances that race for two places, two are saved" with scenarios {
+  play(() => {
+    rae = researcher("rae")
+    doors = post_study(rae, "Doors")
+    session = add_session(rae, doors, 4, places: 2)
+    volunteers = ["vic", "wen", "xia", "yan"].map(name => joined(name))
+    for volunteer in volunteers { volunteer.send(applying(doors, [session])) }
+    acceptances = volunteers.map(volunteer => rae.new_call(accepting(volunteer, doors, session)))
+    simulate(only: [], () => {
+      replies = tasks.map_index(4, i => acceptances[i].send())
+      expect replies.count(reply => reply.contains("That session is full.")) == 2
+      expect rae.send(Server.sessions.upcoming(doors))[0].taken == 2
+    })
   })
 }

@@ -12,6 +12,7 @@ import server/backend { User }
 import server/members
 import server/saved_state { Tx }
 import server/store
+import /share/money { Money }
 import ./planning/clash { Visit }
 import ./roles { Role }
 import ./rows/application { Application, ApplicationIndexes, Party, Status, may_move }
@@ -74,6 +75,12 @@ pub State is saved_state.Stored {
       only_own_sessions(before, after, tx),
     )
     proved require kept_sessions
+
+    kept_places = tx.keeps_rule(
+      "a session isn't shrunk or canceled from under the people who are booked for it",
+      sessions_hold_their_bookings(before, after),
+    )
+    proved require kept_places
 
     kept_moves = tx.keeps_rule(
       "an application only takes the steps that its volunteer or its researcher may take",

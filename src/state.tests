@@ -157,3 +157,20 @@ test "nobody is accepted for two sessions at the same time" {
   hour = each(9, 10, 11)
   expect may_accept_with_rooms_on(11, hour, [], []) == (hour != 10)
 }
+
+test "a session isn't shrunk or canceled from under the people who are booked for it" {
+  var before = sample_state()
+  before.sessions.put(("doors", "12"), session_on(12, places: 3))
+  before.applications.put(("vic", "doors"), application(:accepted, "12"))
+  changed = each(session_on(12, places: 2), session_on(12), Session {
+    ..session_on(12, places: 3),
+    is_canceled: true,
+  })
+
+  expect is_allowed_from(
+    before,
+    "rae",
+    :researcher,
+    db => db.sessions.put(("doors", "12"), changed),
+  ) == (changed.places == 2)
+}

@@ -45,7 +45,7 @@ view SessionRow(study_id: Text, session: OwnSession) {
   <li>
     <div>
       <span class="when">{@when}</span>
-      <small>{session.places.with_noun("place", "places")}</small>
+      <small>"{session.taken} of {session.places} booked"</small>
     </div>
     if @is_editing {
       <PlacesEditor study_id={study_id} session={session} on.close={@is_editing = false}/>
@@ -63,6 +63,11 @@ view SessionRow(study_id: Text, session: OwnSession) {
         on.click={
           is_sure = await dialog.confirm(
             "Cancel the session on {@when}?",
+            detail: if session.taken > 0 {
+              "That cancels {session.taken.with_noun("booking", "bookings")}."
+            } else {
+              "Nobody is booked for it."
+            },
             accept: "Cancel session",
             decline: "Keep it",
             is_destructive: true,

@@ -14,7 +14,5 @@ pub data Session {
 }
 
 pub fn Session.has_begun(self, now: Moment) -> Bool {
-  claim result == (now >= @starts)
-
   now >= @starts
 }
