@@ -25,3 +25,14 @@ fieldset[name=code] { display: contents }
 .study-rows :is(h2, h3) a:hover { text-decoration: underline }
 .study-rows .grow { display: grid; flex: 1 1 13rem; gap: 0.2rem; min-width: 0 }
 .swatch { flex: none; width: 3.25rem; height: 3.25rem; border-radius: var(--radius) }
+
+.halves { display: grid; grid-template-columns: minmax(0, 1fr); align-items: start; gap: 2rem }
+@media (min-width: 56rem) { .halves { grid-template-columns: minmax(0, 3fr) minmax(0, 2fr) } }
+
+.application-status { display: grid; gap: 0.2rem }
+.application-status:empty { display: none }
+
+.chips { display: flex; flex-wrap: wrap; gap: 0.4rem; margin: 0; padding: 0; list-style: none }
+.chips li { margin: 0 }
+.chips a { display: block; padding: 0.2rem 0.7rem; border: 1px solid var(--border); border-radius: 1rem; background: var(--card); color: inherit; text-decoration: none }
+.chips a:hover { border-color: var(--ring) }

@@ -66,6 +66,10 @@ pub fn State.own_applications(self, user: User) -> List<(Text, Application)> {
   @applications.all().under(user.id).map(row => (row.key().1, row.value()))
 }
 
+pub fn State.own_conflict(self, user: User, study_id: Str, session: Session) -> Text? {
+  @conflict(user.id, study_id, session)
+}
+
 // Each comes with its volunteer's id.
 pub fn State.applicants(self, user: User, study_id: Str) -> List<(Text, Application)> {
   claim if succeeds { @studies.row(study_id)?.researcher_id == user.id }

@@ -17,7 +17,7 @@ test "each route keeps users apart" with scenarios {
   access_test.run(play, set_up_users, [
     :shared("/_calls/account/join"),
     :shared("/_calls/reset/*"),
-    :shared("/_calls/board/list"),
+    :shared("/_calls/board/*"),
     :shared_input("POST /_calls/applications/apply", "study_id"),
     // A researcher may name anyone's study as a spoiler.
     :shared_reply("/_calls/studies/spoiler_choices"),

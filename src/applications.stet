@@ -15,13 +15,18 @@ pub fn Slot.new(id: Str, session: Session) -> Slot {
   Slot { id, day: session.day, time: session.time }
 }
 
+// A session that's still to come. `conflict` says which of the user's bookings rules it out.
+pub data OpenDate { slot: Slot, places_left: Int, conflict: Text? }
+
 pub data OwnApplication {
   standing: Standing,
   study: Details,
   pay: Money,
   // The dates that were offered, and are still to come.
-  offered: List<Slot>,
+  offered: List<OpenDate>,
   booked: Slot?,
+  // A booking can come to clash with another, if a researcher edits their study afterward.
+  conflict: Text?,
   has_begun: Bool,
   note: Text,
   reply: Text,
@@ -45,17 +50,36 @@ pub fn shown(
   study_id: Str,
   saved: Application,
 ) -> OwnApplication {
-  upcoming = db.upcoming_sessions(study_id, now).map(((id, session)) => Slot(id, session))
+  has_begun = db.has_begun(study_id, saved, now)
+  to_come = if saved.status is :accepted and not has_begun {
+    db.session_of(study_id, saved)
+  } else {
+    none
+  }
+
   OwnApplication {
     standing: Standing(user.id, study_id, saved),
     study: db.study(study_id).details,
     pay: saved.pay,
-    offered: upcoming.filter(slot => saved.offered.has(slot.id)),
+    offered: open_dates(user, db, now, study_id).filter(date => saved.offered.has(date.slot.id)),
     booked: booked_slot(db, study_id, saved),
-    has_begun: db.has_begun(study_id, saved, now),
+    conflict: if to_come is some(session) {
+      db.own_conflict(user, study_id, session)
+    } else {
+      none
+    },
+    has_begun,
     note: saved.note,
     reply: saved.reply,
   }
+}
+
+pub fn open_dates(user: User, db: State, now: Moment, study_id: Str) -> List<OpenDate> {
+  db.upcoming_sessions(study_id, now).map(((id, session)) => OpenDate {
+    slot: Slot(id, session),
+    places_left: db.places_left(study_id, id, session),
+    conflict: db.own_conflict(user, study_id, session),
+  })
 }
 
 pub fn booked_slot(db: State, study_id: Str, saved: Application) -> Slot? {

@@ -28,7 +28,7 @@ test "a volunteer applies, changes their dates, withdraws and applies again" wit
     (early, late) = (add_session(rae, doors, 4), add_session(rae, doors, 9))
     vic.send(applying(doors, [late]))
     vic.send(applying(doors, [late, early]))
-    expect application_to(vic, doors).offered.map(slot => slot.day.day) == [4, 9]
+    expect application_to(vic, doors).offered.map(date => date.slot.day.day) == [4, 9]
 
     withdraw_from(vic, doors)
     expect application_to(vic, doors).standing.status is :withdrawn

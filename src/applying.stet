@@ -49,7 +49,11 @@ fn State.check_offer(self, tx: Tx, study_id: Str, session_ids: [Text]) {
     fail calls.invalid("Offer each date just once.")
   }
 
-  for id in session_ids { _ = @upcoming_session(study_id, id, tx.now) }
+  for id in session_ids {
+    session = @upcoming_session(study_id, id, tx.now)
+    if @places_left(study_id, id, session) == 0 { fail calls.invalid("That session is full.") }
+    if @conflict(tx.user_id, study_id, session) is some(why) { fail calls.invalid(why) }
+  }
 }
 
 pub fn State.withdraw(edit self, tx: Tx, seen: Seen<Standing>) {

@@ -1,7 +1,10 @@
 import test_tabs { css, open_tab }
-import server/scenarios { anonymous }
-import ./account { join_by_form, joined }
+import server/scenarios { anonymous, becomes_true, wait }
+import ./account { join_by_form, joined, signed_in }
+import ./applicants { Cast, book }
+import ./applications { application_to, applying }
 import ./main { play }
+import ./sessions { add_session }
 import ./studies { post_study, researcher, study_details }
 
 with scenarios, test_tabs
@@ -33,5 +36,83 @@ test "the board has the newest study first, and can be searched and filtered" {
     expect tab.is_visible("No study matches that.")
     tab.type("Search studies", "")
     expect tab.texts(css(".study h2")) == ["Drift"]
+  })
+}
+
+test "a study's page says which to do before it, and which after" {
+  play(() => {
+    Cast { rae, vic, doors, rooms, .. } = Cast()
+    _ = post_study(rae, "Hands", [doors])
+    rae.send(Server.studies.close(post_study(rae, "Over", [doors])))
+    tab = vic.open_tab("/")
+    tab.click("Doors")
+    expect tab.texts(css(".first a")) == ["Hands"] and tab.texts(css(".later a")) == ["Rooms"]
+    tab.click("Rooms")
+    expect tab.address() == "/studies/{rooms}"
+    expect tab.texts(css(".first a")) == ["Doors"] and tab.count(css(".later")) == 0
+    expect tab.is_visible("There are no dates just now.")
+  })
+}
+
+test "a volunteer ticks dates, changes them and withdraws, even if a reply is lost" {
+  play(() => {
+    Cast { rae, vic, doors, .. } = Cast()
+    for day in [4, 9] { _ = add_session(rae, doors, day) }
+    tab = vic.open_tab("/studies/{doors}")
+    tab.click("Apply")
+    expect tab.is_visible("Tick at least one date that you can make.")
+    tab.click("Thu, Mar 4 at 10:00 AM")
+    tab.type(css("textarea"), "I wear contacts.")
+    tab.set_network(:lost_reply(1))
+    tab.click("Apply")
+    wait(45s)
+    expect tab.texts(css(".application-status p")) == ["Offered Thu, Mar 4 at 10:00 AM"]
+    expect application_to(vic, doors).standing.attempt == 1
+
+    tab.click("Tue, Mar 9 at 10:00 AM")
+    tab.click("Save my dates")
+    expect tab.count(css(".application-status p")) == 2
+    expect application_to(vic, doors).note == "I wear contacts."
+    tab.click("Withdraw from Doors")
+    tab.click("Withdraw")
+    expect tab.is_visible("Withdrawn") and tab.is_visible("Apply")
+  })
+}
+
+test "a date that's full or clashes with a booking says why, and the server refuses it too" {
+  play(() => {
+    Cast { rae, sam, vic, doors, rooms } = Cast()
+    hands = post_study(rae, "Hands", [doors])
+    book(rae, vic, hands, add_session(rae, hands, 4))
+    book(sam, vic, rooms, add_session(sam, rooms, 11))
+    [early, full, free, late] = [4, 8, 9, 11].map(
+      day => add_session(rae, doors, day, 14, places: if day == 9 { 3 } else { 1 })
+    ) else never
+    book(rae, joined("wen"), doors, full)
+    book(rae, joined("xia"), doors, free)
+
+    tab = vic.open_tab("/studies/{doors}")
+    reasons: List<Text> = [
+      "Too early: it would spoil your Mar 4 session of “Hands”.",
+      "Too late: your Mar 11 session of “Rooms” spoils it.",
+    ]
+    expect tab.texts(css(".why")) == reasons
+    expect tab.texts(css(".places")) == ["1 place left", "Full", "2 places left", "1 place left"]
+    expect tab.count(css("[type=checkbox]")) == 1
+    expect vic.send(applying(doors, [free, early])) fails e and e.message == reasons[0]
+    expect vic.send(applying(doors, [late])) fails e and e.message == reasons[1]
+    expect vic.send(applying(doors, [full])) fails e and e.message == "That session is full."
+  })
+}
+
+test "a researcher isn't offered their own study, and only an admin is offered Close" {
+  play(() => {
+    Cast { rae, vic, doors, .. } = Cast()
+    _ = add_session(rae, doors, 4)
+    expect not rae.open_tab("/studies/{doors}").is_visible("Apply")
+    tab = vic.open_tab("/studies/{doors}")
+    expect not tab.is_visible("Close as admin")
+    signed_in("admin").open_tab("/studies/{doors}").click("Close as admin")
+    expect becomes_true(15s, () => tab.is_visible("This study is no longer taking applications."))
   })
 }

@@ -8,6 +8,7 @@ part rules
 part visits
 
 import calls { Seen }
+import time
 import server/backend { User }
 import server/members
 import server/saved_state { Tx }

@@ -44,3 +44,16 @@ fn State.first_clash(self, volunteer_id: Str, wanted: Visit) -> Visit? {
 
   none
 }
+
+// Tells a volunteer why they can't go to this session, if one of their other studies is in the way.
+fn State.conflict(self, volunteer_id: Str, study_id: Str, session: Session) -> Text? {
+  wanted = @visit_to(study_id, session)
+  other = try @first_clash(volunteer_id, wanted)
+  month = time.month_names[other.day.month - 1].first_bytes(3)
+  booking = "your {month} {other.day.day} session of “{@study(other.study_id).details.title}”"
+  match try wanted.clash_with(other) {
+    :too_late => "Too late: {booking} spoils it."
+    :too_early => "Too early: it would spoil {booking}."
+    :overlaps => "It overlaps {booking}."
+  }
+}

@@ -2,6 +2,8 @@
 import locale
 import time
 import /share/money { Money, currency }
+import ../../src/applications { Slot }
+import ../../src/rows/application { Status }
 import ../../src/rows/study { Topic }
 
 // Whole amounts leave out their cents.
@@ -16,6 +18,18 @@ pub fn day(date: time.Date) -> Text {
 
 pub fn when(date: time.Date, of_day: time.TimeOfDay) -> Text {
   "{day(date)} at {locale.time(of_day)}"
+}
+
+pub fn slot(of: Slot) -> Text { when(of.day, of.time) }
+
+pub table status(of: Status) -> Str {
+  :waiting   => "Applied"
+  :accepted  => "Booked"
+  :attended  => "Took part"
+  :missed    => "Missed"
+  :declined  => "Declined"
+  :withdrawn => "Withdrawn"
+  :canceled  => "Canceled"
 }
 
 pub table topic(of: Topic) -> Str {

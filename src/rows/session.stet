@@ -13,6 +13,4 @@ pub data Session {
   is_canceled: Bool = false,
 }
 
-pub fn Session.has_begun(self, now: Moment) -> Bool {
-  now >= @starts
-}
+pub fn Session.has_begun(self, now: Moment) -> Bool { now >= @starts }
