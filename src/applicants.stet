@@ -24,6 +24,8 @@ pub data Applicant {
   offered: List<OfferedDate>,
   booked: Slot?,
   has_begun: Bool,
+  // A booking can come to clash with another, if a researcher edits their study afterward.
+  has_clash: Bool,
 }
 
 // Whoever applied first comes first.
@@ -56,6 +58,9 @@ fn shown(user: User, db: State, now: Moment, standing: Standing, saved: Applicat
     },
     booked: booked_slot(db, standing.study_id, saved),
     has_begun: db.has_begun(standing.study_id, saved, now),
+    has_clash: saved.status is :accepted
+      and db.session_of(standing.study_id, saved) is some(session)
+      and db.applicant_clashes(user, standing, session),
   }
 }
 

@@ -1,10 +1,11 @@
 import tasks
-import server/scenarios { TestClient, wait }
+import test_tabs { css }
+import server/scenarios { TestClient, becomes_true, wait }
 import ./account { joined, signed_in }
 import ./applications { application_to, applying, withdraw_from }
 import ./main { play }
 import ./sessions { add_session }
-import ./studies { post_study, researcher }
+import ./studies { name_spoilers, post_study, researcher }
 
 // The call that accepts the volunteer's application as it stands now.
 pub fn accepting(volunteer: TestClient, study_id: Str, session_id: Str) -> calls.ExportCall<()> {
@@ -177,5 +178,89 @@ test "a booking is saved once and still counts, even if the server crashes or it
     same_call.send(call)
     expect sam.send(Server.sessions.upcoming(rooms))[0].taken == 1
     expect rae.send(accepting(vic, doors, at_doors)) fails e and e.message.contains("would clash")
+  })
+}
+
+// ## Through the page
+
+test "a researcher accepts one applicant and declines another" with scenarios, test_tabs {
+  play(() => {
+    (Cast { rae, sam, vic, doors, rooms }, wen) = (Cast(), joined("wen"))
+    dates = [4, 9].map(day => add_session(rae, doors, day))
+    vic.send(applying(doors, dates))
+    wen.send(applying(doors, [dates[0]]))
+    book(sam, vic, rooms, add_session(sam, rooms, 8))
+    _ = post_study(rae, "Hands")
+
+    tab = rae.open_tab("/lab")
+    expect tab.texts(css(".study-rows .badge")) == ["Needs dates", "2 waiting", "2 dates to come"]
+    tab.click("Doors")
+    expect tab.texts(css(".applicant h3")) == ["vic", "wen"]
+    expect tab.texts(css(".offer > :last-child"))
+      == ["Accept", "Clashes with another study", "Accept"]
+    expect not tab.screen().contains("Rooms")
+    tab.click("Accept vic for Thu, Mar 4 at 10:00 AM")
+    expect tab.texts(css(".offer > :last-child")) == ["Full"]
+    expect tab.texts(css(".stats dd")) == ["1", "1", "0", "$0"]
+
+    tab.click("Decline wen")
+    tab.type(css("textarea"), "Try next week.")
+    tab.click("Decline")
+    expect tab.is_visible("Nobody is waiting for an answer.")
+    expect application_to(wen, doors).reply == "Try next week."
+  })
+}
+
+test "a researcher whose acceptance is overtaken by a spoiler's is told why"
+    with scenarios, test_tabs {
+  play(() => {
+    Cast { rae, sam, vic, doors, rooms } = Cast()
+    vic.send(applying(doors, [add_session(rae, doors, 9)]))
+    at_rooms = add_session(sam, rooms, 8)
+    tab = rae.open_tab("/lab/{doors}")
+    tab.set_network(:late_request(2s))
+    tab.click("Accept vic for Tue, Mar 9 at 10:00 AM")
+    book(sam, vic, rooms, at_rooms)
+    expect becomes_true(10s, () => tab.screen().contains("it would clash with another study"))
+    expect application_to(vic, doors).standing.status is :waiting
+  })
+}
+
+test "a researcher records who came, and cancels a booking that's to come"
+    with scenarios, test_tabs {
+  play(() => {
+    Cast { rae, vic, doors, .. } = Cast()
+    today = add_session(rae, doors, 1, places: 3)
+    book(rae, joined("abe"), doors, add_session(rae, doors, 9))
+    for volunteer in [vic, joined("wen"), joined("xia")] { book(rae, volunteer, doors, today) }
+    wait(2h)
+
+    tab = rae.open_tab("/lab/{doors}?tab=participants")
+    for answer in ["vic came", "wen came", "xia came", "wen missed it"] { tab.click(answer) }
+    expect tab.texts(css(".stats dd")) == ["0", "1", "2", "$40"]
+    tab.click("Unbook abe")
+    tab.click("Unbook")
+    expect tab.texts(css("tbody .badge")) == ["Took part", "Missed", "Took part", "Canceled"]
+    expect tab.texts(css("tbody .when"))[2..]
+      == ["Mon, Mar 1 at 10:00 AM", "Tue, Mar 9 at 10:00 AM"]
+  })
+}
+
+test "naming a spoiler after both are booked cancels nothing, and tells all three"
+    with scenarios, test_tabs {
+  play(() => {
+    Cast { rae, sam, vic, rooms, .. } = Cast()
+    hands = post_study(rae, "Hands")
+    book(sam, vic, rooms, add_session(sam, rooms, 4))
+    book(rae, vic, hands, add_session(rae, hands, 9))
+    expect not rae.send(Server.applicants.list(hands))[0].has_clash
+    name_spoilers(rae, hands, [rooms])
+
+    expect rae.open_tab("/lab/{hands}?tab=participants").texts(css("tbody .badge"))
+      == ["Booked", "Now clashes with another study"]
+    expect sam.send(Server.applicants.list(rooms))[0].has_clash
+    expect vic.open_tab("/studies/{hands}")
+      .screen()
+      .contains("Too late: your Mar 4 session of “Rooms” spoils it.")
   })
 }

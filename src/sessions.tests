@@ -33,7 +33,7 @@ test "a researcher adds weekly dates, resizes one and cancels another" with scen
     rae = researcher("rae")
     doors = post_study(rae, "Doors")
     _ = add_session(rae, doors, 10)
-    tab = rae.open_tab("/lab/{doors}")
+    tab = rae.open_tab("/lab/{doors}?tab=dates")
     tab.type("Day", "2027-03-04")
     tab.type("Time", "14:30")
     tab.type(css("[name=places]"), "2")

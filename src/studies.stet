@@ -1,24 +1,38 @@
 // What a researcher does with their own studies.
 import calls { Edit }
-import server/backend { Tx, User }
+import server/backend { Now, Tx, User }
 import ./account
 import ./rows/study { Details, Study }
 import ./state { State }
 
-pub data OwnStudy { key id: Text, details: Details, is_open: Bool }
+pub data OwnStudy {
+  key id: Text,
+  details: Details,
+  is_open: Bool,
+  waiting: Int,
+  upcoming_dates: Int,
+}
 
 // A study that could be named as a spoiler.
 pub data Choice { key id: Text, title: Text, researcher: Text }
 
 // The newest comes first.
-export query mine(user: User, db: State) -> List<OwnStudy> {
-  db.own_studies(user).map((id, study) => shown(id, study)).reversed()
+export query mine(user: User, db: State, now: Now) -> List<OwnStudy> {
+  db.own_studies(user).map((id, study) => shown(user, db, now, id, study)).reversed()
 }
 
-export query one(user: User, db: State, id: Text) -> OwnStudy { shown(id, db.own_study(user, id)) }
+export query one(user: User, db: State, now: Now, id: Text) -> OwnStudy {
+  shown(user, db, now, id, db.own_study(user, id))
+}
 
-fn shown(id: Str, study: Study) -> OwnStudy {
-  OwnStudy { id, details: study.details, is_open: study.is_open }
+fn shown(user: User, db: State, now: Moment, id: Str, study: Study) -> OwnStudy {
+  OwnStudy {
+    id,
+    details: study.details,
+    is_open: study.is_open,
+    waiting: db.applicants(user, id).count(((_, it)) => it.status is :waiting),
+    upcoming_dates: db.upcoming_sessions(id, now).size,
+  }
 }
 
 // Closed studies are here too, since people who did one still know its trick.

@@ -24,7 +24,14 @@ view LabScreen() at "/lab" in Shell {
           <h2><a href="/lab/{study.id}">{study.details.title}</a></h2>
           <Facts details={study.details}/>
         </div>
-        if not study.is_open { <span class="badge">"Closed"</span> }
+        if study.waiting > 0 { <span class="badge primary">"{study.waiting} waiting"</span> }
+        if not study.is_open {
+          <span class="badge">"Closed"</span>
+        } else if study.upcoming_dates == 0 {
+          <span class="badge warning">"Needs dates"</span>
+        } else {
+          <span class="badge">"{study.upcoming_dates.with_noun("date", "dates")} to come"</span>
+        }
       </li>
     }
   </ul>

@@ -8,12 +8,19 @@ import ./layout { Field }
 import ./wording
 
 pub view SessionList(study_id: Text, sessions: [OwnSession]) {
-  if sessions.is_empty() {
-    <p class="empty">"Add a date, so that volunteers can apply."</p>
-  }
-  <ul class="list sessions">
-    for session in sessions { <SessionRow study_id={study_id} session={session}/> }
-  </ul>
+  <div class="halves">
+    if sessions.is_empty() {
+      <p class="empty">"Add a date, so that volunteers can apply."</p>
+    } else {
+      <ul class="list sessions">
+        for session in sessions { <SessionRow study_id={study_id} session={session}/> }
+      </ul>
+    }
+    <NewSessionForm study_id={study_id}/>
+  </div>
+}
+
+view NewSessionForm(study_id: Text) {
   <form
     class="card"
     on.submit={
@@ -33,7 +40,7 @@ pub view SessionList(study_id: Text, sessions: [OwnSession]) {
         </select>
       </label>
     </div>
-    <button><Icon name={icons.calendar_plus}/>"Add date"</button>
+    <button class="primary"><Icon name={icons.calendar_plus}/>"Add date"</button>
   </form>
 }
 

@@ -22,7 +22,7 @@ view NewStudyScreen() at "/lab/new" in Shell {
     on.submit={
       id = await Server.studies.post(form)
       form.reset()
-      router.push("/lab/{id}")
+      router.push("/lab/{id}?tab=dates")
     }
   >
     <StudyFields study={edit @draft} choices={@choices}/>

@@ -11,6 +11,8 @@ pub fn pay(amount: Money) -> Text {
   locale.money(amount, currency, decimals: if amount.units % 100 == 0 { 0 } else { 2 })
 }
 
+pub fn total_pay(amounts: [Money]) -> Text { pay(Money.units(amounts.sum(it => it.units))) }
+
 // Such as "Thu, Mar 4".
 pub fn day(date: time.Date) -> Text {
   "{locale.date(date, :short_weekday)}, {locale.date(date, :month_and_day)}"
