@@ -1,5 +1,7 @@
+import test_tabs { css }
 import server/scenarios { TestClient, kill, start, wait }
 import ./account { joined }
+import ./applicants { book, record }
 import ./main { play }
 import ./sessions { add_session }
 import ./studies { post_study, researcher, study_details }
@@ -91,5 +93,45 @@ test "an application that's sent again after a restart is saved once" with scena
     start([])
     same_call.send(call)
     expect application_to(vic, doors).standing.attempt == 1
+  })
+}
+
+test "My sessions sorts a volunteer's applications, and adds up their pay"
+    with scenarios, test_tabs {
+  play(() => {
+    (rae, vic) = (researcher("rae"), joined("vic"))
+    expect vic.open_tab("/sessions").is_visible("Find a study")
+    [came, missed, late, soon, dropped, hoped, lapsed] = [
+      "Came", "Missed", "Late", "Soon", "Dropped", "Hoped", "Lapsed",
+    ].map(it => post_study(rae, it)) else never
+    for (study, day, hour) in [
+      (came, 1, 10),
+      (missed, 1, 11),
+      (late, 20, 9),
+      (soon, 5, 9),
+      (dropped, 9, 9),
+    ] {
+      book(rae, vic, study, add_session(rae, study, day, hour))
+    }
+
+    vic.send(applying(hoped, [add_session(rae, hoped, 12)]))
+    vic.send(applying(lapsed, [add_session(rae, lapsed, 1, hour: 12)]))
+    wait(4h)
+    record(rae, vic, came, true)
+    record(rae, vic, missed, false)
+
+    tab = vic.open_tab("/sessions")
+    expect tab.texts(css(".to-come h3")) == ["Soon", "Dropped", "Late"]
+    tab.click("Withdraw from Dropped")
+    tab.click("Withdraw")
+    expect tab.texts(css(".stats dd")) == ["2", "$40", "1", "$20"]
+    expect tab.texts(css(".to-come p"))
+      == ["Fri, Mar 5 at 9:00 AM · Room 1 · $20", "Sat, Mar 20 at 9:00 AM · Room 1 · $20"]
+    expect tab.texts(css(".waiting p")) == [
+      "Offered Fri, Mar 12 at 10:00 AM",
+      "The dates that you offered have passed or been canceled.",
+    ]
+    expect tab.texts(css(".earlier .badge")) == ["Withdrawn", "Missed", "Took part"]
+    expect tab.count(css(".earlier button")) == 0
   })
 }

@@ -7,6 +7,7 @@ import ./account_screen
 import ./board_screen
 import ./lab_screen
 import ./manage_screen
+import ./my_sessions_screen
 import ./people_screen
 import ./reset_screens
 import ./sign_in { SignInForm }

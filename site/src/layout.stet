@@ -27,7 +27,6 @@ pub view Plain(children: view()) in Layout { <main class="flow narrow">children(
 // Goes around the screens that need an account.
 pub view Shell(children: view()) in Layout {
   live me = await Server.account.me()
-  live section = Text(router.segments().first() else "studies")
 
   // This shows what other people have done meanwhile.
   task live { await Server.follow_changes() }
@@ -36,21 +35,18 @@ pub view Shell(children: view()) in Layout {
     <header>
       <a class="brand" href="/"><Icon name={icons.rectangle_goggles}/>"Which Study First"</a>
       <nav>
-        <a href="/" aria-current={if @section == "studies" { "page" }}>
-          <Icon name={icons.layout_grid}/>
-          "Studies"
-        </a>
+        <NavLink href="/" section="studies" icon={icons.layout_grid} label="Studies"/>
+        <NavLink
+          href="/sessions"
+          section="sessions"
+          icon={icons.calendar_check}
+          label="My sessions"
+        />
         if @me.role is not :volunteer {
-          <a href="/lab" aria-current={if @section == "lab" { "page" }}>
-            <Icon name={icons.flask_conical}/>
-            "My lab"
-          </a>
+          <NavLink href="/lab" section="lab" icon={icons.flask_conical} label="My lab"/>
         }
         if @me.role is :admin {
-          <a href="/people" aria-current={if @section == "people" { "page" }}>
-            <Icon name={icons.users}/>
-            "People"
-          </a>
+          <NavLink href="/people" section="people" icon={icons.users} label="People"/>
         }
       </nav>
       <div class="row">
@@ -70,6 +66,15 @@ pub view Shell(children: view()) in Layout {
     </header>
     <main class="flow">children()</main>
   </div>
+}
+
+// `section` is the first segment of the addresses that the link stands for.
+view NavLink(section: Str, icon: icons.Drawing, label: Str, ...a) {
+  live is_current = (router.segments().first() else "studies") == section
+
+  <a aria-current={if @is_current { "page" }} ...>
+    <Icon name={icon}/>{label}
+  </a>
 }
 
 // An input and its label. If what's typed is refused, Stet puts the reason after the label, inside
