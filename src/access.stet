@@ -52,6 +52,17 @@ pub fn State.study_to_close(self, user: User, id: Str) -> Study {
   found
 }
 
+// ## Shortlists
+
+// The ids are in the order that they were added. A claim in main.stet makes this the only way to
+// look inside a shortlist.
+pub fn State.own_shortlist(self, user: User) -> List<Text> {
+  claim result.is_empty() or @shortlists.row(user.id)?.owner == user.id
+
+  stored = @shortlists.get(user.id) else return []
+  stored.read(private_rows.read_as(user.id))?.study_ids else []
+}
+
 // ## Applications
 // An application is only for its volunteer and its study's researcher to see.
 

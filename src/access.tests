@@ -19,6 +19,7 @@ test "each route keeps users apart" with scenarios {
     :shared("/_calls/reset/*"),
     :shared("/_calls/board/*"),
     :shared_input("POST /_calls/applications/apply", "study_id"),
+    :shared_input("POST /_calls/shortlist/set", "study_id"),
     // A researcher may name anyone's study as a spoiler.
     :shared_reply("/_calls/studies/spoiler_choices"),
     :shared_input("POST /_calls/studies/post /_calls/studies/revise", "spoilers"),

@@ -5,7 +5,7 @@ import ./applications { OpenDate, OwnApplication, Terms }
 import ./rows/study { Details, Study }
 import ./state { State }
 
-pub data Listing { key id: Text, details: Details, researcher: Text }
+pub data Listing { key id: Text, details: Details, researcher: Text, is_shortlisted: Bool }
 pub data Link { key id: Text, title: Text }
 
 pub data StudyPage {
@@ -22,16 +22,21 @@ pub data StudyPage {
 }
 
 // The open studies, newest first.
-export query list(_user: User, db: State) -> List<Listing> {
-  open_studies(db).reversed().map(((id, study)) => listing(db, id, study))
+export query list(user: User, db: State) -> List<Listing> {
+  open_studies(db).reversed().map(((id, study)) => listing(user, db, id, study))
 }
 
 fn open_studies(db: State) -> List<(Text, Study)> {
   db.studies.all().to_list().filter(((_, it)) => it.is_open)
 }
 
-fn listing(db: State, id: Str, study: Study) -> Listing {
-  Listing { id, details: study.details, researcher: account.name_of(db, study.researcher_id) }
+fn listing(user: User, db: State, id: Str, study: Study) -> Listing {
+  Listing {
+    id,
+    details: study.details,
+    researcher: account.name_of(db, study.researcher_id),
+    is_shortlisted: db.own_shortlist(user).has(id),
+  }
 }
 
 pub fn link(db: State, id: Str) -> Link { Link { id, title: db.study(id).details.title } }
@@ -40,7 +45,7 @@ export query study(user: User, db: State, now: Now, id: Text) -> StudyPage {
   found = db.study(id)
   spoiled = open_studies(db).filter(((_, other)) => other.details.spoilers.has(id))
   StudyPage {
-    listing: listing(db, id, found),
+    listing: listing(user, db, id, found),
     terms: Terms(id, found.details),
     is_open: found.is_open,
     spoils: spoiled.map(((other_id, _)) => link(db, other_id)),

@@ -10,10 +10,14 @@ import server/compression
 import server/config
 import server/earlier_pages
 import server/http
+import server/private_rows
 import server/saved_state
 import ./people
 import ./routes
 import ./state { database }
+
+// Only own_shortlist can look inside a saved shortlist, and it only opens the caller's own.
+claim never uses private_rows.read_as except [state.State.own_shortlist]
 
 fn main() {
   system.private_file_modes()  // so that this machine's other users can't read what it saves

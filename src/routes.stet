@@ -9,6 +9,7 @@ import ./board
 import ./people
 import ./reset
 import ./sessions
+import ./shortlist
 import ./state { database }
 import ./studies
 
@@ -28,6 +29,7 @@ pub fn add(edit router: backend.Router) {
   people.add_routes(edit router)
   reset.add_routes(edit router)
   sessions.add_routes(edit router)
+  shortlist.add_routes(edit router)
   studies.add_routes(edit router)
   backend.add_sign_out(edit router, database)
   router.background(() => account_mail.send_codes(database))

@@ -11,6 +11,7 @@ import calls { Seen }
 import time
 import server/backend { User }
 import server/members
+import server/private_rows { Private }
 import server/saved_state { Tx }
 import server/store
 import /share/money { Money }
@@ -23,11 +24,13 @@ import ./rows/study { Note, Study }
 pub type UserName = Text
   where not it.is_blank() and it.char_count() <= 100, "Enter a name of up to 100 characters."
 
-// Every user may read the tables that are `pub`.
+pub data Shortlist { study_ids: List<Text> }
+
 pub type State {
-  pub names: store.Table<Text, UserName> = store.Table(),            // by user id
-  pub studies: store.Table<Text, Study> = store.Table(),             // by id
-  pub sessions: store.Table<(Text, Text), Session> = store.Table(),  // by study and id
+  pub names: store.Table<Text, UserName> = store.Table(),                 // by user id
+  pub studies: store.Table<Text, Study> = store.Table(),                  // by id
+  pub sessions: store.Table<(Text, Text), Session> = store.Table(),       // by study and id
+  pub shortlists: store.Table<Text, Private<Shortlist>> = store.Table(),  // by user id
 
   // These are by volunteer and study, so nobody can be booked twice for one study. Other modules
   // only get them through access.stet.
@@ -57,13 +60,20 @@ pub State is saved_state.Stored {
   // shows that no mutation can break its rule. rules.stet spells them out.
   fn rules(before: State, after: State, edit tx: Tx) {
     // A new table won't compile until it's listed here.
-    State { names, studies: _, sessions: _, applications: _ } = after
+    State { names, studies: _, sessions: _, shortlists, applications: _ } = after
 
     only_own_name = names.all_changes(before.names, (member_id, _, _) => member_id == tx.user_id)
     tx.guard_rule(
       "only an admin can set someone else's name",
       only_own_name or tx.role >= Role.admin.rank(),
     )
+
+    only_own_shortlist = shortlists.all_changes(before.shortlists, (owner_id, _, row) => {
+      owner_id == tx.user_id and (row?.owner else owner_id) == owner_id
+    })
+
+    kept_shortlists = tx.keeps_rule("only its owner changes a shortlist", only_own_shortlist)
+    proved require kept_shortlists
 
     kept_studies = tx.keeps_rule(
       "a study is only changed by its researcher or closed by an admin, and is never deleted",

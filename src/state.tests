@@ -174,3 +174,9 @@ test "a session isn't shrunk or canceled from under the people who are booked fo
     db => db.sessions.put(("doors", "12"), changed),
   ) == (changed.places == 2)
 }
+
+test "only its owner changes a shortlist" {
+  vics = Private("vic", Shortlist { study_ids: ["doors"] })
+  expect is_allowed("vic", :volunteer, db => db.shortlists.put("vic", vics))
+  expect not is_allowed("ada", :admin, db => db.shortlists.put(each("vic", "ada"), vics))
+}

@@ -3,6 +3,7 @@ import text_search
 import ../../src/board { Listing }
 import ../../src/rows/study { Topic }
 import ./layout { Shell }
+import ./shortlist_button { ShortlistButton }
 import ./study_parts { Facts, Pattern }
 import ./wording
 
@@ -55,6 +56,12 @@ view StudyCard(listing: Listing) {
 
   <li class="card study">
     <Pattern topic={@details.topic} class="banner"/>
+    <ShortlistButton
+      study_id={listing.id}
+      title={@details.title}
+      is_saved={listing.is_shortlisted}
+      class="corner"
+    />
     <div class="about">
       <hgroup>
         <h2><a href="/studies/{listing.id}">{@details.title}</a></h2>

@@ -5,6 +5,7 @@ import ../../src/board { Link, StudyPage }
 import ./application_parts { ApplicationStatus, StatusBadge, WithdrawButton }
 import ./apply_form { ApplyForm }
 import ./layout { Shell }
+import ./shortlist_button { ShortlistButton }
 import ./study_parts { Facts, Pattern }
 import ./wording
 import ../../src/studies
@@ -20,11 +21,21 @@ view StudyScreen(id: Text) at "/studies/{id}" in Shell {
       <h1>{@details.title}</h1>
       <p>"{wording.topic(@details.topic)} · {@study.listing.researcher}"</p>
     </hgroup>
-    if @study.is_mine {
-      <a class="button" href="/lab/{id}">"Manage this study"</a>
-    } else if @study.may_close {
-      <button on.click={await Server.studies.close(id)}>"Close as admin"</button>
-    }
+    <div class="row">
+      if @study.is_mine {
+        <a class="button" href="/lab/{id}">"Manage this study"</a>
+      } else {
+        if @study.may_close {
+          <button class="ghost" on.click={await Server.studies.close(id)}>"Close as admin"</button>
+        }
+        <ShortlistButton
+          study_id={id}
+          title={@details.title}
+          is_saved={@study.listing.is_shortlisted}
+          has_words
+        />
+      }
+    </div>
   </header>
   <div class="halves">
     <div class="about">

@@ -1,0 +1,72 @@
+import test_tabs { css }
+import server/scenarios { TestClient, anonymous, kill, start, wait }
+import server/two_worlds
+import ./account { joined, signed_in }
+import ./applicants { Cast }
+import ./applications { applying }
+import ./main { play }
+import ./sessions { add_session }
+import ./studies { post_study, researcher }
+import ./board
+
+pub fn shortlist(volunteer: TestClient, study_ids: [Text]) {
+  for id in study_ids { volunteer.send(Server.shortlist.set(id, true)) }
+}
+
+fn shortlisted(volunteer: TestClient) -> List<Text> {
+  volunteer.send(Server.board.list()).filter(it => it.is_shortlisted).map(it => it.details.title)
+}
+
+test "a heart shortlists a study, lasts through a restart, and can be taken back"
+    with scenarios, test_tabs {
+  play(() => {
+    Cast { vic, doors, .. } = Cast()
+    tab = vic.open_tab("/")
+    tab.click("Shortlist Doors")
+    tab.click("Shortlist Rooms")
+    tab.click("Shortlist Rooms")
+    kill()
+    start([])
+    expect shortlisted(vic) == ["Doors"]
+    tab.visit("/studies/{doors}")
+    expect tab.texts(css(".heart")) == ["Shortlisted"]
+  })
+}
+
+test "a heart goes back if it can't be saved" with scenarios, test_tabs {
+  play(() => {
+    tab = Cast().vic.open_tab("/")
+    tab.set_network(:offline)
+    tab.click("Shortlist Doors")
+    expect tab.count(css(".heart[aria-pressed=true]")) == 1
+    wait(1m)
+    expect tab.count(css(".heart[aria-pressed=true]")) == 0
+  })
+}
+
+test "a shortlist holds thirty real studies, each once" with scenarios {
+  play(() => {
+    (rae, vic) = (researcher("rae"), joined("vic"))
+    ids = List.filled_by(31, i => post_study(rae, "Study {i}"))
+    shortlist(vic, ids[..30])
+    shortlist(vic, ids[..1])
+    expect shortlist(vic, ids[30..]) fails e and e.message.contains("holds 30 studies")
+    expect shortlist(vic, ["nothing"]) fails e and e.kind is :not_found
+    expect shortlisted(vic).size == 30
+  })
+}
+
+test "nobody else can tell what's on a shortlist, even its owner's researcher or an admin"
+    with scenarios {
+  set_time_limit(5m)
+  two_worlds.run(play, worlds => {
+    Cast { rae, sam, vic, doors, rooms } = Cast()
+    _ = add_session(rae, doors, 10)
+    vic.send(applying(rooms, [add_session(sam, rooms, 9)]))
+    _ = worlds.secretly(
+      owner: vic,
+      outsiders: [rae, sam, signed_in("admin"), joined("wen"), anonymous()],
+      () => vic.post_call(Server.shortlist.set(doors, true)),
+    )
+  })
+}
