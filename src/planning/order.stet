@@ -1,0 +1,71 @@
+// Puts studies in an order that spoils none of them, and finds the loops that would prevent one.
+import graph
+import ./clash { Visit }
+
+// A study that a volunteer hopes to do.
+pub data Candidate {
+  id: Text,
+  // The ids of the studies that would spoil this one.
+  spoilers: List<Text>,
+  booked: Visit? = none,
+  // The sessions that they could still be accepted for, soonest first.
+  dates: List<Visit> = [],
+}
+
+pub fn Candidate.spoils(self, other: Candidate) -> Bool { other.spoilers.has(@id) }
+
+// No study comes before one that it spoils.
+pub spec fn is_safe_order(studies: [Candidate]) -> Bool {
+  every later in 0..studies.size {
+    every earlier in 0..later { not studies[later].spoilers.has(studies[earlier].id) }
+  }
+}
+
+// `stuck` has the studies that can't be placed, since they're on a loop or have to follow one.
+pub data Sorted { order: List<Candidate>, stuck: List<Candidate> }
+
+// Each turn takes the first study that spoils none of the rest, so the given order breaks ties.
+pub fn sensitive_first(studies: [Candidate]) -> Sorted {
+  claim is_safe_order(result.order)
+  claim is_permutation(result.order + result.stuck, studies)
+
+  // It only gives up if whichever came next would spoil another.
+  claim every one in result.stuck {
+    any other in result.stuck { other.spoilers.has(one.id) }
+  }
+
+  var order = List<Candidate>(), left: List<Candidate> = studies
+  loop {
+    invariant is_safe_order(order) and is_permutation(order + left, studies)
+    invariant every placed in order {
+      every other in left { not placed.spoils(other) }
+    }
+
+    next = left.find_where(one => not left.any(other => one.spoils(other)))
+      else return Sorted { order, stuck: left }
+    order.push(left.remove(next))
+  }
+}
+
+// Each study in a loop has to come before the next, and the last before the first. Every link that
+// is part of any loop is in one of these, and each is as short as it can be.
+pub fn loops(studies: [Candidate]) -> List<List<Candidate>> {
+  comes_before = graph.Graph.of(studies, (edges, study) => {
+    for at, other in studies {
+      if other.spoils(study) { edges.add(at) }
+    }
+  })
+
+  var found = List<List<Candidate>>(), shown_links = Set<(Int, Int)>()
+  for from in 0..studies.size {
+    for to in comes_before.successors(from) {
+      if shown_links.has((from, to)) { continue }
+      way_back = comes_before.shortest_path(to, at => at == from) else continue
+      path = [from] + way_back
+      for i in 1..path.size { shown_links.add((path[i - 1], path[i])) }
+      found.push(path[..way_back.size].map(at => studies[at]))
+    }
+  }
+
+  found
+}
