@@ -77,6 +77,10 @@ pub fn State.own_applications(self, user: User) -> List<(Text, Application)> {
   @applications.all().under(user.id).map(row => (row.key().1, row.value()))
 }
 
+pub fn State.own_visits(self, user: User) -> List<Visit> {
+  @applications.all().under(user.id).keys().filter_map(key => @booked_visit(user.id, key.1))
+}
+
 pub fn State.own_conflict(self, user: User, study_id: Str, session: Session) -> Text? {
   @conflict(user.id, study_id, session)
 }

@@ -23,3 +23,10 @@ pub fn State.places_taken(self, study_id: Str, id: Str) -> Int {
 pub fn State.places_left(self, study_id: Str, id: Str, session: Session) -> Int {
   max(0, session.places - @places_taken(study_id, id))
 }
+
+// A visit to each session that's still to come and has a place, by its id, soonest first.
+pub fn State.open_visits(self, study_id: Str, now: Moment) -> Map<Text, Visit> {
+  with_places =
+    @upcoming_sessions(study_id, now).filter(((id, it)) => @places_left(study_id, id, it) > 0)
+  Map.of(with_places, ((id, session)) => (id, @visit_to(study_id, session)))
+}

@@ -7,6 +7,7 @@ import ./applicants
 import ./applications
 import ./board
 import ./people
+import ./plan
 import ./reset
 import ./sessions
 import ./shortlist
@@ -27,6 +28,7 @@ pub fn add(edit router: backend.Router) {
   applications.add_routes(edit router)
   board.add_routes(edit router)
   people.add_routes(edit router)
+  plan.add_routes(edit router)
   reset.add_routes(edit router)
   sessions.add_routes(edit router)
   shortlist.add_routes(edit router)

@@ -1,0 +1,85 @@
+// Gathers what one volunteer has arranged and what they hope to do, in the form that planning/ takes.
+import server/backend { User }
+import ./planning/clash { Visit }
+import ./planning/order { Candidate }
+import ./planning/schedule { Schedule, fits, rules_out }
+import ./state { State }
+
+pub data Outlook {
+  // All that they're booked for or have done.
+  arranged: List<Visit>,
+  // The studies that they've shortlisted, applied to or been booked for, and can still do.
+  studies: List<Candidate> = [],
+  // Why they can't do each of the others, by id.
+  out_of_reach: Map<Text, Text> = Map(),
+  // For each application that's waiting, the dates on it that could still be accepted.
+  offered: Map<Text, List<Visit>> = Map(),
+}
+
+pub fn Outlook.new(user: User, db: State, now: Moment) -> Outlook {
+  var outlook = Outlook { arranged: db.own_visits(user) }
+  for id in wanted_ids(user, db, now) {
+    if outlook.obstacle(user, db, now, id) is some(reason) {
+      outlook.out_of_reach[id] = reason
+    } else {
+      outlook.add(user, db, now, id)
+    }
+  }
+
+  outlook
+}
+
+fn wanted_ids(user: User, db: State, now: Moment) -> Set<Text> {
+  var ids = Set.of(db.own_shortlist(user))
+  for (id, saved) in db.own_applications(user) {
+    if saved.status is :waiting | :accepted and not db.has_begun(id, saved, now) { ids.add(id) }
+  }
+
+  ids
+}
+
+fn Outlook.obstacle(self, user: User, db: State, now: Moment, id: Str) -> Text? {
+  if @visit_to(id) is some(visit) { return if visit.starts <= now { "You've already taken part." } else { none } }
+
+  study = db.study(id)
+  if study.researcher_id == user.id { return "It's your own study." }
+  if @spoiled_by(study.details.spoilers, now) is some(spoiler_id) {
+    return "You've done “{db.study(spoiler_id).details.title}”, which spoils it."
+  }
+
+  is_waiting = db.own_application(user, id)?.status == :waiting
+  if study.is_open or is_waiting { none } else { "It's no longer taking applications." }
+}
+
+fn Outlook.add(edit self, user: User, db: State, now: Moment, id: Str) {
+  study = db.study(id)
+  var candidate = Candidate { id, spoilers: study.details.spoilers, booked: @visit_to(id) }
+  application = db.own_application(user, id)
+  for session_id, visit in db.open_visits(id, now) {
+    if candidate.booked is not none or not fits(visit, @arranged) { continue }
+    is_offered = application is some(sent) and sent.status is :waiting and sent.offered.has(session_id)
+    if is_offered { @offered.get_or_insert(id, []).push(visit) }
+    if is_offered or study.is_open { candidate.dates.push(visit) }
+  }
+
+  @studies.push(candidate)
+}
+
+pub fn Outlook.visit_to(self, study_id: Str) -> Visit? { @arranged.first_where(it => it.study_id == study_id) }
+
+// Returns the id of one of these spoilers that the volunteer has already been to.
+pub fn Outlook.spoiled_by(self, spoilers: [Text], now: Moment) -> Text? {
+  @arranged.first_where(it => it.starts <= now and spoilers.has(it.study_id))?.study_id
+}
+
+// This keeps to the dates that they've offered, unless others would let them do more studies.
+pub fn Outlook.schedule(self) -> Schedule {
+  as_offered = @studies.map(study => Candidate { ..study, dates: @offered.get(study.id) else study.dates })
+  (kept, free) = (Schedule(as_offered, @arranged), Schedule(@studies, @arranged))
+  if free.suggested.size > kept.suggested.size { free } else { kept }
+}
+
+// The ids of the studies that any one of these visits would leave without a date.
+pub fn Outlook.ruled_out_by(self, visits: [Visit]) -> List<Text> {
+  @studies.filter(study => visits.any(visit => rules_out(visit, study))).map(study => study.id)
+}

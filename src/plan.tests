@@ -1,0 +1,87 @@
+import server/scenarios { TestClient, wait }
+import ./account { joined }
+import ./applicants { Cast, book }
+import ./applications { applying }
+import ./main { play }
+import ./sessions { add_session }
+import ./shortlist { shortlist }
+import ./studies { post_study }
+
+with scenarios
+
+// Gives a line for each step of the plan.
+fn steps(volunteer: TestClient) -> List<Text> {
+  volunteer.send(Server.plan.mine()).steps.map(step => {
+    when = match step.timing {
+      :booked(slot) => "booked {slot.day.day}"
+      :offered(slot) => "offered {slot.day.day}"
+      :suggested(slot) => "suggested {slot.day.day}"
+      :blocked(others) => "blocked by {others.map(other => other.title).join(", ")}"
+      :no_dates => "no dates"
+    }
+
+    "{step.entry.details.title}: {when}"
+  })
+}
+
+test "the plan follows a volunteer from shortlist to booking, and passes over a full date" {
+  play(() => {
+    Cast { rae, sam, vic, doors, rooms } = Cast()
+    shortlist(vic, [rooms, doors])
+    expect steps(vic) == ["Doors: no dates", "Rooms: no dates"]
+
+    [full, ninth, twelfth] = [4, 9, 12].map(day => add_session(rae, doors, day)) else never
+    for day in [5, 9, 10, 15] { _ = add_session(sam, rooms, day, hour: 15) }
+    expect steps(vic) == ["Doors: suggested 4", "Rooms: suggested 5"]
+    book(rae, joined("wen"), doors, full)
+    expect steps(vic) == ["Doors: suggested 9", "Rooms: suggested 10"]
+    vic.send(applying(doors, [twelfth]))
+    expect steps(vic) == ["Doors: offered 12", "Rooms: suggested 15"]
+    book(rae, vic, doors, ninth)
+    expect steps(vic) == ["Doors: booked 9", "Rooms: suggested 10"]
+  })
+}
+
+test "the plan leaves an offered date if another would keep both open" {
+  play(() => {
+    Cast { rae, sam, vic, doors, rooms } = Cast()
+    vic.send(applying(rooms, [add_session(sam, rooms, 5)]))
+    shortlist(vic, [doors])
+    _ = add_session(rae, doors, 9)
+    expect steps(vic) == ["Doors: suggested 9", "Rooms: blocked by Doors"]
+    _ = add_session(sam, rooms, 12)
+    expect steps(vic) == ["Doors: suggested 9", "Rooms: suggested 12"]
+    expect vic.send(Server.plan.mine()).steps[1].puts_at_risk.map(it => it.title) == ["Doors"]
+  })
+}
+
+test "a booked spoiler blocks later dates, and once it has begun the study is out of reach" {
+  play(() => {
+    Cast { rae, sam, vic, doors, rooms } = Cast()
+    over = post_study(rae, "Over")
+    _ = add_session(rae, doors, 9)
+    shortlist(vic, [doors, rooms, over])
+    rae.send(Server.studies.close(over))
+    book(sam, vic, rooms, add_session(sam, rooms, 1))
+    expect steps(vic) == ["Doors: blocked by Rooms", "Rooms: booked 1"]
+
+    wait(1h)
+    expect steps(vic).is_empty()
+    expect vic.send(Server.plan.mine()).out_of_reach.map(it => it.reason) == [
+      "You've done “Rooms”, which spoils it.",
+      "You've already taken part.",
+      "It's no longer taking applications.",
+    ]
+  })
+}
+
+test "a spoiler waits until tomorrow for a study that was done this morning" {
+  play(() => {
+    Cast { rae, sam, vic, doors, rooms } = Cast()
+    book(rae, vic, doors, add_session(rae, doors, 1))
+    for day in [1, 2] { _ = add_session(sam, rooms, day, hour: 16) }
+    shortlist(vic, [rooms])
+    wait(3h)
+    expect steps(vic) == ["Rooms: suggested 2"]
+  })
+}
