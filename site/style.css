@@ -36,3 +36,6 @@ fieldset[name=code] { display: contents }
 .chips li { margin: 0 }
 .chips a { display: block; padding: 0.2rem 0.7rem; border: 1px solid var(--border); border-radius: 1rem; background: var(--card); color: inherit; text-decoration: none }
 .chips a:hover { border-color: var(--ring) }
+
+.caution { display: flex; gap: 0.4rem; font-size: 0.925em }
+.caution svg { flex: none; margin-top: 0.2em }

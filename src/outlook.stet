@@ -1,4 +1,5 @@
-// Gathers what one volunteer has arranged and what they hope to do, in the form that planning/ takes.
+// Gathers what one volunteer has arranged and what they hope to do, in the form that planning/
+// takes.
 import server/backend { User }
 import ./planning/clash { Visit }
 import ./planning/order { Candidate }
@@ -39,7 +40,9 @@ fn wanted_ids(user: User, db: State, now: Moment) -> Set<Text> {
 }
 
 fn Outlook.obstacle(self, user: User, db: State, now: Moment, id: Str) -> Text? {
-  if @visit_to(id) is some(visit) { return if visit.starts <= now { "You've already taken part." } else { none } }
+  if @visit_to(id) is some(visit) {
+    return if visit.starts <= now { "You've already taken part." } else { none }
+  }
 
   study = db.study(id)
   if study.researcher_id == user.id { return "It's your own study." }
@@ -57,7 +60,8 @@ fn Outlook.add(edit self, user: User, db: State, now: Moment, id: Str) {
   application = db.own_application(user, id)
   for session_id, visit in db.open_visits(id, now) {
     if candidate.booked is not none or not fits(visit, @arranged) { continue }
-    is_offered = application is some(sent) and sent.status is :waiting and sent.offered.has(session_id)
+    is_offered =
+      application is some(sent) and sent.status is :waiting and sent.offered.has(session_id)
     if is_offered { @offered.get_or_insert(id, []).push(visit) }
     if is_offered or study.is_open { candidate.dates.push(visit) }
   }
@@ -65,7 +69,9 @@ fn Outlook.add(edit self, user: User, db: State, now: Moment, id: Str) {
   @studies.push(candidate)
 }
 
-pub fn Outlook.visit_to(self, study_id: Str) -> Visit? { @arranged.first_where(it => it.study_id == study_id) }
+pub fn Outlook.visit_to(self, study_id: Str) -> Visit? {
+  @arranged.first_where(it => it.study_id == study_id)
+}
 
 // Returns the id of one of these spoilers that the volunteer has already been to.
 pub fn Outlook.spoiled_by(self, spoilers: [Text], now: Moment) -> Text? {
@@ -74,7 +80,8 @@ pub fn Outlook.spoiled_by(self, spoilers: [Text], now: Moment) -> Text? {
 
 // This keeps to the dates that they've offered, unless others would let them do more studies.
 pub fn Outlook.schedule(self) -> Schedule {
-  as_offered = @studies.map(study => Candidate { ..study, dates: @offered.get(study.id) else study.dates })
+  as_offered =
+    @studies.map(study => Candidate { ..study, dates: @offered.get(study.id) else study.dates })
   (kept, free) = (Schedule(as_offered, @arranged), Schedule(@studies, @arranged))
   if free.suggested.size > kept.suggested.size { free } else { kept }
 }

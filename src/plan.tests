@@ -1,11 +1,12 @@
+import test_tabs { css }
 import server/scenarios { TestClient, wait }
 import ./account { joined }
 import ./applicants { Cast, book }
-import ./applications { applying }
+import ./applications { application_to, applying }
 import ./main { play }
 import ./sessions { add_session }
 import ./shortlist { shortlist }
-import ./studies { post_study }
+import ./studies { name_spoilers, post_study }
 
 with scenarios
 
@@ -83,5 +84,73 @@ test "a spoiler waits until tomorrow for a study that was done this morning" {
     shortlist(vic, [rooms])
     wait(3h)
     expect steps(vic) == ["Rooms: suggested 2"]
+  })
+}
+
+// ## Through the page
+
+test "a volunteer reads their plan, and applies for a date that it suggests" with test_tabs {
+  play(() => {
+    Cast { rae, sam, vic, doors, rooms } = Cast()
+    tab = vic.open_tab("/plan")
+    expect tab.is_visible("Browse the studies")
+    hands = post_study(rae, "Hands", [rooms])
+    _ = add_session(rae, doors, 9)
+    for day in [5, 12] { _ = add_session(sam, rooms, day) }
+    shortlist(vic, [rooms, hands, doors])
+    tab.reload()
+
+    expect tab.texts(css(".steps h3")) == ["Doors", "Hands", "Rooms"]
+    expect tab.texts(css(".timing")) == [
+      "Suggested: Tue, Mar 9 at 10:00 AM",
+      "It has no open dates just now.",
+      "Suggested: Fri, Mar 12 at 10:00 AM",
+    ]
+    expect tab.texts(css(".caution")) == [
+      "Has to follow “Hands” and “Doors”, which it spoils.",
+      "That date would leave no date for “Hands”.",
+    ]
+    expect tab.is_visible("With a date: 2 of 3, paying $40 in all.")
+
+    tab.click("Drop Hands")
+    tab.click("Apply to Rooms")
+    tab.click("Apply")
+    expect tab.texts(css(".steps .badge")) == ["Applied"]
+    expect application_to(vic, rooms).offered.map(date => date.slot.day.day) == [12]
+  })
+}
+
+test "a loop is pointed out, and dropping one of its studies puts the rest in order"
+    with test_tabs {
+  play(() => {
+    Cast { rae, sam, vic, doors, rooms } = Cast()
+    hands = post_study(rae, "Hands", [doors])
+    name_spoilers(sam, rooms, [hands])
+    shortlist(vic, [doors, hands, rooms, post_study(sam, "Colors")])
+
+    tab = vic.open_tab("/plan")
+    expect tab.texts(css(".loop a")) == ["Doors", "Rooms", "Hands"]
+    expect tab.texts(css(".loop small"))
+      == ["has to come before “Rooms”", "has to come before “Hands”", "has to come before “Doors”"]
+    expect tab.texts(css(".steps h3")) == ["Colors"]
+    tab.click("Drop Rooms")
+    expect tab.count(css(".loop")) == 0
+    expect tab.texts(css(".steps h3")) == ["Hands", "Doors", "Colors"]
+  })
+}
+
+test "a loop through a booking offers Withdraw, and a spoiled study says what spoiled it"
+    with test_tabs {
+  play(() => {
+    Cast { sam, vic, doors, rooms, .. } = Cast()
+    name_spoilers(sam, rooms, [doors])
+    book(sam, vic, rooms, add_session(sam, rooms, 1))
+    shortlist(vic, [doors])
+    tab = vic.open_tab("/plan")
+    expect tab.is_visible("Drop Doors") and tab.is_visible("Withdraw from Rooms")
+    wait(1h)
+    tab.reload()
+    expect tab.count(css(".loop")) == 0
+    expect tab.texts(css(".out-of-reach small")) == ["You've done “Rooms”, which spoils it."]
   })
 }

@@ -9,6 +9,7 @@ import ./lab_screen
 import ./manage_screen
 import ./my_sessions_screen
 import ./people_screen
+import ./plan_screen
 import ./reset_screens
 import ./sign_in { SignInForm }
 import ./study_form

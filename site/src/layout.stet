@@ -36,6 +36,7 @@ pub view Shell(children: view()) in Layout {
       <a class="brand" href="/"><Icon name={icons.rectangle_goggles}/>"Which Study First"</a>
       <nav>
         <NavLink href="/" section="studies" icon={icons.layout_grid} label="Studies"/>
+        <NavLink href="/plan" section="plan" icon={icons.list_ordered} label="My plan"/>
         <NavLink
           href="/sessions"
           section="sessions"

@@ -24,6 +24,9 @@ pub fn when(date: time.Date, of_day: time.TimeOfDay) -> Text {
 
 pub fn slot(of: Slot) -> Text { when(of.day, of.time) }
 
+// Such as “Doors” and “Rooms”.
+pub fn titles(all: [Text]) -> Text { locale.list(all.map(title => "“{title}”")) }
+
 pub table status(of: Status) -> Str {
   :waiting   => "Applied"
   :accepted  => "Booked"

@@ -1,0 +1,62 @@
+// A volunteer's plan. Loops come first, since they need a decision.
+import icons { Icon }
+import ../../src/plan { OutOfReach, Step }
+import ./layout { Shell }
+import ./plan_loop { Loop }
+import ./plan_step { DropButton, StepRow }
+import ./wording
+
+view PlanScreen() at "/plan" in Shell {
+  live plan = await Server.plan.mine()
+
+  <title>"My plan"</title>
+  <header>
+    <hgroup>
+      <h1>"My plan"</h1>
+      <p>"Your shortlist and applications, in an order that spoils none of them."</p>
+    </hgroup>
+    <span class="badge"><Icon name={icons.lock}/>"Only you can see this"</span>
+  </header>
+  if @plan.steps.is_empty() and @plan.loops.is_empty() {
+    <p class="empty">
+      "Tap the heart on a few studies, and they'll be put in order here."
+      <a href="/">"Browse the studies"</a>
+    </p>
+  }
+  for members in @plan.loops key members.map(it => it.id).join(" ") { <Loop members={members}/> }
+  if not @plan.steps.is_empty() { <Steps steps={@plan.steps}/> }
+  if not @plan.out_of_reach.is_empty() { <OutOfReachList studies={@plan.out_of_reach}/> }
+}
+
+view Steps(steps: [Step]) {
+  live dated = steps.filter(step => step.timing is not :blocked(_) | :no_dates)
+  live pay =
+    wording.total_pay(@dated.map(step => step.entry.application?.pay else step.entry.details.pay))
+
+  <div class="stack">
+    <hgroup>
+      <h2>"Do them in this order"</h2>
+      <p class="plan-total">"With a date: {@dated.size} of {steps.size}, paying {@pay} in all."</p>
+    </hgroup>
+    <ol class="study-rows steps">
+      for i, step in steps key step.entry.id { <StepRow step={step} number={i + 1}/> }
+    </ol>
+  </div>
+}
+
+view OutOfReachList(studies: [OutOfReach]) {
+  <div class="stack">
+    <h2>"Done or out of reach"</h2>
+    <ul class="list out-of-reach">
+      for study in studies key study.entry.id {
+        <li>
+          <div>
+            <a href="/studies/{study.entry.id}">{study.entry.details.title}</a>
+            <small>{study.reason}</small>
+          </div>
+          <DropButton entry={study.entry}/>
+        </li>
+      }
+    </ul>
+  </div>
+}

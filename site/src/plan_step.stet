@@ -1,0 +1,112 @@
+// One study in a volunteer's plan, with its date and what to do about it.
+import calls
+import icons { Icon }
+import widgets/dialog
+import ../../src/applications { Slot }
+import ../../src/board { Link }
+import ../../src/plan { Entry, Step }
+import ../../src/shortlist
+import ../../src/state { Offer }
+import ./application_parts { WithdrawButton }
+import ./wording
+
+pub view StepRow(step: Step, number: Int) {
+  live entry = step.entry
+  live pay = @entry.application?.pay else @entry.details.pay
+
+  <li class="card step">
+    <span
+      class="order-number"
+      class.undated={step.timing is :blocked(_) | :no_dates}
+      aria-hidden="true"
+    >
+      "{number}"
+    </span>
+    <div class="grow">
+      <h3><a href="/studies/{@entry.id}">{@entry.details.title}</a></h3>
+      <p class="timing"><When step={step}/></p>
+      <p class="muted">
+        "{wording.pay(@pay)} · {@entry.details.minutes} min · {@entry.details.place}"
+      </p>
+      <Cautions step={step}/>
+    </div>
+    <div class="row">
+      <DropButton entry={@entry}/>
+      match step.timing {
+        :booked(_) => <span class="badge success">"Booked"</span>
+        :offered(_) => <span class="badge primary">"Applied"</span>
+        :suggested(slot) if @entry.application is none => <ApplyButton entry={@entry} slot={slot}/>
+        :suggested(_) => <a class="button" href="/studies/{@entry.id}">"Change your dates"</a>
+        else => ""
+      }
+    </div>
+  </li>
+}
+
+view When(step: Step) {
+  match step.timing {
+    :booked(slot) | :offered(slot) => <strong>{wording.slot(slot)}</strong>
+    :suggested(slot) => <span>"Suggested: "<strong>{wording.slot(slot)}</strong></span>
+    :blocked(others) => <span class="danger">"None of its dates fits with {titles(others)}."</span>
+    :no_dates => <span class="muted">"It has no open dates just now."</span>
+  }
+}
+
+view Cautions(step: Step) {
+  if not step.follows.is_empty() {
+    <p class="caution follows">
+      <Icon name={icons.corner_down_right}/>
+      "Has to follow {titles(step.follows)}, which it spoils."
+    </p>
+  }
+  if not step.puts_at_risk.is_empty() {
+    which = if step.entry.application is none { "That date" } else { "A date that you offered" }
+    <p class="caution warning">
+      <Icon name={icons.triangle_alert}/>
+      "{which} would leave no date for {titles(step.puts_at_risk)}."
+    </p>
+  }
+  if step.entry.application?.conflict is some(conflict) {
+    <p class="caution danger"><Icon name={icons.triangle_alert}/>{conflict}</p>
+  }
+}
+
+fn titles(links: [Link]) -> Text { wording.titles(links.map(link => link.title)) }
+
+view ApplyButton(entry: Entry, slot: Slot) {
+  live decision = calls.deciding_on(entry.terms)
+
+  <button
+    aria-label="Apply to {entry.details.title}"
+    on.click={
+      offer = Offer { session_ids: [slot.id] }
+      question = "Apply to “{entry.details.title}” for {wording.slot(slot)}?"
+      if await dialog.confirm(question, detail: small_print(entry), accept: "Apply") {
+        await Server.applications.apply(@decision.seen, offer)
+      }
+    }
+  >
+    "Apply for this date"
+  </button>
+}
+
+fn small_print(entry: Entry) -> Text {
+  sharing = "The researcher will see your name and email address."
+  requirements = entry.details.requirements
+  if requirements.is_blank() { sharing } else { "{sharing} Who can take part: {requirements}" }
+}
+
+// An application keeps a study in the plan, so that has to be withdrawn first.
+pub view DropButton(entry: Entry) {
+  if entry.application is some(application) {
+    <WithdrawButton application={application}/>
+  } else {
+    <button
+      class="ghost small"
+      aria-label="Drop {entry.details.title}"
+      on.click={await Server.shortlist.set(entry.id, false)}
+    >
+      "Drop"
+    </button>
+  }
+}
