@@ -17,10 +17,12 @@ pub fn State.study(self, id: Str) -> Study {
   @studies.get(id) else fail calls.not_found("There's no such study.")
 }
 
+pub fn State.title(self, id: Str) -> Text { @study(id).details.title }
+
+pub fn has_posted(user: User, study: Study) -> Bool { study.researcher_id == user.id }
+
 // Someone who is no longer a researcher doesn't run the studies that they posted.
-pub fn runs(user: User, study: Study) -> Bool {
-  is_researcher(user) and study.researcher_id == user.id
-}
+pub fn runs(user: User, study: Study) -> Bool { is_researcher(user) and has_posted(user, study) }
 
 pub fn State.own_study(self, user: User, id: Str) -> Study {
   claim if succeeds {

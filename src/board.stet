@@ -1,12 +1,39 @@
-// The studies, as volunteers browse them.
+// The studies as a volunteer browses them, with warnings of what each would cost them.
+import time
 import server/backend { Now, User }
 import ./account
 import ./applications { OpenDate, OwnApplication, Terms }
+import ./outlook { Outlook }
+import ./rows/application { Status }
 import ./rows/study { Details, Study }
 import ./state { State }
 
-pub data Listing { key id: Text, details: Details, researcher: Text, is_shortlisted: Bool }
+pub data Listing {
+  key id: Text,
+  details: Details,
+  researcher: Text,
+  // The first day that has a place.
+  next_day: time.Date?,
+  is_mine: Bool,
+  is_shortlisted: Bool,
+  status: Status?,
+  advice: Advice,
+}
+
+// How a study bears on those in the user's plan. Each is given by its title.
+pub data Advice {
+  // A study that they've done, and that has spoiled this one.
+  spoiled_by: Text? = none,
+  do_first: List<Text> = [],
+  do_later: List<Text> = [],
+  // These spoil this study and are spoiled by it.
+  either_or: List<Text> = [],
+}
+
 pub data Link { key id: Text, title: Text }
+
+// `rules_out` has the titles of the studies in the user's plan that it would leave without a date.
+pub data StudyDate { date: OpenDate, rules_out: List<Text>, is_suggested: Bool }
 
 pub data StudyPage {
   listing: Listing,
@@ -15,45 +42,83 @@ pub data StudyPage {
   // The open studies that this one spoils, and all those that spoil it.
   spoils: List<Link>,
   spoilers: List<Link>,
-  dates: List<OpenDate>,
+  dates: List<StudyDate>,
   application: OwnApplication?,
-  is_mine: Bool,
+  may_manage: Bool,
   may_close: Bool,
 }
 
 // The open studies, newest first.
-export query list(user: User, db: State) -> List<Listing> {
-  open_studies(db).reversed().map(((id, study)) => listing(user, db, id, study))
+export query list(user: User, db: State, now: Now) -> List<Listing> {
+  outlook = Outlook(user, db, now)
+  open_studies(db).reversed().map(((id, study)) => listing(user, db, now, outlook, id, study))
+}
+
+export query study(user: User, db: State, now: Now, id: Text) -> StudyPage {
+  (found, outlook) = (db.study(id), Outlook(user, db, now))
+  spoiled = open_studies(db).filter(((_, other)) => other.details.spoilers.has(id))
+  StudyPage {
+    listing: listing(user, db, now, outlook, id, found),
+    terms: Terms(id, found.details),
+    is_open: found.is_open,
+    spoils: spoiled.map(((other_id, _)) => link(db, other_id)),
+    spoilers: found.details.spoilers.map(other_id => link(db, other_id)),
+    dates: study_dates(user, db, now, outlook, id),
+    application: db.own_application(user, id)
+      .map(saved => applications.shown(user, db, now, id, saved)),
+    may_manage: state.runs(user, found),
+    may_close: found.is_open and state.may_close(user, found),
+  }
 }
 
 fn open_studies(db: State) -> List<(Text, Study)> {
   db.studies.all().to_list().filter(((_, it)) => it.is_open)
 }
 
-fn listing(user: User, db: State, id: Str, study: Study) -> Listing {
+fn listing(user: User, db: State, now: Moment, outlook: Outlook, id: Str, study: Study) -> Listing {
   Listing {
     id,
     details: study.details,
     researcher: account.name_of(db, study.researcher_id),
+    next_day: db.open_visits(id, now).values().first()?.day,
+    is_mine: state.has_posted(user, study),
     is_shortlisted: db.own_shortlist(user).has(id),
+    status: db.own_application(user, id)?.status,
+    advice: if state.has_posted(user, study) {
+      Advice {}
+    } else {
+      advice(db, now, outlook, id, study.details.spoilers)
+    },
   }
 }
 
-pub fn link(db: State, id: Str) -> Link { Link { id, title: db.study(id).details.title } }
-
-export query study(user: User, db: State, now: Now, id: Text) -> StudyPage {
-  found = db.study(id)
-  spoiled = open_studies(db).filter(((_, other)) => other.details.spoilers.has(id))
-  StudyPage {
-    listing: listing(user, db, id, found),
-    terms: Terms(id, found.details),
-    is_open: found.is_open,
-    spoils: spoiled.map(((other_id, _)) => link(db, other_id)),
-    spoilers: found.details.spoilers.map(other_id => link(db, other_id)),
-    dates: applications.open_dates(user, db, now, id),
-    application: db.own_application(user, id)
-      .map(saved => applications.shown(user, db, now, id, saved)),
-    is_mine: state.runs(user, found),
-    may_close: found.is_open and state.may_close(user, found),
+fn advice(db: State, now: Moment, outlook: Outlook, id: Str, spoilers: [Text]) -> Advice {
+  if outlook.visit_to(id) is some(visit) and visit.starts <= now { return Advice {} }
+  if outlook.spoiled_by(spoilers, now) is some(spoiler_id) {
+    return Advice { spoiled_by: db.title(spoiler_id) }
   }
+
+  var found = Advice {}
+  for other in outlook.studies {
+    match (other.spoilers.has(id), spoilers.has(other.id)) {
+      (true, true) => found.either_or.push(db.title(other.id))
+      (true, false) => found.do_first.push(db.title(other.id))
+      (false, true) => found.do_later.push(db.title(other.id))
+      (false, false) => {}
+    }
+  }
+
+  found
 }
+
+fn study_dates(user: User, db: State, now: Moment, outlook: Outlook, id: Str) -> List<StudyDate> {
+  (visits, suggested) = (db.open_visits(id, now), outlook.schedule().suggested)
+  applications.open_dates(user, db, now, id).map(date => {
+    visit = visits.get(date.slot.id)
+      else return StudyDate { date, rules_out: [], is_suggested: false }
+    rules_out = outlook.ruled_out_by([visit]).map(other_id => db.title(other_id))
+    StudyDate { date, rules_out, is_suggested: suggested.has(visit) }
+  })
+}
+
+pub fn link(db: State, id: Str) -> Link { Link { id, title: db.title(id) } }

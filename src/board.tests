@@ -5,7 +5,8 @@ import ./applicants { Cast, book }
 import ./applications { application_to, applying }
 import ./main { play }
 import ./sessions { add_session }
-import ./studies { post_study, researcher, study_details }
+import ./shortlist { shortlist }
+import ./studies { name_spoilers, post_study, researcher, study_details }
 
 with scenarios, test_tabs
 
@@ -114,5 +115,53 @@ test "a researcher isn't offered their own study, and only an admin is offered C
     expect not tab.is_visible("Close as admin")
     signed_in("admin").open_tab("/studies/{doors}").click("Close as admin")
     expect becomes_true(15s, () => tab.is_visible("This study is no longer taking applications."))
+  })
+}
+
+test "each card says how it bears on the shortlist, and when it's next on" {
+  play(() => {
+    Cast { rae, sam, vic, doors, rooms } = Cast()
+    _ = post_study(rae, "Hands", [doors])
+    book(rae, joined("wen"), doors, add_session(rae, doors, 4))
+    _ = add_session(rae, doors, 9)
+    tab = vic.open_tab("/")
+    expect tab.count(css(".caution")) == 0
+    expect tab.texts(css(".next-day")) == ["No open dates", "Next on Tue, Mar 9", "No open dates"]
+
+    // The cards are Hands, Doors and Rooms.
+    tab.click("Shortlist Doors")
+    expect tab.texts(css(".caution"))
+      == ["Do this before “Doors”.", "Do “Doors” first, or this will rule you out."]
+    name_spoilers(sam, rooms, [doors])
+    tab.reload()
+    expect tab.texts(css(".caution"))[1] == "You can't do both this and “Doors”."
+
+    book(sam, vic, rooms, add_session(sam, rooms, 1))
+    wait(1h)
+    tab.reload()
+    expect tab.texts(css(".caution")) == ["You've done “Rooms”, which spoils this."]
+    expect tab.texts(css(".foot .badge")) == ["Booked"]
+  })
+}
+
+test "a volunteer is asked before offering a date that would cost them a shortlisted study" {
+  play(() => {
+    Cast { rae, sam, vic, doors, rooms } = Cast()
+    _ = add_session(rae, doors, 9)
+    for day in [5, 9, 10, 12] { _ = add_session(sam, rooms, day, hour: 15) }
+    shortlist(vic, [doors, rooms])
+    tab = vic.open_tab("/studies/{rooms}")
+    warning: Text = "This would leave no date for “Doors”."
+    expect tab.texts(css(".why")) == [warning, warning, "Your plan suggests this date."]
+
+    tab.click("Tue, Mar 9 at 3:00 PM")
+    tab.click("Fri, Mar 12 at 3:00 PM")
+    tab.click("Apply")
+    expect tab.is_visible("This could cost you “Doors”")
+    tab.click("Change my dates")
+    expect vic.send(Server.applications.mine()).is_empty()
+    tab.click("Apply")
+    tab.click("Apply anyway")
+    expect application_to(vic, rooms).offered.map(it => it.slot.day.day) == [9, 12]
   })
 }

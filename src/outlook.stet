@@ -45,9 +45,9 @@ fn Outlook.obstacle(self, user: User, db: State, now: Moment, id: Str) -> Text? 
   }
 
   study = db.study(id)
-  if study.researcher_id == user.id { return "It's your own study." }
+  if state.has_posted(user, study) { return "It's your own study." }
   if @spoiled_by(study.details.spoilers, now) is some(spoiler_id) {
-    return "You've done “{db.study(spoiler_id).details.title}”, which spoils it."
+    return "You've done “{db.title(spoiler_id)}”, which spoils it."
   }
 
   is_waiting = db.own_application(user, id)?.status == :waiting

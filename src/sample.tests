@@ -94,6 +94,6 @@ fn post(
 // Offers every date.
 fn apply(volunteer: TestClient, study_id: Str, note: Str) {
   study = volunteer.send(Server.board.study(study_id))
-  offer = Offer { session_ids: study.dates.map(date => date.slot.id), note }
+  offer = Offer { session_ids: study.dates.map(it => it.date.slot.id), note }
   volunteer.send(Server.applications.apply(Seen.of(study.terms), offer))
 }

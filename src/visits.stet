@@ -50,7 +50,7 @@ fn State.conflict(self, volunteer_id: Str, study_id: Str, session: Session) -> T
   wanted = @visit_to(study_id, session)
   other = try @first_clash(volunteer_id, wanted)
   month = time.month_names[other.day.month - 1].first_bytes(3)
-  booking = "your {month} {other.day.day} session of “{@study(other.study_id).details.title}”"
+  booking = "your {month} {other.day.day} session of “{@title(other.study_id)}”"
   match try wanted.clash_with(other) {
     :too_late => "Too late: {booking} spoils it."
     :too_early => "Too early: it would spoil {booking}."

@@ -1,8 +1,9 @@
 // The form in which a volunteer ticks the dates that they can make.
 import calls
-import widgets/toasts
+import widgets/dialog
 import ../../src/applications { OpenDate }
-import ../../src/board { StudyPage }
+import ../../src/board { StudyDate, StudyPage }
+import ../../src/state { Offer }
 import ./wording
 
 pub view ApplyForm(study: StudyPage) {
@@ -10,22 +11,26 @@ pub view ApplyForm(study: StudyPage) {
   live is_waiting = study.application?.standing.status == :waiting
   live offered = if @is_waiting { study.application?.offered else [] } else { [] }
 
-  <form
-    on.submit={
-      await Server.applications.apply(@decision.seen, form)
-      toasts.show("Your application is in.", kind: :success)
-    }
-  >
+  action apply(offer: Offer) {
+    skip if running
+
+    ticked = study.dates.filter(choice => offer.session_ids.has(choice.date.slot.id))
+    at_risk = ticked.flat_map(choice => choice.rules_out)
+    if not at_risk.is_empty() and not await is_worth_it(at_risk) { return }
+    await Server.applications.apply(@decision.seen, offer)
+  }
+
+  <form on.submit={apply(form)}>
     <fieldset name="session_ids" aria-label="Dates that you can make">
-      for date in study.dates key date.slot.id {
+      for choice in study.dates key choice.date.slot.id {
         <DateChoice
-          date={date}
-          is_offered={@offered.any(it => it.slot.id == date.slot.id)}
-          is_locked={study.is_mine}
+          choice={choice}
+          is_offered={@offered.any(it => it.slot.id == choice.date.slot.id)}
+          is_locked={study.listing.is_mine}
         />
       }
     </fieldset>
-    if not study.is_mine and study.dates.any(is_available) {
+    if not study.listing.is_mine and study.dates.any(choice => is_available(choice.date)) {
       <label>
         "A note for the researcher, if you like"
         <textarea name="note" rows="2" value={study.application?.note else ""}></textarea>
@@ -40,30 +45,50 @@ pub view ApplyForm(study: StudyPage) {
   </form>
 }
 
+fn is_worth_it(at_risk: List<Text>) -> Bool {
+  var titles = List<Text>()
+  for title in Set.of(at_risk) { titles.push(title) }
+  await dialog.confirm(
+    "This could cost you {wording.titles(titles)}",
+    detail: "The researcher may pick any date that you've ticked, and not all of them leave room for the rest of your plan.",
+    accept: "Apply anyway",
+    decline: "Change my dates",
+  )
+}
+
 fn is_available(date: OpenDate) -> Bool { date.places_left > 0 and date.conflict is none }
 
 // A date that can't be had has no box, so that a tick from earlier isn't sent.
-view DateChoice(date: OpenDate, is_offered: Bool, is_locked: Bool) {
-  live when = wording.slot(date.slot)
+view DateChoice(choice: StudyDate, is_offered: Bool, is_locked: Bool) {
+  live date = choice.date
+  live when = wording.slot(@date.slot)
 
-  <label class="date" class.unavailable={not is_available(date)}>
-    if is_available(date) and not is_locked {
+  <label class="date" class.unavailable={not is_available(@date)}>
+    if is_available(@date) and not is_locked {
       <input
         type="checkbox"
         name="session_ids"
-        value={date.slot.id}
+        value={@date.slot.id}
         checked={is_offered}
         aria-label={@when}
       />
     }
     <span class="when">{@when}</span>
     <span class="places">
-      if date.places_left == 0 {
+      if @date.places_left == 0 {
         "Full"
       } else {
-        "{date.places_left.with_noun("place", "places")} left"
+        "{@date.places_left.with_noun("place", "places")} left"
       }
     </span>
-    if date.conflict is some(conflict) { <span class="why danger">{conflict}</span> }
+    if @date.conflict is some(conflict) {
+      <span class="why danger">{conflict}</span>
+    } else if not choice.rules_out.is_empty() {
+      <span class="why warning">
+        "This would leave no date for {wording.titles(choice.rules_out)}."
+      </span>
+    } else if choice.is_suggested {
+      <span class="why success">"Your plan suggests this date."</span>
+    }
   </label>
 }

@@ -2,6 +2,8 @@
 import text_search
 import ../../src/board { Listing }
 import ../../src/rows/study { Topic }
+import ./advice { AdviceNotes }
+import ./application_parts { tone }
 import ./layout { Shell }
 import ./shortlist_button { ShortlistButton }
 import ./study_parts { Facts, Pattern }
@@ -56,19 +58,32 @@ view StudyCard(listing: Listing) {
 
   <li class="card study">
     <Pattern topic={@details.topic} class="banner"/>
-    <ShortlistButton
-      study_id={listing.id}
-      title={@details.title}
-      is_saved={listing.is_shortlisted}
-      class="corner"
-    />
+    if not listing.is_mine {
+      <ShortlistButton
+        study_id={listing.id}
+        title={@details.title}
+        is_saved={listing.is_shortlisted}
+        class="corner"
+      />
+    }
     <div class="about">
       <hgroup>
         <h2><a href="/studies/{listing.id}">{@details.title}</a></h2>
         <p class="byline">"{wording.topic(@details.topic)} · {listing.researcher}"</p>
       </hgroup>
-      <p class="summary">{@details.summary}</p>
       <Facts details={@details}/>
+      <p class="summary">{@details.summary}</p>
+      <AdviceNotes advice={listing.advice}/>
+      <div class="row foot">
+        <span class="muted next-day">
+          if listing.next_day is some(day) { "Next on {wording.day(day)}" } else { "No open dates" }
+        </span>
+        if listing.is_mine {
+          <span class="badge end">"Yours"</span>
+        } else if listing.status is some(status) {
+          <span class="badge end {tone(status)}">{wording.status(status)}</span>
+        }
+      </div>
     </div>
   </li>
 }

@@ -2,6 +2,7 @@
 // dates.
 import icons { Icon }
 import ../../src/board { Link, StudyPage }
+import ./advice { AdviceNotes }
 import ./application_parts { ApplicationStatus, StatusBadge, WithdrawButton }
 import ./apply_form { ApplyForm }
 import ./layout { Shell }
@@ -22,7 +23,7 @@ view StudyScreen(id: Text) at "/studies/{id}" in Shell {
       <p>"{wording.topic(@details.topic)} · {@study.listing.researcher}"</p>
     </hgroup>
     <div class="row">
-      if @study.is_mine {
+      if @study.may_manage {
         <a class="button" href="/lab/{id}">"Manage this study"</a>
       } else {
         if @study.may_close {
@@ -46,7 +47,10 @@ view StudyScreen(id: Text) at "/studies/{id}" in Shell {
       }
       <Order spoils={@study.spoils} spoilers={@study.spoilers}/>
     </div>
-    <div class="card stack"><TakingPart study={@study}/></div>
+    <div class="card stack">
+      <AdviceNotes advice={@study.listing.advice}/>
+      <TakingPart study={@study}/>
+    </div>
   </div>
 }
 
