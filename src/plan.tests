@@ -154,3 +154,30 @@ test "a loop through a booking offers Withdraw, and a spoiled study says what sp
     expect tab.texts(css(".out-of-reach small")) == ["You've done “Rooms”, which spoils it."]
   })
 }
+
+test "the chart puts each study on its day, and joins it to the one that it has to follow"
+    with test_tabs {
+  play(() => {
+    Cast { rae, sam, vic, doors, rooms } = Cast()
+    book(rae, vic, doors, add_session(rae, doors, 6))
+    hands = post_study(rae, "Hands")
+    _ = add_session(rae, hands, 2)
+    for day in [4, 9, 16, 30] { _ = add_session(sam, rooms, day) }
+    shortlist(vic, [rooms, hands])
+
+    // It runs from the 2nd to the 16th, so a day is 6% wide. The 4th is too early for Rooms, and
+    // the 30th is too far off to show.
+    tab = vic.open_tab("/plan")
+    expect tab.texts(css(".chart li")) == ["Hands", "Doors", "Rooms"]
+    expect tab.texts(css(".tick")) == ["Mar 2", "Mar 6", "Mar 10", "Mar 14"]
+    expect tab.count(css("g.planned")) == 3
+    expect tab.count(
+      css(
+        "g circle[cx='8%'][cy='48'], g.booked circle[cx='32%'][cy='88'], g circle[cx='50%'][cy='128']"
+      )
+    ) == 3
+    expect tab.attribute(css("circle.open"), "cx") == "92%"
+    expect ["x1", "y1", "x2", "y2"].map(name => tab.attribute(css("line.link"), name) else "")
+      == ["32%", "88", "50%", "128"]
+  })
+}

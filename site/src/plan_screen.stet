@@ -2,6 +2,7 @@
 import icons { Icon }
 import ../../src/plan { OutOfReach, Step }
 import ./layout { Shell }
+import ./plan_chart { PlanChart, planned_day }
 import ./plan_loop { Loop }
 import ./plan_step { DropButton, StepRow }
 import ./wording
@@ -29,7 +30,7 @@ view PlanScreen() at "/plan" in Shell {
 }
 
 view Steps(steps: [Step]) {
-  live dated = steps.filter(step => step.timing is not :blocked(_) | :no_dates)
+  live dated = steps.filter(step => planned_day(step) is not none)
   live pay =
     wording.total_pay(@dated.map(step => step.entry.application?.pay else step.entry.details.pay))
 
@@ -38,6 +39,7 @@ view Steps(steps: [Step]) {
       <h2>"Do them in this order"</h2>
       <p class="plan-total">"With a date: {@dated.size} of {steps.size}, paying {@pay} in all."</p>
     </hgroup>
+    if @dated.size > 1 { <PlanChart steps={steps}/> }
     <ol class="study-rows steps">
       for i, step in steps key step.entry.id { <StepRow step={step} number={i + 1}/> }
     </ol>
