@@ -95,6 +95,13 @@ pub fn State.applicants(self, user: User, study_id: Str) -> List<(Text, Applicat
   @applications.all_with_key(it => it.study, study_id).map(row => (row.key().0, row.value()))
 }
 
+pub fn State.applicant(self, user: User, study_id: Str, volunteer_id: Str) -> Application {
+  claim if succeeds { @studies.row(study_id)?.researcher_id == user.id }
+
+  _ = @own_study(user, study_id)
+  @applications.get((volunteer_id, study_id)) else fail calls.not_found("They haven't applied.")
+}
+
 // This is all that a researcher learns of an applicant's other studies.
 pub fn State.applicant_clashes(self, user: User, standing: Standing, session: Session) -> Bool {
   visit = Visit(standing.study_id, @own_study(user, standing.study_id), session)

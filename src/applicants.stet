@@ -3,6 +3,7 @@ import calls { Seen }
 import server/backend { Now, Tx, User }
 import /share/money { Money }
 import ./account
+import ./answer_mail
 import ./applications { Slot, booked_slot }
 import ./rows/application { Application }
 import ./rows/study { Note }
@@ -89,13 +90,27 @@ fn offered_dates(
   dates
 }
 
-export mutation accept(edit db: State, edit tx: Tx, seen: Seen<Standing>, session_id: Text) {
+export mutation accept(
+  user: User,
+  edit db: State,
+  edit tx: Tx,
+  seen: Seen<Standing>,
+  session_id: Text,
+) {
   db.accept(tx, seen, session_id)
+  answer_mail.add(user, db, edit tx, seen.value.study_id, seen.value.volunteer_id)
 }
 
 // This turns down an application that's waiting, or calls off a booking.
-export mutation turn_down(edit db: State, edit tx: Tx, seen: Seen<Standing>, reply: Note = "") {
+export mutation turn_down(
+  user: User,
+  edit db: State,
+  edit tx: Tx,
+  seen: Seen<Standing>,
+  reply: Note = "",
+) {
   db.turn_down(tx, seen, reply)
+  answer_mail.add(user, db, edit tx, seen.value.study_id, seen.value.volunteer_id)
 }
 
 export mutation record_attendance(

@@ -3,6 +3,7 @@ import calls { Edit, Seen }
 import time
 import zone
 import server/backend { Now, ServerZone, Tx, User }
+import ./answer_mail
 import ./rows/session { Places, Session }
 import ./state { State }
 
@@ -96,7 +97,10 @@ export mutation cancel(
   id = seen.value.id
   session = session_to_change(user, db, tx.now, study_id, id)
   seen.check_unchanged(shown(db, study_id, id, session))
+  booked = db.applicants(user, study_id)
+    .filter(((_, it)) => it.status is :accepted and it.session_id == id)
   db.cancel_session(tx, study_id, id)
+  for (volunteer_id, _) in booked { answer_mail.add(user, db, edit tx, study_id, volunteer_id) }
 }
 
 fn session_to_change(user: User, db: State, now: Moment, study_id: Str, id: Str) -> Session {

@@ -71,7 +71,7 @@ view SessionRow(study_id: Text, session: OwnSession) {
           is_sure = await dialog.confirm(
             "Cancel the session on {@when}?",
             detail: if session.taken > 0 {
-              "That cancels {session.taken.with_noun("booking", "bookings")}."
+              "That cancels {session.taken.with_noun("booking", "bookings")}, and sends an email about it."
             } else {
               "Nobody is booked for it."
             },

@@ -1,0 +1,69 @@
+// The mail that tells a volunteer that they've been booked, declined or canceled.
+import error
+import json { Json }
+import smtp
+import server/backend { Tx, User }
+import server/jobs
+import server/mail
+import ./mail_settings { Mailer }
+import ./rows/application { Application }
+import ./rows/session { Session }
+import ./state { State, database }
+
+data Letter { to: Text, subject: Text, text: Text }
+
+Letter is Json { is_saved = true }
+
+data Letters {}
+
+Letters is jobs.Queue {
+  name = "answers"
+  Value = Letter
+}
+
+// Call this in the change that answers the application, so that a crash can't lose the mail.
+pub fn add(user: User, db: State, edit tx: Tx, study_id: Str, volunteer_id: Str) {
+  // An earlier answer that's still waiting to go out could otherwise arrive after this one.
+  owner = "{volunteer_id} {study_id}"
+  Letters {}.remove_for(edit tx, owner)
+  Letters {}.add(edit tx, owner, letter(db, study_id, db.applicant(user, study_id, volunteer_id)))
+}
+
+fn letter(db: State, study_id: Str, answered: Application) -> Letter {
+  details = db.study(study_id).details
+  when = db.session_of(study_id, answered).map(session => when_it_is(session)) else ""
+  (subject, news) = match answered.status {
+    :accepted =>
+      ("You're booked", "You're booked for “{details.title}” {when}.\nWhere: {details.place}")
+    :canceled =>
+      ("Your booking is canceled", "Your booking for “{details.title}” {when} is canceled.")
+    else => ("About your application", "Your application to “{details.title}” was declined.")
+  }
+
+  text = if answered.reply.is_blank() { news } else { "{news}\n\n{answered.reply}" }
+  Letter { to: answered.email, subject, text }
+}
+
+fn when_it_is(session: Session) -> Text {
+  "on {session.day} at {session.time.hour.zero_pad(2)}:{session.time.minute.zero_pad(2)}"
+}
+
+// Sends the letters until the server stops. account_mail logs what's wrong with the settings.
+pub fn send_letters() {
+  (mailer, site_url) = (mail_settings.mailer(), mail_settings.site_url()) catch _ { return }
+  Letters {}.run_calls(database, :one_peer, job => send(mailer, site_url, job))
+}
+
+fn send(mailer: Mailer, site_url: Href, job: jobs.Job<Letter>) {
+  address = smtp.Address.parse_international(job.value.to)
+    else fail jobs.give_up(error.other("a volunteer's address can't be mailed"))
+  link: Href = "{site_url}/sessions"
+  message = smtp.Mail {
+    sender: smtp.Mailbox { name: "Which Study First", address: mailer.sender },
+    to: [smtp.Mailbox { name: "", address }],
+    subject: job.value.subject,
+    text: "{job.value.text}\n\nAll your sessions are at {link}\n",
+  }
+
+  jobs.require_sent(mail.try_send_smtp(mailer.relay, job.idempotency_key, message))
+}

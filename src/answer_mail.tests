@@ -1,0 +1,50 @@
+import calls { Seen }
+import server/scenarios { Checkpoint, checkpoint, last_as_reply, set_peer, wait }
+import ./account { joined }
+import ./applicants { Cast, book }
+import ./applications { application_to, applying }
+import ./main { play }
+import ./sessions { add_session }
+
+with scenarios
+
+// The first line of each mail that they've been sent.
+fn news_for(name: Str, since: Checkpoint) -> List<Text> {
+  wait(10s)
+  since.outgoing_calls("MAIL {name}@example.com")
+    .map(call => Text(last_as_reply([call]).body.lines()[0]))
+}
+
+test "a volunteer is mailed when they're booked, declined or canceled, and nobody else is" {
+  play(() => {
+    (Cast { rae, vic, doors, .. }, wen, xia) = (Cast(), joined("wen"), joined("xia"))
+    (session, since) = (add_session(rae, doors, 4, hour: 14, places: 2), checkpoint())
+    for volunteer in [copy wen, xia] { volunteer.send(applying(doors, [session])) }
+    book(rae, vic, doors, session)
+    rae.send(Server.applicants.turn_down(Seen.of(application_to(wen, doors).standing), "Sorry."))
+    wait(10s)
+    rae.send(Server.sessions.cancel(doors, Seen.of(rae.send(Server.sessions.upcoming(doors))[0])))
+
+    expect news_for("vic", since) == [
+      "You're booked for “Doors” on 2027-03-04 at 14:00.",
+      "Your booking for “Doors” on 2027-03-04 at 14:00 is canceled.",
+    ]
+    expect news_for("wen", since) == ["Your application to “Doors” was declined."]
+    expect news_for("xia", since).is_empty()
+  })
+}
+
+test "if a booking is canceled while mail is down, only the cancellation goes out" {
+  play(() => {
+    Cast { rae, vic, doors, .. } = Cast()
+    set_peer("smtp", :down)
+    book(rae, vic, doors, add_session(rae, doors, 4))
+    rae.send(Server.applicants.turn_down(Seen.of(application_to(vic, doors).standing), ""))
+    wait(10s)
+    since = checkpoint()
+    set_peer("smtp", :ok)
+    wait(15m)
+    expect news_for("vic", since)
+      == ["Your booking for “Doors” on 2027-03-04 at 10:00 is canceled."]
+  })
+}
