@@ -39,3 +39,7 @@ fieldset[name=code] { display: contents }
 
 .caution { display: flex; gap: 0.4rem; font-size: 0.925em }
 .caution svg { flex: none; margin-top: 0.2em }
+
+.shell nav a { position: relative }
+.count { min-width: 1.25rem; padding: 0 0.35rem; border-radius: 1rem; background: var(--primary); color: var(--primary-foreground); font-size: 0.75rem; font-weight: 600; line-height: 1.25rem; text-align: center }
+.count.urgent { background: var(--destructive-fill); color: var(--destructive-foreground) }

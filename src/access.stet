@@ -95,6 +95,10 @@ pub fn State.applicants(self, user: User, study_id: Str) -> List<(Text, Applicat
   @applications.all_with_key(it => it.study, study_id).map(row => (row.key().0, row.value()))
 }
 
+pub fn State.count_waiting(self, user: User, study_id: Str) -> Int {
+  @applicants(user, study_id).count(((_, saved)) => saved.status is :waiting)
+}
+
 pub fn State.applicant(self, user: User, study_id: Str, volunteer_id: Str) -> Application {
   claim if succeeds { @studies.row(study_id)?.researcher_id == user.id }
 

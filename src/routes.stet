@@ -6,6 +6,7 @@ import ./account_mail
 import ./answer_mail
 import ./applicants
 import ./applications
+import ./attention
 import ./board
 import ./people
 import ./plan
@@ -27,6 +28,7 @@ pub fn add(edit router: backend.Router) {
   account.add_routes(edit router)
   applicants.add_routes(edit router)
   applications.add_routes(edit router)
+  attention.add_routes(edit router)
   board.add_routes(edit router)
   people.add_routes(edit router)
   plan.add_routes(edit router)

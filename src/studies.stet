@@ -30,7 +30,7 @@ fn shown(user: User, db: State, now: Moment, id: Str, study: Study) -> OwnStudy 
     id,
     details: study.details,
     is_open: study.is_open,
-    waiting: db.applicants(user, id).count(((_, it)) => it.status is :waiting),
+    waiting: db.count_waiting(user, id),
     upcoming_dates: db.upcoming_sessions(id, now).size,
   }
 }

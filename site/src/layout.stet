@@ -5,6 +5,7 @@ import router
 import widgets/dialog
 import widgets/toasts
 import ../../src/account
+import ../../src/attention
 import ./sign_in { SignInAgain }
 
 // Goes around every screen, including the sign-in form.
@@ -27,6 +28,7 @@ pub view Plain(children: view()) in Layout { <main class="flow narrow">children(
 // Goes around the screens that need an account.
 pub view Shell(children: view()) in Layout {
   live me = await Server.account.me()
+  live counts = await Server.attention.counts()
 
   // This shows what other people have done meanwhile.
   task live { await Server.follow_changes() }
@@ -36,7 +38,13 @@ pub view Shell(children: view()) in Layout {
       <a class="brand" href="/"><Icon name={icons.rectangle_goggles}/>"Which Study First"</a>
       <nav>
         <NavLink href="/" section="studies" icon={icons.layout_grid} label="Studies"/>
-        <NavLink href="/plan" section="plan" icon={icons.list_ordered} label="My plan"/>
+        <NavLink href="/plan" section="plan" icon={icons.list_ordered} label="My plan">
+          if @counts.has_loop {
+            <span class="count urgent">"Loop"</span>
+          } else {
+            <Count of={@counts.planned}/>
+          }
+        </NavLink>
         <NavLink
           href="/sessions"
           section="sessions"
@@ -44,7 +52,9 @@ pub view Shell(children: view()) in Layout {
           label="My sessions"
         />
         if @me.role is not :volunteer {
-          <NavLink href="/lab" section="lab" icon={icons.flask_conical} label="My lab"/>
+          <NavLink href="/lab" section="lab" icon={icons.flask_conical} label="My lab">
+            <Count of={@counts.waiting_applicants}/>
+          </NavLink>
         }
         if @me.role is :admin {
           <NavLink href="/people" section="people" icon={icons.users} label="People"/>
@@ -70,12 +80,18 @@ pub view Shell(children: view()) in Layout {
 }
 
 // `section` is the first segment of the addresses that the link stands for.
-view NavLink(section: Str, icon: icons.Drawing, label: Str, ...a) {
+view NavLink(section: Str, icon: icons.Drawing, label: Str, children: view(), ...a) {
   live is_current = (router.segments().first() else "studies") == section
 
   <a aria-current={if @is_current { "page" }} ...>
-    <Icon name={icon}/>{label}
+    <Icon name={icon}/>
+    {label}
+    children()
   </a>
+}
+
+view Count(of: Int) {
+  if of > 0 { <span class="count">"{of}"</span> }
 }
 
 // An input and its label. If what's typed is refused, Stet puts the reason after the label, inside

@@ -1,0 +1,17 @@
+// The counts in the navigation bar, which say where something needs doing.
+import server/backend { Now, User }
+import ./outlook { Outlook }
+import ./planning/order
+import ./state { State }
+
+pub data Counts { planned: Int, has_loop: Bool, waiting_applicants: Int }
+
+export query counts(user: User, db: State, now: Now) -> Counts {
+  studies = Outlook(user, db, now).studies
+  own_ids = if state.is_researcher(user) { db.own_studies(user).keys() } else { [] }
+  Counts {
+    planned: studies.size,
+    has_loop: not order.sensitive_first(studies).stuck.is_empty(),
+    waiting_applicants: own_ids.sum(id => db.count_waiting(user, id)),
+  }
+}
