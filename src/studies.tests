@@ -1,8 +1,11 @@
 import test_tabs { css }
 import server/scenarios { TestClient }
 import ./account { joined, signed_in }
+import ./applicants { accepting }
+import ./applications { applying }
 import ./main { play }
 import ./people { invited }
+import ./sessions { add_session }
 import ./board
 
 pub fn researcher(name: Str) -> TestClient { invited(name, :researcher).0 }
@@ -104,5 +107,18 @@ test "an admin can close someone's study, but nobody else can change it" with sc
       expect other.send(Server.studies.reopen(doors)) fails e and e.kind is :forbidden
       expect other.send(Server.studies.mine()).is_empty()
     }
+  })
+}
+
+test "a researcher who is made a volunteer no longer sees or answers their applicants"
+    with scenarios {
+  play(() => {
+    ((rae, rae_id), vic) = (invited("rae", :researcher), joined("vic"))
+    doors = post_study(rae, "Doors")
+    session = add_session(rae, doors, 4)
+    vic.send(applying(doors, [session]))
+    signed_in("admin").send(Server.people.set_role(rae_id, :volunteer))
+    expect rae.send(Server.applicants.list(doors)) fails e and e.kind is :forbidden
+    expect rae.send(accepting(vic, doors, session)) fails e and e.kind is :forbidden
   })
 }

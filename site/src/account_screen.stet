@@ -1,12 +1,22 @@
 // A user's own account.
 import ../../src/account
 import ./layout { Field, Shell }
+import ./wording
 
 view AccountScreen() at "/account" in Shell {
+  live me = await Server.account.me()
   var is_changed = false
 
   <title>"Your account"</title>
-  <h1>"Your account"</h1>
+  <header>
+    <hgroup>
+      <h1>{@me.name}</h1>
+      <p>
+        {wording.role(@me.role)}
+        if @me.role is :volunteer { ". To post studies, ask an admin to make you a researcher." }
+      </p>
+    </hgroup>
+  </header>
   <form
     class="card short-form"
     on.submit={

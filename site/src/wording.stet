@@ -3,6 +3,7 @@ import locale
 import time
 import /share/money { Money, currency }
 import ../../src/applications { Slot }
+import ../../src/roles { Role }
 import ../../src/rows/application { Status }
 import ../../src/rows/study { Topic }
 
@@ -26,6 +27,12 @@ pub fn slot(of: Slot) -> Text { when(of.day, of.time) }
 
 // Such as “Doors” and “Rooms”.
 pub fn titles(all: [Text]) -> Text { locale.list(all.map(title => "“{title}”")) }
+
+pub table role(of: Role) -> Str {
+  :volunteer  => "Volunteer"
+  :researcher => "Researcher"
+  :admin      => "Admin"
+}
 
 pub table status(of: Status) -> Str {
   :waiting   => "Applied"
