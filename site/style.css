@@ -4,7 +4,12 @@
 
 :root { --radius: 0.7rem; --font-size: 0.9375rem }
 
-main { overflow-wrap: anywhere }
+main { overflow-wrap: break-word }
+main.flow > .stack { --gap: 0.75rem; margin-top: 2rem }
+
+/* These space what's in them with a gap, so the look's margins would be counted twice. */
+:is(.grow, .application-status, .advice, .link-group, .order, .spoilers, .stack) > :is(h2, h3, p, hgroup, ul, ol) { margin-block: 0 }
+
 .account-link { display: flex; align-items: center; gap: 0.5rem; color: inherit; text-decoration: none }
 .short-form { max-width: 28rem }
 
@@ -23,13 +28,14 @@ fieldset[name=code] { display: contents }
 .study-rows :is(h2, h3) { font-size: 1.05rem }
 .study-rows :is(h2, h3) a { color: inherit; text-decoration: none }
 .study-rows :is(h2, h3) a:hover { text-decoration: underline }
-.study-rows .grow { display: grid; flex: 1 1 13rem; gap: 0.2rem; min-width: 0 }
-.swatch { flex: none; width: 3.25rem; height: 3.25rem; border-radius: var(--radius) }
+.study-rows .grow { display: grid; flex: 1 1 13rem; gap: 0.2rem; min-width: 0; overflow-wrap: anywhere }
+.swatch { flex: none; align-self: start; width: 3.25rem; height: 3.25rem; border-radius: var(--radius) }
 
 .halves { display: grid; grid-template-columns: minmax(0, 1fr); align-items: start; gap: 2rem }
 @media (min-width: 56rem) { .halves { grid-template-columns: minmax(0, 3fr) minmax(0, 2fr) } }
 
 .application-status { display: grid; gap: 0.2rem }
+.application-status p { max-width: none }
 .application-status:empty { display: none }
 
 .chips { display: flex; flex-wrap: wrap; gap: 0.4rem; margin: 0; padding: 0; list-style: none }
@@ -42,4 +48,5 @@ fieldset[name=code] { display: contents }
 
 .shell nav a { position: relative }
 .count { min-width: 1.25rem; padding: 0 0.35rem; border-radius: 1rem; background: var(--primary); color: var(--primary-foreground); font-size: 0.75rem; font-weight: 600; line-height: 1.25rem; text-align: center }
+@media (max-width: 40rem) { .count { position: absolute; inset-block-start: 0; inset-inline-start: calc(50% + 0.5rem) } }
 .count.urgent { background: var(--destructive-fill); color: var(--destructive-foreground) }

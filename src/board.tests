@@ -13,6 +13,7 @@ with scenarios, test_tabs
 test "a newcomer joins and finds an empty board, and a visitor sees nothing" {
   play(() => {
     tab = open_tab("/")
+    expect tab.is_visible("Some studies give away the trick of others.")
     join_by_form(tab, "vic")
     expect tab.is_visible("No study is looking for volunteers just now. Come back soon.")
     expect anonymous().send(Server.board.list()) fails e and e.kind is :signed_out

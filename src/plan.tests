@@ -110,7 +110,7 @@ test "a volunteer reads their plan, and applies for a date that it suggests" wit
       "Has to follow “Hands” and “Doors”, which it spoils.",
       "That date would leave no date for “Hands”.",
     ]
-    expect tab.is_visible("With a date: 2 of 3, paying $40 in all.")
+    expect tab.is_visible("Dates found for 2 of 3, paying $40 in all.")
 
     tab.click("Drop Hands")
     tab.click("Apply to Rooms")

@@ -11,11 +11,10 @@ import ./my_sessions_screen
 import ./people_screen
 import ./plan_screen
 import ./reset_screens
-import ./sign_in { SignInForm }
 import ./study_form
 import ./study_screen
+import ./welcome { Welcome }
 
-// The page's settings, which an ordinary app leaves as they are.
 const config = site.Config {}
 
 // This takes a screen's place if there's no such address, or if a query that the screen awaits is
@@ -23,7 +22,7 @@ const config = site.Config {}
 view ErrorPage(error: CallError) at else in Layout {
   // If a session has just ended, the layout is already offering a sign-in.
   if error.kind is :signed_out and not Server.session_ended {
-    <main class="flow narrow"><SignInForm/></main>
+    <Welcome/>
   } else {
     <main class="flow narrow">
       <h1>{error.message}</h1>

@@ -61,7 +61,7 @@ view Offer(name: Str, date: OfferedDate, on.accept) {
     <span>{@when}</span>
     match date.availability {
       :free => <button
-        class="small"
+        class="small primary"
         aria-label="Accept {name} for {@when}"
         on.click={await on.accept()}
       >

@@ -27,8 +27,8 @@ pub view ApplicationStatus(application: OwnApplication) {
       for date in application.offered key date.slot.id {
         <p>
           "Offered {wording.slot(date.slot)}"
-          if date.conflict is some(conflict) {
-            <span class="danger">" · {conflict}"</span>
+          if date.conflict is not none {
+            <span class="danger">" · It now clashes."</span>
           } else if date.places_left == 0 {
             <span class="warning">" · It has filled up."</span>
           }

@@ -20,6 +20,6 @@
 h2 a { color: inherit; text-decoration: none }
 h2 a::after { content: ""; position: absolute; inset: 0 }
 
-.summary { display: -webkit-box; overflow: hidden; -webkit-box-orient: vertical; -webkit-line-clamp: 2 }
+.summary { margin: 0; display: -webkit-box; overflow: hidden; -webkit-box-orient: vertical; -webkit-line-clamp: 2 }
 .foot { margin-top: auto; font-size: 0.925em }
 .corner { position: absolute; inset-block-start: 0.6rem; inset-inline-end: 0.6rem; z-index: 1; border-radius: 50%; background: var(--card) }

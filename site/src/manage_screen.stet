@@ -48,10 +48,10 @@ view ManageScreen(id: Text, edit tab: Tab = :applicants) at "/lab/{id}" in Shell
 
 view Heading(study: OwnStudy) {
   <header>
-    <hgroup>
+    <div>
       <h1>{study.details.title}</h1>
       <Facts details={study.details}/>
-    </hgroup>
+    </div>
     <div class="row">
       <a class="button ghost" href="/studies/{study.id}"><Icon name={icons.eye}/>"View"</a>
       <a class="button" href="/lab/{study.id}/edit"><Icon name={icons.pencil}/>"Edit"</a>
@@ -76,6 +76,6 @@ view Totals(everyone: [Applicant]) {
     <div><dt>"Waiting"</dt><dd>"{everyone.count(it => it.standing.status is :waiting)}"</dd></div>
     <div><dt>"Booked"</dt><dd>"{everyone.count(it => it.standing.status is :accepted)}"</dd></div>
     <div><dt>"Took part"</dt><dd>"{@attended.size}"</dd></div>
-    <div><dt>"Pay earned"</dt><dd>{wording.total_pay(@attended.map(it => it.pay))}</dd></div>
+    <div><dt>"Their pay"</dt><dd>{wording.total_pay(@attended.map(it => it.pay))}</dd></div>
   </dl>
 }

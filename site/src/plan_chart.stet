@@ -71,7 +71,7 @@ pub view PlanChart(steps: [Step]) {
       <span><i class="key booked"></i>"Booked"</span>
       <span><i class="key planned"></i>"Planned"</span>
       <span><i class="key open"></i>"Other open days"</span>
-      <span><i class="key link"></i>"Has to come first"</span>
+      <span><i class="key link"></i>"The later spoils the earlier"</span>
     </figcaption>
   </figure>
 }

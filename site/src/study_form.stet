@@ -106,7 +106,7 @@ view SpoilerPicker(edit spoilers: Draft<List<Text>>, choices: [Choice]) {
     </p>
     <combobox.MultiSelect
       id="spoilers"
-      placeholder="Search by title or researcher"
+      placeholder="Search"
       form-part={edit @spoilers}
       chosen={@chosen}
       options={@options.filter(option => text_search.contains(option.label, @typed))}

@@ -38,8 +38,8 @@
 .space {
   --tint: var(--tint-6);
   --ink: var(--ink-6);
-  background-image: repeating-conic-gradient(var(--line) 0 25%, transparent 0 50%);
-  background-size: 28px 28px;
+  background-image: repeating-linear-gradient(30deg, var(--line) 0 1px, transparent 2px 18px),
+    repeating-linear-gradient(-30deg, var(--line) 0 1px, transparent 2px 18px);
 }
 
 .facts { display: flex; flex-wrap: wrap; align-items: center; gap: 0.25rem 1rem; margin: 0; padding: 0; list-style: none }

@@ -1,7 +1,8 @@
 .banner { height: 6rem; border-radius: var(--radius) }
 .about, .order { display: grid; gap: 1.25rem }
+.about div > p:last-child { margin-bottom: 0 }
 .order { gap: 0.6rem }
-.summary { font-size: 1.07em; line-height: 1.6; white-space: pre-line }
+.summary { margin: 0; font-size: 1.07em; line-height: 1.6; white-space: pre-line }
 
 .link-group { display: grid; grid-template-columns: auto 1fr; gap: 0.6rem; padding: 0.9rem 1rem; border-radius: var(--radius) }
 .link-group .chips { grid-column: 2 }
