@@ -56,7 +56,7 @@ test "a study's page says which to do before it, and which after" {
   })
 }
 
-test "a volunteer ticks dates, changes them and withdraws, even if a reply is lost" {
+test "a volunteer ticks dates, changes them, is booked and withdraws, even if a reply is lost" {
   play(() => {
     Cast { rae, vic, doors, .. } = Cast()
     for day in [4, 9] { _ = add_session(rae, doors, day) }
@@ -75,6 +75,13 @@ test "a volunteer ticks dates, changes them and withdraws, even if a reply is lo
     tab.click("Save my dates")
     expect tab.count(css(".application-status p")) == 2
     expect application_to(vic, doors).note == "I wear contacts."
+    lab = rae.open_tab("/lab/{doors}")
+    lab.click("Accept vic for Tue, Mar 9 at 10:00 AM")
+    lab.click("Participants")
+    expect lab.is_visible("I wear contacts.")
+
+    expect becomes_true(15s, () => tab.is_visible("Booked")) and not tab.is_visible("Save my dates")
+    tab.reload()
     tab.click("Withdraw from Doors")
     tab.click("Withdraw")
     expect tab.is_visible("Withdrawn") and tab.is_visible("Apply")

@@ -79,6 +79,7 @@ fn post(
     topic,
     summary,
     requirements,
+    contact: "visionlab@example.com",
     place: "Vision Lab, room {minutes}",
     minutes,
     pay,

@@ -55,10 +55,13 @@ test "a researcher posts a study that names a spoiler, and then edits it"
 
     tab.click("Edit")
     tab.type("Title", "Far doors")
+    tab.type("How to reach you", "Call 555 0100")
     tab.click(css(".chip-remove"))
     tab.click("Save")
     expect tab.texts(css("h1")) == ["Far doors"]
     expect rae.send(Server.studies.mine())[0].details.spoilers.is_empty()
+    tab.click("View")
+    expect tab.is_visible("Call 555 0100")
   })
 }
 

@@ -9,7 +9,15 @@ import ./application_parts { tone }
 import ./wording
 
 // What the table sorts and searches by.
-data Line { id: Text, name: Text, email: Text, session: Moment?, status: Text, pay: Money }
+data Line {
+  id: Text,
+  name: Text,
+  email: Text,
+  session: Moment?,
+  status: Text,
+  note: Text,
+  pay: Money,
+}
 
 Line is fields.Fields
 
@@ -20,6 +28,7 @@ fn line_for(applicant: Applicant) -> Line {
     email: applicant.email,
     session: applicant.booked.map(slot => slot.day.at(slot.time)),
     status: wording.status(applicant.standing.status),
+    note: applicant.note,
     pay: applicant.pay,
   }
 }
@@ -30,6 +39,7 @@ pub view ParticipantTable(answered: List<Applicant>) {
     data_table.column("email", "Email"),
     data_table.column("session", "Session", searchable: false),
     data_table.column("status", "Status", filter: true),
+    data_table.column("note", "Their note", sortable: false, cell_class: "wrap"),
     data_table.column("pay", "Pay"),
     data_table.actions_column("Actions", width: 190),
   ]

@@ -37,7 +37,9 @@ view Steps(steps: [Step]) {
   <div class="stack">
     <hgroup>
       <h2>"Do them in this order"</h2>
-      <p class="plan-total">"Dates found for {@dated.size} of {steps.size}, paying {@pay} in all."</p>
+      <p class="plan-total">
+        "Dates found for {@dated.size} of {steps.size}, paying {@pay} in all."
+      </p>
     </hgroup>
     if @dated.size > 1 { <PlanChart steps={steps}/> }
     <ol class="study-rows steps">

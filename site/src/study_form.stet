@@ -82,6 +82,13 @@ view StudyFields(edit study: Draft<Details>, choices: [Choice]) {
         value={edit @study.requirements}
       />
     </div>
+    <div class="span-3">
+      <Field
+        label="How to reach you"
+        placeholder="An email address or a phone number"
+        value={edit @study.contact}
+      />
+    </div>
     <Field label="Where" value={edit @study.place} required/>
     <Field label="Length in minutes" inputmode="numeric" value={edit @study.minutes} required/>
     <Field label="Pay in {currency}" inputmode="decimal" value={edit @study.pay} required/>

@@ -45,6 +45,9 @@ view StudyScreen(id: Text) at "/studies/{id}" in Shell {
       if not @details.requirements.is_blank() {
         <div><h2>"Who can take part"</h2><p>{@details.requirements}</p></div>
       }
+      if not @details.contact.is_blank() {
+        <div><h2>"Questions?"</h2><p>{@details.contact}</p></div>
+      }
       <Order spoils={@study.spoils} spoilers={@study.spoilers}/>
     </div>
     <div class="card stack">

@@ -21,6 +21,7 @@ pub data Details {
   topic: Topic = :depth,
   summary: Summary,
   requirements: Note = "",
+  contact: Note = "",
   place: Place,
   minutes: Minutes,
   pay: Pay,
