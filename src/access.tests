@@ -3,7 +3,7 @@ import server/access_test { Customer }
 import server/scenarios { TestClient, anonymous, wait }
 import server/two_worlds
 import ./account { joined, signed_in }
-import ./applicants { book, record }
+import ./applicants { Cast, accepting, book, record }
 import ./applications { application_to, applying, withdraw_from }
 import ./main { play }
 import ./people { invited }
@@ -31,13 +31,57 @@ test "each route keeps users apart" with scenarios {
 test "only an admin can tell what a member's email address is" with scenarios {
   set_time_limit(5m)
   two_worlds.run(play, worlds => {
-    (admin, (bo, _)) = (signed_in("admin"), invited("bo"))
+    (admin, (bo, _)) = (signed_in("admin"), invited("bo", :researcher))
+    _ = add_session(bo, post_study(bo, "Doors"), 10)
     _ = worlds.secretly_either(
       owner: admin,
       outsiders: [bo, anonymous()],
       () => admin.post_call(Server.people.invite("Ann", "ann@example.com", :volunteer)),
       () => admin.post_call(Server.people.invite("Ann", "amy@example.com", :volunteer)),
     )
+  })
+}
+
+test "only its researcher can tell that someone has applied to a study" with scenarios {
+  set_time_limit(5m)
+  two_worlds.run(play, worlds => {
+    Cast { rae, sam, vic, doors, rooms } = Cast()
+    (wen, at_doors, at_rooms) =
+      (joined("wen"), add_session(rae, doors, 10), add_session(sam, rooms, 9))
+    for volunteer in [copy vic, copy wen] { volunteer.send(applying(rooms, [at_rooms])) }
+    _ = worlds.secretly(
+      owner: rae,
+      outsiders: [sam, wen, signed_in("admin"), anonymous()],
+      () => vic.post_call(applying(doors, [at_doors])),
+    )
+  })
+}
+
+// Wen takes the other place each time, since anyone can see how many are left.
+test "a refusal doesn't tell a researcher which of two spoilers is in the way" with scenarios {
+  set_time_limit(5m)
+  two_worlds.run(play, worlds => {
+    (Cast { rae, sam, vic, doors, rooms }, wen) = (Cast(), joined("wen"))
+    hands = post_study(sam, "Hands")
+    name_spoilers(rae, doors, [rooms, hands])
+    (at_doors, at_rooms, at_hands) =
+      (add_session(rae, doors, 10), add_session(sam, rooms, 4), add_session(sam, hands, 8))
+    vic.send(applying(doors, [at_doors]))
+    _ = worlds.secretly_either(
+      owner: vic,
+      outsiders: [copy rae],
+      () => {
+        book(sam, wen, hands, at_hands)
+        vic.send(applying(rooms, [at_rooms]))
+        sam.post_call(accepting(vic, rooms, at_rooms))
+      },
+      () => {
+        book(sam, wen, rooms, at_rooms)
+        vic.send(applying(hands, [at_hands]))
+        sam.post_call(accepting(vic, hands, at_hands))
+      },
+    )
+    expect rae.send(accepting(vic, doors, at_doors)) fails e and e.message.contains("would clash")
   })
 }
 

@@ -60,3 +60,9 @@ test "the loops show just the links that lead back to where they began" (
 
   expect sensitive_first(studies).stuck.is_empty() == shown.is_empty()
 }
+
+test "a full shortlist in which each spoils all the rest has a loop for each pair" {
+  names = List.filled_by(30, n => "{n}")
+  found = loops(names.map(id => Candidate { id, spoilers: names.filter(other => other != id) }))
+  expect found.size == 30 * 29 / 2 and found.all(members => members.size == 2)
+}
