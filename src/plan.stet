@@ -11,7 +11,13 @@ import ./rows/study { Details }
 import ./state { State }
 
 // `application` is one that's waiting or booked, which keeps the study in the plan by itself.
-pub data Entry { key id: Text, details: Details, terms: Terms, application: OwnApplication? }
+pub data Entry {
+  key id: Text,
+  details: Details,
+  terms: Terms,
+  application: OwnApplication?,
+  was_declined: Bool,
+}
 
 pub type Timing =
   | booked(Slot)
@@ -62,6 +68,7 @@ fn entry(user: User, db: State, now: Moment, id: Str) -> Entry {
     id,
     details,
     terms: Terms(id, details),
+    was_declined: application?.standing.status == :declined,
     application: if is_live { application } else { none },
   }
 }

@@ -1,5 +1,6 @@
+import calls { Seen }
 import test_tabs { css }
-import server/scenarios { TestClient, wait }
+import server/scenarios { TestClient, becomes_true, wait }
 import ./account { joined }
 import ./applicants { Cast, book }
 import ./applications { application_to, applying }
@@ -117,6 +118,9 @@ test "a volunteer reads their plan, and applies for a date that it suggests" wit
     tab.click("Apply")
     expect tab.texts(css(".steps .badge")) == ["Applied"]
     expect application_to(vic, rooms).offered.map(date => date.slot.day.day) == [12]
+
+    sam.send(Server.applicants.turn_down(Seen.of(application_to(vic, rooms).standing), ""))
+    expect becomes_true(15s, () => tab.is_visible("Your last application to it was declined."))
   })
 }
 

@@ -53,6 +53,11 @@ view When(step: Step) {
 }
 
 view Cautions(step: Step) {
+  if step.entry.was_declined {
+    <p class="caution warning">
+      <Icon name={icons.info}/>"Your last application to it was declined."
+    </p>
+  }
   if not step.follows.is_empty() {
     <p class="caution follows">
       <Icon name={icons.corner_down_right}/>
