@@ -69,9 +69,11 @@ pub fn State.cancel_session(edit self, tx: Tx, study_id: Str, id: Str) {
     }
 
     saved = @applications.get(key) else panic("the index has just listed it")
+    if key.1 != study_id or saved.session_id != id { panic("the index only has this session's") }
     if key.0 == tx.user_id { panic("nobody is booked for their own study") }
-    if saved.status is not :accepted { panic("nobody has been to a session that's still to come") }
-    if key.1 != study_id or saved.session_id != id { panic("the index has just listed it") }
+
+    // Attendance can only have been recorded if the clock has been put back since.
+    if saved.status is not :accepted { fail calls.invalid("That session has already begun.") }
     @applications.put(key, Application { ..saved, status: :canceled, reply: session_canceled })
   }
 
@@ -81,6 +83,7 @@ pub fn State.cancel_session(edit self, tx: Tx, study_id: Str, id: Str) {
 
 const session_canceled = "The session was canceled."
 
+// Whether a row is its researcher's cancellation of a booking that was still to come.
 spec fn is_called_off(before: State, tx: Tx, key: (Text, Text), after: Application?) -> Bool {
   before.applications.row(key) is some(booked)
     and booked.status is :accepted

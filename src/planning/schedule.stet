@@ -11,9 +11,13 @@ pub fn Schedule.new(studies: [Candidate], arranged: [Visit]) -> Schedule {
   claim is_safe_order(result.order)
   claim can_all_be_booked(result.suggested, arranged)
 
+  // No study goes missing.
+  claim every study in studies {
+    result.order.has(study) or result.loops.any(members => members.any(it => it.id == study.id))
+  }
+
   loops = order.loops(studies)
-  looped = Set.of(loops.flat_map(members => members.map(member => member.id)))
-  free = studies.filter(study => not looped.has(study.id))
+  free = studies.filter(study => not loops.any(members => members.any(it => it.id == study.id)))
 
   // Where two studies want the same hour, the one whose dates run out first gets it.
   by_urgency = in_order(free.sorted_by(study => study.dates.last()?.starts else no_date))
