@@ -2,10 +2,12 @@ import tasks
 import test_tabs { css }
 import server/scenarios { TestClient, becomes_true, wait }
 import ./account { joined, signed_in }
-import ./applications { application_to, applying, withdraw_from }
+import ./applications { Terms, application_to, applying, withdraw_from }
 import ./main { play }
+import ./rows/study { Details }
 import ./sessions { add_session }
-import ./studies { name_spoilers, post_study, researcher }
+import ./state { Offer }
+import ./studies { name_spoilers, post_study, researcher, study_details }
 
 // The call that accepts the volunteer's application as it stands now.
 pub fn accepting(volunteer: TestClient, study_id: Str, session_id: Str) -> calls.ExportCall<()> {
@@ -95,6 +97,22 @@ test "a volunteer isn't accepted for two studies at the same time" with scenario
     book(rae, vic, doors, add_session(rae, doors, 10))
     expect rae.send(accepting(vic, hands, at_ten)) fails e and e.message.contains("would clash")
     rae.send(accepting(vic, hands, at_eleven))
+  })
+}
+
+test "a long session overlaps one that starts before it's over" with scenarios {
+  play(() => {
+    Cast { rae, vic, doors, .. } = Cast()
+    longer = Details { ..study_details("Hands"), minutes: 61 }
+    hands = rae.send(Server.studies.post(longer))
+    at_ten = add_session(rae, hands, 10)
+    vic.send(Server.applications.apply(Seen.of(Terms(hands, longer)), Offer {
+      session_ids: [at_ten],
+    }))
+
+    rae.send(accepting(vic, hands, at_ten))
+    expect vic.send(applying(doors, [add_session(rae, doors, 10, hour: 11)])) fails e
+      and e.message == "It overlaps your Mar 10 session of “Hands”."
   })
 }
 

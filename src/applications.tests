@@ -135,3 +135,25 @@ test "My sessions sorts a volunteer's applications, and adds up their pay"
     expect tab.count(css(".earlier button")) == 0
   })
 }
+
+test "every screen keeps to the pay that they applied for" with scenarios, test_tabs {
+  play(() => {
+    (rae, vic) = (researcher("rae"), joined("vic"))
+    doors = post_study(rae, "Doors")
+    book(rae, vic, doors, add_session(rae, doors, 1))
+    cheaper = Details { ..study_details("Doors"), pay: 5.00 }
+    _ = rae.send(Server.studies.revise(doors, calls.Edit.of(study_details("Doors"), cheaper)))
+
+    tab = vic.open_tab("/plan")
+    expect tab.is_visible("Dates found for 1 of 1, paying $20 in all.")
+    expect tab.is_visible("$20 · 60 min · Room 1")
+    tab.visit("/sessions")
+    expect tab.texts(css(".stats dd")) == ["1", "$20", "0", "$0"]
+
+    wait(2h)
+    record(rae, vic, doors, true)
+    tab.reload()
+    expect tab.texts(css(".stats dd")) == ["0", "$0", "1", "$20"]
+    expect rae.open_tab("/lab/{doors}").texts(css(".stats dd")) == ["0", "0", "1", "$20"]
+  })
+}

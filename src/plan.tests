@@ -88,6 +88,17 @@ test "a spoiler waits until tomorrow for a study that was done this morning" {
   })
 }
 
+test "a study that closes stays in the plan for the dates that were already offered" {
+  play(() => {
+    Cast { rae, vic, doors, .. } = Cast()
+    (_, late) = (add_session(rae, doors, 4), add_session(rae, doors, 9))
+    vic.send(applying(doors, [late]))
+    rae.send(Server.studies.close(doors))
+    expect steps(vic) == ["Doors: offered 9"]
+    expect vic.send(Server.plan.mine()).steps[0].open_days.map(day => day.day) == [9]
+  })
+}
+
 // ## Through the page
 
 test "a volunteer reads their plan, and applies for a date that it suggests" with test_tabs {
@@ -102,6 +113,7 @@ test "a volunteer reads their plan, and applies for a date that it suggests" wit
     tab.reload()
 
     expect tab.texts(css(".steps h3")) == ["Doors", "Hands", "Rooms"]
+    expect tab.texts(css(".order-number")) == ["1", "2", "3"]
     expect tab.texts(css(".timing")) == [
       "Suggested: Tue, Mar 9 at 10:00 AM",
       "It has no open dates just now.",
