@@ -74,6 +74,12 @@ pub fn State.withdraw(edit self, tx: Tx, seen: Seen<Standing>) {
 
 // Whether the session that the application was accepted for has begun.
 pub fn State.has_begun(self, study_id: Str, saved: Application, now: Moment) -> Bool {
+  // The rules and the code both call this, so only this claim would notice a mistake in it.
+  claim result
+    == (saved.session_id is some(id)
+      and @sessions.row((study_id, id)) is some(row)
+      and row.starts <= now)
+
   @session_of(study_id, saved)?.has_begun(now) else false
 }
 

@@ -56,6 +56,9 @@ fn only_allowed_moves(before: State, after: State, tx: Tx) -> Bool {
 }
 
 fn State.is_study_of(self, study_id: Str, tx: Tx) -> Bool {
+  // The rules and the code both call this, so only this claim would notice if it let others in.
+  claim if result { @studies.row(study_id)?.researcher_id == tx.user_id }
+
   @studies.get(study_id) is some(found) and is_run_by(found, tx)
 }
 
