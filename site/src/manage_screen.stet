@@ -52,7 +52,7 @@ view Heading(study: OwnStudy) {
       <h1>{study.details.title}</h1>
       <Facts details={study.details}/>
     </div>
-    <div class="row">
+    <div class="row end">
       <a class="button ghost" href="/studies/{study.id}"><Icon name={icons.eye}/>"View"</a>
       <a class="button" href="/lab/{study.id}/edit"><Icon name={icons.pencil}/>"Edit"</a>
       if study.is_open {
