@@ -4,8 +4,9 @@ A study that gives away the trick of another *spoils* it, and is its *spoiler*. 
 
 ## Open questions
 - **What if a researcher names a spoiler after people are booked?** The brief only speaks of acceptances. For now the edit is saved, since the trick is given away whether or not the board admits it. No booking is canceled, and the volunteer and the researchers are shown that it clashes.
-- **How much may a refusal tell a researcher?** Refusing an acceptance has to reveal that the applicant has something else. For now the researcher learns which of the offered dates can't be booked, and never the other study or its date. One whose study is linked to just one other can guess it, and so can one who edits their list of spoilers to find out.
-- **Does a missed session spoil anyone?** For now it doesn't, once its researcher has marked it as missed. Until then it counts as done.
+- **How much may a refusal tell a researcher?** Refusing an acceptance has to reveal that the applicant has something else. For now the researcher learns which of the offered dates can't be booked, and whether a booking has come to clash, but is never told the other study or its date. They can often guess: their study may be linked to just one other, the places left on each date are public, and they could edit their list of spoilers to find out.
+- **Does a missed session spoil anyone?** For now it doesn't, once its researcher has marked it as missed. Until then it counts as done. If they correct that to "came", it counts again, even if it then clashes with a booking that was made meanwhile.
+- **May researchers volunteer?** For now anyone may volunteer for any study but their own.
 
 ## Rules that always hold
 **Who may do what**
@@ -19,11 +20,26 @@ A study that gives away the trick of another *spoils* it, and is its *spoiler*. 
 **Order**
 - I'm never accepted for a study on or before the day of one that it spoils, or on or after the day of one that spoils it, whichever was arranged first.
 - My plan never puts a study before one that it spoils. If a loop makes that impossible, it shows me the loop.
-- Once a session has begun, I can't withdraw from it and it can't be canceled, so what I've seen stays on record.
+- Once a session has begun, I can't withdraw from it and it can't be canceled, so what I've seen stays on record unless its researcher says that I missed it.
 - A study is never deleted, and a session never moves to another time.
 
 **Bookings**
 - I'm only accepted for a date that I offered, that hasn't begun and that isn't canceled.
 - No session has more people than places.
 - I'm never accepted for two sessions at the same time, and I take part in a study at most once.
-- I'm owed the pay that was shown when I applied.
+- I'm owed the pay that was shown when I last applied or changed my dates.
+
+## Other rules
+- Spoiling isn't passed on. If A spoils B and B spoils C, then A doesn't spoil C unless C names it.
+- A volunteer has one application to a study. They offer any number of its dates, and the researcher picks one.
+- A date that's full, or that clashes with one of my bookings, can't be offered. One that would only cost me a study in my plan can, after a warning.
+- I can apply again after withdrawing, being declined or canceled, or missing a session. That replaces the earlier application.
+- A study's researcher sees an applicant's name, email address and note, even after they withdraw.
+- A plan has my shortlist, my waiting applications and my bookings. It suggests the earliest dates that fit, and keeps to those that I've offered unless others would fit in more studies.
+- The studies on a loop get no place in the order, and no suggested date, until I drop one.
+- A shortlist holds 30 studies.
+- A closed study leaves the board and takes no new applications. Those that are waiting can still be accepted, and it still spoils others.
+- A date can be up to two years ahead, and repeat weekly up to 12 times. A study can't have two sessions that start together.
+- A volunteer is mailed when they're accepted, declined or canceled. Nobody is mailed about an edit to a study, such as a new room.
+- Someone who stops being a researcher can no longer see or answer their applicants. Their studies stay on the board until an admin closes them.
+- The board adds up what people have earned, but doesn't pay them.

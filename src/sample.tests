@@ -1,6 +1,6 @@
 // A board with realistic studies on it, for looking at the screens:
 //
-//     echo 'tab = sample.Board().maya.open_tab("/plan"); tab.screenshot("plan")' | stet eval src/main.stet
+//     stet eval src/main.stet 'sample.Board().maya.open_tab("/plan").screenshot("plan")'
 import calls { Seen }
 import server/scenarios { TestClient, anonymous, checkpoint, wait }
 import /share/money { Money }
