@@ -2,12 +2,6 @@
 
 A study that gives away the trick of another *spoils* it, and is its *spoiler*. The other is the *sensitive* one, and has to be done first.
 
-## Open questions
-- **What if a researcher names a spoiler after people are booked?** The brief only speaks of acceptances. For now the edit is saved, since the trick is given away whether or not the board admits it. No booking is canceled, and the volunteer and the researchers are shown that it clashes.
-- **How much may a refusal tell a researcher?** Refusing an acceptance has to reveal that the applicant has something else. For now the researcher learns which of the offered dates can't be booked, and whether a booking has come to clash, but is never told the other study or its date. They can often guess: their study may be linked to just one other, the places left on each date are public, and they could edit their list of spoilers to find out.
-- **Does a missed session spoil anyone?** For now it doesn't, once its researcher has marked it as missed. Until then it counts as done. If they correct that to "came", it counts again, even if it then clashes with a booking that was made meanwhile.
-- **May researchers volunteer?** For now anyone may volunteer for any study but their own.
-
 ## Rules that always hold
 **Who may do what**
 - Anyone can join as a volunteer. Only an admin makes someone a researcher or an admin, and only an admin sees the list of accounts.
@@ -31,6 +25,10 @@ A study that gives away the trick of another *spoils* it, and is its *spoiler*. 
 
 ## Other rules
 - Spoiling isn't passed on. If A spoils B and B spoils C, then A doesn't spoil C unless C names it.
+- A researcher may name a spoiler after people are booked. The edit is saved and no booking is canceled, and the volunteer and the researchers are shown that it clashes.
+- A researcher learns which of an applicant's offered dates can't be booked, and whether a booking has come to clash, but is never told the other study or its date. They may be able to guess it.
+- A session that has begun counts as done until its researcher marks it as missed, and then it spoils nobody. If they correct that to "came", it counts again, even if it then clashes with a booking that was made meanwhile.
+- Anyone, even a researcher, may volunteer for any study but their own.
 - A volunteer has one application to a study. They offer any number of its dates, and the researcher picks one.
 - A date that's full, or that clashes with one of my bookings, can't be offered. One that would only cost me a study in my plan can, after a warning.
 - I can apply again after withdrawing, being declined or canceled, or missing a session. That replaces the earlier application.

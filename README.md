@@ -6,7 +6,7 @@ A board for paid studies of how people see in virtual reality, some of which giv
 - **Researchers** post studies and their dates, name the studies that would spoil theirs, accept applicants and record who came.
 - **Admins** make people researchers. Any admin can demote or disable another.
 
-NOTES.md has the rules, and the questions that the brief leaves open.
+NOTES.md has the rules.
 
 ## Starting it
 
