@@ -1,0 +1,91 @@
+// What a volunteer is warned of, on a study's page and in their plan.
+import test_tabs { BrowserTab, css }
+import server/scenarios { TestClient }
+import ./account { joined }
+import ./applicants { accepting }
+import ./main { play }
+import ./sessions { add_session }
+import ./shortlist { shortlist }
+import ./studies { post_study, researcher }
+
+// Posts a study with a session at 10:00 on each of these days of March, and returns its id.
+fn post_on(by: TestClient, title: Str, days: List<Int>, spoilers: List<Text> = []) -> Text {
+  id = post_study(by, title, spoilers)
+  for day in days { _ = add_session(by, id, day) }
+  id
+}
+
+// Maze spoils Rooms, which spoils Doors. Rae runs them all.
+data Chain { rae: TestClient, vic: TestClient, doors: Text, rooms: Text, maze: Text }
+
+fn Chain.new(doors_days: List<Int>, rooms_days: List<Int>, maze_days: List<Int>) -> Chain {
+  rae = researcher("rae")
+  maze = post_on(rae, "Maze", maze_days)
+  rooms = post_on(rae, "Rooms", rooms_days, [maze])
+  doors = post_on(rae, "Doors", doors_days, [rooms])
+  Chain { rae, vic: joined("vic"), doors, rooms, maze }
+}
+
+// What a study's page says beside each of its dates.
+fn remarks(tab: BrowserTab) -> List<Text> {
+  List.filled_by(tab.count(css(".date")), i => {
+    tab.texts(css(".date:nth-of-type({i + 1}) .why")).join(" ")
+  })
+}
+
+const suggests: Text = "Your plan suggests this date."
+
+test "a date that leaves no room for the middle of a chain is warned of, and can still be had"
+    with scenarios, test_tabs {
+  play(() => {
+    Chain { rae, vic, doors, rooms, maze } = Chain([4], [3, 9], [5, 15])
+    shortlist(vic, [doors, rooms, maze])
+    tab = vic.open_tab("/studies/{maze}")
+    expect remarks(tab) == ["This would leave no date for “Rooms”.", suggests]
+
+    tab.click("Fri, Mar 5 at 10:00 AM")
+    tab.click("Mon, Mar 15 at 10:00 AM")
+    tab.click("Apply")
+    expect tab.is_visible("This could cost you “Rooms”")
+    tab.click("Apply anyway")
+    tab.visit("/plan")
+    expect tab.texts(css(".step:nth-child(3) h3")) == ["Maze"]
+    expect tab.texts(css(".step:nth-child(3) .warning"))
+      == ["A date that you offered would leave no date for “Rooms”."]
+
+    offered = rae.send(Server.applicants.list(maze))[0].offered
+    expect offered.map(date => date.availability) == [:free, :free]
+    rae.send(accepting(vic, maze, offered[0].slot.id))
+    tab.reload()
+    expect tab.is_visible("None of its dates fits with “Maze” and “Doors”.")
+  })
+}
+
+test "a study that isn't in the plan doesn't lengthen a chain" with scenarios, test_tabs {
+  play(() => {
+    Chain { vic, rooms, maze, .. } = Chain([4], [3, 9], [5, 15])
+    shortlist(vic, [rooms, maze])
+    expect remarks(vic.open_tab("/studies/{maze}")) == [suggests, ""]
+  })
+}
+
+test "a late date for the start of a chain can cost its end" with scenarios, test_tabs {
+  play(() => {
+    Chain { vic, doors, rooms, maze, .. } = Chain([2, 8], [5, 12], [10])
+    shortlist(vic, [doors, rooms, maze])
+    expect remarks(vic.open_tab("/studies/{doors}"))
+      == [suggests, "This would leave no date for “Maze”."]
+  })
+}
+
+test "in a longer chain, only the study that would lose its date is named"
+    with scenarios, test_tabs {
+  play(() => {
+    (rae, vic) = (researcher("rae"), joined("vic"))
+    d = post_on(rae, "D", [7, 12])
+    c = post_on(rae, "C", [5, 8], [d])
+    b = post_on(rae, "B", [3, 6], [c])
+    shortlist(vic, [post_on(rae, "A", [4], [b]), b, c, d])
+    expect remarks(vic.open_tab("/studies/{d}")) == ["This would leave no date for “C”.", suggests]
+  })
+}
