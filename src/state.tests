@@ -3,6 +3,8 @@
 import ./sessions { at_hour, march }
 import ./studies { study_details }
 
+pub fn empty_state() -> State { State {} }
+
 // It's noon on 5 March. Rae runs the study "doors", whose sessions are named after their days. Vic
 // has applied to it, Wen is booked for the 12th, and Xia was for the 4th.
 fn sample_state() -> State {

@@ -1,0 +1,143 @@
+// On drawn boards, compares each date's warnings with what really happens if the volunteer applies
+// for that date and is accepted. It knows nothing of how the warnings are worked out.
+import calls { Seen }
+import random
+import server/backend { fake_user }
+import server/private_rows { Private }
+import server/saved_state { Tx }
+import ./board
+import ./plan { Plan }
+import ./roles { Role }
+import ./rows/session { Session }
+import ./rows/study { Details, Study }
+import ./sessions { at_hour, march }
+import ./state { Offer, Shortlist, Standing, State, empty_state }
+import ./studies { study_details }
+
+// Each study's title is its id.
+const ids: List<Text> = ["a", "b", "c", "d", "e", "f"]
+
+fn today() -> Moment { march(1).at(at_hour(12)) }
+
+fn tx_of(user_id: Str) -> Tx {
+  saved_state.fake_tx(user_id, today(), Role.researcher.rank())
+}
+
+// Rae runs every study, and Vic is the volunteer. The days and hours are few, so that sessions
+// often overlap.
+fn drawn_board(edit rng: random.Rng) -> State {
+  var db = empty_state(), ranked = copy ids
+  rng.shuffle(edit ranked)
+  days = 3 + rng.below(12)
+  for rank, id in ranked {
+    // Most spoilers have a higher rank, which makes long chains and only a few loops.
+    var spoilers = List<Text>()
+    for other_rank, other in ranked {
+      if other != id and rng.below(if other_rank > rank { 3 } else { 20 }) == 0 {
+        spoilers.push(other)
+      }
+    }
+
+    details = Details { ..study_details(id, spoilers), minutes: 60 + 30 * rng.below(2) }
+    db.studies.insert(id, Study { researcher_id: "rae", details })
+    for _ in 0..rng.below(6) {
+      (day, time) = (march(2 + rank + rng.below(days)), at_hour(10 + rng.below(2)))
+      db.sessions.put((id, "{day} {time}"), Session { day, time, starts: day.at(time), places: 1 })
+    }
+  }
+
+  rng.shuffle(edit ranked)
+  db.shortlists.put("vic", Private("vic", Shortlist { study_ids: ranked[rng.below(4)..] }))
+  for id in ids {
+    var dates = db.upcoming_sessions(id, today()).map(it => it.0)
+    rng.shuffle(edit dates)
+    dates.truncate(1 + rng.below(2))
+    if rng.below(3) == 0 { _ = applies(edit db, "vic", id, dates) }
+    if rng.below(8) == 0 and dates.first() is some(date) {
+      _ = books(edit db, if rng.below(2) == 0 { "vic" } else { "wen" }, id, date)
+    }
+
+    if rng.below(12) == 0 { db.studies.put(id, Study { ..db.study(id), is_open: false }) }
+  }
+
+  db
+}
+
+// These three return false if they're refused.
+fn applies(edit db: State, volunteer: Str, id: Str, session_ids: List<Text>) -> Bool {
+  db.apply(tx_of(volunteer), id, Offer { session_ids }, "") catch _ { return false }
+  true
+}
+
+fn accepts(edit db: State, volunteer: Str, id: Str, session_id: Str) -> Bool {
+  saved = db.own_application(fake_user(volunteer), id) else return false
+  db.accept(tx_of("rae"), Seen.of(Standing(volunteer, id, saved)), session_id) catch _ {
+    return false
+  }
+
+  true
+}
+
+// A closed study refuses an application, but may still accept one that's waiting.
+fn books(edit db: State, volunteer: Str, id: Str, session_id: Str) -> Bool {
+  _ = applies(edit db, volunteer, id, [session_id])
+  accepts(edit db, volunteer, id, session_id)
+}
+
+// The board once Vic has been accepted for this date, or none if they couldn't be.
+fn once_accepted(db: State, id: Str, session_id: Str) -> State? {
+  var after = copy db
+  if books(edit after, "vic", id, session_id) { after } else { none }
+}
+
+fn can_be_done(db: State, id: Str) -> Bool {
+  db.upcoming_sessions(id, today()).any(it => once_accepted(db, id, it.0) is not none)
+}
+
+fn plan_of(db: State) -> Plan { plan.mine(fake_user("vic"), db, today()) }
+
+fn dated(of: Plan) -> List<Text> {
+  of.steps.filter(step => step.timing is :suggested(_) | :offered(_)).map(step => step.entry.id)
+}
+
+fn unbooked(of: Plan) -> List<Text> {
+  entries = of.steps.map(step => step.entry) + of.loops.flat_map(members => members)
+  entries.filter(it => it.application?.standing.status != :accepted).map(it => it.id)
+}
+
+// The studies that being accepted for `id` has left without a date.
+fn left_without_a_date(before: State, after: State, id: Str) -> List<Text> {
+  (was, now) = (plan_of(before), plan_of(after))
+  ids.filter(other => {
+    if other == id or not unbooked(was).has(other) { return false }
+    if dated(was).has(other) { return not dated(now).has(other) }
+    if can_be_done(before, other) { return not can_be_done(after, other) }
+    before.study(other).details.spoilers.has(id)
+  })
+}
+
+fn expect_true_warnings(db: State) {
+  for id in ids {
+    // What the plan has to say of the study's suggested date and of those that were offered.
+    step = plan_of(db).steps.first_where(it => it.entry.id == id)
+    var planned = step?.entry.application?.offered.map(date => date.slot.id) else []
+    if step?.timing is some(:suggested(slot)) { planned.push(slot.id) }
+    var lost_in_plan = List<Text>()
+
+    for choice in board.study(fake_user("vic"), db, today(), id).dates {
+      after = once_accepted(db, id, choice.date.slot.id) else continue
+      lost = left_without_a_date(db, after, id)
+      expect choice.rules_out.sorted() == lost
+      if planned.has(choice.date.slot.id) { lost_in_plan.extend(lost) }
+    }
+
+    if step is some(shown) {
+      expect shown.puts_at_risk.map(it => it.id).sorted() == ids.filter(it => lost_in_plan.has(it))
+    }
+  }
+}
+
+test "a date's warnings name just the studies that being accepted for it would cost" (seed: u64) {
+  var rng = random.new(seed)
+  for _ in 0..5 { expect_true_warnings(drawn_board(edit rng)) }
+}
