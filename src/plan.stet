@@ -45,11 +45,12 @@ pub data Plan { steps: List<Step>, loops: List<List<Entry>>, out_of_reach: List<
 export query mine(user: User, db: State, now: Now) -> Plan {
   outlook = Outlook(user, db, now)
   schedule = outlook.schedule()
+
+  // A study can be on many loops, so each entry is only worked out once.
+  entries = Map.of(outlook.studies, study => (study.id, entry(user, db, now, study.id)))
   Plan {
-    steps: schedule.order.map(
-      study => step(db, now, outlook, schedule, entry(user, db, now, study.id))
-    ),
-    loops: schedule.loops.map(members => members.map(study => entry(user, db, now, study.id))),
+    steps: schedule.order.map(study => step(db, now, outlook, schedule, entries[study.id])),
+    loops: schedule.loops.map(members => members.map(study => entries[study.id])),
     out_of_reach: outlook.out_of_reach.map((id, reason) => OutOfReach {
       entry: entry(user, db, now, id),
       reason,

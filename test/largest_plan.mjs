@@ -1,0 +1,114 @@
+#!/usr/bin/env node
+// Gives a volunteer 30 studies with 24 dates offered to each, on boards of several shapes, and fails
+// if the built server takes over a second to answer any screen's queries.
+import assert from "node:assert/strict";
+import { spawn } from "node:child_process";
+import { randomUUID } from "node:crypto";
+import { setTimeout as sleep } from "node:timers/promises";
+
+const password = "a-long-password";
+const server = spawn(process.env.PROGRAM, {
+  env: { ...process.env, TZ: "UTC0", SMTP: "log", ADMIN_EMAIL: "rae@example.com", ADMIN_PASSWORD: password },
+  timeout: 120_000,
+});
+let printed = "";
+for (const stream of [server.stdout, server.stderr]) stream.on("data", (text) => (printed += text));
+
+async function eventually(attempt) {
+  for (let tries = 0; tries < 300; tries++) {
+    const found = await attempt();
+    if (found) return found;
+    await sleep(100);
+  }
+  assert.fail(`Gave up waiting. The server printed:\n${printed}`);
+}
+
+class Client {
+  cookie = "";
+
+  async post(name, args) {
+    const reply = await fetch(`${process.env.URL}/_calls/${name}`, {
+      method: "POST",
+      headers: { "content-type": "application/json", "idempotency-key": randomUUID(), cookie: this.cookie },
+      body: JSON.stringify(args),
+    });
+    this.cookie = reply.headers.getSetCookie().map((it) => it.split(";")[0]).join("; ") || this.cookie;
+    return reply;
+  }
+
+  async call(name, args = {}) {
+    const reply = await this.post(name, args);
+    const text = await reply.text();
+    assert.ok(reply.ok, `${name}: ${reply.status} ${text}`);
+    return JSON.parse(text);
+  }
+}
+
+async function joined(name) {
+  const client = new Client();
+  const form = { name, email: `${name}@example.com`, password };
+  printed = "";
+  await client.post("account/join", { ...form, code: null });
+  const code = await eventually(() => printed.match(/\b\w{4}-\w{4}-\w{4}\b/)?.[0]);
+  await client.call("account/join", { ...form, code });
+  return client;
+}
+
+// Each says whether study i is spoiled by study j, and on which day i's weekly dates begin.
+const shapes = {
+  "no spoilers, and all want the same hours": [() => false, () => 0],
+  "each spoils all that come before it": [(i, j) => j > i, (i) => i],
+  "the same, but their dates run out in the other order": [(i, j) => j > i, (i) => 30 - i],
+  "each spoils all the rest": [(i, j) => j !== i, (i) => i],
+};
+
+async function postBoard(rae, isSpoiledBy, firstDay) {
+  const about = { topic: "depth", summary: "Look.", requirements: "", contact: "", place: "Lab" };
+  const details = (i, spoilers) => ({ ...about, title: `Study ${i}`, minutes: 30, pay: 20, spoilers });
+  const ids = [];
+  for (let i = 0; i < 30; i++) ids.push(await rae.call("studies/post", { details: details(i, []) }));
+  for (const [i, id] of ids.entries()) {
+    const spoilers = ids.filter((_, j) => isSpoiledBy(i, j));
+    await rae.call("studies/revise", { id, change: { was: details(i, []), now: details(i, spoilers) } });
+    for (const later of [0, 12 * 7]) {
+      const day = new Date(Date.now() + (2 + firstDay(i) + later) * 86_400_000).toISOString().slice(0, 10);
+      await rae.call("sessions/add", { study_id: id, series: { day, time: "10:00", places: 1, weeks: 12 } });
+    }
+  }
+  return ids;
+}
+
+// Every screen also makes the two queries of the navigation bar.
+async function checkScreen(client, query, args) {
+  const began = performance.now();
+  for (const name of ["account/me", "attention/counts"]) await client.call(name);
+  await client.call(query, args);
+  const took = Math.round(performance.now() - began);
+  console.log(`  ${query}: ${took} ms`);
+  assert.ok(took < 1000, `${query} took ${took} ms`);
+}
+
+try {
+  await eventually(() => fetch(`${process.env.URL}/healthz`).then((reply) => reply.ok, () => false));
+  const rae = new Client();
+  await rae.call("account/sign_in", { email: "rae@example.com", password });
+  for (const [n, [name, shape]] of Object.entries(shapes).entries()) {
+    console.log(name);
+    const [vic, ids] = [await joined(`vic${n}`), await postBoard(rae, ...shape)];
+    for (const id of ids) {
+      const study = await vic.call("board/study", { id });
+      const session_ids = study.dates.map((it) => it.date.slot.id);
+      assert.equal(session_ids.length, 24);
+      await vic.call("shortlist/set", { study_id: id, is_listed: true });
+      await vic.call("applications/apply", { terms: study.terms, offer: { session_ids, note: "" } });
+    }
+
+    await checkScreen(vic, "plan/mine");
+    await checkScreen(vic, "board/study", { id: ids[15] });
+    await checkScreen(vic, "board/list");
+    await checkScreen(vic, "applications/mine");
+    await checkScreen(rae, "applicants/list", { study_id: ids[15] });
+  }
+} finally {
+  server.kill();
+}
