@@ -1,9 +1,9 @@
 // Gathers what one volunteer has arranged and what they hope to do, in the form that planning/
 // takes.
 import server/backend { User }
-import ./planning/clash { Visit }
+import ./planning/clash { Visit, fits }
 import ./planning/order { Candidate }
-import ./planning/schedule { Schedule, fits, rules_out }
+import ./planning/schedule { Schedule, rules_out }
 import ./state { State }
 
 pub data Outlook {
@@ -13,8 +13,6 @@ pub data Outlook {
   studies: List<Candidate> = [],
   // Why they can't do each of the others, by id.
   out_of_reach: Map<Text, Text> = Map(),
-  // For each application that's waiting, the dates on it that could still be accepted.
-  offered: Map<Text, List<Visit>> = Map(),
 }
 
 pub fn Outlook.new(user: User, db: State, now: Moment) -> Outlook {
@@ -62,7 +60,7 @@ fn Outlook.add(edit self, user: User, db: State, now: Moment, id: Str) {
     if candidate.booked is not none or not fits(visit, @arranged) { continue }
     is_offered =
       application is some(sent) and sent.status is :waiting and sent.offered.has(session_id)
-    if is_offered { @offered.get_or_insert(id, []).push(visit) }
+    if is_offered { candidate.offered.push(visit.starts) }
     if is_offered or study.is_open { candidate.dates.push(visit) }
   }
 
@@ -78,13 +76,7 @@ pub fn Outlook.spoiled_by(self, spoilers: [Text], now: Moment) -> Text? {
   @arranged.first_where(it => it.starts <= now and spoilers.has(it.study_id))?.study_id
 }
 
-// This keeps to the dates that they've offered, unless others would let them do more studies.
-pub fn Outlook.schedule(self) -> Schedule {
-  as_offered =
-    @studies.map(study => Candidate { ..study, dates: @offered.get(study.id) else study.dates })
-  (kept, free) = (Schedule(as_offered, @arranged), Schedule(@studies, @arranged))
-  if free.suggested.size > kept.suggested.size { free } else { kept }
-}
+pub fn Outlook.schedule(self) -> Schedule { Schedule(@studies, @arranged) }
 
 // The ids of the studies that any one of these visits would leave without a date.
 pub fn Outlook.ruled_out_by(self, visits: [Visit]) -> List<Text> {

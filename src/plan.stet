@@ -4,9 +4,9 @@ import server/backend { Now, User }
 import ./applications { OwnApplication, Slot, Terms }
 import ./board { Link, link }
 import ./outlook { Outlook }
-import ./planning/clash { Visit }
+import ./planning/clash { Visit, fits }
 import ./planning/order { Candidate }
-import ./planning/schedule { Schedule, fits }
+import ./planning/schedule { Schedule }
 import ./rows/study { Details }
 import ./state { State }
 
@@ -78,7 +78,7 @@ fn step(db: State, now: Moment, outlook: Outlook, schedule: Schedule, entry: Ent
   study =
     outlook.studies.first_where(it => it.id == entry.id) else panic("the schedule came from these")
   suggested = schedule.suggested.filter(visit => visit.study_id == study.id)
-  at_risk = outlook.ruled_out_by(suggested + (outlook.offered.get(study.id) else []))
+  at_risk = outlook.ruled_out_by(suggested + study.offered_dates())
   Step {
     entry,
     timing: timing(db, now, outlook, schedule, study),
@@ -97,8 +97,7 @@ fn timing(
 ) -> Timing {
   if study.booked is some(visit) { return :booked(slot(db, now, visit)) }
   if schedule.suggested.first_where(it => it.study_id == study.id) is some(visit) {
-    is_offered = outlook.offered.get(study.id)?.has(visit) else false
-    return if is_offered {
+    return if study.offered.has(visit.starts) {
       :offered(slot(db, now, visit))
     } else {
       :suggested(slot(db, now, visit))

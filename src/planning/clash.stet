@@ -45,6 +45,18 @@ pub fn Visit.clash_with(self, other: Visit) -> Clash? {
 // The time of day makes no difference, so a spoiler has to wait until the next day.
 fn Visit.spoils(self, other: Visit) -> Bool { other.spoilers.has(@study_id) and @day <= other.day }
 
+pub fn fits(visit: Visit, others: [Visit]) -> Bool {
+  others.all(other => visit.clash_with(other) is none)
+}
+
+// No new visit clashes with another, or with one that's arranged already.
+pub spec fn can_all_be_booked(visits: [Visit], arranged: [Visit]) -> Bool {
+  every i in 0..visits.size {
+    (every other in arranged { visits[i].clash_with(other) is none })
+      and every j in 0..i { visits[i].clash_with(visits[j]) is none }
+  }
+}
+
 pub proof fn either_may_be_arranged_first(one: Visit, other: Visit) {
   claim (one.clash_with(other) is none) == (other.clash_with(one) is none)
 }

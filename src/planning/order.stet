@@ -10,6 +10,12 @@ pub data Candidate {
   booked: Visit? = none,
   // The sessions that they could still be accepted for, soonest first.
   dates: List<Visit> = [],
+  // When each of those starts that's on an application that's waiting.
+  offered: List<Moment> = [],
+}
+
+pub fn Candidate.offered_dates(self) -> List<Visit> {
+  @dates.filter(date => @offered.has(date.starts))
 }
 
 pub fn Candidate.spoils(self, other: Candidate) -> Bool { other.spoilers.has(@id) }
@@ -22,10 +28,9 @@ pub spec fn is_safe_order(studies: [Candidate]) -> Bool {
 }
 
 // `stuck` has the studies that can't be placed, since they're on a loop or have to follow one.
-pub data Sorted { order: List<Candidate>, stuck: List<Candidate> }
+pub data Sorted<T> { order: List<T>, stuck: List<T> }
 
-// Each turn takes the first study that spoils none of the rest, so the given order breaks ties.
-pub fn sensitive_first(studies: [Candidate]) -> Sorted {
+pub fn sensitive_first(studies: [Candidate]) -> Sorted<Candidate> {
   claim is_safe_order(result.order)
   claim is_permutation(result.order + result.stuck, studies)
 
@@ -34,14 +39,26 @@ pub fn sensitive_first(studies: [Candidate]) -> Sorted {
     any other in result.stuck { other.spoilers.has(one.id) }
   }
 
-  var order = List<Candidate>(), left: List<Candidate> = studies
+  sensitive_first_by(studies, (one, other) => one.spoils(other))
+}
+
+// Each turn takes the first study that spoils none of the rest, so the given order breaks ties.
+pub fn sensitive_first_by<T: Copy + Owned + Equal>(
+  studies: [T],
+  spoils: pure fn(T, T) -> Bool,
+) -> Sorted<T> {
+  var order = List<T>(), left: List<T> = studies
   loop {
-    invariant is_safe_order(order) and is_permutation(order + left, studies)
-    invariant every placed in order {
-      every other in left { not placed.spoils(other) }
+    invariant is_permutation(order + left, studies)
+    invariant every later in 0..order.size {
+      every earlier in 0..later { not spoils(order[earlier], order[later]) }
     }
 
-    next = left.find_where(one => not left.any(other => one.spoils(other)))
+    invariant every placed in order {
+      every other in left { not spoils(placed, other) }
+    }
+
+    next = left.find_where(one => not left.any(other => spoils(one, other)))
       else return Sorted { order, stuck: left }
     order.push(left.remove(next))
   }
@@ -50,20 +67,24 @@ pub fn sensitive_first(studies: [Candidate]) -> Sorted {
 // Each study in a loop has to come before the next, and the last before the first. Every link that
 // is part of any loop is in one of these, and each is as short as it can be.
 pub fn loops(studies: [Candidate]) -> List<List<Candidate>> {
+  loop_positions(studies).map(members => members.map(at => studies[at]))
+}
+
+pub fn loop_positions(studies: [Candidate]) -> List<List<Int>> {
   comes_before = graph.Graph.of(studies, (edges, study) => {
     for at, other in studies {
       if other.spoils(study) { edges.add(at) }
     }
   })
 
-  var found = List<List<Candidate>>(), shown_links = Set<(Int, Int)>()
+  var found = List<List<Int>>(), shown_links = Set<(Int, Int)>()
   for from in 0..studies.size {
     for to in comes_before.successors(from) {
       if shown_links.has((from, to)) { continue }
       way_back = comes_before.shortest_path(to, at => at == from) else continue
       path = [from] + way_back
       for i in 1..path.size { shown_links.add((path[i - 1], path[i])) }
-      found.push(path[..way_back.size].map(at => studies[at]))
+      found.push(path[..way_back.size])
     }
   }
 

@@ -1,7 +1,7 @@
 // Suggests an order and a date for each study that a volunteer hopes to do.
-import time
-import ./clash { Visit }
+import ./clash { Visit, can_all_be_booked }
 import ./order { Candidate, is_safe_order, sensitive_first }
+import ./planner { Planner, no_date }
 
 // The studies on a loop can't all be done, so they're left out of `order` until one is dropped.
 pub data Schedule { order: List<Candidate>, suggested: List<Visit>, loops: List<List<Candidate>> }
@@ -18,10 +18,7 @@ pub fn Schedule.new(studies: [Candidate], arranged: [Visit]) -> Schedule {
 
   loops = order.loops(studies)
   free = studies.filter(study => not loops.any(members => members.any(it => it.id == study.id)))
-
-  // Where two studies want the same hour, the one whose dates run out first gets it.
-  by_urgency = in_order(free.sorted_by(study => study.dates.last()?.starts else no_date))
-  suggested = earliest_dates(by_urgency, arranged)
+  suggested = Planner(studies, arranged).suggested()
   visits = arranged + suggested
   Schedule { order: in_order(free.sorted_by(study => listed_at(study, visits))), suggested, loops }
 }
@@ -34,42 +31,11 @@ fn in_order(studies: [Candidate]) -> List<Candidate> {
   sorted.order
 }
 
-// This is later than any session.
-const no_date = Moment.checked_from_ms(time.max_millis) else never
-
 // A study that has no date goes last, or else just before the first of its spoilers that has one.
 fn listed_at(study: Candidate, visits: [Visit]) -> Moment {
   if visits.first_where(visit => visit.study_id == study.id) is some(own) { return own.starts }
   visits.filter(visit => study.spoilers.has(visit.study_id)).map(visit => visit.starts).min()
     else no_date
-}
-
-// No new visit clashes with another, or with one that's arranged already.
-spec fn can_all_be_booked(visits: [Visit], arranged: [Visit]) -> Bool {
-  every i in 0..visits.size {
-    (every other in arranged { visits[i].clash_with(other) is none })
-      and every j in 0..i { visits[i].clash_with(visits[j]) is none }
-  }
-}
-
-// The sensitive studies choose first, and an early date leaves the most room for their spoilers.
-fn earliest_dates(order: [Candidate], arranged: [Visit]) -> List<Visit> {
-  claim can_all_be_booked(result, arranged)
-
-  var chosen = List<Visit>()
-  for study in order {
-    invariant can_all_be_booked(chosen, arranged)
-
-    if study.booked is not none { continue }
-    earliest = study.dates.first_where(date => fits(date, arranged) and fits(date, chosen))
-    if earliest is some(date) { chosen.push(date) }
-  }
-
-  chosen
-}
-
-pub fn fits(visit: Visit, others: [Visit]) -> Bool {
-  others.all(other => visit.clash_with(other) is none)
 }
 
 // Whether going to `visit` would leave no date for a study that isn't booked yet. One that has no

@@ -1,0 +1,84 @@
+// Chooses a date for each study. That has to be quick, so this looks up once who spoils whom, and
+// then knows each study by its position.
+import time
+import ./clash { Visit, can_all_be_booked, fits }
+import ./order { Candidate }
+
+// A Visit without its text, which makes it cheap to copy and to compare.
+data Choice { study: Int, day: time.Date, starts: Moment, ends: Moment, is_offered: Bool }
+
+pub type Planner {
+  studies: List<Candidate>,
+  // `spoils[a][b]` says whether study a spoils study b.
+  spoils: List<List<Bool>>,
+  // For each study, the dates that fit what's arranged.
+  dates: List<List<Choice>>,
+  // The studies that aren't on a loop.
+  free: List<Int>,
+}
+
+// `arranged` has all that the volunteer is booked for or has done.
+pub fn Planner.new(studies: [Candidate], arranged: [Visit]) -> Planner {
+  on_a_loop = Set.of(order.loop_positions(studies).flat_map(members => members))
+  Planner {
+    studies,
+    spoils: studies.map(one => studies.map(other => one.spoils(other))),
+    dates: List.filled_by(studies.size, at => choices(studies, at, arranged)),
+    free: List.filled_by(studies.size, at => at).filter(at => not on_a_loop.has(at)),
+  }
+}
+
+fn choices(studies: [Candidate], at: Int, arranged: [Visit]) -> List<Choice> {
+  study = studies[at]
+  if study.booked is not none { return [] }
+  study.dates
+    .map(date => Choice {
+      study: at,
+      day: date.day,
+      starts: date.starts,
+      ends: date.ends,
+      is_offered: study.offered.has(date.starts),
+    })
+    .filter(choice => fits(choice.visit(studies), arranged))
+}
+
+fn Choice.visit(self, studies: [Candidate]) -> Visit {
+  study = studies[@study]
+  Visit { study_id: study.id, spoilers: study.spoilers, day: @day, starts: @starts, ends: @ends }
+}
+
+fn Planner.clashes(self, one: Choice, other: Choice) -> Bool {
+  (@spoils[one.study][other.study] and one.day <= other.day)
+    or (@spoils[other.study][one.study] and other.day <= one.day)
+    or (one.starts < other.ends and other.starts < one.ends)
+}
+
+pub fn Planner.suggested(self) -> List<Visit> {
+  @choose(@dates).map(choice => choice.visit(@studies))
+}
+
+// This keeps to the dates that they've offered, unless others would let them do more studies.
+fn Planner.choose(self, dates: [List<Choice>]) -> List<Choice> {
+  as_offered = dates.map(all => {
+    if all.any(it => it.is_offered) { all.filter(it => it.is_offered) } else { all }
+  })
+
+  (kept, free) = (@earliest(as_offered), @earliest(dates))
+  if free.size > kept.size { free } else { kept }
+}
+
+// The sensitive studies choose first, and an early date leaves the most room for their spoilers.
+fn Planner.earliest(self, dates: [List<Choice>]) -> List<Choice> {
+  // Where two studies want the same hour, the one whose dates run out first gets it.
+  by_urgency = @free.sorted_by(at => dates[at].last()?.starts else no_date)
+  var chosen = List<Choice>()
+  for at in order.sensitive_first_by(by_urgency, (one, other) => @spoils[one][other]).order {
+    earliest = dates[at].first_where(date => not chosen.any(other => @clashes(date, other)))
+    if earliest is some(date) { chosen.push(date) }
+  }
+
+  chosen
+}
+
+// This is later than any session.
+pub const no_date = Moment.checked_from_ms(time.max_millis) else never
