@@ -17,6 +17,11 @@ A study that gives away the trick of another *spoils* it, and is its *spoiler*. 
 - Once a session has begun, I can't withdraw from it and it can't be canceled, so what I've seen stays on record unless its researcher says that I missed it.
 - A study is never deleted, and a session never moves to another time.
 
+**Warnings**
+- If another study has a date in my plan, and would have none once I was accepted for this date, I'm warned of that study before I apply.
+- My warnings are mine alone. Nothing that anyone else sees or is refused depends on them or on my shortlist.
+- With 30 studies in my plan, and 24 dates offered to each, every screen opens within a second.
+
 **Bookings**
 - I'm only accepted for a date that I offered, that hasn't begun and that isn't canceled.
 - No session has more people than places.
@@ -31,6 +36,8 @@ A study that gives away the trick of another *spoils* it, and is its *spoiler*. 
 - Anyone, even a researcher, may volunteer for any study but their own.
 - A volunteer has one application to a study. They offer any number of its dates, and the researcher picks one.
 - A date that's full, or that clashes with one of my bookings, can't be offered. One that would only cost me a study in my plan can, after a warning.
+- "This would leave no date for" names, once each, the other studies that have a suggested or offered date in my plan and would have none in the plan that I'd see once accepted. It also names any unbooked study in my plan whose every open date clashes with this one, or that has no open date and is spoiled by this study.
+- A warning shows beside the date on the study's page, in the question before I apply there, and in My plan for the suggested date and those that I've offered.
 - I can apply again after withdrawing, being declined or canceled, or missing a session. That replaces the earlier application.
 - A study's researcher sees an applicant's name, email address and note, even after they withdraw.
 - A plan has my shortlist, my waiting applications and my bookings. It suggests the earliest dates that fit, and keeps to those that I've offered unless others would fit in more studies.

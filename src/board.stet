@@ -7,6 +7,7 @@ import ./outlook { Outlook }
 import ./rows/application { Status }
 import ./rows/study { Details, Study }
 import ./state { State }
+import ./warnings { Forecast }
 
 pub data Listing {
   key id: Text,
@@ -112,12 +113,13 @@ fn advice(db: State, now: Moment, outlook: Outlook, id: Str, spoilers: [Text]) -
 }
 
 fn study_dates(user: User, db: State, now: Moment, outlook: Outlook, id: Str) -> List<StudyDate> {
-  (visits, suggested) = (db.open_visits(id, now), outlook.schedule().suggested)
+  (visits, schedule) = (db.open_visits(id, now), outlook.schedule())
+  forecast = Forecast(Outlook(user, db, now, applying_to: id), schedule)
   applications.open_dates(user, db, now, id).map(date => {
     visit = visits.get(date.slot.id)
       else return StudyDate { date, rules_out: [], is_suggested: false }
-    rules_out = outlook.ruled_out_by([visit]).map(other_id => db.title(other_id))
-    StudyDate { date, rules_out, is_suggested: suggested.has(visit) }
+    rules_out = forecast.left_without_a_date(visit).map(other_id => db.title(other_id))
+    StudyDate { date, rules_out, is_suggested: schedule.suggested.has(visit) }
   })
 }
 

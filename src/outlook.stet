@@ -3,7 +3,7 @@
 import server/backend { User }
 import ./planning/clash { Visit, fits }
 import ./planning/order { Candidate }
-import ./planning/schedule { Schedule, rules_out }
+import ./planning/schedule { Schedule }
 import ./state { State }
 
 pub data Outlook {
@@ -15,9 +15,10 @@ pub data Outlook {
   out_of_reach: Map<Text, Text> = Map(),
 }
 
-pub fn Outlook.new(user: User, db: State, now: Moment) -> Outlook {
+// With `applying_to`, this is the outlook that they'd have once they had applied to that study.
+pub fn Outlook.new(user: User, db: State, now: Moment, applying_to: Str? = none) -> Outlook {
   var outlook = Outlook { arranged: db.own_visits(user) }
-  for id in wanted_ids(user, db, now) {
+  for id in wanted_ids(user, db, now, applying_to) {
     if outlook.obstacle(user, db, now, id) is some(reason) {
       outlook.out_of_reach[id] = reason
     } else {
@@ -28,13 +29,17 @@ pub fn Outlook.new(user: User, db: State, now: Moment) -> Outlook {
   outlook
 }
 
-fn wanted_ids(user: User, db: State, now: Moment) -> Set<Text> {
-  var ids = Set.of(db.own_shortlist(user))
+// The order breaks ties in the plan. The shortlist comes first, and then the applications by id.
+fn wanted_ids(user: User, db: State, now: Moment, applying_to: Str?) -> Set<Text> {
+  var applied = List<Text>()
+  if applying_to is some(id) { applied.push(id) }
   for (id, saved) in db.own_applications(user) {
-    if saved.status is :waiting | :accepted and not db.has_begun(id, saved, now) { ids.add(id) }
+    if saved.status is :waiting | :accepted and not db.has_begun(id, saved, now) {
+      applied.push(id)
+    }
   }
 
-  ids
+  Set.of(db.own_shortlist(user) + applied.sorted())
 }
 
 fn Outlook.obstacle(self, user: User, db: State, now: Moment, id: Str) -> Text? {
@@ -77,8 +82,3 @@ pub fn Outlook.spoiled_by(self, spoilers: [Text], now: Moment) -> Text? {
 }
 
 pub fn Outlook.schedule(self) -> Schedule { Schedule(@studies, @arranged) }
-
-// The ids of the studies that any one of these visits would leave without a date.
-pub fn Outlook.ruled_out_by(self, visits: [Visit]) -> List<Text> {
-  @studies.filter(study => visits.any(visit => rules_out(visit, study))).map(study => study.id)
-}

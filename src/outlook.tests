@@ -6,7 +6,7 @@ import ./applicants { accepting }
 import ./main { play }
 import ./sessions { add_session }
 import ./shortlist { shortlist }
-import ./studies { post_study, researcher }
+import ./studies { name_spoilers, post_study, researcher }
 
 // Posts a study with a session at 10:00 on each of these days of March, and returns its id.
 fn post_on(by: TestClient, title: Str, days: List<Int>, spoilers: List<Text> = []) -> Text {
@@ -87,5 +87,15 @@ test "in a longer chain, only the study that would lose its date is named"
     b = post_on(rae, "B", [3, 6], [c])
     shortlist(vic, [post_on(rae, "A", [4], [b]), b, c, d])
     expect remarks(vic.open_tab("/studies/{d}")) == ["This would leave no date for “C”.", suggests]
+  })
+}
+
+test "a date that would close a loop names the studies on it" with scenarios, test_tabs {
+  play(() => {
+    Chain { rae, vic, doors, rooms, maze } = Chain([4], [9], [2])
+    name_spoilers(rae, maze, [doors])
+    shortlist(vic, [doors, rooms])
+    expect remarks(vic.open_tab("/studies/{maze}"))
+      == ["This would leave no date for “Doors” and “Rooms”."]
   })
 }

@@ -9,6 +9,7 @@ import ./planning/order { Candidate }
 import ./planning/schedule { Schedule }
 import ./rows/study { Details }
 import ./state { State }
+import ./warnings { Forecast }
 
 // `application` is one that's waiting or booked, which keeps the study in the plan by itself.
 pub data Entry {
@@ -45,11 +46,14 @@ pub data Plan { steps: List<Step>, loops: List<List<Entry>>, out_of_reach: List<
 export query mine(user: User, db: State, now: Now) -> Plan {
   outlook = Outlook(user, db, now)
   schedule = outlook.schedule()
+  forecast = Forecast(outlook, schedule)
 
   // A study can be on many loops, so each entry is only worked out once.
   entries = Map.of(outlook.studies, study => (study.id, entry(user, db, now, study.id)))
   Plan {
-    steps: schedule.order.map(study => step(db, now, outlook, schedule, entries[study.id])),
+    steps: schedule.order.map(
+      study => step(db, now, outlook, schedule, forecast, entries[study.id])
+    ),
     loops: schedule.loops.map(members => members.map(study => entries[study.id])),
     out_of_reach: outlook.out_of_reach.map((id, reason) => OutOfReach {
       entry: entry(user, db, now, id),
@@ -74,17 +78,26 @@ fn entry(user: User, db: State, now: Moment, id: Str) -> Entry {
   }
 }
 
-fn step(db: State, now: Moment, outlook: Outlook, schedule: Schedule, entry: Entry) -> Step {
+fn step(
+  db: State,
+  now: Moment,
+  outlook: Outlook,
+  schedule: Schedule,
+  forecast: Forecast,
+  entry: Entry,
+) -> Step {
   study =
     outlook.studies.first_where(it => it.id == entry.id) else panic("the schedule came from these")
   suggested = schedule.suggested.filter(visit => visit.study_id == study.id)
-  at_risk = outlook.ruled_out_by(suggested + study.offered_dates())
+  at_risk = Set.of(
+    (suggested + study.offered_dates()).flat_map(visit => forecast.left_without_a_date(visit))
+  )
   Step {
     entry,
     timing: timing(db, now, outlook, schedule, study),
     open_days: study.dates.map(visit => visit.day),
     follows: outlook.studies.filter(other => study.spoils(other)).map(other => link(db, other.id)),
-    puts_at_risk: at_risk.map(id => link(db, id)),
+    puts_at_risk: outlook.studies.filter(it => at_risk.has(it.id)).map(it => link(db, it.id)),
   }
 }
 

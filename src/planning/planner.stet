@@ -57,6 +57,20 @@ pub fn Planner.suggested(self) -> List<Visit> {
   @choose(@dates).map(choice => choice.visit(@studies))
 }
 
+// The ids of the other studies that would have no suggested date once this visit was booked, or
+// none if it can't be booked.
+pub fn Planner.undated_once_booked(self, visit: Visit) -> List<Text>? {
+  at = try @studies.find_where(study => study.id == visit.study_id)
+  booked = try @dates[at].first_where(date => date.starts == visit.starts)
+  chosen = @choose(@dates.map(all => all.filter(it => it.study != at and not @clashes(it, booked))))
+  var undated = List<Text>()
+  for other, study in @studies {
+    if other != at and not chosen.any(it => it.study == other) { undated.push(study.id) }
+  }
+
+  undated
+}
+
 // This keeps to the dates that they've offered, unless others would let them do more studies.
 fn Planner.choose(self, dates: [List<Choice>]) -> List<Choice> {
   as_offered = dates.map(all => {
