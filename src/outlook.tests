@@ -3,10 +3,12 @@ import test_tabs { BrowserTab, css }
 import server/scenarios { TestClient }
 import ./account { joined }
 import ./applicants { accepting }
+import ./applications { applying, withdraw_from }
 import ./main { play }
 import ./sessions { add_session }
 import ./shortlist { shortlist }
 import ./studies { name_spoilers, post_study, researcher }
+import ./board
 
 // Posts a study with a session at 10:00 on each of these days of March, and returns its id.
 fn post_on(by: TestClient, title: Str, days: List<Int>, spoilers: List<Text> = []) -> Text {
@@ -97,5 +99,71 @@ test "a date that would close a loop names the studies on it" with scenarios, te
     shortlist(vic, [doors, rooms])
     expect remarks(vic.open_tab("/studies/{maze}"))
       == ["This would leave no date for “Doors” and “Rooms”."]
+  })
+}
+
+// ## Applications that are waiting
+
+fn offer(volunteer: TestClient, id: Str, days: List<Int>) {
+  slots = volunteer.send(Server.board.study(id)).dates.map(it => it.date.slot)
+  volunteer.send(applying(id, slots.filter(it => days.has(Int(it.day.day))).map(it => it.id)))
+}
+
+test "a date that would rule out every date that was offered to another study is warned of"
+    with scenarios, test_tabs {
+  play(() => {
+    Chain { vic, doors, rooms, .. } = Chain([2, 10], [5, 12], [])
+    offer(vic, doors, [10])
+    tab = vic.open_tab("/studies/{rooms}")
+    expect remarks(tab) == ["This would rule out every date that you offered for “Doors”.", ""]
+
+    tab.click("Fri, Mar 5 at 10:00 AM")
+    tab.click("Apply")
+    expect tab.is_visible("This could cost you “Doors”")
+    expect tab.screen().contains("would rule out every date that you offered for “Doors”.")
+    expect vic.send(Server.applications.mine()).size == 1
+    tab.click("Apply anyway")
+    tab.visit("/plan")
+    expect tab.texts(css(".step h3")) == ["Doors", "Rooms"]
+    expect tab.texts(css(".step .warning")) == [
+      "A date that you offered would rule out every date that you offered for “Rooms”.",
+      "A date that you offered would rule out every date that you offered for “Doors”.",
+    ]
+
+    withdraw_from(vic, rooms)
+    offer(vic, doors, [2, 10])
+    tab.visit("/studies/{rooms}")
+    expect remarks(tab) == ["", ""]
+  })
+}
+
+test "so is a date that would leave the offered dates of a spoiler too early"
+    with scenarios, test_tabs {
+  play(() => {
+    Chain { vic, doors, rooms, .. } = Chain([2, 10], [5, 12], [])
+    offer(vic, rooms, [5])
+    expect remarks(vic.open_tab("/studies/{doors}"))
+      == ["", "This would rule out every date that you offered for “Rooms”."]
+  })
+}
+
+test "a study that would have no date at all is only named for that" with scenarios, test_tabs {
+  play(() => {
+    Chain { vic, doors, rooms, .. } = Chain([10], [5, 12], [])
+    offer(vic, doors, [10])
+    expect remarks(vic.open_tab("/studies/{rooms}"))
+      == ["This would leave no date for “Doors”.", ""]
+  })
+}
+
+test "a date can overlap one study's offered date and leave none for another"
+    with scenarios, test_tabs {
+  play(() => {
+    Chain { rae, vic, doors, rooms, .. } = Chain([10], [5], [])
+    offer(vic, post_on(rae, "Hands", [5, 6]), [5])
+    shortlist(vic, [doors])
+    expect remarks(vic.open_tab("/studies/{rooms}")) == [
+      "This would leave no date for “Doors”. This would rule out every date that you offered for “Hands”.",
+    ]
   })
 }
