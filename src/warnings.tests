@@ -116,6 +116,23 @@ fn left_without_a_date(before: State, after: State, id: Str) -> List<Text> {
   })
 }
 
+// Whether Vic's application, as it stands, could be accepted for some date.
+fn could_be_accepted(db: State, id: Str) -> Bool {
+  db.upcoming_sessions(id, today()).any(((session_id, _)) => {
+    var trial = copy db
+    accepts(edit trial, "vic", id, session_id)
+  })
+}
+
+// The studies whose applications have come to nothing, now that Vic is accepted for `id`.
+fn applications_undone(before: State, after: State, id: Str) -> List<Text> {
+  ids.filter(
+    other => other != id
+      and could_be_accepted(before, other)
+      and not could_be_accepted(after, other)
+  )
+}
+
 fn expect_true_warnings(db: State) {
   for id in ids {
     // What the plan has to say of the study's suggested date and of those that were offered.
@@ -128,6 +145,7 @@ fn expect_true_warnings(db: State) {
       after = once_accepted(db, id, choice.date.slot.id) else continue
       lost = left_without_a_date(db, after, id)
       expect choice.rules_out.sorted() == lost
+      for other in applications_undone(db, after, id) { expect choice.rules_out.has(other) }
       if planned.has(choice.date.slot.id) { lost_in_plan.extend(lost) }
     }
 
