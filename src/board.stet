@@ -7,7 +7,7 @@ import ./outlook { Outlook }
 import ./rows/application { Status }
 import ./rows/study { Details, Study }
 import ./state { State }
-import ./warnings { Forecast }
+import ./warnings { Forecast, Loss, Warning }
 
 pub data Listing {
   key id: Text,
@@ -33,8 +33,14 @@ pub data Advice {
 
 pub data Link { key id: Text, title: Text }
 
-// `rules_out` has the titles of the studies in the user's plan that it would leave without a date.
-pub data StudyDate { date: OpenDate, rules_out: List<Text>, is_suggested: Bool }
+pub data StudyDate {
+  date: OpenDate,
+  // The titles of the studies in the user's plan that it would leave without a date.
+  rules_out: List<Text> = [],
+  // Those of the others where it would rule out every date that the user has offered.
+  rules_out_offers: List<Text> = [],
+  is_suggested: Bool = false,
+}
 
 pub data StudyPage {
   listing: Listing,
@@ -116,11 +122,19 @@ fn study_dates(user: User, db: State, now: Moment, outlook: Outlook, id: Str) ->
   (visits, schedule) = (db.open_visits(id, now), outlook.schedule())
   forecast = Forecast(Outlook(user, db, now, applying_to: id), schedule)
   applications.open_dates(user, db, now, id).map(date => {
-    visit = visits.get(date.slot.id)
-      else return StudyDate { date, rules_out: [], is_suggested: false }
-    rules_out = forecast.left_without_a_date(visit).map(other_id => db.title(other_id))
-    StudyDate { date, rules_out, is_suggested: schedule.suggested.has(visit) }
+    visit = visits.get(date.slot.id) else return StudyDate { date }
+    found = forecast.warnings([visit])
+    StudyDate {
+      date,
+      rules_out: titles(db, found, :every_date),
+      rules_out_offers: titles(db, found, :offered_dates),
+      is_suggested: schedule.suggested.has(visit),
+    }
   })
+}
+
+fn titles(db: State, found: [Warning], loss: Loss) -> List<Text> {
+  found.filter(it => it.loss == loss).map(it => db.title(it.study_id))
 }
 
 pub fn link(db: State, id: Str) -> Link { Link { id, title: db.title(id) } }

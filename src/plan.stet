@@ -9,7 +9,7 @@ import ./planning/order { Candidate }
 import ./planning/schedule { Schedule }
 import ./rows/study { Details }
 import ./state { State }
-import ./warnings { Forecast }
+import ./warnings { Forecast, Loss }
 
 // `application` is one that's waiting or booked, which keeps the study in the plan by itself.
 pub data Entry {
@@ -34,9 +34,11 @@ pub data Step {
   open_days: List<time.Date>,
   // The studies in the plan that this one would spoil, and so has to follow.
   follows: List<Link>,
-  // The studies that the suggested date, or any that was offered, would leave without a date.
-  puts_at_risk: List<Link>,
+  // The studies that the suggested date, or any that was offered, would cost.
+  puts_at_risk: List<Risk>,
 }
+
+pub data Risk { key id: Text, title: Text, loss: Loss }
 
 pub data OutOfReach { entry: Entry, reason: Text }
 
@@ -89,15 +91,17 @@ fn step(
   study =
     outlook.studies.first_where(it => it.id == entry.id) else panic("the schedule came from these")
   suggested = schedule.suggested.filter(visit => visit.study_id == study.id)
-  at_risk = Set.of(
-    (suggested + study.offered_dates()).flat_map(visit => forecast.left_without_a_date(visit))
-  )
+  at_risk = forecast.warnings(study.offered_dates() + suggested)
   Step {
     entry,
     timing: timing(db, now, outlook, schedule, study),
     open_days: study.dates.map(visit => visit.day),
     follows: outlook.studies.filter(other => study.spoils(other)).map(other => link(db, other.id)),
-    puts_at_risk: outlook.studies.filter(it => at_risk.has(it.id)).map(it => link(db, it.id)),
+    puts_at_risk: at_risk.map(it => Risk {
+      id: it.study_id,
+      title: db.title(it.study_id),
+      loss: it.loss,
+    }),
   }
 }
 

@@ -5,6 +5,11 @@ import ./planning/order { Candidate }
 import ./planning/planner { Planner }
 import ./planning/schedule { Schedule, rules_out }
 
+// What another study would lose: any date at all, or just those on its application.
+pub type Loss = every_date | offered_dates
+
+pub data Warning { study_id: Text, loss: Loss }
+
 // `dated` has the ids of the studies that have a suggested or offered date now.
 pub type Forecast { studies: List<Candidate>, planner: Planner, dated: Set<Text> }
 
@@ -17,11 +22,36 @@ pub fn Forecast.new(outlook: Outlook, schedule: Schedule) -> Forecast {
   }
 }
 
-// The ids of the other studies that this visit would leave without a date. Those are the ones that
-// would lose their date in the plan, and any that it would rule out by itself.
-pub fn Forecast.left_without_a_date(self, visit: Visit) -> List<Text> {
-  undated = @planner.undated_once_booked(visit) else []
-  @studies
-    .filter(study => (@dated.has(study.id) and undated.has(study.id)) or rules_out(visit, study))
-    .map(study => study.id)
+// A warning for each other study that any one of these visits would cost. None is named twice.
+pub fn Forecast.warnings(self, visits: [Visit]) -> List<Warning> {
+  outcomes = visits.map(visit => Outcome { visit, undated: @planner.undated_once_booked(visit) })
+  @studies.filter_map(study => {
+    offered = study.offered_dates()
+    loss: Loss = if outcomes.any(it => @leaves_no_date(it, study)) {
+      :every_date
+    } else if outcomes.any(it => it.rules_out_all(offered)) {
+      :offered_dates
+    } else {
+      return none
+    }
+
+    Warning { study_id: study.id, loss }
+  })
+}
+
+// `undated` has the other studies that would have no date in the plan once the visit was booked.
+// It's none if the volunteer couldn't be accepted for it.
+data Outcome { visit: Visit, undated: List<Text>? }
+
+fn Forecast.leaves_no_date(self, outcome: Outcome, study: Candidate) -> Bool {
+  (@dated.has(study.id) and outcome.undated?.has(study.id) == true)
+    or rules_out(outcome.visit, study)
+}
+
+fn Outcome.rules_out_all(self, offered: [Visit]) -> Bool {
+  @undated is not none
+    and not offered.is_empty()
+    and offered.all(
+      date => date.study_id != @visit.study_id and date.clash_with(@visit) is not none
+    )
 }

@@ -6,7 +6,7 @@ import server/backend { fake_user }
 import server/private_rows { Private }
 import server/saved_state { Tx }
 import ./board
-import ./plan { Plan }
+import ./plan { Plan, Step }
 import ./roles { Role }
 import ./rows/session { Session }
 import ./rows/study { Details, Study }
@@ -139,20 +139,30 @@ fn expect_true_warnings(db: State) {
     step = plan_of(db).steps.first_where(it => it.entry.id == id)
     var planned = step?.entry.application?.offered.map(date => date.slot.id) else []
     if step?.timing is some(:suggested(slot)) { planned.push(slot.id) }
-    var lost_in_plan = List<Text>()
+    var lost_in_plan = List<Text>(), undone_in_plan = List<Text>()
 
     for choice in board.study(fake_user("vic"), db, today(), id).dates {
       after = once_accepted(db, id, choice.date.slot.id) else continue
       lost = left_without_a_date(db, after, id)
       expect choice.rules_out.sorted() == lost
-      for other in applications_undone(db, after, id) { expect choice.rules_out.has(other) }
-      if planned.has(choice.date.slot.id) { lost_in_plan.extend(lost) }
+      undone = applications_undone(db, after, id)
+      expect choice.rules_out_offers.sorted() == undone.filter(it => not lost.has(it))
+      if planned.has(choice.date.slot.id) {
+        lost_in_plan.extend(lost)
+        undone_in_plan.extend(undone)
+      }
     }
 
     if step is some(shown) {
-      expect shown.puts_at_risk.map(it => it.id).sorted() == ids.filter(it => lost_in_plan.has(it))
+      expect named(shown, :every_date) == ids.filter(it => lost_in_plan.has(it))
+      expect named(shown, :offered_dates)
+        == ids.filter(it => undone_in_plan.has(it) and not lost_in_plan.has(it))
     }
   }
+}
+
+fn named(step: Step, loss: Loss) -> List<Text> {
+  step.puts_at_risk.filter(it => it.loss == loss).map(it => it.id).sorted()
 }
 
 test "a date's warnings name just the studies that being accepted for it would cost" (seed: u64) {

@@ -4,6 +4,7 @@ import widgets/dialog
 import ../../src/applications { OpenDate }
 import ../../src/board { StudyDate, StudyPage }
 import ../../src/state { Offer }
+import ../../src/warnings { Loss }
 import ./wording
 
 pub view ApplyForm(study: StudyPage) {
@@ -15,8 +16,7 @@ pub view ApplyForm(study: StudyPage) {
     skip if running
 
     ticked = study.dates.filter(choice => offer.session_ids.has(choice.date.slot.id))
-    at_risk = ticked.flat_map(choice => choice.rules_out)
-    if not at_risk.is_empty() and not await is_worth_it(at_risk) { return }
+    if ticked.any(has_warning) and not await is_worth_it(ticked) { return }
     await Server.applications.apply(@decision.seen, offer)
   }
 
@@ -45,15 +45,31 @@ pub view ApplyForm(study: StudyPage) {
   </form>
 }
 
-fn is_worth_it(at_risk: List<Text>) -> Bool {
-  var titles = List<Text>()
-  for title in Set.of(at_risk) { titles.push(title) }
+fn has_warning(choice: StudyDate) -> Bool {
+  not choice.rules_out.is_empty() or not choice.rules_out_offers.is_empty()
+}
+
+fn is_worth_it(ticked: List<StudyDate>) -> Bool {
+  no_date = each_once(ticked.flat_map(choice => choice.rules_out))
+  no_offer = each_once(ticked.flat_map(choice => choice.rules_out_offers))
+    .filter(title => not no_date.has(title))
+  var detail: Text = "The researcher may pick any date that you've ticked, and not all of them leave room for the rest of your plan."
+  if not no_offer.is_empty() {
+    detail += " A date that you've ticked {wording.warning(:offered_dates, no_offer)}"
+  }
+
   await dialog.confirm(
-    "This could cost you {wording.titles(titles)}",
-    detail: "The researcher may pick any date that you've ticked, and not all of them leave room for the rest of your plan.",
+    "This could cost you {wording.titles(no_date + no_offer)}",
+    detail: detail,
     accept: "Apply anyway",
     decline: "Change my dates",
   )
+}
+
+fn each_once(titles: [Text]) -> List<Text> {
+  var found = List<Text>()
+  for title in Set.of(titles) { found.push(title) }
+  found
 }
 
 fn is_available(date: OpenDate) -> Bool { date.places_left > 0 and date.conflict is none }
@@ -83,12 +99,17 @@ view DateChoice(choice: StudyDate, is_offered: Bool, is_locked: Bool) {
     </span>
     if @date.conflict is some(conflict) {
       <span class="why danger">{conflict}</span>
-    } else if not choice.rules_out.is_empty() {
-      <span class="why warning">
-        "This would leave no date for {wording.titles(choice.rules_out)}."
-      </span>
+    } else if has_warning(choice) {
+      <WarningNote loss={:every_date} titles={choice.rules_out}/>
+      <WarningNote loss={:offered_dates} titles={choice.rules_out_offers}/>
     } else if choice.is_suggested {
       <span class="why success">"Your plan suggests this date."</span>
     }
   </label>
+}
+
+view WarningNote(loss: Loss, titles: [Text]) {
+  if not titles.is_empty() {
+    <span class="why warning">"This {wording.warning(loss, titles)}"</span>
+  }
 }

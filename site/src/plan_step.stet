@@ -7,6 +7,7 @@ import ../../src/board { Link }
 import ../../src/plan { Entry, Step }
 import ../../src/shortlist
 import ../../src/state { Offer }
+import ../../src/warnings { Loss }
 import ./application_parts { WithdrawButton }
 import ./wording
 
@@ -64,11 +65,13 @@ view Cautions(step: Step) {
       "Has to follow {titles(step.follows)}, which it spoils."
     </p>
   }
-  if not step.puts_at_risk.is_empty() {
+  for loss in Loss.all {
+    lost = step.puts_at_risk.filter(risk => risk.loss == loss).map(risk => risk.title)
+    if lost.is_empty() { continue }
     which = if step.entry.application is none { "That date" } else { "A date that you offered" }
     <p class="caution warning">
       <Icon name={icons.triangle_alert}/>
-      "{which} would leave no date for {titles(step.puts_at_risk)}."
+      "{which} {wording.warning(loss, lost)}"
     </p>
   }
   if step.entry.application?.conflict is some(conflict) {

@@ -6,6 +6,7 @@ import ../../src/applications { Slot }
 import ../../src/roles { Role }
 import ../../src/rows/application { Status }
 import ../../src/rows/study { Topic }
+import ../../src/warnings { Loss }
 
 // Whole amounts leave out their cents.
 pub fn pay(amount: Money) -> Text {
@@ -27,6 +28,14 @@ pub fn slot(of: Slot) -> Text { when(of.day, of.time) }
 
 // Such as “Doors” and “Rooms”.
 pub fn titles(all: [Text]) -> Text { locale.list(all.map(title => "“{title}”")) }
+
+// Ends a sentence about a date, such as one that begins with "This".
+pub fn warning(loss: Loss, studies: [Text]) -> Text {
+  match loss {
+    :every_date => "would leave no date for {titles(studies)}."
+    :offered_dates => "would rule out every date that you offered for {titles(studies)}."
+  }
+}
 
 pub table role(of: Role) -> Str {
   :volunteer  => "Volunteer"
