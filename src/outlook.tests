@@ -2,8 +2,8 @@
 import test_tabs { BrowserTab, css }
 import server/scenarios { TestClient }
 import ./account { joined }
-import ./applicants { accepting }
-import ./applications { applying, withdraw_from }
+import ./applicants { accepting, book }
+import ./applications { application_to, applying, withdraw_from }
 import ./main { play }
 import ./sessions { add_session }
 import ./shortlist { shortlist }
@@ -165,5 +165,18 @@ test "a date can overlap one study's offered date and leave none for another"
     expect remarks(vic.open_tab("/studies/{rooms}")) == [
       "This would leave no date for “Doors”. This would rule out every date that you offered for “Hands”.",
     ]
+  })
+}
+
+test "the plan doesn't blame an offered date for what its own suggestion would cost"
+    with scenarios, test_tabs {
+  play(() => {
+    Chain { rae, vic, doors, rooms, .. } = Chain([], [5, 12], [])
+    offer(vic, rooms, [5])
+    shortlist(vic, [doors])
+    book(rae, joined("wen"), rooms, application_to(vic, rooms).offered[0].slot.id)
+    tab = vic.open_tab("/plan")
+    expect tab.is_visible("Suggested: Fri, Mar 12 at 10:00 AM")
+    expect tab.texts(css(".step .warning")) == ["That date would leave no date for “Doors”."]
   })
 }
