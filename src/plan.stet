@@ -38,7 +38,8 @@ pub data Step {
   puts_at_risk: List<Risk>,
 }
 
-pub data Risk { key id: Text, title: Text, loss: Loss }
+// `is_from_offer` is false if only a suggested date that hasn't been offered would cause the loss.
+pub data Risk { key id: Text, title: Text, loss: Loss, is_from_offer: Bool }
 
 pub data OutOfReach { entry: Entry, reason: Text }
 
@@ -101,6 +102,7 @@ fn step(
       id: it.study_id,
       title: db.title(it.study_id),
       loss: it.loss,
+      is_from_offer: entry.application is not none,
     }),
   }
 }

@@ -6,7 +6,7 @@ import server/backend { fake_user }
 import server/private_rows { Private }
 import server/saved_state { Tx }
 import ./board
-import ./plan { Plan, Step }
+import ./plan { Plan, Risk, Step }
 import ./roles { Role }
 import ./rows/session { Session }
 import ./rows/study { Details, Study }
@@ -133,36 +133,53 @@ fn applications_undone(before: State, after: State, id: Str) -> List<Text> {
   )
 }
 
+// What being accepted for one date really costs.
+data Cost { session_id: Text, lost: List<Text>, undone: List<Text> }
+
 fn expect_true_warnings(db: State) {
   for id in ids {
-    // What the plan has to say of the study's suggested date and of those that were offered.
-    step = plan_of(db).steps.first_where(it => it.entry.id == id)
-    var planned = step?.entry.application?.offered.map(date => date.slot.id) else []
-    if step?.timing is some(:suggested(slot)) { planned.push(slot.id) }
-    var lost_in_plan = List<Text>(), undone_in_plan = List<Text>()
-
+    var costs = List<Cost>()
     for choice in board.study(fake_user("vic"), db, today(), id).dates {
-      after = once_accepted(db, id, choice.date.slot.id) else continue
+      session_id = choice.date.slot.id
+      after = once_accepted(db, id, session_id) else continue
       lost = left_without_a_date(db, after, id)
-      expect choice.rules_out.sorted() == lost
-      undone = applications_undone(db, after, id)
-      expect choice.rules_out_offers.sorted() == undone.filter(it => not lost.has(it))
-      if planned.has(choice.date.slot.id) {
-        lost_in_plan.extend(lost)
-        undone_in_plan.extend(undone)
-      }
+      undone = applications_undone(db, after, id).filter(it => not lost.has(it))
+      expect choice.rules_out.sorted() == lost and choice.rules_out_offers.sorted() == undone
+      costs.push(Cost { session_id, lost, undone })
     }
 
-    if step is some(shown) {
-      expect named(shown, :every_date) == ids.filter(it => lost_in_plan.has(it))
-      expect named(shown, :offered_dates)
-        == ids.filter(it => undone_in_plan.has(it) and not lost_in_plan.has(it))
+    if plan_of(db).steps.first_where(it => it.entry.id == id) is some(step) {
+      expect_true_risks(step, costs)
     }
   }
 }
 
-fn named(step: Step, loss: Loss) -> List<Text> {
-  step.puts_at_risk.filter(it => it.loss == loss).map(it => it.id).sorted()
+// The plan speaks for the dates that were offered and the one that it suggests, and names each
+// study once, for the worse of its losses.
+fn expect_true_risks(step: Step, costs: [Cost]) {
+  offered_ids = step.entry.application?.offered.map(date => date.slot.id) else []
+  offered = costs.filter(it => offered_ids.has(it.session_id))
+  all = offered + costs.filter(it => step.timing is :suggested(slot) and slot.id == it.session_id)
+  expected = ids.filter_map(id => {
+    if all.any(it => it.lost.has(id)) {
+      return Risk {
+        id,
+        title: id,
+        loss: :every_date,
+        is_from_offer: offered.any(it => it.lost.has(id)),
+      }
+    }
+
+    if not all.any(it => it.undone.has(id)) { return none }
+    Risk {
+      id,
+      title: id,
+      loss: :offered_dates,
+      is_from_offer: offered.any(it => it.undone.has(id)),
+    }
+  })
+
+  expect step.puts_at_risk.sorted_by(it => it.id) == expected
 }
 
 test "a date's warnings name just the studies that being accepted for it would cost" (seed: u64) {

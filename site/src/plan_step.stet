@@ -4,7 +4,7 @@ import icons { Icon }
 import widgets/dialog
 import ../../src/applications { Slot }
 import ../../src/board { Link }
-import ../../src/plan { Entry, Step }
+import ../../src/plan { Entry, Risk, Step }
 import ../../src/shortlist
 import ../../src/state { Offer }
 import ../../src/warnings { Loss }
@@ -65,17 +65,23 @@ view Cautions(step: Step) {
       "Has to follow {titles(step.follows)}, which it spoils."
     </p>
   }
-  for loss in Loss.all {
-    lost = step.puts_at_risk.filter(risk => risk.loss == loss).map(risk => risk.title)
-    if lost.is_empty() { continue }
-    which = if step.entry.application is none { "That date" } else { "A date that you offered" }
-    <p class="caution warning">
-      <Icon name={icons.triangle_alert}/>
-      "{which} {wording.warning(loss, lost)}"
-    </p>
-  }
+  <Risks date="That date" risks={step.puts_at_risk.filter(risk => not risk.is_from_offer)}/>
+  <Risks
+    date="A date that you offered"
+    risks={step.puts_at_risk.filter(risk => risk.is_from_offer)}
+  />
   if step.entry.application?.conflict is some(conflict) {
     <p class="caution danger"><Icon name={icons.triangle_alert}/>{conflict}</p>
+  }
+}
+
+view Risks(date: Str, risks: [Risk]) {
+  for loss in Loss.all {
+    lost = risks.filter(risk => risk.loss == loss).map(risk => risk.title)
+    if lost.is_empty() { continue }
+    <p class="caution warning">
+      <Icon name={icons.triangle_alert}/>"{date} {wording.warning(loss, lost)}"
+    </p>
   }
 }
 
