@@ -38,7 +38,7 @@ A study that gives away the trick of another *spoils* it, and is its *spoiler*. 
 - A date that's full, or that clashes with one of my bookings, can't be offered. One that would only cost me a study in my plan, or the dates that I've offered to it, can, after a warning.
 - "This would leave no date for" names, once each, the other studies that have a suggested or offered date in my plan and would have none in the plan that I'd see once accepted. It also names any unbooked study in my plan whose every open date clashes with this one, or that has no open date and is spoiled by this study.
 - "This would rule out every date that you offered for" names each other study where my application is waiting and could be accepted for some offered date now, but for none once I was accepted for this one. A study that the first warning names isn't named in this one, even where the two come from different dates of one study.
-- A warning shows beside the date on the study's page, in the question before I apply there, and in My plan for the suggested date and those that I've offered.
+- A warning shows beside the date on the study's page, in the question before I apply there, and in My plan for the suggested date and those that I've offered. There it says "A date that you offered" if one of those would do the harm, and otherwise "That date".
 - I can apply again after withdrawing, being declined or canceled, or missing a session. That replaces the earlier application.
 - A study's researcher sees an applicant's name, email address and note, even after they withdraw.
 - A plan has my shortlist, my waiting applications and my bookings. It suggests the earliest dates that fit, and keeps to those that I've offered unless others would fit in more studies.

@@ -92,7 +92,8 @@ fn step(
   study =
     outlook.studies.first_where(it => it.id == entry.id) else panic("the schedule came from these")
   suggested = schedule.suggested.filter(visit => visit.study_id == study.id)
-  at_risk = forecast.warnings(study.offered_dates() + suggested)
+  offered = study.offered_dates()
+  at_risk = forecast.warnings(offered + suggested)
   Step {
     entry,
     timing: timing(db, now, outlook, schedule, study),
@@ -102,7 +103,7 @@ fn step(
       id: it.study_id,
       title: db.title(it.study_id),
       loss: it.loss,
-      is_from_offer: entry.application is not none,
+      is_from_offer: it.cause < offered.size,
     }),
   }
 }

@@ -8,7 +8,8 @@ import ./planning/schedule { Schedule, rules_out }
 // What another study would lose: any date at all, or just those on its application.
 pub type Loss = every_date | offered_dates
 
-pub data Warning { study_id: Text, loss: Loss }
+// `cause` is the position of the first visit that would bring the loss about.
+pub data Warning { study_id: Text, loss: Loss, cause: Int }
 
 // `dated` has the ids of the studies that have a suggested or offered date now.
 pub type Forecast { studies: List<Candidate>, planner: Planner, dated: Set<Text> }
@@ -26,16 +27,13 @@ pub fn Forecast.new(outlook: Outlook, schedule: Schedule) -> Forecast {
 pub fn Forecast.warnings(self, visits: [Visit]) -> List<Warning> {
   outcomes = visits.map(visit => Outcome { visit, undated: @planner.undated_once_booked(visit) })
   @studies.filter_map(study => {
-    offered = study.offered_dates()
-    loss: Loss = if outcomes.any(it => @leaves_no_date(it, study)) {
-      :every_date
-    } else if outcomes.any(it => it.rules_out_all(offered)) {
-      :offered_dates
-    } else {
-      return none
+    if outcomes.find_where(it => @leaves_no_date(it, study)) is some(cause) {
+      return Warning { study_id: study.id, loss: :every_date, cause }
     }
 
-    Warning { study_id: study.id, loss }
+    offered = study.offered_dates()
+    cause = try outcomes.find_where(it => it.rules_out_all(offered))
+    Warning { study_id: study.id, loss: :offered_dates, cause }
   })
 }
 
