@@ -9,6 +9,7 @@ data Choice { study: Int, day: time.Date, starts: Moment, ends: Moment, is_offer
 
 pub type Planner {
   studies: List<Candidate>,
+  pub readonly arranged: List<Visit>,
   // `spoils[a][b]` says whether study a spoils study b.
   spoils: List<List<Bool>>,
   // For each study, the dates that fit what's arranged.
@@ -16,12 +17,34 @@ pub type Planner {
   // The studies that aren't on a loop.
   free: List<Int>,
 }
+  claim @spoils.size == @studies.size and every a in 0..@studies.size {
+    @spoils[a].size == @studies.size
+      and every b in 0..@studies.size { @spoils[a][b] == @studies[b].spoilers.has(@studies[a].id) }
+  }
+  claim every all in @dates { all_fit(all, @studies, @arranged) }
+
+spec fn all_fit(dates: [Choice], studies: [Candidate], arranged: [Visit]) -> Bool {
+  every date in dates {
+    0 <= date.study < studies.size and fits(date.visit(studies), arranged)
+  }
+}
+
+spec fn none_clash(dates: [Choice], studies: [Candidate]) -> Bool {
+  every i in 0..dates.size {
+    every j in 0..i {
+      dates[i].visit(studies).clash_with(dates[j].visit(studies)) is none
+    }
+  }
+}
 
 // `arranged` has all that the volunteer is booked for or has done.
 pub fn Planner.new(studies: [Candidate], arranged: [Visit]) -> Planner {
+  claim result.arranged == arranged
+
   on_a_loop = Set.of(order.loop_positions(studies).flat_map(members => members))
   Planner {
     studies,
+    arranged,
     spoils: studies.map(one => studies.map(other => one.spoils(other))),
     dates: List.filled_by(studies.size, at => choices(studies, at, arranged)),
     free: List.filled_by(studies.size, at => at).filter(at => not on_a_loop.has(at)),
@@ -29,6 +52,9 @@ pub fn Planner.new(studies: [Candidate], arranged: [Visit]) -> Planner {
 }
 
 fn choices(studies: [Candidate], at: Int, arranged: [Visit]) -> List<Choice> {
+  require 0 <= at < studies.size
+  claim all_fit(result, studies, arranged)
+
   study = studies[at]
   if study.booked is not none { return [] }
   study.dates
@@ -48,12 +74,16 @@ fn Choice.visit(self, studies: [Candidate]) -> Visit {
 }
 
 fn Planner.clashes(self, one: Choice, other: Choice) -> Bool {
+  claim result == (one.visit(@studies).clash_with(other.visit(@studies)) is not none)
+
   (@spoils[one.study][other.study] and one.day <= other.day)
     or (@spoils[other.study][one.study] and other.day <= one.day)
     or (one.starts < other.ends and other.starts < one.ends)
 }
 
 pub fn Planner.suggested(self) -> List<Visit> {
+  claim can_all_be_booked(result, @arranged)
+
   @choose(@dates).map(choice => choice.visit(@studies))
 }
 
@@ -73,6 +103,9 @@ pub fn Planner.undated_once_booked(self, visit: Visit) -> List<Text>? {
 
 // This keeps to the dates that they've offered, unless others would let them do more studies.
 fn Planner.choose(self, dates: [List<Choice>]) -> List<Choice> {
+  proved require every all in dates { all_fit(all, @studies, @arranged) }
+  claim all_fit(result, @studies, @arranged) and none_clash(result, @studies)
+
   as_offered = dates.map(all => {
     if all.any(it => it.is_offered) { all.filter(it => it.is_offered) } else { all }
   })
@@ -83,10 +116,15 @@ fn Planner.choose(self, dates: [List<Choice>]) -> List<Choice> {
 
 // The sensitive studies choose first, and an early date leaves the most room for their spoilers.
 fn Planner.earliest(self, dates: [List<Choice>]) -> List<Choice> {
+  proved require every all in dates { all_fit(all, @studies, @arranged) }
+  claim all_fit(result, @studies, @arranged) and none_clash(result, @studies)
+
   // Where two studies want the same hour, the one whose dates run out first gets it.
   by_urgency = @free.sorted_by(at => dates[at].last()?.starts else no_date)
   var chosen = List<Choice>()
   for at in order.sensitive_first_by(by_urgency, (one, other) => @spoils[one][other]).order {
+    invariant all_fit(chosen, @studies, @arranged) and none_clash(chosen, @studies)
+
     earliest = dates[at].first_where(date => not chosen.any(other => @clashes(date, other)))
     if earliest is some(date) { chosen.push(date) }
   }
