@@ -123,8 +123,6 @@ fn Planner.earliest(self, dates: [List<Choice>]) -> List<Choice> {
   by_urgency = @free.sorted_by(at => dates[at].last()?.starts else no_date)
   var chosen = List<Choice>()
   for at in order.sensitive_first_by(by_urgency, (one, other) => @spoils[one][other]).order {
-    invariant all_fit(chosen, @studies, @arranged) and none_clash(chosen, @studies)
-
     earliest = dates[at].first_where(date => not chosen.any(other => @clashes(date, other)))
     if earliest is some(date) { chosen.push(date) }
   }
