@@ -2,7 +2,7 @@
 import test_tabs { BrowserTab, css }
 import server/scenarios { TestClient }
 import ./account { joined }
-import ./applicants { accepting, book }
+import ./applicants { Cast, accepting, book }
 import ./applications { application_to, applying, withdraw_from }
 import ./main { play }
 import ./sessions { add_session }
@@ -99,6 +99,18 @@ test "a date that would close a loop names the studies on it" with scenarios, te
     shortlist(vic, [doors, rooms])
     expect remarks(vic.open_tab("/studies/{maze}"))
       == ["This would leave no date for “Doors” and “Rooms”."]
+  })
+}
+
+test "a date that I couldn't be accepted for still names what it rules out by itself"
+    with scenarios, test_tabs {
+  play(() => {
+    Cast { rae, sam, doors, rooms, .. } = Cast()
+    _ = add_session(rae, doors, 9)
+    for day in [5, 12] { _ = add_session(sam, rooms, day) }
+    shortlist(sam, [doors])
+    expect remarks(sam.open_tab("/studies/{rooms}"))
+      == ["This would leave no date for “Doors”.", ""]
   })
 }
 

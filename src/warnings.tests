@@ -23,6 +23,10 @@ fn tx_of(user_id: Str) -> Tx {
   saved_state.fake_tx(user_id, today(), Role.researcher.rank())
 }
 
+fn session_at(day: Int, hour: Int) -> Session {
+  Session { day: march(day), time: at_hour(hour), starts: march(day).at(at_hour(hour)), places: 1 }
+}
+
 // Rae runs every study, and Vic is the volunteer. The days and hours are few, so that sessions
 // often overlap.
 fn drawn_board(edit rng: random.Rng) -> State {
@@ -41,8 +45,8 @@ fn drawn_board(edit rng: random.Rng) -> State {
     details = Details { ..study_details(id, spoilers), minutes: 60 + 30 * rng.below(2) }
     db.studies.insert(id, Study { researcher_id: "rae", details })
     for _ in 0..rng.below(6) {
-      (day, time) = (march(2 + rank + rng.below(days)), at_hour(10 + rng.below(2)))
-      db.sessions.put((id, "{day} {time}"), Session { day, time, starts: day.at(time), places: 1 })
+      session = session_at(2 + rank + rng.below(days), 10 + rng.below(2))
+      db.sessions.put((id, "{session.starts}"), session)
     }
   }
 
@@ -185,4 +189,27 @@ fn expect_true_risks(step: Step, costs: [Cost]) {
 test "a date's warnings name just the studies that being accepted for it would cost" (seed: u64) {
   var rng = random.new(seed)
   for _ in 0..5 { expect_true_warnings(drawn_board(edit rng)) }
+}
+
+// The drawn boards seldom have this tie. Studies c and d want the same hour, and each has to follow
+// one of a and b. Once both of those are booked, their order in the plan decides who gets it.
+test "a study that isn't in the plan yet is given the place in it that it would really have" {
+  var db = empty_state()
+  for (id, day) in [("a", 2), ("b", 3), ("c", 9), ("d", 9), ("e", 20), ("f", 21)] {
+    spoilers: List<Text> = match id {
+      "a" => ["c"]
+      "b" => ["d"]
+      else => []
+    }
+
+    db.studies.insert(id, Study { researcher_id: "rae", details: study_details(id, spoilers) })
+    db.sessions.insert((id, "only"), session_at(day, 10))
+  }
+
+  db.shortlists.put("vic", Private("vic", Shortlist { study_ids: ["c", "d"] }))
+  (booked, other) = each(("a", "b"), ("b", "a"))
+  expect books(edit db, "vic", booked, "only")
+  page = board.study(fake_user("vic"), db, today(), other)
+  expect page.dates[0].rules_out.join("") == if other == "a" { "" } else { "d" }
+  expect_true_warnings(db)
 }
