@@ -57,7 +57,7 @@ export query mine(user: User, db: State, now: Now) -> Plan {
     steps: schedule.order.map(
       study => step(db, now, outlook, schedule, forecast, entries[study.id])
     ),
-    loops: schedule.loops.map(members => members.map(study => entries[study.id])),
+    loops: schedule.loops.map(members => members.map(study => without_dates(entries[study.id]))),
     out_of_reach: outlook.out_of_reach.map((id, reason) => OutOfReach {
       entry: entry(user, db, now, id),
       reason,
@@ -79,6 +79,11 @@ fn entry(user: User, db: State, now: Moment, id: Str) -> Entry {
     was_declined: application?.standing.status == :declined,
     application: if is_live { application } else { none },
   }
+}
+
+// A loop shows no dates, and repeating them for each of hundreds would make the page slow.
+fn without_dates(of: Entry) -> Entry {
+  Entry { ..of, application: of.application.map(sent => OwnApplication { ..sent, offered: [] }) }
 }
 
 fn step(

@@ -24,3 +24,6 @@ ol::before {
   border-start-start-radius: 0.8rem;
   border-end-start-radius: 0.8rem;
 }
+
+/* A plan can have hundreds of loops, so those far down are only laid out when they're scrolled to. */
+.loop:nth-of-type(n + 10) { content-visibility: auto; contain-intrinsic-size: auto 14rem }
