@@ -2,7 +2,7 @@
 
 A board for paid studies of how people see in virtual reality, some of which give away the trick of others.
 
-- **Volunteers** shortlist studies, and get an order and dates that keep them all open, with any loop pointed out. They're warned before a date would cost them another study.
+- **Volunteers** shortlist studies, and get an order and dates that keep them all open, with any loop pointed out. They're warned before a date would cost them another study, or every date that they've offered to one.
 - **Researchers** post studies and their dates, name the studies that would spoil theirs, accept applicants and record who came.
 - **Admins** make people researchers. Any admin can demote or disable another.
 
@@ -17,7 +17,7 @@ Open http://127.0.0.1:8081, sign in, and post a study under My lab. Mail, such a
     stet prove
     stet test --scripts
 
-Start reading at src/state.stet, which has the tables and lists the rules, and src/access.stet, which says who may see what. src/planning/ works out clashes, orders and dates. The page is in site/src/.
+Start reading at src/state.stet, which has the tables and lists the rules, and src/access.stet, which says who may see what. src/planning/ works out clashes, orders and dates, and src/warnings.stet asks it what each date would cost. The page is in site/src/.
 
 ## What's proved
 These hold for every change that the server can save:
@@ -34,9 +34,19 @@ These hold of the code that works things out:
 
 ## What's only tested
 - That the loops are real and that none is missed, and that the planner finds dates when there are some. Both are compared with slow, plain versions. The planner can miss a way round two sessions that overlap.
-- Gathering a volunteer's studies for the planner, and the warnings on the board.
+- Gathering a volunteer's studies for the planner, and the warnings. On drawn boards, each date's warnings are compared with what happens when that date is really applied for and accepted.
+- That the server answers each screen's queries within a second, with 30 studies in a plan and 24 dates offered to each. The browser's share of the time was measured by hand.
 - That nobody can tell what's on a shortlist, who has applied to someone else's study, or which of two spoilers caused a refusal. Each test plays a scene with and without the secret, and compares every reply.
 - The screens, mail, accounts, races, lost replies and crashes.
+
+## Where the warnings can be wrong
+A warning says what the plan would show after one acceptance, on the board as it is now.
+- The planner can miss a way round two sessions that overlap. A warning can then name a study that could still be fitted in. And a study that the plan has missed a date for is only named if the date rules it out by itself.
+- Each date is judged alone. Two dates for different studies may each have no warning, and together cost a third. The warning appears once one of them is accepted.
+- The plan counts on the volunteer changing their offered dates where that helps. So if a date only leaves those unusable by way of a third study, and other dates would do, there's no warning.
+- Studies on a loop have no dates in the plan, so they too are only named if a date rules them out by itself, and their own dates are only warned of on their pages. A date that would close a loop names all those on it that have a date now, though dropping one might save the rest.
+- A study with no open dates is named beside every date of its spoilers, though it may get an earlier one.
+- Sessions can fill up, be added or be canceled, spoilers can be named later, and a researcher may never answer.
 
 ## Stet's parts
 The page uses the starter's look, data_table, dialog, toasts, tabs, menus, combobox's MultiSelect, avatar and icons. It leaves extra/sortable, since the app works out the order and nobody drags it. The plan's chart is drawn by hand, as there's no part for charts.

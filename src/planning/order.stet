@@ -10,7 +10,7 @@ pub data Candidate {
   booked: Visit? = none,
   // The sessions that they could still be accepted for, soonest first.
   dates: List<Visit> = [],
-  // When each of those starts that's on an application that's waiting.
+  // The starts of those that are offered in an application that's waiting.
   offered: List<Moment> = [],
 }
 

@@ -9,6 +9,7 @@ data Choice { study: Int, day: time.Date, starts: Moment, ends: Moment, is_offer
 
 pub type Planner {
   studies: List<Candidate>,
+  // This is only kept for the claims.
   pub readonly arranged: List<Visit>,
   // `spoils[a][b]` says whether study a spoils study b.
   spoils: List<List<Bool>>,
