@@ -1,92 +1,14 @@
 // On drawn boards, compares each date's warnings with what really happens if the volunteer applies
 // for that date and is accepted. It knows nothing of how the warnings are worked out.
-import calls { Seen }
 import random
 import server/backend { fake_user }
 import server/private_rows { Private }
-import server/saved_state { Tx }
 import ./board
+import ./drawn { accepts, books, ids, session_at, today }
 import ./plan { Plan, Risk, Step }
-import ./roles { Role }
-import ./rows/session { Session }
-import ./rows/study { Details, Study }
-import ./sessions { at_hour, march }
-import ./state { Offer, Shortlist, Standing, State, empty_state }
+import ./rows/study { Study }
+import ./state { Shortlist, State, empty_state }
 import ./studies { study_details }
-
-// Each study's title is its id.
-const ids: List<Text> = ["a", "b", "c", "d", "e", "f"]
-
-fn today() -> Moment { march(1).at(at_hour(12)) }
-
-fn tx_of(user_id: Str) -> Tx {
-  saved_state.fake_tx(user_id, today(), Role.researcher.rank())
-}
-
-fn session_at(day: Int, hour: Int) -> Session {
-  Session { day: march(day), time: at_hour(hour), starts: march(day).at(at_hour(hour)), places: 1 }
-}
-
-// Rae runs every study, and Vic is the volunteer. The days and hours are few, so that sessions
-// often overlap.
-fn drawn_board(edit rng: random.Rng) -> State {
-  var db = empty_state(), ranked = copy ids
-  rng.shuffle(edit ranked)
-  days = 3 + rng.below(12)
-  for rank, id in ranked {
-    // Most spoilers have a higher rank, which makes long chains and only a few loops.
-    var spoilers = List<Text>()
-    for other_rank, other in ranked {
-      if other != id and rng.below(if other_rank > rank { 3 } else { 20 }) == 0 {
-        spoilers.push(other)
-      }
-    }
-
-    details = Details { ..study_details(id, spoilers), minutes: 60 + 30 * rng.below(2) }
-    db.studies.insert(id, Study { researcher_id: "rae", details })
-    for _ in 0..rng.below(6) {
-      session = session_at(2 + rank + rng.below(days), 10 + rng.below(2))
-      db.sessions.put((id, "{session.starts}"), session)
-    }
-  }
-
-  rng.shuffle(edit ranked)
-  db.shortlists.put("vic", Private("vic", Shortlist { study_ids: ranked[rng.below(4)..] }))
-  for id in ids {
-    var dates = db.upcoming_sessions(id, today()).map(it => it.0)
-    rng.shuffle(edit dates)
-    dates.truncate(1 + rng.below(2))
-    if rng.below(3) == 0 { _ = applies(edit db, "vic", id, dates) }
-    if rng.below(8) == 0 and dates.first() is some(date) {
-      _ = books(edit db, if rng.below(2) == 0 { "vic" } else { "wen" }, id, date)
-    }
-
-    if rng.below(12) == 0 { db.studies.put(id, Study { ..db.study(id), is_open: false }) }
-  }
-
-  db
-}
-
-// These three return false if they're refused.
-fn applies(edit db: State, volunteer: Str, id: Str, session_ids: List<Text>) -> Bool {
-  db.apply(tx_of(volunteer), id, Offer { session_ids }, "") catch _ { return false }
-  true
-}
-
-fn accepts(edit db: State, volunteer: Str, id: Str, session_id: Str) -> Bool {
-  saved = db.own_application(fake_user(volunteer), id) else return false
-  db.accept(tx_of("rae"), Seen.of(Standing(volunteer, id, saved)), session_id) catch _ {
-    return false
-  }
-
-  true
-}
-
-// A closed study refuses an application, but may still accept one that's waiting.
-fn books(edit db: State, volunteer: Str, id: Str, session_id: Str) -> Bool {
-  _ = applies(edit db, volunteer, id, [session_id])
-  accepts(edit db, volunteer, id, session_id)
-}
 
 // The board once Vic has been accepted for this date, or none if they couldn't be.
 fn once_accepted(db: State, id: Str, session_id: Str) -> State? {
@@ -188,7 +110,14 @@ fn expect_true_risks(step: Step, costs: [Cost]) {
 
 test "a date's warnings name just the studies that being accepted for it would cost" (seed: u64) {
   var rng = random.new(seed)
-  for _ in 0..5 { expect_true_warnings(drawn_board(edit rng)) }
+  for _ in 0..5 { expect_true_warnings(drawn.fresh_board(edit rng)) }
+}
+
+test "so do they once sessions have begun, been missed or been canceled, and studies been edited" (
+  seed: u64,
+) {
+  var rng = random.new(seed)
+  for _ in 0..5 { expect_true_warnings(drawn.board_with_a_past(edit rng)) }
 }
 
 // The drawn boards seldom have this tie. Studies c and d want the same hour, and each has to follow

@@ -1,0 +1,200 @@
+// Draws small boards for other tests. Rae runs every study, and Vic is the volunteer. Applications
+// only change by the server's own code, so each board is one that could really come about.
+import calls { Seen }
+import random
+import server/backend { fake_user }
+import server/private_rows { Private }
+import server/saved_state { Tx }
+import ./applications
+import ./roles { Role }
+import ./rows/application { Status }
+import ./rows/session { Session }
+import ./rows/study { Details, Study }
+import ./sessions { at_hour, march }
+import ./state { Offer, Shortlist, Standing, State, empty_state }
+import ./studies { study_details }
+
+// Each study's title is its id.
+pub const ids: List<Text> = ["a", "b", "c", "d", "e", "f"]
+
+pub fn today() -> Moment { march(1).at(at_hour(12)) }
+
+pub fn tx_of(user_id: Str, now: Moment = today()) -> Tx {
+  saved_state.fake_tx(user_id, now, Role.researcher.rank())
+}
+
+// The day counts from 1 March, so 0 is yesterday.
+pub fn session_at(day: Int, hour: Int) -> Session {
+  date = march(1).plus_days(day - 1) else panic("there's no such day")
+  Session { day: date, time: at_hour(hour), starts: date.at(at_hour(hour)), places: 1 }
+}
+
+// Every session is still to come, and nothing has been called off.
+pub fn fresh_board(edit rng: random.Rng) -> State {
+  var db = drawn_studies(edit rng)
+  add_hopes(edit db, edit rng)
+  db
+}
+
+// Some sessions have begun, and some things have changed since people applied or were booked.
+pub fn board_with_a_past(edit rng: random.Rng) -> State {
+  var db = drawn_studies(edit rng)
+  for id in ids {
+    if rng.below(4) == 0 { add_past_session(edit db, edit rng, id) }
+    if rng.below(4) == 0 { add_session(edit db, id, session_at(1, 13)) }
+  }
+
+  add_hopes(edit db, edit rng)
+  for id in ids {
+    if rng.below(4) == 0 and db.upcoming_sessions(id, today()).last() is some((date, _)) {
+      _ = books(edit db, "vic", id, date)
+    }
+  }
+
+  for id in ids { add_upset(edit db, edit rng, id) }
+  db
+}
+
+// The days and hours are few, so that sessions often overlap.
+fn drawn_studies(edit rng: random.Rng) -> State {
+  var db = empty_state(), ranked = copy ids
+  rng.shuffle(edit ranked)
+  days = 3 + rng.below(12)
+  for rank, id in ranked {
+    // Most spoilers have a higher rank, which makes long chains and only a few loops.
+    var spoilers = List<Text>()
+    for other_rank, other in ranked {
+      if other != id and rng.below(if other_rank > rank { 3 } else { 20 }) == 0 {
+        spoilers.push(other)
+      }
+    }
+
+    details = Details { ..study_details(id, spoilers), minutes: 60 + 30 * rng.below(2) }
+    db.studies.insert(id, Study { researcher_id: "rae", details })
+    for _ in 0..rng.below(6) {
+      add_session(edit db, id, session_at(2 + rank + rng.below(days), 10 + rng.below(2)))
+    }
+  }
+
+  db
+}
+
+// A session's id is its start.
+pub fn add_session(edit db: State, id: Str, session: Session) {
+  db.sessions.put((id, "{session.starts}"), session)
+}
+
+// Gives Vic a shortlist, some applications and a few bookings. Wen fills a few sessions.
+fn add_hopes(edit db: State, edit rng: random.Rng) {
+  var liked = copy ids
+  rng.shuffle(edit liked)
+  db.shortlists.put("vic", Private("vic", Shortlist { study_ids: liked[rng.below(4)..] }))
+  for id in ids {
+    var dates = db.upcoming_sessions(id, today()).map(it => it.0)
+    rng.shuffle(edit dates)
+    dates.truncate(1 + rng.below(2))
+    if rng.below(3) == 0 { _ = applies(edit db, "vic", id, dates) }
+    if rng.below(8) == 0 and dates.first() is some(date) {
+      _ = books(edit db, if rng.below(2) == 0 { "vic" } else { "wen" }, id, date)
+    }
+
+    if rng.below(12) == 0 { db.studies.put(id, Study { ..db.study(id), is_open: false }) }
+  }
+}
+
+// It was yesterday or this morning, and may have begun this instant. Vic applied a week ago.
+fn add_past_session(edit db: State, edit rng: random.Rng, id: Str) {
+  (session, last_week) = (session_at(rng.below(2), 10 + rng.below(3)), today() - 168h)
+  add_session(edit db, id, session)
+  if rng.below(5) == 0 {
+    _ = applies(edit db, "vic", id, db.upcoming_sessions(id, last_week).map(it => it.0), last_week)
+  } else if books(edit db, "vic", id, "{session.starts}", last_week) {
+    // Rae may not have said yet who came, or may have corrected it.
+    for _ in 0..rng.below(3) {
+      db.record_attendance(tx_of("rae"), seen(db, "vic", id), rng.below(3) == 0)
+    }
+  }
+}
+
+// A spoiler that's named here is most often one that Vic is booked for already. This does nothing
+// if what it draws is refused.
+fn add_upset(edit db: State, edit rng: random.Rng, id: Str) {
+  var study = db.study(id)
+  booked = db.own_visits(fake_user("vic")).map(visit => visit.study_id)
+  other = booked.get(rng.below(booked.size + 1)) else ids[rng.below(ids.size)]
+  offered = db.own_application(fake_user("vic"), id)?.offered.first()
+  {
+    match (rng.below(10), offered) {
+      (0 | 1, some(date)) => db.cancel_session(tx_of("rae"), id, date)
+      (2, some(_)) => db.turn_down(tx_of("rae"), seen(db, "vic", id), "")
+      (3, some(_)) => db.withdraw(tx_of("vic"), seen(db, "vic", id))
+      (4, _) => study.details.minutes = 150
+      (5..=7, _) if other != id and not study.details.spoilers.has(other) =>
+        study.details.spoilers.push(other)
+      else => {}
+    }
+  } catch _ {
+    return
+  }
+
+  db.studies.put(id, study)
+}
+
+pub fn seen(db: State, volunteer: Str, id: Str) -> Seen<Standing> {
+  saved = db.own_application(fake_user(volunteer), id) else panic("they haven't applied")
+  Seen.of(Standing(volunteer, id, saved))
+}
+
+// These three return false if they're refused.
+pub fn applies(
+  edit db: State,
+  volunteer: Str,
+  id: Str,
+  session_ids: List<Text>,
+  now: Moment = today(),
+) -> Bool {
+  db.apply(tx_of(volunteer, now), id, Offer { session_ids }, "") catch _ { return false }
+  true
+}
+
+pub fn accepts(
+  edit db: State,
+  volunteer: Str,
+  id: Str,
+  session_id: Str,
+  now: Moment = today(),
+) -> Bool {
+  if db.own_application(fake_user(volunteer), id) is none { return false }
+  db.accept(tx_of("rae", now), seen(db, volunteer, id), session_id) catch _ { return false }
+  true
+}
+
+// A closed study refuses an application, but may still accept one that's waiting.
+pub fn books(
+  edit db: State,
+  volunteer: Str,
+  id: Str,
+  session_id: Str,
+  now: Moment = today(),
+) -> Bool {
+  _ = applies(edit db, volunteer, id, [session_id], now)
+  accepts(edit db, volunteer, id, session_id, now)
+}
+
+// If the boards stopped having one of these, the tests that use them would still pass.
+test "the boards with a past often have each thing that can befall an application" {
+  var rng = random.new(1), found = List<Text>()
+  for _ in 0..200 {
+    for sent in applications.mine(fake_user("vic"), board_with_a_past(edit rng), today()) {
+      found.push(sent.standing.status.name)
+      if sent.standing.status is :accepted and sent.has_begun { found.push("begun") }
+      if sent.standing.status is :waiting and sent.offered.is_empty() { found.push("lapsed") }
+      if sent.reply == "The session was canceled." { found.push("session canceled") }
+      if sent.conflict?.contains("spoil") == true { found.push("spoiler named later") }
+    }
+  }
+
+  kinds: List<Text> = ["begun", "lapsed", "session canceled", "spoiler named later"]
+  all = kinds + Status.all.map(status => Text(status.name))
+  expect all.filter(kind => found.count(it => it == kind) < 10) == []
+}
