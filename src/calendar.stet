@@ -17,7 +17,21 @@ pub fn State.upcoming_session(self, study_id: Str, id: Str, now: Moment) -> Sess
 }
 
 pub fn State.places_taken(self, study_id: Str, id: Str) -> Int {
+  // The rules and the code both call this, so only these claims would notice a mistake in it or in
+  // its index. The store stops counting at 1 << 50.
+  spec counted = @applications.rows_with(it => it.place, (study_id, id))
+  claim result == min(counted.size(), 1 << 50)
+  claim every key: (Text, Text) { counted.has(key) == @holds_place(key, study_id, id) }
+
   @applications.count_by(it => it.place, (study_id, id))
+}
+
+// Whether this application has a place at the session. Someone who missed it still had one.
+spec fn State.holds_place(self, key: (Text, Text), study_id: Str, id: Str) -> Bool {
+  key.1 == study_id
+    and @applications.row(key) is some(row)
+    and row.session_id == id
+    and row.status is :accepted | :attended | :missed
 }
 
 pub fn State.places_left(self, study_id: Str, id: Str, session: Session) -> Int {

@@ -42,6 +42,11 @@ export mutation add(
   study_id: Text,
   series: Series,
 ) {
+  // A new session starts when the lab's clock shows its day and time.
+  claim every key: (Text, Text) {
+    is_old_or_on_the_clock((old db).sessions.row(key), db.sessions.row(key), lab_zone)
+  }
+
   _ = db.own_study(user, study_id)
   if time.days_between(time.date(tx.now), series.day) > max_days_ahead {
     fail calls.invalid("Choose a date within the next two years.", field: "day")
@@ -57,6 +62,17 @@ export mutation add(
     }
 
     db.sessions.insert((study_id, tx.new_id()), session)
+  }
+}
+
+// The library promises nothing about the calendar's first and last years.
+spec fn is_old_or_on_the_clock(before: Session?, after: Session?, lab_zone: zone.Zone) -> Bool {
+  if after == before { return true }
+  added = after else return false
+  if 0 < added.day.year < 9999 {
+    lab_zone.shows(added.starts, zone.LocalTime { date: added.day, time: added.time })
+  } else {
+    true
   }
 }
 

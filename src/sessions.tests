@@ -2,7 +2,7 @@ import calls { Seen }
 import tasks
 import test_tabs { css }
 import server/scenarios { TestClient, wait }
-import ./account { joined }
+import ./account { joined, signed_in }
 import ./applicants { Cast, accepting, book }
 import ./applications { application_to, applying }
 import ./main { play, play_in }
@@ -96,6 +96,29 @@ test "times are on the lab's clock" with scenarios {
     _ = add_session(rae, doors, 1, hour: 19)
     wait(1h)
     expect rae.send(Server.sessions.upcoming(doors)).is_empty()
+  })
+}
+
+test "a weekly date keeps its time when the clocks go forward, and a skipped time is refused"
+    with scenarios {
+  // In Berlin they go from 02:00 to 03:00 on 28 March, so 10:00 on the 29th is 08:00 UTC.
+  play_in("CET-1CEST,M3.5.0,M10.5.0/3", () => {
+    rae = researcher("rae")
+    doors = post_study(rae, "Doors")
+    expect add_session(rae, doors, 28, hour: 2) fails e
+      and e.message == "The clocks skip that time on 2027-03-28."
+    rae.send(Server.sessions.add(doors, Series {
+      day: march(22),
+      time: at_hour(10),
+      places: 1,
+      weeks: 2,
+    }))
+
+    wait(march(29).at(at_hour(8)) - 1m - Clock.now())
+    again = signed_in("rae")
+    expect again.send(Server.sessions.upcoming(doors)).map(it => it.day) == [march(29)]
+    wait(1m)
+    expect again.send(Server.sessions.upcoming(doors)).is_empty()
   })
 }
 

@@ -14,6 +14,13 @@ pub data Visit {
 }
 
 pub fn Visit.new(study_id: Str, study: Study, session: Session) -> Visit {
+  // The rules and the code both call this, so only these claims would notice a mistake in it. No
+  // Moment is later than 1 << 59.
+  claim result.study_id == study_id and result.spoilers == study.details.spoilers
+  claim result.day == session.day and result.starts == session.starts
+  claim result.ends.micros()
+    == min(session.starts.micros() + study.details.minutes * 60_000_000, 1 << 59)
+
   ends = session.starts + 1m * study.details.minutes
   Visit {
     study_id,
