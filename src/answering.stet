@@ -2,6 +2,9 @@
 part of state
 
 pub fn State.accept(edit self, tx: Tx, seen: Seen<Standing>, session_id: Str) {
+  claim succeeds == (old self).may_accept(tx, seen.value, session_id)
+  claim if succeeds { @has_accepted(old self, seen.value, session_id) }
+
   Standing { volunteer_id, study_id, .. } = seen.value
   saved = @application_to_answer(tx, seen)
   if saved.status is not :waiting {

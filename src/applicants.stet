@@ -97,6 +97,14 @@ export mutation accept(
   seen: Seen<Standing>,
   session_id: Text,
 ) {
+  // The rules would all hold if everyone were refused, so this says exactly when nobody is. The
+  // server gives `user` and `tx` the same caller.
+  claim if user.id == old tx.user_id and user.role == old tx.role {
+    succeeds == (old db).may_accept(old tx, seen.value, session_id)
+  }
+
+  claim if succeeds { db.has_accepted(old db, seen.value, session_id) }
+
   db.accept(tx, seen, session_id)
   answer_mail.add(user, db, edit tx, seen.value.study_id, seen.value.volunteer_id)
 }

@@ -87,6 +87,20 @@ pub fn booked_slot(db: State, study_id: Str, saved: Application) -> Slot? {
 }
 
 export mutation apply(edit db: State, edit tx: Tx, terms: Seen<Terms>, offer: Offer) {
+  claim succeeds
+    == ((old db).may_apply(old tx, terms.value.study_id, offer.session_ids)
+      and (old db).studies.row(terms.value.study_id) is some(study)
+      and (study.details.pay, study.details.minutes, study.details.place)
+        == (terms.value.pay, terms.value.minutes, terms.value.place))
+
+  // They're owed the pay that they were shown.
+  claim if succeeds {
+    db.application_of(old tx.user_id, terms.value.study_id) is some(saved)
+      and saved.status is :waiting
+      and saved.offered == offer.session_ids
+      and saved.pay == terms.value.pay
+  }
+
   study_id = terms.value.study_id
   terms.check_unchanged(Terms(study_id, db.study(study_id).details))
   email = tx.members.get(tx.user_id)?.name else panic("whoever is signed in has an account")

@@ -49,11 +49,15 @@ fn State.check_offer(self, tx: Tx, study_id: Str, session_ids: [Text]) {
     fail calls.invalid("Offer each date just once.")
   }
 
-  for id in session_ids {
-    session = @upcoming_session(study_id, id, tx.now)
-    if @places_left(study_id, id, session) == 0 { fail calls.invalid("That session is full.") }
-    if @conflict(tx.user_id, study_id, session) is some(why) { fail calls.invalid(why) }
-  }
+  for id in session_ids { @check_date(tx, study_id, id) }
+}
+
+fn State.check_date(self, tx: Tx, study_id: Str, id: Str) {
+  claim succeeds == @suits(tx.user_id, study_id, id, tx.now)
+
+  session = @upcoming_session(study_id, id, tx.now)
+  if @places_left(study_id, id, session) == 0 { fail calls.invalid("That session is full.") }
+  if @conflict(tx.user_id, study_id, session) is some(why) { fail calls.invalid(why) }
 }
 
 pub fn State.withdraw(edit self, tx: Tx, seen: Seen<Standing>) {

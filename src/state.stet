@@ -4,6 +4,7 @@ part access
 part answering
 part applying
 part calendar
+part facts
 part rules
 part visits
 

@@ -30,11 +30,7 @@ pub fn State.visit_to(self, study_id: Str, session: Session) -> Visit {
 // Returns one of the volunteer's other visits that rules this one out, if there is one.
 fn State.first_clash(self, volunteer_id: Str, wanted: Visit) -> Visit? {
   // The rules would all hold if everyone were refused, so this says exactly when nobody is.
-  claim (result is none) == every other_id: Text {
-    if other_id != wanted.study_id and @booked_visit(volunteer_id, other_id) is some(other) {
-      wanted.clash_with(other) is none
-    }
-  }
+  claim (result is none) == @is_free_for(volunteer_id, wanted)
 
   for key in @applications.all().under(volunteer_id).keys() {
     if key.1 == wanted.study_id { continue }

@@ -1,0 +1,79 @@
+// What the saved rows say, in the words of NOTES.md, for claims to use. None of this is ever run.
+part of state
+
+pub spec fn State.application_of(self, volunteer_id: Str, study_id: Str) -> Application? {
+  @applications.row((volunteer_id, study_id))
+}
+
+// Whether this is `before` with that one application saved, and no other change.
+pub spec fn State.only_saves(self, before: State, key: (Text, Text), saved: Application) -> Bool {
+  @applications.row(key) == saved
+    and @applications.differs_only_at(before.applications, key)
+    and identical(self, State { ..before, applications: @applications })
+}
+
+// Whether the session is still to come, isn't canceled and has a place.
+pub spec fn State.is_open_date(self, study_id: Str, session_id: Str, now: Moment) -> Bool {
+  @sessions.row((study_id, session_id)) is some(session)
+    and now < session.starts
+    and not session.is_canceled
+    and @places_taken(study_id, session_id) < session.places
+}
+
+// Whether the visit would clash with none of the volunteer's other bookings.
+pub spec fn State.is_free_for(self, volunteer_id: Str, wanted: Visit) -> Bool {
+  every other_id: Text {
+    if other_id != wanted.study_id and @booked_visit(volunteer_id, other_id) is some(other) {
+      wanted.clash_with(other) is none
+    }
+  }
+}
+
+// Whether it's an open date that the volunteer is free for.
+pub spec fn State.suits(
+  self,
+  volunteer_id: Str,
+  study_id: Str,
+  session_id: Str,
+  now: Moment,
+) -> Bool {
+  @is_open_date(study_id, session_id, now)
+    and @studies.row(study_id) is some(study)
+    and @sessions.row((study_id, session_id)) is some(session)
+    and @is_free_for(volunteer_id, Visit(study_id, study, session))
+}
+
+// Whether there's nothing against the caller's offering these dates.
+pub spec fn State.may_apply(self, tx: Tx, study_id: Str, session_ids: [Text]) -> Bool {
+  @studies.row(study_id) is some(study)
+    and study.is_open
+    and study.researcher_id != tx.user_id
+    and @application_of(tx.user_id, study_id)?.status is not some(:accepted | :attended)
+    and not session_ids.is_empty()
+    and session_ids.all_distinct(id => id)
+    and every id in session_ids { @suits(tx.user_id, study_id, id, tx.now) }
+}
+
+// Whether there's nothing against this acceptance. `seen` is the application as the caller saw it.
+pub spec fn State.may_accept(self, tx: Tx, seen: Standing, session_id: Str) -> Bool {
+  Standing { volunteer_id, study_id, .. } = seen
+  @studies.row(study_id)?.researcher_id == tx.user_id
+    and tx.role >= Role.researcher.rank()
+    and volunteer_id != tx.user_id
+    and @application_of(volunteer_id, study_id) is some(saved)
+    and saved.status is :waiting
+    and seen.status is :waiting
+    and seen.attempt == saved.attempt
+    and saved.offered.has(session_id)
+    and @suits(volunteer_id, study_id, session_id, tx.now)
+}
+
+// Whether this is `before` with that applicant booked for the session, and no other change.
+pub spec fn State.has_accepted(self, before: State, seen: Standing, session_id: Str) -> Bool {
+  before.application_of(seen.volunteer_id, seen.study_id) is some(waiting)
+    and @only_saves(before, (seen.volunteer_id, seen.study_id), Application {
+      ..waiting,
+      status: :accepted,
+      session_id,
+    })
+}
