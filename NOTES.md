@@ -14,6 +14,7 @@ A study that gives away the trick of another *spoils* it, and is its *spoiler*. 
 **Order**
 - I'm never accepted for a study on or before the day of one that it spoils, or on or after the day of one that spoils it, whichever was arranged first.
 - My plan never puts a study before one that it spoils. If a loop makes that impossible, it shows me the loop.
+- I could be accepted for all the dates that my plan suggests, together. A study in its order only goes without a date if none would fit with those and my bookings.
 - Once a session has begun, I can't withdraw from it and it can't be canceled, so what I've seen stays on record unless its researcher says that I missed it.
 - A study is never deleted, and a session never moves to another time.
 

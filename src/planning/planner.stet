@@ -111,19 +111,35 @@ fn Planner.choose(self, dates: [List<Choice>]) -> List<Choice> {
     if all.any(it => it.is_offered) { all.filter(it => it.is_offered) } else { all }
   })
 
-  (kept, free) = (@earliest(as_offered), @earliest(dates))
-  if free.size > kept.size { free } else { kept }
+  turns = @turns(dates)
+  (kept, free) =
+    (@with_earliest([], as_offered, @turns(as_offered)), @with_earliest([], dates, turns))
+
+  // A study whose offered dates don't fit with those that are kept may have another that does.
+  if free.size > kept.size { free } else { @with_earliest(kept, dates, turns) }
 }
 
-// The sensitive studies choose first, and an early date leaves the most room for their spoilers.
-fn Planner.earliest(self, dates: [List<Choice>]) -> List<Choice> {
+// The sensitive studies choose first. Where two studies want the same hour, the one whose dates run
+// out first gets it.
+fn Planner.turns(self, dates: [List<Choice>]) -> List<Int> {
+  by_urgency = @free.sorted_by(at => dates[at].last()?.starts else no_date)
+  order.sensitive_first_by(by_urgency, (one, other) => @spoils[one][other]).order
+}
+
+// Gives each study that has no date yet its earliest, which leaves the most room for its spoilers.
+fn Planner.with_earliest(
+  self,
+  take settled: List<Choice>,
+  dates: [List<Choice>],
+  turns: [Int],
+) -> List<Choice> {
   proved require every all in dates { all_fit(all, @studies, @arranged) }
+  proved require all_fit(settled, @studies, @arranged) and none_clash(settled, @studies)
   claim all_fit(result, @studies, @arranged) and none_clash(result, @studies)
 
-  // Where two studies want the same hour, the one whose dates run out first gets it.
-  by_urgency = @free.sorted_by(at => dates[at].last()?.starts else no_date)
-  var chosen = List<Choice>()
-  for at in order.sensitive_first_by(by_urgency, (one, other) => @spoils[one][other]).order {
+  var chosen = settled
+  for at in turns {
+    if chosen.any(it => it.study == at) { continue }
     earliest = dates[at].first_where(date => not chosen.any(other => @clashes(date, other)))
     if earliest is some(date) { chosen.push(date) }
   }

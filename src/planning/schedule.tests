@@ -42,6 +42,20 @@ test "of two studies that want the same hour, the one with no other date gets it
   expect summary([study("a", [4, 9]), study("b", [4])]) == "b4 a9"
 }
 
+// Both x and z spoil w, and were offered too early. Their other date would cost two more studies if
+// z took it, but nothing if x did.
+test "a study whose offered dates don't fit gets another, even if the rest keep to theirs" {
+  too_early = [visit("x", 2).starts]
+  studies = [
+    study("w", [5], ["x", "z"]),
+    Candidate { ..study("x", [2, 21]), offered: too_early },
+    Candidate { ..study("z", [2, 20], ["a", "b"]), offered: too_early },
+    study("a", [10]),
+    study("b", [11]),
+  ]
+  expect summary(studies) == "w5 z? a10 b11 x21"
+}
+
 test "the studies on a loop are set aside, and the rest are still ordered" {
   studies = [
     study("a", [3], ["b", "c"]),

@@ -1,0 +1,35 @@
+// On drawn boards, follows the plan by really applying for its dates and being accepted. It knows
+// nothing of how the plan is worked out.
+import random
+import server/backend { fake_user }
+import ./drawn { books, today }
+import ./plan
+import ./state { State }
+
+fn expect_true_plan(db: State, edit rng: random.Rng) {
+  var steps = plan.mine(fake_user("vic"), db, today()).steps, after = copy db
+  rng.shuffle(edit steps)
+  for step in steps {
+    if step.timing is :suggested(slot) | :offered(slot) {
+      expect books(edit after, "vic", step.entry.id, slot.id)
+    }
+  }
+
+  for step in steps {
+    if step.timing is not :blocked(_) | :no_dates { continue }
+    for (session_id, _) in db.upcoming_sessions(step.entry.id, today()) {
+      var trial = copy after
+      expect not books(edit trial, "vic", step.entry.id, session_id)
+    }
+  }
+}
+
+test "a plan's dates can all be had, in any order, and then no study that it left out has one" (
+  seed: u64,
+) {
+  var rng = random.new(seed)
+  for _ in 0..10 {
+    expect_true_plan(drawn.fresh_board(edit rng), edit rng)
+    expect_true_plan(drawn.board_with_a_past(edit rng), edit rng)
+  }
+}
