@@ -3,9 +3,35 @@ part of state
 
 // The study's sessions that are still to come, each with its id, soonest first.
 pub fn State.upcoming_sessions(self, study_id: Str, now: Moment) -> List<(Text, Session)> {
-  var found = @sessions.all().under(study_id).map(row => (row.key().1, row.value()))
-  found.retain(((_, session)) => not session.is_canceled and not session.has_begun(now))
-  found.sorted_by(((_, session)) => session.starts)
+  claim every (id, session) in result {
+    @sessions.row((study_id, id)) == session and now < session.starts and not session.is_canceled
+  }
+
+  claim every id: Text {
+    if @sessions.row((study_id, id)) is some(session)
+        and now < session.starts
+        and not session.is_canceled {
+      result.has((id, session))
+    }
+  }
+
+  @sessions_of(study_id)
+    .filter(((_, session)) => not session.is_canceled and not session.has_begun(now))
+    .sorted_by(((_, session)) => session.starts)
+}
+
+fn State.sessions_of(self, study_id: Str) -> List<(Text, Session)> {
+  claim every (id, session) in result { @sessions.row((study_id, id)) == session }
+  claim every id: Text {
+    if @sessions.row((study_id, id)) is some(session) { result.has((id, session)) }
+  }
+
+  rows = @sessions.all().under(study_id).to_list()
+  prove every id: Text {
+    if @sessions.row((study_id, id)) is some(session) { rows.has(((study_id, id), session)) }
+  }
+
+  rows.map(((key, session)) => (key.1, session))
 }
 
 // Refuses if the session isn't still to come.
@@ -40,6 +66,18 @@ pub fn State.places_left(self, study_id: Str, id: Str, session: Session) -> Int 
 
 // A visit to each session that's still to come and has a place, by its id, soonest first.
 pub fn State.open_visits(self, study_id: Str, now: Moment) -> Map<Text, Visit> {
+  claim if succeeds {
+    every id, visit in result {
+      @is_open_date(study_id, id, now) and @visit_at(study_id, id) == visit
+    }
+  }
+
+  claim if succeeds {
+    every id: Text {
+      if @is_open_date(study_id, id, now) { result.has(id) }
+    }
+  }
+
   with_places =
     @upcoming_sessions(study_id, now).filter(((id, it)) => @places_left(study_id, id, it) > 0)
   Map.of(with_places, ((id, session)) => (id, @visit_to(study_id, session)))

@@ -20,6 +20,10 @@ pub spec fn State.is_open_date(self, study_id: Str, session_id: Str, now: Moment
     and @places_taken(study_id, session_id) < session.places
 }
 
+pub spec fn State.visit_at(self, study_id: Str, session_id: Str) -> Visit? {
+  Visit(study_id, try @studies.row(study_id), try @sessions.row((study_id, session_id)))
+}
+
 // Whether the visit would clash with none of the volunteer's other bookings.
 pub spec fn State.is_free_for(self, volunteer_id: Str, wanted: Visit) -> Bool {
   every other_id: Text {
@@ -38,9 +42,8 @@ pub spec fn State.suits(
   now: Moment,
 ) -> Bool {
   @is_open_date(study_id, session_id, now)
-    and @studies.row(study_id) is some(study)
-    and @sessions.row((study_id, session_id)) is some(session)
-    and @is_free_for(volunteer_id, Visit(study_id, study, session))
+    and @visit_at(study_id, session_id) is some(visit)
+    and @is_free_for(volunteer_id, visit)
 }
 
 // Whether there's nothing against the caller's offering these dates.

@@ -2,31 +2,36 @@
 // takes.
 import server/backend { User }
 import ./planning/clash { Visit, fits }
-import ./planning/order { Candidate }
+import ./planning/order { Candidate, are_consistent }
 import ./planning/schedule { Schedule }
 import ./state { State }
 
-pub data Outlook {
+pub type Outlook {
   // All that they're booked for or have done.
-  arranged: List<Visit>,
+  pub readonly arranged: List<Visit>,
   // The studies that they've shortlisted, applied to or been booked for, and can still do.
-  studies: List<Candidate> = [],
+  pub readonly studies: List<Candidate> = [],
   // Why they can't do each of the others, by id.
-  out_of_reach: Map<Text, Text> = Map(),
+  pub readonly out_of_reach: Map<Text, Text> = Map(),
 }
+  claim are_consistent(@studies)
 
 // With `applying_to`, this is the outlook that they'd have once they had applied to that study.
 pub fn Outlook.new(user: User, db: State, now: Moment, applying_to: Str? = none) -> Outlook {
-  var outlook = Outlook { arranged: db.own_visits(user) }
-  for id in wanted_ids(user, db, now, applying_to) {
-    if outlook.obstacle(user, db, now, id) is some(reason) {
-      outlook.out_of_reach[id] = reason
+  arranged = db.own_visits(user)
+  var studies = List<Candidate>(), out_of_reach = Map<Text, Text>()
+  wanted = wanted_ids(user, db, now, applying_to)
+  for id in wanted {
+    invariant are_consistent(studies) and every study in studies { not _rest.has(study.id) }
+
+    if obstacle(user, db, now, arranged, id) is some(reason) {
+      out_of_reach[id] = reason
     } else {
-      outlook.add(user, db, now, id)
+      studies.push(candidate(user, db, now, arranged, id))
     }
   }
 
-  outlook
+  Outlook { arranged, studies, out_of_reach }
 }
 
 // The order breaks ties in the plan. The shortlist comes first, and then the applications by id.
@@ -42,14 +47,14 @@ fn wanted_ids(user: User, db: State, now: Moment, applying_to: Str?) -> Set<Text
   Set.of(db.own_shortlist(user) + applied.sorted())
 }
 
-fn Outlook.obstacle(self, user: User, db: State, now: Moment, id: Str) -> Text? {
-  if @visit_to(id) is some(visit) {
+fn obstacle(user: User, db: State, now: Moment, arranged: [Visit], id: Str) -> Text? {
+  if visit_to(arranged, id) is some(visit) {
     return if visit.starts <= now { "You've already taken part." } else { none }
   }
 
   study = db.study(id)
   if state.has_posted(user, study) { return "It's your own study." }
-  if @spoiled_by(study.details.spoilers, now) is some(spoiler_id) {
+  if spoiled_by(arranged, study.details.spoilers, now) is some(spoiler_id) {
     return "You've done “{db.title(spoiler_id)}”, which spoils it."
   }
 
@@ -57,28 +62,33 @@ fn Outlook.obstacle(self, user: User, db: State, now: Moment, id: Str) -> Text? 
   if study.is_open or is_waiting { none } else { "It's no longer taking applications." }
 }
 
-fn Outlook.add(edit self, user: User, db: State, now: Moment, id: Str) {
-  study = db.study(id)
-  var candidate = Candidate { id, spoilers: study.details.spoilers, booked: @visit_to(id) }
-  application = db.own_application(user, id)
-  for session_id, visit in db.open_visits(id, now) {
-    if candidate.booked is not none or not fits(visit, @arranged) { continue }
-    is_offered =
-      application is some(sent) and sent.status is :waiting and sent.offered.has(session_id)
-    if is_offered { candidate.offered.push(visit.starts) }
-    if is_offered or study.is_open { candidate.dates.push(visit) }
+fn candidate(user: User, db: State, now: Moment, arranged: [Visit], id: Str) -> Candidate {
+  claim if succeeds {
+    result.id == id
+      and every date in result.dates { date.study_id == id and date.spoilers == result.spoilers }
   }
 
-  @studies.push(candidate)
+  study = db.study(id)
+  var found = Candidate { id, spoilers: study.details.spoilers, booked: visit_to(arranged, id) }
+  application = db.own_application(user, id)
+  for session_id, visit in db.open_visits(id, now) {
+    if found.booked is not none or not fits(visit, arranged) { continue }
+    is_offered =
+      application is some(sent) and sent.status is :waiting and sent.offered.has(session_id)
+    if is_offered { found.offered.push(visit.starts) }
+    if is_offered or study.is_open { found.dates.push(visit) }
+  }
+
+  found
 }
 
-pub fn Outlook.visit_to(self, study_id: Str) -> Visit? {
-  @arranged.first_where(it => it.study_id == study_id)
+pub fn visit_to(arranged: [Visit], study_id: Str) -> Visit? {
+  arranged.first_where(it => it.study_id == study_id)
 }
 
 // Returns the id of one of these spoilers that the volunteer has already been to.
-pub fn Outlook.spoiled_by(self, spoilers: [Text], now: Moment) -> Text? {
-  @arranged.first_where(it => it.starts <= now and spoilers.has(it.study_id))?.study_id
+pub fn spoiled_by(arranged: [Visit], spoilers: [Text], now: Moment) -> Text? {
+  arranged.first_where(it => it.starts <= now and spoilers.has(it.study_id))?.study_id
 }
 
 pub fn Outlook.schedule(self) -> Schedule { Schedule(@studies, @arranged) }

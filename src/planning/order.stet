@@ -1,6 +1,6 @@
 // Puts studies in an order that spoils none of them, and finds the loops that would prevent one.
 import graph
-import ./clash { Visit }
+import ./clash { Visit, fits }
 
 // A study that a volunteer hopes to do.
 pub data Candidate {
@@ -14,6 +14,15 @@ pub data Candidate {
   offered: List<Moment> = [],
 }
 
+// No study comes twice, and each one's dates are visits to it.
+pub spec fn are_consistent(studies: [Candidate]) -> Bool {
+  studies.all_distinct(study => study.id) and every study in studies {
+    every date in study.dates {
+      date.study_id == study.id and date.spoilers == study.spoilers
+    }
+  }
+}
+
 pub fn Candidate.offered_dates(self) -> List<Visit> {
   @dates.filter(date => @offered.has(date.starts))
 }
@@ -25,6 +34,13 @@ pub spec fn is_safe_order(studies: [Candidate]) -> Bool {
   every later in 0..studies.size {
     every earlier in 0..later { not studies[later].spoilers.has(studies[earlier].id) }
   }
+}
+
+// The study is booked or has a suggested date, or else none of its dates would fit.
+pub spec fn is_served(study: Candidate, suggested: [Visit], arranged: [Visit]) -> Bool {
+  study.booked is not none
+    or (any visit in suggested { visit.study_id == study.id })
+    or every date in study.dates { not fits(date, arranged) or not fits(date, suggested) }
 }
 
 // `stuck` has the studies that can't be placed, since they're on a loop or have to follow one.
@@ -64,13 +80,28 @@ pub fn sensitive_first_by<T: Copy + Owned + Equal>(
   }
 }
 
-// Each study in a loop has to come before the next, and the last before the first. Every link that
-// is part of any loop is in one of these, and each is as short as it can be.
+// Each study in a loop has to come before the next, and the last before the first.
+pub spec fn is_loop(members: [Candidate]) -> Bool {
+  members.size > 0
+    and every i, it in members { it.spoilers.has(members[next_in_loop(i, members.size)].id) }
+}
+
+pub fn next_in_loop(at: Size, size: Size) -> Int {
+  if at + 1 < size { at + 1 } else { 0 }
+}
+
+// Every link that is part of any loop is in one of these, and each is as short as it can be.
 pub fn loops(studies: [Candidate]) -> List<List<Candidate>> {
+  claim every members in result {
+    is_loop(members) and every it in members { studies.has(it) }
+  }
+
   loop_positions(studies).map(members => members.map(at => studies[at]))
 }
 
 pub fn loop_positions(studies: [Candidate]) -> List<List<Int>> {
+  claim every members in result { closes(studies, members) }
+
   comes_before = graph.Graph.of(studies, (edges, study) => {
     for at, other in studies {
       if other.spoils(study) { edges.add(at) }
@@ -84,9 +115,29 @@ pub fn loop_positions(studies: [Candidate]) -> List<List<Int>> {
       way_back = comes_before.shortest_path(to, at => at == from) else continue
       path = [from] + way_back
       for i in 1..path.size { shown_links.add((path[i - 1], path[i])) }
-      found.push(path[..way_back.size])
+      members = path[..way_back.size]
+
+      // The search for a path isn't proved, and a study on a false loop would get no date.
+      if not closes(studies, members) { panic("a path only follows links") }
+      found.push(members)
     }
   }
 
   found
+}
+
+fn closes(studies: [Candidate], members: [Int]) -> Bool {
+  claim result
+    == (members.size > 0
+      and (every at in members { 0 <= at < studies.size })
+      and every i, at in members {
+        studies[at].spoilers.has(studies[members[next_in_loop(i, members.size)]].id)
+      })
+
+  if members.is_empty() or not members.all(at => 0 <= at < studies.size) { return false }
+  for i, at in members {
+    if not studies[members[next_in_loop(i, members.size)]].spoils(studies[at]) { return false }
+  }
+
+  true
 }

@@ -2,13 +2,13 @@
 // then knows each study by its position.
 import time
 import ./clash { Visit, can_all_be_booked, fits }
-import ./order { Candidate }
+import ./order { Candidate, are_consistent, is_served }
 
 // A Visit without its text, which makes it cheap to copy and to compare.
 data Choice { study: Int, day: time.Date, starts: Moment, ends: Moment, is_offered: Bool }
 
 pub type Planner {
-  studies: List<Candidate>,
+  pub readonly studies: List<Candidate>,
   // This is only kept for the claims.
   pub readonly arranged: List<Visit>,
   // `spoils[a][b]` says whether study a spoils study b.
@@ -16,31 +16,77 @@ pub type Planner {
   // For each study, the dates that fit what's arranged.
   dates: List<List<Choice>>,
   // The studies that aren't on a loop.
-  free: List<Int>,
+  pub readonly free: List<Int>,
 }
+  claim are_consistent(@studies)
   claim @spoils.size == @studies.size and every a in 0..@studies.size {
     @spoils[a].size == @studies.size
       and every b in 0..@studies.size { @spoils[a][b] == @studies[b].spoilers.has(@studies[a].id) }
   }
-  claim every all in @dates { all_fit(all, @studies, @arranged) }
+  claim @dates.size == @studies.size and every at, all in @dates {
+    are_dates_of(at, all, @studies, @arranged) and has_each_date(at, all, @studies, @arranged)
+  }
+  claim every at in @free { 0 <= at < @studies.size }
 
-spec fn all_fit(dates: [Choice], studies: [Candidate], arranged: [Visit]) -> Bool {
-  every date in dates {
-    0 <= date.study < studies.size and fits(date.visit(studies), arranged)
+// It's a date of a study that isn't booked, and it fits what's arranged.
+spec fn is_possible(choice: Choice, studies: [Candidate], arranged: [Visit]) -> Bool {
+  0 <= choice.study < studies.size
+    and studies[choice.study].booked is none
+    and studies[choice.study].dates.has(choice.visit(studies))
+    and fits(choice.visit(studies), arranged)
+}
+
+spec fn are_dates_of(at: Int, all: [Choice], studies: [Candidate], arranged: [Visit]) -> Bool {
+  every choice in all {
+    choice.study == at and is_possible(choice, studies, arranged)
+  }
+}
+
+spec fn has_each_date(at: Int, all: [Choice], studies: [Candidate], arranged: [Visit]) -> Bool {
+  every date in studies[at].dates {
+    if studies[at].booked is none and fits(date, arranged) {
+      any choice in all { choice.study == at and choice.visit(studies) == date }
+    }
+  }
+}
+
+spec fn Planner.are_options(self, dates: [List<Choice>]) -> Bool {
+  dates.size == @studies.size
+    and every at, all in dates { are_dates_of(at, all, @studies, @arranged) }
+}
+
+// These can all be booked, and each is for a different study that isn't on a loop.
+spec fn Planner.is_sound(self, chosen: [Choice]) -> Bool {
+  (every choice in chosen {
+    is_possible(choice, @studies, @arranged) and @free.has(choice.study)
+  }) and none_clash(chosen, @studies)
+}
+
+// The study has a date, or else each of these clashes with one that's chosen.
+spec fn Planner.is_settled(self, at: Int, all: [Choice], chosen: [Choice]) -> Bool {
+  (any choice in chosen { choice.study == at }) or every date in all {
+    any other in chosen {
+      date.visit(@studies).clash_with(other.visit(@studies)) is not none
+    }
   }
 }
 
 spec fn none_clash(dates: [Choice], studies: [Candidate]) -> Bool {
   every i in 0..dates.size {
     every j in 0..i {
-      dates[i].visit(studies).clash_with(dates[j].visit(studies)) is none
+      dates[i].study != dates[j].study
+        and dates[i].visit(studies).clash_with(dates[j].visit(studies)) is none
     }
   }
 }
 
 // `arranged` has all that the volunteer is booked for or has done.
 pub fn Planner.new(studies: [Candidate], arranged: [Visit]) -> Planner {
-  claim result.arranged == arranged
+  proved require are_consistent(studies)
+  claim result.studies == studies and result.arranged == arranged
+  claim every at in 0..studies.size {
+    result.free.has(at) == not order.loop_positions(studies).any(members => members.has(at))
+  }
 
   on_a_loop = Set.of(order.loop_positions(studies).flat_map(members => members))
   Planner {
@@ -54,7 +100,8 @@ pub fn Planner.new(studies: [Candidate], arranged: [Visit]) -> Planner {
 
 fn choices(studies: [Candidate], at: Int, arranged: [Visit]) -> List<Choice> {
   require 0 <= at < studies.size
-  claim all_fit(result, studies, arranged)
+  proved require are_consistent(studies)
+  claim are_dates_of(at, result, studies, arranged) and has_each_date(at, result, studies, arranged)
 
   study = studies[at]
   if study.booked is not none { return [] }
@@ -84,6 +131,14 @@ fn Planner.clashes(self, one: Choice, other: Choice) -> Bool {
 
 pub fn Planner.suggested(self) -> List<Visit> {
   claim can_all_be_booked(result, @arranged)
+  claim result.all_distinct(visit => visit.study_id)
+  claim every visit in result {
+    any at in @free {
+      @studies[at].booked is none and @studies[at].dates.has(visit)
+    }
+  }
+
+  claim every at in @free { is_served(@studies[at], result, @arranged) }
 
   @choose(@dates).map(choice => choice.visit(@studies))
 }
@@ -104,8 +159,9 @@ pub fn Planner.undated_once_booked(self, visit: Visit) -> List<Text>? {
 
 // This keeps to the dates that they've offered, unless others would let them do more studies.
 fn Planner.choose(self, dates: [List<Choice>]) -> List<Choice> {
-  proved require every all in dates { all_fit(all, @studies, @arranged) }
-  claim all_fit(result, @studies, @arranged) and none_clash(result, @studies)
+  proved require @are_options(dates)
+  claim @is_sound(result)
+  claim every at in @free { @is_settled(at, dates[at], result) }
 
   as_offered = dates.map(all => {
     if all.any(it => it.is_offered) { all.filter(it => it.is_offered) } else { all }
@@ -122,8 +178,12 @@ fn Planner.choose(self, dates: [List<Choice>]) -> List<Choice> {
 // The sensitive studies choose first. Where two studies want the same hour, the one whose dates run
 // out first gets it.
 fn Planner.turns(self, dates: [List<Choice>]) -> List<Int> {
+  claim is_permutation(result, @free)
+
   by_urgency = @free.sorted_by(at => dates[at].last()?.starts else no_date)
-  order.sensitive_first_by(by_urgency, (one, other) => @spoils[one][other]).order
+  sorted = order.sensitive_first_by(by_urgency, (one, other) => @spoils[one][other])
+  if not sorted.stuck.is_empty() { panic("the loops have been taken out") }
+  sorted.order
 }
 
 // Gives each study that has no date yet its earliest, which leaves the most room for its spoilers.
@@ -133,9 +193,10 @@ fn Planner.with_earliest(
   dates: [List<Choice>],
   turns: [Int],
 ) -> List<Choice> {
-  proved require every all in dates { all_fit(all, @studies, @arranged) }
-  proved require all_fit(settled, @studies, @arranged) and none_clash(settled, @studies)
-  claim all_fit(result, @studies, @arranged) and none_clash(result, @studies)
+  proved require @are_options(dates) and @is_sound(settled)
+  proved require every at in turns { @free.has(at) }
+  claim @is_sound(result)
+  claim every at in turns { @is_settled(at, dates[at], result) }
 
   var chosen = settled
   for at in turns {

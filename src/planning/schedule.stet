@@ -1,6 +1,6 @@
 // Suggests an order and a date for each study that a volunteer hopes to do.
 import ./clash { Visit, can_all_be_booked }
-import ./order { Candidate, is_safe_order, sensitive_first }
+import ./order { Candidate, are_consistent, is_loop, is_safe_order, is_served, sensitive_first }
 import ./planner { Planner, no_date }
 
 // The studies on a loop can't all be done, so they're left out of `order` until one is dropped.
@@ -8,8 +8,22 @@ pub data Schedule { order: List<Candidate>, suggested: List<Visit>, loops: List<
 
 // `arranged` has all that the volunteer is booked for or has done.
 pub fn Schedule.new(studies: [Candidate], arranged: [Visit]) -> Schedule {
+  proved require are_consistent(studies)
   claim is_safe_order(result.order)
+  claim every study in result.order { studies.has(study) }
+  claim every members in result.loops {
+    is_loop(members) and every it in members { studies.has(it) }
+  }
+
+  // Each suggestion is one of the dates of a different study, and they can all be had.
   claim can_all_be_booked(result.suggested, arranged)
+  claim result.suggested.all_distinct(visit => visit.study_id)
+  claim every visit in result.suggested {
+    any study in result.order { study.booked is none and study.dates.has(visit) }
+  }
+
+  // No study goes without a date that it could have had.
+  claim every study in result.order { is_served(study, result.suggested, arranged) }
 
   // No study goes missing.
   claim every study in studies {
@@ -17,8 +31,8 @@ pub fn Schedule.new(studies: [Candidate], arranged: [Visit]) -> Schedule {
   }
 
   loops = order.loops(studies)
-  free = studies.filter(study => not loops.any(members => members.any(it => it.id == study.id)))
-  suggested = Planner(studies, arranged).suggested()
+  planner = Planner(studies, arranged)
+  (free, suggested) = (planner.free.map(at => studies[at]), planner.suggested())
   visits = arranged + suggested
   Schedule { order: in_order(free.sorted_by(study => listed_at(study, visits))), suggested, loops }
 }
