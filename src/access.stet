@@ -76,10 +76,22 @@ pub fn State.own_application(self, user: User, study_id: Str) -> Application? {
 
 // Each comes with its study's id.
 pub fn State.own_applications(self, user: User) -> List<(Text, Application)> {
-  @applications.all().under(user.id).map(row => (row.key().1, row.value()))
+  claim every (id, saved) in result { @application_of(user.id, id) == saved }
+  claim every id: Text {
+    if @application_of(user.id, id) is some(saved) { result.has((id, saved)) }
+  }
+
+  rows = @applications.all().under(user.id).to_list()
+  prove every id: Text {
+    if @application_of(user.id, id) is some(saved) { rows.has(((user.id, id), saved)) }
+  }
+
+  rows.map(((key, saved)) => (key.1, saved))
 }
 
 pub fn State.own_visits(self, user: User) -> List<Visit> {
+  claim @are_bookings_of(user.id, result)
+
   @applications.all().under(user.id).keys().filter_map(key => @booked_visit(user.id, key.1))
 }
 

@@ -5,6 +5,18 @@ pub spec fn State.application_of(self, volunteer_id: Str, study_id: Str) -> Appl
   @applications.row((volunteer_id, study_id))
 }
 
+// The visit that the volunteer is booked for or has made, if any.
+pub spec fn State.booking(self, volunteer_id: Str, study_id: Str) -> Visit? {
+  @booked_visit(volunteer_id, study_id)
+}
+
+// Whether these are the volunteer's bookings, with none left out.
+pub spec fn State.are_bookings_of(self, volunteer_id: Str, visits: [Visit]) -> Bool {
+  (every visit in visits { @booking(volunteer_id, visit.study_id) == visit }) and every id: Text {
+    if @booking(volunteer_id, id) is some(visit) { visits.has(visit) }
+  }
+}
+
 // Whether this is `before` with that one application saved, and no other change.
 pub spec fn State.only_saves(self, before: State, key: (Text, Text), saved: Application) -> Bool {
   @applications.row(key) == saved
@@ -44,6 +56,49 @@ pub spec fn State.suits(
   @is_open_date(study_id, session_id, now)
     and @visit_at(study_id, session_id) is some(visit)
     and @is_free_for(volunteer_id, visit)
+}
+
+pub spec fn State.has_offered(self, volunteer_id: Str, study_id: Str, session_id: Str) -> Bool {
+  @application_of(volunteer_id, study_id) is some(sent)
+    and sent.status is :waiting
+    and sent.offered.has(session_id)
+}
+
+// Whether the volunteer could be accepted for the date, once they had offered it.
+pub spec fn State.could_get(
+  self,
+  volunteer_id: Str,
+  study_id: Str,
+  session_id: Str,
+  now: Moment,
+) -> Bool {
+  @booking(volunteer_id, study_id) is none
+    and @suits(volunteer_id, study_id, session_id, now)
+    and (@studies.row(study_id)?.is_open == true
+      or @has_offered(volunteer_id, study_id, session_id))
+}
+
+// Whether the volunteer is waiting for an answer, or is booked for a session that's still to come.
+pub spec fn State.is_under_way(self, volunteer_id: Str, study_id: Str, now: Moment) -> Bool {
+  @application_of(volunteer_id, study_id) is some(sent)
+    and sent.status is :waiting | :accepted
+    and not @has_begun(study_id, sent, now)
+}
+
+pub spec fn State.is_hoped_for(self, user: User, study_id: Str, now: Moment) -> Bool {
+  @own_shortlist(user).has(study_id) or @is_under_way(user.id, study_id, now)
+}
+
+// Whether they've been to it or to one of its spoilers, it's their own, or it closed before they
+// applied. A booking that's still to come is never out of reach.
+pub spec fn State.is_out_of_reach(self, volunteer_id: Str, study_id: Str, now: Moment) -> Bool {
+  if @booking(volunteer_id, study_id) is some(visit) { return visit.starts <= now }
+  study = @studies.row(study_id) else return false
+  study.researcher_id == volunteer_id
+    or (any id in study.details.spoilers {
+      @booking(volunteer_id, id) is some(visit) and visit.starts <= now
+    })
+    or not (study.is_open or @application_of(volunteer_id, study_id)?.status == :waiting)
 }
 
 // Whether there's nothing against the caller's offering these dates.

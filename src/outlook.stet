@@ -4,6 +4,7 @@ import server/backend { User }
 import ./planning/clash { Visit, fits }
 import ./planning/order { Candidate, are_consistent }
 import ./planning/schedule { Schedule }
+import ./rows/study { Study }
 import ./state { State }
 
 pub type Outlook {
@@ -16,13 +17,82 @@ pub type Outlook {
 }
   claim are_consistent(@studies)
 
+pub spec fn Outlook.has(self, id: Str) -> Bool {
+  @out_of_reach.has(id) or @studies.any(study => study.id == id)
+}
+
+pub spec fn Outlook.is_true_of(self, db: State, volunteer_id: Str, now: Moment) -> Bool {
+  db.are_bookings_of(volunteer_id, @arranged)
+    and (every id, _ in @out_of_reach { db.is_out_of_reach(volunteer_id, id, now) })
+    and every study in @studies {
+      describes(study, db, volunteer_id, now)
+        and not db.is_out_of_reach(volunteer_id, study.id, now)
+    }
+}
+
+// It has the saved study's spoilers, the volunteer's booking, and just the dates that they could
+// get.
+pub spec fn describes(study: Candidate, db: State, volunteer_id: Str, now: Moment) -> Bool {
+  db.studies.row(study.id)?.details.spoilers == study.spoilers
+    and db.booking(volunteer_id, study.id) == study.booked
+    and (every date in study.dates {
+      any id: Text {
+        db.could_get(volunteer_id, study.id, id, now) and db.visit_at(study.id, id) == date
+      }
+    })
+    and every id: Text {
+      if db.could_get(volunteer_id, study.id, id, now) and db.visit_at(study.id, id) is some(date) {
+        study.dates.has(date)
+      }
+    }
+}
+
 // With `applying_to`, this is the outlook that they'd have once they had applied to that study.
 pub fn Outlook.new(user: User, db: State, now: Moment, applying_to: Str? = none) -> Outlook {
+  claim if succeeds { result.is_true_of(db, user.id, now) }
+
+  // Each study that they hope to do is here, and no other.
+  claim if succeeds {
+    every id: Text {
+      result.has(id) == (db.is_hoped_for(user, id, now) or applying_to == id)
+    }
+  }
+
+  // The order breaks ties in the plan. The shortlist comes first, and then the applications by id.
+  var applied = applied_ids(user, db, now)
+  if applying_to is some(id) { applied.push(id) }
+  gathered(user, db, now, Set.of(db.own_shortlist(user) + applied.sorted()))
+}
+
+fn applied_ids(user: User, db: State, now: Moment) -> List<Text> {
+  claim every id: Text { result.has(id) == db.is_under_way(user.id, id, now) }
+
+  db.own_applications(user)
+    .filter(
+      ((id, saved)) => saved.status is :waiting | :accepted and not db.has_begun(id, saved, now)
+    )
+    .map(((id, _)) => id)
+}
+
+fn gathered(user: User, db: State, now: Moment, wanted: Set<Text>) -> Outlook {
+  claim if succeeds { result.is_true_of(db, user.id, now) }
+  claim if succeeds {
+    every id: Text { result.has(id) == wanted.has(id) }
+  }
+
   arranged = db.own_visits(user)
   var studies = List<Candidate>(), out_of_reach = Map<Text, Text>()
-  wanted = wanted_ids(user, db, now, applying_to)
   for id in wanted {
     invariant are_consistent(studies) and every study in studies { not _rest.has(study.id) }
+    invariant every study in studies {
+      describes(study, db, user.id, now) and not db.is_out_of_reach(user.id, study.id, now)
+    }
+
+    invariant every other, _ in out_of_reach { db.is_out_of_reach(user.id, other, now) }
+    invariant every other: Text {
+      (out_of_reach.has(other) or studies.any(it => it.id == other))
+        == (wanted.has(other) and not _rest.has(other))
+    }
 
     if obstacle(user, db, now, arranged, id) is some(reason) {
       out_of_reach[id] = reason
@@ -34,20 +104,10 @@ pub fn Outlook.new(user: User, db: State, now: Moment, applying_to: Str? = none)
   Outlook { arranged, studies, out_of_reach }
 }
 
-// The order breaks ties in the plan. The shortlist comes first, and then the applications by id.
-fn wanted_ids(user: User, db: State, now: Moment, applying_to: Str?) -> Set<Text> {
-  var applied = List<Text>()
-  if applying_to is some(id) { applied.push(id) }
-  for (id, saved) in db.own_applications(user) {
-    if saved.status is :waiting | :accepted and not db.has_begun(id, saved, now) {
-      applied.push(id)
-    }
-  }
-
-  Set.of(db.own_shortlist(user) + applied.sorted())
-}
-
 fn obstacle(user: User, db: State, now: Moment, arranged: [Visit], id: Str) -> Text? {
+  proved require db.are_bookings_of(user.id, arranged)
+  claim if succeeds { (result is not none) == db.is_out_of_reach(user.id, id, now) }
+
   if visit_to(arranged, id) is some(visit) {
     return if visit.starts <= now { "You've already taken part." } else { none }
   }
@@ -63,20 +123,32 @@ fn obstacle(user: User, db: State, now: Moment, arranged: [Visit], id: Str) -> T
 }
 
 fn candidate(user: User, db: State, now: Moment, arranged: [Visit], id: Str) -> Candidate {
+  proved require db.are_bookings_of(user.id, arranged)
+  claim if succeeds { describes(result, db, user.id, now) }
   claim if succeeds {
     result.id == id
       and every date in result.dates { date.study_id == id and date.spoilers == result.spoilers }
   }
 
-  study = db.study(id)
-  var found = Candidate { id, spoilers: study.details.spoilers, booked: visit_to(arranged, id) }
+  Study { details, is_open, .. } = db.study(id)
+  var found = Candidate { id, spoilers: details.spoilers, booked: visit_to(arranged, id) }
   application = db.own_application(user, id)
-  for session_id, visit in db.open_visits(id, now) {
+  visits = db.open_visits(id, now)
+  for session_id, visit in visits {
+    invariant every done, date in visits {
+      if not _rest.has(done) and db.could_get(user.id, id, done, now) { found.dates.has(date) }
+    }
+
+    invariant every date in found.dates {
+      any done, it in visits { it == date and db.could_get(user.id, id, done, now) }
+    }
+
     if found.booked is not none or not fits(visit, arranged) { continue }
     is_offered =
       application is some(sent) and sent.status is :waiting and sent.offered.has(session_id)
+    prove db.could_get(user.id, id, session_id, now) == (is_offered or is_open)
     if is_offered { found.offered.push(visit.starts) }
-    if is_offered or study.is_open { found.dates.push(visit) }
+    if is_offered or is_open { found.dates.push(visit) }
   }
 
   found
