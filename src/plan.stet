@@ -1,11 +1,14 @@
 // A volunteer's plan: which study to do first, on which day, and what stands in the way.
+part plan_claims
+part plan_proofs
+
 import time
 import server/backend { Now, User }
 import ./applications { OwnApplication, Slot, Terms }
 import ./board { Link, link }
 import ./outlook { Outlook }
 import ./planning/clash { Visit, fits }
-import ./planning/order { Candidate }
+import ./planning/order { Candidate, next_in_loop }
 import ./planning/schedule { Schedule }
 import ./rows/study { Details }
 import ./state { State }
@@ -47,25 +50,88 @@ pub data OutOfReach { entry: Entry, reason: Text }
 pub data Plan { steps: List<Step>, loops: List<List<Entry>>, out_of_reach: List<OutOfReach> }
 
 export query mine(user: User, db: State, now: Now) -> Plan {
-  outlook = Outlook(user, db, now)
+  claim if succeeds { are_true_steps(result.steps, db, user.id, now) }
+  claim if succeeds {
+    every members in result.loops { is_real_loop(members, db) }
+  }
+
+  // It has just the studies that they hope to do, and only gives one up for a reason.
+  claim if succeeds {
+    every id: Text {
+      result.keeps_open(id)
+          == (db.is_hoped_for(user, id, now) and not db.is_out_of_reach(user.id, id, now))
+        and result.gives_up(id)
+          == (db.is_hoped_for(user, id, now) and db.is_out_of_reach(user.id, id, now))
+    }
+  }
+
+  plan_for(user, db, now, Outlook(user, db, now))
+}
+
+fn plan_for(user: User, db: State, now: Moment, outlook: Outlook) -> Plan {
+  proved require outlook.is_true_of(db, user.id, now)
+  claim if succeeds { are_true_steps(result.steps, db, user.id, now) }
+  claim if succeeds {
+    every members in result.loops { is_real_loop(members, db) }
+  }
+
+  claim if succeeds {
+    every id: Text {
+      result.keeps_open(id) == outlook.studies.any(it => it.id == id)
+    }
+  }
+
+  claim if succeeds {
+    every id: Text { result.gives_up(id) == outlook.out_of_reach.has(id) }
+  }
+
   schedule = outlook.schedule()
   forecast = Forecast(outlook, schedule)
 
-  // A study can be on many loops, so each entry is only worked out once.
-  entries = Map.of(outlook.studies, study => (study.id, entry(user, db, now, study.id)))
+  entries = entries_by_id(user, db, now, outlook.studies)
+  steps = schedule.order.map(
+    study => step(user, db, now, outlook, schedule, forecast, study, entries[study.id])
+  )
+  prove are_from(steps, schedule, db, user.id, now)
+  proof steps_are_true(steps, outlook, schedule, db, user.id, now)
   Plan {
-    steps: schedule.order.map(
-      study => step(db, now, outlook, schedule, forecast, entries[study.id])
-    ),
+    steps,
     loops: schedule.loops.map(members => members.map(study => without_dates(entries[study.id]))),
-    out_of_reach: outlook.out_of_reach.map((id, reason) => OutOfReach {
-      entry: entry(user, db, now, id),
-      reason,
-    }),
+    out_of_reach: given_up(user, db, now, outlook.out_of_reach),
   }
 }
 
+// A study can be on many loops, so each entry is only worked out once.
+fn entries_by_id(user: User, db: State, now: Moment, studies: [Candidate]) -> Map<Text, Entry> {
+  claim if succeeds {
+    every id, it in result { it.id == id }
+  }
+
+  var found = Map<Text, Entry>()
+  for study in studies { found[study.id] = entry(user, db, now, study.id) }
+  found
+}
+
+fn given_up(user: User, db: State, now: Moment, reasons: Map<Text, Text>) -> List<OutOfReach> {
+  claim if succeeds {
+    every id: Text { result.any(it => it.entry.id == id) == reasons.has(id) }
+  }
+
+  var found = List<OutOfReach>()
+  for id, reason in reasons {
+    invariant every other: Text {
+      found.any(it => it.entry.id == other) == (reasons.has(other) and not _rest.has(other))
+    }
+
+    found.push(OutOfReach { entry: entry(user, db, now, id), reason })
+  }
+
+  found
+}
+
 fn entry(user: User, db: State, now: Moment, id: Str) -> Entry {
+  claim if succeeds { result.id == id }
+
   details = db.study(id).details
   application =
     db.own_application(user, id).map(saved => applications.shown(user, db, now, id, saved))
@@ -87,21 +153,25 @@ fn without_dates(of: Entry) -> Entry {
 }
 
 fn step(
+  user: User,
   db: State,
   now: Moment,
   outlook: Outlook,
   schedule: Schedule,
   forecast: Forecast,
+  study: Candidate,
   entry: Entry,
 ) -> Step {
-  study =
-    outlook.studies.first_where(it => it.id == entry.id) else panic("the schedule came from these")
+  claim if succeeds {
+    result.entry.id == entry.id and result.timing.is_from(schedule, study, db, user.id, now)
+  }
+
   suggested = schedule.suggested.filter(visit => visit.study_id == study.id)
   offered = study.offered_dates()
   at_risk = forecast.warnings(offered + suggested)
   Step {
     entry,
-    timing: timing(db, now, outlook, schedule, study),
+    timing: timing(user, db, now, outlook, schedule, study),
     open_days: study.dates.map(visit => visit.day),
     follows: outlook.studies.filter(other => study.spoils(other)).map(other => link(db, other.id)),
     puts_at_risk: at_risk.map(it => Risk {
@@ -114,19 +184,19 @@ fn step(
 }
 
 fn timing(
+  user: User,
   db: State,
   now: Moment,
   outlook: Outlook,
   schedule: Schedule,
   study: Candidate,
 ) -> Timing {
-  if study.booked is some(visit) { return :booked(slot(db, now, visit)) }
+  claim if succeeds { result.is_from(schedule, study, db, user.id, now) }
+
+  if study.booked is not none { return :booked(own_slot(user, db, study.id)) }
   if schedule.suggested.first_where(it => it.study_id == study.id) is some(visit) {
-    return if study.offered.has(visit.starts) {
-      :offered(slot(db, now, visit))
-    } else {
-      :suggested(slot(db, now, visit))
-    }
+    slot = open_slot(db, now, visit)
+    return if study.offered.has(visit.starts) { :offered(slot) } else { :suggested(slot) }
   }
 
   dates = db.open_visits(study.id, now).values()
@@ -138,10 +208,23 @@ fn timing(
   }
 }
 
-// No two of a study's sessions start at the same time.
-fn slot(db: State, now: Moment, visit: Visit) -> Slot {
-  (id, session) = db.upcoming_sessions(visit.study_id, now)
-      .first_where(((_, it)) => it.starts == visit.starts)
-    else panic("a plan only has sessions that are still to come")
-  Slot(id, session)
+fn own_slot(user: User, db: State, study_id: Str) -> Slot {
+  booking = db.own_application(user, study_id) else panic("a booking is an application")
+  applications.booked_slot(db, study_id, booking) else panic("a booking has a session")
+}
+
+fn open_slot(db: State, now: Moment, visit: Visit) -> Slot {
+  claim if succeeds {
+    db.is_open_date(visit.study_id, result.id, now)
+      and db.visit_at(visit.study_id, result.id) == visit
+      and is_shown_truly(result, db, visit.study_id)
+  }
+
+  for id, other in db.open_visits(visit.study_id, now) {
+    if other == visit {
+      return Slot(id, db.upcoming_session(visit.study_id, id, now))
+    }
+  }
+
+  panic("a plan only suggests open dates")
 }

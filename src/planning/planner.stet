@@ -26,7 +26,7 @@ pub type Planner {
   claim @dates.size == @studies.size and every at, all in @dates {
     are_dates_of(at, all, @studies, @arranged) and has_each_date(at, all, @studies, @arranged)
   }
-  claim every at in @free { 0 <= at < @studies.size }
+  claim @free.all_distinct(at => at) and every at in @free { 0 <= at < @studies.size }
 
 // It's a date of a study that isn't booked, and it fits what's arranged.
 spec fn is_possible(choice: Choice, studies: [Candidate], arranged: [Visit]) -> Bool {

@@ -9,21 +9,10 @@ pub data Schedule { order: List<Candidate>, suggested: List<Visit>, loops: List<
 // `arranged` has all that the volunteer is booked for or has done.
 pub fn Schedule.new(studies: [Candidate], arranged: [Visit]) -> Schedule {
   proved require are_consistent(studies)
-  claim is_safe_order(result.order)
-  claim every study in result.order { studies.has(study) }
+  claim result.is_sound(studies, arranged)
   claim every members in result.loops {
     is_loop(members) and every it in members { studies.has(it) }
   }
-
-  // Each suggestion is one of the dates of a different study, and they can all be had.
-  claim can_all_be_booked(result.suggested, arranged)
-  claim result.suggested.all_distinct(visit => visit.study_id)
-  claim every visit in result.suggested {
-    any study in result.order { study.booked is none and study.dates.has(visit) }
-  }
-
-  // No study goes without a date that it could have had.
-  claim every study in result.order { is_served(study, result.suggested, arranged) }
 
   // No study goes missing.
   claim every study in studies {
@@ -35,6 +24,23 @@ pub fn Schedule.new(studies: [Candidate], arranged: [Visit]) -> Schedule {
   (free, suggested) = (planner.free.map(at => studies[at]), planner.suggested())
   visits = arranged + suggested
   Schedule { order: in_order(free.sorted_by(study => listed_at(study, visits))), suggested, loops }
+}
+
+// The order is safe. The suggestions can all be had, and each is a date of a different study in the
+// order. No study in it goes without a date that would have fitted.
+pub spec fn Schedule.is_sound(self, studies: [Candidate], arranged: [Visit]) -> Bool {
+  is_safe_order(@order)
+    and @order.all_distinct(study => study.id)
+    and can_all_be_booked(@suggested, arranged)
+    and @suggested.all_distinct(visit => visit.study_id)
+    and (every visit in @suggested {
+      any study in @order {
+        study.id == visit.study_id and study.booked is none and study.dates.has(visit)
+      }
+    })
+    and every study in @order {
+      studies.has(study) and is_served(study, @suggested, arranged)
+    }
 }
 
 fn in_order(studies: [Candidate]) -> List<Candidate> {
