@@ -65,6 +65,11 @@ pub fn State.own_shortlist(self, user: User) -> List<Text> {
   stored.read(private_rows.read_as(user.id))?.study_ids else []
 }
 
+// `State.rules` refuses to save this for anyone but its owner.
+pub fn State.set_shortlist(edit self, owner_id: Str, study_ids: List<Text>) {
+  @shortlists.put(owner_id, Private(owner_id, Shortlist { study_ids }))
+}
+
 // ## Applications
 // An application is only for its volunteer and its study's researcher to see.
 

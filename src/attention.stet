@@ -7,7 +7,10 @@ import ./state { State }
 pub data Counts { planned: Int, has_loop: Bool, waiting_applicants: Int }
 
 export query counts(user: User, db: State, now: Now) -> Counts {
-  studies = Outlook(user, db, now).studies
+  counts_for(user, db, Outlook(user, db, now).studies)
+}
+
+fn counts_for(user: User, db: State, studies: [order.Candidate]) -> Counts {
   own_ids = if state.is_researcher(user) { db.own_studies(user).keys() } else { [] }
   Counts {
     planned: studies.size,

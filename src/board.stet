@@ -57,12 +57,19 @@ pub data StudyPage {
 
 // The open studies, newest first.
 export query list(user: User, db: State, now: Now) -> List<Listing> {
-  outlook = Outlook(user, db, now)
+  listings(user, db, now, Outlook(user, db, now))
+}
+
+fn listings(user: User, db: State, now: Moment, outlook: Outlook) -> List<Listing> {
   open_studies(db).reversed().map(((id, study)) => listing(user, db, now, outlook, id, study))
 }
 
 export query study(user: User, db: State, now: Now, id: Text) -> StudyPage {
-  (found, outlook) = (db.study(id), Outlook(user, db, now))
+  study_page(user, db, now, Outlook(user, db, now), id)
+}
+
+fn study_page(user: User, db: State, now: Moment, outlook: Outlook, id: Str) -> StudyPage {
+  found = db.study(id)
   spoiled = open_studies(db).filter(((_, other)) => other.details.spoilers.has(id))
   StudyPage {
     listing: listing(user, db, now, outlook, id, found),
@@ -89,7 +96,7 @@ fn listing(user: User, db: State, now: Moment, outlook: Outlook, id: Str, study:
     researcher: account.name_of(db, study.researcher_id),
     next_day: db.open_visits(id, now).values().first()?.day,
     is_mine: state.has_posted(user, study),
-    is_shortlisted: db.own_shortlist(user).has(id),
+    is_shortlisted: outlook.shortlist.has(id),
     status: db.own_application(user, id)?.status,
     advice: if state.has_posted(user, study) {
       Advice {}
@@ -120,7 +127,7 @@ fn advice(db: State, now: Moment, outlook: Outlook, id: Str, spoilers: [Text]) -
 
 fn study_dates(user: User, db: State, now: Moment, outlook: Outlook, id: Str) -> List<StudyDate> {
   (visits, schedule) = (db.open_visits(id, now), outlook.schedule())
-  forecast = Forecast(Outlook(user, db, now, applying_to: id), schedule)
+  forecast = Forecast(outlook.once_applied_to(user, db, now, id), schedule)
   applications.open_dates(user, db, now, id).map(date => {
     visit = visits.get(date.slot.id) else return StudyDate { date }
     found = forecast.warnings([visit])

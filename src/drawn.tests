@@ -3,7 +3,6 @@
 import calls { Seen }
 import random
 import server/backend { fake_user }
-import server/private_rows { Private }
 import server/saved_state { Tx }
 import ./applications
 import ./roles { Role }
@@ -11,7 +10,7 @@ import ./rows/application { Status }
 import ./rows/session { Session }
 import ./rows/study { Details, Study }
 import ./sessions { at_hour, march }
-import ./state { Offer, Shortlist, Standing, State, empty_state }
+import ./state { Offer, Standing, State, empty_state }
 import ./studies { study_details }
 
 // Each study's title is its id.
@@ -88,7 +87,7 @@ pub fn add_session(edit db: State, id: Str, session: Session) {
 fn add_hopes(edit db: State, edit rng: random.Rng) {
   var liked = copy ids
   rng.shuffle(edit liked)
-  db.shortlists.put("vic", Private("vic", Shortlist { study_ids: liked[rng.below(4)..] }))
+  db.set_shortlist("vic", liked[rng.below(4)..])
   for id in ids {
     var dates = db.upcoming_sessions(id, today()).map(it => it.0)
     rng.shuffle(edit dates)

@@ -12,12 +12,27 @@ import server/earlier_pages
 import server/http
 import server/private_rows
 import server/saved_state
+import ./attention
+import ./board
 import ./people
+import ./plan
+import ./privacy
 import ./routes
+import ./shortlist
 import ./state { database }
 
 // Only own_shortlist can look inside a saved shortlist, and it only opens the caller's own.
 claim never uses private_rows.read_as except [state.State.own_shortlist]
+
+// A shortlist only reaches these exports. privacy.stet proves that the queries among them, and all
+// the rest, depend on nobody's but the caller's.
+claim never uses state.State.own_shortlist except [
+  attention.counts,
+  board.list,
+  board.study,
+  plan.mine,
+  shortlist.set,
+]
 
 fn main() {
   system.private_file_modes()  // so that this machine's other users can't read what it saves

@@ -8,6 +8,7 @@ import ./rows/study { Study }
 import ./state { State }
 
 pub type Outlook {
+  pub readonly shortlist: List<Text>,
   // All that they're booked for or have done.
   pub readonly arranged: List<Visit>,
   // The studies that they've shortlisted, applied to or been booked for, and can still do.
@@ -47,21 +48,20 @@ pub spec fn describes(study: Candidate, db: State, volunteer_id: Str, now: Momen
     }
 }
 
-// With `applying_to`, this is the outlook that they'd have once they had applied to that study.
-pub fn Outlook.new(user: User, db: State, now: Moment, applying_to: Str? = none) -> Outlook {
+// This is the only query code that reads a shortlist, which is what lets privacy.stet prove that no
+// reply depends on someone else's.
+pub fn Outlook.new(user: User, db: State, now: Moment) -> Outlook {
   claim if succeeds { result.is_true_of(db, user.id, now) }
-
-  // Each study that they hope to do is here, and no other.
   claim if succeeds {
-    every id: Text {
-      result.has(id) == (db.is_hoped_for(user, id, now) or applying_to == id)
-    }
+    every id: Text { result.has(id) == db.is_hoped_for(user, id, now) }
   }
 
-  // The order breaks ties in the plan. The shortlist comes first, and then the applications by id.
-  var applied = applied_ids(user, db, now)
-  if applying_to is some(id) { applied.push(id) }
-  gathered(user, db, now, Set.of(db.own_shortlist(user) + applied.sorted()))
+  gathered(user, db, now, db.own_shortlist(user), applied_ids(user, db, now))
+}
+
+// The outlook that they'd have once they had applied to this study.
+pub fn Outlook.once_applied_to(self, user: User, db: State, now: Moment, id: Text) -> Outlook {
+  gathered(user, db, now, @shortlist, applied_ids(user, db, now) + [id])
 }
 
 fn applied_ids(user: User, db: State, now: Moment) -> List<Text> {
@@ -74,12 +74,14 @@ fn applied_ids(user: User, db: State, now: Moment) -> List<Text> {
     .map(((id, _)) => id)
 }
 
-fn gathered(user: User, db: State, now: Moment, wanted: Set<Text>) -> Outlook {
+fn gathered(user: User, db: State, now: Moment, shortlist: [Text], applied: [Text]) -> Outlook {
   claim if succeeds { result.is_true_of(db, user.id, now) }
   claim if succeeds {
-    every id: Text { result.has(id) == wanted.has(id) }
+    every id: Text { result.has(id) == (shortlist.has(id) or applied.has(id)) }
   }
 
+  // The order breaks ties in the plan. The shortlist comes first, and then the applications by id.
+  wanted = Set.of(shortlist + applied.sorted())
   arranged = db.own_visits(user)
   var studies = List<Candidate>(), out_of_reach = Map<Text, Text>()
   for id in wanted {
@@ -101,7 +103,7 @@ fn gathered(user: User, db: State, now: Moment, wanted: Set<Text>) -> Outlook {
     }
   }
 
-  Outlook { arranged, studies, out_of_reach }
+  Outlook { shortlist, arranged, studies, out_of_reach }
 }
 
 fn obstacle(user: User, db: State, now: Moment, arranged: [Visit], id: Str) -> Text? {

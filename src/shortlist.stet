@@ -1,13 +1,15 @@
 // The studies that a volunteer likes. Nothing that anyone else is sent depends on them.
 import calls
 import server/backend { Tx, User }
-import server/private_rows { Private }
-import ./state { Shortlist, State }
+import ./state { State }
 
 // This keeps a plan quick to work out, and short enough to read.
 const max_studies = 30
 
 export mutation set(user: User, edit db: State, edit tx: Tx, study_id: Text, is_listed: Bool) {
+  // Nothing is copied to where someone else could see it.
+  claim db.only_changes_shortlists(old db) and identical(tx, old tx)
+
   _ = db.study(study_id)
   var study_ids = db.own_shortlist(user)
   if study_ids.has(study_id) == is_listed { return }
@@ -16,5 +18,5 @@ export mutation set(user: User, edit db: State, edit tx: Tx, study_id: Text, is_
   }
 
   if is_listed { study_ids.push(study_id) } else { study_ids.retain(id => id != study_id) }
-  db.shortlists.put(tx.user_id, Private(tx.user_id, Shortlist { study_ids }))
+  db.set_shortlist(tx.user_id, study_ids)
 }

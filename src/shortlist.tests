@@ -1,12 +1,13 @@
+import calls { Seen }
 import test_tabs { css }
 import server/scenarios { TestClient, anonymous, kill, start, wait }
 import server/two_worlds
 import ./account { joined, signed_in }
-import ./applicants { Cast }
+import ./applicants { Cast, accepting }
 import ./applications { applying }
 import ./main { play }
 import ./sessions { add_session }
-import ./studies { post_study, researcher }
+import ./studies { name_spoilers, post_study, researcher }
 import ./board
 
 pub fn shortlist(volunteer: TestClient, study_ids: [Text]) {
@@ -69,4 +70,46 @@ test "nobody else can tell what's on a shortlist, even its owner's researcher or
       () => vic.post_call(Server.shortlist.set(doors, true)),
     )
   })
+}
+
+// Maze spoils Rooms, which spoils Doors. Shortlisting Doors makes Maze on the 5th cost Vic Rooms.
+test "nor can they tell what a shortlist warns of, and an acceptance goes ahead in spite of it"
+    with scenarios {
+  set_time_limit(5m)
+  two_worlds.run(play, worlds => {
+    (Cast { rae, sam, vic, doors, rooms }, wen) = (Cast(), joined("wen"))
+    (maze, hands) = (post_study(rae, "Maze"), post_study(sam, "Hands"))
+    name_spoilers(sam, rooms, [maze])
+    _ = (add_session(rae, doors, 4), add_session(sam, rooms, 3), add_session(sam, hands, 6))
+    at_maze = [5, 15].map(day => add_session(rae, maze, day))
+    at_rooms = add_session(sam, rooms, 9)
+    vic.send(applying(maze, at_maze))
+    vic.send(applying(rooms, [at_rooms]))
+    vic.send(applying(hands, [add_session(sam, hands, 5)]))
+    shortlist(wen, [rooms, maze])
+    expect first_warnings(vic, maze) == ("", "Rooms Hands")
+
+    outsiders: List<TestClient> = [copy rae, copy sam, signed_in("admin"), wen]
+    _ = worlds.secretly(owner: vic, outsiders: outsiders, () => {
+      reply = vic.post_call(Server.shortlist.set(doors, true))
+      expect first_warnings(vic, maze) == ("Rooms", "Hands")
+      reply
+    })
+
+    expect rae.send(Server.applicants.list(maze))[0].offered.map(it => it.availability)
+      == [:free, :free]
+    theirs = Seen.of(sam.send(Server.applicants.list(rooms))[0].standing)
+    for outsider in outsiders {
+      expect outsider.send(Server.applications.withdraw(theirs)) fails e and e.kind is :not_found
+    }
+
+    rae.send(accepting(vic, maze, at_maze[0]))
+    expect sam.send(accepting(vic, rooms, at_rooms)) fails e and e.message.contains("would clash")
+  })
+}
+
+// The studies that the first date would leave with no date, and with no offered date.
+fn first_warnings(volunteer: TestClient, study_id: Str) -> (Text, Text) {
+  first = volunteer.send(Server.board.study(study_id)).dates[0]
+  (first.rules_out.join(" "), first.rules_out_offers.join(" "))
 }

@@ -28,10 +28,12 @@ pub type UserName = Text
 pub data Shortlist { study_ids: List<Text> }
 
 pub type State {
-  pub names: store.Table<Text, UserName> = store.Table(),                 // by user id
-  pub studies: store.Table<Text, Study> = store.Table(),                  // by id
-  pub sessions: store.Table<(Text, Text), Session> = store.Table(),       // by study and id
-  pub shortlists: store.Table<Text, Private<Shortlist>> = store.Table(),  // by user id
+  pub names: store.Table<Text, UserName> = store.Table(),            // by user id
+  pub studies: store.Table<Text, Study> = store.Table(),             // by id
+  pub sessions: store.Table<(Text, Text), Session> = store.Table(),  // by study and id
+
+  // These are by user id. Other modules can't even tell who has one.
+  shortlists: store.Table<Text, Private<Shortlist>> = store.Table(),
 
   // These are by volunteer and study, so nobody can be booked twice for one study. Other modules
   // only get them through access.stet.

@@ -2,12 +2,11 @@
 // for that date and is accepted. It knows nothing of how the warnings are worked out.
 import random
 import server/backend { fake_user }
-import server/private_rows { Private }
 import ./board
 import ./drawn { accepts, books, ids, session_at, today }
 import ./plan { Plan, Risk, Step }
 import ./rows/study { Study }
-import ./state { Shortlist, State, empty_state }
+import ./state { State, empty_state }
 import ./studies { study_details }
 
 // The board once Vic has been accepted for this date, or none if they couldn't be.
@@ -135,7 +134,7 @@ test "a study that isn't in the plan yet is given the place in it that it would 
     db.sessions.insert((id, "only"), session_at(day, 10))
   }
 
-  db.shortlists.put("vic", Private("vic", Shortlist { study_ids: ["c", "d"] }))
+  db.set_shortlist("vic", ["c", "d"])
   (booked, other) = each(("a", "b"), ("b", "a"))
   expect books(edit db, "vic", booked, "only")
   page = board.study(fake_user("vic"), db, today(), other)

@@ -1,0 +1,113 @@
+// Proves that nothing that a user is sent or refused depends on someone else's shortlist. Nothing
+// calls this code.
+import calls { Seen }
+import server/backend { Now, Tx, User }
+import ./account
+import ./applicants
+import ./applications { Terms }
+import ./attention
+import ./board
+import ./plan
+import ./rows/study { Note }
+import ./sessions
+import ./shortlist
+import ./state { State, Standing, Offer }
+import ./studies
+
+type Outcome<T, E> = replied(T) | refused(E)
+
+fn outcome<T, E>(f: fn() -> T fails E) -> Outcome<T, E> {
+  :replied(f() catch failure { return :refused(failure) })
+}
+
+fn agree<T, E>(one: State, other: State, ask: fn(State) -> T fails E) -> ProofOnly<Bool> {
+  (first, second) = (outcome(() => ask(one)), outcome(() => ask(other)))
+  proof_only(identical(first, second))
+}
+
+// Every query that takes the State. Add a case for each new one.
+pub type Query =
+  | me
+  | applicants
+  | applications
+  | counts
+  | board
+  | study
+  | plan
+  | sessions
+  | own_studies
+  | own_study
+  | spoiler_choices
+
+pub fn shortlist_changes_no_reply(
+  db: State,
+  user: User,
+  now: Now,
+  query: Query,
+  id: Text,
+  owner_id: Text,
+  study_ids: List<Text>,
+) -> ProofOnly<Bool> fails nothing {
+  claim result
+
+  if user.id == owner_id { return proof_only(true) }
+  changed = with_shortlist(copy db, owner_id, study_ids)
+  match query {
+    :me => agree(db, changed, it => account.me(user, it))
+    :applicants => agree(db, changed, it => applicants.list(user, it, now, id))
+    :applications => agree(db, changed, it => applications.mine(user, it, now))
+    :counts => agree(db, changed, it => attention.counts(user, it, now))
+    :board => agree(db, changed, it => board.list(user, it, now))
+    :study => agree(db, changed, it => board.study(user, it, now, id))
+    :plan => agree(db, changed, it => plan.mine(user, it, now))
+    :sessions => agree(db, changed, it => sessions.upcoming(user, it, now, id))
+    :own_studies => agree(db, changed, it => studies.mine(user, it, now))
+    :own_study => agree(db, changed, it => studies.one(user, it, now, id))
+    :spoiler_choices => agree(db, changed, it => studies.spoiler_choices(user, it))
+  }
+}
+
+// The mutations that touch a shortlist or an application. main.stet claims that no other opens one.
+pub type Mutation =
+  | set_shortlist(study_id: Text, is_listed: Bool)
+  | apply(Seen<Terms>, Offer)
+  | withdraw(Seen<Standing>)
+  | accept(Seen<Standing>, session_id: Text)
+  | turn_down(Seen<Standing>, Note)
+  | record_attendance(Seen<Standing>, did_attend: Bool)
+
+pub fn shortlist_changes_no_refusal(
+  db: State,
+  user: User,
+  tx: Tx,
+  mutation: Mutation,
+  owner_id: Text,
+  study_ids: List<Text>,
+) -> ProofOnly<Bool> fails nothing {
+  claim result
+
+  if user.id == owner_id { return proof_only(true) }
+  agree(
+    db,
+    with_shortlist(copy db, owner_id, study_ids),
+    it => try_out(user, copy it, copy tx, mutation),
+  )
+}
+
+// allow(lost-edit): only the outcome is compared.
+fn try_out(user: User, take db: State, take tx: Tx, mutation: Mutation) {
+  match mutation {
+    :set_shortlist(id, is_listed) => shortlist.set(user, edit db, edit tx, id, is_listed)
+    :apply(terms, offer) => applications.apply(edit db, edit tx, terms, offer)
+    :withdraw(seen) => applications.withdraw(edit db, edit tx, seen)
+    :accept(seen, id) => applicants.accept(user, edit db, edit tx, seen, id)
+    :turn_down(seen, reply) => applicants.turn_down(user, edit db, edit tx, seen, reply)
+    :record_attendance(seen, did_attend) =>
+      applicants.record_attendance(edit db, edit tx, seen, did_attend)
+  }
+}
+
+fn with_shortlist(take db: State, owner_id: Str, study_ids: List<Text>) -> State {
+  db.set_shortlist(owner_id, study_ids)
+  db
+}
