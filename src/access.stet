@@ -25,9 +25,8 @@ pub fn has_posted(user: User, study: Study) -> Bool { study.researcher_id == use
 pub fn runs(user: User, study: Study) -> Bool { is_researcher(user) and has_posted(user, study) }
 
 pub fn State.own_study(self, user: User, id: Str) -> Study {
-  claim if succeeds {
-    result.researcher_id == user.id and @studies.row(id) == result
-  }
+  claim succeeds == @is_researcher_of(user, id)
+  claim if succeeds { @studies.row(id) == result }
 
   check_researcher(user)
   found = @study(id)
@@ -101,15 +100,34 @@ pub fn State.own_visits(self, user: User) -> List<Visit> {
 }
 
 pub fn State.own_conflict(self, user: User, study_id: Str, session: Session) -> Text? {
+  claim if succeeds {
+    @studies.row(study_id) is some(study)
+      and (result is none) == @is_free_for(user.id, Visit(study_id, study, session))
+  }
+
   @conflict(user.id, study_id, session)
 }
 
 // Each comes with its volunteer's id.
 pub fn State.applicants(self, user: User, study_id: Str) -> List<(Text, Application)> {
-  claim if succeeds { @studies.row(study_id)?.researcher_id == user.id }
+  claim succeeds == @is_researcher_of(user, study_id)
+  claim if succeeds {
+    every (id, saved) in result { @application_of(id, study_id) == saved }
+  }
+
+  claim if succeeds {
+    every id: Text {
+      if @application_of(id, study_id) is some(saved) { result.has((id, saved)) }
+    }
+  }
 
   _ = @own_study(user, study_id)
-  @applications.all_with_key(it => it.study, study_id).map(row => (row.key().0, row.value()))
+  rows = @applications.all_with_key(it => it.study, study_id).to_list()
+  prove every id: Text {
+    if @application_of(id, study_id) is some(saved) { rows.has(((id, study_id), saved)) }
+  }
+
+  rows.map(((key, saved)) => (key.0, saved))
 }
 
 pub fn State.count_waiting(self, user: User, study_id: Str) -> Int {
@@ -117,7 +135,9 @@ pub fn State.count_waiting(self, user: User, study_id: Str) -> Int {
 }
 
 pub fn State.applicant(self, user: User, study_id: Str, volunteer_id: Str) -> Application {
-  claim if succeeds { @studies.row(study_id)?.researcher_id == user.id }
+  claim if succeeds {
+    @is_researcher_of(user, study_id) and @application_of(volunteer_id, study_id) == result
+  }
 
   _ = @own_study(user, study_id)
   @applications.get((volunteer_id, study_id)) else fail calls.not_found("They haven't applied.")
@@ -125,8 +145,16 @@ pub fn State.applicant(self, user: User, study_id: Str, volunteer_id: Str) -> Ap
 
 // This is all that a researcher learns of an applicant's other studies.
 pub fn State.applicant_clashes(self, user: User, standing: Standing, session: Session) -> Bool {
-  visit = Visit(standing.study_id, @own_study(user, standing.study_id), session)
-  @first_clash(standing.volunteer_id, visit) is not none
+  // They can't ask it of someone who hasn't applied to them.
+  claim if succeeds {
+    @is_researcher_of(user, standing.study_id)
+      and @application_of(standing.volunteer_id, standing.study_id) is not none
+      and @studies.row(standing.study_id) is some(study)
+      and result != @is_free_for(standing.volunteer_id, Visit(standing.study_id, study, session))
+  }
+
+  _ = @applicant(user, standing.study_id, standing.volunteer_id)
+  @first_clash(standing.volunteer_id, @visit_to(standing.study_id, session)) is not none
 }
 
 // A stranger is refused before the row is looked for, so they can't tell who has applied.

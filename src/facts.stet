@@ -1,6 +1,10 @@
 // What the saved rows say, in the words of NOTES.md, for claims to use. None of this is ever run.
 part of state
 
+pub spec fn State.is_researcher_of(self, user: User, study_id: Str) -> Bool {
+  @studies.row(study_id)?.researcher_id == user.id and user.role >= Role.researcher.rank()
+}
+
 pub spec fn State.application_of(self, volunteer_id: Str, study_id: Str) -> Application? {
   @applications.row((volunteer_id, study_id))
 }
@@ -21,7 +25,11 @@ pub spec fn State.are_bookings_of(self, volunteer_id: Str, visits: [Visit]) -> B
 pub spec fn State.only_saves(self, before: State, key: (Text, Text), saved: Application) -> Bool {
   @applications.row(key) == saved
     and @applications.differs_only_at(before.applications, key)
-    and identical(self, State { ..before, applications: @applications })
+    and @only_changes_applications(before)
+}
+
+pub spec fn State.only_changes_applications(self, before: State) -> Bool {
+  identical(self, State { ..before, applications: @applications })
 }
 
 pub spec fn State.only_changes_shortlists(self, before: State) -> Bool {

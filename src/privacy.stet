@@ -1,5 +1,5 @@
-// Proves that nothing that a user is sent or refused depends on someone else's shortlist. Nothing
-// calls this code.
+// Proves that secrets make no difference to what a user is sent or refused. Nothing calls this
+// code.
 import calls { Seen }
 import server/backend { Now, Tx, User }
 import ./account
@@ -8,6 +8,7 @@ import ./applications { Terms }
 import ./attention
 import ./board
 import ./plan
+import ./roles { Role }
 import ./rows/study { Note }
 import ./sessions
 import ./shortlist
@@ -91,6 +92,35 @@ pub fn shortlist_changes_no_refusal(
     db,
     with_shortlist(copy db, owner_id, study_ids),
     it => try_out(user, copy it, copy tx, mutation),
+  )
+}
+
+// Whoever has applied, someone who doesn't run a study is refused in just the same way if they ask
+// for its applicants or try to answer one.
+pub fn applicants_change_no_refusal(
+  db: State,
+  other: State,
+  user: User,
+  tx: Tx,
+  now: Now,
+  seen: Seen<Standing>,
+  session_id: Text,
+  reply: Note,
+  did_attend: Bool,
+) -> ProofOnly<Bool> fails nothing {
+  claim result
+
+  study_id = seen.value.study_id
+  is_theirs =
+    db.studies.get(study_id)?.researcher_id == user.id and user.role >= Role.researcher.rank()
+  if is_theirs or tx.user_id != user.id or tx.role != user.role { return proof_only(true) }
+  listing = agree(db, other, it => applicants.list(user, it, now, study_id))
+  accepting = agree(db, other, it => try_out(user, copy it, copy tx, :accept(seen, session_id)))
+  declining = agree(db, other, it => try_out(user, copy it, copy tx, :turn_down(seen, reply)))
+  recording =
+    agree(db, other, it => try_out(user, copy it, copy tx, :record_attendance(seen, did_attend)))
+  proof_only(
+    if other.only_changes_applications(db) { listing and accepting and declining and recording }
   )
 }
 

@@ -31,6 +31,7 @@ pub fn State.visit_to(self, study_id: Str, session: Session) -> Visit {
 fn State.first_clash(self, volunteer_id: Str, wanted: Visit) -> Visit? {
   // The rules would all hold if everyone were refused, so this says exactly when nobody is.
   claim (result is none) == @is_free_for(volunteer_id, wanted)
+  claim if result is some(other) { @booking(volunteer_id, other.study_id) == other }
 
   for key in @applications.all().under(volunteer_id).keys() {
     if key.1 == wanted.study_id { continue }
