@@ -1,0 +1,101 @@
+// Plays drawn scenes on the real server, and reads every screen as everyone after each step. A step
+// that's private has to show to those who may know of it, and change no byte for anyone else.
+import random
+import server/scenarios { TestClient }
+import ./account { joined, signed_in }
+import ./applicants { accepting }
+import ./applications { application_to, applying, withdraw_from }
+import ./main { play }
+import ./sessions { add_session }
+import ./studies { post_study, researcher }
+
+// `by` is its researcher's position among the people.
+data Posted { id: Text, by: Int, dates: List<Text> }
+
+// Each study is spoiled by the one that was posted before it, and may be by an earlier one.
+fn post_chain(people: [TestClient], edit rng: random.Rng) -> List<Posted> {
+  var posted = List<Posted>()
+  for n in 0..4 {
+    spoilers = posted.filter(it => it.id == posted.last()?.id or rng.below(3) == 0).map(it => it.id)
+    by = n % 2
+    id = post_study(people[by], "Study {n}", spoilers)
+    days = [2 + rng.below(4), 6 + rng.below(4), 10 + rng.below(4)]
+    posted.push(Posted { id, by, dates: days.map(day => add_session(people[by], id, day)) })
+  }
+
+  posted
+}
+
+fn all_replies(person: TestClient, posted: [Posted]) -> List<Text> {
+  general = [
+    person.post_call(Server.applications.mine()),
+    person.post_call(Server.attention.counts()),
+    person.post_call(Server.board.list()),
+    person.post_call(Server.plan.mine()),
+    person.post_call(Server.studies.mine()),
+  ].map(reply => reply.body)
+
+  general + posted.flat_map(
+    study => [
+      person.post_call(Server.applicants.list(study.id)),
+      person.post_call(Server.board.study(study.id)),
+      person.post_call(Server.sessions.upcoming(study.id)),
+      person.post_call(Server.studies.one(study.id)),
+    ].map(reply => reply.body)
+  )
+}
+
+// Returns the positions of those who may know of the step, which is nobody if it was refused. It
+// returns none if the step took or freed a place, which everyone can see.
+fn take_a_step(people: [TestClient], posted: [Posted], edit rng: random.Rng) -> List<Int>? {
+  (who, study) = (1 + rng.below(3), posted[rng.below(posted.size)])
+  (volunteer, its_researcher) = (people[who], people[study.by])
+  page = volunteer.send(Server.board.study(study.id))
+  date = study.dates[rng.below(study.dates.size)]
+  {
+    match (rng.below(6), page.listing.status) {
+      (0 | 1, _) => {
+        volunteer.send(Server.shortlist.set(study.id, not page.listing.is_shortlisted))
+        return some([who])
+      }
+      (2 | 3, some(:waiting)) => {
+        offered = application_to(volunteer, study.id).offered.first()?.slot.id else date
+        its_researcher.send(accepting(volunteer, study.id, offered))
+        return none
+      }
+      (4, some(:waiting)) => withdraw_from(volunteer, study.id)
+      (5, some(:waiting)) => {
+        seen = Seen.of(application_to(volunteer, study.id).standing)
+        its_researcher.send(Server.applicants.turn_down(seen, "Sorry."))
+      }
+      else => volunteer.send(applying(study.id, [date]))
+    }
+  } catch _ {
+    return some([])
+  }
+
+  some([who, study.by])
+}
+
+test "a shortlist only shows to its owner, and an application to its volunteer and its researcher" (
+  seed: u64,
+) with scenarios {
+  set_time_limit(5m)
+  play(() => {
+    var rng = random.new(seed)
+    people = [
+      researcher("rae"), researcher("sam"), joined("vic"), joined("wen"), signed_in("admin"),
+    ]
+    posted = post_chain(people, edit rng)
+    var before = people.map(person => all_replies(person, posted))
+    for _ in 0..30 {
+      may_know = take_a_step(people, posted, edit rng)
+      after = people.map(person => all_replies(person, posted))
+      if may_know is some(insiders) {
+        for who in 0..people.size { expect (after[who] != before[who]) == insiders.has(who) }
+      }
+
+      before = after
+    }
+  })
+}
