@@ -68,7 +68,8 @@ pub fn shortlist_changes_no_reply(
   }
 }
 
-// The mutations that touch a shortlist or an application. main.stet claims that no other opens one.
+// The mutations that act on a shortlist or on one application. main.stet claims that no
+// other opens a shortlist.
 pub type Mutation =
   | set_shortlist(study_id: Text, is_listed: Bool)
   | apply(Seen<Terms>, Offer)

@@ -7,6 +7,14 @@ import ./state { State }
 const max_studies = 30
 
 export mutation set(user: User, edit db: State, edit tx: Tx, study_id: Text, is_listed: Bool) {
+  // The claims on a plan go by `own_shortlist`, so this says that it gives back what was saved.
+  claim if succeeds and user.id == old tx.user_id {
+    every id: Text {
+      db.own_shortlist(user).has(id)
+        == if id == study_id { is_listed } else { (old db).own_shortlist(user).has(id) }
+    }
+  }
+
   // Nothing is copied to where someone else could see it.
   claim db.only_changes_shortlists(old db) and identical(tx, old tx)
 

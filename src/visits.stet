@@ -19,6 +19,14 @@ fn State.booked_session(self, volunteer_id: Str, study_id: Str) -> Session? {
 }
 
 fn State.booked_visit(self, volunteer_id: Str, study_id: Str) -> Visit? {
+  // The rules, the code and facts.stet all call this.
+  claim if @booked_session(volunteer_id, study_id) is some(booked)
+      and @studies.row(study_id) is some(study) {
+    result == Visit(study_id, study, booked)
+  } else {
+    result is none
+  }
+
   session = try @booked_session(volunteer_id, study_id)
   Visit(study_id, try @studies.get(study_id), session)
 }

@@ -87,6 +87,8 @@ pub spec fn is_loop(members: [Candidate]) -> Bool {
 }
 
 pub fn next_in_loop(at: Size, size: Size) -> Int {
+  claim if at < size { result == (at + 1) % size }
+
   if at + 1 < size { at + 1 } else { 0 }
 }
 
