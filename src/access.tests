@@ -9,6 +9,7 @@ import ./main { play }
 import ./people { invited }
 import ./sessions { add_session }
 import ./studies { name_spoilers, post_study }
+import ./board
 
 // This fails if a user can see or change what's another's, or use what's only for a higher role. It
 // finds each export by itself, and the list has what's meant to be shared.
@@ -39,6 +40,19 @@ test "only an admin can tell what a member's email address is" with scenarios {
       () => admin.post_call(Server.people.invite("Ann", "ann@example.com", :volunteer)),
       () => admin.post_call(Server.people.invite("Ann", "amy@example.com", :volunteer)),
     )
+  })
+}
+
+// The first test doesn't look at these, since they're shared.
+test "a visitor is refused each query that shows other people's studies" with scenarios {
+  play(() => {
+    Cast { doors, .. } = Cast()
+    replies = [
+      anonymous().post_call(Server.board.list()),
+      anonymous().post_call(Server.board.study(doors)),
+      anonymous().post_call(Server.studies.spoiler_choices()),
+    ]
+    expect replies.map(reply => reply.status()) == [401, 401, 401]
   })
 }
 
