@@ -20,23 +20,41 @@ Open http://127.0.0.1:8081, sign in, and post a study under My lab. Mail, such a
 Start reading at src/state.stet, which has the tables and lists the rules, and src/access.stet, which says who may see what. src/planning/ works out clashes, orders and dates, and src/warnings.stet asks it what each date would cost. The page is in site/src/.
 
 ## What's proved
-These hold for every change that the server can save:
+The proofs are about calls that return, so none rules out a panic, which fails that one request. They take the store's word for what it saves, and sign-in's for who is calling. They stop at the server's reply, so what the page draws is only tested.
+
+**Every change that the server can save** keeps these rules (src/state.stet):
 - No acceptance puts a spoiler on or before the day of a study that it spoils, whichever was arranged first. That goes by the spoilers that are named at the time. A later edit, or a correction of who came, can still make two bookings clash. Showing that clash is only tested.
-- An acceptance is for a date that was offered, hasn't begun, isn't canceled and has a place, and it doesn't overlap another of the volunteer's. Counting the places that are taken, and working out when a session starts and ends, are only tested.
+- An acceptance is for a date that was offered, hasn't begun, isn't canceled and has a place, and it doesn't overlap another of the volunteer's. The places taken are just those of the people who are booked, came or missed it, and a session ends its study's minutes after it starts.
 - No session is moved, or shrunk or canceled while that would leave someone booked without a place.
 - Only a volunteer applies or withdraws for themselves, and only the study's researcher answers them. An answer doesn't change the pay. Once a session has begun, only its researcher can take it off a volunteer's record, by marking it as missed.
-- Only its researcher changes a study or its dates, though an admin may close it. Only its owner changes a shortlist.
+- Only its researcher changes a study or its dates, though an admin may close it. No study is deleted. Only its owner changes a shortlist.
 
-These hold of the code that works things out:
-- The search for a clash finds one exactly when there is one. That an acceptance with nothing against it is then saved is only tested.
-- The planner's order never has a study before one that it spoils, and each study that it's given is in that order or in one of its loops. The dates that it suggests clash with neither each other nor the bookings that it's given.
-- Only one function can open a saved shortlist, and it opens only that of the user who is passed to it.
+**Applying and accepting** (src/facts.stet has the conditions):
+- An acceptance is refused only if there's something against it. Otherwise it books that volunteer for that session, and changes no other row.
+- An application is refused only if there's something against it. Otherwise it's saved with the dates that were offered, at the pay that the volunteer was shown.
+- A new session starts when the lab's clock shows its day and time.
+
+**The plan that's sent,** compared with the saved rows (src/plan_claims.stet):
+- It has just the studies that the volunteer has shortlisted, is waiting for or is still to go to. Each is in the order, on a loop or out of reach. It's out of reach only if they've been to it or to one of its spoilers, it's their own, or it's closed and they aren't waiting for it.
+- The order never has a study before one that it spoils.
+- A booking is shown at its saved day and time. Any other date is a session of that study that's still to come and has a place, and it clashes with neither a booking nor another of the plan's dates.
+- A study in the order only goes without a date if each that the volunteer could get clashes with a date that the plan gives to another.
+
+**Privacy** (src/privacy.stet and src/access.stet):
+- A shortlist makes no difference to what any of today's queries sends to anyone else, or to whether they can shortlist, apply, withdraw or answer an applicant. Warnings aren't saved, so that covers them too. No other mutation opens a shortlist, and changing one changes no other table. This says nothing of how long a reply takes.
+- Someone who doesn't run a study gets the same refusal, whoever has applied, if they ask for its applicants or try to answer one.
+- The functions that hand out applications give a volunteer only their own, and a researcher only those to their own study. That no reply gives an applicant away in some other way is only tested.
+
+## What's checked on every call
+- That each loop in a plan is real, and that the studies on no loop can be put in order. The search for loops isn't proved, so a mistake in it would fail the request.
+- That only an admin sets someone else's name.
 
 ## What's only tested
-- That the loops are real and that none is missed, and that the planner finds dates when there are some. Both are compared with slow, plain versions. The planner can miss a way round two sessions that overlap.
-- Gathering a volunteer's studies for the planner, and the warnings. On drawn boards, each date's warnings are compared with what happens when that date is really applied for and accepted.
+- The warnings. On drawn boards, each date's warnings are compared with what happens when that date is really applied for and accepted. Half of the boards have a past, in which sessions have begun, been missed or been canceled, and spoilers have been named after a booking.
+- That the plan's dates are the earliest, keep to those that were offered, and cover every study if there's a way to. The planner can miss a way round two sessions that overlap. Also only tested are that every link of a loop is shown, whether a date is marked as applied for, that a closed study keeps to its offered dates, and the reasons that a plan gives.
+- That nobody can tell who has applied to someone else's study. On drawn scenes, a private step has to change no byte of what an outsider's screens are sent. Fixed scenes are played with and without a secret, and every reply is compared: an application, a shortlist that changes warnings, an email address, and which of two spoilers caused a refusal.
+- That the other mutations accept a valid request, that a study's sessions don't start together, and that visitors see no study.
 - That the server answers each screen's queries within a second, with 30 studies in a plan and 24 dates offered to each. The browser's share of the time was measured by hand.
-- That nobody can tell what's on a shortlist, who has applied to someone else's study, or which of two spoilers caused a refusal. Each test plays a scene with and without the secret, and compares every reply.
 - The screens, mail, accounts, races, lost replies and crashes.
 
 ## Where the warnings can be wrong
