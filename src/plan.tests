@@ -57,6 +57,18 @@ test "the plan leaves an offered date if another would keep both open" {
   })
 }
 
+test "a study gives up its earliest date if that lets the others be done" {
+  play(() => {
+    Cast { rae, sam, vic, doors, rooms } = Cast()
+    hands = post_study(rae, "Hands")
+    for day in [4, 20] { _ = add_session(rae, doors, day) }
+    for day in [4, 9] { _ = add_session(rae, hands, day) }
+    _ = add_session(sam, rooms, 5)
+    shortlist(vic, [doors, rooms, hands])
+    expect steps(vic) == ["Doors: suggested 4", "Rooms: suggested 5", "Hands: suggested 9"]
+  })
+}
+
 test "a booked spoiler blocks later dates, and once it has begun the study is out of reach" {
   play(() => {
     Cast { rae, sam, vic, doors, rooms } = Cast()
