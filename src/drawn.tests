@@ -28,9 +28,26 @@ pub fn session_at(day: Int, hour: Int) -> Session {
   Session { day: date, time: at_hour(hour), starts: date.at(at_hour(hour)), places: 1 }
 }
 
+// A few boards of each kind.
+pub fn boards(seed: u64) -> List<State> {
+  var rng = random.new(seed), all = List<State>()
+  for _ in 0..5 {
+    all.extend([fresh_board(edit rng), board_with_a_past(edit rng), crowded_board(edit rng)])
+  }
+
+  all
+}
+
 // Every session is still to come, and nothing has been called off.
 pub fn fresh_board(edit rng: random.Rng) -> State {
   var db = drawn_studies(edit rng)
+  add_hopes(edit db, edit rng)
+  db
+}
+
+// All the sessions are in one week, so a study's date often has to make way for another's.
+pub fn crowded_board(edit rng: random.Rng) -> State {
+  var db = drawn_studies(edit rng, is_crowded: true)
   add_hopes(edit db, edit rng)
   db
 }
@@ -55,15 +72,15 @@ pub fn board_with_a_past(edit rng: random.Rng) -> State {
 }
 
 // The days and hours are few, so that sessions often overlap.
-fn drawn_studies(edit rng: random.Rng) -> State {
+fn drawn_studies(edit rng: random.Rng, is_crowded: Bool = false) -> State {
   var db = empty_state(), ranked = copy ids
   rng.shuffle(edit ranked)
-  days = 3 + rng.below(12)
+  (days, spoiler_odds) = (3 + rng.below(12), if is_crowded { 6 } else { 3 })
   for rank, id in ranked {
     // Most spoilers have a higher rank, which makes long chains and only a few loops.
     var spoilers = List<Text>()
     for other_rank, other in ranked {
-      if other != id and rng.below(if other_rank > rank { 3 } else { 20 }) == 0 {
+      if other != id and rng.below(if other_rank > rank { spoiler_odds } else { 20 }) == 0 {
         spoilers.push(other)
       }
     }
@@ -71,7 +88,8 @@ fn drawn_studies(edit rng: random.Rng) -> State {
     details = Details { ..study_details(id, spoilers), minutes: 60 + 30 * rng.below(2) }
     db.studies.insert(id, Study { researcher_id: "rae", details })
     for _ in 0..rng.below(6) {
-      add_session(edit db, id, session_at(2 + rank + rng.below(days), 10 + rng.below(2)))
+      day = if is_crowded { rng.below(5) } else { rank + rng.below(days) }
+      add_session(edit db, id, session_at(2 + day, 10 + rng.below(2)))
     }
   }
 

@@ -3,7 +3,7 @@
 import random
 import server/backend { fake_user }
 import ./drawn { books, today }
-import ./plan
+import ./plan { Step }
 import ./state { State }
 
 fn expect_true_plan(db: State, edit rng: random.Rng) {
@@ -31,5 +31,31 @@ test "a plan's dates can all be had, in any order, and then no study that it lef
   for _ in 0..10 {
     expect_true_plan(drawn.fresh_board(edit rng), edit rng)
     expect_true_plan(drawn.board_with_a_past(edit rng), edit rng)
+    expect_true_plan(drawn.crowded_board(edit rng), edit rng)
   }
+}
+
+fn has_date(step: Step) -> Bool { step.timing is :suggested(_) | :offered(_) }
+
+// Tries every way of booking Vic for all of these studies.
+fn can_all_be_done(db: State, ids: [Text]) -> Bool {
+  id = ids.first() else return true
+  db.upcoming_sessions(id, today()).any(((session_id, _)) => {
+    var after = copy db
+    books(edit after, "vic", id, session_id) and can_all_be_done(after, ids[1..])
+  })
+}
+
+fn expect_no_needless_loss(db: State) {
+  steps = plan.mine(fake_user("vic"), db, today()).steps
+  dated = steps.filter(has_date).map(step => step.entry.id)
+  for step in steps {
+    if step.timing is :blocked(_) | :no_dates {
+      expect not can_all_be_done(db, [step.entry.id] + dated)
+    }
+  }
+}
+
+test "a study only goes without a date if no other dates for the rest would make room" (seed: u64) {
+  for db in drawn.boards(seed) { expect_no_needless_loss(db) }
 }

@@ -109,7 +109,10 @@ fn expect_true_risks(step: Step, costs: [Cost]) {
 
 test "a date's warnings name just the studies that being accepted for it would cost" (seed: u64) {
   var rng = random.new(seed)
-  for _ in 0..5 { expect_true_warnings(drawn.fresh_board(edit rng)) }
+  for _ in 0..5 {
+    expect_true_warnings(drawn.fresh_board(edit rng))
+    expect_true_warnings(drawn.crowded_board(edit rng))
+  }
 }
 
 test "so do they once sessions have begun, been missed or been canceled, and studies been edited" (
