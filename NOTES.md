@@ -43,6 +43,7 @@ A study that gives away the trick of another *spoils* it, and is its *spoiler*. 
 - I can apply again after withdrawing, being declined or canceled, or missing a session. That replaces the earlier application.
 - A study's researcher sees an applicant's name, email address and note, even after they withdraw.
 - A plan has my shortlist, my waiting applications and my bookings. It suggests the earliest dates that fit, and keeps to those that I've offered unless others would fit in more studies. If none that I've offered to a study fits, it suggests another that does.
+- The plan moves a study to a later date if that makes room for another. On a very crowded plan, its search for room can give up.
 - The studies on a loop get no place in the order, and no suggested date, until I drop one.
 - A shortlist holds 30 studies.
 - A closed study leaves the board and takes no new applications. Those that are waiting can still be accepted, and it still spoils others.

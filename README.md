@@ -51,7 +51,8 @@ The proofs are about calls that return, so none rules out a panic, which fails t
 
 ## What's only tested
 - The warnings. On drawn boards, each date's warnings are compared with what happens when that date is really applied for and accepted. Half of the boards have a past, in which sessions have begun, been missed or been canceled, and spoilers have been named after a booking.
-- That the plan's dates are the earliest, keep to those that were offered, and cover every study if there's a way to. The planner can miss a way round two sessions that overlap. Also only tested are that every link of a loop is shown, whether a date is marked as applied for, that a closed study keeps to its offered dates, and the reasons that a plan gives.
+- That the plan's dates are the earliest, keep to those that were offered, and leave out no study that other dates would make room for. On drawn boards of six studies, they're compared with every way of really booking them. The search for room gives up after 100 moves, and so misses a way on about 4 in 100 boards where 30 studies share 40 slots.
+- That every link of a loop is shown, whether a date is marked as applied for, that a closed study keeps to its offered dates, and the reasons that a plan gives.
 - That nobody can tell who has applied to someone else's study. On drawn scenes, a private step has to change no byte of what an outsider's screens are sent. Fixed scenes are played with and without a secret, and every reply is compared: an application, a shortlist that changes warnings, an email address, and which of two spoilers caused a refusal.
 - That the other mutations accept a valid request, that a study's sessions don't start together, and that visitors see no study.
 - That the server answers each screen's queries within a second, with 30 studies in a plan and 24 dates offered to each. The browser's share of the time was measured by hand.
@@ -59,7 +60,7 @@ The proofs are about calls that return, so none rules out a panic, which fails t
 
 ## Where the warnings can be wrong
 A warning says what the plan would show after one acceptance, on the board as it is now.
-- The planner can miss a way round two sessions that overlap. A warning can then name a study that could still be fitted in. And a study that the plan has missed a date for is only named if the date rules it out by itself.
+- On a very crowded plan, the planner can give up its search for room. A warning can then name a study that could still be fitted in. And a study that the plan has missed a date for is only named if the date rules it out by itself.
 - Each date is judged alone. Two dates for different studies may each have no warning, and together cost a third. The warning appears once one of them is accepted.
 - The plan counts on the volunteer changing their offered dates where that helps. So if a date only leaves those unusable by way of a third study, and other dates would do, there's no warning.
 - Studies on a loop have no dates in the plan, so they too are only named if a date rules them out by itself, and their own dates are only warned of on their pages. A date that would close a loop names all those on it that have a date now, though dropping one might save the rest.

@@ -35,7 +35,9 @@ test "a plan's dates can all be had, in any order, and then no study that it lef
   }
 }
 
-fn has_date(step: Step) -> Bool { step.timing is :suggested(_) | :offered(_) }
+fn date_of(step: Step) -> Text? {
+  if step.timing is :suggested(slot) | :offered(slot) { slot.id } else { none }
+}
 
 // Tries every way of booking Vic for all of these studies.
 fn can_all_be_done(db: State, ids: [Text]) -> Bool {
@@ -48,7 +50,7 @@ fn can_all_be_done(db: State, ids: [Text]) -> Bool {
 
 fn expect_no_needless_loss(db: State) {
   steps = plan.mine(fake_user("vic"), db, today()).steps
-  dated = steps.filter(has_date).map(step => step.entry.id)
+  dated = steps.filter(step => date_of(step) is not none).map(step => step.entry.id)
   for step in steps {
     if step.timing is :blocked(_) | :no_dates {
       expect not can_all_be_done(db, [step.entry.id] + dated)
@@ -58,4 +60,32 @@ fn expect_no_needless_loss(db: State) {
 
 test "a study only goes without a date if no other dates for the rest would make room" (seed: u64) {
   for db in drawn.boards(seed) { expect_no_needless_loss(db) }
+}
+
+fn offered_ids(step: Step) -> List<Text> {
+  step.entry.application?.offered.map(date => date.slot.id) else []
+}
+
+fn expect_earliest_dates(db: State) {
+  steps = plan.mine(fake_user("vic"), db, today()).steps
+  for step in steps {
+    own = date_of(step) else continue
+    var after = copy db
+    for other in steps {
+      if other.entry.id != step.entry.id and date_of(other) is some(date) {
+        expect books(edit after, "vic", other.entry.id, date)
+      }
+    }
+
+    for (session_id, _) in db.upcoming_sessions(step.entry.id, today()) {
+      if session_id == own { break }
+      if step.timing is :offered(_) and not offered_ids(step).has(session_id) { continue }
+      var trial = copy after
+      expect not books(edit trial, "vic", step.entry.id, session_id)
+    }
+  }
+}
+
+test "no study could have an earlier date, unless it left those that were offered" (seed: u64) {
+  for db in drawn.boards(seed) { expect_earliest_dates(db) }
 }

@@ -59,6 +59,7 @@ const shapes = {
   "no spoilers, and all want the same hours": [() => false, () => 0],
   "each spoils all that come before it": [(i, j) => j > i, (i) => i],
   "the same, but their dates run out in the other order": [(i, j) => j > i, (i) => 30 - i],
+  "two chains that want the same hours": [(i, j) => j === i + 2, () => 0],
   "each spoils all the rest": [(i, j) => j !== i, (i) => i],
 };
 

@@ -1,5 +1,7 @@
 // Chooses a date for each study. That has to be quick, so this looks up once who spoils whom, and
 // then knows each study by its position.
+part rearranging
+
 import time
 import ./clash { Visit, can_all_be_booked, fits }
 import ./order { Candidate, are_consistent, is_served }
@@ -129,6 +131,10 @@ fn Planner.clashes(self, one: Choice, other: Choice) -> Bool {
     or (one.starts < other.ends and other.starts < one.ends)
 }
 
+fn Planner.fits(self, date: Choice, others: [Choice]) -> Bool {
+  not others.any(other => @clashes(date, other))
+}
+
 pub fn Planner.suggested(self) -> List<Visit> {
   claim can_all_be_booked(result, @arranged)
   claim result.all_distinct(visit => visit.study_id)
@@ -172,7 +178,11 @@ fn Planner.choose(self, dates: [List<Choice>]) -> List<Choice> {
     (@with_earliest([], as_offered, @turns(as_offered)), @with_earliest([], dates, turns))
 
   // A study whose offered dates don't fit with those that are kept may have another that does.
-  if free.size > kept.size { free } else { @with_earliest(kept, dates, turns) }
+  first_choice = if free.size > kept.size { free } else { @with_earliest(kept, dates, turns) }
+  improved = @brought_forward(@with_more_studies(first_choice, dates, turns), dates)
+
+  // A move can free a date for a study that the search had given up on.
+  @with_earliest(improved, dates, turns)
 }
 
 // The sensitive studies choose first. Where two studies want the same hour, the one whose dates run
@@ -201,7 +211,7 @@ fn Planner.with_earliest(
   var chosen = settled
   for at in turns {
     if chosen.any(it => it.study == at) { continue }
-    earliest = dates[at].first_where(date => not chosen.any(other => @clashes(date, other)))
+    earliest = dates[at].first_where(date => @fits(date, chosen))
     if earliest is some(date) { chosen.push(date) }
   }
 

@@ -1,3 +1,4 @@
+import random
 import ./clash { visit }
 import ./order { StudyNumber, linked_studies }
 
@@ -107,4 +108,39 @@ test "every study gets a date if there's any way to do them all" (
     is_on_a_loop = schedule.loops.any(members => members.has(it))
     expect schedule.order.count(other => other == it) == if is_on_a_loop { 0 } else { 1 }
   }
+}
+
+// Each study has a slot of its own, which fits with all the others', and three more at random.
+fn solvable_studies(edit rng: random.Rng, count: Int, slot_count: Int) -> List<Candidate> {
+  var own = List.filled_by(slot_count, slot => slot), studies = List<Candidate>()
+  rng.shuffle(edit own)
+  for n in 0..count {
+    var spoilers = List<Text>(), dates = List<Visit>()
+    for other in 0..count {
+      if own[other] / 2 > own[n] / 2 and rng.below(count) < 2 { spoilers.push("{other}") }
+    }
+
+    slots = [own[n], rng.below(slot_count), rng.below(slot_count), rng.below(slot_count)]
+    for slot in 0..slot_count {
+      if slots.has(slot) {
+        dates.push(visit("{n}", 2 + slot / 2, 10 + slot % 2, spoilers))
+      }
+    }
+
+    studies.push(Candidate { id: "{n}", spoilers, dates })
+  }
+
+  studies
+}
+
+test "the search seldom gives up, even when 30 studies share 40 slots" {
+  (count, slot_count, max_misses) = each((10, 20, 0), (30, 40, 5))
+  var rng = random.new(1), misses = 0
+  for _ in 0..100 {
+    if Schedule(solvable_studies(edit rng, count, slot_count), []).suggested.size < count {
+      misses += 1
+    }
+  }
+
+  expect misses <= max_misses
 }

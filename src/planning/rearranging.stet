@@ -1,0 +1,99 @@
+// Improves on the planner's first choice of dates, by moving some to make room for others.
+part of planner
+
+// Finding room can take exponential time, and the warnings plan again for every date. So a search
+// gives up after this many moves, which are shared out among the studies that it's made for.
+const max_moves = 100
+
+// Adds each study that has no date, if there's a way to move the others that makes room for it.
+fn Planner.with_more_studies(
+  self,
+  take first_choice: List<Choice>,
+  dates: [List<Choice>],
+  turns: [Int],
+) -> List<Choice> {
+  proved require @are_options(dates) and @is_sound(first_choice)
+  proved require every at in turns { @free.has(at) }
+  claim @is_sound(result)
+
+  var chosen = first_choice
+  left_out = turns.filter(at => not dates[at].is_empty() and not chosen.any(it => it.study == at))
+  for at in left_out {
+    invariant @is_sound(chosen)
+
+    var moves_left = max_moves.ceil_div(left_out.size)
+    if @fit_in([at], chosen, [], dates, edit moves_left) is some(found) { chosen = found }
+  }
+
+  chosen
+}
+
+// A move can free an earlier date for another study. None leaves an offered date for one that
+// isn't.
+fn Planner.brought_forward(self, take moved: List<Choice>, dates: [List<Choice>]) -> List<Choice> {
+  proved require @are_options(dates) and @is_sound(moved)
+  claim @is_sound(result)
+
+  var chosen = moved
+  loop {
+    invariant @is_sound(chosen)
+
+    earlier = chosen.filter_map(own => @earlier_date(own, dates[own.study], chosen)).first()
+      else return chosen
+    chosen = @with_date(chosen, earlier)
+  }
+}
+
+fn Planner.earlier_date(self, own: Choice, all: [Choice], chosen: [Choice]) -> Choice? {
+  all.first_where(
+    date => date.starts < own.starts
+      and (date.is_offered or not own.is_offered)
+      and chosen.all(other => other.study == own.study or not @clashes(date, other))
+  )
+}
+
+// Gives each waiting study a date. It may take one that clashes with others, and those studies then
+// wait in turn. A date in `moved` is never taken away again, so the search can't go round in
+// circles.
+// allow(may-not-terminate): each level uses up one of at most `max_moves`.
+fn Planner.fit_in(
+  self,
+  waiting: [Int],
+  chosen: [Choice],
+  moved: [Choice],
+  dates: [List<Choice>],
+  edit moves_left: Int,
+) -> List<Choice>? {
+  proved require @are_options(dates) and @is_sound(chosen)
+  proved require every at in waiting { @free.has(at) }
+  claim if result is some(found) { @is_sound(found) }
+
+  // The study with the fewest dates left goes first, and starts with those that oust the fewest.
+  at = waiting.min_by(it => dates[it].count(date => @fits(date, moved))) else return chosen
+  options = dates[at]
+    .filter(date => @fits(date, moved))
+    .map(date => (date, chosen.count(other => @clashes(date, other))))
+    .sorted_by(((_, ousts)) => ousts)
+  for (date, _) in options {
+    if moves_left <= 0 { return none }
+    moves_left -= 1
+    ousted = chosen.filter(other => @clashes(date, other)).map(other => other.study)
+    next = @with_date(chosen, date)
+    found =
+      @fit_in(ousted + waiting.filter(it => it != at), next, moved + [date], dates, edit moves_left)
+    if found is not none { return found }
+  }
+
+  none
+}
+
+// The date replaces its study's own, and any that it clashes with.
+fn Planner.with_date(self, chosen: [Choice], date: Choice) -> List<Choice> {
+  proved require @is_sound(chosen)
+  proved require is_possible(date, @studies, @arranged) and @free.has(date.study)
+  claim @is_sound(result)
+
+  var kept = chosen.filter(other => other.study != date.study and not @clashes(date, other))
+  kept.push(date)
+  kept
+}
