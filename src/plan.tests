@@ -57,6 +57,18 @@ test "the plan leaves an offered date if another would keep both open" {
   })
 }
 
+test "it still keeps to the offered dates of a study that has nothing to do with that" {
+  play(() => {
+    Cast { rae, sam, vic, doors, rooms } = Cast()
+    hands = post_study(rae, "Hands")
+    _ = (add_session(rae, doors, 9), add_session(sam, rooms, 12), add_session(rae, hands, 2))
+    vic.send(applying(rooms, [add_session(sam, rooms, 5)]))
+    vic.send(applying(hands, [add_session(rae, hands, 20)]))
+    shortlist(vic, [doors])
+    expect steps(vic) == ["Doors: suggested 9", "Rooms: suggested 12", "Hands: offered 20"]
+  })
+}
+
 test "a study gives up its earliest date if that lets the others be done" {
   play(() => {
     Cast { rae, sam, vic, doors, rooms } = Cast()
