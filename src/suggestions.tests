@@ -2,7 +2,7 @@
 // nothing of how the plan is worked out.
 import random
 import server/backend { fake_user }
-import ./drawn { books, today }
+import ./drawn { accepts, books, today }
 import ./plan { Step }
 import ./state { State }
 
@@ -39,12 +39,19 @@ fn date_of(step: Step) -> Text? {
   if step.timing is :suggested(slot) | :offered(slot) { slot.id } else { none }
 }
 
-// Tries every way of booking Vic for all of these studies.
-fn can_all_be_done(db: State, ids: [Text]) -> Bool {
+// Tries every way of booking Vic for all of these studies, without changing their application to
+// any that's in `as_offered`.
+fn can_all_be_done(db: State, ids: [Text], as_offered: [Text] = []) -> Bool {
   id = ids.first() else return true
   db.upcoming_sessions(id, today()).any(((session_id, _)) => {
     var after = copy db
-    books(edit after, "vic", id, session_id) and can_all_be_done(after, ids[1..])
+    is_booked = if as_offered.has(id) {
+      accepts(edit after, "vic", id, session_id)
+    } else {
+      books(edit after, "vic", id, session_id)
+    }
+
+    is_booked and can_all_be_done(after, ids[1..], as_offered)
   })
 }
 
@@ -88,4 +95,23 @@ fn expect_earliest_dates(db: State) {
 
 test "no study could have an earlier date, unless it left those that were offered" (seed: u64) {
   for db in drawn.boards(seed) { expect_earliest_dates(db) }
+}
+
+fn expect_no_needless_change(db: State) {
+  steps = plan.mine(fake_user("vic"), db, today()).steps
+  dated = steps.filter(step => date_of(step) is not none).map(step => step.entry.id)
+  kept = steps.filter(step => step.timing is :offered(_)).map(step => step.entry.id)
+  for step in steps {
+    date = date_of(step) else continue
+    expect (step.timing is :offered(_)) == offered_ids(step).has(date)
+    if step.timing is :suggested(_) and not offered_ids(step).is_empty() {
+      expect not can_all_be_done(db, dated, as_offered: kept + [step.entry.id])
+    }
+  }
+}
+
+test "a date is marked as applied for if it was, and is only another if a study would be lost" (
+  seed: u64,
+) {
+  for db in drawn.boards(seed) { expect_no_needless_change(db) }
 }
