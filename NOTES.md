@@ -42,7 +42,7 @@ A study that gives away the trick of another *spoils* it, and is its *spoiler*. 
 - A warning shows beside the date on the study's page, in the question before I apply there, and in My plan for the suggested date and those that I've offered. There it says "A date that you offered" if one of those would do the harm, and otherwise "That date".
 - I can apply again after withdrawing, being declined or canceled, or missing a session. That replaces the earlier application.
 - A study's researcher sees an applicant's name, email address and note, even after they withdraw.
-- A plan has my shortlist, my waiting applications and my bookings. It suggests the earliest dates that fit, and keeps to those that I've offered unless others would fit in more studies. If none that I've offered to a study fits, it suggests another that does.
+- A plan has my shortlist, my waiting applications and my bookings. It suggests the earliest dates that fit, and keeps to those that I've offered to each study, unless another date for that one would fit in more studies. If none that I've offered to a study fits, it suggests another that does.
 - The plan moves a study to a later date if that makes room for another. On a very crowded plan, its search for room can give up.
 - The studies on a loop get no place in the order, and no suggested date, until I drop one.
 - A shortlist holds 30 studies.

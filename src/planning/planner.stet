@@ -179,7 +179,8 @@ fn Planner.choose(self, dates: [List<Choice>]) -> List<Choice> {
 
   // A study whose offered dates don't fit with those that are kept may have another that does.
   first_choice = if free.size > kept.size { free } else { @with_earliest(kept, dates, turns) }
-  improved = @brought_forward(@with_more_studies(first_choice, dates, turns), dates)
+  fullest = @with_more_studies(first_choice, dates, turns)
+  improved = @brought_forward(@back_to_offers(fullest, dates, turns), dates)
 
   // A move can free a date for a study that the search had given up on.
   @with_earliest(improved, dates, turns)

@@ -28,6 +28,35 @@ fn Planner.with_more_studies(
   chosen
 }
 
+// Moves each study back to a date that was offered, if that costs no study its date, and takes none
+// off its own offered dates.
+fn Planner.back_to_offers(
+  self,
+  take moved: List<Choice>,
+  dates: [List<Choice>],
+  turns: [Int],
+) -> List<Choice> {
+  proved require @are_options(dates) and @is_sound(moved)
+  proved require every at in turns { @free.has(at) }
+  claim @is_sound(result)
+
+  var chosen = moved
+  strayed = turns.filter(
+    at => chosen.any(it => it.study == at and not it.is_offered) and dates[at].any(it => it.is_offered)
+  )
+  for at in strayed {
+    invariant @is_sound(chosen)
+
+    var keeps_to_offer = List.filled(dates.size, false)
+    for choice in chosen { keeps_to_offer[choice.study] = choice.is_offered or choice.study == at }
+    allowed = dates.map(all => all.filter(it => it.is_offered or not keeps_to_offer[it.study]))
+    var moves_left = max_moves.ceil_div(strayed.size)
+    if @fit_in([at], chosen, [], allowed, edit moves_left) is some(found) { chosen = found }
+  }
+
+  chosen
+}
+
 // A move can free an earlier date for another study. None leaves an offered date for one that
 // isn't.
 fn Planner.brought_forward(self, take moved: List<Choice>, dates: [List<Choice>]) -> List<Choice> {
@@ -48,7 +77,7 @@ fn Planner.earlier_date(self, own: Choice, all: [Choice], chosen: [Choice]) -> C
   all.first_where(
     date => date.starts < own.starts
       and (date.is_offered or not own.is_offered)
-      and chosen.all(other => other.study == own.study or not @clashes(date, other))
+      and not chosen.any(other => @ousts(date, other))
   )
 }
 
@@ -72,12 +101,12 @@ fn Planner.fit_in(
   at = waiting.min_by(it => dates[it].count(date => @fits(date, moved))) else return chosen
   options = dates[at]
     .filter(date => @fits(date, moved))
-    .map(date => (date, chosen.count(other => @clashes(date, other))))
-    .sorted_by(((_, ousts)) => ousts)
+    .map(date => (date, chosen.count(other => @ousts(date, other))))
+    .sorted_by(((_, count)) => count)
   for (date, _) in options {
     if moves_left <= 0 { return none }
     moves_left -= 1
-    ousted = chosen.filter(other => @clashes(date, other)).map(other => other.study)
+    ousted = chosen.filter(other => @ousts(date, other)).map(other => other.study)
     next = @with_date(chosen, date)
     found =
       @fit_in(ousted + waiting.filter(it => it != at), next, moved + [date], dates, edit moves_left)
@@ -85,6 +114,10 @@ fn Planner.fit_in(
   }
 
   none
+}
+
+fn Planner.ousts(self, date: Choice, other: Choice) -> Bool {
+  other.study != date.study and @clashes(date, other)
 }
 
 // The date replaces its study's own, and any that it clashes with.
