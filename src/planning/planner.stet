@@ -146,7 +146,7 @@ pub fn Planner.suggested(self) -> List<Visit> {
 
   claim every at in @free { is_served(@studies[at], result, @arranged) }
 
-  @choose(@dates).map(choice => choice.visit(@studies))
+  @best_dates().map(choice => choice.visit(@studies))
 }
 
 // The ids of the other studies that would have no suggested date once this visit was booked, or
@@ -154,7 +154,8 @@ pub fn Planner.suggested(self) -> List<Visit> {
 pub fn Planner.undated_once_booked(self, visit: Visit) -> List<Text>? {
   at = try @studies.find_where(study => study.id == visit.study_id)
   booked = try @dates[at].first_where(date => date.starts == visit.starts)
-  chosen = @choose(@dates.map(all => all.filter(it => it.study != at and not @clashes(it, booked))))
+  chosen =
+    @most_studies(@dates.map(all => all.filter(it => it.study != at and not @clashes(it, booked))))
   var undated = List<Text>()
   for other, study in @studies {
     if other != at and not chosen.any(it => it.study == other) { undated.push(study.id) }
@@ -164,10 +165,21 @@ pub fn Planner.undated_once_booked(self, visit: Visit) -> List<Text>? {
 }
 
 // This keeps to the dates that they've offered, unless others would let them do more studies.
-fn Planner.choose(self, dates: [List<Choice>]) -> List<Choice> {
+fn Planner.best_dates(self) -> List<Choice> {
+  claim @is_sound(result)
+  claim every at in @free { @is_settled(at, @dates[at], result) }
+
+  turns = @turns(@dates)
+  improved = @brought_forward(@back_to_offers(@most_studies(@dates), turns))
+
+  // A move can free a date for a study that the search had given up on.
+  @with_earliest(improved, @dates, turns)
+}
+
+// This settles which studies get a date, which is all that the warnings need to know.
+fn Planner.most_studies(self, dates: [List<Choice>]) -> List<Choice> {
   proved require @are_options(dates)
   claim @is_sound(result)
-  claim every at in @free { @is_settled(at, dates[at], result) }
 
   as_offered = dates.map(all => {
     if all.any(it => it.is_offered) { all.filter(it => it.is_offered) } else { all }
@@ -179,11 +191,7 @@ fn Planner.choose(self, dates: [List<Choice>]) -> List<Choice> {
 
   // A study whose offered dates don't fit with those that are kept may have another that does.
   first_choice = if free.size > kept.size { free } else { @with_earliest(kept, dates, turns) }
-  fullest = @with_more_studies(first_choice, dates, turns)
-  improved = @brought_forward(@back_to_offers(fullest, dates, turns), dates)
-
-  // A move can free a date for a study that the search had given up on.
-  @with_earliest(improved, dates, turns)
+  @with_more_studies(first_choice, dates, turns)
 }
 
 // The sensitive studies choose first. Where two studies want the same hour, the one whose dates run

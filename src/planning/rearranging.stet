@@ -30,26 +30,25 @@ fn Planner.with_more_studies(
 
 // Moves each study back to a date that was offered, if that costs no study its date, and takes none
 // off its own offered dates.
-fn Planner.back_to_offers(
-  self,
-  take moved: List<Choice>,
-  dates: [List<Choice>],
-  turns: [Int],
-) -> List<Choice> {
-  proved require @are_options(dates) and @is_sound(moved)
+fn Planner.back_to_offers(self, take moved: List<Choice>, turns: [Int]) -> List<Choice> {
+  proved require @is_sound(moved)
   proved require every at in turns { @free.has(at) }
   claim @is_sound(result)
 
   var chosen = moved
   strayed = turns.filter(
-    at => chosen.any(it => it.study == at and not it.is_offered) and dates[at].any(it => it.is_offered)
+    at => chosen.any(it => it.study == at and not it.is_offered)
+      and @dates[at].any(it => it.is_offered)
   )
   for at in strayed {
     invariant @is_sound(chosen)
 
-    var keeps_to_offer = List.filled(dates.size, false)
-    for choice in chosen { keeps_to_offer[choice.study] = choice.is_offered or choice.study == at }
-    allowed = dates.map(all => all.filter(it => it.is_offered or not keeps_to_offer[it.study]))
+    var keeps_to_offer = List.filled(@dates.size, false)
+    for choice in chosen {
+      keeps_to_offer[choice.study] = choice.is_offered or choice.study == at
+    }
+
+    allowed = @dates.map(all => all.filter(it => it.is_offered or not keeps_to_offer[it.study]))
     var moves_left = max_moves.ceil_div(strayed.size)
     if @fit_in([at], chosen, [], allowed, edit moves_left) is some(found) { chosen = found }
   }
@@ -59,22 +58,21 @@ fn Planner.back_to_offers(
 
 // A move can free an earlier date for another study. None leaves an offered date for one that
 // isn't.
-fn Planner.brought_forward(self, take moved: List<Choice>, dates: [List<Choice>]) -> List<Choice> {
-  proved require @are_options(dates) and @is_sound(moved)
+fn Planner.brought_forward(self, take moved: List<Choice>) -> List<Choice> {
+  proved require @is_sound(moved)
   claim @is_sound(result)
 
   var chosen = moved
   loop {
     invariant @is_sound(chosen)
 
-    earlier = chosen.filter_map(own => @earlier_date(own, dates[own.study], chosen)).first()
-      else return chosen
+    earlier = chosen.filter_map(own => @earlier_date(own, chosen)).first() else return chosen
     chosen = @with_date(chosen, earlier)
   }
 }
 
-fn Planner.earlier_date(self, own: Choice, all: [Choice], chosen: [Choice]) -> Choice? {
-  all.first_where(
+fn Planner.earlier_date(self, own: Choice, chosen: [Choice]) -> Choice? {
+  @dates[own.study].first_where(
     date => date.starts < own.starts
       and (date.is_offered or not own.is_offered)
       and not chosen.any(other => @ousts(date, other))
