@@ -123,6 +123,19 @@ test "a study that closes stays in the plan for the dates that were already offe
   })
 }
 
+test "no booking is blamed for a date that a closed study would never have given" {
+  play(() => {
+    Cast { rae, vic, doors, .. } = Cast()
+    hands = post_study(rae, "Hands")
+    vic.send(applying(doors, [add_session(rae, doors, 1)]))
+    for day in [9, 12] { _ = add_session(rae, doors, day) }
+    book(rae, vic, hands, add_session(rae, hands, 9))
+    rae.send(Server.studies.close(doors))
+    wait(2h)
+    expect steps(vic) == ["Hands: booked 9", "Doors: no dates"]
+  })
+}
+
 // ## Through the page
 
 test "a volunteer reads their plan, and applies for a date that it suggests" with test_tabs {
