@@ -2,19 +2,28 @@
 // nothing of how the plan is worked out.
 import random
 import server/backend { fake_user }
-import ./drawn { accepts, books, today }
+import ./drawn { accepts, books, seen, today, tx_of }
 import ./plan { Step }
 import ./state { State }
 
-fn expect_true_plan(db: State, edit rng: random.Rng) {
-  var steps = plan.mine(fake_user("vic"), db, today()).steps, after = copy db
-  rng.shuffle(edit steps)
+fn date_of(step: Step) -> Text? {
+  if step.timing is :suggested(slot) | :offered(slot) { slot.id } else { none }
+}
+
+// The board once Vic has been booked for each step's date.
+fn once_followed(db: State, steps: [Step]) -> State {
+  var after = copy db
   for step in steps {
-    if step.timing is :suggested(slot) | :offered(slot) {
-      expect books(edit after, "vic", step.entry.id, slot.id)
-    }
+    if date_of(step) is some(date) { expect books(edit after, "vic", step.entry.id, date) }
   }
 
+  after
+}
+
+fn expect_true_plan(db: State, edit rng: random.Rng) {
+  var steps = plan.mine(fake_user("vic"), db, today()).steps
+  rng.shuffle(edit steps)
+  after = once_followed(db, steps)
   for step in steps {
     if step.timing is not :blocked(_) | :no_dates { continue }
     for (session_id, _) in db.upcoming_sessions(step.entry.id, today()) {
@@ -33,10 +42,6 @@ test "a plan's dates can all be had, in any order, and then no study that it lef
     expect_true_plan(drawn.board_with_a_past(edit rng), edit rng)
     expect_true_plan(drawn.crowded_board(edit rng), edit rng)
   }
-}
-
-fn date_of(step: Step) -> Text? {
-  if step.timing is :suggested(slot) | :offered(slot) { slot.id } else { none }
 }
 
 // Tries every way of booking Vic for all of these studies, without changing their application to
@@ -77,13 +82,7 @@ fn expect_earliest_dates(db: State) {
   steps = plan.mine(fake_user("vic"), db, today()).steps
   for step in steps {
     own = date_of(step) else continue
-    var after = copy db
-    for other in steps {
-      if other.entry.id != step.entry.id and date_of(other) is some(date) {
-        expect books(edit after, "vic", other.entry.id, date)
-      }
-    }
-
+    after = once_followed(db, steps.filter(other => other != step))
     for (session_id, _) in db.upcoming_sessions(step.entry.id, today()) {
       if session_id == own { break }
       if step.timing is :offered(_) and not offered_ids(step).has(session_id) { continue }
@@ -114,4 +113,38 @@ test "a date is marked as applied for if it was, and is only another if a study 
   seed: u64,
 ) {
   for db in drawn.boards(seed) { expect_no_needless_change(db) }
+}
+
+// The board once Vic has withdrawn from these bookings, or has missed any that have begun.
+fn without_bookings(db: State, ids: [Text]) -> State {
+  var after = copy db
+  for visit in db.own_visits(fake_user("vic")) {
+    if not ids.has(visit.study_id) { continue }
+    booking = seen(db, "vic", visit.study_id)
+    if visit.starts > today() {
+      after.withdraw(tx_of("vic"), booking)
+    } else {
+      after.record_attendance(tx_of("rae"), booking, false)
+    }
+  }
+
+  after
+}
+
+fn expect_fair_blame(db: State) {
+  steps = plan.mine(fake_user("vic"), db, today()).steps
+  booked = once_followed(db, steps)
+  for step in steps {
+    id = step.entry.id
+    match step.timing {
+      :blocked(others) =>
+        expect can_all_be_done(without_bookings(booked, others.map(it => it.id)), [id])
+      :no_dates => expect not can_all_be_done(without_bookings(booked, drawn.ids), [id])
+      else => {}
+    }
+  }
+}
+
+test "giving up the studies that the plan blames frees a date, if anything could" (seed: u64) {
+  for db in drawn.boards(seed) { expect_fair_blame(db) }
 }
