@@ -199,13 +199,24 @@ fn timing(
     return if study.offered.has(visit.starts) { :offered(slot) } else { :suggested(slot) }
   }
 
-  dates = db.open_visits(study.id, now).values()
+  dates = acceptable_dates(user, db, now, study.id)
   in_the_way = (outlook.arranged + schedule.suggested).filter(other => not fits(other, dates))
   if in_the_way.is_empty() {
     :no_dates
   } else {
     :blocked(in_the_way.map(it => link(db, it.study_id)))
   }
+}
+
+// A closed study can only accept the dates that it has already been offered.
+fn acceptable_dates(user: User, db: State, now: Moment, study_id: Str) -> List<Visit> {
+  var visits = db.open_visits(study_id, now)
+  if not db.study(study_id).is_open {
+    sent = db.own_application(user, study_id) else panic("a closed study's step is an application")
+    visits.retain((session_id, _) => sent.offered.has(session_id))
+  }
+
+  visits.values()
 }
 
 fn own_slot(user: User, db: State, study_id: Str) -> Slot {
