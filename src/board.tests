@@ -56,6 +56,17 @@ test "a study's page says which to do before it, and which after" {
   })
 }
 
+test "it names a closed study that it spoils, to a volunteer who is still waiting for that" {
+  play(() => {
+    Cast { rae, vic, doors, rooms, .. } = Cast()
+    vic.send(applying(doors, [add_session(rae, doors, 9)]))
+    rae.send(Server.studies.close(doors))
+    tab = vic.open_tab("/studies/{rooms}")
+    expect tab.texts(css(".first a")) == ["Doors"]
+    expect not tab.screen().contains("Any order will do")
+  })
+}
+
 test "a volunteer ticks dates, changes them, is booked and withdraws, even if a reply is lost" {
   play(() => {
     Cast { rae, vic, doors, .. } = Cast()
