@@ -144,3 +144,18 @@ test "a study that isn't in the plan yet is given the place in it that it would 
   expect page.dates[0].rules_out.join("") == if other == "a" { "" } else { "d" }
   expect_true_warnings(db)
 }
+
+test "a study's page names each study that it spoils and that the volunteer could still go to" (
+  seed: u64,
+) {
+  for db in drawn.boards(seed) {
+    to_come =
+      db.own_visits(fake_user("vic")).filter(it => it.starts > today()).map(it => it.study_id)
+    for sensitive in to_come + ids.filter(id => can_be_done(db, id)) {
+      for spoiler in db.study(sensitive).details.spoilers {
+        expect board.study(fake_user("vic"), db, today(), spoiler).spoils
+          .any(it => it.id == sensitive)
+      }
+    }
+  }
+}
