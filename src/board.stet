@@ -46,7 +46,8 @@ pub data StudyPage {
   listing: Listing,
   terms: Terms,
   is_open: Bool,
-  // The open studies that this one spoils, and all those that spoil it.
+  // The studies that this one spoils, if they're open or the user can still go to them, and all
+  // those that spoil it.
   spoils: List<Link>,
   spoilers: List<Link>,
   dates: List<StudyDate>,
@@ -70,7 +71,11 @@ export query study(user: User, db: State, now: Now, id: Text) -> StudyPage {
 
 fn study_page(user: User, db: State, now: Moment, outlook: Outlook, id: Str) -> StudyPage {
   found = db.study(id)
-  spoiled = open_studies(db).filter(((_, other)) => other.details.spoilers.has(id))
+  spoiled = db.studies.all().to_list().filter(((other_id, other)) => {
+    other.details.spoilers.has(id)
+      and (other.is_open or outlook.studies.any(it => it.id == other_id))
+  })
+
   StudyPage {
     listing: listing(user, db, now, outlook, id, found),
     terms: Terms(id, found.details),

@@ -61,7 +61,9 @@ view Order(spoils: [Link], spoilers: [Link]) {
   <div class="order">
     <h2>"Which first?"</h2>
     if spoils.is_empty() and spoilers.is_empty() {
-      <p class="muted">"Any order will do. This study spoils no other, and none spoils it."</p>
+      <p class="muted">
+        "Any order will do. This study spoils no other on the board, and none spoils it."
+      </p>
     }
     if not spoils.is_empty() {
       <div class="link-group first">
