@@ -2,7 +2,7 @@ import calls { Seen }
 import server/scenarios { Checkpoint, checkpoint, last_as_reply, set_peer, wait }
 import ./account { joined }
 import ./applicants { Cast, book }
-import ./applications { application_to, applying }
+import ./applications { application_to, applying, withdraw_from }
 import ./main { play }
 import ./sessions { add_session }
 
@@ -34,17 +34,32 @@ test "a volunteer is mailed when they're booked, declined or canceled, and nobod
   })
 }
 
+fn news_once_mail_is_back(name: Str) -> List<Text> {
+  wait(10s)
+  since = checkpoint()
+  set_peer("smtp", :ok)
+  wait(15m)
+  news_for(name, since)
+}
+
 test "if a booking is canceled while mail is down, only the cancellation goes out" {
   play(() => {
     Cast { rae, vic, doors, .. } = Cast()
     set_peer("smtp", :down)
     book(rae, vic, doors, add_session(rae, doors, 4))
     rae.send(Server.applicants.turn_down(Seen.of(application_to(vic, doors).standing), ""))
-    wait(10s)
-    since = checkpoint()
-    set_peer("smtp", :ok)
-    wait(15m)
-    expect news_for("vic", since)
+    expect news_once_mail_is_back("vic")
       == ["Your booking for “Doors” on 2027-03-04 at 10:00 is canceled."]
+  })
+}
+
+test "someone who withdraws while mail is down isn't then told that they're booked" {
+  play(() => {
+    Cast { rae, vic, doors, .. } = Cast()
+    set_peer("smtp", :down)
+    book(rae, vic, doors, add_session(rae, doors, 4))
+    withdraw_from(vic, doors)
+    vic.send(applying(doors, [add_session(rae, doors, 9)]))
+    expect news_once_mail_is_back("vic") == []
   })
 }
