@@ -1,7 +1,7 @@
 import calls { Seen }
 import server/scenarios { Checkpoint, checkpoint, last_as_reply, set_peer, wait }
 import ./account { joined }
-import ./applicants { Cast, book }
+import ./applicants { Cast, accepting, book }
 import ./applications { application_to, applying, withdraw_from }
 import ./main { play }
 import ./sessions { add_session }
@@ -61,5 +61,40 @@ test "someone who withdraws while mail is down isn't then told that they're book
     withdraw_from(vic, doors)
     vic.send(applying(doors, [add_session(rae, doors, 9)]))
     expect news_once_mail_is_back("vic") == []
+  })
+}
+
+type Move = accept | turn_down | withdraw | apply
+
+test "whatever happens while mail is down, only what's still true goes out" {
+  moves = [
+    each(Move.accept, Move.turn_down),
+    each(Move.accept, Move.turn_down, Move.withdraw, Move.apply),
+  ]
+  play(() => {
+    Cast { rae, vic, doors, .. } = Cast()
+    session = add_session(rae, doors, 4)
+    vic.send(applying(doors, [session]))
+    set_peer("smtp", :down)
+    for move in moves {
+      seen = Seen.of(application_to(vic, doors).standing)
+
+      // A move may be refused, which mustn't lose the mail either.
+      _ = match move {
+        :accept => rae.post_call(accepting(vic, doors, session))
+        :turn_down => rae.post_call(Server.applicants.turn_down(seen, ""))
+        :withdraw => vic.post_call(Server.applications.withdraw(seen))
+        :apply => vic.post_call(applying(doors, [session]))
+      }
+    }
+
+    expected = match application_to(vic, doors).standing.status {
+      :accepted => "You're booked for “Doors” on 2027-03-04 at 10:00."
+      :canceled => "Your booking for “Doors” on 2027-03-04 at 10:00 is canceled."
+      :declined => "Your application to “Doors” was declined."
+      else => ""
+    }
+
+    expect news_once_mail_is_back("vic").join(" ") == expected
   })
 }
