@@ -23,11 +23,17 @@ Letters is jobs.Queue {
 
 // Call this in the change that answers the application, so that a crash can't lose the mail.
 pub fn add(user: User, db: State, edit tx: Tx, study_id: Str, volunteer_id: Str) {
-  // An earlier answer that's still waiting to go out could otherwise arrive after this one.
-  owner = "{volunteer_id} {study_id}"
-  Letters {}.remove_for(edit tx, owner)
-  Letters {}.add(edit tx, owner, letter(db, study_id, db.applicant(user, study_id, volunteer_id)))
+  drop_unsent(edit tx, study_id, volunteer_id)
+  answered = db.applicant(user, study_id, volunteer_id)
+  Letters {}.add(edit tx, owner(study_id, volunteer_id), letter(db, study_id, answered))
 }
+
+// An answer that's still waiting to go out would mislead once the application has moved on.
+pub fn drop_unsent(edit tx: Tx, study_id: Str, volunteer_id: Str) {
+  Letters {}.remove_for(edit tx, owner(study_id, volunteer_id))
+}
+
+fn owner(study_id: Str, volunteer_id: Str) -> Text { "{volunteer_id} {study_id}" }
 
 fn letter(db: State, study_id: Str, answered: Application) -> Letter {
   details = db.study(study_id).details

@@ -3,6 +3,7 @@ import calls { Seen }
 import time
 import server/backend { Now, Tx, User }
 import /share/money { Money }
+import ./answer_mail
 import ./rows/application { Application }
 import ./rows/session { Session }
 import ./rows/study { Details }
@@ -105,8 +106,10 @@ export mutation apply(edit db: State, edit tx: Tx, terms: Seen<Terms>, offer: Of
   terms.check_unchanged(Terms(study_id, db.study(study_id).details))
   email = tx.members.get(tx.user_id)?.name else panic("whoever is signed in has an account")
   db.apply(tx, study_id, offer, email)
+  answer_mail.drop_unsent(edit tx, study_id, copy tx.user_id)
 }
 
 export mutation withdraw(edit db: State, edit tx: Tx, seen: Seen<Standing>) {
   db.withdraw(tx, seen)
+  answer_mail.drop_unsent(edit tx, seen.value.study_id, copy tx.user_id)
 }
