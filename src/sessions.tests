@@ -51,6 +51,17 @@ test "a researcher adds weekly dates, resizes one and cancels another" with scen
   })
 }
 
+test "a date in another year says which" with scenarios, test_tabs {
+  play(() => {
+    Cast { rae, vic, doors, .. } = Cast()
+    _ = add_session(rae, doors, 9)
+    day = time.Date.of(2028, 3, 4) else never
+    rae.send(Server.sessions.add(doors, Series { day, time: at_hour(10), places: 1 }))
+    expect vic.open_tab("/studies/{doors}").texts(css(".when"))
+      == ["Tue, Mar 9 at 10:00 AM", "Sat, Mar 4, 2028 at 10:00 AM"]
+  })
+}
+
 test "a date that has passed, is years away or is there already is refused" with scenarios {
   play(() => {
     rae = researcher("rae")
