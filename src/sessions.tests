@@ -62,6 +62,27 @@ test "a date in another year says which" with scenarios, test_tabs {
   })
 }
 
+test "no screen shows a day of another year without that year" with scenarios, test_tabs {
+  play(() => {
+    Cast { rae, vic, doors, .. } = Cast()
+    hands = post_study(rae, "Hands", [doors])
+    day = time.Date.of(2028, 10, 2) else never
+    for id in [copy doors, copy hands] {
+      rae.send(Server.sessions.add(id, Series { day, time: at_hour(10), places: 1, weeks: 2 }))
+    }
+
+    book(rae, vic, hands, rae.send(Server.sessions.upcoming(hands))[0].id)
+    vic.send(applying(doors, [rae.send(Server.sessions.upcoming(doors))[1].id]))
+    own: List<Text> = ["/", "/plan", "/sessions", "/studies/{doors}", "/studies/{hands}"]
+    lab: List<Text> = ["/lab/{doors}", "/lab/{doors}?tab=dates", "/lab/{hands}?tab=participants"]
+    screens = own.map(it => vic.open_tab(it).screen()) + lab.map(it => rae.open_tab(it).screen())
+    for screen in screens + vic.open_tab("/plan").texts(css(".tick")) {
+      days = screen.split_text("Oct ").list()[1..]
+      expect not days.is_empty() and days.all(it => it.first_bytes(8).contains(", 2028"))
+    }
+  })
+}
+
 test "a date that has passed, is years away or is there already is refused" with scenarios {
   play(() => {
     rae = researcher("rae")
