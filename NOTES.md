@@ -47,7 +47,7 @@ A study that gives away the trick of another *spoils* it, and is its *spoiler*. 
 - The studies on a loop get no place in the order, and no suggested date, until I drop one.
 - A shortlist holds 30 studies.
 - A closed study leaves the board and takes no new applications. Those that are waiting can still be accepted, and it still spoils others.
-- A date can be up to two years ahead, and repeat weekly up to 12 times. A study can't have two sessions that start together.
+- A date can be up to two years ahead, and repeat weekly up to 12 times. A study can't have two sessions that start together. A date shows its year unless that's this year.
 - A volunteer is mailed when they're accepted, declined or canceled. A mail that hasn't gone out yet is dropped if they withdraw, apply again or get a newer answer. Nobody is mailed about an edit to a study, such as a new room.
 - Someone who stops being a researcher can no longer see or answer their applicants. Their studies stay on the board until an admin closes them.
 - The board adds up what people have earned, but doesn't pay them.

@@ -99,13 +99,13 @@ pub fn State.own_visits(self, user: User) -> List<Visit> {
   @applications.all().under(user.id).keys().filter_map(key => @booked_visit(user.id, key.1))
 }
 
-pub fn State.own_conflict(self, user: User, study_id: Str, session: Session) -> Text? {
+pub fn State.own_conflict(self, user: User, study_id: Str, session: Session, now: Moment) -> Text? {
   claim if succeeds {
     @studies.row(study_id) is some(study)
       and (result is none) == @is_free_for(user.id, Visit(study_id, study, session))
   }
 
-  @conflict(user.id, study_id, session)
+  @conflict(user.id, study_id, session, now)
 }
 
 // Each comes with its volunteer's id.

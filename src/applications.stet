@@ -65,7 +65,7 @@ pub fn shown(
     offered: open_dates(user, db, now, study_id).filter(date => saved.offered.has(date.slot.id)),
     booked: booked_slot(db, study_id, saved),
     conflict: if to_come is some(session) {
-      db.own_conflict(user, study_id, session)
+      db.own_conflict(user, study_id, session, now)
     } else {
       none
     },
@@ -79,7 +79,7 @@ pub fn open_dates(user: User, db: State, now: Moment, study_id: Str) -> List<Ope
   db.upcoming_sessions(study_id, now).map(((id, session)) => OpenDate {
     slot: Slot(id, session),
     places_left: db.places_left(study_id, id, session),
-    conflict: db.own_conflict(user, study_id, session),
+    conflict: db.own_conflict(user, study_id, session, now),
   })
 }
 

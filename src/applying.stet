@@ -57,7 +57,7 @@ fn State.check_date(self, tx: Tx, study_id: Str, id: Str) {
 
   session = @upcoming_session(study_id, id, tx.now)
   if @places_left(study_id, id, session) == 0 { fail calls.invalid("That session is full.") }
-  if @conflict(tx.user_id, study_id, session) is some(why) { fail calls.invalid(why) }
+  if @conflict(tx.user_id, study_id, session, tx.now) is some(why) { fail calls.invalid(why) }
 }
 
 pub fn State.withdraw(edit self, tx: Tx, seen: Seen<Standing>) {

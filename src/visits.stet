@@ -51,11 +51,12 @@ fn State.first_clash(self, volunteer_id: Str, wanted: Visit) -> Visit? {
 }
 
 // Tells a volunteer why they can't go to this session, if one of their other studies is in the way.
-fn State.conflict(self, volunteer_id: Str, study_id: Str, session: Session) -> Text? {
+fn State.conflict(self, volunteer_id: Str, study_id: Str, session: Session, now: Moment) -> Text? {
   wanted = @visit_to(study_id, session)
   other = try @first_clash(volunteer_id, wanted)
   month = time.month_names[other.day.month - 1].first_bytes(3)
-  booking = "your {month} {other.day.day} session of “{@title(other.study_id)}”"
+  year = if other.day.year == time.date(now).year { "" } else { ", {other.day.year}" }
+  booking = "your {month} {other.day.day}{year} session of “{@title(other.study_id)}”"
   match try wanted.clash_with(other) {
     :too_late => "Too late: {booking} spoils it."
     :too_early => "Too early: it would spoil {booking}."

@@ -1,8 +1,8 @@
 // The plan on a calendar. Each study has a lane with a dot for each open day, and a line joins its
 // date to that of each study that has to follow it.
-import locale
 import time
 import ../../src/plan { Step }
+import ./wording
 
 const lane_height = 40
 const axis_height = 28
@@ -26,9 +26,14 @@ fn Span.has(self, day: time.Date) -> Bool { time.days_between(@first, day) <= @d
 // How far across the chart a day is, in percent. The margins leave room for the labels.
 fn Span.x(self, day: time.Date) -> Int { 8 + 84 * time.days_between(@first, day) / @days }
 
-// There are at most four, which fit on a phone.
+// Four fit on a phone, or two if they need their years.
 fn Span.ticks(self) -> List<time.Date> {
-  gap = @days / 4 + 1
+  four = @spaced_days(4)
+  if four.all(day => wording.is_this_year(day)) { four } else { @spaced_days(2) }
+}
+
+fn Span.spaced_days(self, max_count: Int) -> List<time.Date> {
+  gap = @days / max_count + 1
   List.filled_by(@days / gap + 1, i => i * gap).filter_map(offset => @first.plus_days(offset))
 }
 
@@ -61,7 +66,7 @@ pub view PlanChart(steps: [Step]) {
             y1="{axis_height}"
             y2="{height}"
           />
-          <text class="tick" x="{span.x(day)}%" y="14">{locale.date(day, :month_and_day)}</text>
+          <text class="tick" x="{span.x(day)}%" y="14">{wording.short_day(day)}</text>
         }
         for lane, step in steps key step.entry.id { <Links steps={steps} lane={lane} span={span}/> }
         for lane, step in steps key step.entry.id { <Dots step={step} lane={lane} span={span}/> }

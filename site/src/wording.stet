@@ -15,10 +15,17 @@ pub fn pay(amount: Money) -> Text {
 
 pub fn total_pay(amounts: [Money]) -> Text { pay(Money.units(amounts.sum(it => it.units))) }
 
-// Such as "Thu, Mar 4".
-pub fn day(date: time.Date) -> Text {
-  "{locale.date(date, :short_weekday)}, {locale.date(date, :month_and_day)}"
+var this_year = time.date(Clock.now()).year
+
+pub fn is_this_year(date: time.Date) -> Bool { date.year == @this_year }
+
+// Such as "Mar 4", or "Mar 4, 2028" if that isn't this year.
+pub fn short_day(date: time.Date) -> Text {
+  locale.date(date, if is_this_year(date) { :month_and_day } else { :medium })
 }
+
+// Such as "Thu, Mar 4".
+pub fn day(date: time.Date) -> Text { "{locale.date(date, :short_weekday)}, {short_day(date)}" }
 
 pub fn when(date: time.Date, of_day: time.TimeOfDay) -> Text {
   "{day(date)} at {locale.time(of_day)}"
