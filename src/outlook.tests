@@ -192,3 +192,19 @@ test "the plan doesn't blame an offered date for what its own suggestion would c
     expect tab.texts(css(".step .warning")) == ["That date would leave no date for “Doors”."]
   })
 }
+
+// ## Studies with the same title
+
+test "the question before I apply names both of two studies with the same title"
+    with scenarios, test_tabs {
+  play(() => {
+    Chain { rae, vic, doors, rooms, .. } = Chain([9], [5], [])
+    shortlist(vic, [doors])
+    offer(vic, post_on(rae, "Doors", [2, 10], [rooms]), [10])
+    tab = vic.open_tab("/studies/{rooms}")
+    tab.click("Fri, Mar 5 at 10:00 AM")
+    tab.click("Apply")
+    expect tab.is_visible("This could cost you “Doors” and “Doors”")
+    expect tab.screen().contains("A date that you've ticked would rule out every date")
+  })
+}
