@@ -208,3 +208,18 @@ test "the question before I apply names both of two studies with the same title"
     expect tab.screen().contains("A date that you've ticked would rule out every date")
   })
 }
+
+test "it names each study once, whatever its title, its loss and the number of dates that cost it"
+    with scenarios, test_tabs {
+  (title, first_day, second_day) = (each("Doors", "Hands"), each(2, 11), each(3, 12))
+  play(() => {
+    Chain { rae, vic, doors, rooms, .. } = Chain([first_day, 9], [5, 6], [])
+    offer(vic, doors, [9])
+    offer(vic, post_on(rae, title, [second_day, 10], [rooms]), [10])
+    tab = vic.open_tab("/studies/{rooms}")
+    for date in ["Fri, Mar 5", "Sat, Mar 6"] { tab.click("{date} at 10:00 AM") }
+    tab.click("Apply")
+    named = tab.texts(css("dialog h2"))[0].split_text("“").list()[1..]
+    expect named.map(it => Text(it.cut_text("”").0)).sorted().join(" ") == "Doors {title}"
+  })
+}
