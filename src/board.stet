@@ -35,10 +35,10 @@ pub data Link { key id: Text, title: Text }
 
 pub data StudyDate {
   date: OpenDate,
-  // The titles of the studies in the user's plan that it would leave without a date.
-  rules_out: List<Text> = [],
-  // Those of the others where it would rule out every date that the user has offered.
-  rules_out_offers: List<Text> = [],
+  // The studies in the user's plan that it would leave without a date.
+  rules_out: List<Link> = [],
+  // The others where it would rule out every date that the user has offered.
+  rules_out_offers: List<Link> = [],
   is_suggested: Bool = false,
 }
 
@@ -138,15 +138,15 @@ fn study_dates(user: User, db: State, now: Moment, outlook: Outlook, id: Str) ->
     found = forecast.warnings([visit])
     StudyDate {
       date,
-      rules_out: titles(db, found, :every_date),
-      rules_out_offers: titles(db, found, :offered_dates),
+      rules_out: at_risk(db, found, :every_date),
+      rules_out_offers: at_risk(db, found, :offered_dates),
       is_suggested: schedule.suggested.has(visit),
     }
   })
 }
 
-fn titles(db: State, found: [Warning], loss: Loss) -> List<Text> {
-  found.filter(it => it.loss == loss).map(it => db.title(it.study_id))
+fn at_risk(db: State, found: [Warning], loss: Loss) -> List<Link> {
+  found.filter(it => it.loss == loss).map(it => link(db, it.study_id))
 }
 
 pub fn link(db: State, id: Str) -> Link { Link { id, title: db.title(id) } }

@@ -111,5 +111,8 @@ test "nor can they tell what a shortlist warns of, and an acceptance goes ahead 
 // The studies that the first date would leave with no date, and with no offered date.
 fn first_warnings(volunteer: TestClient, study_id: Str) -> (Text, Text) {
   first = volunteer.send(Server.board.study(study_id)).dates[0]
-  (first.rules_out.join(" "), first.rules_out_offers.join(" "))
+  (
+    first.rules_out.map(it => it.title).join(" "),
+    first.rules_out_offers.map(it => it.title).join(" "),
+  )
 }

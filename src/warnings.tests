@@ -69,7 +69,8 @@ fn expect_true_warnings(db: State) {
       after = once_accepted(db, id, session_id) else continue
       lost = left_without_a_date(db, after, id)
       undone = applications_undone(db, after, id).filter(it => not lost.has(it))
-      expect choice.rules_out.sorted() == lost and choice.rules_out_offers.sorted() == undone
+      expect choice.rules_out.map(it => it.id).sorted() == lost
+      expect choice.rules_out_offers.map(it => it.id).sorted() == undone
       costs.push(Cost { session_id, lost, undone })
     }
 
@@ -141,7 +142,7 @@ test "a study that isn't in the plan yet is given the place in it that it would 
   (booked, other) = each(("a", "b"), ("b", "a"))
   expect books(edit db, "vic", booked, "only")
   page = board.study(fake_user("vic"), db, today(), other)
-  expect page.dates[0].rules_out.join("") == if other == "a" { "" } else { "d" }
+  expect page.dates[0].rules_out.map(it => it.id).join("") == if other == "a" { "" } else { "d" }
   expect_true_warnings(db)
 }
 

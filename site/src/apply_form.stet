@@ -2,7 +2,7 @@
 import calls
 import widgets/dialog
 import ../../src/applications { OpenDate }
-import ../../src/board { StudyDate, StudyPage }
+import ../../src/board { Link, StudyDate, StudyPage }
 import ../../src/state { Offer }
 import ../../src/warnings { Loss }
 import ./wording
@@ -52,25 +52,27 @@ fn has_warning(choice: StudyDate) -> Bool {
 fn is_worth_it(ticked: List<StudyDate>) -> Bool {
   no_date = each_once(ticked.flat_map(choice => choice.rules_out))
   no_offer = each_once(ticked.flat_map(choice => choice.rules_out_offers))
-    .filter(title => not no_date.has(title))
+    .filter(study => not no_date.has(study))
   var detail: Text = "The researcher may pick any date that you've ticked, and not all of them leave room for the rest of your plan."
   if not no_offer.is_empty() {
-    detail += " A date that you've ticked {wording.warning(:offered_dates, no_offer)}"
+    detail += " A date that you've ticked {wording.warning(:offered_dates, titles_of(no_offer))}"
   }
 
   await dialog.confirm(
-    "This could cost you {wording.titles(no_date + no_offer)}",
+    "This could cost you {wording.titles(titles_of(no_date + no_offer))}",
     detail: detail,
     accept: "Apply anyway",
     decline: "Change my dates",
   )
 }
 
-fn each_once(titles: [Text]) -> List<Text> {
-  var found = List<Text>()
-  for title in Set.of(titles) { found.push(title) }
+fn each_once(studies: [Link]) -> List<Link> {
+  var found = List<Link>()
+  for study in Set.of(studies) { found.push(study) }
   found
 }
+
+fn titles_of(studies: [Link]) -> List<Text> { studies.map(study => study.title) }
 
 fn is_available(date: OpenDate) -> Bool { date.places_left > 0 and date.conflict is none }
 
@@ -100,8 +102,8 @@ view DateChoice(choice: StudyDate, is_offered: Bool, is_locked: Bool) {
     if @date.conflict is some(conflict) {
       <span class="why danger">{conflict}</span>
     } else if has_warning(choice) {
-      <WarningNote loss={:every_date} titles={choice.rules_out}/>
-      <WarningNote loss={:offered_dates} titles={choice.rules_out_offers}/>
+      <WarningNote loss={:every_date} titles={titles_of(choice.rules_out)}/>
+      <WarningNote loss={:offered_dates} titles={titles_of(choice.rules_out_offers)}/>
     } else if choice.is_suggested {
       <span class="why success">"Your plan suggests this date."</span>
     }
