@@ -17,7 +17,9 @@ fn Planner.with_more_studies(
   claim @is_sound(result)
 
   var chosen = first_choice
-  left_out = turns.filter(at => not dates[at].is_empty() and not chosen.any(it => it.study == at))
+  left_out = turns.filter(
+    at => not chosen.any(it => it.study == at) and @has_days_for(at, chosen, dates, turns)
+  )
   for at in left_out {
     invariant @is_sound(chosen)
 
@@ -26,6 +28,26 @@ fn Planner.with_more_studies(
   }
 
   chosen
+}
+
+// Whether the study could be done along with those that are chosen, if sessions never overlapped.
+// That's quick to tell, and saves searching where a chain of spoilers is simply too long.
+fn Planner.has_days_for(
+  self,
+  extra: Int,
+  chosen: [Choice],
+  dates: [List<Choice>],
+  turns: [Int],
+) -> Bool {
+  var earliest = List<Choice>()
+  for at in turns {
+    if at != extra and not chosen.any(it => it.study == at) { continue }
+    to_follow = earliest.filter(other => @spoils[at][other.study])
+    date = dates[at].first_where(it => to_follow.all(other => other.day < it.day)) else return false
+    earliest.push(date)
+  }
+
+  true
 }
 
 // Moves each study back to a date that was offered, if that costs no study its date, and takes none
