@@ -2,6 +2,18 @@
 
 A study that gives away the trick of another *spoils* it, and is its *spoiler*. The other is the *sensitive* one, and has to be done first.
 
+## Open questions
+The rules below permit each of these harms, and each has been tried. Settle the first three before a release.
+1. **Should applying again erase a missed session?** If I'm marked as missed by mistake and apply again, its researcher can no longer correct it to "came". I lose the pay, and can be accepted for a study that it spoiled. The alternative is to keep each missed session, which changes the saved data.
+2. **May a study's length change after people have applied?** I can apply for 60 minutes at $20, and be booked for 480 at $20 with no word of the change. A longer session can also come to overlap another of my bookings, which is only flagged. The alternatives are to refuse that edit, or to ask its volunteers again.
+3. **May a researcher find out just which studies an applicant is booked for?** It's settled that they may guess. But naming one spoiler at a time tells them for certain, for any study up to the applicant's last offered date, and nobody is told. The alternative is to limit or log edits to a study that has applicants.
+4. **Should a clash still show once someone has taken part?** Pressing Came removes "Now clashes with another study", so a researcher may use spoiled results. Keeping it would extend question 3 to past participants.
+5. **Should dates be warned of in combination?** Two applications can each have no warning, and cost me a third study once both are accepted. And My plan doesn't warn of the dates that I've offered to a study on a loop. README.md lists these limits. The alternative is more warnings, many of which wouldn't come true.
+6. **Should a waiting application show its pay?** After a change of pay, its researcher sees only the new amount as they accept, and owes the old one. Changing my dates takes the new amount, and moves me to the end of the applicants, without asking. The alternative is to show both amounts.
+7. **Should a plan have a limit?** Applications and offered dates have none. With 30 studies, My plan takes a second at 120 offered dates each, and 15 at 480. Anyone who joins can ask for that, though others were still served meanwhile. The alternative is to cap them, or each account's calls.
+8. **What should disabling someone or closing their study do?** A disabled researcher's study still takes applications, and nobody can mark its bookings as missed. A disabled volunteer can still be accepted. A researcher can reopen a study that an admin closed. The alternative is to end their studies and applications, and make an admin's closing final.
+9. **Should a late "Save my dates" be refused?** If it arrives after I've withdrawn on another device, it applies again. The alternative is to refuse it, as a late Withdraw is.
+
 ## Rules that always hold
 **Who may do what**
 - Anyone can join as a volunteer. Only an admin makes someone a researcher or an admin, and only an admin sees the list of accounts.

@@ -6,7 +6,7 @@ A board for paid studies of how people see in virtual reality, some of which giv
 - **Researchers** post studies and their dates, name the studies that would spoil theirs, accept applicants and record who came.
 - **Admins** make people researchers. Any admin can demote or disable another.
 
-NOTES.md has the rules.
+NOTES.md has the rules, and the questions that are open.
 
 ## Starting it
 
@@ -24,7 +24,7 @@ The proofs are about calls that return, so none rules out a panic, which fails t
 
 **Every change that the server can save** keeps these rules (src/state.stet):
 - No acceptance puts a spoiler on or before the day of a study that it spoils, whichever was arranged first. That goes by the spoilers that are named at the time. A later edit, or a correction of who came, can still make two bookings clash. Showing that clash is only tested.
-- An acceptance is for a date that was offered, hasn't begun, isn't canceled and has a place, and it doesn't overlap another of the volunteer's. The places taken are just those of the people who are booked, came or missed it, and a session ends its study's minutes after it starts.
+- An acceptance is for a date that was offered, hasn't begun, isn't canceled and has a place, and it doesn't overlap another of the volunteer's. The places taken are just those of the people who are booked, came or missed it, and a session ends its study's minutes after it starts. Making a study longer afterward can still make two bookings overlap.
 - No session is moved, or shrunk or canceled while that would leave someone booked without a place.
 - Only a volunteer applies or withdraws for themselves, and only the study's researcher answers them. An answer doesn't change the pay. Once a session has begun, only its researcher can take it off a volunteer's record, by marking it as missed.
 - Only its researcher changes a study or its dates, though an admin may close it. No study is deleted. Only its owner changes a shortlist.
@@ -51,11 +51,11 @@ The proofs are about calls that return, so none rules out a panic, which fails t
 
 ## What's only tested
 - The warnings. On drawn boards, each date's warnings are compared with what happens when that date is really applied for and accepted. Half of the boards have a past, in which sessions have begun, been missed or been canceled, and spoilers have been named after a booking.
-- That the plan's dates are the earliest, keep to those that were offered, and leave out no study that other dates would make room for. On drawn boards of six studies, they're compared with every way of really booking them. The search for room gives up after 100 moves, and so misses a way on about 4 in 100 boards where 30 studies share 40 slots.
+- That the plan's dates are the earliest, keep to those that were offered, and leave out no study that other dates would make room for. On drawn boards of six studies, they're compared with every way of really booking them. The search for room gives up after 100 moves, and so misses a way on a few in 100 boards where 30 studies share 40 slots.
 - That every link of a loop is shown, whether a date is marked as applied for, that a closed study keeps to its offered dates, and the reasons that a plan gives.
-- That nobody can tell who has applied to someone else's study. On drawn scenes, a private step has to change no byte of what an outsider's screens are sent. Fixed scenes are played with and without a secret, and every reply is compared: an application, a shortlist that changes warnings, an email address, and which of two spoilers caused a refusal.
+- That nobody can tell who is waiting for someone else's study. A researcher can work out an applicant's bookings, by editing their spoilers and seeing which dates clash. On drawn scenes, a private step has to change no byte of what an outsider's screens are sent. Fixed scenes are played with and without a secret, and every reply is compared: an application, a shortlist that changes warnings, an email address, and which of two spoilers caused a refusal.
 - That the other mutations accept a valid request, that a study's sessions don't start together, and that visitors see no study.
-- That the server answers each screen's queries within a second, with 30 studies in a plan and 24 dates offered to each. The browser's share of the time was measured by hand.
+- That the server answers each screen's queries within a second, with 30 studies in a plan and 24 dates offered to each. The browser's share of the time was measured by hand. Larger plans can take much longer.
 - The screens, mail, accounts, races, lost replies and crashes.
 
 ## Where the warnings can be wrong
