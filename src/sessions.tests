@@ -15,6 +15,8 @@ pub fn at_hour(hour: Int) -> time.TimeOfDay {
   time.TimeOfDay.of(hour, 0, 0) else panic("no such hour")
 }
 
+pub fn wait_until(day: Int, hour: Int = 12) { wait(march(day).at(at_hour(hour)) - Clock.now()) }
+
 // Adds a session on that day of March, and returns its id.
 pub fn add_session(
   by: TestClient,
