@@ -1,0 +1,152 @@
+// Plays drawn histories of one study on the real server, and checks what each step does to the
+// lists that its researcher and its volunteers are sent.
+import calls { Seen }
+import random
+import server/scenarios { TestClient, wait }
+import ./account { joined }
+import ./applicants { Applicant }
+import ./main { play }
+import ./rows/application { Status }
+import ./sessions { add_session }
+import ./state { Offer }
+import ./studies { post_study, researcher }
+import ./board
+import ./applications
+
+with scenarios
+
+type Move = apply | withdraw | accept | turn_down | came | missed | wait
+
+// `line` is the application that the move was about. The lists are the researcher's.
+data Step {
+  move: Move,
+  line: Applicant?,
+  was_saved: Bool,
+  before: List<Applicant>,
+  after: List<Applicant>,
+}
+
+data Lab { rae: TestClient, volunteers: List<TestClient>, study: Text }
+
+// There's a session every two hours, and each lasts for one.
+fn Lab.new() -> Lab {
+  rae = researcher("rae")
+  study = post_study(rae, "Doors")
+  for day in 1..=3 {
+    for hour in 0..24 by 2 {
+      if day > 1 or hour >= 10 { _ = add_session(rae, study, day, hour, places: 2) }
+    }
+  }
+
+  Lab { rae, volunteers: [joined("vic"), joined("wen")], study }
+}
+
+fn Lab.lines(self) -> List<Applicant> { @rae.send(Server.applicants.list(@study)) }
+
+fn Lab.volunteer(self, line: Applicant) -> TestClient { @volunteers[Int(line.name == "wen")] }
+
+// Came is rare, since nothing much can follow it.
+const moves: List<Move> = [
+  :apply, :apply, :apply, :accept, :accept, :accept, :wait, :wait, :wait, :missed, :missed, :missed,
+  :came, :withdraw, :turn_down,
+]
+
+fn Lab.take_a_step(self, edit rng: random.Rng) -> Step {
+  (move, before) = (moves[rng.below(moves.size)], @lines())
+  likely = before.filter(it => if move is :came | :missed { it.has_begun } else { is_live(it) })
+  line = likely.get(rng.below(max(1, likely.size))).map(it => copy it)
+  was_saved = @make(move, line, edit rng) catch e {
+    expect e.kind is :invalid
+    false
+  }
+
+  Step { move, line, was_saved, before, after: @lines() }
+}
+
+fn Lab.make(self, move: Move, line: Applicant?, edit rng: random.Rng) -> Bool {
+  match (move, line) {
+    (:wait, _) => wait(1m * (30 + 30 * rng.below(3)))
+    (:apply, _) => {
+      volunteer = @volunteers[rng.below(2)]
+      page = volunteer.send(Server.board.study(@study))
+      session_id = page.dates.get(rng.below(2)).map(it => it.date.slot.id) else return false
+      volunteer.send(Server.applications.apply(Seen.of(page.terms), Offer {
+        session_ids: [session_id],
+      }))
+    }
+    (_, none) => return false
+    (:withdraw, some(it)) => @volunteer(it).send(Server.applications.withdraw(Seen.of(it.standing)))
+    (:turn_down, some(it)) => @rae.send(Server.applicants.turn_down(Seen.of(it.standing), ""))
+    (:accept, some(it)) => {
+      session_id = it.offered.first()?.slot.id else return false
+      @rae.send(Server.applicants.accept(Seen.of(it.standing), session_id))
+    }
+    (:came | :missed, some(it)) =>
+      @rae.send(Server.applicants.record_attendance(Seen.of(it.standing), move is :came))
+  }
+
+  true
+}
+
+fn check_each_step(seed: u64, check: fn(Lab, Step)) {
+  play(() => {
+    var rng = random.new(seed)
+    lab = Lab()
+    for _ in 0..150 { check(lab, lab.take_a_step(edit rng)) }
+  })
+}
+
+fn is_live(line: Applicant) -> Bool { line.standing.status is :waiting | :accepted | :attended }
+
+fn is_on_record(line: Applicant) -> Bool {
+  line.has_begun and line.standing.status is :accepted | :attended | :missed
+}
+
+fn lines_of(name: Str, all: [Applicant]) -> List<Applicant> { all.filter(it => it.name == name) }
+
+test "a session that has begun stays on both lists, with its date and pay, and at most one counts" (
+  seed: u64,
+) {
+  set_time_limit(2m)
+  check_each_step(seed, (lab, step) => {
+    for was in step.before.filter(is_on_record) {
+      kept =
+        lines_of(was.name, step.after).filter(it => is_on_record(it) and it.booked == was.booked)
+      status = match step.move {
+        :came if step.was_saved and step.line == was => Status.attended
+        :missed if step.was_saved and step.line == was => :missed
+        else => was.standing.status
+      }
+
+      expect kept.map(it => (it.standing.status, it.pay)) == [(status, was.pay)]
+    }
+
+    for i, name in ["vic", "wen"] {
+      theirs = lines_of(name, step.after).sorted_by(it => it.standing.attempt)
+      own = lab.volunteers[i].send(Server.applications.mine()).sorted_by(it => it.standing.attempt)
+      expect own.map(it => (it.standing, it.booked, it.pay))
+        == theirs.map(it => (it.standing, it.booked, it.pay))
+      expect theirs.count(is_live) <= 1
+    }
+  })
+}
+
+test "a correction is only refused while another session has begun and isn't marked as missed" (
+  seed: u64,
+) {
+  set_time_limit(2m)
+  check_each_step(seed, (_, step) => {
+    line = step.line else return
+    if step.move is not :came | :missed or not is_on_record(line) { return }
+    others = lines_of(line.name, step.before).filter(it => it != line)
+    has_taken_part = others.any(it => is_on_record(it) and it.standing.status is not :missed)
+    expect step.was_saved == (step.move is :missed or not has_taken_part)
+    for was in others {
+      is_canceled = step.move is :came and step.was_saved and is_live(was)
+      expect lines_of(line.name, step.after)
+          .filter(it => it.standing.attempt == was.standing.attempt)
+          .map(it => it.standing.status)
+        == [if is_canceled { :canceled } else { was.standing.status }]
+    }
+  })
+}
