@@ -4,7 +4,6 @@ A study that gives away the trick of another *spoils* it, and is its *spoiler*. 
 
 ## Open questions
 The rules below permit each of these harms, and each has been tried. Settle the first three before a release.
-1. **Should applying again erase a missed session?** If I'm marked as missed by mistake and apply again, its researcher can no longer correct it to "came". I lose the pay, and can be accepted for a study that it spoiled. The alternative is to keep each missed session, which changes the saved data.
 2. **May a study's length change after people have applied?** I can apply for 60 minutes at $20, and be booked for 480 at $20 with no word of the change. A longer session can also come to overlap another of my bookings, which is only flagged. The alternatives are to refuse that edit, or to ask its volunteers again.
 3. **May a researcher find out just which studies an applicant is booked for?** It's settled that they may guess. But naming one spoiler at a time tells them for certain, for any study up to the applicant's last offered date, and nobody is told. The alternative is to limit or log edits to a study that has applicants.
 4. **Should a clash still show once someone has taken part?** Pressing Came removes "Now clashes with another study", so a researcher may use spoiled results. Keeping it would extend question 3 to past participants.
@@ -27,7 +26,7 @@ The rules below permit each of these harms, and each has been tried. Settle the 
 - I'm never accepted for a study on or before the day of one that it spoils, or on or after the day of one that spoils it, whichever was arranged first.
 - My plan never puts a study before one that it spoils. If a loop makes that impossible, it shows me the loop.
 - I could be accepted for all the dates that my plan suggests, together. A study in its order only goes without a date if none would fit with those and my bookings.
-- Once a session has begun, I can't withdraw from it and it can't be canceled, so what I've seen stays on record unless its researcher says that I missed it.
+- A session that has begun never leaves my record, whatever I do. I can't withdraw from it, it can't be canceled, and only its researcher says whether I came.
 - A study is never deleted, and a session never moves to another time.
 
 **Warnings**
@@ -47,12 +46,13 @@ The rules below permit each of these harms, and each has been tried. Settle the 
 - A researcher learns which of an applicant's offered dates can't be booked, and whether a booking has come to clash, but is never told the other study or its date. They may be able to guess it.
 - A session that has begun counts as done until its researcher marks it as missed, and then it spoils nobody. If they correct that to "came", it counts again, even if it then clashes with a booking that was made meanwhile.
 - Anyone, even a researcher, may volunteer for any study but their own.
-- A volunteer has one application to a study. They offer any number of its dates, and the researcher picks one.
+- A volunteer has one application to a study at a time. They offer any number of its dates, and the researcher picks one.
 - A date that's full, or that clashes with one of my bookings, can't be offered. One that would only cost me a study in my plan, or the dates that I've offered to it, can, after a warning.
 - "This would leave no date for" names, once each, the other studies that have a suggested or offered date in my plan and would have none in the plan that I'd see once accepted. It also names any unbooked study in my plan whose every open date clashes with this one, or that has no open date and is spoiled by this study.
 - "This would rule out every date that you offered for" names each other study where my application is waiting and could be accepted for some offered date now, but for none once I was accepted for this one. A study that the first warning names isn't named in this one, even where the two come from different dates of one study.
 - A warning shows beside the date on the study's page, in the question before I apply there, and in My plan for the suggested date and those that I've offered. There it says "A date that you offered" if one of those would do the harm, and otherwise "That date".
-- I can apply again after withdrawing, being declined or canceled, or missing a session. That replaces the earlier application.
+- I can apply again after withdrawing, being declined or canceled, or missing a session. That starts afresh, and replaces the earlier application. But every missed session stays, with its date and pay, in My sessions and among the study's participants.
+- Its researcher can correct a missed session to "came" after I've applied again. That cancels my later application, if it's waiting or booked for a session that hasn't begun, and I'm mailed. The later one stays in both lists. The correction is refused while another of my sessions of that study has begun and isn't marked as missed.
 - A study's researcher sees an applicant's name, email address and note, even after they withdraw.
 - A plan has my shortlist, my waiting applications and my bookings. It suggests the earliest dates that fit, and keeps to those that I've offered to each study, unless another date for that one would fit in more studies. If none that I've offered to a study fits, it suggests another that does.
 - The plan moves a study to a later date if that makes room for another. On a very crowded plan, its search for room can give up.

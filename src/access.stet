@@ -93,6 +93,13 @@ pub fn State.own_applications(self, user: User) -> List<(Text, Application)> {
   rows.map(((key, saved)) => (key.1, saved))
 }
 
+// The ones that have made way for those above, such as missed sessions.
+pub fn State.own_ended_applications(self, user: User) -> List<(Text, Application)> {
+  claim every (id, saved) in result { @has_ended(user.id, id, saved) }
+
+  @ended.all().under(user.id).to_list().map(((key, saved)) => (key.1, saved))
+}
+
 pub fn State.own_visits(self, user: User) -> List<Visit> {
   claim @are_bookings_of(user.id, result)
 
@@ -130,6 +137,16 @@ pub fn State.applicants(self, user: User, study_id: Str) -> List<(Text, Applicat
   rows.map(((key, saved)) => (key.0, saved))
 }
 
+pub fn State.ended_applicants(self, user: User, study_id: Str) -> List<(Text, Application)> {
+  claim succeeds == @is_researcher_of(user, study_id)
+  claim if succeeds {
+    every (id, saved) in result { @has_ended(id, study_id, saved) }
+  }
+
+  _ = @own_study(user, study_id)
+  @ended.all_with_key(it => it.study, study_id).to_list().map(((key, saved)) => (key.0, saved))
+}
+
 pub fn State.count_waiting(self, user: User, study_id: Str) -> Int {
   @applicants(user, study_id).count(((_, saved)) => saved.status is :waiting)
 }
@@ -157,16 +174,33 @@ pub fn State.applicant_clashes(self, user: User, standing: Standing, session: Se
   @first_clash(standing.volunteer_id, @visit_to(standing.study_id, session)) is not none
 }
 
-// A stranger is refused before the row is looked for, so they can't tell who has applied.
 fn State.application_to_answer(self, tx: Tx, seen: Seen<Standing>) -> Application {
   Standing { volunteer_id, study_id, .. } = seen.value
+  saved = @current_application(tx, study_id, volunteer_id)
+  seen.check_unchanged(Standing(volunteer_id, study_id, saved))
+  saved
+}
+
+// Returns the one that was seen, which may have been set aside, and then the volunteer's current
+// one.
+fn State.application_to_mark(self, tx: Tx, seen: Seen<Standing>) -> (Application, Application) {
+  Standing { volunteer_id, study_id, attempt, .. } = seen.value
+  current = @current_application(tx, study_id, volunteer_id)
+  var saved = copy current
+  if attempt != current.attempt and @ended.get((volunteer_id, study_id, attempt)) is some(earlier) {
+    saved = earlier
+  }
+
+  seen.check_unchanged(Standing(volunteer_id, study_id, saved))
+  (saved, current)
+}
+
+// A stranger is refused before the row is looked for, so they can't tell who has applied.
+fn State.current_application(self, tx: Tx, study_id: Str, volunteer_id: Str) -> Application {
   if not is_run_by(@study(study_id), tx) { fail calls.forbidden("That's someone else's study.") }
   if volunteer_id == tx.user_id {
     fail calls.forbidden("You can't answer your own application.")
   }
 
-  saved =
-    @applications.get((volunteer_id, study_id)) else fail calls.not_found("They haven't applied.")
-  seen.check_unchanged(Standing(volunteer_id, study_id, saved))
-  saved
+  @applications.get((volunteer_id, study_id)) else fail calls.not_found("They haven't applied.")
 }

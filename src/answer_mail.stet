@@ -23,8 +23,12 @@ Letters is jobs.Queue {
 
 // Call this in the change that answers the application, so that a crash can't lose the mail.
 pub fn add(user: User, db: State, edit tx: Tx, study_id: Str, volunteer_id: Str) {
+  add_about(db, edit tx, study_id, volunteer_id, db.applicant(user, study_id, volunteer_id))
+}
+
+// The same, for an application that may no longer be the volunteer's current one.
+pub fn add_about(db: State, edit tx: Tx, study_id: Str, volunteer_id: Str, answered: Application) {
   drop_unsent(edit tx, study_id, volunteer_id)
-  answered = db.applicant(user, study_id, volunteer_id)
   Letters {}.add(edit tx, owner(study_id, volunteer_id), letter(db, study_id, answered))
 }
 
@@ -41,6 +45,8 @@ fn letter(db: State, study_id: Str, answered: Application) -> Letter {
   (subject, news) = match answered.status {
     :accepted =>
       ("You're booked", "You're booked for “{details.title}” {when}.\nWhere: {details.place}")
+    :canceled if answered.session_id is none =>
+      ("Your application is canceled", "Your application to “{details.title}” is canceled.")
     :canceled =>
       ("Your booking is canceled", "Your booking for “{details.title}” {when} is canceled.")
     else => ("About your application", "Your application to “{details.title}” was declined.")

@@ -9,7 +9,7 @@ import ./sessions { add_session }
 with scenarios
 
 // The first line of each mail that they've been sent.
-fn news_for(name: Str, since: Checkpoint) -> List<Text> {
+pub fn news_for(name: Str, since: Checkpoint) -> List<Text> {
   wait(10s)
   since.outgoing_calls("MAIL {name}@example.com")
     .map(call => Text(last_as_reply([call]).body.lines()[0]))

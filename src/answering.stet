@@ -45,22 +45,6 @@ pub fn State.turn_down(edit self, tx: Tx, seen: Seen<Standing>, reply: Note) {
   @applications.put((volunteer_id, study_id), Application { ..saved, status, reply })
 }
 
-// A mistake can be put right, so this also changes an earlier answer.
-pub fn State.record_attendance(edit self, tx: Tx, seen: Seen<Standing>, did_attend: Bool) {
-  Standing { volunteer_id, study_id, .. } = seen.value
-  saved = @application_to_answer(tx, seen)
-  if saved.status is not :accepted | :attended | :missed {
-    fail calls.invalid("They weren't booked.")
-  }
-
-  if not @has_begun(study_id, saved, tx.now) {
-    fail calls.invalid("That session hasn't begun yet.")
-  }
-
-  status: Status = if did_attend { :attended } else { :missed }
-  @applications.put((volunteer_id, study_id), Application { ..saved, status })
-}
-
 // Cancels the session, and the booking of everyone who was to come.
 pub fn State.cancel_session(edit self, tx: Tx, study_id: Str, id: Str) {
   if not @is_study_of(study_id, tx) { fail calls.forbidden("That's someone else's study.") }

@@ -29,9 +29,9 @@ pub data Applicant {
   has_clash: Bool,
 }
 
-// Whoever applied first comes first.
+// Whoever applied first comes first. Someone who missed a session and applied again is here twice.
 export query list(user: User, db: State, now: Now, study_id: Text) -> List<Applicant> {
-  db.applicants(user, study_id)
+  (db.applicants(user, study_id) + db.ended_applicants(user, study_id))
     .map(
       ((volunteer_id, saved)) => shown(
         user,
@@ -127,5 +127,7 @@ export mutation record_attendance(
   seen: Seen<Standing>,
   did_attend: Bool,
 ) {
-  db.record_attendance(tx, seen, did_attend)
+  if db.record_attendance(tx, seen, did_attend) is some(canceled) {
+    answer_mail.add_about(db, edit tx, seen.value.study_id, seen.value.volunteer_id, canceled)
+  }
 }

@@ -2,7 +2,7 @@ import tasks
 import test_tabs { css }
 import server/scenarios { TestClient, becomes_true, wait }
 import ./account { joined, signed_in }
-import ./applications { Terms, application_to, applying, withdraw_from }
+import ./applications { Terms, application_to, applying, applying_now, withdraw_from }
 import ./main { play }
 import ./rows/study { Details }
 import ./sessions { add_session }
@@ -15,7 +15,7 @@ pub fn accepting(volunteer: TestClient, study_id: Str, session_id: Str) -> calls
 }
 
 pub fn book(by: TestClient, volunteer: TestClient, study_id: Str, session_id: Str) {
-  volunteer.send(applying(study_id, [session_id]))
+  volunteer.send(applying_now(volunteer, study_id, [session_id]))
   by.send(accepting(volunteer, study_id, session_id))
 }
 

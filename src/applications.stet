@@ -41,7 +41,9 @@ pub fn Terms.new(study_id: Str, details: Details) -> Terms {
 }
 
 export query mine(user: User, db: State, now: Now) -> List<OwnApplication> {
-  db.own_applications(user).map(((study_id, saved)) => shown(user, db, now, study_id, saved))
+  (db.own_applications(user) + db.own_ended_applications(user)).map(
+    ((study_id, saved)) => shown(user, db, now, study_id, saved)
+  )
 }
 
 pub fn shown(

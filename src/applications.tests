@@ -5,6 +5,7 @@ import ./applicants { book, record }
 import ./main { play }
 import ./sessions { add_session }
 import ./studies { post_study, researcher, study_details }
+import ./board
 
 // The call that applies to a study from `post_study`.
 pub fn applying(study_id: Str, session_ids: List<Text>) -> calls.ExportCall<()> {
@@ -12,6 +13,17 @@ pub fn applying(study_id: Str, session_ids: List<Text>) -> calls.ExportCall<()> 
   Server.applications.apply(terms, Offer { session_ids })
 }
 
+// Applies, or changes the dates, from the study's page as it is now.
+pub fn applying_now(
+  volunteer: TestClient,
+  study_id: Str,
+  session_ids: List<Text>,
+) -> calls.ExportCall<()> {
+  page = volunteer.send(Server.board.study(study_id))
+  Server.applications.apply(Seen.of(page.terms), Offer { session_ids })
+}
+
+// Their current application, which comes before any that it has displaced.
 pub fn application_to(volunteer: TestClient, study_id: Str) -> OwnApplication {
   all = volunteer.send(Server.applications.mine())
   all.first_where(it => it.standing.study_id == study_id) else panic("they haven't applied")

@@ -30,8 +30,14 @@ pub fn State.apply(edit self, tx: Tx, study_id: Str, offer: Offer, email: Str) {
     else => @check_offer(tx, study_id, offer.session_ids)
   }
 
+  if previous is some(missed) and missed.status is :missed {
+    @ended.insert((tx.user_id, study_id, missed.attempt), missed)
+  }
+
+  // After a correction, the latest attempt may be one that it displaced.
+  last_ended = @ended.all().under((tx.user_id, study_id)).keys().last()?.2 else 0
   @applications.put((tx.user_id, study_id), Application {
-    attempt: (previous?.attempt else 0) + 1,
+    attempt: max(previous?.attempt else 0, last_ended) + 1,
     applied_at: tx.now,
     offered: offer.session_ids,
     pay: wanted.details.pay,

@@ -1,10 +1,14 @@
 // A missed session stays on record when its volunteer applies again, and can still be corrected.
 import calls { Seen }
-import server/scenarios { TestClient }
-import ./applicants { Cast, book, record }
-import ./applications { application_to, applying }
+import tasks
+import test_tabs { css }
+import server/scenarios { TestClient, checkpoint, kill, start, wait }
+import ./answer_mail { news_for }
+import ./applicants { Cast, accepting, book, record }
+import ./applications { applying, applying_now }
 import ./main { play }
 import ./sessions { add_session, march, wait_until }
+import ./studies { post_study, set_pay }
 
 with scenarios
 
@@ -24,7 +28,121 @@ test "a session that was marked as missed by mistake can be corrected after I've
     vic.send(applying(rooms, [add_session(sam, rooms, 20)]))
     expect vic.send(Server.applications.mine()).map(it => it.standing.status) == [:waiting, :missed]
 
+    since = checkpoint()
     sam.send(marking(sam, rooms, 2, true))
-    expect application_to(vic, rooms).standing.status is :attended
+    expect vic.send(Server.applications.mine()).map(it => it.standing.status)
+      == [:attended, :canceled]
+    expect news_for("vic", since) == ["Your application to “Rooms” is canceled."]
+  })
+}
+
+test "the correction pays what that session paid, cancels a later booking, and can cause a clash"
+    with test_tabs {
+  play(() => {
+    Cast { rae, sam, vic, doors, rooms } = Cast()
+    book(sam, vic, rooms, add_session(sam, rooms, 2))
+    wait_until(4)
+    record(sam, vic, rooms, false)
+    set_pay(sam, rooms, 30.00)
+    twentieth = add_session(sam, rooms, 20)
+    book(sam, vic, rooms, twentieth)
+
+    (own, lab) = (vic.open_tab("/sessions"), sam.open_tab("/lab/{rooms}?tab=participants"))
+    expect own.texts(css(".to-come p")) == ["Sat, Mar 20 at 10:00 AM · Room 1 · $30"]
+    expect own.texts(css(".earlier p")) == ["Tue, Mar 2 at 10:00 AM · Room 1 · $20"]
+    expect own.texts(css(".study-rows .badge")) == ["Booked", "Missed"]
+    expect lab.texts(css("tbody .when")) == ["Tue, Mar 2 at 10:00 AM", "Sat, Mar 20 at 10:00 AM"]
+    expect lab.texts(css("tbody .badge")) == ["Missed", "Booked"]
+    expect lab.texts(css("tbody td:nth-child(6)")) == ["$20", "$30"]
+
+    book(rae, vic, doors, add_session(rae, doors, 10))
+    wait(10s)
+    since = checkpoint()
+    lab.click("vic came on Tue, Mar 2 at 10:00 AM")
+    expect lab.texts(css(".stats dd")) == ["0", "0", "1", "$20"]
+    own.reload()
+    expect own.texts(css(".stats dd")) == ["1", "$20", "1", "$20"]
+    expect own.texts(css(".earlier .badge")) == ["Canceled", "Took part"]
+    expect sam.send(Server.sessions.upcoming(rooms)).map(it => it.taken) == [0]
+    expect news_for("vic", since)
+      == ["Your booking for “Rooms” on 2027-03-20 at 10:00 is canceled."]
+    expect vic.send(applying_now(vic, rooms, [twentieth])) fails e
+      and e.message.contains("already taken part")
+    expect rae.open_tab("/lab/{doors}?tab=participants").texts(css("tbody .badge"))
+      == ["Booked", "Now clashes with another study"]
+  })
+}
+
+test "only one of two sessions can count, and that's so after a restart" with test_tabs {
+  play(() => {
+    Cast { sam, vic, .. } = Cast()
+    maze = post_study(sam, "Maze")
+    book(sam, vic, maze, add_session(sam, maze, 2))
+    wait_until(2)
+    record(sam, vic, maze, false)
+    book(sam, vic, maze, add_session(sam, maze, 5))
+    wait_until(6)
+    expect sam.send(marking(sam, maze, 2, true)) fails e
+      and e.message.contains("only take part once")
+    sam.send(marking(sam, maze, 5, false))
+    sam.send(marking(sam, maze, 2, true))
+
+    for has_restarted in [false, true] {
+      if has_restarted {
+        kill()
+        start([])
+      }
+
+      expect sam.send(marking(sam, maze, 5, true)) fails e
+        and e.message.contains("only take part once")
+      tab = vic.open_tab("/sessions")
+      expect tab.texts(css(".stats dd")) == ["0", "$0", "1", "$20"]
+      expect tab.texts(css(".earlier strong"))
+        == ["Fri, Mar 5 at 10:00 AM", "Tue, Mar 2 at 10:00 AM"]
+      expect tab.texts(css(".earlier .badge")) == ["Missed", "Took part"]
+    }
+  })
+}
+
+test "a correction that's sent along with an acceptance and another correction counts just once" {
+  play(() => {
+    Cast { sam, vic, rooms, .. } = Cast()
+    for day in [2, 3] {
+      book(sam, vic, rooms, add_session(sam, rooms, day))
+      wait_until(day)
+      record(sam, vic, rooms, false)
+    }
+
+    later = add_session(sam, rooms, 20)
+    vic.send(applying_now(vic, rooms, [later]))
+    all = [
+      marking(sam, rooms, 2, true),
+      marking(sam, rooms, 3, true),
+      accepting(vic, rooms, later),
+    ].map(call => sam.new_call(call))
+    simulate(only: [], () => {
+      replies = tasks.map_index(3, i => all[i].send())
+      expect replies[..2].count(reply => reply.contains("only take part once")) == 1
+      expect replies[2].status() == 200 or replies[2].contains("changed_elsewhere")
+      expect vic.send(Server.applications.mine()).map(it => it.standing.status)
+        == [:attended, :missed, :canceled]
+      expect sam.send(Server.sessions.upcoming(rooms))[0].taken == 0
+    })
+  })
+}
+
+test "only its researcher sees or corrects a session that has been set aside" {
+  play(() => {
+    Cast { rae, sam, vic, doors, rooms } = Cast()
+    book(sam, vic, rooms, add_session(sam, rooms, 2))
+    wait_until(2)
+    record(sam, vic, rooms, false)
+    vic.send(applying_now(vic, rooms, [add_session(sam, rooms, 20)]))
+    for other in [copy rae, vic] {
+      expect other.send(marking(sam, rooms, 2, true)) fails e and e.kind is :forbidden
+    }
+
+    expect rae.send(Server.applicants.list(doors)).is_empty()
+    expect rae.send(Server.applications.mine()).is_empty()
   })
 }

@@ -128,7 +128,7 @@ fn add_past_session(edit db: State, edit rng: random.Rng, id: Str) {
   } else if books(edit db, "vic", id, "{session.starts}", last_week) {
     // Rae may not have said yet who came, or may have corrected it.
     for _ in 0..rng.below(3) {
-      db.record_attendance(tx_of("rae"), seen(db, "vic", id), rng.below(3) == 0)
+      _ = db.record_attendance(tx_of("rae"), seen(db, "vic", id), rng.below(3) == 0)
     }
   }
 }

@@ -9,6 +9,12 @@ pub spec fn State.application_of(self, volunteer_id: Str, study_id: Str) -> Appl
   @applications.row((volunteer_id, study_id))
 }
 
+pub spec fn State.has_ended(self, volunteer_id: Str, study_id: Str, saved: Application) -> Bool {
+  any attempt: Int {
+    @ended.row((volunteer_id, study_id, attempt)) is some(row) and row == saved
+  }
+}
+
 // The visit that the volunteer is booked for or has made, if any.
 pub spec fn State.booking(self, volunteer_id: Str, study_id: Str) -> Visit? {
   @booked_visit(volunteer_id, study_id)
@@ -25,11 +31,11 @@ pub spec fn State.are_bookings_of(self, volunteer_id: Str, visits: [Visit]) -> B
 pub spec fn State.only_saves(self, before: State, key: (Text, Text), saved: Application) -> Bool {
   @applications.row(key) == saved
     and @applications.differs_only_at(before.applications, key)
-    and @only_changes_applications(before)
+    and identical(self, State { ..before, applications: @applications })
 }
 
 pub spec fn State.only_changes_applications(self, before: State) -> Bool {
-  identical(self, State { ..before, applications: @applications })
+  identical(self, State { ..before, applications: @applications, ended: @ended })
 }
 
 pub spec fn State.only_changes_shortlists(self, before: State) -> Bool {

@@ -51,8 +51,20 @@ fn only_allowed_moves(before: State, after: State, tx: Tx) -> Bool {
 
     previous = old_row else return by is :volunteer and changed.status is :waiting
     has_begun = before.has_begun(study_id, previous, tx.now)
+    if changed.status is not :waiting and changed.attempt != previous.attempt {
+      return by is :researcher
+        and is_corrected(before.ended.get((volunteer_id, study_id, changed.attempt)), changed)
+        and not (previous.status is :attended or (previous.status is :accepted and has_begun))
+    }
+
     may_move(by, previous.status, changed.status, has_begun) and keeps_terms(previous, changed)
   })
+}
+
+fn is_corrected(earlier: Application?, changed: Application?) -> Bool {
+  earlier is some(missed)
+    and missed.status is :missed
+    and changed == Application { ..missed, status: :attended }
 }
 
 fn State.is_study_of(self, study_id: Str, tx: Tx) -> Bool {
@@ -73,6 +85,43 @@ fn keeps_terms(previous: Application, changed: Application) -> Bool {
   changed.status is :waiting
     or ((changed.offered, changed.pay) == (previous.offered, previous.pay)
       and (changed.status is :accepted or changed.session_id == previous.session_id))
+}
+
+// ## The record
+
+fn keeps_the_record(before: State, after: State, now: Moment) -> Bool {
+  are_kept = after.applications.all_changes(before.applications, (key, old_row, new_row) => {
+    previous = old_row else return true
+    is_on_record = previous.status is :attended | :missed
+      or (previous.status is :accepted and before.has_begun(key.1, previous, now))
+    is_marked = new_row is some(changed)
+      and changed.status is :attended | :missed
+      and changed == Application { ..previous, status: changed.status }
+    is_set_aside =
+      after.ended.get((key.0, key.1, previous.attempt)) is some(aside) and aside == previous
+    not is_on_record or is_marked or is_set_aside
+  })
+
+  are_kept and after.ended.all_changes(before.ended, (key, old_row, new_row) => {
+    previous = old_row else return true
+    new_row is none and is_corrected(previous, after.applications.get((key.0, key.1)))
+  })
+}
+
+// Each new row in `ended` is the application that another has just displaced. If that was waiting
+// or booked, it has been canceled. `only_allowed_moves` says who may displace it.
+fn only_displaced_are_ended(before: State, after: State) -> Bool {
+  after.ended.all_changes(before.ended, ((volunteer_id, study_id, attempt), _, new_row) => {
+    aside = new_row else return true
+    previous = before.applications.get((volunteer_id, study_id)) else return false
+    current = after.applications.get((volunteer_id, study_id)) else return false
+    is_canceled = previous.status is :waiting | :accepted
+      and current.status is :attended
+      and aside == Application { ..previous, status: :canceled, reply: aside.reply }
+    attempt == previous.attempt
+      and attempt != current.attempt
+      and (aside == previous or is_canceled)
+  })
 }
 
 // ## Acceptances

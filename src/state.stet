@@ -4,6 +4,7 @@ part access
 part answering
 part applying
 part calendar
+part correcting
 part facts
 part rules
 part visits
@@ -18,7 +19,9 @@ import server/store
 import /share/money { Money }
 import ./planning/clash { Visit }
 import ./roles { Role }
-import ./rows/application { Application, ApplicationIndexes, Party, Status, may_move }
+import ./rows/application {
+  Application, ApplicationIndexes, Ended, EndedIndexes, Party, Status, may_move,
+}
 import ./rows/session { Session }
 import ./rows/study { Note, Study }
 
@@ -39,6 +42,10 @@ pub type State {
   // only get them through access.stet.
   applications: store.Table<(Text, Text), Application, store.InMemory, ApplicationIndexes> =
     store.Table(),
+
+  // A missed session moves here when its volunteer applies again. If it's corrected to "came", it
+  // changes places with their application, so the one that counts is always in the table above.
+  ended: store.Table<(Text, Text, Int), Ended, store.InMemory, EndedIndexes> = store.Table(),
 }
 
 pub State is store.Tables
@@ -63,7 +70,7 @@ pub State is saved_state.Stored {
   // shows that no mutation can break its rule. rules.stet spells them out.
   fn rules(before: State, after: State, edit tx: Tx) {
     // A new table won't compile until it's listed here.
-    State { names, studies: _, sessions: _, shortlists, applications: _ } = after
+    State { names, studies: _, sessions: _, shortlists, applications: _, ended: _ } = after
 
     only_own_name = names.all_changes(before.names, (member_id, _, _) => member_id == tx.user_id)
     tx.guard_rule(
@@ -101,6 +108,18 @@ pub State is saved_state.Stored {
       only_allowed_moves(before, after, tx),
     )
     proved require kept_moves
+
+    kept_record = tx.keeps_rule(
+      "a session that has begun stays on its volunteer's record, with its date and pay",
+      keeps_the_record(before, after, tx.now),
+    )
+    proved require kept_record
+
+    kept_ended = tx.keeps_rule(
+      "an application is only set aside by applying again, or by correcting another to came",
+      only_displaced_are_ended(before, after),
+    )
+    proved require kept_ended
 
     kept_order = tx.keeps_rule(
       "no acceptance puts a spoiler on or before the day of a study that it spoils",

@@ -117,6 +117,48 @@ test "a session that has begun stays on a volunteer's record" {
   expect not is_allowed("xia", :volunteer, db => db.applications.remove(("xia", "doors")))
 }
 
+test "a missed session is set aside, just as it was, when its volunteer applies again" {
+  var before = sample_state()
+  missed = application(:missed, "4")
+  before.applications.put(("xia", "doors"), missed)
+  aside = each(none, some(missed), some(Application { ..missed, pay: 1.00 }))
+  expect is_allowed_from(before, "xia", :volunteer, db => {
+    db.applications.put(("xia", "doors"), Application { ..application(:waiting), attempt: 2 })
+    if aside is some(row) { db.ended.put(("xia", "doors", 1), row) }
+  }) == (aside == missed)
+}
+
+// Xia missed the 3rd, and this is their second application.
+fn with_second_try(second: Application) -> State {
+  var sample = sample_state()
+  sample.ended.put(("xia", "doors", 1), application(:missed, "3"))
+  sample.applications.put(("xia", "doors"), Application { ..second, attempt: 2 })
+  sample
+}
+
+test "nobody removes, changes or makes up a session that has been set aside" {
+  (before, user_id) = (with_second_try(application(:waiting)), each("xia", "rae"))
+  expect not is_allowed_from(before, user_id, :admin, db => db.ended.remove(("xia", "doors", 1)))
+  key = ("xia", "doors", each(1, 2, 3))
+  expect not is_allowed_from(
+    before,
+    user_id,
+    :admin,
+    db => db.ended.put(key, application(:missed, "4")),
+  )
+}
+
+test "only its researcher corrects one to came, at its own pay, unless a later session has begun" {
+  (user_id, later_id) = (each("rae", "xia"), each("4", "12"))
+  pay: Money = each(20.00, 1.00)
+  later = Application { ..application(:accepted, later_id), attempt: 2 }
+  expect is_allowed_from(with_second_try(later), user_id, :admin, db => {
+    db.ended.remove(("xia", "doors", 1))
+    db.ended.put(("xia", "doors", 2), Application { ..later, status: :canceled })
+    db.applications.put(("xia", "doors"), Application { ..application(:attended, "3"), pay })
+  }) == (user_id == "rae" and later_id == "12" and pay == 20.00)
+}
+
 test "an acceptance is for a date that was offered, is still to come and has a place" {
   expect not may_save("rae", "vic", application(:accepted, each("4", "12", "unknown")))
   expect not is_allowed("rae", :researcher, db => {

@@ -1,5 +1,6 @@
 import test_tabs { css }
 import server/scenarios { TestClient }
+import /share/money { Money }
 import ./account { joined, signed_in }
 import ./applicants { accepting }
 import ./applications { applying }
@@ -20,9 +21,17 @@ pub fn post_study(by: TestClient, title: Str, spoilers: List<Text> = []) -> Text
   by.send(Server.studies.post(study_details(title, spoilers)))
 }
 
-pub fn name_spoilers(by: TestClient, id: Str, spoilers: List<Text>) {
+pub fn edit_study(by: TestClient, id: Str, change: fn(Details) -> Details) {
   saved = by.send(Server.studies.one(id)).details
-  _ = by.send(Server.studies.revise(id, Edit.of(saved, Details { ..saved, spoilers })))
+  _ = by.send(Server.studies.revise(id, Edit.of(saved, change(saved))))
+}
+
+pub fn name_spoilers(by: TestClient, id: Str, spoilers: List<Text>) {
+  edit_study(by, id, saved => Details { ..saved, spoilers })
+}
+
+pub fn set_pay(by: TestClient, id: Str, pay: Money) {
+  edit_study(by, id, saved => Details { ..saved, pay })
 }
 
 test "a volunteer can't post a study" with scenarios {

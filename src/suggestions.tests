@@ -124,7 +124,7 @@ fn without_bookings(db: State, ids: [Text]) -> State {
     if visit.starts > today() {
       after.withdraw(tx_of("vic"), booking)
     } else {
-      after.record_attendance(tx_of("rae"), booking, false)
+      _ = after.record_attendance(tx_of("rae"), booking, false)
     }
   }
 

@@ -37,13 +37,17 @@ fn is_to_come(application: OwnApplication) -> Bool {
   application.standing.status is :accepted and not application.has_begun
 }
 
+fn key_of(application: OwnApplication) -> Text {
+  "{application.standing.study_id} {application.standing.attempt}"
+}
+
 view Group(heading: Str, applications: [OwnApplication], ...div) {
   if applications.is_empty() { return }
 
   <div class="stack" ...>
     <h2>{heading}</h2>
     <ul class="study-rows">
-      for application in applications key application.standing.study_id {
+      for application in applications key key_of(application) {
         <li class="card">
           <Pattern topic={application.study.topic} class="swatch"/>
           <div class="grow">

@@ -21,9 +21,14 @@ data Line {
 
 Line is fields.Fields
 
+// Someone who missed a session and applied again has a line for each.
+fn id_of(applicant: Applicant) -> Text {
+  "{applicant.standing.volunteer_id} {applicant.standing.attempt}"
+}
+
 fn line_for(applicant: Applicant) -> Line {
   Line {
-    id: applicant.standing.volunteer_id,
+    id: id_of(applicant),
     name: applicant.name,
     email: applicant.email,
     session: applicant.booked.map(slot => slot.day.at(slot.time)),
@@ -48,14 +53,14 @@ pub view ParticipantTable(answered: List<Applicant>) {
 
   <DataTable table={@table} label="Participants" empty="You haven't accepted anyone yet.">
     view cell(line, field) {
-      applicant = answered.first_where(it => it.standing.volunteer_id == line.id) else return
+      applicant = answered.first_where(it => id_of(it) == line.id) else return
       match field {
         "session" => if applicant.booked is some(slot) {
           <span class="when">{wording.slot(slot)}</span>
         }
         "status" => <Status applicant={applicant}/>
         "pay" => "{wording.pay(line.pay)}"
-        "actions" => <Actions applicant={applicant}/>
+        "actions" => <Actions applicant={applicant} when={which_session(applicant, answered)}/>
         else => "{@table.cell_text(line, field)}"
       }
     }
@@ -71,7 +76,14 @@ view Status(applicant: Applicant) {
   }
 }
 
-view Actions(applicant: Applicant) {
+// Ends a button's label, to tell apart one person's lines.
+fn which_session(applicant: Applicant, all: [Applicant]) -> Text {
+  slot = applicant.booked else return ""
+  lines = all.count(it => it.standing.volunteer_id == applicant.standing.volunteer_id)
+  if lines > 1 { " on {wording.slot(slot)}" } else { "" }
+}
+
+view Actions(applicant: Applicant, when: Str) {
   live decision = calls.deciding_on(applicant.standing)
   live status = applicant.standing.status
 
@@ -81,10 +93,10 @@ view Actions(applicant: Applicant) {
     return
   }
 
-  <div class="segmented" role="group" aria-label="Did {applicant.name} come?">
+  <div class="segmented" role="group" aria-label="Did {applicant.name} come{when}?">
     <button
       class="small"
-      aria-label="{applicant.name} came"
+      aria-label="{applicant.name} came{when}"
       aria-pressed={@status is :attended}
       on.click={await Server.applicants.record_attendance(@decision.seen, true)}
     >
@@ -92,7 +104,7 @@ view Actions(applicant: Applicant) {
     </button>
     <button
       class="small"
-      aria-label="{applicant.name} missed it"
+      aria-label="{applicant.name} missed it{when}"
       aria-pressed={@status is :missed}
       on.click={await Server.applicants.record_attendance(@decision.seen, false)}
     >

@@ -32,6 +32,17 @@ pub ApplicationIndexes is store.Indexes<(Text, Text), Application> {
   }
 }
 
+// An application that has made way for another to the same study. It spoils nothing and pays
+// nothing.
+pub type Ended = Application where it.status is :missed | :declined | :withdrawn | :canceled
+
+pub data EndedIndexes { study: store.Index<Text> }
+
+// Its key is its volunteer, its study and its attempt.
+pub EndedIndexes is store.Indexes<(Text, Text, Int), Ended> {
+  fn add_keys(edit self, key: (Text, Text, Int), _row: Ended) { @study.add(key.1) }
+}
+
 pub type Party = volunteer | researcher
 
 // Who may take an application from one status to another. `has_begun` is about its session.
