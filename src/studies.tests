@@ -30,6 +30,10 @@ pub fn name_spoilers(by: TestClient, id: Str, spoilers: List<Text>) {
   edit_study(by, id, saved => Details { ..saved, spoilers })
 }
 
+pub fn set_minutes(by: TestClient, id: Str, minutes: Int) {
+  edit_study(by, id, saved => Details { ..saved, minutes })
+}
+
 pub fn set_pay(by: TestClient, id: Str, pay: Money) {
   edit_study(by, id, saved => Details { ..saved, pay })
 }
