@@ -7,28 +7,31 @@ import ./account { joined }
 import ./applicants { Applicant }
 import ./main { play }
 import ./rows/application { Status }
+import ./rows/study { Details }
 import ./sessions { add_session }
 import ./state { Offer }
-import ./studies { post_study, researcher }
+import ./studies { post_study, researcher, set_minutes }
 import ./board
 import ./applications
 
 with scenarios
 
-type Move = apply | withdraw | accept | turn_down | came | missed | wait
+type Move = apply | withdraw | accept | turn_down | came | missed | wait | set_minutes(Int)
 
-// `line` is the application that the move was about. The lists are the researcher's.
+// `line` is the application that the move was about. `details` are the study's as they were before
+// it, and the lists are the researcher's.
 data Step {
   move: Move,
   line: Applicant?,
   was_saved: Bool,
+  details: Details,
   before: List<Applicant>,
   after: List<Applicant>,
 }
 
 data Lab { rae: TestClient, volunteers: List<TestClient>, study: Text }
 
-// There's a session every two hours, and each lasts for one.
+// There's a session every two hours.
 fn Lab.new() -> Lab {
   rae = researcher("rae")
   study = post_study(rae, "Doors")
@@ -48,24 +51,26 @@ fn Lab.volunteer(self, line: Applicant) -> TestClient { @volunteers[Int(line.nam
 // Came is rare, since nothing much can follow it.
 const moves: List<Move> = [
   :apply, :apply, :apply, :accept, :accept, :accept, :wait, :wait, :wait, :missed, :missed, :missed,
-  :came, :withdraw, :turn_down,
+  :came, :withdraw, :turn_down, :set_minutes(40), :set_minutes(100),
 ]
 
 fn Lab.take_a_step(self, edit rng: random.Rng) -> Step {
   (move, before) = (moves[rng.below(moves.size)], @lines())
   likely = before.filter(it => if move is :came | :missed { it.has_begun } else { is_live(it) })
   line = likely.get(rng.below(max(1, likely.size))).map(it => copy it)
+  details = @rae.send(Server.studies.one(@study)).details
   was_saved = @make(move, line, edit rng) catch e {
     expect e.kind is :invalid
     false
   }
 
-  Step { move, line, was_saved, before, after: @lines() }
+  Step { move, line, was_saved, details, before, after: @lines() }
 }
 
 fn Lab.make(self, move: Move, line: Applicant?, edit rng: random.Rng) -> Bool {
   match (move, line) {
     (:wait, _) => wait(1m * (30 + 30 * rng.below(3)))
+    (:set_minutes(minutes), _) => set_minutes(@rae, @study, minutes)
     (:apply, _) => {
       volunteer = @volunteers[rng.below(2)]
       page = volunteer.send(Server.board.study(@study))
@@ -148,5 +153,16 @@ test "a correction is only refused while another session has begun and isn't mar
           .map(it => it.standing.status)
         == [if is_canceled { :canceled } else { was.standing.status }]
     }
+  })
+}
+
+test "a study can be made longer just when everyone has left, or would have by now" (seed: u64) {
+  set_time_limit(2m)
+  check_each_step(seed, (_, step) => {
+    :set_minutes(minutes) = step.move else return
+    has_left = step.before.filter(is_live).all(
+      line => line.booked is some(slot) and slot.day.at(slot.time) + 1m * minutes <= Clock.now()
+    )
+    expect step.was_saved == (minutes <= step.details.minutes or has_left)
   })
 }

@@ -13,6 +13,17 @@ fn only_own_studies(before: State, after: State, tx: Tx) -> Bool {
   })
 }
 
+fn keeps_agreed_lengths(before: State, after: State, now: Moment) -> Bool {
+  after.studies.all_changes(before.studies, (id, old_study, new_study) => {
+    (some(previous), some(changed)) = (old_study, new_study) else return true
+    changed.details.minutes <= previous.details.minutes
+      or after.applications.all_with_key(it => it.study, id).keys().all(key => {
+        is_over = after.booked_visit(key.0, id).map(visit => visit.ends <= now) else true
+        after.applications.get(key)?.status != :waiting and is_over
+      })
+  })
+}
+
 fn only_own_sessions(before: State, after: State, tx: Tx) -> Bool {
   after.sessions.all_changes(before.sessions, ((study_id, _), old_session, new_session) => {
     changed = new_session else return false

@@ -91,6 +91,12 @@ pub State is saved_state.Stored {
     )
     proved require kept_studies
 
+    kept_lengths = tx.keeps_rule(
+      "a study is never made longer than those who are waiting or still to finish agreed to",
+      keeps_agreed_lengths(before, after, tx.now),
+    )
+    proved require kept_lengths
+
     kept_sessions = tx.keeps_rule(
       "a session is only changed by its researcher, before it begins, and is never moved",
       only_own_sessions(before, after, tx),

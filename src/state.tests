@@ -1,5 +1,6 @@
 // These tests break each rule in `State.rules` on purpose. The mutations never do, so nothing else
 // would notice if a rule were weakened or removed.
+import ./rows/study { Details }
 import ./sessions { at_hour, march }
 import ./studies { study_details }
 
@@ -76,6 +77,25 @@ test "a study is only changed by its researcher or closed by an admin, and is ne
   closed = Study { ..study_of("rae"), is_open: false }
   expect is_allowed("ada", :admin, db => db.studies.put("doors", closed))
   expect not is_allowed("sam", :researcher, db => db.studies.put("doors", closed))
+}
+
+test "a study is never made longer than those who are waiting or still to finish agreed to" {
+  (status, minutes) = (each(Status.all), each(59, 60, 120, 121))
+
+  // The session began two hours ago.
+  var before = State {}
+  before.studies.put("doors", study_of("rae"))
+  before.sessions.put(("doors", "5"), session_on(5))
+  before.applications.put(("vic", "doors"), application(status, "5"))
+  changed = Study { ..study_of("rae"), details: Details { ..study_details("A study"), minutes } }
+  longest = match status {
+    :waiting => 60
+    :accepted | :attended => 120
+    else => 480
+  }
+
+  expect is_allowed_from(before, "rae", :researcher, db => db.studies.put("doors", changed))
+    == (minutes <= longest)
 }
 
 test "a session is only changed by its researcher, before it begins, and is never moved" {
