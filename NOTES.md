@@ -4,7 +4,6 @@ A study that gives away the trick of another *spoils* it, and is its *spoiler*. 
 
 ## Open questions
 The rules below permit each of these harms, and each has been tried. Settle the first three before a release.
-2. **May a study's length change after people have applied?** I can apply for 60 minutes at $20, and be booked for 480 at $20 with no word of the change. A longer session can also come to overlap another of my bookings, which is only flagged. The alternatives are to refuse that edit, or to ask its volunteers again.
 3. **May a researcher find out just which studies an applicant is booked for?** It's settled that they may guess. But naming one spoiler at a time tells them for certain, for any study up to the applicant's last offered date, and nobody is told. The alternative is to limit or log edits to a study that has applicants.
 4. **Should a clash still show once someone has taken part?** Pressing Came removes "Now clashes with another study", so a researcher may use spoiled results. Keeping it would extend question 3 to past participants.
 5. **Should dates be warned of in combination?** Two applications can each have no warning, and cost me a third study once both are accepted. And My plan doesn't warn of the dates that I've offered to a study on a loop. README.md lists these limits. The alternative is more warnings, many of which wouldn't come true.
@@ -38,11 +37,13 @@ The rules below permit each of these harms, and each has been tried. Settle the 
 - I'm only accepted for a date that I offered, that hasn't begun and that isn't canceled.
 - No session has more people than places.
 - I'm never accepted for two sessions at the same time, and I take part in a study at most once.
+- I'm never booked for longer than I agreed to when I applied.
 - I'm owed the pay that was shown when I last applied or changed my dates.
 
 ## Other rules
 - Spoiling isn't passed on. If A spoils B and B spoils C, then A doesn't spoil C unless C names it.
 - A researcher may name a spoiler after people are booked. The edit is saved and no booking is canceled, and the volunteer and the researchers are shown that it clashes.
+- A study can't be made longer while anyone is waiting for it, or is booked for or came to a session that wouldn't yet have ended at the new length. The refusal says why, and none of that edit is saved. It can always be shortened.
 - A researcher learns which of an applicant's offered dates can't be booked, and whether a booking has come to clash, but is never told the other study or its date. They may be able to guess it.
 - A session that has begun counts as done until its researcher marks it as missed, and then it spoils nobody. If they correct that to "came", it counts again, even if it then clashes with a booking that was made meanwhile.
 - Anyone, even a researcher, may volunteer for any study but their own.

@@ -19,7 +19,9 @@ test "each route keeps users apart" with scenarios {
     :shared("/_calls/account/join"),
     :shared("/_calls/reset/*"),
     :shared("/_calls/board/*"),
-    :shared_input("POST /_calls/applications/apply", "study_id"),
+    // Anyone may apply for the dates of any study.
+    :shared_input("POST /_calls/applications/apply", "terms"),
+    :shared_input("POST /_calls/applications/apply", "session_ids"),
     :shared_input("POST /_calls/shortlist/set", "study_id"),
     // A researcher may name anyone's study as a spoiler.
     :shared_reply("/_calls/studies/spoiler_choices"),

@@ -2,6 +2,7 @@
 import calls { Edit }
 import server/backend { Now, Tx, User }
 import ./account
+import ./planning/clash { Visit }
 import ./rows/study { Details, Study }
 import ./state { State }
 
@@ -54,12 +55,39 @@ export mutation post(user: User, edit db: State, edit tx: Tx, details: Details) 
   id
 }
 
-export mutation revise(user: User, edit db: State, id: Text, change: Edit<Details>) -> Details {
+export mutation revise(
+  user: User,
+  edit db: State,
+  edit tx: Tx,
+  id: Text,
+  change: Edit<Details>,
+) -> Details {
   var study = db.own_study(user, id)
+  old_minutes = study.details.minutes
   study.details = change.over(study.details)
   check_spoilers(db, id, study.details.spoilers)
+  if study.details.minutes > old_minutes { check_longer(user, db, tx.now, id, study) }
   db.studies.put(id, study)
   study.details
+}
+
+// Those who have applied agreed to the old length, and their other bookings were fitted around it.
+fn check_longer(user: User, db: State, now: Moment, id: Str, longer: Study) {
+  for (_, saved) in db.applicants(user, id) {
+    if saved.status is :waiting {
+      fail calls.invalid(
+        "It can't be made longer while anyone is waiting for an answer, since they applied for the shorter time."
+      )
+    }
+
+    if saved.status is :accepted | :attended
+        and db.session_of(id, saved) is some(session)
+        and now < Visit(id, longer, session).ends {
+      fail calls.invalid(
+        "It can't be made that long while anyone has a session that wouldn't have ended yet, since they applied for the shorter time."
+      )
+    }
+  }
 }
 
 fn check_spoilers(db: State, id: Str, spoilers: [Text]) {

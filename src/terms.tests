@@ -4,7 +4,6 @@ import server/scenarios { TestClient }
 import ./applicants { Cast, accepting, record }
 import ./applications { applying }
 import ./main { play }
-import ./rows/study { Details }
 import ./sessions { add_session, wait_until }
 import ./studies { post_study, set_minutes }
 
