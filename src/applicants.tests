@@ -5,7 +5,7 @@ import ./account { joined, signed_in }
 import ./applications { Terms, application_to, applying, applying_now, withdraw_from }
 import ./main { play }
 import ./rows/study { Details }
-import ./sessions { add_session }
+import ./sessions { add_session, wait_until }
 import ./state { Offer }
 import ./studies { name_spoilers, post_study, researcher, study_details }
 
@@ -280,5 +280,35 @@ test "naming a spoiler after both are booked cancels nothing, and tells all thre
     expect vic.open_tab("/studies/{hands}")
       .screen()
       .contains("Too late: your Mar 4 session of “Rooms” spoils it.")
+  })
+}
+
+test "the clash still shows on those who came, for as long as both sessions count"
+    with scenarios, test_tabs {
+  play(() => {
+    Cast { rae, sam, vic, doors, .. } = Cast()
+    maze = post_study(sam, "Maze")
+    book(sam, vic, maze, add_session(sam, maze, 2))
+    book(rae, vic, doors, add_session(rae, doors, 3))
+    wait_until(4)
+    tabs = [
+      sam.open_tab("/lab/{maze}?tab=participants"),
+      rae.open_tab("/lab/{doors}?tab=participants"),
+    ]
+    for tab in tabs {
+      tab.click("vic came")
+      expect tab.texts(css("tbody .badge")) == ["Took part"]
+    }
+
+    name_spoilers(rae, doors, [maze])
+    for tab in tabs {
+      tab.reload()
+      expect tab.texts(css("tbody .badge")) == ["Took part", "Now clashes with another study"]
+    }
+
+    expect not tabs[0].screen().contains("Doors") and not tabs[1].screen().contains("Maze")
+    tabs[0].click("vic missed it")
+    tabs[1].reload()
+    expect tabs.map(tab => tab.texts(css("tbody .badge")).join(", ")) == ["Missed", "Took part"]
   })
 }
