@@ -29,8 +29,23 @@ pub data Applicant {
   has_clash: Bool,
 }
 
+// A session that spoiling puts in the wrong order always has the mark. An overlap only matters
+// until they've come.
+spec fn Applicant.is_marked_truly(self, db: State) -> Bool {
+  is_out_of_order = db.is_out_of_order(@standing.volunteer_id, @standing.study_id)
+  match @standing.status {
+    :attended => @has_clash == is_out_of_order
+    :accepted => @has_clash or not is_out_of_order
+    else => not @has_clash
+  }
+}
+
 // Whoever applied first comes first. Someone who missed a session and applied again is here twice.
 export query list(user: User, db: State, now: Now, study_id: Text) -> List<Applicant> {
+  claim if succeeds {
+    every applicant in result { applicant.is_marked_truly(db) }
+  }
+
   (db.applicants(user, study_id) + db.ended_applicants(user, study_id))
     .map(
       ((volunteer_id, saved)) => shown(

@@ -63,6 +63,18 @@ pub spec fn State.is_free_for(self, volunteer_id: Str, wanted: Visit) -> Bool {
   }
 }
 
+// Whether, of this study and another that the volunteer is booked for or has done, the spoiler is
+// on or before the day of the one that it spoils.
+pub spec fn State.is_out_of_order(self, volunteer_id: Str, study_id: Str) -> Bool {
+  own = @booking(volunteer_id, study_id) else return false
+  any other_id: Text {
+    other_id != study_id
+      and @booking(volunteer_id, other_id) is some(other)
+      and ((own.spoilers.has(other_id) and other.day <= own.day)
+        or (other.spoilers.has(study_id) and own.day <= other.day))
+  }
+}
+
 // Whether it's an open date that the volunteer is free for.
 pub spec fn State.suits(
   self,
