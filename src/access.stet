@@ -97,13 +97,15 @@ pub fn State.own_applications(self, user: User) -> List<(Text, Application)> {
 pub fn State.own_ended_applications(self, user: User) -> List<(Text, Application)> {
   claim every (id, saved) in result { @has_ended(user.id, id, saved) }
 
-  @ended.all().under(user.id).to_list().map(((key, saved)) => (key.1, saved))
+  rows = @ended.all().under(user.id).to_list()
+  prove every (key, saved) in rows { @ended.row((user.id, key.1, key.2)) == saved }
+  rows.map(((key, saved)) => (key.1, saved))
 }
 
 pub fn State.own_visits(self, user: User) -> List<Visit> {
   claim @are_bookings_of(user.id, result)
 
-  @applications.all().under(user.id).keys().filter_map(key => @booked_visit(user.id, key.1))
+  @visits_of(user.id)
 }
 
 pub fn State.own_conflict(self, user: User, study_id: Str, session: Session, now: Moment) -> Text? {
@@ -160,7 +162,7 @@ pub fn State.applicant(self, user: User, study_id: Str, volunteer_id: Str) -> Ap
   @applications.get((volunteer_id, study_id)) else fail calls.not_found("They haven't applied.")
 }
 
-// This is all that a researcher learns of an applicant's other studies.
+// This and the next are all that a researcher learns of an applicant's other studies.
 pub fn State.applicant_clashes(self, user: User, standing: Standing, session: Session) -> Bool {
   // They can't ask it of someone who hasn't applied to them.
   claim if succeeds {
@@ -172,6 +174,16 @@ pub fn State.applicant_clashes(self, user: User, standing: Standing, session: Se
 
   _ = @applicant(user, standing.study_id, standing.volunteer_id)
   @first_clash(standing.volunteer_id, @visit_to(standing.study_id, session)) is not none
+}
+
+pub fn State.applicant_is_out_of_order(self, user: User, standing: Standing) -> Bool {
+  claim if succeeds {
+    @is_researcher_of(user, standing.study_id)
+      and result == @is_out_of_order(standing.volunteer_id, standing.study_id)
+  }
+
+  _ = @applicant(user, standing.study_id, standing.volunteer_id)
+  @spoils_or_is_spoiled(standing.volunteer_id, standing.study_id)
 }
 
 fn State.application_to_answer(self, tx: Tx, seen: Seen<Standing>) -> Application {

@@ -25,7 +25,7 @@ pub data Applicant {
   offered: List<OfferedDate>,
   booked: Slot?,
   has_begun: Bool,
-  // A booking can come to clash with another, if a researcher edits their study afterward.
+  // A session can come to clash with another, if a spoiler is named or a "missed" is corrected.
   has_clash: Bool,
 }
 
@@ -74,9 +74,12 @@ fn shown(user: User, db: State, now: Moment, standing: Standing, saved: Applicat
     },
     booked: booked_slot(db, standing.study_id, saved),
     has_begun: db.has_begun(standing.study_id, saved, now),
-    has_clash: saved.status is :accepted
-      and db.session_of(standing.study_id, saved) is some(session)
-      and db.applicant_clashes(user, standing, session),
+    has_clash: match saved.status {
+      :accepted => db.session_of(standing.study_id, saved) is some(session)
+        and db.applicant_clashes(user, standing, session)
+      :attended => db.applicant_is_out_of_order(user, standing)
+      else => false
+    },
   }
 }
 

@@ -7,7 +7,7 @@ import ./main { play }
 import ./rows/study { Details }
 import ./sessions { add_session, wait_until }
 import ./state { Offer }
-import ./studies { name_spoilers, post_study, researcher, study_details }
+import ./studies { name_spoilers, post_study, researcher, set_minutes, study_details }
 
 // The call that accepts the volunteer's application as it stands now.
 pub fn accepting(volunteer: TestClient, study_id: Str, session_id: Str) -> calls.ExportCall<()> {
@@ -310,5 +310,21 @@ test "the clash still shows on those who came, for as long as both sessions coun
     tabs[0].click("vic missed it")
     tabs[1].reload()
     expect tabs.map(tab => tab.texts(css("tbody .badge")).join(", ")) == ["Missed", "Took part"]
+  })
+}
+
+test "those who came aren't marked for an overlap, but are for a spoiler beside it" with scenarios {
+  play(() => {
+    Cast { rae, sam, vic, doors, .. } = Cast()
+    (maze, hands) = (post_study(sam, "Maze"), post_study(sam, "Hands"))
+    book(sam, vic, maze, add_session(sam, maze, 1, hour: 10))
+    book(rae, vic, doors, add_session(rae, doors, 1, hour: 11))
+    book(sam, vic, hands, add_session(sam, hands, 1, hour: 14))
+    wait_until(2)
+    record(rae, vic, doors, true)
+    set_minutes(sam, maze, 90)
+    expect not rae.send(Server.applicants.list(doors))[0].has_clash
+    name_spoilers(rae, doors, [hands])
+    expect rae.send(Server.applicants.list(doors))[0].has_clash
   })
 }

@@ -31,6 +31,15 @@ fn State.booked_visit(self, volunteer_id: Str, study_id: Str) -> Visit? {
   Visit(study_id, try @studies.get(study_id), session)
 }
 
+fn State.visits_of(self, volunteer_id: Str) -> List<Visit> {
+  claim @are_bookings_of(volunteer_id, result)
+
+  @applications.all()
+    .under(volunteer_id)
+    .keys()
+    .filter_map(key => @booked_visit(volunteer_id, key.1))
+}
+
 pub fn State.visit_to(self, study_id: Str, session: Session) -> Visit {
   Visit(study_id, @study(study_id), session)
 }
@@ -48,6 +57,16 @@ fn State.first_clash(self, volunteer_id: Str, wanted: Visit) -> Visit? {
   }
 
   none
+}
+
+// Whether the volunteer's session of this study spoils another of theirs, or is spoiled by one.
+fn State.spoils_or_is_spoiled(self, volunteer_id: Str, study_id: Str) -> Bool {
+  claim result == @is_out_of_order(volunteer_id, study_id)
+
+  own = @booked_visit(volunteer_id, study_id) else return false
+  @visits_of(volunteer_id).any(
+    other => other.study_id != study_id and own.clash_with(other) is some(:too_late | :too_early)
+  )
 }
 
 // Tells a volunteer why they can't go to this session, if one of their other studies is in the way.
