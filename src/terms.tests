@@ -1,11 +1,12 @@
 // A volunteer keeps the length and the pay that they agreed to.
 import test_tabs { css }
 import server/scenarios { TestClient }
+import ./account { joined }
 import ./applicants { Cast, accepting, record }
-import ./applications { applying }
+import ./applications { applying, applying_now, withdraw_from }
 import ./main { play }
 import ./sessions { add_session, wait_until }
-import ./studies { post_study, set_minutes }
+import ./studies { post_study, set_minutes, set_pay }
 
 with scenarios, test_tabs
 
@@ -33,4 +34,36 @@ test "a study isn't made longer while anyone is waiting for it, booked for it or
     set_minutes(sam, maze, 90)
     expect sam.send(Server.studies.one(maze)).details.minutes == 90
   })
+}
+
+test "saving my dates keeps my place and the higher pay, and applying again starts afresh" {
+  play(() => {
+    (Cast { sam, vic, .. }, wen) = (Cast(), joined("wen"))
+    maze = post_study(sam, "Maze")
+    (early, late) = (add_session(sam, maze, 2), add_session(sam, maze, 3))
+    for volunteer in [copy vic, copy wen] { volunteer.send(applying(maze, [early])) }
+
+    set_pay(sam, maze, 5.00)
+    vic.send(applying_now(vic, maze, [late]))
+    expect queue(sam, maze) == ["vic", "Their pay: $20", "wen", "Their pay: $20"]
+    expect own_pay(vic, maze) == ["Your pay: $20"]
+
+    set_pay(sam, maze, 25.00)
+    vic.send(applying_now(vic, maze, [late]))
+    expect queue(sam, maze) == ["vic", "Their pay: $25", "wen", "Their pay: $20"]
+    expect own_pay(vic, maze) == ["Your pay: $25"] and own_pay(wen, maze) == ["Your pay: $20"]
+
+    set_pay(sam, maze, 5.00)
+    withdraw_from(vic, maze)
+    vic.send(applying_now(vic, maze, [late]))
+    expect queue(sam, maze) == ["wen", "Their pay: $20", "vic", "Their pay: $5"]
+  })
+}
+
+fn queue(by: TestClient, study_id: Str) -> List<Text> {
+  by.open_tab("/lab/{study_id}").texts(css(".applicant h3, .applicant .agreed-pay"))
+}
+
+fn own_pay(volunteer: TestClient, study_id: Str) -> List<Text> {
+  volunteer.open_tab("/studies/{study_id}").texts(css(".agreed-pay"))
 }
