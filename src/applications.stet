@@ -96,12 +96,13 @@ export mutation apply(edit db: State, edit tx: Tx, terms: Seen<Terms>, offer: Of
       and (study.details.pay, study.details.minutes, study.details.place)
         == (terms.value.pay, terms.value.minutes, terms.value.place))
 
-  // They're owed the pay that they were shown.
+  // They're owed the pay that they were shown, or more if they were already waiting for more.
   claim if succeeds {
     db.application_of(old tx.user_id, terms.value.study_id) is some(saved)
       and saved.status is :waiting
       and saved.offered == offer.session_ids
-      and saved.pay == terms.value.pay
+      and saved.pay
+        == max(terms.value.pay, (old db).waiting_pay(old tx.user_id, terms.value.study_id))
   }
 
   study_id = terms.value.study_id

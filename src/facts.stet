@@ -94,6 +94,15 @@ pub spec fn State.has_offered(self, volunteer_id: Str, study_id: Str, session_id
     and sent.offered.has(session_id)
 }
 
+// The pay of the volunteer's application if it's waiting, and otherwise nothing.
+pub spec fn State.waiting_pay(self, volunteer_id: Str, study_id: Str) -> Money {
+  if @application_of(volunteer_id, study_id) is some(sent) and sent.status is :waiting {
+    sent.pay
+  } else {
+    0.00
+  }
+}
+
 // Whether the volunteer could be accepted for the date, once they had offered it.
 pub spec fn State.could_get(
   self,

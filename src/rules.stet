@@ -56,7 +56,7 @@ fn only_allowed_moves(before: State, after: State, tx: Tx) -> Bool {
     changed = new_row else return false
     by: Party = if volunteer_id == tx.user_id { :volunteer } else { :researcher }
     if by is :researcher and not before.is_study_of(study_id, tx) { return false }
-    if changed.status is :waiting and not before.is_on_offer(study_id, changed.pay, tx) {
+    if changed.status is :waiting and not before.is_on_offer(study_id, old_row, changed, tx) {
       return false
     }
 
@@ -85,10 +85,23 @@ fn State.is_study_of(self, study_id: Str, tx: Tx) -> Bool {
   @studies.get(study_id) is some(found) and is_run_by(found, tx)
 }
 
-// An application starts at the pay that an open study of someone else's is offering.
-fn State.is_on_offer(self, study_id: Str, pay: Money, tx: Tx) -> Bool {
+// An application starts now, at the pay that an open study of someone else's is offering. While
+// it's waiting, it keeps its place, and its pay can only rise to what's offered.
+fn State.is_on_offer(
+  self,
+  study_id: Str,
+  previous: Application?,
+  changed: Application,
+  tx: Tx,
+) -> Bool {
   found = @studies.get(study_id) else return false
-  found.is_open and found.researcher_id != tx.user_id and pay == found.details.pay
+  has_due_terms = if previous is some(sent) and sent.status is :waiting {
+    changed.applied_at == sent.applied_at and changed.pay == max(sent.pay, found.details.pay)
+  } else {
+    changed.applied_at == tx.now and changed.pay == found.details.pay
+  }
+
+  found.is_open and found.researcher_id != tx.user_id and has_due_terms
 }
 
 // Only applying changes the dates and the pay, and only accepting chooses the session.

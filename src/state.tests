@@ -18,17 +18,11 @@ fn sample_state() -> State {
   sample
 }
 
+fn noon() -> Moment { march(5).at(at_hour(12)) }
+
 fn application(status: Status, session_id: Text? = none) -> Application {
   offered: List<Text> = ["4", "10", "11", "12"]
-  Application {
-    status,
-    session_id,
-    offered,
-    applied_at: Moment.epoch(),
-    pay: 20.00,
-    email: "",
-    note: "",
-  }
+  Application { status, session_id, offered, applied_at: noon(), pay: 20.00, email: "", note: "" }
 }
 
 fn session_on(day: Int, places: Int = 1) -> Session {
@@ -45,7 +39,7 @@ fn is_allowed(user_id: Str, role: Role, make_edit: fn(edit State)) -> Bool {
 }
 
 fn is_allowed_from(before: State, user_id: Str, role: Role, make_edit: fn(edit State)) -> Bool {
-  var after = copy before, tx = saved_state.fake_tx(user_id, march(5).at(at_hour(12)), role.rank())
+  var after = copy before, tx = saved_state.fake_tx(user_id, noon(), role.rank())
   make_edit(edit after)
   saved_state.run_rules(before, after, edit tx)
   tx.broken_rule is none
@@ -121,6 +115,30 @@ test "only a volunteer applies or withdraws for themselves, at the study's pay" 
   expect not may_save("yan", "yan", Application { ..application(:waiting), pay: 99.00 })
   expect may_save("vic", "vic", application(:withdrawn))
   expect not may_save("rae", "vic", application(:withdrawn))
+}
+
+test "an application keeps its place and its pay while it's waiting, and no longer" {
+  (status, applied_at) = (each(Status.waiting, Status.withdrawn), each(Moment.epoch(), noon()))
+  pay: Money = each(20.00, 30.00, 40.00)
+  var before = sample_state()
+  before.applications.put(("vic", "doors"), Application {
+    ..application(status),
+    applied_at: Moment.epoch(),
+    pay: 30.00,
+  })
+
+  changed = Application { ..application(:waiting), applied_at, pay }
+  expect is_allowed_from(
+    before,
+    "vic",
+    :volunteer,
+    db => db.applications.put(("vic", "doors"), changed),
+  )
+    == if status is :waiting {
+      applied_at < noon() and pay == 30.00
+    } else {
+      applied_at == noon() and pay == 20.00
+    }
 }
 
 test "only the study's researcher answers an application, and can't change its pay" {
