@@ -12,7 +12,8 @@ pub fn Standing.new(volunteer_id: Str, study_id: Str, saved: Application) -> Sta
   Standing { volunteer_id, study_id, attempt: saved.attempt, status: saved.status }
 }
 
-// This also changes the dates of an application that's waiting.
+// This also changes the dates of an application that's waiting, which keeps its place and loses no
+// pay.
 pub fn State.apply(edit self, tx: Tx, study_id: Str, offer: Offer, email: Str) {
   wanted = @study(study_id)
   previous = @applications.get((tx.user_id, study_id))
@@ -34,13 +35,15 @@ pub fn State.apply(edit self, tx: Tx, study_id: Str, offer: Offer, email: Str) {
     @ended.insert((tx.user_id, study_id, missed.attempt), missed)
   }
 
+  waiting = if previous?.status == :waiting { previous } else { none }
+
   // After a correction, the latest attempt may be one that it displaced.
   last_ended = @ended.all().under((tx.user_id, study_id)).keys().last()?.2 else 0
   @applications.put((tx.user_id, study_id), Application {
     attempt: max(previous?.attempt else 0, last_ended) + 1,
-    applied_at: tx.now,
+    applied_at: waiting?.applied_at else tx.now,
     offered: offer.session_ids,
-    pay: wanted.details.pay,
+    pay: max(wanted.details.pay, waiting?.pay else 0.00),
     email,
     note: offer.note,
   })

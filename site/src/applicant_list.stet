@@ -32,6 +32,7 @@ view ApplicantRow(applicant: Applicant) {
     <div class="grow">
       <h3>{applicant.name}</h3>
       <p class="muted">{applicant.email}</p>
+      <p class="agreed-pay">"Their pay: " <strong>{wording.pay(applicant.pay)}</strong></p>
       if not applicant.note.is_blank() { <p class="note">"“{applicant.note}”"</p> }
     </div>
     <div class="offers">

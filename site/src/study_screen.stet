@@ -98,6 +98,9 @@ view TakingPart(study: StudyPage) {
       <WithdrawButton application={application}/>
     </div>
     <ApplicationStatus application={application}/>
+    if @status is some(:waiting) {
+      <p class="agreed-pay">"Your pay: " <strong>{wording.pay(application.pay)}</strong></p>
+    }
   }
   if @status is some(:accepted | :attended) { return }
 
