@@ -1,5 +1,6 @@
 // An admin's decisions stick: closing a study, and disabling or demoting someone.
 import calls { Seen }
+import random
 import test_tabs { css }
 import server/scenarios { TestClient }
 import ./account { signed_in }
@@ -7,8 +8,9 @@ import ./applicants { accepting, book }
 import ./applications { application_to, applying }
 import ./main { play }
 import ./people { invited }
+import ./roles { Role }
 import ./sessions { add_session }
-import ./studies { post_study, researcher }
+import ./studies { post_study, researcher, set_pay }
 import ./board
 
 with scenarios, test_tabs
@@ -84,5 +86,73 @@ test "a disabled volunteer can still be declined" {
     signed_in("admin").send(Server.people.set_disabled(vic_id, true))
     rae.send(Server.applicants.turn_down(seen, ""))
     expect rae.send(Server.applicants.list(doors))[0].standing.status is :declined
+  })
+}
+
+// ## Against a model
+
+type Door = open | closed | closed_by_admin
+
+// Rae posted the first two studies, and the admin the third. `doors` says how each should stand.
+data Model {
+  doors: List<Door> = [:open, :open, :open],
+  role: Role = :researcher,
+  is_disabled: Bool = false,
+}
+
+fn Model.is_rae_at_work(self) -> Bool { not @is_disabled and @role is not :volunteer }
+
+// Returns whether it's allowed.
+fn Model.set_open(edit self, is_rae: Bool, study: Int, is_open: Bool) -> Bool {
+  if is_rae and not @is_rae_at_work() { return false }
+  (is_owner, is_admin) = (is_rae == (study < 2), not is_rae or @role is :admin)
+  @doors[study] = match (is_open, @doors[study]) {
+    (true, :closed_by_admin) if is_admin and (study == 2 or @is_rae_at_work()) => :open
+    (true, :open | :closed) if is_owner => :open
+    (false, :open | :closed) if is_owner => :closed
+    (false, _) if is_owner or is_admin => :closed_by_admin
+    else => return false
+  }
+
+  true
+}
+
+fn Model.set_account(edit self, role: Role, is_disabled: Bool) {
+  (@role, @is_disabled) = (role, is_disabled)
+  for edit door in @doors[..2] {
+    if door is :open and (is_disabled or role is :volunteer) { door = :closed_by_admin }
+  }
+}
+
+test "whoever closes, reopens, edits, demotes or disables, only an admin undoes an admin's closing" (
+  seed: u64,
+) {
+  set_time_limit(2m)
+  play(() => {
+    ((first_sign_in, rae_id), admin) = (invited("rae", :researcher), signed_in("admin"))
+    var rae = first_sign_in, model = Model {}, rng = random.new(seed)
+    ids = [post_study(rae, "0"), post_study(rae, "1"), post_study(admin, "2")]
+    for _ in 0..120 {
+      (is_rae, study) = (rng.below(2) == 0, rng.below(3))
+      by = if is_rae { rae } else { admin }
+      match rng.below(10) {
+        0 => {
+          model.set_account(Role.all[rng.below(3)], model.is_disabled)
+          admin.send(Server.people.set_role(rae_id, model.role))
+        }
+        1 => {
+          model.set_account(model.role, rng.below(3) == 0)
+          admin.send(Server.people.set_disabled(rae_id, model.is_disabled))
+          if not model.is_disabled { rae = signed_in("rae") }
+        }
+        2 => if model.is_rae_at_work() { set_pay(rae, ids[study % 2], 25.00) }
+        3..=5 => expect (by.send(Server.studies.close(ids[study])) succeeds)
+          == model.set_open(is_rae, study, false)
+        else => expect (by.send(Server.studies.reopen(ids[study])) succeeds)
+          == model.set_open(is_rae, study, true)
+      }
+
+      expect on_the_board(admin) == [2, 1, 0].filter(i => model.doors[i] is :open).map(i => "{i}")
+    }
   })
 }
