@@ -7,7 +7,6 @@ The rules below permit each of these harms, and each has been tried. Settle the 
 3. **May a researcher find out just which studies an applicant is booked for?** It's settled that they may guess. But naming one spoiler at a time tells them for certain, for any study up to the applicant's last offered date, and nobody is told. The alternative is to limit or log edits to a study that has applicants.
 5. **Should dates be warned of in combination?** Two applications can each have no warning, and cost me a third study once both are accepted. And My plan doesn't warn of the dates that I've offered to a study on a loop. README.md lists these limits. The alternative is more warnings, many of which wouldn't come true.
 7. **Should a plan have a limit?** Applications and offered dates have none. With 30 studies, My plan takes a second at 120 offered dates each, and 15 at 480. Anyone who joins can ask for that, though others were still served meanwhile. The alternative is to cap them, or each account's calls.
-8. **What should disabling someone or closing their study do?** A disabled researcher's study still takes applications, and nobody can mark its bookings as missed. A disabled volunteer can still be accepted. A researcher can reopen a study that an admin closed. The alternative is to end their studies and applications, and make an admin's closing final.
 9. **Should a late "Save my dates" be refused?** If it arrives after I've withdrawn on another device, it applies again. The alternative is to refuse it, as a late Withdraw is.
 
 ## Rules that always hold
@@ -15,6 +14,7 @@ The rules below permit each of these harms, and each has been tried. Settle the 
 - Anyone can join as a volunteer. Only an admin makes someone a researcher or an admin, and only an admin sees the list of accounts.
 - Everyone who is signed in sees every study, its dates and how many places are left. Visitors see none of it.
 - Only a researcher or an admin posts a study, and only the one who posted it edits it, gives it dates and answers its applicants. An admin can also close anyone's study.
+- Only an admin undoes an admin's closing.
 - Researchers see only the applicants to their own studies. So do admins.
 - Nobody else sees or changes my shortlist, not even an admin.
 - Nobody applies or withdraws in my name, and nobody applies to their own study.
@@ -61,5 +61,8 @@ The rules below permit each of these harms, and each has been tried. Settle the 
 - A closed study leaves the board and takes no new applications. Those that are waiting can still be accepted, and it still spoils others.
 - A date can be up to two years ahead, and repeat weekly up to 12 times. A study can't have two sessions that start together. A date shows its year unless that's this year.
 - A volunteer is mailed when they're accepted, declined or canceled. A mail that hasn't gone out yet is dropped if they withdraw, apply again or get a newer answer. Nobody is mailed about an edit to a study, such as a new room.
-- Someone who stops being a researcher can no longer see or answer their applicants. Their studies stay on the board until an admin closes them.
+- If an admin closes someone else's study, even one that was closed already, its researcher sees "Closed by an admin". Any admin can reopen it, from Closed studies. An admin who closes their own study does so as its researcher.
+- Disabling someone, or making them a volunteer, closes their open studies in the same way, and they can no longer see or answer their applicants. Bookings and waiting applications stay. Their studies that were already closed count as closed by them, as do all that were closed before the board recorded who did it.
+- A study that an admin closed can't be reopened unless its researcher is an enabled researcher or admin. Enabling them doesn't reopen it.
+- Accepting a disabled volunteer is refused, and says why. They can still be declined.
 - The board adds up what people have earned, but doesn't pay them.

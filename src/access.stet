@@ -4,6 +4,17 @@ part of state
 
 pub fn is_researcher(user: User) -> Bool { user.role >= Role.researcher.rank() }
 
+fn is_admin(user: User) -> Bool { user.role >= Role.admin.rank() }
+
+fn is_disabled(tx: Tx, id: Str) -> Bool { tx.members.get(id)?.disabled == true }
+
+// Whether they could answer applicants.
+pub fn is_enabled_researcher(tx: Tx, id: Str) -> Bool {
+  tx.members.get(id) is some(member)
+    and not member.disabled
+    and member.role >= Role.researcher.rank()
+}
+
 pub fn check_researcher(user: User) {
   if not is_researcher(user) {
     fail calls.forbidden("This is for researchers. An admin can make you one.")
@@ -43,14 +54,25 @@ pub fn State.own_studies(self, user: User) -> Map<Text, Study> {
 }
 
 // An admin may close any study, such as one whose researcher has left.
-pub fn may_close(user: User, study: Study) -> Bool {
-  runs(user, study) or user.role >= Role.admin.rank()
-}
+pub fn may_close(user: User, study: Study) -> Bool { runs(user, study) or is_admin(user) }
 
 pub fn State.study_to_close(self, user: User, id: Str) -> Study {
   found = @study(id)
   if not may_close(user, found) { fail calls.forbidden("That's someone else's study.") }
   found
+}
+
+pub fn State.study_to_reopen(self, user: User, id: Str) -> Study {
+  if is_admin(user) and @studies.get(id) is some(closed) and closed.is_closed_by_admin {
+    return closed
+  }
+
+  own = @own_study(user, id)
+  if own.is_closed_by_admin {
+    fail calls.forbidden("An admin closed this study, so only an admin can reopen it.")
+  }
+
+  own
 }
 
 // ## Shortlists

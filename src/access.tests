@@ -115,7 +115,7 @@ fn set_up_users(name: Str) -> Customer {
   Customer {
     people: [researcher, copy volunteer],
     staff: [copy admin],
-    staff_only: ["/_calls/people/*"],
+    staff_only: ["/_calls/people/*", "/_calls/studies/closed_by_admins"],
     refused: [(signed_out, "/_calls/account/me"), (volunteer, only_for_researchers)],
     leavers: [(leaver, admin.new_call(Server.people.set_disabled(leaver_id, true)))],
   }

@@ -11,6 +11,10 @@ pub fn State.accept(edit self, tx: Tx, seen: Seen<Standing>, session_id: Str) {
     fail calls.invalid("That application isn't waiting for an answer.")
   }
 
+  if is_disabled(tx, volunteer_id) {
+    fail calls.invalid("They can't be booked while their account is disabled.")
+  }
+
   if not saved.offered.has(session_id) { fail calls.invalid("They didn't offer that date.") }
 
   session = @upcoming_session(study_id, session_id, tx.now)

@@ -5,6 +5,14 @@ pub spec fn State.is_researcher_of(self, user: User, study_id: Str) -> Bool {
   @studies.row(study_id)?.researcher_id == user.id and user.role >= Role.researcher.rank()
 }
 
+pub spec fn State.has_no_open_study(self, researcher_id: Str) -> Bool {
+  every id: Text {
+    if @studies.row(id) is some(study) and study.researcher_id == researcher_id {
+      not study.is_open
+    }
+  }
+}
+
 pub spec fn State.application_of(self, volunteer_id: Str, study_id: Str) -> Application? {
   @applications.row((volunteer_id, study_id))
 }
@@ -157,6 +165,7 @@ pub spec fn State.may_accept(self, tx: Tx, seen: Standing, session_id: Str) -> B
   @studies.row(study_id)?.researcher_id == tx.user_id
     and tx.role >= Role.researcher.rank()
     and volunteer_id != tx.user_id
+    and tx.members.get(volunteer_id)?.disabled != true
     and @application_of(volunteer_id, study_id) is some(saved)
     and saved.status is :waiting
     and seen.status is :waiting

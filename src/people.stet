@@ -12,6 +12,7 @@ import ./account_mail
 import ./roles
 import ./roles { Role }
 import ./state { database, State }
+import ./studies
 
 // If the role went to whoever joined first, a stranger could take over a new server. If no admin
 // can sign in, a new ADMIN_EMAIL adds another, who can then disable the old ones.
@@ -71,20 +72,26 @@ export mutation withdraw(staff: Staff, edit db: State, edit tx: Tx, id: Text) {
   db.names.remove(id)
 }
 
-export mutation set_role(staff: Staff, edit _db: State, edit tx: Tx, id: Text, role: Role) {
+export mutation set_role(staff: Staff, edit db: State, edit tx: Tx, id: Text, role: Role) {
+  claim if succeeds and role is :volunteer { db.has_no_open_study(id) }
+
   members.set_role(edit tx, id, role.rank(), members.as_staff(staff), database)
+  if role is :volunteer { studies.close_all_of(edit db, id) }
 }
 
-// For someone who has left. They're signed out and can't sign in, and their rows stay.
+// For someone who has left. They're signed out and can't sign in, and their studies are closed.
 export mutation set_disabled(
   staff: Staff,
-  edit _db: State,
+  edit db: State,
   edit tx: Tx,
   id: Text,
   is_disabled: Bool,
 ) {
+  claim if succeeds and is_disabled { db.has_no_open_study(id) }
+
   if is_disabled {
     members.disable(edit tx, id, members.as_staff(staff), database)
+    studies.close_all_of(edit db, id)
   } else {
     members.enable(edit tx, id, members.as_staff(staff), database)
   }

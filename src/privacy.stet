@@ -1,7 +1,7 @@
 // Proves that secrets make no difference to what a user is sent or refused. Nothing calls this
 // code.
 import calls { Seen }
-import server/backend { Now, Tx, User }
+import server/backend { Now, Staff, Tx, User }
 import ./account
 import ./applicants
 import ./applications { Terms }
@@ -39,10 +39,12 @@ pub type Query =
   | own_studies
   | own_study
   | spoiler_choices
+  | closed_by_admins
 
 pub fn shortlist_changes_no_reply(
   db: State,
   user: User,
+  staff: Staff,
   now: Now,
   query: Query,
   id: Text,
@@ -65,6 +67,7 @@ pub fn shortlist_changes_no_reply(
     :own_studies => agree(db, changed, it => studies.mine(user, it, now))
     :own_study => agree(db, changed, it => studies.one(user, it, now, id))
     :spoiler_choices => agree(db, changed, it => studies.spoiler_choices(user, it))
+    :closed_by_admins => agree(db, changed, it => studies.closed_by_admins(staff, it))
   }
 }
 

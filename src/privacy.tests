@@ -32,6 +32,7 @@ fn all_replies(person: TestClient, posted: [Posted]) -> List<Text> {
     person.post_call(Server.attention.counts()),
     person.post_call(Server.board.list()),
     person.post_call(Server.plan.mine()),
+    person.post_call(Server.studies.closed_by_admins()),
     person.post_call(Server.studies.mine()),
   ].map(reply => reply.body)
 

@@ -7,9 +7,22 @@ fn only_own_studies(before: State, after: State, tx: Tx) -> Bool {
   after.studies.all_changes(before.studies, (_, old_study, new_study) => {
     changed = new_study else return false
     previous = old_study else return is_run_by(changed, tx)
-    is_closed_by_admin = tx.role >= Role.admin.rank()
-      and changed == Study { ..previous, is_open: false }
-    is_closed_by_admin or (is_run_by(previous, tx) and is_run_by(changed, tx))
+    only_opens_or_closes =
+      (changed.researcher_id, changed.details) == (previous.researcher_id, previous.details)
+    is_admins_doing = tx.role >= Role.admin.rank()
+      and only_opens_or_closes
+      and (changed.is_closed_by_admin or (previous.is_closed_by_admin and changed.is_open))
+    is_admins_doing or (is_run_by(previous, tx) and is_run_by(changed, tx))
+  })
+}
+
+fn closings_stick(before: State, after: State, tx: Tx) -> Bool {
+  after.studies.all_changes(before.studies, (_, old_study, new_study) => {
+    (some(previous), some(changed)) = (old_study, new_study) else return true
+    if previous.is_closed_by_admin == changed.is_closed_by_admin { return true }
+    researcher = tx.members.get(changed.researcher_id)
+    can_answer = researcher is some(it) and not it.disabled and it.role >= Role.researcher.rank()
+    tx.role >= Role.admin.rank() and (changed.is_closed_by_admin or can_answer)
   })
 }
 

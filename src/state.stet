@@ -86,10 +86,16 @@ pub State is saved_state.Stored {
     proved require kept_shortlists
 
     kept_studies = tx.keeps_rule(
-      "a study is only changed by its researcher or closed by an admin, and is never deleted",
+      "a study is only changed by its researcher or closed and reopened by an admin, and is never deleted",
       only_own_studies(before, after, tx),
     )
     proved require kept_studies
+
+    kept_closings = tx.keeps_rule(
+      "only an admin undoes an admin's closing, and only while its researcher can answer applicants",
+      closings_stick(before, after, tx),
+    )
+    proved require kept_closings
 
     kept_lengths = tx.keeps_rule(
       "a study is never made longer than those who are waiting or still to finish agreed to",
@@ -138,6 +144,12 @@ pub State is saved_state.Stored {
       all_acceptances(before, after, (volunteer, study) => after.is_free_then(volunteer, study)),
     )
     proved require kept_times
+
+    kept_accounts = tx.keeps_rule(
+      "nobody is accepted while their account is disabled",
+      all_acceptances(before, after, (volunteer, _) => tx.members.get(volunteer)?.disabled != true),
+    )
+    proved require kept_accounts
 
     kept_dates = tx.keeps_rule(
       "an acceptance is for a date that was offered, is still to come and has a place",

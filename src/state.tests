@@ -51,7 +51,7 @@ test "only an admin can set someone else's name" {
   expect is_allowed("ada", :admin, db => db.names.put("vic", "Vic"))
 }
 
-test "a study is only changed by its researcher or closed by an admin, and is never deleted" {
+test "a study is only changed by its researcher or closed and reopened by an admin, and is never deleted" {
   expect is_allowed(
     "rae",
     :researcher,
@@ -68,9 +68,51 @@ test "a study is only changed by its researcher or closed by an admin, and is ne
   ])))
   expect not is_allowed("rae", :researcher, db => db.studies.remove("doors"))
 
-  closed = Study { ..study_of("rae"), is_open: false }
+  closed = study_of("rae").closed_by_admin()
   expect is_allowed("ada", :admin, db => db.studies.put("doors", closed))
-  expect not is_allowed("sam", :researcher, db => db.studies.put("doors", closed))
+  expect not is_allowed(each("sam", "rae"), :researcher, db => db.studies.put("doors", closed))
+  expect not is_allowed("ada", :admin, db => db.studies.put("doors", Study {
+    ..study_of("rae"),
+    is_open: false,
+  }))
+}
+
+// Returns a change by an admin or by a new researcher, and that researcher's id.
+fn tx_with_account(is_by_admin: Bool, is_disabled: Bool) -> (Tx, Text) {
+  var tx = saved_state.fake_tx("ada", noon(), Role.admin.rank())
+  id = members.add_account(edit tx, "new@example.com", members.no_password(), database).id
+  members.set_role(edit tx, id, Role.researcher.rank(), members.allowed_by_app(), database)
+  if is_disabled {
+    members.disable(edit tx, id, members.allowed_by_app(), database)
+  }
+
+  if is_by_admin { return (tx, id) }
+  var own = saved_state.fake_tx(id, noon(), Role.researcher.rank())
+  own.members = tx.members
+  (own, id)
+}
+
+test "only an admin undoes an admin's closing, and only while its researcher can answer applicants" {
+  (is_by_admin, is_disabled) = (each(true, false), each(true, false))
+  var (tx, id) = tx_with_account(is_by_admin, is_disabled)
+  var before = State {}, after = State {}
+  before.studies.put("maze", study_of(id).closed_by_admin())
+  after = copy before
+  after.studies.put("maze", study_of(id))
+  saved_state.run_rules(before, after, edit tx)
+  expect (tx.broken_rule is none) == (is_by_admin and not is_disabled)
+}
+
+test "nobody is accepted while their account is disabled" {
+  is_disabled = each(true, false)
+  var (tx, id) = tx_with_account(true, is_disabled)
+  var before = sample_state()
+  before.studies.put("doors", study_of("ada"))
+  before.applications.put((id, "doors"), application(:waiting))
+  var after = copy before
+  after.applications.put((id, "doors"), application(:accepted, "10"))
+  saved_state.run_rules(before, after, edit tx)
+  expect (tx.broken_rule is none) != is_disabled
 }
 
 test "a study is never made longer than those who are waiting or still to finish agreed to" {

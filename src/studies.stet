@@ -1,15 +1,16 @@
-// What a researcher does with their own studies.
+// What a researcher does with their own studies, and how an admin closes and reopens them.
 import calls { Edit }
-import server/backend { Now, Tx, User }
+import server/backend { Now, Staff, Tx, User }
 import ./account
 import ./planning/clash { Visit }
-import ./rows/study { Details, Study }
+import ./rows/study { Details, Study, Topic }
 import ./state { State }
 
 pub data OwnStudy {
   key id: Text,
   details: Details,
   is_open: Bool,
+  is_closed_by_admin: Bool,
   waiting: Int,
   upcoming_dates: Int,
 }
@@ -31,6 +32,7 @@ fn shown(user: User, db: State, now: Moment, id: Str, study: Study) -> OwnStudy 
     id,
     details: study.details,
     is_open: study.is_open,
+    is_closed_by_admin: study.is_closed_by_admin,
     waiting: db.count_waiting(user, id),
     upcoming_dates: db.upcoming_sessions(id, now).size,
   }
@@ -98,10 +100,49 @@ fn check_spoilers(db: State, id: Str, spoilers: [Text]) {
   }
 }
 
+// ## Closing and reopening
+
 export mutation close(user: User, edit db: State, id: Text) {
-  db.studies.put(id, Study { ..db.study_to_close(user, id), is_open: false })
+  study = db.study_to_close(user, id)
+  if state.has_posted(user, study) {
+    db.studies.put(id, Study { ..study, is_open: false })
+  } else {
+    db.studies.put(id, study.closed_by_admin())
+  }
 }
 
-export mutation reopen(user: User, edit db: State, id: Text) {
-  db.studies.put(id, Study { ..db.own_study(user, id), is_open: true })
+// For a researcher who has been disabled or made a volunteer.
+pub fn close_all_of(edit db: State, researcher_id: Str) {
+  for (id, study) in db.studies.all().to_list() {
+    if study.researcher_id == researcher_id and study.is_open {
+      db.studies.put(id, study.closed_by_admin())
+    }
+  }
+}
+
+export mutation reopen(user: User, edit db: State, edit tx: Tx, id: Text) {
+  study = db.study_to_reopen(user, id)
+  if study.is_closed_by_admin and not state.is_enabled_researcher(tx, study.researcher_id) {
+    fail calls.invalid(
+      "It can't be reopened until its researcher is an enabled researcher or admin again, since nobody could answer its applicants."
+    )
+  }
+
+  db.studies.put(id, Study { ..study, is_open: true, is_closed_by_admin: false })
+}
+
+pub data ClosedStudy { key id: Text, title: Text, topic: Topic, researcher: Text }
+
+// The newest comes first.
+export query closed_by_admins(_: Staff, db: State) -> List<ClosedStudy> {
+  db.studies.all()
+    .reversed()
+    .to_list()
+    .filter(((_, it)) => it.is_closed_by_admin)
+    .map(((id, study)) => ClosedStudy {
+      id,
+      title: study.details.title,
+      topic: study.details.topic,
+      researcher: account.name_of(db, study.researcher_id),
+    })
 }

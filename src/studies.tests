@@ -111,17 +111,24 @@ test "a closed study leaves the board until it's reopened" with scenarios, test_
   })
 }
 
-test "an admin can close someone's study, but nobody else can change it" with scenarios {
+test "an admin can close someone's study and undo that, but nobody else can change it"
+    with scenarios {
   play(() => {
     (rae, sam, admin) = (researcher("rae"), researcher("sam"), signed_in("admin"))
     doors = post_study(rae, "Doors")
     expect sam.send(Server.studies.close(doors)) fails e and e.kind is :forbidden
     admin.send(Server.studies.close(doors))
     change = Edit.of(study_details("Doors"), study_details("Mine now"))
-    for other in [sam, admin] {
+    for other in [copy sam, copy admin] {
       expect other.send(Server.studies.revise(doors, change)) fails e and e.kind is :forbidden
-      expect other.send(Server.studies.reopen(doors)) fails e and e.kind is :forbidden
       expect other.send(Server.studies.mine()).is_empty()
+    }
+
+    expect sam.send(Server.studies.reopen(doors)) fails e and e.kind is :forbidden
+    admin.send(Server.studies.reopen(doors))
+    rae.send(Server.studies.close(doors))
+    for other in [copy sam, copy admin] {
+      expect other.send(Server.studies.reopen(doors)) fails e and e.kind is :forbidden
     }
   })
 }

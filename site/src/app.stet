@@ -5,6 +5,7 @@ import site
 import ./layout { Layout }
 import ./account_screen
 import ./board_screen
+import ./closed_studies_screen
 import ./lab_screen
 import ./manage_screen
 import ./my_sessions_screen

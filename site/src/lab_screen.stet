@@ -25,7 +25,9 @@ view LabScreen() at "/lab" in Shell {
           <Facts details={study.details}/>
         </div>
         if study.waiting > 0 { <span class="badge primary">"{study.waiting} waiting"</span> }
-        if not study.is_open {
+        if study.is_closed_by_admin {
+          <span class="badge warning">"Closed by an admin"</span>
+        } else if not study.is_open {
           <span class="badge">"Closed"</span>
         } else if study.upcoming_dates == 0 {
           <span class="badge warning">"Needs dates"</span>

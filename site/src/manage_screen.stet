@@ -57,6 +57,8 @@ view Heading(study: OwnStudy) {
       <a class="button" href="/lab/{study.id}/edit"><Icon name={icons.pencil}/>"Edit"</a>
       if study.is_open {
         <button on.click={await Server.studies.close(study.id)}>"Close to applicants"</button>
+      } else if study.is_closed_by_admin {
+        <span class="badge warning">"Closed by an admin"</span>
       } else {
         <button on.click={await Server.studies.reopen(study.id)}>"Reopen"</button>
       }
@@ -65,6 +67,7 @@ view Heading(study: OwnStudy) {
   if not study.is_open {
     <p class="alert">
       "This study is off the board, and takes no new applications. Its bookings stand."
+      if study.is_closed_by_admin { " Only an admin can reopen it." }
     </p>
   }
 }

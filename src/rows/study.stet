@@ -30,4 +30,14 @@ pub data Details {
 }
 
 // A closed study takes no more applications. It stays, since it may have spoiled someone.
-pub data Study { researcher_id: Text, details: Details, is_open: Bool = true }
+pub data Study {
+  researcher_id: Text,
+  details: Details,
+  is_open: Bool = true,
+  // Only an admin can then reopen it.
+  is_closed_by_admin: Bool = false,
+} where not (is_open and is_closed_by_admin)
+
+pub fn Study.closed_by_admin(self) -> Study {
+  Study { ..self, is_open: false, is_closed_by_admin: true }
+}
