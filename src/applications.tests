@@ -169,3 +169,27 @@ test "every screen keeps to the pay that they applied for" with scenarios, test_
     expect rae.open_tab("/lab/{doors}").texts(css(".stats dd")) == ["0", "0", "1", "$20"]
   })
 }
+
+test "a late Save my dates doesn't undo a withdrawal, and Apply works once the page shows it"
+    with scenarios, test_tabs {
+  play(() => {
+    (sam, vic) = (researcher("sam"), joined("vic"))
+    maze = post_study(sam, "Maze")
+    _ = add_session(sam, maze, 3)
+    vic.send(applying(maze, [add_session(sam, maze, 2)]))
+    (laptop, phone) =
+      (vic.open_tab("/studies/{maze}"), vic.open_tab("/studies/{maze}", browser: "phone"))
+    phone.click("Wed, Mar 3 at 10:00 AM")
+    phone.set_network(:late_request(5s))
+    phone.click("Save my dates")
+    laptop.click("Withdraw from Maze")
+    laptop.click("Withdraw")
+    phone.set_network(:ok)
+    wait(30s)
+    expect application_to(vic, maze).standing.status is :withdrawn
+    expect phone.is_visible("Withdrawn")
+
+    phone.click("Apply")
+    expect application_to(vic, maze).standing.status is :waiting
+  })
+}
