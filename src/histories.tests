@@ -5,6 +5,7 @@ import random
 import server/scenarios { TestClient, wait }
 import ./account { joined }
 import ./applicants { Applicant }
+import ./applications { applying_now }
 import ./main { play }
 import ./rows/application { Status }
 import ./rows/study { Details }
@@ -12,7 +13,6 @@ import ./sessions { add_session }
 import ./state { Offer }
 import ./studies { post_study, researcher, set_minutes }
 import ./board
-import ./applications
 
 with scenarios
 
@@ -164,5 +164,26 @@ test "a study can be made longer just when everyone has left, or would have by n
       line => line.booked is some(slot) and slot.day.at(slot.time) + 1m * minutes <= Clock.now()
     )
     expect step.was_saved == (minutes <= step.details.minutes or has_left)
+  })
+}
+
+test "whatever has become of an application, dates that were sent before that are refused" (
+  seed: u64,
+) {
+  set_time_limit(2m)
+  play(() => {
+    var rng = random.new(seed)
+    lab = Lab()
+    (vic, far_off) = (lab.volunteers[0], add_session(lab.rae, lab.study, 30))
+    for _ in 0..100 {
+      late = applying_now(vic, lab.study, [far_off])
+      step = lab.take_a_step(edit rng)
+      [was, now] =
+        [step.before, step.after].map(all => lines_of("vic", all).map(it => it.standing)) else never
+      if was != now {
+        expect vic.send(late) fails e and e.code == "changed_elsewhere"
+        expect lab.lines() == step.after
+      }
+    }
   })
 }
