@@ -7,7 +7,6 @@ The rules below permit each of these harms, and each has been tried. Settle the 
 3. **May a researcher find out just which studies an applicant is booked for?** It's settled that they may guess. But naming one spoiler at a time tells them for certain, for any study up to the applicant's last offered date, and nobody is told. The alternative is to limit or log edits to a study that has applicants.
 5. **Should dates be warned of in combination?** Two applications can each have no warning, and cost me a third study once both are accepted. And My plan doesn't warn of the dates that I've offered to a study on a loop. README.md lists these limits. The alternative is more warnings, many of which wouldn't come true.
 7. **Should a plan have a limit?** Applications and offered dates have none. With 30 studies, My plan takes a second at 120 offered dates each, and 15 at 480. Anyone who joins can ask for that, though others were still served meanwhile. The alternative is to cap them, or each account's calls.
-9. **Should a late "Save my dates" be refused?** If it arrives after I've withdrawn on another device, it applies again. The alternative is to refuse it, as a late Withdraw is.
 
 ## Rules that always hold
 **Who may do what**
@@ -47,6 +46,7 @@ The rules below permit each of these harms, and each has been tried. Settle the 
 - Anyone, even a researcher, may volunteer for any study but their own.
 - A volunteer has one application to a study at a time. They offer any number of its dates, and the researcher picks one.
 - I'm owed the pay that was shown when I applied. While I'm waiting, saving my dates keeps my place among the applicants, and gives me the higher of my pay and the one now shown. I see my pay on the study's page, and its researcher sees it where they accept me.
+- Apply, "Save my dates" and Withdraw are refused if my application has changed since the page showed it.
 - A date that's full, or that clashes with one of my bookings, can't be offered. One that would only cost me a study in my plan, or the dates that I've offered to it, can, after a warning.
 - "This would leave no date for" names, once each, the other studies that have a suggested or offered date in my plan and would have none in the plan that I'd see once accepted. It also names any unbooked study in my plan whose every open date clashes with this one, or that has no open date and is spoiled by this study.
 - "This would rule out every date that you offered for" names each other study where my application is waiting and could be accepted for some offered date now, but for none once I was accepted for this one. A study that the first warning names isn't named in this one, even where the two come from different dates of one study.

@@ -2,7 +2,7 @@ import calls { Seen }
 import server/scenarios { Checkpoint, checkpoint, last_as_reply, set_peer, wait }
 import ./account { joined }
 import ./applicants { Cast, accepting, book }
-import ./applications { application_to, applying, withdraw_from }
+import ./applications { application_to, applying, applying_now, withdraw_from }
 import ./main { play }
 import ./sessions { add_session }
 
@@ -59,7 +59,7 @@ test "someone who withdraws while mail is down isn't then told that they're book
     set_peer("smtp", :down)
     book(rae, vic, doors, add_session(rae, doors, 4))
     withdraw_from(vic, doors)
-    vic.send(applying(doors, [add_session(rae, doors, 9)]))
+    vic.send(applying_now(vic, doors, [add_session(rae, doors, 9)]))
     expect news_once_mail_is_back("vic") == []
   })
 }
@@ -84,7 +84,7 @@ test "whatever happens while mail is down, only what's still true goes out" {
         :accept => rae.post_call(accepting(vic, doors, session))
         :turn_down => rae.post_call(Server.applicants.turn_down(seen, ""))
         :withdraw => vic.post_call(Server.applications.withdraw(seen))
-        :apply => vic.post_call(applying(doors, [session]))
+        :apply => vic.post_call(applying_now(vic, doors, [session]))
       }
     }
 

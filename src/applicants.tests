@@ -106,7 +106,7 @@ test "a long session overlaps one that starts before it's over" with scenarios {
     longer = Details { ..study_details("Hands"), minutes: 61 }
     hands = rae.send(Server.studies.post(longer))
     at_ten = add_session(rae, hands, 10)
-    vic.send(Server.applications.apply(Seen.of(Terms(hands, longer)), Offer {
+    vic.send(Server.applications.apply(Seen.of(Terms(hands, longer)), Seen.of(none), Offer {
       session_ids: [at_ten],
     }))
 
@@ -136,13 +136,14 @@ test "neither side can act on an application that has moved on since they saw it
     (early, late) = (add_session(rae, doors, 4), add_session(rae, doors, 9))
     vic.send(applying(doors, [early]))
     late_acceptance = accepting(vic, doors, early)
-    vic.send(applying(doors, [early, late]))
+    vic.send(applying_now(vic, doors, [early, late]))
     expect rae.send(late_acceptance) fails e and e.code == "changed_elsewhere"
 
     late_withdrawal = Server.applications.withdraw(Seen.of(application_to(vic, doors).standing))
     rae.send(accepting(vic, doors, late))
     expect vic.send(late_withdrawal) fails e and e.code == "changed_elsewhere"
-    expect vic.send(applying(doors, [early])) fails e and e.message.contains("already booked")
+    expect vic.send(applying_now(vic, doors, [early])) fails e
+      and e.message.contains("already booked")
     expect rae.send(accepting(vic, doors, early)) fails e and e.message.contains("isn't waiting")
   })
 }
@@ -179,7 +180,7 @@ test "a spoiler that was attended rules the other study out, but one that was mi
     record(sam, vic, rooms, not did_attend)
     record(sam, vic, rooms, did_attend)
     expect (rae.send(accepting(vic, doors, at_doors)) fails _) == did_attend
-    expect (vic.send(applying(rooms, [add_session(sam, rooms, 20)])) fails _) == did_attend
+    expect (vic.send(applying_now(vic, rooms, [add_session(sam, rooms, 20)])) fails _) == did_attend
   })
 }
 

@@ -89,9 +89,17 @@ pub fn booked_slot(db: State, study_id: Str, saved: Application) -> Slot? {
   Slot(try saved.session_id, try db.session_of(study_id, saved))
 }
 
-export mutation apply(edit db: State, edit tx: Tx, terms: Seen<Terms>, offer: Offer) {
+// `seen` is their application as the page showed it, or none if they hadn't applied.
+export mutation apply(
+  edit db: State,
+  edit tx: Tx,
+  terms: Seen<Terms>,
+  seen: Seen<Standing?>,
+  offer: Offer,
+) {
   claim succeeds
     == ((old db).may_apply(old tx, terms.value.study_id, offer.session_ids)
+      and (old db).stands_as(old tx.user_id, terms.value.study_id, seen.value)
       and (old db).studies.row(terms.value.study_id) is some(study)
       and (study.details.pay, study.details.minutes, study.details.place)
         == (terms.value.pay, terms.value.minutes, terms.value.place))
@@ -108,7 +116,7 @@ export mutation apply(edit db: State, edit tx: Tx, terms: Seen<Terms>, offer: Of
   study_id = terms.value.study_id
   terms.check_unchanged(Terms(study_id, db.study(study_id).details))
   email = tx.members.get(tx.user_id)?.name else panic("whoever is signed in has an account")
-  db.apply(tx, study_id, offer, email)
+  db.apply(tx, study_id, seen, offer, email)
   answer_mail.drop_unsent(edit tx, study_id, copy tx.user_id)
 }
 

@@ -1,16 +1,17 @@
 import test_tabs { css }
 import server/scenarios { TestClient, kill, start, wait }
 import ./account { joined }
-import ./applicants { book, record }
+import ./applicants { Cast, book, record }
 import ./main { play }
 import ./sessions { add_session }
+import ./shortlist { shortlist }
 import ./studies { post_study, researcher, study_details }
 import ./board
 
-// The call that applies to a study from `post_study`.
+// The call that applies for the first time to a study from `post_study`.
 pub fn applying(study_id: Str, session_ids: List<Text>) -> calls.ExportCall<()> {
   terms = Seen.of(Terms(study_id, study_details("Any")))
-  Server.applications.apply(terms, Offer { session_ids })
+  Server.applications.apply(terms, Seen.of(none), Offer { session_ids })
 }
 
 // Applies, or changes the dates, from the study's page as it is now.
@@ -20,7 +21,9 @@ pub fn applying_now(
   session_ids: List<Text>,
 ) -> calls.ExportCall<()> {
   page = volunteer.send(Server.board.study(study_id))
-  Server.applications.apply(Seen.of(page.terms), Offer { session_ids })
+  Server.applications.apply(Seen.of(page.terms), Seen.of(page.application?.standing), Offer {
+    session_ids,
+  })
 }
 
 // Their current application, which comes before any that it has displaced.
@@ -41,13 +44,13 @@ test "a volunteer applies, changes their dates, withdraws and applies again" wit
     doors = post_study(rae, "Doors")
     (early, late) = (add_session(rae, doors, 4), add_session(rae, doors, 9))
     vic.send(applying(doors, [late]))
-    vic.send(applying(doors, [late, early]))
+    vic.send(applying_now(vic, doors, [late, early]))
     expect application_to(vic, doors).offered.map(date => date.slot.day.day) == [4, 9]
 
     withdraw_from(vic, doors)
     expect application_to(vic, doors).standing.status is :withdrawn
     expect withdraw_from(vic, doors) fails e and e.message == "There's nothing to withdraw from."
-    vic.send(applying(doors, [early]))
+    vic.send(applying_now(vic, doors, [early]))
     expect vic.send(Server.applications.mine()).map(it => it.standing.status) == [:waiting]
   })
 }
@@ -191,5 +194,28 @@ test "a late Save my dates doesn't undo a withdrawal, and Apply works once the p
 
     phone.click("Apply")
     expect application_to(vic, maze).standing.status is :waiting
+  })
+}
+
+test "nor does one that I confirm after the withdrawal, and My plan can still apply again"
+    with scenarios, test_tabs {
+  play(() => {
+    Cast { rae, sam, vic, doors, rooms } = Cast()
+    (_, _) = (add_session(rae, doors, 9), add_session(sam, rooms, 5))
+    shortlist(vic, [doors, rooms])
+    vic.send(applying(rooms, [add_session(sam, rooms, 12)]))
+    tab = vic.open_tab("/studies/{rooms}")
+    tab.click("Fri, Mar 5 at 10:00 AM")
+    tab.click("Save my dates")
+    withdraw_from(vic, rooms)
+    wait(30s)
+    tab.click("Apply anyway")
+    expect tab.screen().contains("this has changed since you saw it")
+    expect application_to(vic, rooms).standing.status is :withdrawn
+
+    tab.visit("/plan")
+    tab.click("Apply to Rooms")
+    tab.click("Apply")
+    expect application_to(vic, rooms).standing.status is :waiting
   })
 }

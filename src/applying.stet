@@ -14,9 +14,17 @@ pub fn Standing.new(volunteer_id: Str, study_id: Str, saved: Application) -> Sta
 
 // This also changes the dates of an application that's waiting, which keeps its place and loses no
 // pay.
-pub fn State.apply(edit self, tx: Tx, study_id: Str, offer: Offer, email: Str) {
+pub fn State.apply(
+  edit self,
+  tx: Tx,
+  study_id: Str,
+  seen: Seen<Standing?>,
+  offer: Offer,
+  email: Str,
+) {
   wanted = @study(study_id)
   previous = @applications.get((tx.user_id, study_id))
+  seen.check_unchanged(previous.map(saved => Standing(tx.user_id, study_id, saved)))
   if wanted.researcher_id == tx.user_id {
     fail calls.forbidden("You can't apply to your own study.")
   }

@@ -5,7 +5,7 @@ import test_tabs { css }
 import server/scenarios { TestClient, checkpoint, kill, start, wait }
 import ./answer_mail { news_for }
 import ./applicants { Cast, accepting, book, record }
-import ./applications { applying, applying_now }
+import ./applications { applying_now }
 import ./main { play }
 import ./sessions { add_session, march, wait_until }
 import ./studies { post_study, set_pay }
@@ -25,7 +25,7 @@ test "a session that was marked as missed by mistake can be corrected after I've
     book(sam, vic, rooms, add_session(sam, rooms, 2))
     wait_until(4)
     record(sam, vic, rooms, false)
-    vic.send(applying(rooms, [add_session(sam, rooms, 20)]))
+    vic.send(applying_now(vic, rooms, [add_session(sam, rooms, 20)]))
     expect vic.send(Server.applications.mine()).map(it => it.standing.status) == [:waiting, :missed]
 
     since = checkpoint()

@@ -170,7 +170,11 @@ pub fn applies(
   session_ids: List<Text>,
   now: Moment = today(),
 ) -> Bool {
-  db.apply(tx_of(volunteer, now), id, Offer { session_ids }, "") catch _ { return false }
+  standing = db.own_application(fake_user(volunteer), id).map(it => Standing(volunteer, id, it))
+  db.apply(tx_of(volunteer, now), id, Seen.of(standing), Offer { session_ids }, "") catch _ {
+    return false
+  }
+
   true
 }
 

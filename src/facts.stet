@@ -148,6 +148,12 @@ pub spec fn State.is_out_of_reach(self, volunteer_id: Str, study_id: Str, now: M
     or not (study.is_open or @application_of(volunteer_id, study_id)?.status == :waiting)
 }
 
+// Whether the volunteer's application, or their lack of one, is still as they saw it.
+pub spec fn State.stands_as(self, volunteer_id: Str, study_id: Str, seen: Standing?) -> Bool {
+  saved = @application_of(volunteer_id, study_id) else return seen is none
+  seen == Standing { volunteer_id, study_id, attempt: saved.attempt, status: saved.status }
+}
+
 // Whether there's nothing against the caller's offering these dates.
 pub spec fn State.may_apply(self, tx: Tx, study_id: Str, session_ids: [Text]) -> Bool {
   @studies.row(study_id) is some(study)

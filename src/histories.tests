@@ -10,7 +10,6 @@ import ./main { play }
 import ./rows/application { Status }
 import ./rows/study { Details }
 import ./sessions { add_session }
-import ./state { Offer }
 import ./studies { post_study, researcher, set_minutes }
 import ./board
 
@@ -73,11 +72,11 @@ fn Lab.make(self, move: Move, line: Applicant?, edit rng: random.Rng) -> Bool {
     (:set_minutes(minutes), _) => set_minutes(@rae, @study, minutes)
     (:apply, _) => {
       volunteer = @volunteers[rng.below(2)]
-      page = volunteer.send(Server.board.study(@study))
-      session_id = page.dates.get(rng.below(2)).map(it => it.date.slot.id) else return false
-      volunteer.send(Server.applications.apply(Seen.of(page.terms), Offer {
-        session_ids: [session_id],
-      }))
+      session_id = volunteer.send(Server.board.study(@study)).dates
+          .get(rng.below(2))
+          .map(it => it.date.slot.id)
+        else return false
+      volunteer.send(applying_now(volunteer, @study, [session_id]))
     }
     (_, none) => return false
     (:withdraw, some(it)) => @volunteer(it).send(Server.applications.withdraw(Seen.of(it.standing)))

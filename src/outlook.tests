@@ -3,7 +3,7 @@ import test_tabs { BrowserTab, css }
 import server/scenarios { TestClient }
 import ./account { joined }
 import ./applicants { Cast, accepting, book }
-import ./applications { application_to, applying, withdraw_from }
+import ./applications { application_to, applying, applying_now, withdraw_from }
 import ./main { play }
 import ./sessions { add_session }
 import ./shortlist { shortlist }
@@ -118,7 +118,9 @@ test "a date that I couldn't be accepted for still names what it rules out by it
 
 fn offer(volunteer: TestClient, id: Str, days: List<Int>) {
   slots = volunteer.send(Server.board.study(id)).dates.map(it => it.date.slot)
-  volunteer.send(applying(id, slots.filter(it => days.has(Int(it.day.day))).map(it => it.id)))
+  volunteer.send(
+    applying_now(volunteer, id, slots.filter(it => days.has(Int(it.day.day))).map(it => it.id))
+  )
 }
 
 test "a date that would rule out every date that was offered to another study is warned of"

@@ -11,7 +11,7 @@ import ./planning/clash { Visit, fits }
 import ./planning/order { Candidate, next_in_loop }
 import ./planning/schedule { Schedule }
 import ./rows/study { Details }
-import ./state { State }
+import ./state { Standing, State }
 import ./warnings { Forecast, Loss }
 
 // `application` is one that's waiting or booked, which keeps the study in the plan by itself.
@@ -20,7 +20,8 @@ pub data Entry {
   details: Details,
   terms: Terms,
   application: OwnApplication?,
-  was_declined: Bool,
+  // This is there even if their application has ended.
+  standing: Standing?,
 }
 
 pub type Timing =
@@ -142,7 +143,7 @@ fn entry(user: User, db: State, now: Moment, id: Str) -> Entry {
     id,
     details,
     terms: Terms(id, details),
-    was_declined: application?.standing.status == :declined,
+    standing: application?.standing,
     application: if is_live { application } else { none },
   }
 }

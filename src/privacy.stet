@@ -75,7 +75,7 @@ pub fn shortlist_changes_no_reply(
 // other opens a shortlist.
 pub type Mutation =
   | set_shortlist(study_id: Text, is_listed: Bool)
-  | apply(Seen<Terms>, Offer)
+  | apply(Seen<Terms>, Seen<Standing?>, Offer)
   | withdraw(Seen<Standing>)
   | accept(Seen<Standing>, session_id: Text)
   | turn_down(Seen<Standing>, Note)
@@ -132,7 +132,7 @@ pub fn applicants_change_no_refusal(
 fn try_out(user: User, take db: State, take tx: Tx, mutation: Mutation) {
   match mutation {
     :set_shortlist(id, is_listed) => shortlist.set(user, edit db, edit tx, id, is_listed)
-    :apply(terms, offer) => applications.apply(edit db, edit tx, terms, offer)
+    :apply(terms, seen, offer) => applications.apply(edit db, edit tx, terms, seen, offer)
     :withdraw(seen) => applications.withdraw(edit db, edit tx, seen)
     :accept(seen, id) => applicants.accept(user, edit db, edit tx, seen, id)
     :turn_down(seen, reply) => applicants.turn_down(user, edit db, edit tx, seen, reply)

@@ -4,7 +4,7 @@ import random
 import server/scenarios { TestClient }
 import ./account { joined, signed_in }
 import ./applicants { accepting }
-import ./applications { application_to, applying, withdraw_from }
+import ./applications { application_to, applying_now, withdraw_from }
 import ./main { play }
 import ./sessions { add_session }
 import ./studies { post_study, researcher }
@@ -69,7 +69,7 @@ fn take_a_step(people: [TestClient], posted: [Posted], edit rng: random.Rng) -> 
         seen = Seen.of(application_to(volunteer, study.id).standing)
         its_researcher.send(Server.applicants.turn_down(seen, "Sorry."))
       }
-      else => volunteer.send(applying(study.id, [date]))
+      else => volunteer.send(applying_now(volunteer, study.id, [date]))
     }
   } catch _ {
     return some([])

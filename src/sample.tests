@@ -96,5 +96,5 @@ fn post(
 fn apply(volunteer: TestClient, study_id: Str, note: Str) {
   study = volunteer.send(Server.board.study(study_id))
   offer = Offer { session_ids: study.dates.map(it => it.date.slot.id), note }
-  volunteer.send(Server.applications.apply(Seen.of(study.terms), offer))
+  volunteer.send(Server.applications.apply(Seen.of(study.terms), Seen.of(none), offer))
 }

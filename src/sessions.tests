@@ -4,7 +4,7 @@ import test_tabs { css }
 import server/scenarios { TestClient, wait }
 import ./account { joined, signed_in }
 import ./applicants { Cast, accepting, book }
-import ./applications { application_to, applying }
+import ./applications { application_to, applying, applying_now }
 import ./main { play, play_in }
 import ./studies { post_study, researcher }
 
@@ -172,7 +172,8 @@ test "canceling a session cancels just its own bookings, once they've all been s
     rae.send(Server.sessions.cancel(doors, Seen.of(rae.send(Server.sessions.upcoming(doors))[0])))
     expect [copy vic, wen, xia].map(it => application_to(it, doors).standing.status)
       == [:canceled, :canceled, :accepted]
-    expect vic.send(applying(doors, [session])) fails e and e.message.contains("has been canceled")
+    expect vic.send(applying_now(vic, doors, [session])) fails e
+      and e.message.contains("has been canceled")
   })
 }
 

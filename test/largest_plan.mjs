@@ -101,7 +101,7 @@ try {
       const session_ids = study.dates.map((it) => it.date.slot.id);
       assert.equal(session_ids.length, 24);
       await vic.call("shortlist/set", { study_id: id, is_listed: true });
-      await vic.call("applications/apply", { terms: study.terms, offer: { session_ids, note: "" } });
+      await vic.call("applications/apply", { terms: study.terms, seen: null, offer: { session_ids, note: "" } });
     }
 
     await checkScreen(vic, "plan/mine");

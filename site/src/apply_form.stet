@@ -15,9 +15,11 @@ pub view ApplyForm(study: StudyPage) {
   action apply(offer: Offer) {
     skip if running
 
+    // This is taken at the press, since the application may change while they're being asked.
+    seen = calls.Seen.of(study.application?.standing)
     ticked = study.dates.filter(choice => offer.session_ids.has(choice.date.slot.id))
     if ticked.any(has_warning) and not await is_worth_it(ticked) { return }
-    await Server.applications.apply(@decision.seen, offer)
+    await Server.applications.apply(@decision.seen, seen, offer)
   }
 
   <form on.submit={apply(form)}>

@@ -54,7 +54,7 @@ view When(step: Step) {
 }
 
 view Cautions(step: Step) {
-  if step.entry.was_declined {
+  if step.entry.standing?.status == :declined {
     <p class="caution warning">
       <Icon name={icons.info}/>"Your last application to it was declined."
     </p>
@@ -93,10 +93,10 @@ view ApplyButton(entry: Entry, slot: Slot) {
   <button
     aria-label="Apply to {entry.details.title}"
     on.click={
-      offer = Offer { session_ids: [slot.id] }
+      (seen, offer) = (calls.Seen.of(entry.standing), Offer { session_ids: [slot.id] })
       question = "Apply to “{entry.details.title}” for {wording.slot(slot)}?"
       if await dialog.confirm(question, detail: small_print(entry), accept: "Apply") {
-        await Server.applications.apply(@decision.seen, offer)
+        await Server.applications.apply(@decision.seen, seen, offer)
       }
     }
   >
