@@ -184,3 +184,17 @@ test "a volunteer is asked before offering a date that would cost them a shortli
     expect application_to(vic, rooms).offered.map(it => it.slot.day.day) == [9, 12]
   })
 }
+
+test "wherever I apply, I'm told that the researcher may work out my other studies" {
+  play(() => {
+    Cast { rae, vic, doors, .. } = Cast()
+    _ = add_session(rae, doors, 9)
+    shortlist(vic, [doors])
+    notice = "They can see whether a date clashes with your other studies, and may be able to work out which."
+    tab = vic.open_tab("/studies/{doors}")
+    expect tab.texts(css("form small"))[0].ends_with(notice)
+    tab.visit("/plan")
+    tab.click("Apply to Doors")
+    expect tab.texts(css("dialog"))[0].contains(notice)
+  })
+}

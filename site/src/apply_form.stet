@@ -37,7 +37,7 @@ pub view ApplyForm(study: StudyPage) {
         "A note for the researcher, if you like"
         <textarea name="note" rows="2" value={study.application?.note else ""}></textarea>
         <small>
-          "Tick every date that you can make, and they'll pick one. They see your name and email address, and never your shortlist."
+          "Tick every date that you can make, and they'll pick one. They see your name and email address, and never your shortlist. {wording.clash_notice}"
         </small>
       </label>
       <button class="primary">

@@ -105,7 +105,7 @@ view ApplyButton(entry: Entry, slot: Slot) {
 }
 
 fn small_print(entry: Entry) -> Text {
-  sharing = "The researcher will see your name and email address."
+  sharing = "The researcher will see your name and email address. {wording.clash_notice}"
   requirements = entry.details.requirements
   if requirements.is_blank() { sharing } else { "{sharing} Who can take part: {requirements}" }
 }
