@@ -219,3 +219,19 @@ test "nor does one that I confirm after the withdrawal, and My plan can still ap
     expect application_to(vic, rooms).standing.status is :waiting
   })
 }
+
+test "Apply works at the first press on a page that has shown every change as it came"
+    with scenarios, test_tabs {
+  play(() => {
+    Cast { rae, vic, doors, .. } = Cast()
+    _ = add_session(rae, doors, 9)
+    tab = vic.open_tab("/studies/{doors}")
+    for _ in 0..2 {
+      if not tab.is_checked("Tue, Mar 9 at 10:00 AM") { tab.click("Tue, Mar 9 at 10:00 AM") }
+      tab.click("Apply")
+      expect application_to(vic, doors).standing.status is :waiting
+      withdraw_from(vic, doors)
+      wait(30s)
+    }
+  })
+}

@@ -16,6 +16,7 @@ pub view ApplyForm(study: StudyPage) {
     skip if running
 
     // This is taken at the press, since the application may change while they're being asked.
+    // allow(unchecked-edit): Apply has to work at once on a page that shows a withdrawal.
     seen = calls.Seen.of(study.application?.standing)
     ticked = study.dates.filter(choice => offer.session_ids.has(choice.date.slot.id))
     if ticked.any(has_warning) and not await is_worth_it(ticked) { return }

@@ -88,15 +88,16 @@ view Risks(date: Str, risks: [Risk]) {
 fn titles(links: [Link]) -> Text { wording.titles(links.map(link => link.title)) }
 
 view ApplyButton(entry: Entry, slot: Slot) {
-  live decision = calls.deciding_on(entry.terms)
+  live terms = calls.deciding_on(entry.terms)
+  live standing = calls.deciding_on(entry.standing)
 
   <button
     aria-label="Apply to {entry.details.title}"
     on.click={
-      (seen, offer) = (calls.Seen.of(entry.standing), Offer { session_ids: [slot.id] })
+      offer = Offer { session_ids: [slot.id] }
       question = "Apply to “{entry.details.title}” for {wording.slot(slot)}?"
       if await dialog.confirm(question, detail: small_print(entry), accept: "Apply") {
-        await Server.applications.apply(@decision.seen, seen, offer)
+        await Server.applications.apply(@terms.seen, @standing.seen, offer)
       }
     }
   >
