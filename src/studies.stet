@@ -113,7 +113,13 @@ export mutation close(user: User, edit db: State, id: Text) {
 
 // For a researcher who has been disabled or made a volunteer.
 pub fn close_all_of(edit db: State, researcher_id: Str) {
-  for (id, study) in db.studies.all().to_list() {
+  for id in db.studies.all().keys() {
+    invariant every other: Text {
+      db.studies.row(other) == (old db).studies.row(other)
+        or db.studies.row(other) == (old db).studies.row(other)?.closed_by_admin()
+    }
+
+    study = db.studies.get(id) else panic("it has just been listed")
     if study.researcher_id == researcher_id and study.is_open {
       db.studies.put(id, study.closed_by_admin())
     }
