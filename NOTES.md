@@ -61,7 +61,7 @@ The rules below permit each of these harms, and each has been tried. Settle the 
 - A closed study leaves the board and takes no new applications. Those that are waiting can still be accepted, and it still spoils others.
 - A date can be up to two years ahead, and repeat weekly up to 12 times. A study can't have two sessions that start together. A date shows its year unless that's this year.
 - A volunteer is mailed when they're accepted, declined or canceled. A mail that hasn't gone out yet is dropped if they withdraw, apply again or get a newer answer. Nobody is mailed about an edit to a study, such as a new room.
-- If an admin closes someone else's study, even one that was closed already, its researcher sees "Closed by an admin". Any admin can reopen it, from Closed studies. An admin who closes their own study does so as its researcher.
+- If an admin closes someone else's study, even one that was closed already, its researcher sees "Closed by an admin". Any admin can reopen it, from Closed studies, which People links to. An admin who closes their own study does so as its researcher.
 - Disabling someone, or making them a volunteer, closes their open studies in the same way, and they can no longer see or answer their applicants. Bookings and waiting applications stay. Their studies that were already closed count as closed by them, as do all that were closed before the board recorded who did it.
 - A study that an admin closed can't be reopened unless its researcher is an enabled researcher or admin. Enabling them doesn't reopen it.
 - Accepting a disabled volunteer is refused, and says why. They can still be declined.

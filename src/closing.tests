@@ -34,7 +34,7 @@ test "a study that an admin has closed stays closed until an admin reopens it" {
     lab.click("Maze")
     expect lab.screen().contains("Closed by an admin") and not lab.is_visible("Reopen")
 
-    office = admin.open_tab("/")
+    office = admin.open_tab("/people")
     office.click("Closed studies")
     expect office.texts(css(".study-rows h2, .study-rows p")) == ["Maze", "Posted by sam"]
     office.click("Reopen Maze")
@@ -61,7 +61,7 @@ test "disabling a researcher closes their studies, and a disabled volunteer isn'
     admin.send(Server.people.set_disabled(rae_id, true))
     expect on_the_board(vic) == []
     expect [vic, wen].map(it => application_to(it, doors).standing.status) == [:waiting, :accepted]
-    office = admin.open_tab("/closed")
+    office = admin.open_tab("/people/closed-studies")
     office.click("Reopen Doors")
     expect office.screen().contains("can't be reopened until its researcher is")
     admin.send(Server.people.set_disabled(rae_id, false))

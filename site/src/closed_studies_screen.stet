@@ -3,7 +3,7 @@ import ./layout { Shell }
 import ./study_parts { Pattern }
 import ../../src/studies
 
-view ClosedStudiesScreen() at "/closed" in Shell {
+view ClosedStudiesScreen() at "/people/closed-studies" in Shell {
   live studies = await Server.studies.closed_by_admins()
 
   <title>"Closed studies"</title>

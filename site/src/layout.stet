@@ -58,7 +58,6 @@ pub view Shell(children: view()) in Layout {
         }
         if @me.role is :admin {
           <NavLink href="/people" section="people" icon={icons.users} label="People"/>
-          <NavLink href="/closed" section="closed" icon={icons.archive} label="Closed studies"/>
         }
       </nav>
       <div class="row">

@@ -52,9 +52,12 @@ view PeopleScreen() at "/people" in Shell {
       <h1>"People"</h1>
       <p>"Anyone can join as a volunteer. Make someone a researcher to let them post studies."</p>
     </hgroup>
-    <button class="primary" on.click={@is_inviting = true}>
-      <Icon name={icons.user_plus}/>"Invite someone"
-    </button>
+    <div class="row end">
+      <a class="button" href="/people/closed-studies"><Icon name={icons.archive}/>"Closed studies"</a>
+      <button class="primary" on.click={@is_inviting = true}>
+        <Icon name={icons.user_plus}/>"Invite someone"
+      </button>
+    </div>
   </header>
   <DataTable table={@table} label="People">
     view cell(line, field) {
