@@ -34,7 +34,7 @@ data Lab { rae: TestClient, volunteers: List<TestClient>, study: Text }
 fn Lab.new() -> Lab {
   rae = researcher("rae")
   study = post_study(rae, "Doors")
-  for day in 1..=3 {
+  for day in 1..=4 {
     for hour in 0..24 by 2 {
       if day > 1 or hour >= 10 { _ = add_session(rae, study, day, hour, places: 2) }
     }
@@ -47,15 +47,24 @@ fn Lab.lines(self) -> List<Applicant> { @rae.send(Server.applicants.list(@study)
 
 fn Lab.volunteer(self, line: Applicant) -> TestClient { @volunteers[Int(line.name == "wen")] }
 
-// Came is rare, since nothing much can follow it.
+// Some are listed again, so that people often miss a session and get as far as another.
 const moves: List<Move> = [
   :apply, :apply, :apply, :accept, :accept, :accept, :wait, :wait, :wait, :missed, :missed, :missed,
-  :came, :withdraw, :turn_down, :set_minutes(40), :set_minutes(100),
+  :came, :came, :withdraw, :turn_down, :set_minutes(40), :set_minutes(100),
 ]
+
+fn suits(move: Move, line: Applicant) -> Bool {
+  match move {
+    :accept => line.standing.status is :waiting
+    :came => line.standing.status is :missed
+    :missed => is_live(line) and line.has_begun
+    else => is_live(line)
+  }
+}
 
 fn Lab.take_a_step(self, edit rng: random.Rng) -> Step {
   (move, before) = (moves[rng.below(moves.size)], @lines())
-  likely = before.filter(it => if move is :came | :missed { it.has_begun } else { is_live(it) })
+  likely = if rng.below(8) == 0 { before } else { before.filter(it => suits(move, it)) }
   line = likely.get(rng.below(max(1, likely.size))).map(it => copy it)
   details = @rae.send(Server.studies.one(@study)).details
   was_saved = @make(move, line, edit rng) catch e {
@@ -68,7 +77,7 @@ fn Lab.take_a_step(self, edit rng: random.Rng) -> Step {
 
 fn Lab.make(self, move: Move, line: Applicant?, edit rng: random.Rng) -> Bool {
   match (move, line) {
-    (:wait, _) => wait(1m * (30 + 30 * rng.below(3)))
+    (:wait, _) => wait(1m * (60 + 30 * rng.below(3)))
     (:set_minutes(minutes), _) => set_minutes(@rae, @study, minutes)
     (:apply, _) => {
       volunteer = @volunteers[rng.below(2)]
@@ -185,4 +194,23 @@ test "whatever has become of an application, dates that were sent before that ar
       }
     }
   })
+}
+
+// If the histories stopped having one of these, the tests above would still pass.
+test "the histories have corrections of earlier sessions, whatever came after them" {
+  set_time_limit(2m)
+  var found = List<Text>()
+  for seed in 0..4 {
+    check_each_step(u64(seed), (_, step) => {
+      line = step.line else return
+      if not is_on_record(line) { return }
+      latest = lines_of(line.name, step.before).max_by(it => it.standing.attempt) else never
+      if step.move is :came and latest != line {
+        found.push(if step.was_saved { latest.standing.status.name } else { "refused" })
+      }
+    })
+  }
+
+  kinds: List<Text> = ["waiting", "accepted", "missed", "refused"]
+  expect kinds.filter(kind => not found.has(kind)) == []
 }
