@@ -3,10 +3,8 @@
 A study that gives away the trick of another *spoils* it, and is its *spoiler*. The other is the *sensitive* one, and has to be done first.
 
 ## Open questions
-The rules below permit each of these harms, and each has been tried. Settle the first three before a release.
-3. **May a researcher find out just which studies an applicant is booked for?** It's settled that they may guess. But naming one spoiler at a time tells them for certain, for any study up to the applicant's last offered date, and nobody is told. The alternative is to limit or log edits to a study that has applicants.
-5. **Should dates be warned of in combination?** Two applications can each have no warning, and cost me a third study once both are accepted. And My plan doesn't warn of the dates that I've offered to a study on a loop. README.md lists these limits. The alternative is more warnings, many of which wouldn't come true.
-7. **Should a plan have a limit?** Applications and offered dates have none. With 30 studies, My plan takes a second at 120 offered dates each, and 15 at 480. Anyone who joins can ask for that, though others were still served meanwhile. The alternative is to cap them, or each account's calls.
+1. **Should a missed session also hold a study to its length?** A researcher can mark me as missed once my session has begun, make the study 480 minutes long, and then correct that to "came". My session then counts as running for that long, and a booking later that day is shown as overlapping it. The alternative is to refuse the edit until missed sessions would have ended too.
+2. **Should an upgrade close the studies of people who were disabled or demoted before it?** Those stay open until an admin closes them, or disables that person again. The alternative is to close them at the first start.
 
 ## Rules that always hold
 **Who may do what**
@@ -40,7 +38,7 @@ The rules below permit each of these harms, and each has been tried. Settle the 
 - Spoiling isn't passed on. If A spoils B and B spoils C, then A doesn't spoil C unless C names it.
 - A researcher may name a spoiler after people are booked. The edit is saved and no booking is canceled, and the volunteer and the researchers are shown that it clashes.
 - A study can't be made longer while anyone is waiting for it, or is booked for or came to a session that wouldn't yet have ended at the new length. The refusal says why, and none of that edit is saved. It can always be shortened.
-- A researcher learns which of an applicant's offered dates can't be booked, and whether a booking has come to clash, but is never told the other study or its date. They may be able to guess it.
+- A researcher learns which of an applicant's offered dates can't be booked, and whether a booking has come to clash, but is never told the other study or its date. They may be able to work it out, and I'm told so wherever I can apply.
 - "Now clashes with another study" stays on someone who came, or appears later, for as long as spoiling puts that session in the wrong order with another that they're booked for or have done. An overlap alone doesn't mark someone who came.
 - A session that has begun counts as done until its researcher marks it as missed, and then it spoils nobody. If they correct that to "came", it counts again, even if it then clashes with a booking that was made meanwhile.
 - Anyone, even a researcher, may volunteer for any study but their own.

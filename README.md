@@ -4,7 +4,7 @@ A board for paid studies of how people see in virtual reality, some of which giv
 
 - **Volunteers** shortlist studies, and get an order and dates that keep them all open, with any loop pointed out. They're warned before a date would cost them another study, or every date that they've offered to one.
 - **Researchers** post studies and their dates, name the studies that would spoil theirs, accept applicants and record who came.
-- **Admins** make people researchers. Any admin can demote or disable another.
+- **Admins** make people researchers, and can close any study. Any admin can demote or disable another.
 
 NOTES.md has the rules, and the questions that are open.
 
@@ -23,16 +23,22 @@ Start reading at src/state.stet, which has the tables and lists the rules, and s
 The proofs are about calls that return, so none rules out a panic, which fails that one request. They take the store's word for what it saves, and sign-in's for who is calling. They stop at the server's reply, so what the page draws is only tested.
 
 **Every change that the server can save** keeps these rules (src/state.stet):
-- No acceptance puts a spoiler on or before the day of a study that it spoils, whichever was arranged first. That goes by the spoilers that are named at the time. A later edit, or a correction of who came, can still make two bookings clash. Showing that clash is only tested.
-- An acceptance is for a date that was offered, hasn't begun, isn't canceled and has a place, and it doesn't overlap another of the volunteer's. The places taken are just those of the people who are booked, came or missed it, and a session ends its study's minutes after it starts. Making a study longer afterward can still make two bookings overlap.
+- No acceptance puts a spoiler on or before the day of a study that it spoils, whichever was arranged first. That goes by the spoilers that are named at the time. A later edit, or a correction of who came, can still make two bookings clash.
+- An acceptance is for a date that was offered, hasn't begun, isn't canceled and has a place, and it doesn't overlap another of the volunteer's. The places taken are just those of the people whose current application says that they're booked, came or missed it, and a session ends its study's minutes after it starts. Nobody is accepted while their account is disabled.
+- No study is made longer while anyone is waiting for it, or is booked for or came to a session that wouldn't yet have ended at the new length.
 - No session is moved, or shrunk or canceled while that would leave someone booked without a place.
-- Only a volunteer applies or withdraws for themselves, and only the study's researcher answers them. An answer doesn't change the pay. Once a session has begun, only its researcher can take it off a volunteer's record, by marking it as missed.
-- Only its researcher changes a study or its dates, though an admin may close it. No study is deleted. Only its owner changes a shortlist.
+- Only a volunteer applies or withdraws for themselves, and only the study's researcher answers them. An application starts at the study's pay. While it's waiting it keeps the time that it was sent, and its pay can only rise to the study's. An answer doesn't change the pay.
+- A session that has begun stays saved, with its date and pay. All that can change is whether its researcher says that the volunteer came. A volunteer has at most one application to a study that's waiting, booked or done. That every saved session is then listed is only tested.
+- Only its researcher changes a study or its dates, though an admin may close it. Once a study is saved as closed by an admin, only an admin reopens it, and only while its researcher is an enabled researcher or admin. No study is deleted. Only its owner changes a shortlist.
 
 **Applying and accepting** (src/facts.stet has the conditions):
 - An acceptance is refused only if there's something against it. Otherwise it books that volunteer for that session, and changes no other row.
-- An application is refused only if there's something against it. Otherwise it's saved with the dates that were offered, at the pay that the volunteer was shown.
+- An application is refused if the one that its page showed has changed, and otherwise only if there's something against it. It's saved with the dates that were offered, at the pay that the volunteer was shown, or at their own if they were already waiting for more.
 - A new session starts when the lab's clock shows its day and time.
+
+**A researcher's lists and account** (src/applicants.stet and src/people.stet):
+- Someone who came is marked as clashing just when spoiling puts that session in the wrong order with another that they're booked for or have done. Someone who is booked is always marked then. Marking a booking for an overlap is only tested.
+- Disabling someone, or making them a volunteer, leaves none of their studies open.
 
 **The plan that's sent,** compared with the saved rows (src/plan_claims.stet):
 - It has just the studies that the volunteer has shortlisted, is waiting for or is still to go to. Each is in the order, on a loop or out of reach. It's out of reach only if they've been to it or to one of its spoilers, it's their own, or it's closed and they aren't waiting for it.
@@ -53,10 +59,17 @@ The proofs are about calls that return, so none rules out a panic, which fails t
 - The warnings. On drawn boards, each date's warnings are compared with what happens when that date is really applied for and accepted. Half of the boards have a past, in which sessions have begun, been missed or been canceled, and spoilers have been named after a booking.
 - That the plan's dates are the earliest, keep to those that were offered, and leave out no study that other dates would make room for. On drawn boards of six studies, they're compared with every way of really booking them. The search for room gives up after 100 moves, and so misses a way on a few in 100 boards where 30 studies share 40 slots.
 - That every link of a loop is shown, whether a date is marked as applied for, that a closed study keeps to its offered dates, and the reasons that a plan gives.
-- That nobody can tell who is waiting for someone else's study. A researcher can work out an applicant's bookings, by editing their spoilers and seeing which dates clash. On drawn scenes, a private step has to change no byte of what an outsider's screens are sent. Fixed scenes are played with and without a secret, and every reply is compared: an application, a shortlist that changes warnings, an email address, and which of two spoilers caused a refusal.
+- That a correction to "came" and a longer study are refused only when they have to be. Drawn histories of one study check both after every step, and that both lists keep each session that has begun.
+- That an admin's closing is saved as one, and their list of those studies. Drawn steps by an admin and a researcher are compared with a model.
+- That nobody can tell who is waiting for someone else's study. On drawn scenes, a private step has to change no byte of what an outsider's screens are sent. Fixed scenes are played with and without a secret, and every reply is compared: an application, a shortlist that changes warnings, an email address, and which of two spoilers caused a refusal.
 - That the other mutations accept a valid request, that a study's sessions don't start together, and that visitors see no study.
-- That the server answers each screen's queries within a second, with 30 studies in a plan and 24 dates offered to each. The browser's share of the time was measured by hand. Larger plans can take much longer.
+- That the server answers each screen's queries within a second, with 30 studies in a plan and 24 dates offered to each. The browser's share of the time was measured by hand.
 - The screens, mail, accounts, races, lost replies and crashes.
+
+## Limits
+- A researcher can work out which studies an applicant or a past participant is booked for or has done, by naming one spoiler at a time and seeing what clashes. The application form warns of this.
+- Plans have no cap. With 30 studies, My plan takes about a second at 120 offered dates each, and 15 at 480. Anyone who joins can ask for that.
+- Dates aren't warned of in combination, as the next section says.
 
 ## Where the warnings can be wrong
 A warning says what the plan would show after one acceptance, on the board as it is now.

@@ -40,7 +40,8 @@ spec fn Applicant.is_marked_truly(self, db: State) -> Bool {
   }
 }
 
-// Whoever applied first comes first. Someone who missed a session and applied again is here twice.
+// Whoever applied first comes first. Someone who has applied again also has a line for each missed
+// session.
 export query list(user: User, db: State, now: Now, study_id: Text) -> List<Applicant> {
   claim if succeeds {
     every applicant in result { applicant.is_marked_truly(db) }

@@ -26,7 +26,7 @@ pub data OwnApplication {
   // The dates that were offered, and are still to come.
   offered: List<OpenDate>,
   booked: Slot?,
-  // A booking can come to clash with another, if a researcher edits their study afterward.
+  // A booking can come to clash with another, if a spoiler is named or a "missed" is corrected.
   conflict: Text?,
   has_begun: Bool,
   note: Text,

@@ -53,7 +53,9 @@ view PeopleScreen() at "/people" in Shell {
       <p>"Anyone can join as a volunteer. Make someone a researcher to let them post studies."</p>
     </hgroup>
     <div class="row end">
-      <a class="button" href="/people/closed-studies"><Icon name={icons.archive}/>"Closed studies"</a>
+      <a class="button" href="/people/closed-studies">
+        <Icon name={icons.archive}/>"Closed studies"
+      </a>
       <button class="primary" on.click={@is_inviting = true}>
         <Icon name={icons.user_plus}/>"Invite someone"
       </button>

@@ -45,7 +45,8 @@ pub fn warning(loss: Loss, studies: [Text]) -> Text {
 }
 
 // What a volunteer is told about the researcher, wherever they can apply.
-pub const clash_notice = "They can see whether a date clashes with your other studies, and may be able to work out which."
+pub const clash_notice =
+  "They can see whether a date clashes with your other studies, and may be able to work out which."
 
 pub table role(of: Role) -> Str {
   :volunteer  => "Volunteer"
