@@ -33,7 +33,7 @@ The proofs are about calls that return, so none rules out a panic, which fails t
 
 **Applying and accepting** (src/facts.stet has the conditions):
 - An acceptance is refused only if there's something against it. Otherwise it books that volunteer for that session, and changes no other row.
-- An application is refused if the one that its page showed has changed, and otherwise only if there's something against it. It's saved with the dates that were offered, at the pay that the volunteer was shown, or at their own if they were already waiting for more.
+- An application is refused if the one that its page showed has changed, and otherwise only if there's something against it. One that goes through is saved with the dates that were offered, at the pay that the volunteer was shown, or at their own if they were already waiting for more.
 - A new session starts when the lab's clock shows its day and time.
 
 **A researcher's lists and account** (src/applicants.stet and src/people.stet):
