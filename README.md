@@ -25,7 +25,7 @@ The proofs are about calls that return, so none rules out a panic, which fails t
 **Every change that the server can save** keeps these rules (src/state.stet):
 - No acceptance puts a spoiler on or before the day of a study that it spoils, whichever was arranged first. That goes by the spoilers that are named at the time. A later edit, or a correction of who came, can still make two bookings clash.
 - An acceptance is for a date that was offered, hasn't begun, isn't canceled and has a place, and it doesn't overlap another of the volunteer's. The places taken are just those of the people whose current application says that they're booked, came or missed it, and a session ends its study's minutes after it starts. Nobody is accepted while their account is disabled.
-- No study is made longer while anyone is waiting for it, or is booked for or came to a session that wouldn't yet have ended at the new length.
+- No study is made longer while anyone is waiting for it, or is booked for, came to or missed a session that wouldn't yet have ended at the new length. A missed one counts even if they've applied again since.
 - No session is moved, or shrunk or canceled while that would leave someone booked without a place.
 - Only a volunteer applies or withdraws for themselves, and only the study's researcher answers them. An application starts at the study's pay. While it's waiting it keeps the time that it was sent, and its pay can only rise to the study's. An answer doesn't change the pay.
 - A session that has begun stays saved, with its date and pay. All that can change is whether its researcher says that the volunteer came. A volunteer has at most one application to a study that's waiting, booked or done. That every saved session is then listed is only tested.
@@ -93,3 +93,5 @@ For a hosting service, run `stet release --verify --target x86_64-linux-gnu` and
 - TZ is the lab's time zone, such as Europe/Berlin. Every date and time on the board is on that clock. Set it before any dates are posted, since they aren't converted. The currency is in share/money.stet.
 - ADMIN_EMAIL and ADMIN_PASSWORD add an admin. Use an address that's yours, since its mail can reset the password. If no admin can sign in, a new address adds another.
 - SMTP is the mail relay's HOST:PORT, and SMTP_LOGIN is user:password@HOST if it needs a login. MAIL_FROM is the sender's address, and SITE_URL is where a mail's links lead.
+
+An upgrade closes no studies. If someone was disabled or made a volunteer before that began to close their studies, those stay open until an admin closes them, or disables that person again.

@@ -168,9 +168,11 @@ test "a study can be made longer just when everyone has left, or would have by n
   set_time_limit(2m)
   check_each_step(seed, (_, step) => {
     :set_minutes(minutes) = step.move else return
-    has_left = step.before.filter(is_live).all(
-      line => line.booked is some(slot) and slot.day.at(slot.time) + 1m * minutes <= Clock.now()
-    )
+    has_left = step.before
+      .filter(it => is_live(it) or it.standing.status is :missed)
+      .all(
+        line => line.booked is some(slot) and slot.day.at(slot.time) + 1m * minutes <= Clock.now()
+      )
     expect step.was_saved == (minutes <= step.details.minutes or has_left)
   })
 }

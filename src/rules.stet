@@ -29,12 +29,21 @@ fn closings_stick(before: State, after: State, tx: Tx) -> Bool {
 fn keeps_agreed_lengths(before: State, after: State, now: Moment) -> Bool {
   after.studies.all_changes(before.studies, (id, old_study, new_study) => {
     (some(previous), some(changed)) = (old_study, new_study) else return true
-    changed.details.minutes <= previous.details.minutes
-      or after.applications.all_with_key(it => it.study, id).keys().all(key => {
-        is_over = after.booked_visit(key.0, id).map(visit => visit.ends <= now) else true
-        after.applications.get(key)?.status != :waiting and is_over
-      })
+    if changed.details.minutes <= previous.details.minutes { return true }
+    current = after.applications.all_with_key(it => it.study, id).keys()
+    set_aside = after.ended.all_with_key(it => it.study, id).keys()
+    current.all(key => not after.holds_length(id, changed, after.applications.get(key), now))
+      and set_aside.all(key => not after.holds_length(id, changed, after.ended.get(key), now))
   })
+}
+
+// A missed session counts, since it can be corrected to "came".
+fn State.holds_length(self, id: Str, longer: Study, row: Application?, now: Moment) -> Bool {
+  saved = row else return false
+  saved.status is :waiting
+    or (saved.status is :accepted | :attended | :missed
+      and @session_of(id, saved) is some(session)
+      and now < Visit(id, longer, session).ends)
 }
 
 fn only_own_sessions(before: State, after: State, tx: Tx) -> Bool {

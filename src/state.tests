@@ -126,10 +126,17 @@ test "a study is never made longer than those who are waiting or still to finish
   changed = Study { ..study_of("rae"), details: Details { ..study_details("A study"), minutes } }
   longest = match status {
     :waiting => 60
-    :accepted | :attended => 120
+    :accepted | :attended | :missed => 120
     else => 480
   }
 
+  expect is_allowed_from(before, "rae", :researcher, db => db.studies.put("doors", changed))
+    == (minutes <= longest)
+
+  // It makes no difference if the application has been set aside since.
+  aside = Ended.of(application(status, "5")) else return
+  before.ended.put(("vic", "doors", 1), aside)
+  before.applications.put(("vic", "doors"), Application { ..application(:withdrawn), attempt: 2 })
   expect is_allowed_from(before, "rae", :researcher, db => db.studies.put("doors", changed))
     == (minutes <= longest)
 }

@@ -74,15 +74,16 @@ export mutation revise(
 }
 
 // Those who have applied agreed to the old length, and their other bookings were fitted around it.
+// A missed session counts too, since it can be corrected to "came".
 fn check_longer(user: User, db: State, now: Moment, id: Str, longer: Study) {
-  for (_, saved) in db.applicants(user, id) {
+  for (_, saved) in db.applicants(user, id) + db.ended_applicants(user, id) {
     if saved.status is :waiting {
       fail calls.invalid(
         "It can't be made longer while anyone is waiting for an answer, since they applied for the shorter time."
       )
     }
 
-    if saved.status is :accepted | :attended
+    if saved.status is :accepted | :attended | :missed
         and db.session_of(id, saved) is some(session)
         and now < Visit(id, longer, session).ends {
       fail calls.invalid(

@@ -1,8 +1,8 @@
 // A volunteer keeps the length and the pay that they agreed to.
 import test_tabs { css }
-import server/scenarios { TestClient }
+import server/scenarios { TestClient, wait }
 import ./account { joined }
-import ./applicants { Cast, accepting, record }
+import ./applicants { Cast, accepting, book, record }
 import ./applications { applying, applying_now, withdraw_from }
 import ./main { play }
 import ./sessions { add_session, wait_until }
@@ -33,6 +33,28 @@ test "a study isn't made longer while anyone is waiting for it, booked for it or
     expect sam.send(Server.studies.one(maze)).details.minutes == 45
     set_minutes(sam, maze, 90)
     expect sam.send(Server.studies.one(maze)).details.minutes == 90
+  })
+}
+
+test "a missed session holds a study to its length, even after I've applied again" {
+  play(() => {
+    Cast { sam, vic, .. } = Cast()
+    maze = post_study(sam, "Maze")
+    (second, ninth) = (add_session(sam, maze, 2), add_session(sam, maze, 9))
+    book(sam, vic, maze, second)
+    wait_until(2, hour: 10)
+    wait(30m)
+    record(sam, vic, maze, false)
+    expect set_minutes(sam, maze, 480) fails e and e.message.contains("wouldn't have ended yet")
+
+    vic.send(applying_now(vic, maze, [ninth]))
+    withdraw_from(vic, maze)
+    expect set_minutes(sam, maze, 480) fails e and e.message.contains("wouldn't have ended yet")
+
+    wait_until(2, hour: 12)
+    expect set_minutes(sam, maze, 121) fails e and e.message.contains("wouldn't have ended yet")
+    set_minutes(sam, maze, 120)
+    expect sam.send(Server.studies.one(maze)).details.minutes == 120
   })
 }
 
