@@ -91,6 +91,21 @@ pub fn State.set_shortlist(edit self, owner_id: Str, study_ids: List<Text>) {
   @shortlists.put(owner_id, Private(owner_id, Shortlist { study_ids }))
 }
 
+// ## Times
+
+// A claim in main.stet makes this the only way to look inside anyone's times.
+pub fn State.own_times(self, user: User) -> Times {
+  claim result == Times {} or @times.row(user.id)?.owner == user.id
+
+  stored = @times.get(user.id) else return Times {}
+  stored.read(private_rows.read_as(user.id)) else Times {}
+}
+
+// `State.rules` refuses to save this for anyone but its owner.
+pub fn State.set_times(edit self, owner_id: Str, saved: Times) {
+  @times.put(owner_id, Private(owner_id, saved))
+}
+
 // ## Applications
 // An application is only for its volunteer and its study's researcher to see.
 

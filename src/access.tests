@@ -6,6 +6,7 @@ import ./account { joined, signed_in }
 import ./applicants { Cast, accepting, book, record }
 import ./applications { application_to, applying, withdraw_from }
 import ./main { play }
+import ./my_times { add_any_hours, add_busy_hours, go_away, times_of }
 import ./people { invited }
 import ./sessions { add_session }
 import ./studies { name_spoilers, post_study }
@@ -36,6 +37,7 @@ test "only an admin can tell what a member's email address is" with scenarios {
   two_worlds.run(play, worlds => {
     (admin, (bo, _)) = (signed_in("admin"), invited("bo", :researcher))
     _ = add_session(bo, post_study(bo, "Doors"), 10)
+    add_any_hours(bo)
     _ = worlds.secretly_either(
       owner: admin,
       outsiders: [bo, anonymous()],
@@ -65,6 +67,7 @@ test "only its researcher can tell that someone has applied to a study" with sce
     (wen, at_doors, at_rooms) =
       (joined("wen"), add_session(rae, doors, 10), add_session(sam, rooms, 9))
     for volunteer in [copy vic, copy wen] { volunteer.send(applying(rooms, [at_rooms])) }
+    add_any_hours(wen)
     _ = worlds.secretly(
       owner: rae,
       outsiders: [sam, wen, signed_in("admin"), anonymous()],
@@ -83,6 +86,7 @@ test "a refusal doesn't tell a researcher which of two spoilers is in the way" w
     (at_doors, at_rooms, at_hands) =
       (add_session(rae, doors, 10), add_session(sam, rooms, 4), add_session(sam, hands, 8))
     vic.send(applying(doors, [at_doors]))
+    add_any_hours(rae)
     _ = worlds.secretly_either(
       owner: vic,
       outsiders: [copy rae],
@@ -111,6 +115,9 @@ fn set_up_users(name: Str) -> Customer {
   ((researcher, _), (leaver, leaver_id)) =
     (invited("lab-{name}", :researcher), invited("left-{name}", :researcher))
   _ = post_study(leaver, "Old study of {name}")
+  add_busy_hours(volunteer, 2, 9, 12)
+  go_away(volunteer, 4, 5)
+  volunteer.send(Server.my_times.remove(times_of(volunteer).entries[1].id))
   run_a_study(name, researcher, volunteer)
   Customer {
     people: [researcher, copy volunteer],

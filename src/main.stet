@@ -14,6 +14,7 @@ import server/private_rows
 import server/saved_state
 import ./attention
 import ./board
+import ./my_times
 import ./people
 import ./plan
 import ./privacy
@@ -21,8 +22,8 @@ import ./routes
 import ./shortlist
 import ./state { database }
 
-// Only own_shortlist can look inside a saved shortlist, and it only opens the caller's own.
-claim never uses private_rows.read_as except [state.State.own_shortlist]
+// Only these can look inside a saved shortlist or anyone's times, and they only open the caller's own.
+claim never uses private_rows.read_as except [state.State.own_shortlist, state.State.own_times]
 
 // A shortlist only reaches these exports. privacy.stet proves that the queries among them, and all
 // the rest, depend on nobody's but the caller's.
@@ -32,6 +33,15 @@ claim never uses state.State.own_shortlist except [
   board.study,
   plan.mine,
   shortlist.set,
+]
+
+// The same goes for someone's times.
+claim never uses state.State.own_times except [
+  my_times.add_days_away,
+  my_times.add_hours,
+  my_times.mine,
+  my_times.remove,
+  my_times.set_rest,
 ]
 
 fn main() {

@@ -8,6 +8,7 @@ import ./applicants
 import ./applications
 import ./attention
 import ./board
+import ./my_times
 import ./people
 import ./plan
 import ./reset
@@ -30,6 +31,7 @@ pub fn add(edit router: backend.Router) {
   applications.add_routes(edit router)
   attention.add_routes(edit router)
   board.add_routes(edit router)
+  my_times.add_routes(edit router)
   people.add_routes(edit router)
   plan.add_routes(edit router)
   reset.add_routes(edit router)

@@ -6,6 +6,7 @@ import ./account { joined, signed_in }
 import ./applicants { Cast, accepting }
 import ./applications { applying }
 import ./main { play }
+import ./my_times { add_any_hours }
 import ./sessions { add_session }
 import ./studies { name_spoilers, post_study, researcher }
 import ./board
@@ -64,6 +65,7 @@ test "nobody else can tell what's on a shortlist, even its owner's researcher or
     Cast { rae, sam, vic, doors, rooms } = Cast()
     _ = add_session(rae, doors, 10)
     vic.send(applying(rooms, [add_session(sam, rooms, 9)]))
+    add_any_hours(rae)
     _ = worlds.secretly(
       owner: vic,
       outsiders: [rae, sam, signed_in("admin"), joined("wen"), anonymous()],
@@ -87,6 +89,7 @@ test "nor can they tell what a shortlist warns of, and an acceptance goes ahead 
     vic.send(applying(rooms, [at_rooms]))
     vic.send(applying(hands, [add_session(sam, hands, 5)]))
     shortlist(wen, [rooms, maze])
+    add_any_hours(wen)
     expect first_warnings(vic, maze) == ("", "Rooms Hands")
 
     outsiders: List<TestClient> = [copy rae, copy sam, signed_in("admin"), wen]

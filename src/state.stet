@@ -24,6 +24,7 @@ import ./rows/application {
 }
 import ./rows/session { Session }
 import ./rows/study { Note, Study }
+import ./rows/times { Times }
 
 pub type UserName = Text
   where not it.is_blank() and it.char_count() <= 100, "Enter a name of up to 100 characters."
@@ -37,6 +38,7 @@ pub type State {
 
   // These are by user id. Other modules can't even tell who has one.
   shortlists: store.Table<Text, Private<Shortlist>> = store.Table(),
+  times: store.Table<Text, Private<Times>> = store.Table(),
 
   // These are by volunteer and study, so nobody can be booked twice for one study. Other modules
   // only get them through access.stet.
@@ -70,7 +72,7 @@ pub State is saved_state.Stored {
   // shows that no mutation can break its rule. rules.stet spells them out.
   fn rules(before: State, after: State, edit tx: Tx) {
     // A new table won't compile until it's listed here.
-    State { names, studies: _, sessions: _, shortlists, applications: _, ended: _ } = after
+    State { names, studies: _, sessions: _, shortlists, times, applications: _, ended: _ } = after
 
     only_own_name = names.all_changes(before.names, (member_id, _, _) => member_id == tx.user_id)
     tx.guard_rule(
@@ -84,6 +86,13 @@ pub State is saved_state.Stored {
 
     kept_shortlists = tx.keeps_rule("only its owner changes a shortlist", only_own_shortlist)
     proved require kept_shortlists
+
+    only_own_times = times.all_changes(before.times, (owner_id, _, row) => {
+      owner_id == tx.user_id and (row?.owner else owner_id) == owner_id
+    })
+
+    kept_own_times = tx.keeps_rule("only their owner changes someone's times", only_own_times)
+    proved require kept_own_times
 
     kept_studies = tx.keeps_rule(
       "a study is only changed by its researcher or closed and reopened by an admin, and is never deleted",

@@ -311,3 +311,9 @@ test "only its owner changes a shortlist" {
   expect is_allowed("vic", :volunteer, db => db.shortlists.put("vic", vics))
   expect not is_allowed("ada", :admin, db => db.shortlists.put(each("vic", "ada"), vics))
 }
+
+test "only their owner changes someone's times" {
+  vics = Private("vic", Times { rest: 30 })
+  expect is_allowed("vic", :volunteer, db => db.times.put("vic", vics))
+  expect not is_allowed("ada", :admin, db => db.times.put(each("vic", "ada"), vics))
+}

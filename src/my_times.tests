@@ -1,0 +1,111 @@
+import tasks
+import server/scenarios { TestClient, kill, start }
+import ./account { joined }
+import ./main { play }
+import ./sessions { at_hour, march }
+
+pub const tuesday = 2
+
+// An `until` of 0 is midnight.
+pub fn add_busy_hours(volunteer: TestClient, weekday: Int, from: Int, until: Int) {
+  volunteer.send(Server.my_times.add_hours(weekday, at_hour(from), at_hour(until)))
+}
+
+// two_worlds can't make up a time of day, so its scenes give it a call to start from.
+pub fn add_any_hours(outsider: TestClient) { add_busy_hours(outsider, 7, 1, 2) }
+
+// These are days of March.
+pub fn go_away(volunteer: TestClient, first: Int, last: Int) {
+  volunteer.send(Server.my_times.add_days_away(march(first), march(last)))
+}
+
+pub fn take_rest(volunteer: TestClient, minutes: Rest) {
+  _ = volunteer.send(Server.my_times.set_rest(Edit.of(times_of(volunteer).rest, minutes)))
+}
+
+pub fn times_of(volunteer: TestClient) -> OwnTimes { volunteer.send(Server.my_times.mine()) }
+
+test "my times start empty, last through a restart, and are removed one at a time" with scenarios {
+  play(() => {
+    vic = joined("vic")
+    expect times_of(vic) == OwnTimes { entries: [], rest: 0 }
+    for _ in 0..2 { add_busy_hours(vic, tuesday, 18, 0) }
+    go_away(vic, 4, 4)
+    take_rest(vic, 240)
+    kill()
+    start([])
+
+    evening = Busy.weekly(Hours { weekday: tuesday, from: at_hour(18), until: at_hour(0) })
+    day_off = Busy.away(DaysAway { first: march(4), last: march(4) })
+    saved = times_of(vic)
+    expect saved.entries.map(it => it.busy) == [evening, evening, day_off] and saved.rest == 240
+    vic.send(Server.my_times.remove(saved.entries[0].id))
+    expect times_of(vic) == OwnTimes { entries: saved.entries[1..], rest: 240 }
+  })
+}
+
+test "a late Remove doesn't take a newer entry" with scenarios {
+  play(() => {
+    vic = joined("vic")
+    go_away(vic, 4, 4)
+    removing = Server.my_times.remove(times_of(vic).entries[0].id)
+    vic.send(removing)
+    go_away(vic, 5, 5)
+    expect vic.send(removing) fails e and e.message == "That entry has already been removed."
+    expect times_of(vic).entries.size == 1
+  })
+}
+
+fn hours_call(weekday: Int, from: Str, until: Str) -> (Text, Text) {
+  ("add_hours", "\{\"weekday\":{weekday},\"from\":\"{from}\",\"until\":\"{until}\"}")
+}
+
+test "anything else is refused even by a direct call, says why, and changes nothing"
+    with scenarios {
+  refusals: List<((Text, Text), Text)> = [
+    (hours_call(2, "12:00", "12:00"), "It has to end later than it starts, or at midnight."),
+    (hours_call(2, "23:00", "00:01"), "It has to end later than it starts, or at midnight."),
+    (hours_call(2, "09:00:30", "12:00"), "whole minutes"),
+    (hours_call(2, "09:00", "00:00:00.001"), "whole minutes"),
+    (hours_call(0, "09:00", "12:00"), "Choose a day of the week."),
+    (hours_call(8, "09:00", "12:00"), "Choose a day of the week."),
+    (
+      ("add_days_away", `{"first":"2027-03-05","last":"2027-03-04"}`),
+      "The last day can't be before the first.",
+    ),
+    (("set_rest", `{"minutes":{"was":30,"now":241}}`), "A rest lasts from 0 to 240 minutes."),
+    (("set_rest", `{"minutes":{"was":30,"now":-1}}`), "A rest lasts from 0 to 240 minutes."),
+  ]
+
+  play(() => {
+    vic = joined("vic")
+    take_rest(vic, 30)
+    (_, valid) = hours_call(2, "18:00", "00:00")
+    expect vic.post("/_calls/my_times/add_hours", valid).status() == 200
+    before = times_of(vic)
+    for ((name, body), why) in refusals {
+      reply = vic.post("/_calls/my_times/{name}", body)
+      expect reply.status() == 400 and reply.body.contains(why)
+      expect times_of(vic) == before
+    }
+  })
+}
+
+test "a 51st entry is refused, even if it's sent along with the 50th" with scenarios {
+  play(() => {
+    vic = joined("vic")
+    for n in 0..49 {
+      if n % 2 == 0 { go_away(vic, 4, 5) } else { add_busy_hours(vic, tuesday, 9, 12) }
+    }
+
+    both = [
+      vic.new_call(Server.my_times.add_hours(tuesday, at_hour(9), at_hour(12))),
+      vic.new_call(Server.my_times.add_days_away(march(4), march(5))),
+    ]
+    simulate(only: [], () => {
+      replies = tasks.map_index(2, i => both[i].send())
+      expect replies.count(reply => reply.contains("You can have 50 entries in all.")) == 1
+      expect times_of(vic).entries.size == 50
+    })
+  })
+}
