@@ -2,7 +2,7 @@
 import calls { Edit }
 import time
 import server/backend { Tx, User }
-import ./rows/times { Busy, BusyEntry, ClockTime, DaysAway, Hours, Rest, Weekday, is_midnight }
+import ./rows/times { Busy, BusyEntry, ClockTime, DaysAway, Hours, Rest, Weekday }
 import ./state { State }
 
 const max_entries = 50
@@ -23,7 +23,7 @@ export mutation add_hours(
   from: ClockTime,
   until: ClockTime,
 ) {
-  if until <= from and not is_midnight(until) {
+  if until <= from and until.ms_since_midnight() > 0 {
     fail calls.invalid("It has to end later than it starts, or at midnight.", field: "until")
   }
 

@@ -1,4 +1,5 @@
 import tasks
+import test_tabs { css }
 import server/scenarios { TestClient, kill, start }
 import ./account { joined }
 import ./main { play }
@@ -107,5 +108,47 @@ test "a 51st entry is refused, even if it's sent along with the 50th" with scena
       expect replies.count(reply => reply.contains("You can have 50 entries in all.")) == 1
       expect times_of(vic).entries.size == 50
     })
+  })
+}
+
+// ## Through the page
+
+test "from My plan, I add and remove entries and set my rest, and a refusal says why"
+    with scenarios, test_tabs {
+  play(() => {
+    vic = joined("vic")
+    tab = vic.open_tab("/plan")
+    tab.click("My times")
+    expect tab.is_visible("Add the hours and days that you can't make.")
+    expect tab.value("Rest between sessions, in minutes") == "0"
+    for (from, until) in [("18:00", "00:00"), ("09:00", "12:00"), ("12:00", "12:00")] {
+      tab.type("Busy every", "2")
+      tab.type("From", from)
+      tab.type("Until", until)
+      tab.click("Add busy hours")
+    }
+
+    expect tab.is_visible("It has to end later than it starts, or at midnight.")
+    for (first, last) in [("04", "05"), ("09", "09"), ("05", "04")] {
+      tab.type("First day away", "2027-03-{first}")
+      tab.type("Last day away", "2027-03-{last}")
+      tab.click("Add days away")
+    }
+
+    expect tab.is_visible("The last day can't be before the first.")
+    tab.click("Remove Every Tuesday from 9:00 AM until 12:00 PM")
+    expect tab.texts(css(".entries .when")) == [
+      "Every Tuesday from 6:00 PM until midnight",
+      "Away from Thu, Mar 4 to Fri, Mar 5",
+      "Away on Tue, Mar 9",
+    ]
+
+    for minutes in ["240", "241"] {
+      tab.type("Rest between sessions, in minutes", minutes)
+      tab.click("Save my rest")
+    }
+
+    expect tab.is_visible("A rest lasts from 0 to 240 minutes.")
+    expect times_of(vic).rest == 240
   })
 }

@@ -14,6 +14,7 @@ import ./plan_screen
 import ./reset_screens
 import ./study_form
 import ./study_screen
+import ./times_screen
 import ./welcome { Welcome }
 
 const config = site.Config {}

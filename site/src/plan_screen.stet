@@ -16,7 +16,10 @@ view PlanScreen() at "/plan" in Shell {
       <h1>"My plan"</h1>
       <p>"Your shortlist and applications, in an order that spoils none of them."</p>
     </hgroup>
-    <span class="badge"><Icon name={icons.lock}/>"Only you can see this"</span>
+    <div class="row">
+      <span class="badge"><Icon name={icons.lock}/>"Only you can see this"</span>
+      <a class="button" href="/plan/times"><Icon name={icons.calendar_clock}/>"My times"</a>
+    </div>
   </header>
   if @plan.steps.is_empty() and @plan.loops.is_empty() {
     <p class="empty">

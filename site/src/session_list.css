@@ -1,2 +1,1 @@
-.pairs { display: grid; grid-template-columns: repeat(2, minmax(0, 1fr)); gap: 0.75rem }
 .places input { flex: none; width: 4rem }

@@ -9,9 +9,7 @@ pub type ClockTime = time.TimeOfDay
 
 // An `until` of 00:00 is the midnight that ends the day.
 pub data Hours { weekday: Weekday, from: ClockTime, until: ClockTime }
-  where from < until or is_midnight(until)
-
-pub fn is_midnight(at: ClockTime) -> Bool { at.hour == 0 and at.minute == 0 }
+  where from < until or until.ms_since_midnight() == 0
 
 // Both days are included.
 pub data DaysAway { first: time.Date, last: time.Date } where first <= last
