@@ -22,7 +22,8 @@ import ./routes
 import ./shortlist
 import ./state { database }
 
-// Only these can look inside a saved shortlist or anyone's times, and they only open the caller's own.
+// Only these can look inside a saved shortlist or anyone's times, and they only open the caller's
+// own.
 claim never uses private_rows.read_as except [state.State.own_shortlist, state.State.own_times]
 
 // A shortlist only reaches these exports. privacy.stet proves that the queries among them, and all

@@ -95,7 +95,9 @@ view HoursForm() {
     <label>
       "Busy every"
       <select name="weekday" value="1">
-        for weekday in 1..=7 { <option value="{weekday}">{locale.weekday_name(weekday)}</option> }
+        for weekday in 1..=7 {
+          <option value="{weekday}">{locale.weekday_name(weekday)}</option>
+        }
       </select>
     </label>
     <div class="pairs">

@@ -52,6 +52,17 @@ pub fn Visit.clash_with(self, other: Visit) -> Clash? {
 // The time of day makes no difference, so a spoiler has to wait until the next day.
 fn Visit.spoils(self, other: Visit) -> Bool { other.spoilers.has(@study_id) and @day <= other.day }
 
+// This is no clash, since a researcher can still accept it.
+pub fn Visit.is_too_close_to(self, other: Visit, rest: Duration) -> Bool {
+  claim result
+    == (@study_id != other.study_id
+      and (0 <= other.starts.micros() - @ends.micros() < rest.micros()
+        or 0 <= @starts.micros() - other.ends.micros() < rest.micros()))
+
+  @study_id != other.study_id
+    and (0s <= other.starts - @ends < rest or 0s <= @starts - other.ends < rest)
+}
+
 pub fn fits(visit: Visit, others: [Visit]) -> Bool {
   others.all(other => visit.clash_with(other) is none)
 }
