@@ -70,7 +70,7 @@ fn State.check_offer(self, tx: Tx, study_id: Str, session_ids: [Text]) {
 }
 
 fn State.check_date(self, tx: Tx, study_id: Str, id: Str) {
-  claim succeeds == @suits(tx.user_id, study_id, id, tx.now)
+  claim succeeds == @could_attend(tx.user_id, study_id, id, tx.now)
 
   session = @upcoming_session(study_id, id, tx.now)
   if @places_left(study_id, id, session) == 0 { fail calls.invalid("That session is full.") }

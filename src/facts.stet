@@ -84,7 +84,7 @@ pub spec fn State.is_out_of_order(self, volunteer_id: Str, study_id: Str) -> Boo
 }
 
 // Whether it's an open date that the volunteer is free for.
-pub spec fn State.suits(
+pub spec fn State.could_attend(
   self,
   volunteer_id: Str,
   study_id: Str,
@@ -120,7 +120,7 @@ pub spec fn State.could_get(
   now: Moment,
 ) -> Bool {
   @booking(volunteer_id, study_id) is none
-    and @suits(volunteer_id, study_id, session_id, now)
+    and @could_attend(volunteer_id, study_id, session_id, now)
     and (@studies.row(study_id)?.is_open == true
       or @has_offered(volunteer_id, study_id, session_id))
 }
@@ -162,7 +162,7 @@ pub spec fn State.may_apply(self, tx: Tx, study_id: Str, session_ids: [Text]) ->
     and @application_of(tx.user_id, study_id)?.status is not some(:accepted | :attended)
     and not session_ids.is_empty()
     and session_ids.all_distinct(id => id)
-    and every id in session_ids { @suits(tx.user_id, study_id, id, tx.now) }
+    and every id in session_ids { @could_attend(tx.user_id, study_id, id, tx.now) }
 }
 
 // Whether there's nothing against this acceptance. `seen` is the application as the caller saw it.
@@ -177,7 +177,7 @@ pub spec fn State.may_accept(self, tx: Tx, seen: Standing, session_id: Str) -> B
     and seen.status is :waiting
     and seen.attempt == saved.attempt
     and saved.offered.has(session_id)
-    and @suits(volunteer_id, study_id, session_id, tx.now)
+    and @could_attend(volunteer_id, study_id, session_id, tx.now)
 }
 
 // Whether this is `before` with that applicant booked for the session, and no other change.

@@ -45,7 +45,7 @@ spec fn Timing.is_true(self, db: State, volunteer_id: Str, study_id: Str, now: M
       and db.application_of(volunteer_id, study_id)?.session_id == slot.id
       and is_shown_truly(slot, db, study_id)
     :offered(slot) | :suggested(slot) => not is_booked
-      and db.suits(volunteer_id, study_id, slot.id, now)
+      and db.could_attend(volunteer_id, study_id, slot.id, now)
       and is_shown_truly(slot, db, study_id)
     :blocked(_) | :no_dates => not is_booked
   }
