@@ -165,4 +165,4 @@ pub fn spoiled_by(arranged: [Visit], spoilers: [Text], now: Moment) -> Text? {
   arranged.first_where(it => it.starts <= now and spoilers.has(it.study_id))?.study_id
 }
 
-pub fn Outlook.schedule(self) -> Schedule { Schedule(@studies, @arranged) }
+pub fn Outlook.schedule(self) -> Schedule { Schedule(@studies, @arranged, 0s) }

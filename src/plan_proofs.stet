@@ -47,7 +47,7 @@ proof fn steps_are_true(
   now: Moment,
 ) {
   require outlook.is_true_of(db, volunteer_id, now)
-  require schedule.is_sound(outlook.studies, outlook.arranged)
+  require schedule.is_sound(outlook.studies, outlook.arranged, 0s)
   require are_from(steps, schedule, db, volunteer_id, now)
   claim is_in_safe_order(steps, db)
   claim every step in steps { step.timing.is_true(db, volunteer_id, step.entry.id, now) }

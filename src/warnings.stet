@@ -18,7 +18,7 @@ pub type Forecast { studies: List<Candidate>, planner: Planner, dated: Set<Text>
 pub fn Forecast.new(outlook: Outlook, schedule: Schedule) -> Forecast {
   Forecast {
     studies: outlook.studies,
-    planner: Planner(outlook.studies, outlook.arranged),
+    planner: Planner(outlook.studies, outlook.arranged, 0s),
     dated: Set.of(schedule.suggested.map(visit => visit.study_id)),
   }
 }
@@ -43,7 +43,7 @@ data Outcome { visit: Visit, undated: List<Text>? }
 
 fn Forecast.leaves_no_date(self, outcome: Outcome, study: Candidate) -> Bool {
   (@dated.has(study.id) and outcome.undated?.has(study.id) == true)
-    or rules_out(outcome.visit, study)
+    or rules_out(outcome.visit, study, @planner.rest)
 }
 
 fn Outcome.rules_out_all(self, offered: [Visit]) -> Bool {

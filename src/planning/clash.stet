@@ -63,15 +63,20 @@ pub fn Visit.is_too_close_to(self, other: Visit, rest: Duration) -> Bool {
     and (0s <= other.starts - @ends < rest or 0s <= @starts - other.ends < rest)
 }
 
+// Whether one plan may have both.
+pub fn Visit.goes_with(self, other: Visit, rest: Duration) -> Bool {
+  @clash_with(other) is none and not @is_too_close_to(other, rest)
+}
+
 pub fn fits(visit: Visit, others: [Visit]) -> Bool {
   others.all(other => visit.clash_with(other) is none)
 }
 
-// No new visit clashes with another, or with one that's arranged already.
-pub spec fn can_all_be_booked(visits: [Visit], arranged: [Visit]) -> Bool {
+// No new visit clashes with one that's arranged already, and each goes with the other new ones.
+pub spec fn can_all_be_booked(visits: [Visit], arranged: [Visit], rest: Duration) -> Bool {
   every i in 0..visits.size {
     (every other in arranged { visits[i].clash_with(other) is none })
-      and every j in 0..i { visits[i].clash_with(visits[j]) is none }
+      and every j in 0..i { visits[i].goes_with(visits[j], rest) }
   }
 }
 

@@ -13,6 +13,8 @@ pub type Planner {
   pub readonly studies: List<Candidate>,
   // This is only kept for the claims.
   pub readonly arranged: List<Visit>,
+  // The least time to leave between two of its dates.
+  pub readonly rest: Duration,
   // `spoils[a][b]` says whether study a spoils study b.
   spoils: List<List<Bool>>,
   // For each study, the dates that fit what's arranged.
@@ -61,31 +63,31 @@ spec fn Planner.are_options(self, dates: [List<Choice>]) -> Bool {
 spec fn Planner.is_sound(self, chosen: [Choice]) -> Bool {
   (every choice in chosen {
     is_possible(choice, @studies, @arranged) and @free.has(choice.study)
-  }) and none_clash(chosen, @studies)
+  }) and none_clash(chosen, @studies, @rest)
 }
 
 // The study has a date, or else each of these clashes with one that's chosen.
 spec fn Planner.is_settled(self, at: Int, all: [Choice], chosen: [Choice]) -> Bool {
   (any choice in chosen { choice.study == at }) or every date in all {
     any other in chosen {
-      date.visit(@studies).clash_with(other.visit(@studies)) is not none
+      not date.visit(@studies).goes_with(other.visit(@studies), @rest)
     }
   }
 }
 
-spec fn none_clash(dates: [Choice], studies: [Candidate]) -> Bool {
+spec fn none_clash(dates: [Choice], studies: [Candidate], rest: Duration) -> Bool {
   every i in 0..dates.size {
     every j in 0..i {
       dates[i].study != dates[j].study
-        and dates[i].visit(studies).clash_with(dates[j].visit(studies)) is none
+        and dates[i].visit(studies).goes_with(dates[j].visit(studies), rest)
     }
   }
 }
 
 // `arranged` has all that the volunteer is booked for or has done.
-pub fn Planner.new(studies: [Candidate], arranged: [Visit]) -> Planner {
+pub fn Planner.new(studies: [Candidate], arranged: [Visit], rest: Duration) -> Planner {
   proved require are_consistent(studies)
-  claim result.studies == studies and result.arranged == arranged
+  claim result.studies == studies and result.arranged == arranged and result.rest == rest
   claim every at in 0..studies.size {
     result.free.has(at) == not order.loop_positions(studies).any(members => members.has(at))
   }
@@ -94,6 +96,7 @@ pub fn Planner.new(studies: [Candidate], arranged: [Visit]) -> Planner {
   Planner {
     studies,
     arranged,
+    rest,
     spoils: studies.map(one => studies.map(other => one.spoils(other))),
     dates: List.filled_by(studies.size, at => choices(studies, at, arranged)),
     free: List.filled_by(studies.size, at => at).filter(at => not on_a_loop.has(at)),
@@ -123,12 +126,15 @@ fn Choice.visit(self, studies: [Candidate]) -> Visit {
   Visit { study_id: study.id, spoilers: study.spoilers, day: @day, starts: @starts, ends: @ends }
 }
 
+// To the planner, being too close is a clash like any other.
 fn Planner.clashes(self, one: Choice, other: Choice) -> Bool {
-  claim result == (one.visit(@studies).clash_with(other.visit(@studies)) is not none)
+  claim result == (not one.visit(@studies).goes_with(other.visit(@studies), @rest))
 
   (@spoils[one.study][other.study] and one.day <= other.day)
     or (@spoils[other.study][one.study] and other.day <= one.day)
     or (one.starts < other.ends and other.starts < one.ends)
+    or (one.study != other.study
+      and (0s <= other.starts - one.ends < @rest or 0s <= one.starts - other.ends < @rest))
 }
 
 fn Planner.fits(self, date: Choice, others: [Choice]) -> Bool {
@@ -136,7 +142,7 @@ fn Planner.fits(self, date: Choice, others: [Choice]) -> Bool {
 }
 
 pub fn Planner.suggested(self) -> List<Visit> {
-  claim can_all_be_booked(result, @arranged)
+  claim can_all_be_booked(result, @arranged, @rest)
   claim result.all_distinct(visit => visit.study_id)
   claim every visit in result {
     any at in @free {
@@ -144,7 +150,7 @@ pub fn Planner.suggested(self) -> List<Visit> {
     }
   }
 
-  claim every at in @free { is_served(@studies[at], result, @arranged) }
+  claim every at in @free { is_served(@studies[at], result, @arranged, @rest) }
 
   @best_dates().map(choice => choice.visit(@studies))
 }

@@ -7,9 +7,9 @@ import ./planner { Planner, no_date }
 pub data Schedule { order: List<Candidate>, suggested: List<Visit>, loops: List<List<Candidate>> }
 
 // `arranged` has all that the volunteer is booked for or has done.
-pub fn Schedule.new(studies: [Candidate], arranged: [Visit]) -> Schedule {
+pub fn Schedule.new(studies: [Candidate], arranged: [Visit], rest: Duration) -> Schedule {
   proved require are_consistent(studies)
-  claim result.is_sound(studies, arranged)
+  claim result.is_sound(studies, arranged, rest)
   claim every members in result.loops {
     is_loop(members) and every it in members { studies.has(it) }
   }
@@ -20,7 +20,7 @@ pub fn Schedule.new(studies: [Candidate], arranged: [Visit]) -> Schedule {
   }
 
   loops = order.loops(studies)
-  planner = Planner(studies, arranged)
+  planner = Planner(studies, arranged, rest)
   (free, suggested) = (planner.free.map(at => studies[at]), planner.suggested())
   visits = arranged + suggested
   Schedule { order: in_order(free.sorted_by(study => listed_at(study, visits))), suggested, loops }
@@ -28,10 +28,15 @@ pub fn Schedule.new(studies: [Candidate], arranged: [Visit]) -> Schedule {
 
 // The order is safe. The suggestions can all be had, and each is a date of a different study in the
 // order. No study in it goes without a date that would have fitted.
-pub spec fn Schedule.is_sound(self, studies: [Candidate], arranged: [Visit]) -> Bool {
+pub spec fn Schedule.is_sound(
+  self,
+  studies: [Candidate],
+  arranged: [Visit],
+  rest: Duration,
+) -> Bool {
   is_safe_order(@order)
     and @order.all_distinct(study => study.id)
-    and can_all_be_booked(@suggested, arranged)
+    and can_all_be_booked(@suggested, arranged, rest)
     and @suggested.all_distinct(visit => visit.study_id)
     and (every visit in @suggested {
       any study in @order {
@@ -39,7 +44,7 @@ pub spec fn Schedule.is_sound(self, studies: [Candidate], arranged: [Visit]) -> 
       }
     })
     and every study in @order {
-      studies.has(study) and is_served(study, @suggested, arranged)
+      studies.has(study) and is_served(study, @suggested, arranged, rest)
     }
 }
 
@@ -60,8 +65,8 @@ fn listed_at(study: Candidate, visits: [Visit]) -> Moment {
 
 // Whether going to `visit` would leave no date for a study that isn't booked yet. One that has no
 // dates may get some, so that's only at risk from its spoilers.
-pub fn rules_out(visit: Visit, study: Candidate) -> Bool {
+pub fn rules_out(visit: Visit, study: Candidate, rest: Duration) -> Bool {
   if study.id == visit.study_id or study.booked is not none { return false }
   if study.dates.is_empty() { return study.spoilers.has(visit.study_id) }
-  study.dates.all(date => date.clash_with(visit) is not none)
+  study.dates.all(date => not date.goes_with(visit, rest))
 }

@@ -7,8 +7,8 @@ fn study(id: Str, days: List<Int>, spoilers: List<Text> = [], hour: Int = 10) ->
 }
 
 // Gives each study in order, with its suggested day, as in "a4 b? c9".
-fn summary(studies: [Candidate], arranged: [Visit] = []) -> Text {
-  schedule = Schedule(studies, arranged)
+fn summary(studies: [Candidate], arranged: [Visit] = [], rest: Duration = 0s) -> Text {
+  schedule = Schedule(studies, arranged, rest)
   steps = schedule.order.map(
     it => match schedule.suggested.first_where(date => date.study_id == it.id) {
       some(date) => "{it.id}{date.day.day}"
@@ -43,6 +43,13 @@ test "of two studies that want the same hour, the one with no other date gets it
   expect summary([study("a", [4, 9]), study("b", [4])]) == "b4 a9"
 }
 
+test "two studies are kept a rest apart, and one moves to make room for that" {
+  studies = [study("a", [4, 9]), study("b", [4], hour: 12)]
+  expect summary(studies, rest: 60m) == "a4 b4"
+  expect summary(studies, rest: 61m) == "b4 a9"
+  expect summary([study("a", [4]), studies[1]], rest: 61m) == "a4 b?"
+}
+
 // Both x and z spoil w, and were offered too early. Their other date would cost two more studies if
 // z took it, but nothing if x did.
 test "a study whose offered dates don't fit gets another, even if the rest keep to theirs" {
@@ -65,14 +72,19 @@ test "the studies on a loop are set aside, and the rest are still ordered" {
     study("d", [2, 8]),
   ]
   expect summary(studies) == "c5 d8"
-  expect Schedule(studies, []).loops.map(members => members.map(it => it.id).join("")) == ["ab"]
+  expect Schedule(studies, [], 0s).loops.map(members => members.map(it => it.id).join("")) == ["ab"]
 }
 
 test "a visit rules a study out if it clashes with every date, or spoils one that has none" {
-  expect rules_out(visit("b", 5), study("a", each([5, 9], []), ["b"]))
-  expect not rules_out(visit("b", 5), study("a", [4, 9], ["b"]))
-  expect rules_out(visit("a", 5, spoilers: ["b"]), study("b", [3, 4]))
-  expect not rules_out(visit("a", 5, spoilers: ["b"]), study("b", []))
+  expect rules_out(visit("b", 5), study("a", each([5, 9], []), ["b"]), 0s)
+  expect not rules_out(visit("b", 5), study("a", [4, 9], ["b"]), 0s)
+  expect rules_out(visit("a", 5, spoilers: ["b"]), study("b", [3, 4]), 0s)
+  expect not rules_out(visit("a", 5, spoilers: ["b"]), study("b", []), 0s)
+}
+
+test "so does it if it's too close to every date" {
+  rest = each(60m, 61m)
+  expect rules_out(visit("b", 5, hour: each(8, 12)), study("a", [5]), rest) == (rest == 61m)
 }
 
 type Day = Int where 2 <= it <= 9
@@ -102,7 +114,7 @@ test "every study gets a date if there's any way to do them all" (
     it = study(it.id, [Int(days[n][0]), days[n][1]].sorted(), it.spoilers, hour: 9 + n)
   }
 
-  schedule = Schedule(studies, [])
+  schedule = Schedule(studies, [], 0s)
   expect (schedule.suggested.size == 5) == can_do_all(studies)
   for it in studies {
     is_on_a_loop = schedule.loops.any(members => members.has(it))
@@ -137,7 +149,7 @@ test "the search seldom gives up, even when 30 studies share 40 slots" {
   (count, slot_count, max_misses) = each((10, 20, 0), (30, 40, 5))
   var rng = random.new(1), misses = 0
   for _ in 0..100 {
-    if Schedule(solvable_studies(edit rng, count, slot_count), []).suggested.size < count {
+    if Schedule(solvable_studies(edit rng, count, slot_count), [], 0s).suggested.size < count {
       misses += 1
     }
   }
