@@ -101,6 +101,12 @@ pub fn State.own_times(self, user: User) -> Times {
   stored.read(private_rows.read_as(user.id)) else Times {}
 }
 
+pub fn State.own_diary(self, user: User, lab_zone: zone.Zone) -> Diary {
+  claim result.times == @own_times(user) and identical(result.lab_zone, lab_zone)
+
+  Diary { times: @own_times(user), lab_zone }
+}
+
 // `State.rules` refuses to save this for anyone but its owner.
 pub fn State.set_times(edit self, owner_id: Str, saved: Times) {
   @times.put(owner_id, Private(owner_id, saved))

@@ -1,13 +1,13 @@
 // The counts in the navigation bar, which say where something needs doing.
-import server/backend { Now, User }
+import server/backend { Now, ServerZone, User }
 import ./outlook { Outlook }
 import ./planning/order
 import ./state { State }
 
 pub data Counts { planned: Int, has_loop: Bool, waiting_applicants: Int }
 
-export query counts(user: User, db: State, now: Now) -> Counts {
-  counts_for(user, db, Outlook(user, db, now).studies)
+export query counts(user: User, db: State, now: Now, lab_zone: ServerZone) -> Counts {
+  counts_for(user, db, Outlook(user, db, now, lab_zone).studies)
 }
 
 fn counts_for(user: User, db: State, studies: [order.Candidate]) -> Counts {

@@ -1,6 +1,6 @@
 // The studies as a volunteer browses them, with warnings of what each would cost them.
 import time
-import server/backend { Now, User }
+import server/backend { Now, ServerZone, User }
 import ./account
 import ./applications { OpenDate, OwnApplication, Terms }
 import ./outlook { Outlook, spoiled_by, visit_to }
@@ -57,16 +57,16 @@ pub data StudyPage {
 }
 
 // The open studies, newest first.
-export query list(user: User, db: State, now: Now) -> List<Listing> {
-  listings(user, db, now, Outlook(user, db, now))
+export query list(user: User, db: State, now: Now, lab_zone: ServerZone) -> List<Listing> {
+  listings(user, db, now, Outlook(user, db, now, lab_zone))
 }
 
 fn listings(user: User, db: State, now: Moment, outlook: Outlook) -> List<Listing> {
   open_studies(db).reversed().map(((id, study)) => listing(user, db, now, outlook, id, study))
 }
 
-export query study(user: User, db: State, now: Now, id: Text) -> StudyPage {
-  study_page(user, db, now, Outlook(user, db, now), id)
+export query study(user: User, db: State, now: Now, lab_zone: ServerZone, id: Text) -> StudyPage {
+  study_page(user, db, now, Outlook(user, db, now, lab_zone), id)
 }
 
 fn study_page(user: User, db: State, now: Moment, outlook: Outlook, id: Str) -> StudyPage {

@@ -2,6 +2,7 @@
 // only change by the server's own code, so each board is one that could really come about.
 import calls { Seen }
 import random
+import zone
 import server/backend { fake_user }
 import server/saved_state { Tx }
 import ./applications
@@ -17,6 +18,8 @@ import ./studies { study_details }
 pub const ids: List<Text> = ["a", "b", "c", "d", "e", "f"]
 
 pub fn today() -> Moment { march(1).at(at_hour(12)) }
+
+pub fn utc() -> zone.Zone { zone.Zone.new_utc() }
 
 pub fn tx_of(user_id: Str, now: Moment = today()) -> Tx {
   saved_state.fake_tx(user_id, now, Role.researcher.rank())

@@ -96,6 +96,15 @@ pub spec fn State.could_attend(
     and @is_free_for(volunteer_id, visit)
 }
 
+// Whether the volunteer isn't busy for the visit, and it's too close to none of their bookings.
+pub spec fn State.suits(self, volunteer_id: Str, diary: Diary, visit: Visit) -> Bool {
+  not diary.is_busy_for(visit) and every other_id: Text {
+    if @booking(volunteer_id, other_id) is some(other) {
+      not visit.is_too_close_to(other, diary.rest())
+    }
+  }
+}
+
 pub spec fn State.has_offered(self, volunteer_id: Str, study_id: Str, session_id: Str) -> Bool {
   @application_of(volunteer_id, study_id) is some(sent)
     and sent.status is :waiting

@@ -38,11 +38,15 @@ claim never uses state.State.own_shortlist except [
 
 // The same goes for someone's times.
 claim never uses state.State.own_times except [
+  attention.counts,
+  board.list,
+  board.study,
   my_times.add_days_away,
   my_times.add_hours,
   my_times.mine,
   my_times.remove,
   my_times.set_rest,
+  plan.mine,
 ]
 
 fn main() {

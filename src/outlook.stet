@@ -1,7 +1,9 @@
 // Gathers what one volunteer has arranged and what they hope to do, in the form that planning/
 // takes.
+import zone
 import server/backend { User }
 import ./planning/clash { Visit, fits }
+import ./planning/diary { Diary }
 import ./planning/order { Candidate, are_consistent }
 import ./planning/schedule { Schedule }
 import ./rows/study { Study }
@@ -9,6 +11,7 @@ import ./state { State }
 
 pub type Outlook {
   pub readonly shortlist: List<Text>,
+  pub readonly diary: Diary,
   // All that they're booked for or have done.
   pub readonly arranged: List<Visit>,
   // The studies that they've shortlisted, applied to or been booked for, and can still do.
@@ -26,23 +29,31 @@ pub spec fn Outlook.is_true_of(self, db: State, volunteer_id: Str, now: Moment) 
   db.are_bookings_of(volunteer_id, @arranged)
     and (every id, _ in @out_of_reach { db.is_out_of_reach(volunteer_id, id, now) })
     and every study in @studies {
-      describes(study, db, volunteer_id, now)
+      describes(study, db, volunteer_id, @diary, now)
         and not db.is_out_of_reach(volunteer_id, study.id, now)
     }
 }
 
 // It has the saved study's spoilers, the volunteer's booking, and just the dates that they could
-// get.
-pub spec fn describes(study: Candidate, db: State, volunteer_id: Str, now: Moment) -> Bool {
+// get and that suit them.
+pub spec fn describes(
+  study: Candidate,
+  db: State,
+  volunteer_id: Str,
+  diary: Diary,
+  now: Moment,
+) -> Bool {
   db.studies.row(study.id)?.details.spoilers == study.spoilers
     and db.booking(volunteer_id, study.id) == study.booked
     and (every date in study.dates {
-      any id: Text {
+      db.suits(volunteer_id, diary, date) and any id: Text {
         db.could_get(volunteer_id, study.id, id, now) and db.visit_at(study.id, id) == date
       }
     })
     and every id: Text {
-      if db.could_get(volunteer_id, study.id, id, now) and db.visit_at(study.id, id) is some(date) {
+      if db.could_get(volunteer_id, study.id, id, now)
+          and db.visit_at(study.id, id) is some(date)
+          and db.suits(volunteer_id, diary, date) {
         study.dates.has(date)
       }
     }
@@ -50,18 +61,26 @@ pub spec fn describes(study: Candidate, db: State, volunteer_id: Str, now: Momen
 
 // This is the only query code that reads a shortlist, which is what lets privacy.stet prove that no
 // reply depends on someone else's.
-pub fn Outlook.new(user: User, db: State, now: Moment) -> Outlook {
+pub fn Outlook.new(user: User, db: State, now: Moment, lab_zone: zone.Zone) -> Outlook {
+  claim if succeeds { identical(result.diary, db.own_diary(user, lab_zone)) }
   claim if succeeds { result.is_true_of(db, user.id, now) }
   claim if succeeds {
     every id: Text { result.has(id) == db.is_hoped_for(user, id, now) }
   }
 
-  gathered(user, db, now, db.own_shortlist(user), applied_ids(user, db, now))
+  gathered(
+    user,
+    db,
+    now,
+    db.own_diary(user, lab_zone),
+    db.own_shortlist(user),
+    applied_ids(user, db, now),
+  )
 }
 
 // The outlook that they'd have once they had applied to this study.
 pub fn Outlook.once_applied_to(self, user: User, db: State, now: Moment, id: Text) -> Outlook {
-  gathered(user, db, now, @shortlist, applied_ids(user, db, now) + [id])
+  gathered(user, db, now, @diary, @shortlist, applied_ids(user, db, now) + [id])
 }
 
 fn applied_ids(user: User, db: State, now: Moment) -> List<Text> {
@@ -74,7 +93,15 @@ fn applied_ids(user: User, db: State, now: Moment) -> List<Text> {
     .map(((id, _)) => id)
 }
 
-fn gathered(user: User, db: State, now: Moment, shortlist: [Text], applied: [Text]) -> Outlook {
+fn gathered(
+  user: User,
+  db: State,
+  now: Moment,
+  diary: Diary,
+  shortlist: [Text],
+  applied: [Text],
+) -> Outlook {
+  claim if succeeds { identical(result.diary, diary) }
   claim if succeeds { result.is_true_of(db, user.id, now) }
   claim if succeeds {
     every id: Text { result.has(id) == (shortlist.has(id) or applied.has(id)) }
@@ -87,7 +114,7 @@ fn gathered(user: User, db: State, now: Moment, shortlist: [Text], applied: [Tex
   for id in wanted {
     invariant are_consistent(studies) and every study in studies { not _rest.has(study.id) }
     invariant every study in studies {
-      describes(study, db, user.id, now) and not db.is_out_of_reach(user.id, study.id, now)
+      describes(study, db, user.id, diary, now) and not db.is_out_of_reach(user.id, study.id, now)
     }
 
     invariant every other, _ in out_of_reach { db.is_out_of_reach(user.id, other, now) }
@@ -99,11 +126,11 @@ fn gathered(user: User, db: State, now: Moment, shortlist: [Text], applied: [Tex
     if obstacle(user, db, now, arranged, id) is some(reason) {
       out_of_reach[id] = reason
     } else {
-      studies.push(candidate(user, db, now, arranged, id))
+      studies.push(candidate(user, db, now, diary, arranged, id))
     }
   }
 
-  Outlook { shortlist, arranged, studies, out_of_reach }
+  Outlook { shortlist, diary, arranged, studies, out_of_reach }
 }
 
 fn obstacle(user: User, db: State, now: Moment, arranged: [Visit], id: Str) -> Text? {
@@ -124,9 +151,16 @@ fn obstacle(user: User, db: State, now: Moment, arranged: [Visit], id: Str) -> T
   if study.is_open or is_waiting { none } else { "It's no longer taking applications." }
 }
 
-fn candidate(user: User, db: State, now: Moment, arranged: [Visit], id: Str) -> Candidate {
+fn candidate(
+  user: User,
+  db: State,
+  now: Moment,
+  diary: Diary,
+  arranged: [Visit],
+  id: Str,
+) -> Candidate {
   proved require db.are_bookings_of(user.id, arranged)
-  claim if succeeds { describes(result, db, user.id, now) }
+  claim if succeeds { describes(result, db, user.id, diary, now) }
   claim if succeeds {
     result.id == id
       and every date in result.dates { date.study_id == id and date.spoilers == result.spoilers }
@@ -138,11 +172,16 @@ fn candidate(user: User, db: State, now: Moment, arranged: [Visit], id: Str) -> 
   visits = db.open_visits(id, now)
   for session_id, visit in visits {
     invariant every done, date in visits {
-      if not _rest.has(done) and db.could_get(user.id, id, done, now) { found.dates.has(date) }
+      if not _rest.has(done)
+          and db.could_get(user.id, id, done, now)
+          and db.suits(user.id, diary, date) {
+        found.dates.has(date)
+      }
     }
 
     invariant every date in found.dates {
-      any done, it in visits { it == date and db.could_get(user.id, id, done, now) }
+      db.suits(user.id, diary, date)
+        and any done, it in visits { it == date and db.could_get(user.id, id, done, now) }
     }
 
     if found.booked is not none or not fits(visit, arranged) { continue }
@@ -150,7 +189,12 @@ fn candidate(user: User, db: State, now: Moment, arranged: [Visit], id: Str) -> 
       application is some(sent) and sent.status is :waiting and sent.offered.has(session_id)
     prove db.could_get(user.id, id, session_id, now) == (is_offered or is_open)
     if is_offered { found.offered.push(visit.starts) }
-    if is_offered or is_open { found.dates.push(visit) }
+    if not (is_offered or is_open) { continue }
+    if diary.suits(visit, arranged) {
+      found.dates.push(visit)
+    } else {
+      found.unsuitable.push(visit)
+    }
   }
 
   found
@@ -165,4 +209,4 @@ pub fn spoiled_by(arranged: [Visit], spoilers: [Text], now: Moment) -> Text? {
   arranged.first_where(it => it.starts <= now and spoilers.has(it.study_id))?.study_id
 }
 
-pub fn Outlook.schedule(self) -> Schedule { Schedule(@studies, @arranged, 0s) }
+pub fn Outlook.schedule(self) -> Schedule { Schedule(@studies, @arranged, @diary.rest()) }

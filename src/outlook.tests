@@ -29,13 +29,13 @@ fn Chain.new(doors_days: List<Int>, rooms_days: List<Int>, maze_days: List<Int>)
 }
 
 // What a study's page says beside each of its dates.
-fn remarks(tab: BrowserTab) -> List<Text> {
+pub fn remarks(tab: BrowserTab) -> List<Text> {
   List.filled_by(tab.count(css(".date")), i => {
     tab.texts(css(".date:nth-of-type({i + 1}) .why")).join(" ")
   })
 }
 
-const suggests: Text = "Your plan suggests this date."
+pub const suggests: Text = "Your plan suggests this date."
 
 test "a date that leaves no room for the middle of a chain is warned of, and can still be had"
     with scenarios, test_tabs {
@@ -116,7 +116,7 @@ test "a date that I couldn't be accepted for still names what it rules out by it
 
 // ## Applications that are waiting
 
-fn offer(volunteer: TestClient, id: Str, days: List<Int>) {
+pub fn offer(volunteer: TestClient, id: Str, days: List<Int>) {
   slots = volunteer.send(Server.board.study(id)).dates.map(it => it.date.slot)
   volunteer.send(
     applying_now(volunteer, id, slots.filter(it => days.has(Int(it.day.day))).map(it => it.id))

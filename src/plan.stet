@@ -3,11 +3,12 @@ part plan_claims
 part plan_proofs
 
 import time
-import server/backend { Now, User }
+import server/backend { Now, ServerZone, User }
 import ./applications { OwnApplication, Slot, Terms }
 import ./board { Link, link }
 import ./outlook { Outlook }
-import ./planning/clash { Visit, fits }
+import ./planning/clash { Visit }
+import ./planning/diary { Diary }
 import ./planning/order { Candidate, next_in_loop }
 import ./planning/schedule { Schedule }
 import ./rows/study { Details }
@@ -29,12 +30,13 @@ pub type Timing =
   | offered(Slot)        // It's one of the dates that they've applied for.
   | suggested(Slot)      // It isn't.
   | blocked(List<Link>)  // It has dates, but these studies are in the way of them all.
+  | busy                 // They're busy for all of its dates.
   | no_dates
 
 pub data Step {
   entry: Entry,
   timing: Timing,
-  // The days that it could be done on, given what's booked.
+  // The days that it could be done on, given what's booked and what suits them.
   open_days: List<time.Date>,
   // The studies in the plan that this one would spoil, and so has to follow.
   follows: List<Link>,
@@ -50,8 +52,11 @@ pub data OutOfReach { entry: Entry, reason: Text }
 // Each study in a loop has to come before the next, and the last before the first.
 pub data Plan { steps: List<Step>, loops: List<List<Entry>>, out_of_reach: List<OutOfReach> }
 
-export query mine(user: User, db: State, now: Now) -> Plan {
-  claim if succeeds { are_true_steps(result.steps, db, user.id, now) }
+export query mine(user: User, db: State, now: Now, lab_zone: ServerZone) -> Plan {
+  claim if succeeds {
+    are_true_steps(result.steps, db, user.id, db.own_diary(user, lab_zone), now)
+  }
+
   claim if succeeds {
     every members in result.loops { is_real_loop(members, db) }
   }
@@ -66,12 +71,15 @@ export query mine(user: User, db: State, now: Now) -> Plan {
     }
   }
 
-  plan_for(user, db, now, Outlook(user, db, now))
+  plan_for(user, db, now, Outlook(user, db, now, lab_zone))
 }
 
 fn plan_for(user: User, db: State, now: Moment, outlook: Outlook) -> Plan {
   proved require outlook.is_true_of(db, user.id, now)
-  claim if succeeds { are_true_steps(result.steps, db, user.id, now) }
+  claim if succeeds {
+    are_true_steps(result.steps, db, user.id, outlook.diary, now)
+  }
+
   claim if succeeds {
     every members in result.loops { is_real_loop(members, db) }
   }
@@ -201,7 +209,11 @@ fn timing(
   }
 
   dates = acceptable_dates(user, db, now, study.id)
-  in_the_way = (outlook.arranged + schedule.suggested).filter(other => not fits(other, dates))
+  (free, rest) = (dates.filter(date => not outlook.diary.is_busy_for(date)), outlook.diary.rest())
+  if free.is_empty() and not dates.is_empty() { return :busy }
+  in_the_way = (outlook.arranged + schedule.suggested).filter(
+    other => free.any(date => not date.goes_with(other, rest))
+  )
   if in_the_way.is_empty() {
     :no_dates
   } else {

@@ -12,13 +12,14 @@ import ./studies { name_spoilers, post_study }
 with scenarios
 
 // Gives a line for each step of the plan.
-fn steps(volunteer: TestClient) -> List<Text> {
+pub fn steps(volunteer: TestClient) -> List<Text> {
   volunteer.send(Server.plan.mine()).steps.map(step => {
     when = match step.timing {
       :booked(slot) => "booked {slot.day.day}"
       :offered(slot) => "offered {slot.day.day}"
       :suggested(slot) => "suggested {slot.day.day}"
       :blocked(others) => "blocked by {others.map(other => other.title).join(", ")}"
+      :busy => "busy"
       :no_dates => "no dates"
     }
 

@@ -2,11 +2,18 @@
 // nothing of how it's worked out.
 part of plan
 
-spec fn are_true_steps(steps: [Step], db: State, volunteer_id: Str, now: Moment) -> Bool {
+spec fn are_true_steps(
+  steps: [Step],
+  db: State,
+  volunteer_id: Str,
+  diary: Diary,
+  now: Moment,
+) -> Bool {
   is_in_safe_order(steps, db)
     and (every step in steps { step.timing.is_true(db, volunteer_id, step.entry.id, now) })
     and can_all_be_had(steps, db)
-    and misses_no_date(steps, db, volunteer_id, now)
+    and keeps_to_times(steps, db, volunteer_id, diary)
+    and misses_no_date(steps, db, volunteer_id, diary, now)
 }
 
 // ## Order
@@ -47,7 +54,7 @@ spec fn Timing.is_true(self, db: State, volunteer_id: Str, study_id: Str, now: M
     :offered(slot) | :suggested(slot) => not is_booked
       and db.could_attend(volunteer_id, study_id, slot.id, now)
       and is_shown_truly(slot, db, study_id)
-    :blocked(_) | :no_dates => not is_booked
+    :blocked(_) | :busy | :no_dates => not is_booked
   }
 }
 
@@ -67,14 +74,38 @@ spec fn can_all_be_had(steps: [Step], db: State) -> Bool {
   }
 }
 
-// If a step has no date, then each that the volunteer could get clashes with another step's.
-spec fn misses_no_date(steps: [Step], db: State, volunteer_id: Str, now: Moment) -> Bool {
+spec fn Step.is_too_close_to(self, visit: Visit, db: State, diary: Diary) -> Bool {
+  @timing.proposed(db, @entry.id) is some(own) and visit.is_too_close_to(own, diary.rest())
+}
+
+// Bookings aside, each date suits the volunteer, and isn't too close to another step's.
+spec fn keeps_to_times(steps: [Step], db: State, volunteer_id: Str, diary: Diary) -> Bool {
+  every step in steps {
+    if step.timing.proposed(db, step.entry.id) is some(visit) {
+      db.suits(volunteer_id, diary, visit)
+        and every other in steps { not other.is_too_close_to(visit, db, diary) }
+    }
+  }
+}
+
+// If a step has no date, then each that the volunteer could get, and that suits them, clashes with
+// another step's or is too close to it.
+spec fn misses_no_date(
+  steps: [Step],
+  db: State,
+  volunteer_id: Str,
+  diary: Diary,
+  now: Moment,
+) -> Bool {
   every step in steps {
     every id: Text {
-      if step.timing is :blocked(_) | :no_dates
+      if step.timing is :blocked(_) | :busy | :no_dates
           and db.could_get(volunteer_id, step.entry.id, id, now)
-          and db.visit_at(step.entry.id, id) is some(visit) {
-        any other in steps { other.clashes_with(visit, db) }
+          and db.visit_at(step.entry.id, id) is some(visit)
+          and db.suits(volunteer_id, diary, visit) {
+        any other in steps {
+          other.clashes_with(visit, db) or other.is_too_close_to(visit, db, diary)
+        }
       }
     }
   }

@@ -20,7 +20,7 @@ spec fn Timing.is_from(
       and db.visit_at(study.id, slot.id) is some(visit)
       and visit.study_id == study.id
       and schedule.suggested.has(visit)
-    :blocked(_) | :no_dates => study.booked is none
+    :blocked(_) | :busy | :no_dates => study.booked is none
       and every visit in schedule.suggested { visit.study_id != study.id }
   }
 }
@@ -47,10 +47,11 @@ proof fn steps_are_true(
   now: Moment,
 ) {
   require outlook.is_true_of(db, volunteer_id, now)
-  require schedule.is_sound(outlook.studies, outlook.arranged, 0s)
+  require schedule.is_sound(outlook.studies, outlook.arranged, outlook.diary.rest())
   require are_from(steps, schedule, db, volunteer_id, now)
   claim is_in_safe_order(steps, db)
   claim every step in steps { step.timing.is_true(db, volunteer_id, step.entry.id, now) }
   claim can_all_be_had(steps, db)
-  claim misses_no_date(steps, db, volunteer_id, now)
+  claim keeps_to_times(steps, db, volunteer_id, outlook.diary)
+  claim misses_no_date(steps, db, volunteer_id, outlook.diary, now)
 }

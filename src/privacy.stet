@@ -1,7 +1,7 @@
 // Proves that secrets make no difference to what a user is sent or refused. Nothing calls this
 // code.
 import calls { Seen }
-import server/backend { Now, Staff, Tx, User }
+import server/backend { Now, ServerZone, Staff, Tx, User }
 import ./account
 import ./applicants
 import ./applications { Terms }
@@ -46,6 +46,7 @@ pub fn shortlist_changes_no_reply(
   user: User,
   staff: Staff,
   now: Now,
+  lab_zone: ServerZone,
   query: Query,
   id: Text,
   owner_id: Text,
@@ -59,10 +60,10 @@ pub fn shortlist_changes_no_reply(
     :me => agree(db, changed, it => account.me(user, it))
     :applicants => agree(db, changed, it => applicants.list(user, it, now, id))
     :applications => agree(db, changed, it => applications.mine(user, it, now))
-    :counts => agree(db, changed, it => attention.counts(user, it, now))
-    :board => agree(db, changed, it => board.list(user, it, now))
-    :study => agree(db, changed, it => board.study(user, it, now, id))
-    :plan => agree(db, changed, it => plan.mine(user, it, now))
+    :counts => agree(db, changed, it => attention.counts(user, it, now, lab_zone))
+    :board => agree(db, changed, it => board.list(user, it, now, lab_zone))
+    :study => agree(db, changed, it => board.study(user, it, now, lab_zone, id))
+    :plan => agree(db, changed, it => plan.mine(user, it, now, lab_zone))
     :sessions => agree(db, changed, it => sessions.upcoming(user, it, now, id))
     :own_studies => agree(db, changed, it => studies.mine(user, it, now))
     :own_study => agree(db, changed, it => studies.one(user, it, now, id))

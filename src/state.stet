@@ -11,6 +11,7 @@ part visits
 
 import calls { Seen }
 import time
+import zone
 import server/backend { User }
 import server/members
 import server/private_rows { Private }
@@ -18,6 +19,7 @@ import server/saved_state { Tx }
 import server/store
 import /share/money { Money }
 import ./planning/clash { Visit }
+import ./planning/diary { Diary }
 import ./roles { Role }
 import ./rows/application {
   Application, ApplicationIndexes, Ended, EndedIndexes, Party, Status, may_move,

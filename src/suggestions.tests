@@ -2,7 +2,7 @@
 // nothing of how the plan is worked out.
 import random
 import server/backend { fake_user }
-import ./drawn { accepts, books, seen, today, tx_of }
+import ./drawn { accepts, books, seen, today, tx_of, utc }
 import ./plan { Step }
 import ./state { State }
 
@@ -21,11 +21,11 @@ fn once_followed(db: State, steps: [Step]) -> State {
 }
 
 fn expect_true_plan(db: State, edit rng: random.Rng) {
-  var steps = plan.mine(fake_user("vic"), db, today()).steps
+  var steps = plan.mine(fake_user("vic"), db, today(), utc()).steps
   rng.shuffle(edit steps)
   after = once_followed(db, steps)
   for step in steps {
-    if step.timing is not :blocked(_) | :no_dates { continue }
+    if step.timing is not :blocked(_) | :busy | :no_dates { continue }
     for (session_id, _) in db.upcoming_sessions(step.entry.id, today()) {
       var trial = copy after
       expect not books(edit trial, "vic", step.entry.id, session_id)
@@ -61,10 +61,10 @@ fn can_all_be_done(db: State, ids: [Text], as_offered: [Text] = []) -> Bool {
 }
 
 fn expect_no_needless_loss(db: State) {
-  steps = plan.mine(fake_user("vic"), db, today()).steps
+  steps = plan.mine(fake_user("vic"), db, today(), utc()).steps
   dated = steps.filter(step => date_of(step) is not none).map(step => step.entry.id)
   for step in steps {
-    if step.timing is :blocked(_) | :no_dates {
+    if step.timing is :blocked(_) | :busy | :no_dates {
       expect not can_all_be_done(db, [step.entry.id] + dated)
     }
   }
@@ -79,7 +79,7 @@ fn offered_ids(step: Step) -> List<Text> {
 }
 
 fn expect_earliest_dates(db: State) {
-  steps = plan.mine(fake_user("vic"), db, today()).steps
+  steps = plan.mine(fake_user("vic"), db, today(), utc()).steps
   for step in steps {
     own = date_of(step) else continue
     after = once_followed(db, steps.filter(other => other != step))
@@ -97,7 +97,7 @@ test "no study could have an earlier date, unless it left those that were offere
 }
 
 fn expect_no_needless_change(db: State) {
-  steps = plan.mine(fake_user("vic"), db, today()).steps
+  steps = plan.mine(fake_user("vic"), db, today(), utc()).steps
   dated = steps.filter(step => date_of(step) is not none).map(step => step.entry.id)
   kept = steps.filter(step => step.timing is :offered(_)).map(step => step.entry.id)
   for step in steps {
@@ -132,7 +132,7 @@ fn without_bookings(db: State, ids: [Text]) -> State {
 }
 
 fn expect_fair_blame(db: State) {
-  steps = plan.mine(fake_user("vic"), db, today()).steps
+  steps = plan.mine(fake_user("vic"), db, today(), utc()).steps
   booked = once_followed(db, steps)
   for step in steps {
     id = step.entry.id

@@ -18,7 +18,7 @@ pub type Forecast { studies: List<Candidate>, planner: Planner, dated: Set<Text>
 pub fn Forecast.new(outlook: Outlook, schedule: Schedule) -> Forecast {
   Forecast {
     studies: outlook.studies,
-    planner: Planner(outlook.studies, outlook.arranged, 0s),
+    planner: Planner(outlook.studies, outlook.arranged, outlook.diary.rest()),
     dated: Set.of(schedule.suggested.map(visit => visit.study_id)),
   }
 }
@@ -46,6 +46,7 @@ fn Forecast.leaves_no_date(self, outcome: Outcome, study: Candidate) -> Bool {
     or rules_out(outcome.visit, study, @planner.rest)
 }
 
+// This goes by what a researcher could accept, so the volunteer's own times play no part.
 fn Outcome.rules_out_all(self, offered: [Visit]) -> Bool {
   @undated is not none
     and not offered.is_empty()

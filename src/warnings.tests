@@ -3,7 +3,7 @@
 import random
 import server/backend { fake_user }
 import ./board
-import ./drawn { accepts, books, ids, session_at, today }
+import ./drawn { accepts, books, ids, session_at, today, utc }
 import ./plan { Plan, Risk, Step }
 import ./rows/study { Study }
 import ./state { State, empty_state }
@@ -19,7 +19,7 @@ fn can_be_done(db: State, id: Str) -> Bool {
   db.upcoming_sessions(id, today()).any(it => once_accepted(db, id, it.0) is not none)
 }
 
-fn plan_of(db: State) -> Plan { plan.mine(fake_user("vic"), db, today()) }
+fn plan_of(db: State) -> Plan { plan.mine(fake_user("vic"), db, today(), utc()) }
 
 fn dated(of: Plan) -> List<Text> {
   of.steps.filter(step => step.timing is :suggested(_) | :offered(_)).map(step => step.entry.id)
@@ -64,7 +64,7 @@ data Cost { session_id: Text, lost: List<Text>, undone: List<Text> }
 fn expect_true_warnings(db: State) {
   for id in ids {
     var costs = List<Cost>()
-    for choice in board.study(fake_user("vic"), db, today(), id).dates {
+    for choice in board.study(fake_user("vic"), db, today(), utc(), id).dates {
       session_id = choice.date.slot.id
       after = once_accepted(db, id, session_id) else continue
       lost = left_without_a_date(db, after, id)
@@ -141,7 +141,7 @@ test "a study that isn't in the plan yet is given the place in it that it would 
   db.set_shortlist("vic", ["c", "d"])
   (booked, other) = each(("a", "b"), ("b", "a"))
   expect books(edit db, "vic", booked, "only")
-  page = board.study(fake_user("vic"), db, today(), other)
+  page = board.study(fake_user("vic"), db, today(), utc(), other)
   expect page.dates[0].rules_out.map(it => it.id).join("") == if other == "a" { "" } else { "d" }
   expect_true_warnings(db)
 }
@@ -154,7 +154,7 @@ test "a study's page names each study that it spoils and that the volunteer coul
       db.own_visits(fake_user("vic")).filter(it => it.starts > today()).map(it => it.study_id)
     for sensitive in to_come + ids.filter(id => can_be_done(db, id)) {
       for spoiler in db.study(sensitive).details.spoilers {
-        expect board.study(fake_user("vic"), db, today(), spoiler).spoils
+        expect board.study(fake_user("vic"), db, today(), utc(), spoiler).spoils
           .any(it => it.id == sensitive)
       }
     }

@@ -18,7 +18,7 @@ pub view StepRow(step: Step, number: Int) {
   <li class="card step">
     <span
       class="order-number"
-      class.undated={step.timing is :blocked(_) | :no_dates}
+      class.undated={step.timing is :blocked(_) | :busy | :no_dates}
       aria-hidden="true"
     >
       "{number}"
@@ -49,6 +49,7 @@ view When(step: Step) {
     :booked(slot) | :offered(slot) => <strong>{wording.slot(slot)}</strong>
     :suggested(slot) => <span>"Suggested: "<strong>{wording.slot(slot)}</strong></span>
     :blocked(others) => <span class="danger">"None of its dates fits with {titles(others)}."</span>
+    :busy => <span class="danger">"You're busy for all of its open dates."</span>
     :no_dates => <span class="muted">"It has no open dates just now."</span>
   }
 }

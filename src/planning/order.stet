@@ -8,9 +8,11 @@ pub data Candidate {
   // The ids of the studies that would spoil this one.
   spoilers: List<Text>,
   booked: Visit? = none,
-  // The sessions that they could still be accepted for, soonest first.
+  // The sessions that they could still be accepted for and that suit them, soonest first.
   dates: List<Visit> = [],
-  // The starts of those that are offered in an application that's waiting.
+  // The ones that don't suit them. These are never suggested, but can still be offered.
+  unsuitable: List<Visit> = [],
+  // The starts of those of either kind that are offered in an application that's waiting.
   offered: List<Moment> = [],
 }
 
@@ -24,7 +26,7 @@ pub spec fn are_consistent(studies: [Candidate]) -> Bool {
 }
 
 pub fn Candidate.offered_dates(self) -> List<Visit> {
-  @dates.filter(date => @offered.has(date.starts))
+  (@dates + @unsuitable).filter(date => @offered.has(date.starts))
 }
 
 pub fn Candidate.spoils(self, other: Candidate) -> Bool { other.spoilers.has(@id) }

@@ -110,15 +110,12 @@ fn choices(studies: [Candidate], at: Int, arranged: [Visit]) -> List<Choice> {
 
   study = studies[at]
   if study.booked is not none { return [] }
-  study.dates
-    .map(date => Choice {
-      study: at,
-      day: date.day,
-      starts: date.starts,
-      ends: date.ends,
-      is_offered: study.offered.has(date.starts),
-    })
-    .filter(choice => fits(choice.visit(studies), arranged))
+  study.dates.map(date => Choice(at, study, date)).filter(choice => fits(choice.visit(studies), arranged))
+}
+
+fn Choice.new(at: Int, study: Candidate, date: Visit) -> Choice {
+  is_offered = study.offered.has(date.starts)
+  Choice { study: at, day: date.day, starts: date.starts, ends: date.ends, is_offered }
 }
 
 fn Choice.visit(self, studies: [Candidate]) -> Visit {
@@ -156,10 +153,12 @@ pub fn Planner.suggested(self) -> List<Visit> {
 }
 
 // The ids of the other studies that would have no suggested date once this visit was booked, or
-// none if it can't be booked.
+// none if it can't be booked. It needn't suit the volunteer.
 pub fn Planner.undated_once_booked(self, visit: Visit) -> List<Text>? {
   at = try @studies.find_where(study => study.id == visit.study_id)
-  booked = try @dates[at].first_where(date => date.starts == visit.starts)
+  is_possible_date = @dates[at].any(date => date.starts == visit.starts)
+  if not is_possible_date and not @studies[at].unsuitable.has(visit) { return none }
+  booked = Choice(at, @studies[at], visit)
   chosen =
     @most_studies(@dates.map(all => all.filter(it => it.study != at and not @clashes(it, booked))))
   var undated = List<Text>()

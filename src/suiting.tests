@@ -1,0 +1,124 @@
+// What a volunteer's times do to their plan, their warnings and the dates that they're shown.
+import test_tabs { BrowserTab, css }
+import time
+import server/scenarios { TestClient, kill, start }
+import ./applicants { Cast, book }
+import ./main { play, play_in }
+import ./my_times { add_busy_hours, go_away, take_rest, times_of, tuesday }
+import ./outlook { offer, remarks, suggests }
+import ./plan { steps }
+import ./sessions { Series, add_session, march }
+import ./shortlist { shortlist }
+import ./studies { post_study }
+
+with scenarios, test_tabs
+
+fn add_days(by: TestClient, study_id: Str, days: List<Int>) {
+  for day in days { _ = add_session(by, study_id, day) }
+}
+
+fn add_at(by: TestClient, study_id: Str, day: Int, at: Str) {
+  series = Series { day: march(day), time: time.TimeOfDay.parse(at) else never, places: 1 }
+  by.send(Server.sessions.add(study_id, series))
+}
+
+fn page_of(volunteer: TestClient, study_id: Str) -> BrowserTab {
+  volunteer.open_tab("/studies/{study_id}")
+}
+
+fn timings(volunteer: TestClient) -> List<Text> {
+  volunteer.open_tab("/plan").texts(css(".timing"))
+}
+
+const costs_doors: Text = "This would leave no date for “Doors”."
+
+test "my plan and its warnings pass over my busy hours, until I remove them" {
+  play(() => {
+    Cast { rae, sam, vic, doors, rooms } = Cast()
+    add_days(rae, doors, [2, 10])
+    add_days(sam, rooms, [5, 12])
+    shortlist(vic, [doors, rooms])
+    expect steps(vic) == ["Doors: suggested 2", "Rooms: suggested 5"]
+    expect remarks(page_of(vic, doors)) + remarks(page_of(vic, rooms))
+      == [suggests, "", suggests, ""]
+
+    add_busy_hours(vic, tuesday, 9, 12)
+    for _ in 0..2 {
+      expect steps(vic) == ["Doors: suggested 10", "Rooms: suggested 12"]
+      expect remarks(page_of(vic, doors)) == ["", suggests]
+      expect remarks(page_of(vic, rooms)) == [costs_doors, suggests]
+
+      // The chart only has a dot for Rooms on the 5th.
+      expect vic.open_tab("/plan").count(css("circle.open")) == 1
+      kill()
+      start([])
+    }
+
+    vic.send(Server.my_times.remove(times_of(vic).entries[0].id))
+    expect steps(vic) == ["Doors: suggested 2", "Rooms: suggested 5"]
+  })
+}
+
+test "my busy hours are on the lab's clock" {
+  play_in("JST-9", () => {
+    Cast { rae, vic, doors, .. } = Cast()
+    for day in [2, 3] { _ = add_session(rae, doors, day, hour: 8) }
+    shortlist(vic, [doors])
+    add_busy_hours(vic, tuesday, 8, 9)
+    expect steps(vic) == ["Doors: suggested 3"]
+  })
+}
+
+test "my plan leaves me my rest, and names the study that it's in the way of" {
+  play(() => {
+    Cast { rae, sam, vic, doors, .. } = Cast()
+    (maze, at_doors) = (post_study(sam, "Maze"), add_session(rae, doors, 2))
+    for at in ["11:00", "11:30"] { add_at(sam, maze, 2, at) }
+    shortlist(vic, [doors, maze])
+    first: Text = "Suggested: Tue, Mar 2 at 10:00 AM"
+    expect timings(vic) == [first, "Suggested: Tue, Mar 2 at 11:00 AM"]
+
+    take_rest(vic, 30)
+    expect timings(vic) == [first, "Suggested: Tue, Mar 2 at 11:30 AM"]
+    expect remarks(page_of(vic, maze)) == [costs_doors, suggests]
+
+    take_rest(vic, 31)
+    expect timings(vic) == [first, "None of its dates fits with “Doors”."]
+    book(rae, vic, doors, at_doors)
+    expect steps(vic) == ["Doors: booked 2", "Maze: blocked by Doors"]
+  })
+}
+
+test "a study keeps its place if I'm busy for all its dates, and is warned of as if it had none" {
+  play(() => {
+    Cast { rae, sam, vic, doors, rooms } = Cast()
+    add_days(rae, doors, [2])
+    add_days(sam, rooms, [4, 12])
+    go_away(vic, 1, 5)
+    shortlist(vic, [rooms, doors])
+    expect vic.open_tab("/plan").texts(css(".steps h3")) == ["Doors", "Rooms"]
+    expect timings(vic)
+      == ["You're busy for all of its open dates.", "Suggested: Fri, Mar 12 at 10:00 AM"]
+    expect remarks(page_of(vic, rooms)) == [costs_doors, costs_doors]
+
+    add_days(rae, doors, [10])
+    expect steps(vic) == ["Doors: suggested 10", "Rooms: suggested 12"]
+    expect remarks(page_of(vic, rooms)) == [costs_doors, suggests]
+  })
+}
+
+test "an offered date that I'm busy for leaves my plan, but can still be ruled out" {
+  play(() => {
+    Cast { rae, sam, vic, doors, rooms } = Cast()
+    add_days(rae, doors, [2, 10])
+    add_days(sam, rooms, [5])
+    offer(vic, doors, [10])
+    go_away(vic, 10, 10)
+    expect steps(vic) == ["Doors: suggested 2"]
+    expect remarks(page_of(vic, rooms))
+      == ["This would rule out every date that you offered for “Doors”."]
+
+    go_away(vic, 2, 2)
+    expect remarks(page_of(vic, rooms)) == [costs_doors]
+  })
+}
