@@ -1,9 +1,10 @@
 // A volunteer's own applications.
 import calls { Seen }
 import time
-import server/backend { Now, Tx, User }
+import server/backend { Now, ServerZone, Tx, User }
 import /share/money { Money }
 import ./answer_mail
+import ./planning/diary { Diary }
 import ./rows/application { Application }
 import ./rows/session { Session }
 import ./rows/study { Details }
@@ -17,7 +18,8 @@ pub fn Slot.new(id: Str, session: Session) -> Slot {
 }
 
 // A session that's still to come. `conflict` says which of the user's bookings rules it out.
-pub data OpenDate { slot: Slot, places_left: Int, conflict: Text? }
+// `unsuitable` says why it doesn't suit them, which doesn't rule it out.
+pub data OpenDate { slot: Slot, places_left: Int, conflict: Text?, unsuitable: Text? }
 
 pub data OwnApplication {
   standing: Standing,
@@ -40,9 +42,13 @@ pub fn Terms.new(study_id: Str, details: Details) -> Terms {
   Terms { study_id, pay: details.pay, minutes: details.minutes, place: details.place }
 }
 
-export query mine(user: User, db: State, now: Now) -> List<OwnApplication> {
+export query mine(user: User, db: State, now: Now, lab_zone: ServerZone) -> List<OwnApplication> {
+  all_shown(user, db, now, db.own_diary(user, lab_zone))
+}
+
+fn all_shown(user: User, db: State, now: Moment, diary: Diary) -> List<OwnApplication> {
   (db.own_applications(user) + db.own_ended_applications(user)).map(
-    ((study_id, saved)) => shown(user, db, now, study_id, saved)
+    ((study_id, saved)) => shown(user, db, now, diary, study_id, saved)
   )
 }
 
@@ -50,6 +56,7 @@ pub fn shown(
   user: User,
   db: State,
   now: Moment,
+  diary: Diary,
   study_id: Str,
   saved: Application,
 ) -> OwnApplication {
@@ -64,7 +71,8 @@ pub fn shown(
     standing: Standing(user.id, study_id, saved),
     study: db.study(study_id).details,
     pay: saved.pay,
-    offered: open_dates(user, db, now, study_id).filter(date => saved.offered.has(date.slot.id)),
+    offered: open_dates(user, db, now, diary, study_id)
+      .filter(date => saved.offered.has(date.slot.id)),
     booked: booked_slot(db, study_id, saved),
     conflict: if to_come is some(session) {
       db.own_conflict(user, study_id, session, now)
@@ -77,11 +85,19 @@ pub fn shown(
   }
 }
 
-pub fn open_dates(user: User, db: State, now: Moment, study_id: Str) -> List<OpenDate> {
+pub fn open_dates(
+  user: User,
+  db: State,
+  now: Moment,
+  diary: Diary,
+  study_id: Str,
+) -> List<OpenDate> {
+  arranged = db.own_visits(user)
   db.upcoming_sessions(study_id, now).map(((id, session)) => OpenDate {
     slot: Slot(id, session),
     places_left: db.places_left(study_id, id, session),
     conflict: db.own_conflict(user, study_id, session, now),
+    unsuitable: db.why_unsuitable(diary, arranged, db.visit_to(study_id, session), now),
   })
 }
 

@@ -84,7 +84,7 @@ fn study_page(user: User, db: State, now: Moment, outlook: Outlook, id: Str) -> 
     spoilers: found.details.spoilers.map(other_id => link(db, other_id)),
     dates: study_dates(user, db, now, outlook, id),
     application: db.own_application(user, id)
-      .map(saved => applications.shown(user, db, now, id, saved)),
+      .map(saved => applications.shown(user, db, now, outlook.diary, id, saved)),
     may_manage: state.runs(user, found),
     may_close: found.is_open and state.may_close(user, found),
   }
@@ -133,7 +133,7 @@ fn advice(db: State, now: Moment, outlook: Outlook, id: Str, spoilers: [Text]) -
 fn study_dates(user: User, db: State, now: Moment, outlook: Outlook, id: Str) -> List<StudyDate> {
   (visits, schedule) = (db.open_visits(id, now), outlook.schedule())
   forecast = Forecast(outlook.once_applied_to(user, db, now, id), schedule)
-  applications.open_dates(user, db, now, id).map(date => {
+  applications.open_dates(user, db, now, outlook.diary, id).map(date => {
     visit = visits.get(date.slot.id) else return StudyDate { date }
     found = forecast.warnings([visit])
     StudyDate {

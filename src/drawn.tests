@@ -209,7 +209,7 @@ pub fn books(
 test "the boards with a past often have each thing that can befall an application" {
   var rng = random.new(1), found = List<Text>()
   for _ in 0..200 {
-    for sent in applications.mine(fake_user("vic"), board_with_a_past(edit rng), today()) {
+    for sent in applications.mine(fake_user("vic"), board_with_a_past(edit rng), today(), utc()) {
       found.push(sent.standing.status.name)
       if sent.standing.status is :accepted and sent.has_begun { found.push("begun") }
       if sent.standing.status is :waiting and sent.offered.is_empty() { found.push("lapsed") }

@@ -12,6 +12,7 @@ import server/earlier_pages
 import server/http
 import server/private_rows
 import server/saved_state
+import ./applications
 import ./attention
 import ./board
 import ./my_times
@@ -38,6 +39,7 @@ claim never uses state.State.own_shortlist except [
 
 // The same goes for someone's times.
 claim never uses state.State.own_times except [
+  applications.mine,
   attention.counts,
   board.list,
   board.study,

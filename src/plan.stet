@@ -97,7 +97,7 @@ fn plan_for(user: User, db: State, now: Moment, outlook: Outlook) -> Plan {
   schedule = outlook.schedule()
   forecast = Forecast(outlook, schedule)
 
-  entries = entries_by_id(user, db, now, outlook.studies)
+  entries = entries_by_id(user, db, now, outlook.diary, outlook.studies)
   steps = schedule.order.map(
     study => step(user, db, now, outlook, schedule, forecast, study, entries[study.id])
   )
@@ -106,22 +106,34 @@ fn plan_for(user: User, db: State, now: Moment, outlook: Outlook) -> Plan {
   Plan {
     steps,
     loops: schedule.loops.map(members => members.map(study => without_dates(entries[study.id]))),
-    out_of_reach: given_up(user, db, now, outlook.out_of_reach),
+    out_of_reach: given_up(user, db, now, outlook.diary, outlook.out_of_reach),
   }
 }
 
 // A study can be on many loops, so each entry is only worked out once.
-fn entries_by_id(user: User, db: State, now: Moment, studies: [Candidate]) -> Map<Text, Entry> {
+fn entries_by_id(
+  user: User,
+  db: State,
+  now: Moment,
+  diary: Diary,
+  studies: [Candidate],
+) -> Map<Text, Entry> {
   claim if succeeds {
     every id, it in result { it.id == id }
   }
 
   var found = Map<Text, Entry>()
-  for study in studies { found[study.id] = entry(user, db, now, study.id) }
+  for study in studies { found[study.id] = entry(user, db, now, diary, study.id) }
   found
 }
 
-fn given_up(user: User, db: State, now: Moment, reasons: Map<Text, Text>) -> List<OutOfReach> {
+fn given_up(
+  user: User,
+  db: State,
+  now: Moment,
+  diary: Diary,
+  reasons: Map<Text, Text>,
+) -> List<OutOfReach> {
   claim if succeeds {
     every id: Text { result.any(it => it.entry.id == id) == reasons.has(id) }
   }
@@ -132,18 +144,18 @@ fn given_up(user: User, db: State, now: Moment, reasons: Map<Text, Text>) -> Lis
       found.any(it => it.entry.id == other) == (reasons.has(other) and not _rest.has(other))
     }
 
-    found.push(OutOfReach { entry: entry(user, db, now, id), reason })
+    found.push(OutOfReach { entry: entry(user, db, now, diary, id), reason })
   }
 
   found
 }
 
-fn entry(user: User, db: State, now: Moment, id: Str) -> Entry {
+fn entry(user: User, db: State, now: Moment, diary: Diary, id: Str) -> Entry {
   claim if succeeds { result.id == id }
 
   details = db.study(id).details
   application =
-    db.own_application(user, id).map(saved => applications.shown(user, db, now, id, saved))
+    db.own_application(user, id).map(saved => applications.shown(user, db, now, diary, id, saved))
   is_live = application is some(sent)
     and sent.standing.status is :waiting | :accepted
     and not sent.has_begun

@@ -59,7 +59,7 @@ pub fn shortlist_changes_no_reply(
   match query {
     :me => agree(db, changed, it => account.me(user, it))
     :applicants => agree(db, changed, it => applicants.list(user, it, now, id))
-    :applications => agree(db, changed, it => applications.mine(user, it, now))
+    :applications => agree(db, changed, it => applications.mine(user, it, now, lab_zone))
     :counts => agree(db, changed, it => attention.counts(user, it, now, lab_zone))
     :board => agree(db, changed, it => board.list(user, it, now, lab_zone))
     :study => agree(db, changed, it => board.study(user, it, now, lab_zone, id))

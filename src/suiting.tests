@@ -1,8 +1,9 @@
 // What a volunteer's times do to their plan, their warnings and the dates that they're shown.
 import test_tabs { BrowserTab, css }
 import time
-import server/scenarios { TestClient, kill, start }
+import server/scenarios { TestClient, kill, start, wait }
 import ./applicants { Cast, book }
+import ./applications { application_to }
 import ./main { play, play_in }
 import ./my_times { add_busy_hours, go_away, take_rest, times_of, tuesday }
 import ./outlook { offer, remarks, suggests }
@@ -30,6 +31,8 @@ fn timings(volunteer: TestClient) -> List<Text> {
   volunteer.open_tab("/plan").texts(css(".timing"))
 }
 
+const busy: Text = "You're busy then."
+const too_close: Text = "Too close to your Mar 2 session of “Doors”."
 const costs_doors: Text = "This would leave no date for “Doors”."
 
 test "my plan and its warnings pass over my busy hours, until I remove them" {
@@ -45,7 +48,7 @@ test "my plan and its warnings pass over my busy hours, until I remove them" {
     add_busy_hours(vic, tuesday, 9, 12)
     for _ in 0..2 {
       expect steps(vic) == ["Doors: suggested 10", "Rooms: suggested 12"]
-      expect remarks(page_of(vic, doors)) == ["", suggests]
+      expect remarks(page_of(vic, doors)) == [busy, suggests]
       expect remarks(page_of(vic, rooms)) == [costs_doors, suggests]
 
       // The chart only has a dot for Rooms on the 5th.
@@ -86,6 +89,7 @@ test "my plan leaves me my rest, and names the study that it's in the way of" {
     expect timings(vic) == [first, "None of its dates fits with “Doors”."]
     book(rae, vic, doors, at_doors)
     expect steps(vic) == ["Doors: booked 2", "Maze: blocked by Doors"]
+    expect remarks(page_of(vic, maze)) == [too_close, too_close]
   })
 }
 
@@ -99,11 +103,11 @@ test "a study keeps its place if I'm busy for all its dates, and is warned of as
     expect vic.open_tab("/plan").texts(css(".steps h3")) == ["Doors", "Rooms"]
     expect timings(vic)
       == ["You're busy for all of its open dates.", "Suggested: Fri, Mar 12 at 10:00 AM"]
-    expect remarks(page_of(vic, rooms)) == [costs_doors, costs_doors]
+    expect remarks(page_of(vic, rooms)) == [busy + " " + costs_doors, costs_doors]
 
     add_days(rae, doors, [10])
     expect steps(vic) == ["Doors: suggested 10", "Rooms: suggested 12"]
-    expect remarks(page_of(vic, rooms)) == [costs_doors, suggests]
+    expect remarks(page_of(vic, rooms)) == [busy + " " + costs_doors, suggests]
   })
 }
 
@@ -120,5 +124,64 @@ test "an offered date that I'm busy for leaves my plan, but can still be ruled o
 
     go_away(vic, 2, 2)
     expect remarks(page_of(vic, rooms)) == [costs_doors]
+  })
+}
+
+// ## Applying
+
+test "I can offer a date that doesn't suit me, after a question that says why" {
+  play(() => {
+    Cast { rae, sam, vic, doors, .. } = Cast()
+    maze = post_study(sam, "Maze")
+    for (day, at) in [(2, "11:00"), (3, "10:00"), (4, "10:00")] { add_at(sam, maze, day, at) }
+    book(rae, vic, doors, add_session(rae, doors, 2))
+    take_rest(vic, 31)
+    go_away(vic, 3, 4)
+    tab = page_of(vic, maze)
+    for when in ["Tue, Mar 2 at 11", "Wed, Mar 3 at 10", "Thu, Mar 4 at 10"] {
+      tab.click("{when}:00 AM")
+    }
+
+    tab.click("Apply")
+    expect tab.is_visible("A date that you've ticked doesn't suit you")
+    expect tab.screen().contains(
+      "You've ticked Tue, Mar 2 at 11:00 AM. {too_close} You've ticked Wed, Mar 3 at 10:00 AM and Thu, Mar 4 at 10:00 AM. {busy}"
+    )
+    tab.click("Change my dates")
+    expect vic.send(Server.applications.mine()).size == 1
+
+    tab.click("Apply")
+    tab.click("Apply anyway")
+    expect application_to(vic, maze).offered.size == 3
+  })
+}
+
+test "the question gives both a date's warning and its reason" {
+  play(() => {
+    Cast { sam, vic, doors, rooms, .. } = Cast()
+    add_days(sam, rooms, [4])
+    shortlist(vic, [doors])
+    go_away(vic, 4, 4)
+    tab = page_of(vic, rooms)
+    tab.click("Thu, Mar 4 at 10:00 AM")
+    tab.click("Apply")
+    expect tab.is_visible("This could cost you “Doors”")
+    expect tab.screen().contains("You've ticked Thu, Mar 4 at 10:00 AM. {busy}")
+  })
+}
+
+test "a real clash comes before being busy, and that before a session that I've just done" {
+  play(() => {
+    Cast { rae, sam, vic, doors, .. } = Cast()
+    maze = post_study(sam, "Maze")
+    for at in ["10:30", "11:00", "12:00", "13:00"] { add_at(sam, maze, 1, at) }
+    book(rae, vic, doors, add_session(rae, doors, 1))
+    take_rest(vic, 120)
+    add_busy_hours(vic, 1, 11, 12)
+    wait(1h)
+    tab = page_of(vic, maze)
+    doors_today = "your Mar 1 session of “Doors”."
+    expect remarks(tab) == ["It overlaps {doors_today}", busy, "Too close to {doors_today}", ""]
+    expect tab.count(css(".date input")) == 3
   })
 }

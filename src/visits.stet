@@ -73,12 +73,31 @@ fn State.spoils_or_is_spoiled(self, volunteer_id: Str, study_id: Str) -> Bool {
 fn State.conflict(self, volunteer_id: Str, study_id: Str, session: Session, now: Moment) -> Text? {
   wanted = @visit_to(study_id, session)
   other = try @first_clash(volunteer_id, wanted)
-  month = time.month_names[other.day.month - 1].first_bytes(3)
-  year = if other.day.year == time.date(now).year { "" } else { ", {other.day.year}" }
-  booking = "your {month} {other.day.day}{year} session of “{@title(other.study_id)}”"
+  booking = @booking_in_words(other, now)
   match try wanted.clash_with(other) {
     :too_late => "Too late: {booking} spoils it."
     :too_early => "Too early: it would spoil {booking}."
     :overlaps => "It overlaps {booking}."
   }
+}
+
+// Tells a volunteer why a visit doesn't suit them. `arranged` has their bookings.
+pub fn State.why_unsuitable(
+  self,
+  diary: Diary,
+  arranged: [Visit],
+  wanted: Visit,
+  now: Moment,
+) -> Text? {
+  claim if succeeds { (result is none) == diary.suits(wanted, arranged) }
+
+  if diary.is_busy_for(wanted) { return "You're busy then." }
+  other = try arranged.first_where(it => wanted.is_too_close_to(it, diary.rest()))
+  "Too close to {@booking_in_words(other, now)}."
+}
+
+fn State.booking_in_words(self, booked: Visit, now: Moment) -> Text {
+  month = time.month_names[booked.day.month - 1].first_bytes(3)
+  year = if booked.day.year == time.date(now).year { "" } else { ", {booked.day.year}" }
+  "your {month} {booked.day.day}{year} session of “{@title(booked.study_id)}”"
 }

@@ -19,7 +19,7 @@ pub view ApplyForm(study: StudyPage) {
     // allow(unchecked-edit): Apply has to work at once on a page that shows a withdrawal.
     seen = calls.Seen.of(study.application?.standing)
     ticked = study.dates.filter(choice => offer.session_ids.has(choice.date.slot.id))
-    if ticked.any(has_warning) and not await is_worth_it(ticked) { return }
+    if not ticked.all(is_trouble_free) and not await is_worth_it(ticked) { return }
     await Server.applications.apply(@decision.seen, seen, offer)
   }
 
@@ -52,17 +52,35 @@ fn has_warning(choice: StudyDate) -> Bool {
   not choice.rules_out.is_empty() or not choice.rules_out_offers.is_empty()
 }
 
+fn is_trouble_free(choice: StudyDate) -> Bool {
+  choice.date.unsuitable is none and not has_warning(choice)
+}
+
 fn is_worth_it(ticked: List<StudyDate>) -> Bool {
   no_date = each_once(ticked.flat_map(choice => choice.rules_out))
   no_offer = each_once(ticked.flat_map(choice => choice.rules_out_offers))
     .filter(study => not no_date.has(study))
-  var detail: Text = "The researcher may pick any date that you've ticked, and not all of them leave room for the rest of your plan."
+  is_costly = ticked.any(has_warning)
+  var detail: Text = if is_costly {
+    "The researcher may pick any date that you've ticked, and not all of them leave room for the rest of your plan."
+  } else {
+    "The researcher may pick any date that you've ticked."
+  }
+
   if not no_offer.is_empty() {
     detail += " A date that you've ticked {wording.warning(:offered_dates, titles_of(no_offer))}"
   }
 
+  for why, dates in wording.unsuitable_dates(ticked.map(choice => choice.date)) {
+    detail += " You've ticked {dates}. {why}"
+  }
+
   await dialog.confirm(
-    "This could cost you {wording.titles(titles_of(no_date + no_offer))}",
+    if is_costly {
+      "This could cost you {wording.titles(titles_of(no_date + no_offer))}"
+    } else {
+      "A date that you've ticked doesn't suit you"
+    },
     detail: detail,
     accept: "Apply anyway",
     decline: "Change my dates",
@@ -104,7 +122,8 @@ view DateChoice(choice: StudyDate, is_offered: Bool, is_locked: Bool) {
     </span>
     if @date.conflict is some(conflict) {
       <span class="why danger">{conflict}</span>
-    } else if has_warning(choice) {
+    } else if not is_trouble_free(choice) {
+      if @date.unsuitable is some(why) { <span class="why warning">{why}</span> }
       <WarningNote loss={:every_date} titles={titles_of(choice.rules_out)}/>
       <WarningNote loss={:offered_dates} titles={titles_of(choice.rules_out_offers)}/>
     } else if choice.is_suggested {

@@ -2,7 +2,7 @@
 import locale
 import time
 import /share/money { Money, currency }
-import ../../src/applications { Slot }
+import ../../src/applications { OpenDate, Slot }
 import ../../src/roles { Role }
 import ../../src/rows/application { Status }
 import ../../src/rows/study { Topic }
@@ -42,6 +42,16 @@ pub fn warning(loss: Loss, studies: [Text]) -> Text {
     :every_date => "would leave no date for {titles(studies)}."
     :offered_dates => "would rule out every date that you offered for {titles(studies)}."
   }
+}
+
+// Each reason why some of these dates don't suit the volunteer, with a list of those dates.
+pub fn unsuitable_dates(dates: [OpenDate]) -> Map<Text, Text> {
+  var by_reason = Map<Text, List<Text>>()
+  for date in dates {
+    if date.unsuitable is some(why) { by_reason.get_or_insert(why, []).push(slot(date.slot)) }
+  }
+
+  Map.of(by_reason.keys(), why => (why, locale.list(by_reason[why])))
 }
 
 // What a volunteer is told about the researcher, wherever they can apply.

@@ -39,10 +39,17 @@ pub spec fn is_safe_order(studies: [Candidate]) -> Bool {
 }
 
 // The study is booked or has a suggested date, or else none of its dates would fit.
-pub spec fn is_served(study: Candidate, suggested: [Visit], arranged: [Visit], rest: Duration) -> Bool {
+pub spec fn is_served(
+  study: Candidate,
+  suggested: [Visit],
+  arranged: [Visit],
+  rest: Duration,
+) -> Bool {
   study.booked is not none
     or (any visit in suggested { visit.study_id == study.id })
-    or every date in study.dates { not fits(date, arranged) or any other in suggested { not date.goes_with(other, rest) } }
+    or every date in study.dates {
+      not fits(date, arranged) or any other in suggested { not date.goes_with(other, rest) }
+    }
 }
 
 // `stuck` has the studies that can't be placed, since they're on a loop or have to follow one.

@@ -110,7 +110,9 @@ fn choices(studies: [Candidate], at: Int, arranged: [Visit]) -> List<Choice> {
 
   study = studies[at]
   if study.booked is not none { return [] }
-  study.dates.map(date => Choice(at, study, date)).filter(choice => fits(choice.visit(studies), arranged))
+  study.dates
+    .map(date => Choice(at, study, date))
+    .filter(choice => fits(choice.visit(studies), arranged))
 }
 
 fn Choice.new(at: Int, study: Candidate, date: Visit) -> Choice {
