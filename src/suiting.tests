@@ -2,6 +2,7 @@
 import test_tabs { BrowserTab, css }
 import time
 import server/scenarios { TestClient, kill, start, wait }
+import ./account { joined }
 import ./applicants { Cast, book }
 import ./applications { application_to }
 import ./main { play, play_in }
@@ -10,7 +11,7 @@ import ./outlook { offer, remarks, suggests }
 import ./plan { steps }
 import ./sessions { Series, add_session, march }
 import ./shortlist { shortlist }
-import ./studies { post_study }
+import ./studies { post_study, set_minutes }
 
 with scenarios, test_tabs
 
@@ -183,5 +184,63 @@ test "a real clash comes before being busy, and that before a session that I've 
     doors_today = "your Mar 1 session of “Doors”."
     expect remarks(tab) == ["It overlaps {doors_today}", busy, "Too close to {doors_today}", ""]
     expect tab.count(css(".date input")) == 3
+  })
+}
+
+// Has an x for each of the page's boxes that's ticked, and a dash for each that isn't.
+fn ticks(tab: BrowserTab) -> Text {
+  boxes = tab.texts(css(".date:not(.unavailable) .when"))
+  boxes.map(when => if tab.is_checked(when) { "x" } else { "-" }).join("")
+}
+
+test "I'm busy for any part of a session but its edges, and can tick all the others at once" {
+  play(() => {
+    Cast { sam, vic, .. } = Cast()
+    maze = post_study(sam, "Maze")
+    add_busy_hours(vic, tuesday, 11, 12)
+    go_away(vic, 4, 5)
+    for at in ["10:00", "10:01", "11:59", "12:00"] { add_at(sam, maze, 2, at) }
+    for (day, at) in [(3, "23:00"), (3, "23:01"), (5, "23:59"), (6, "00:00")] {
+      add_at(sam, maze, day, at)
+    }
+
+    tab = page_of(vic, maze)
+    expect remarks(tab) == ["", busy, busy, "", "", busy, busy, ""]
+
+    tab.click("Tue, Mar 2 at 11:59 AM")
+    tab.reload()
+    expect ticks(tab) == "--x-----"
+    tab.click("Tick all that suit me")
+    expect ticks(tab) == "x--xx--x"
+    expect vic.send(Server.applications.mine()).is_empty()
+
+    set_minutes(sam, maze, 59)
+    tab.reload()
+    expect remarks(tab) == ["", "", busy, "", "", "", busy, ""]
+  })
+}
+
+test "ticking all that suit me leaves out full dates and warnings, and only Apply sends them" {
+  play(() => {
+    Cast { rae, sam, vic, doors, rooms } = Cast()
+    add_days(rae, doors, [4])
+    add_days(sam, rooms, [3, 8, 9, 10])
+    book(sam, joined("wen"), rooms, add_session(sam, rooms, 11))
+    shortlist(vic, [doors])
+    offer(vic, rooms, [3, 8])
+    go_away(vic, 8, 8)
+    tab = page_of(vic, rooms)
+    expect ticks(tab) == "xx--"
+    tab.type(css("textarea"), "Mornings are best.")
+    for _ in 0..2 {
+      tab.click("Tick all that suit me")
+      expect ticks(tab) == "--xx"
+      tab.click("Wed, Mar 10 at 10:00 AM")
+    }
+
+    expect application_to(vic, rooms).offered.map(it => it.slot.day.day) == [3, 8]
+    tab.click("Save my dates")
+    sent = application_to(vic, rooms)
+    expect sent.offered.map(it => it.slot.day.day) == [9] and sent.note == "Mornings are best."
   })
 }

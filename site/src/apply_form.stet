@@ -12,6 +12,18 @@ pub view ApplyForm(study: StudyPage) {
   live is_waiting = study.application?.standing.status == :waiting
   live offered = if @is_waiting { study.application?.offered else [] } else { [] }
 
+  // The boxes aren't tied to a var, since their ticks would then be lost by a reload. So each press
+  // of "Tick all that suit me" draws them afresh, with these ticked.
+  var suiting: List<Text>? = none
+  var presses = 0
+
+  fn tick_all_that_suit() {
+    @suiting = study.dates
+      .filter(choice => is_available(choice.date) and is_trouble_free(choice))
+      .map(choice => choice.date.slot.id)
+    @presses += 1
+  }
+
   action apply(offer: Offer) {
     skip if running
 
@@ -24,16 +36,20 @@ pub view ApplyForm(study: StudyPage) {
   }
 
   <form on.submit={apply(form)}>
-    <fieldset name="session_ids" aria-label="Dates that you can make">
+    <fieldset name="session_ids" aria-label="Dates that you can make" key={@presses}>
       for choice in study.dates key choice.date.slot.id {
+        id = choice.date.slot.id
         <DateChoice
           choice={choice}
-          is_offered={@offered.any(it => it.slot.id == choice.date.slot.id)}
+          starts_ticked={@suiting?.has(id) else @offered.any(it => it.slot.id == id)}
           is_locked={study.listing.is_mine}
         />
       }
     </fieldset>
     if not study.listing.is_mine and study.dates.any(choice => is_available(choice.date)) {
+      <button type="button" class="small" on.click={tick_all_that_suit()}>
+        "Tick all that suit me"
+      </button>
       <label>
         "A note for the researcher, if you like"
         <textarea name="note" rows="2" value={study.application?.note else ""}></textarea>
@@ -98,7 +114,7 @@ fn titles_of(studies: [Link]) -> List<Text> { studies.map(study => study.title) 
 fn is_available(date: OpenDate) -> Bool { date.places_left > 0 and date.conflict is none }
 
 // A date that can't be had has no box, so that a tick from earlier isn't sent.
-view DateChoice(choice: StudyDate, is_offered: Bool, is_locked: Bool) {
+view DateChoice(choice: StudyDate, starts_ticked: Bool, is_locked: Bool) {
   live date = choice.date
   live when = wording.slot(@date.slot)
 
@@ -108,7 +124,7 @@ view DateChoice(choice: StudyDate, is_offered: Bool, is_locked: Bool) {
         type="checkbox"
         name="session_ids"
         value={@date.slot.id}
-        checked={is_offered}
+        checked={starts_ticked}
         aria-label={@when}
       />
     }
