@@ -30,6 +30,8 @@ pub data OwnApplication {
   booked: Slot?,
   // A booking can come to clash with another, if a spoiler is named or a "missed" is corrected.
   conflict: Text?,
+  // Why a booking that's still to come doesn't suit them.
+  unsuitable: Text?,
   has_begun: Bool,
   note: Text,
   reply: Text,
@@ -76,6 +78,11 @@ pub fn shown(
     booked: booked_slot(db, study_id, saved),
     conflict: if to_come is some(session) {
       db.own_conflict(user, study_id, session, now)
+    } else {
+      none
+    },
+    unsuitable: if to_come is some(session) {
+      db.why_unsuitable(diary, db.own_visits(user), db.visit_to(study_id, session), now)
     } else {
       none
     },

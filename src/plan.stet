@@ -50,7 +50,13 @@ pub data Risk { key id: Text, title: Text, loss: Loss, is_from_offer: Bool }
 pub data OutOfReach { entry: Entry, reason: Text }
 
 // Each study in a loop has to come before the next, and the last before the first.
-pub data Plan { steps: List<Step>, loops: List<List<Entry>>, out_of_reach: List<OutOfReach> }
+// `on_loops` has each of those studies once, along with its offered dates.
+pub data Plan {
+  steps: List<Step>,
+  loops: List<List<Entry>>,
+  on_loops: List<Entry>,
+  out_of_reach: List<OutOfReach>,
+}
 
 export query mine(user: User, db: State, now: Now, lab_zone: ServerZone) -> Plan {
   claim if succeeds {
@@ -106,6 +112,7 @@ fn plan_for(user: User, db: State, now: Moment, outlook: Outlook) -> Plan {
   Plan {
     steps,
     loops: schedule.loops.map(members => members.map(study => without_dates(entries[study.id]))),
+    on_loops: entries.values().filter(it => not steps.any(step => step.entry.id == it.id)),
     out_of_reach: given_up(user, db, now, outlook.diary, outlook.out_of_reach),
   }
 }

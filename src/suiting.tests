@@ -3,7 +3,7 @@ import test_tabs { BrowserTab, css }
 import time
 import server/scenarios { TestClient, kill, start, wait }
 import ./account { joined }
-import ./applicants { Cast, book }
+import ./applicants { Cast, accepting, book }
 import ./applications { application_to }
 import ./main { play, play_in }
 import ./my_times { add_busy_hours, go_away, take_rest, times_of, tuesday }
@@ -11,7 +11,7 @@ import ./outlook { offer, remarks, suggests }
 import ./plan { steps }
 import ./sessions { Series, add_session, march }
 import ./shortlist { shortlist }
-import ./studies { post_study, set_minutes }
+import ./studies { name_spoilers, post_study, set_minutes }
 
 with scenarios, test_tabs
 
@@ -242,5 +242,110 @@ test "ticking all that suit me leaves out full dates and warnings, and only Appl
     tab.click("Save my dates")
     sent = application_to(vic, rooms)
     expect sent.offered.map(it => it.slot.day.day) == [9] and sent.note == "Mornings are best."
+  })
+}
+
+// ## What's already arranged
+
+fn plan_notes(volunteer: TestClient) -> List<Text> {
+  volunteer.open_tab("/plan").texts(css(".unsuitable"))
+}
+
+fn statuses(volunteer: TestClient, address: Str) -> List<Text> {
+  volunteer.open_tab(address).texts(css(".application-status p"))
+}
+
+test "a researcher can accept a date that's too close, and only I see both bookings marked" {
+  play(() => {
+    Cast { rae, sam, vic, doors, .. } = Cast()
+    (maze, at_eleven) = (post_study(sam, "Maze"), "Tue, Mar 2 at 11:00 AM")
+    for at in ["11:00", "11:30"] { add_at(sam, maze, 2, at) }
+    take_rest(vic, 31)
+    book(rae, vic, doors, add_session(rae, doors, 2))
+    tab = page_of(vic, maze)
+    tab.click(at_eleven)
+    tab.click("Apply")
+    expect tab.screen().contains("You've ticked {at_eleven}. {too_close}")
+    tab.click("Apply anyway")
+    expect plan_notes(vic) == ["You offered {at_eleven}. {too_close} Change your dates"]
+
+    sam.send(accepting(vic, maze, application_to(vic, maze).offered[0].slot.id))
+    both: List<Text> = ["Too close to your Mar 2 session of “Maze”.", too_close]
+    expect plan_notes(vic) == both
+    expect vic.open_tab("/sessions").texts(css(".application-status .warning")) == both
+    expect [doors, maze].map(id => statuses(vic, "/studies/{id}")[1]) == both
+    for (by, id) in [(rae, doors), (sam, maze)] {
+      screen = by.open_tab("/lab/{id}?tab=participants").screen()
+      expect screen.contains("Booked")
+        and not screen.contains("Too close")
+        and not screen.contains("clashes")
+    }
+  })
+}
+
+test "a booking is only marked while it's still to come" {
+  play(() => {
+    Cast { rae, sam, vic, doors, .. } = Cast()
+    maze = post_study(sam, "Maze")
+    book(rae, vic, doors, add_session(rae, doors, 2))
+    book(sam, vic, maze, add_session(sam, maze, 2, hour: 11))
+    take_rest(vic, 1)
+    wait(25h + 30m)
+    expect [doors, maze].map(id => application_to(vic, id).unsuitable) == [none, some(too_close)]
+  })
+}
+
+test "my offers and my place stay when I'm busy for them, and each of my screens says so" {
+  play(() => {
+    Cast { sam, vic, .. } = Cast()
+    maze = post_study(sam, "Maze")
+    add_days(sam, maze, [2, 3, 9])
+    for volunteer in [copy vic, joined("wen")] { offer(volunteer, maze, [2, 3]) }
+    applicants = sam.send(Server.applicants.list(maze))
+    (second, third) = ("Tue, Mar 2 at 10:00 AM", "Wed, Mar 3 at 10:00 AM")
+
+    go_away(vic, 2, 2)
+    expect steps(vic) == ["Maze: offered 3"]
+    expect plan_notes(vic) == ["You offered {second}. {busy} Change your dates"]
+    for address in ["/sessions", "/studies/{maze}"] {
+      expect statuses(vic, address) == ["Offered {second} · {busy}", "Offered {third}"]
+    }
+
+    tab = vic.open_tab("/plan")
+    tab.click("Change your dates")
+    expect tab.address() == "/studies/{maze}"
+
+    go_away(vic, 3, 3)
+    expect steps(vic) == ["Maze: suggested 9"]
+    expect plan_notes(vic) == ["You offered {second} and {third}. {busy} Change your dates"]
+    expect sam.send(Server.applicants.list(maze)) == applicants and applicants[0].name == "vic"
+    expect applicants[0].offered.map(it => it.availability) == [:free, :free]
+
+    sam.send(accepting(vic, maze, applicants[0].offered[0].slot.id))
+    expect timings(vic) == [second] and plan_notes(vic) == [busy]
+    for address in ["/sessions", "/studies/{maze}"] {
+      expect statuses(vic, address) == ["{second} · Room 1 · $20", busy]
+    }
+  })
+}
+
+test "my plan says so once for a study that's on two loops, and for one that's out of reach" {
+  play(() => {
+    Cast { rae, sam, vic, doors, rooms } = Cast()
+    hands = post_study(sam, "Hands", [doors])
+    name_spoilers(sam, rooms, [doors])
+    name_spoilers(rae, doors, [rooms, hands])
+    add_days(rae, doors, [4])
+    offer(vic, doors, [4])
+    shortlist(vic, [rooms, hands])
+    go_away(vic, 1, 4)
+    note: Text = "You offered Thu, Mar 4 at 10:00 AM. {busy} Change your dates"
+    expect vic.open_tab("/plan").count(css(".loop")) == 2 and plan_notes(vic) == [note]
+
+    book(sam, vic, rooms, add_session(sam, rooms, 1))
+    expect plan_notes(vic) == [busy, note]
+    wait(1h)
+    expect vic.open_tab("/plan").texts(css(".out-of-reach .unsuitable")) == [note]
+    expect plan_notes(vic) == [note]
   })
 }

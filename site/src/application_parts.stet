@@ -32,6 +32,7 @@ pub view ApplicationStatus(application: OwnApplication) {
           } else if date.places_left == 0 {
             <span class="warning">" · It has filled up."</span>
           }
+          if date.unsuitable is some(why) { <span class="warning">" · {why}"</span> }
         </p>
       }
     } else if application.booked is some(slot) {
@@ -40,6 +41,7 @@ pub view ApplicationStatus(application: OwnApplication) {
         " · {application.study.place} · {wording.pay(application.pay)}"
       </p>
     }
+    if application.unsuitable is some(why) { <p class="warning">{why}</p> }
     if application.conflict is some(conflict) {
       <p class="danger">
         "A study has changed since you were booked. {conflict} Withdraw from one, or tell its researcher."

@@ -1,10 +1,10 @@
 // A volunteer's plan. Loops come first, since they need a decision.
 import icons { Icon }
-import ../../src/plan { OutOfReach, Step }
+import ../../src/plan { Entry, OutOfReach, Step }
 import ./layout { Shell }
 import ./plan_chart { PlanChart, planned_day }
 import ./plan_loop { Loop }
-import ./plan_step { DropButton, StepRow }
+import ./plan_step { DropButton, StepRow, UnsuitableDates, unsuitable_notes }
 import ./wording
 
 view PlanScreen() at "/plan" in Shell {
@@ -28,8 +28,28 @@ view PlanScreen() at "/plan" in Shell {
     </p>
   }
   for members in @plan.loops key members.map(it => it.id).join(" ") { <Loop members={members}/> }
+  <UnsuitableOnLoops entries={@plan.on_loops.filter(it => not unsuitable_notes(it).is_empty())}/>
   if not @plan.steps.is_empty() { <Steps steps={@plan.steps}/> }
   if not @plan.out_of_reach.is_empty() { <OutOfReachList studies={@plan.out_of_reach}/> }
+}
+
+// A study can be on many loops, so this is said once, below them all.
+view UnsuitableOnLoops(entries: [Entry]) {
+  if entries.is_empty() { return }
+
+  <div class="stack">
+    <h2>"On a loop, at times that don't suit you"</h2>
+    <ul class="study-rows">
+      for entry in entries {
+        <li class="card">
+          <div class="grow">
+            <h3><a href="/studies/{entry.id}">{entry.details.title}</a></h3>
+            <UnsuitableDates entry={entry}/>
+          </div>
+        </li>
+      }
+    </ul>
+  </div>
 }
 
 view Steps(steps: [Step]) {
@@ -60,6 +80,7 @@ view OutOfReachList(studies: [OutOfReach]) {
           <div>
             <a href="/studies/{study.entry.id}">{study.entry.details.title}</a>
             <small>{study.reason}</small>
+            <UnsuitableDates entry={study.entry}/>
           </div>
           <DropButton entry={study.entry}/>
         </li>

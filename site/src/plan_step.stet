@@ -74,6 +74,29 @@ view Cautions(step: Step) {
   if step.entry.application?.conflict is some(conflict) {
     <p class="caution danger"><Icon name={icons.triangle_alert}/>{conflict}</p>
   }
+  <UnsuitableDates entry={step.entry}/>
+}
+
+// What to say of the study's booking or its offered dates, if they don't suit the volunteer.
+pub fn unsuitable_notes(entry: Entry) -> List<Text> {
+  application = entry.application else return []
+  if application.unsuitable is some(why) { return [why] }
+  if application.standing.status is not :waiting { return [] }
+  wording.unsuitable_dates(application.offered).map((why, dates) => "You offered {dates}. {why}")
+}
+
+pub view UnsuitableDates(entry: Entry) {
+  for note in unsuitable_notes(entry) {
+    <p class="caution warning unsuitable">
+      <Icon name={icons.calendar_x}/>
+      <span>
+        {note}
+        if entry.standing?.status == :waiting {
+          " " <a href="/studies/{entry.id}">"Change your dates"</a>
+        }
+      </span>
+    </p>
+  }
 }
 
 view Risks(date: Str, risks: [Risk]) {
