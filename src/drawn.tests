@@ -6,10 +6,12 @@ import zone
 import server/backend { fake_user }
 import server/saved_state { Tx }
 import ./applications
+import ./planning/diary { is_busy_in_some_minute }
 import ./roles { Role }
 import ./rows/application { Status }
 import ./rows/session { Session }
 import ./rows/study { Details, Study }
+import ./rows/times { Busy, BusyEntry, DaysAway, Hours, Times }
 import ./sessions { at_hour, march }
 import ./state { Offer, Standing, State, empty_state }
 import ./studies { study_details }
@@ -31,14 +33,47 @@ pub fn session_at(day: Int, hour: Int) -> Session {
   Session { day: date, time: at_hour(hour), starts: date.at(at_hour(hour)), places: 1 }
 }
 
-// A few boards of each kind.
+// A few boards of each kind, first as they're drawn and then with times for Vic.
 pub fn boards(seed: u64) -> List<State> {
   var rng = random.new(seed), all = List<State>()
   for _ in 0..5 {
     all.extend([fresh_board(edit rng), board_with_a_past(edit rng), crowded_board(edit rng)])
   }
 
-  all
+  all + all.map(db => with_times(copy db, edit rng))
+}
+
+// Vic is busy now and then, and mostly needs a rest. Some studies get an afternoon session, which
+// Vic may offer or be booked for regardless, so that the rest's length matters.
+pub fn with_times(take db: State, edit rng: random.Rng) -> State {
+  var entries = List<BusyEntry>()
+  for n in 0..rng.below(5) {
+    (day, hour) = (1 + rng.below(10), 9 + rng.below(4))
+    busy: Busy = if rng.below(2) == 0 {
+      :away(DaysAway { first: march(day), last: march(day + rng.below(2)) })
+    } else {
+      :weekly(Hours { weekday: 1 + day % 7, from: at_hour(hour), until: at_hour(hour + 1) })
+    }
+
+    entries.push(BusyEntry { id: "{n}", busy })
+  }
+
+  db.set_times("vic", Times { entries, rest: [0, 1, 30, 60, 61, 240][rng.below(6)] })
+  for id in ids {
+    if rng.below(2) == 0 { continue }
+    booked = db.own_visits(fake_user("vic")).first_where(visit => visit.day > march(1))
+    afternoon =
+      session_at(booked.map(visit => Int(visit.day.day)) else (2 + rng.below(4)), 12 + rng.below(3))
+    if db.sessions.has((id, "{afternoon.starts}")) { continue }
+    add_session(edit db, id, afternoon)
+    match rng.below(4) {
+      0 => _ = books(edit db, "vic", id, "{afternoon.starts}")
+      1 => _ = applies(edit db, "vic", id, ["{afternoon.starts}"])
+      else => {}
+    }
+  }
+
+  db
 }
 
 // Every session is still to come, and nothing has been called off.
@@ -205,6 +240,29 @@ pub fn books(
   accepts(edit db, volunteer, id, session_id, now)
 }
 
+// ## Vic's times, from the ticket's words
+
+pub fn is_busy(db: State, id: Str, session_id: Str) -> Bool {
+  session = db.sessions.get((id, session_id)) else panic("there's no such session")
+  is_busy_in_some_minute(db.own_diary(fake_user("vic"), utc()), db.visit_to(id, session))
+}
+
+pub fn suits(db: State, id: Str, session_id: Str) -> Bool {
+  own = db.visit_to(id, db.sessions.get((id, session_id)) else panic("there's no such session"))
+  rest = 1m * db.own_times(fake_user("vic")).rest
+  is_too_close = db.own_visits(fake_user("vic")).any(other => {
+    gap = max(own.starts, other.starts) - min(own.ends, other.ends)
+    other.study_id != id and gap >= 0s and gap < rest
+  })
+
+  not is_busy(db, id, session_id) and not is_too_close
+}
+
+// Vic is booked for the date, unless that's refused or it doesn't suit them.
+pub fn takes(edit db: State, id: Str, session_id: Str) -> Bool {
+  suits(db, id, session_id) and books(edit db, "vic", id, session_id)
+}
+
 // If the boards stopped having one of these, the tests that use them would still pass.
 test "the boards with a past often have each thing that can befall an application" {
   var rng = random.new(1), found = List<Text>()
@@ -221,4 +279,19 @@ test "the boards with a past often have each thing that can befall an applicatio
   kinds: List<Text> = ["begun", "lapsed", "session canceled", "spoiler named later"]
   all = kinds + Status.all.map(status => Text(status.name))
   expect all.filter(kind => found.count(it => it == kind) < 10) == []
+}
+
+test "the boards with times often have offers and bookings that don't suit, for either reason" {
+  var rng = random.new(1), found = List<Text>()
+  for _ in 0..300 {
+    db = with_times(board_with_a_past(edit rng), edit rng)
+    for sent in applications.mine(fake_user("vic"), db, today(), utc()) {
+      if sent.unsuitable is some(why) { found.push("booked: {why}") }
+      if sent.standing.status is not :waiting { continue }
+      for why in sent.offered.filter_map(date => date.unsuitable) { found.push("offered: {why}") }
+    }
+  }
+
+  kinds = ["booked: You're busy", "booked: Too close", "offered: You're busy", "offered: Too close"]
+  expect kinds.filter(kind => found.count(it => it.starts_with(kind)) < 10) == []
 }

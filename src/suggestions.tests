@@ -1,9 +1,12 @@
 // On drawn boards, follows the plan by really applying for its dates and being accepted. It knows
-// nothing of how the plan is worked out.
+// nothing of how the plan is worked out. Vic only takes a date if it suits them.
 import random
 import server/backend { fake_user }
-import ./drawn { accepts, books, seen, today, tx_of, utc }
+import ./applications
+import ./board
+import ./drawn { accepts, is_busy, seen, suits, takes, today, tx_of, utc }
 import ./plan { Step }
+import ./rows/times { Times }
 import ./state { State }
 
 fn date_of(step: Step) -> Text? {
@@ -14,7 +17,7 @@ fn date_of(step: Step) -> Text? {
 fn once_followed(db: State, steps: [Step]) -> State {
   var after = copy db
   for step in steps {
-    if date_of(step) is some(date) { expect books(edit after, "vic", step.entry.id, date) }
+    if date_of(step) is some(date) { expect takes(edit after, step.entry.id, date) }
   }
 
   after
@@ -28,7 +31,7 @@ fn expect_true_plan(db: State, edit rng: random.Rng) {
     if step.timing is not :blocked(_) | :busy | :no_dates { continue }
     for (session_id, _) in db.upcoming_sessions(step.entry.id, today()) {
       var trial = copy after
-      expect not books(edit trial, "vic", step.entry.id, session_id)
+      expect not takes(edit trial, step.entry.id, session_id)
     }
   }
 }
@@ -42,6 +45,8 @@ test "a plan's dates can all be had, in any order, and then no study that it lef
     expect_true_plan(drawn.board_with_a_past(edit rng), edit rng)
     expect_true_plan(drawn.crowded_board(edit rng), edit rng)
   }
+
+  for db in drawn.boards(seed) { expect_true_plan(db, edit rng) }
 }
 
 // Tries every way of booking Vic for all of these studies, without changing their application to
@@ -51,9 +56,9 @@ fn can_all_be_done(db: State, ids: [Text], as_offered: [Text] = []) -> Bool {
   db.upcoming_sessions(id, today()).any(((session_id, _)) => {
     var after = copy db
     is_booked = if as_offered.has(id) {
-      accepts(edit after, "vic", id, session_id)
+      suits(db, id, session_id) and accepts(edit after, "vic", id, session_id)
     } else {
-      books(edit after, "vic", id, session_id)
+      takes(edit after, id, session_id)
     }
 
     is_booked and can_all_be_done(after, ids[1..], as_offered)
@@ -87,7 +92,7 @@ fn expect_earliest_dates(db: State) {
       if session_id == own { break }
       if step.timing is :offered(_) and not offered_ids(step).has(session_id) { continue }
       var trial = copy after
-      expect not books(edit trial, "vic", step.entry.id, session_id)
+      expect not takes(edit trial, step.entry.id, session_id)
     }
   }
 }
@@ -134,12 +139,18 @@ fn without_bookings(db: State, ids: [Text]) -> State {
 fn expect_fair_blame(db: State) {
   steps = plan.mine(fake_user("vic"), db, today(), utc()).steps
   booked = once_followed(db, steps)
+  var unbooked = without_bookings(booked, drawn.ids)
+  unbooked.set_times("vic", Times {})
   for step in steps {
     id = step.entry.id
     match step.timing {
       :blocked(others) =>
         expect can_all_be_done(without_bookings(booked, others.map(it => it.id)), [id])
-      :no_dates => expect not can_all_be_done(without_bookings(booked, drawn.ids), [id])
+      :busy => {
+        expect can_all_be_done(unbooked, [id])
+        expect not can_all_be_done(without_bookings(booked, drawn.ids), [id])
+      }
+      :no_dates => expect not can_all_be_done(unbooked, [id])
       else => {}
     }
   }
@@ -147,4 +158,41 @@ fn expect_fair_blame(db: State) {
 
 test "giving up the studies that the plan blames frees a date, if anything could" (seed: u64) {
   for db in drawn.boards(seed) { expect_fair_blame(db) }
+}
+
+fn expect_true_reason(db: State, id: Str, session_id: Str, why: Text?) {
+  expect (why is none) == suits(db, id, session_id)
+  expect (why == "You're busy then.") == is_busy(db, id, session_id)
+}
+
+test "just the dates and bookings that don't suit have a reason, and the chart has none of them" (
+  seed: u64,
+) {
+  vic = fake_user("vic")
+  for db in drawn.boards(seed) {
+    for id in drawn.ids {
+      for choice in board.study(vic, db, today(), utc(), id).dates {
+        expect_true_reason(db, id, choice.date.slot.id, choice.date.unsuitable)
+      }
+    }
+
+    for sent in applications.mine(vic, db, today(), utc()) {
+      id = sent.standing.study_id
+      for date in sent.offered { expect_true_reason(db, id, date.slot.id, date.unsuitable) }
+      if sent.standing.status is :accepted and not sent.has_begun and sent.booked is some(slot) {
+        expect_true_reason(db, id, slot.id, sent.unsuitable)
+      } else {
+        expect sent.unsuitable is none
+      }
+    }
+
+    for step in plan.mine(vic, db, today(), utc()).steps {
+      open = db.upcoming_sessions(step.entry.id, today()).filter(((session_id, _)) => {
+        var trial = copy db
+        takes(edit trial, step.entry.id, session_id)
+      })
+
+      expect step.open_days == open.map(it => it.1.day)
+    }
+  }
 }

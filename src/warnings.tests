@@ -3,7 +3,7 @@
 import random
 import server/backend { fake_user }
 import ./board
-import ./drawn { accepts, books, ids, session_at, today, utc }
+import ./drawn { accepts, books, ids, session_at, suits, today, utc }
 import ./plan { Plan, Risk, Step }
 import ./rows/study { Study }
 import ./state { State, empty_state }
@@ -17,6 +17,11 @@ fn once_accepted(db: State, id: Str, session_id: Str) -> State? {
 
 fn can_be_done(db: State, id: Str) -> Bool {
   db.upcoming_sessions(id, today()).any(it => once_accepted(db, id, it.0) is not none)
+}
+
+fn has_a_date_that_suits(db: State, id: Str) -> Bool {
+  db.upcoming_sessions(id, today())
+    .any(it => suits(db, id, it.0) and once_accepted(db, id, it.0) is not none)
 }
 
 fn plan_of(db: State) -> Plan { plan.mine(fake_user("vic"), db, today(), utc()) }
@@ -36,7 +41,7 @@ fn left_without_a_date(before: State, after: State, id: Str) -> List<Text> {
   ids.filter(other => {
     if other == id or not unbooked(was).has(other) { return false }
     if dated(was).has(other) { return not dated(now).has(other) }
-    if can_be_done(before, other) { return not can_be_done(after, other) }
+    if has_a_date_that_suits(before, other) { return not has_a_date_that_suits(after, other) }
     before.study(other).details.spoilers.has(id)
   })
 }
@@ -121,6 +126,19 @@ test "so do they once sessions have begun, been missed or been canceled, and stu
 ) {
   var rng = random.new(seed)
   for _ in 0..5 { expect_true_warnings(drawn.board_with_a_past(edit rng)) }
+}
+
+test "so do they around my times, whether or not the date itself suits me" (seed: u64) {
+  var rng = random.new(seed)
+  for _ in 0..3 {
+    for db in [
+      drawn.fresh_board(edit rng),
+      drawn.crowded_board(edit rng),
+      drawn.board_with_a_past(edit rng),
+    ] {
+      expect_true_warnings(drawn.with_times(copy db, edit rng))
+    }
+  }
 }
 
 // The drawn boards seldom have this tie. Studies c and d want the same hour, and each has to follow
