@@ -50,6 +50,10 @@ pub spec fn State.only_changes_shortlists(self, before: State) -> Bool {
   identical(self, State { ..before, shortlists: @shortlists })
 }
 
+pub spec fn State.only_changes_times(self, before: State) -> Bool {
+  identical(self, State { ..before, times: @times })
+}
+
 // Whether the session is still to come, isn't canceled and has a place.
 pub spec fn State.is_open_date(self, study_id: Str, session_id: Str, now: Moment) -> Bool {
   @sessions.row((study_id, session_id)) is some(session)

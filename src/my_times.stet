@@ -2,7 +2,7 @@
 import calls { Edit }
 import time
 import server/backend { Tx, User }
-import ./rows/times { Busy, BusyEntry, ClockTime, DaysAway, Hours, Rest, Weekday }
+import ./rows/times { Busy, BusyEntry, ClockTime, DaysAway, Hours, Rest, Times, Weekday }
 import ./state { State }
 
 const max_entries = 50
@@ -23,6 +23,8 @@ export mutation add_hours(
   from: ClockTime,
   until: ClockTime,
 ) {
+  claim db.only_changes_times(old db)
+
   if until <= from and until.ms_since_midnight() > 0 {
     fail calls.invalid("It has to end later than it starts, or at midnight.", field: "until")
   }
@@ -37,6 +39,8 @@ export mutation add_days_away(
   first: time.Date,
   last: time.Date,
 ) {
+  claim db.only_changes_times(old db)
+
   if last < first {
     fail calls.invalid("The last day can't be before the first.", field: "last")
   }
@@ -45,6 +49,14 @@ export mutation add_days_away(
 }
 
 fn add(user: User, edit db: State, id: Text, busy: Busy) {
+  // The claims on a plan go by `own_times`, so this says that it gives back what was saved.
+  spec before = (old db).own_times(user)
+  claim succeeds == (before.entries.size < 50)
+  claim if succeeds {
+    db.own_times(user).entries == before.entries + [BusyEntry { id, busy }]
+      and db.own_times(user).rest == before.rest
+  }
+
   var saved = db.own_times(user)
   if saved.entries.size >= max_entries {
     fail calls.invalid("You can have {max_entries} entries in all. Remove one first.")
@@ -56,6 +68,8 @@ fn add(user: User, edit db: State, id: Text, busy: Busy) {
 
 // An entry never changes, so its id says all that was seen of it.
 export mutation remove(user: User, edit db: State, id: Text) {
+  claim db.only_changes_times(old db)
+
   var saved = db.own_times(user)
   at = saved.entries.find_where(entry => entry.id == id)
     else fail calls.not_found("That entry has already been removed.")
@@ -64,6 +78,11 @@ export mutation remove(user: User, edit db: State, id: Text) {
 }
 
 export mutation set_rest(user: User, edit db: State, minutes: Edit<Rest>) -> Rest {
+  claim db.only_changes_times(old db)
+  claim if succeeds {
+    db.own_times(user) == Times { ..(old db).own_times(user), rest: result }
+  }
+
   var saved = db.own_times(user)
   saved.rest = minutes.over(saved.rest)
   db.set_times(user.id, saved)

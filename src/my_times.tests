@@ -1,9 +1,13 @@
 import tasks
 import test_tabs { css }
-import server/scenarios { TestClient, kill, start }
-import ./account { joined }
+import server/scenarios { TestClient, anonymous, kill, start }
+import server/two_worlds
+import ./account { joined, signed_in }
+import ./applicants { Cast, book }
+import ./applications { application_to, applying }
 import ./main { play }
-import ./sessions { at_hour, march }
+import ./sessions { add_session, at_hour, march }
+import ./studies { post_study }
 
 pub const tuesday = 2
 
@@ -108,6 +112,31 @@ test "a 51st entry is refused, even if it's sent along with the 50th" with scena
       expect replies.count(reply => reply.contains("You can have 50 entries in all.")) == 1
       expect times_of(vic).entries.size == 50
     })
+  })
+}
+
+// Vic is booked for Doors at 10:00, and has offered Maze an hour after that ends, and the next day.
+test "nobody else can tell what my times are, even my researchers or an admin" with scenarios {
+  set_time_limit(5m)
+  two_worlds.run(play, worlds => {
+    (Cast { rae, sam, vic, doors, .. }, wen) = (Cast(), joined("wen"))
+    maze = post_study(sam, "Maze")
+    book(rae, vic, doors, add_session(rae, doors, 2))
+    dates = [add_session(sam, maze, 2, hour: 12), add_session(sam, maze, 3)]
+    for volunteer in [copy vic, copy wen] { volunteer.send(applying(maze, dates)) }
+    add_any_hours(wen)
+    _ = sam.send(Server.sessions.set_places(maze, dates[0], Edit.of(1, 2)))
+    _ = worlds.secretly(
+      owner: vic,
+      outsiders: [rae, sam, signed_in("admin"), wen, anonymous()],
+      () => {
+        take_rest(vic, 90)
+        add_busy_hours(vic, tuesday, 9, 11)
+        reply = vic.post_call(Server.my_times.add_days_away(march(3), march(3)))
+        expect application_to(vic, maze).offered.all(date => date.unsuitable is not none)
+        reply
+      },
+    )
   })
 }
 

@@ -59,8 +59,8 @@ pub spec fn describes(
     }
 }
 
-// This is the only query code that reads a shortlist, which is what lets privacy.stet prove that no
-// reply depends on someone else's.
+// This is the only query code that reads a shortlist, and the rest get the volunteer's times from
+// it too. That's what lets privacy.stet prove that no reply depends on someone else's.
 pub fn Outlook.new(user: User, db: State, now: Moment, lab_zone: zone.Zone) -> Outlook {
   claim if succeeds { identical(result.diary, db.own_diary(user, lab_zone)) }
   claim if succeeds { result.is_true_of(db, user.id, now) }

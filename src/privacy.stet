@@ -1,15 +1,18 @@
 // Proves that secrets make no difference to what a user is sent or refused. Nothing calls this
 // code.
-import calls { Seen }
+import calls { Edit, Seen }
+import time
 import server/backend { Now, ServerZone, Staff, Tx, User }
 import ./account
 import ./applicants
 import ./applications { Terms }
 import ./attention
 import ./board
+import ./my_times
 import ./plan
 import ./roles { Role }
 import ./rows/study { Note }
+import ./rows/times { ClockTime, Rest, Times, Weekday }
 import ./sessions
 import ./shortlist
 import ./state { State, Standing, Offer }
@@ -26,6 +29,9 @@ fn agree<T, E>(one: State, other: State, ask: fn(State) -> T fails E) -> ProofOn
   proof_only(identical(first, second))
 }
 
+// What only its owner may know.
+pub type Secret = shortlist(List<Text>) | times(Times)
+
 // Every query that takes the State. Add a case for each new one.
 pub type Query =
   | me
@@ -35,13 +41,14 @@ pub type Query =
   | board
   | study
   | plan
+  | own_times
   | sessions
   | own_studies
   | own_study
   | spoiler_choices
   | closed_by_admins
 
-pub fn shortlist_changes_no_reply(
+pub fn secret_changes_no_reply(
   db: State,
   user: User,
   staff: Staff,
@@ -50,12 +57,12 @@ pub fn shortlist_changes_no_reply(
   query: Query,
   id: Text,
   owner_id: Text,
-  study_ids: List<Text>,
+  secret: Secret,
 ) -> ProofOnly<Bool> fails nothing {
   claim result
 
   if user.id == owner_id { return proof_only(true) }
-  changed = with_shortlist(copy db, owner_id, study_ids)
+  changed = with_secret(copy db, owner_id, secret)
   match query {
     :me => agree(db, changed, it => account.me(user, it))
     :applicants => agree(db, changed, it => applicants.list(user, it, now, id))
@@ -64,6 +71,7 @@ pub fn shortlist_changes_no_reply(
     :board => agree(db, changed, it => board.list(user, it, now, lab_zone))
     :study => agree(db, changed, it => board.study(user, it, now, lab_zone, id))
     :plan => agree(db, changed, it => plan.mine(user, it, now, lab_zone))
+    :own_times => agree(db, changed, it => my_times.mine(user, it))
     :sessions => agree(db, changed, it => sessions.upcoming(user, it, now, id))
     :own_studies => agree(db, changed, it => studies.mine(user, it, now))
     :own_study => agree(db, changed, it => studies.one(user, it, now, id))
@@ -72,32 +80,32 @@ pub fn shortlist_changes_no_reply(
   }
 }
 
-// The mutations that act on a shortlist or on one application. main.stet claims that no
-// other opens a shortlist.
+// The mutations that act on a secret or on one application. main.stet claims that no other opens a
+// secret.
 pub type Mutation =
   | set_shortlist(study_id: Text, is_listed: Bool)
+  | add_hours(Weekday, ClockTime, ClockTime)
+  | add_days_away(time.Date, time.Date)
+  | remove_entry(id: Text)
+  | set_rest(Edit<Rest>)
   | apply(Seen<Terms>, Seen<Standing?>, Offer)
   | withdraw(Seen<Standing>)
   | accept(Seen<Standing>, session_id: Text)
   | turn_down(Seen<Standing>, Note)
   | record_attendance(Seen<Standing>, did_attend: Bool)
 
-pub fn shortlist_changes_no_refusal(
+pub fn secret_changes_no_refusal(
   db: State,
   user: User,
   tx: Tx,
   mutation: Mutation,
   owner_id: Text,
-  study_ids: List<Text>,
+  secret: Secret,
 ) -> ProofOnly<Bool> fails nothing {
   claim result
 
   if user.id == owner_id { return proof_only(true) }
-  agree(
-    db,
-    with_shortlist(copy db, owner_id, study_ids),
-    it => try_out(user, copy it, copy tx, mutation),
-  )
+  agree(db, with_secret(copy db, owner_id, secret), it => try_out(user, copy it, copy tx, mutation))
 }
 
 // Whoever has applied, someone who doesn't run a study is refused in just the same way if they ask
@@ -133,6 +141,11 @@ pub fn applicants_change_no_refusal(
 fn try_out(user: User, take db: State, take tx: Tx, mutation: Mutation) {
   match mutation {
     :set_shortlist(id, is_listed) => shortlist.set(user, edit db, edit tx, id, is_listed)
+    :add_hours(weekday, from, until) =>
+      my_times.add_hours(user, edit db, edit tx, weekday, from, until)
+    :add_days_away(first, last) => my_times.add_days_away(user, edit db, edit tx, first, last)
+    :remove_entry(id) => my_times.remove(user, edit db, id)
+    :set_rest(minutes) => _ = my_times.set_rest(user, edit db, minutes)
     :apply(terms, seen, offer) => applications.apply(edit db, edit tx, terms, seen, offer)
     :withdraw(seen) => applications.withdraw(edit db, edit tx, seen)
     :accept(seen, id) => applicants.accept(user, edit db, edit tx, seen, id)
@@ -142,7 +155,11 @@ fn try_out(user: User, take db: State, take tx: Tx, mutation: Mutation) {
   }
 }
 
-fn with_shortlist(take db: State, owner_id: Str, study_ids: List<Text>) -> State {
-  db.set_shortlist(owner_id, study_ids)
+fn with_secret(take db: State, owner_id: Str, secret: Secret) -> State {
+  match secret {
+    :shortlist(study_ids) => db.set_shortlist(owner_id, study_ids)
+    :times(saved) => db.set_times(owner_id, saved)
+  }
+
   db
 }

@@ -6,6 +6,7 @@ import ./account { joined, signed_in }
 import ./applicants { accepting }
 import ./applications { application_to, applying_now, withdraw_from }
 import ./main { play }
+import ./my_times { add_busy_hours, go_away, take_rest, times_of }
 import ./sessions { add_session }
 import ./studies { post_study, researcher }
 
@@ -31,6 +32,7 @@ fn all_replies(person: TestClient, posted: [Posted]) -> List<Text> {
     person.post_call(Server.applications.mine()),
     person.post_call(Server.attention.counts()),
     person.post_call(Server.board.list()),
+    person.post_call(Server.my_times.mine()),
     person.post_call(Server.plan.mine()),
     person.post_call(Server.studies.closed_by_admins()),
     person.post_call(Server.studies.mine()),
@@ -54,7 +56,7 @@ fn take_a_step(people: [TestClient], posted: [Posted], edit rng: random.Rng) -> 
   page = volunteer.send(Server.board.study(study.id))
   date = study.dates[rng.below(study.dates.size)]
   {
-    match (rng.below(6), page.listing.status) {
+    match (rng.below(8), page.listing.status) {
       (0 | 1, _) => {
         volunteer.send(Server.shortlist.set(study.id, not page.listing.is_shortlisted))
         return some([who])
@@ -69,6 +71,10 @@ fn take_a_step(people: [TestClient], posted: [Posted], edit rng: random.Rng) -> 
         seen = Seen.of(application_to(volunteer, study.id).standing)
         its_researcher.send(Server.applicants.turn_down(seen, "Sorry."))
       }
+      (6 | 7, _) => {
+        change_times(volunteer, edit rng)
+        return some([who])
+      }
       else => volunteer.send(applying_now(volunteer, study.id, [date]))
     }
   } catch _ {
@@ -78,7 +84,17 @@ fn take_a_step(people: [TestClient], posted: [Posted], edit rng: random.Rng) -> 
   some([who, study.by])
 }
 
-test "a shortlist only shows to its owner, and an application to its volunteer and its researcher" (
+fn change_times(volunteer: TestClient, edit rng: random.Rng) {
+  (own, day) = (times_of(volunteer), 2 + rng.below(12))
+  match (rng.below(4), own.entries.first()) {
+    (0, some(entry)) => volunteer.send(Server.my_times.remove(entry.id))
+    (1, _) => take_rest(volunteer, (own.rest + 100) % 241)
+    (2, _) => add_busy_hours(volunteer, 1 + day % 7, 9, 12)
+    else => go_away(volunteer, day, day + 3)
+  }
+}
+
+test "a shortlist and times only show to their owner, and an application to its volunteer and its researcher" (
   seed: u64,
 ) with scenarios {
   set_time_limit(5m)
@@ -89,7 +105,7 @@ test "a shortlist only shows to its owner, and an application to its volunteer a
     ]
     posted = post_chain(people, edit rng)
     var before = people.map(person => all_replies(person, posted))
-    for _ in 0..30 {
+    for _ in 0..40 {
       may_know = take_a_step(people, posted, edit rng)
       after = people.map(person => all_replies(person, posted))
       if may_know is some(insiders) {
