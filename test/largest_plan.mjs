@@ -1,14 +1,16 @@
 #!/usr/bin/env node
 // Gives a volunteer 30 studies with 24 dates offered to each, on boards of several shapes, and fails
-// if the built server takes over a second to answer any screen's queries.
+// if the built server takes over a second to answer any screen's queries. Each board is
+// tried with no times, and then with 50 entries and a rest of 30 minutes.
 import assert from "node:assert/strict";
 import { spawn } from "node:child_process";
 import { randomUUID } from "node:crypto";
 import { setTimeout as sleep } from "node:timers/promises";
 
 const password = "a-long-password";
+const berlin = "CET-1CEST,M3.5.0,M10.5.0/3";
 const server = spawn(process.env.PROGRAM, {
-  env: { ...process.env, TZ: "UTC0", SMTP: "log", ADMIN_EMAIL: "rae@example.com", ADMIN_PASSWORD: password },
+  env: { ...process.env, TZ: berlin, SMTP: "log", ADMIN_EMAIL: "rae@example.com", ADMIN_PASSWORD: password },
   timeout: 120_000,
 });
 let printed = "";
@@ -54,16 +56,21 @@ async function joined(name) {
   return client;
 }
 
-// Each says whether study i is spoiled by study j, and on which day i's weekly dates begin.
+// Each says whether study i is spoiled by study j, and on which day i's weekly dates begin. Some
+// also give its time of day.
 const shapes = {
   "no spoilers, and all want the same hours": [() => false, () => 0],
   "each spoils all that come before it": [(i, j) => j > i, (i) => i],
   "the same, but their dates run out in the other order": [(i, j) => j > i, (i) => 30 - i],
   "two chains that want the same hours": [(i, j) => j === i + 2, () => 0],
   "each spoils all the rest": [(i, j) => j !== i, (i) => i],
+  "back to back, so that a rest crowds them": [() => false, () => 0, (i) => `10:${i % 2 ? 30 : "00"}`],
+  "two chains, back to back": [(i, j) => j === i + 2, () => 0, (i) => `10:${i % 2 ? 30 : "00"}`],
 };
 
-async function postBoard(rae, isSpoiledBy, firstDay) {
+const inDays = (days) => new Date(Date.now() + days * 86_400_000).toISOString().slice(0, 10);
+
+async function postBoard(rae, isSpoiledBy, firstDay, timeOf = () => "10:00") {
   const about = { topic: "depth", summary: "Look.", requirements: "", contact: "", place: "Lab" };
   const details = (i, spoilers) => ({ ...about, title: `Study ${i}`, minutes: 30, pay: 20, spoilers });
   const ids = [];
@@ -72,11 +79,20 @@ async function postBoard(rae, isSpoiledBy, firstDay) {
     const spoilers = ids.filter((_, j) => isSpoiledBy(i, j));
     await rae.call("studies/revise", { id, change: { was: details(i, []), now: details(i, spoilers) } });
     for (const later of [0, 12 * 7]) {
-      const day = new Date(Date.now() + (2 + firstDay(i) + later) * 86_400_000).toISOString().slice(0, 10);
-      await rae.call("sessions/add", { study_id: id, series: { day, time: "10:00", places: 1, weeks: 12 } });
+      const day = inDays(2 + firstDay(i) + later);
+      await rae.call("sessions/add", { study_id: id, series: { day, time: timeOf(i), places: 1, weeks: 12 } });
     }
   }
   return ids;
+}
+
+// Only the last few entries rule a date out, so every date is compared with them all.
+async function addTimes(vic) {
+  for (let n = 0; n < 46; n++) {
+    await vic.call("my_times/add_hours", { weekday: 1 + (n % 7), from: `18:${10 + n}`, until: "00:00" });
+  }
+  for (const days of [9, 37, 65, 93]) await vic.call("my_times/add_days_away", { first: inDays(days), last: inDays(days + 2) });
+  await vic.call("my_times/set_rest", { minutes: { was: 0, now: 30 } });
 }
 
 // Every screen also makes the two queries of the navigation bar.
@@ -87,6 +103,15 @@ async function checkScreen(client, query, args) {
   const took = Math.round(performance.now() - began);
   console.log(`  ${query}: ${took} ms`);
   assert.ok(took < 1000, `${query} took ${took} ms`);
+}
+
+async function checkScreens(rae, vic, id) {
+  await checkScreen(vic, "plan/mine");
+  await checkScreen(vic, "my_times/mine");
+  await checkScreen(vic, "board/study", { id });
+  await checkScreen(vic, "board/list");
+  await checkScreen(vic, "applications/mine");
+  await checkScreen(rae, "applicants/list", { study_id: id });
 }
 
 try {
@@ -104,11 +129,10 @@ try {
       await vic.call("applications/apply", { terms: study.terms, seen: null, offer: { session_ids, note: "" } });
     }
 
-    await checkScreen(vic, "plan/mine");
-    await checkScreen(vic, "board/study", { id: ids[15] });
-    await checkScreen(vic, "board/list");
-    await checkScreen(vic, "applications/mine");
-    await checkScreen(rae, "applicants/list", { study_id: ids[15] });
+    await checkScreens(rae, vic, ids[15]);
+    console.log("  with times");
+    await addTimes(vic);
+    await checkScreens(rae, vic, ids[15]);
   }
 } finally {
   server.kill();

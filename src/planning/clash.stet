@@ -54,13 +54,15 @@ fn Visit.spoils(self, other: Visit) -> Bool { other.spoilers.has(@study_id) and 
 
 // This is no clash, since a researcher can still accept it.
 pub fn Visit.is_too_close_to(self, other: Visit, rest: Duration) -> Bool {
-  claim result
-    == (@study_id != other.study_id
-      and (0 <= other.starts.micros() - @ends.micros() < rest.micros()
-        or 0 <= @starts.micros() - other.ends.micros() < rest.micros()))
+  claim if @starts <= @ends and other.starts <= other.ends {
+    result
+      == (@study_id != other.study_id
+        and (0 <= other.starts.micros() - @ends.micros() < rest.micros()
+          or 0 <= @starts.micros() - other.ends.micros() < rest.micros()))
+  }
 
-  @study_id != other.study_id
-    and (0s <= other.starts - @ends < rest or 0s <= @starts - other.ends < rest)
+  gap = max(@starts - other.ends, other.starts - @ends)
+  0s <= gap < rest and @study_id != other.study_id
 }
 
 // Whether one plan may have both.

@@ -22,7 +22,7 @@ pub type Planner {
   // The studies that aren't on a loop.
   pub readonly free: List<Int>,
 }
-  claim are_consistent(@studies)
+  claim are_consistent(@studies) and @rest >= 0s
   claim @spoils.size == @studies.size and every a in 0..@studies.size {
     @spoils[a].size == @studies.size
       and every b in 0..@studies.size { @spoils[a][b] == @studies[b].spoilers.has(@studies[a].id) }
@@ -86,6 +86,7 @@ spec fn none_clash(dates: [Choice], studies: [Candidate], rest: Duration) -> Boo
 
 // `arranged` has all that the volunteer is booked for or has done.
 pub fn Planner.new(studies: [Candidate], arranged: [Visit], rest: Duration) -> Planner {
+  require rest >= 0s
   proved require are_consistent(studies)
   claim result.studies == studies and result.arranged == arranged and result.rest == rest
   claim every at in 0..studies.size {
@@ -131,9 +132,9 @@ fn Planner.clashes(self, one: Choice, other: Choice) -> Bool {
 
   (@spoils[one.study][other.study] and one.day <= other.day)
     or (@spoils[other.study][one.study] and other.day <= one.day)
-    or (one.starts < other.ends and other.starts < one.ends)
-    or (one.study != other.study
-      and (0s <= other.starts - one.ends < @rest or 0s <= one.starts - other.ends < @rest))
+    or (one.starts.micros() < other.ends.micros() + @rest.micros()
+      and other.starts.micros() < one.ends.micros() + @rest.micros()
+      and (one.study != other.study or (one.starts < other.ends and other.starts < one.ends)))
 }
 
 fn Planner.fits(self, date: Choice, others: [Choice]) -> Bool {
