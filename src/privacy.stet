@@ -105,7 +105,21 @@ pub fn secret_changes_no_refusal(
   claim result
 
   if user.id == owner_id { return proof_only(true) }
-  agree(db, with_secret(copy db, owner_id, secret), it => try_out(user, copy it, copy tx, mutation))
+  changed = with_secret(copy db, owner_id, secret)
+  is_same = agree(db, changed, it => try_out(user, copy it, copy tx, mutation))
+  prove changed.own_times(user) == db.own_times(user)
+  prove changed.own_shortlist(user) == db.own_shortlist(user)
+  prove if mutation is :set_shortlist(_, _) { is_same }
+  prove if mutation is :add_hours(_, _, _) { is_same }
+  prove if mutation is :add_days_away(_, _) { is_same }
+  prove if mutation is :remove_entry(_) { is_same }
+  prove if mutation is :set_rest(_) { is_same }
+  prove if mutation is :apply(_, _, _) { is_same }
+  prove if mutation is :withdraw(_) { is_same }
+  prove if mutation is :accept(_, _) { is_same }
+  prove if mutation is :turn_down(_, _) { is_same }
+  prove if mutation is :record_attendance(_, _) { is_same }
+  is_same
 }
 
 // Whoever has applied, someone who doesn't run a study is refused in just the same way if they ask
