@@ -25,6 +25,8 @@ pub fn Diary.is_busy_for(self, visit: Visit) -> Bool {
   var from = visit.starts
   while from < visit.ends {
     invariant visit.starts <= from
+
+    // They're free for all the stretches so far.
     invariant every at: Moment {
       if visit.starts <= at < from { not @is_busy_at(at) }
     }
