@@ -5,7 +5,7 @@ A study that gives away the trick of another *spoils* it, and is its *spoiler*. 
 *My times* are my weekly busy hours and my days away, which are *entries*, and my *rest* between sessions. I'm *busy* for a session if any part of it, at its study's present length, falls in an entry. Touching one doesn't count. Two sessions of different studies are *too close* if they don't overlap, but one starts less than my rest after the other ends. A date *suits* me unless I'm busy for it, or it's too close to a session that I'm booked for or have done.
 
 ## Open questions
-None just now.
+1. **Should an offer that really clashes also say that it doesn't suit me?** The ticket says that a real clash shows instead, and also that each offered date that doesn't suit me shows its reason. So the clash shows alone where I tick dates, and both show where my offers are listed. The alternative is to show only the clash everywhere.
 
 ## Rules that always hold
 **Who may do what**

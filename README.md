@@ -2,7 +2,7 @@
 
 A board for paid studies of how people see in virtual reality, some of which give away the trick of others.
 
-- **Volunteers** shortlist studies, and get an order and dates that keep them all open, with any loop pointed out. They're warned before a date would cost them another study, or every date that they've offered to one.
+- **Volunteers** shortlist studies, and get an order and dates that keep them all open, with any loop pointed out. They're warned before a date would cost them another study, or every date that they've offered to one. They can say when they're busy and how long a rest they need, and the plan works around that.
 - **Researchers** post studies and their dates, name the studies that would spoil theirs, accept applicants and record who came.
 - **Admins** make people researchers, and can close any study. Any admin can demote or disable another.
 
@@ -17,7 +17,7 @@ Open http://127.0.0.1:8081, sign in, and post a study under My lab. Mail, such a
     stet prove
     stet test --scripts
 
-Start reading at src/state.stet, which has the tables and lists the rules, and src/access.stet, which says who may see what. src/planning/ works out clashes, orders and dates, and src/warnings.stet asks it what each date would cost. The page is in site/src/.
+Start reading at src/state.stet, which has the tables and lists the rules, and src/access.stet, which says who may see what. src/planning/ works out clashes, what suits a volunteer's times, orders and dates, and src/warnings.stet asks it what each date would cost. The page is in site/src/.
 
 ## What's proved
 The proofs are about calls that return, so none rules out a panic, which fails that one request. They take the store's word for what it saves, and sign-in's for who is calling. They stop at the server's reply, so what the page draws is only tested.
@@ -29,7 +29,7 @@ The proofs are about calls that return, so none rules out a panic, which fails t
 - No session is moved, or shrunk or canceled while that would leave someone booked without a place.
 - Only a volunteer applies or withdraws for themselves, and only the study's researcher answers them. An application starts at the study's pay. While it's waiting it keeps the time that it was sent, and its pay can only rise to the study's. An answer doesn't change the pay.
 - A session that has begun stays saved, with its date and pay. All that can change is whether its researcher says that the volunteer came. A volunteer has at most one application to a study that's waiting, booked or done. That every saved session is then listed is only tested.
-- Only its researcher changes a study or its dates, though an admin may close it. Once a study is saved as closed by an admin, only an admin reopens it, and only while its researcher is an enabled researcher or admin. No study is deleted. Only its owner changes a shortlist.
+- Only its researcher changes a study or its dates, though an admin may close it. Once a study is saved as closed by an admin, only an admin reopens it, and only while its researcher is an enabled researcher or admin. No study is deleted. Only their owner changes a shortlist or someone's times.
 
 **Applying and accepting** (src/facts.stet has the conditions):
 - An acceptance is refused only if there's something against it. Otherwise it books that volunteer for that session, and changes no other row.
@@ -44,10 +44,11 @@ The proofs are about calls that return, so none rules out a panic, which fails t
 - It has just the studies that the volunteer has shortlisted, is waiting for or is still to go to. Each is in the order, on a loop or out of reach. It's out of reach only if they've been to it or to one of its spoilers, it's their own, or it's closed and they aren't waiting for it.
 - The order never has a study before one that it spoils.
 - A booking is shown at its saved day and time. Any other date is a session of that study that's still to come and has a place, and it clashes with neither a booking nor another of the plan's dates.
-- A study in the order only goes without a date if each that the volunteer could get clashes with a date that the plan gives to another.
+- Bookings aside, it has no date that the volunteer is busy for, or that's too close to a session that they're booked for or have done, or to another of its dates. They count as busy just when the lab's clock is in one of their entries at some moment of the session, even if the clocks change during it.
+- A study in the order only goes without a date if each that the volunteer could get, and that suits them, clashes with or is too close to a date that the plan gives to another.
 
 **Privacy** (src/privacy.stet and src/access.stet):
-- A shortlist makes no difference to what any of today's queries sends to anyone else, or to whether they can shortlist, apply, withdraw or answer an applicant. Warnings aren't saved, so that covers them too. No other mutation opens a shortlist, and changing one changes no other table. This says nothing of how long a reply takes.
+- Someone's shortlist and times make no difference to what any of today's queries sends to anyone else, or to whether they can shortlist, change their own times, apply, withdraw or answer an applicant. Warnings aren't saved, so that covers them too. No other mutation opens either, and changing one changes no other table, so no application or booking. This says nothing of how long a reply takes.
 - Someone who doesn't run a study gets the same refusal, whoever has applied, if they ask for its applicants or try to answer one.
 - The functions that hand out applications give a volunteer only their own, and a researcher only those to their own study. That no reply gives an applicant away in some other way is only tested.
 
@@ -56,20 +57,23 @@ The proofs are about calls that return, so none rules out a panic, which fails t
 - That only an admin sets someone else's name.
 
 ## What's only tested
-- The warnings. On drawn boards, each date's warnings are compared with what happens when that date is really applied for and accepted. Half of the boards have a past, in which sessions have begun, been missed or been canceled, and spoilers have been named after a booking.
+- The warnings. On drawn boards, each date's warnings are compared with what happens when that date is really applied for and accepted. Half of the boards have a past, in which sessions have begun, been missed or been canceled, and spoilers have been named after a booking. Others give the volunteer busy hours, days away and a rest.
+- That the reason shown for a date or a booking is the right one, and that the chart has just the dates that suit. Both are compared with a model on drawn boards.
+- That an entry is saved as it was sent, that Remove takes just that one, and that invalid times and a 51st entry are refused with a reason.
 - That the plan's dates are the earliest, keep to those that were offered, and leave out no study that other dates would make room for. On drawn boards of six studies, they're compared with every way of really booking them. The search for room gives up after 100 moves, and so misses a way on a few in 100 boards where 30 studies share 40 slots.
 - That every link of a loop is shown, whether a date is marked as applied for, that a closed study keeps to its offered dates, and the reasons that a plan gives.
 - That a correction to "came" and a longer study are refused only when they have to be. Drawn histories of one study check both after every step, and that both lists keep each session that has begun.
 - That an admin's closing is saved as one, and their list of those studies. Drawn steps by an admin and a researcher are compared with a model.
-- That nobody can tell who is waiting for someone else's study. On drawn scenes, a private step has to change no byte of what an outsider's screens are sent. Fixed scenes are played with and without a secret, and every reply is compared: an application, a shortlist that changes warnings, an email address, and which of two spoilers caused a refusal.
+- That nobody can tell who is waiting for someone else's study. On drawn scenes, a private step has to change no byte of what an outsider's screens are sent. Fixed scenes are played with and without a secret, and every reply is compared: an application, a shortlist that changes warnings, someone's times, an email address, and which of two spoilers caused a refusal.
 - That the other mutations accept a valid request, that a study's sessions don't start together, and that visitors see no study.
-- That the server answers each screen's queries within a second, with 30 studies in a plan and 24 dates offered to each. The browser's share of the time was measured by hand.
+- That the server answers each screen's queries within a second, with 30 studies in a plan and 24 dates offered to each, both with no times and with 50 entries and a rest. The browser's share of the time was measured by hand.
 - The screens, mail, accounts, races, lost replies and crashes.
 
 ## Limits
 - A researcher can work out which studies an applicant or a past participant is booked for or has done, by naming one spoiler at a time and seeing what clashes. The application form warns of this.
 - Plans have no cap. With 30 studies, My plan takes about a second at 120 offered dates each, and 15 at 480. Anyone who joins can ask for that.
 - Dates aren't warned of in combination, as the next section says.
+- The ticks that "Tick all that suit me" makes don't last through a reload.
 
 ## Where the warnings can be wrong
 A warning says what the plan would show after one acceptance, on the board as it is now.
@@ -77,7 +81,7 @@ A warning says what the plan would show after one acceptance, on the board as it
 - Each date is judged alone. Two dates for different studies may each have no warning, and together cost a third. The warning appears once one of them is accepted.
 - The plan counts on the volunteer changing their offered dates where that helps. So if a date only leaves those unusable by way of a third study, and other dates would do, there's no warning.
 - Studies on a loop have no dates in the plan, so they too are only named if a date rules them out by itself, and their own dates are only warned of on their pages. A date that would close a loop names all those on it that have a date now, though dropping one might save the rest.
-- A study with no open dates is named beside every date of its spoilers, though it may get an earlier one.
+- A study with no open dates, or none that suits the volunteer, is named beside every date of its spoilers, though it may get an earlier one.
 - Sessions can fill up, be added or be canceled, spoilers can be named later, and a researcher may never answer.
 
 ## Stet's parts
@@ -93,5 +97,7 @@ For a hosting service, run `stet release --verify --target x86_64-linux-gnu` and
 - TZ is the lab's time zone, such as Europe/Berlin. Every date and time on the board is on that clock. Set it before any dates are posted, since they aren't converted. The currency is in share/money.stet.
 - ADMIN_EMAIL and ADMIN_PASSWORD add an admin. Use an address that's yours, since its mail can reset the password. If no admin can sign in, a new address adds another.
 - SMTP is the mail relay's HOST:PORT, and SMTP_LOGIN is user:password@HOST if it needs a login. MAIL_FROM is the sender's address, and SITE_URL is where a mail's links lead.
+
+Data from before there were times opens with no entries and no rest. An earlier release refuses data that has anyone's times.
 
 An upgrade closes no studies. If someone was disabled or made a volunteer before that began to close their studies, those stay open until an admin closes them, or disables that person again.
