@@ -130,6 +130,8 @@ fn set_up_users(name: Str) -> Customer {
 
 // This makes each call that needs several things to agree, so that the test has one to start from.
 fn run_a_study(name: Str, researcher: TestClient, volunteer: TestClient) {
+  // Someone else is booked, since the test doesn't try to accept as a person who is used afterward.
+  participant = joined("came-{name}")
   [study, first, second] =
     ["Study", "Spoiler", "Sequel"].map(it => post_study(researcher, "{it} of {name}")) else never
   name_spoilers(researcher, study, [first, second])
@@ -142,7 +144,7 @@ fn run_a_study(name: Str, researcher: TestClient, volunteer: TestClient) {
 
   // The second lab is set up two hours after the first.
   hour = if name == access_test.names[0] { 10 } else { 12 }
-  book(researcher, volunteer, second, add_session(researcher, second, 1, hour))
+  book(researcher, participant, second, add_session(researcher, second, 1, hour))
   wait(2h)
-  record(researcher, volunteer, second, true)
+  record(researcher, participant, second, true)
 }
