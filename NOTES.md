@@ -5,7 +5,7 @@ A study that gives away the trick of another *spoils* it, and is its *spoiler*. 
 *My times* are my weekly busy hours and my days away, which are *entries*, and my *rest* between sessions. I'm *busy* for a session if any part of it, at its study's present length, falls in an entry. Touching one doesn't count. Two sessions of different studies are *too close* if they don't overlap, but one starts less than my rest after the other ends. A date *suits* me unless I'm busy for it, or it's too close to a session that I'm booked for or have done.
 
 ## Open questions
-1. **Should an offer that really clashes also say that it doesn't suit me?** The ticket says that a real clash shows instead, and also that each offered date that doesn't suit me shows its reason. So the clash shows alone where I tick dates, and both show where my offers are listed. The alternative is to show only the clash everywhere.
+1. **Should a researcher be able to move me to a date that I didn't offer?** The ticket says "another of the study's dates", but it doesn't lift the rule that I'm only accepted for a date that I offered, and in its cases Vic offered them all. So that rule stands: Move lists such a date as "Not offered", and refuses it. That includes any date that was added after I applied, and I can't offer more once I'm booked. The alternatives are to allow any date, and leave me to withdraw if I can't make it, or to let me offer more dates while I'm booked.
 
 ## Rules that always hold
 **Who may do what**
@@ -32,10 +32,14 @@ A study that gives away the trick of another *spoils* it, and is its *spoiler*. 
 - With 30 studies in my plan, 24 dates offered to each, 50 entries and a rest, every screen opens within a second.
 
 **Bookings**
+- Every rule about being accepted for a date also holds for being moved to it, here and under Order.
 - I'm only accepted for a date that I offered, that hasn't begun and that isn't canceled.
 - No session has more people than places.
 - I'm never accepted for two sessions at the same time, and I take part in a study at most once.
 - I'm never booked for longer, or for less pay, than I agreed to when I applied.
+- A move happens whole or not at all. It never leaves me with two places in a study, or none.
+- A move never changes my pay.
+- Only the study's researcher moves my booking, and not even an admin can do it for them.
 - Changing my times never changes an application or a booking, or which dates a researcher can accept.
 
 ## Other rules
@@ -48,7 +52,7 @@ A study that gives away the trick of another *spoils* it, and is its *spoiler*. 
 - Anyone, even a researcher, may volunteer for any study but their own.
 - A volunteer has one application to a study at a time. They offer any number of its dates, and the researcher picks one.
 - I'm owed the pay that was shown when I applied. While I'm waiting, saving my dates keeps my place among the applicants, and gives me the higher of my pay and the one now shown. I see my pay on the study's page, and its researcher sees it where they accept me.
-- Apply, "Save my dates" and Withdraw are refused if my application has changed since the page showed it.
+- Apply, "Save my dates" and Withdraw are refused if my application has changed since the page showed it, and so are Move and Unbook. A move is a change, even if I've since been moved back.
 - A date that's full, or that clashes with one of my bookings, can't be offered. One that would only cost me a study in my plan, or the dates that I've offered to it, can, after a warning.
 - "This would leave no date for" names, once each, the other studies that have a suggested or offered date in my plan and would have none in the plan that I'd see once accepted. It also names any unbooked study in my plan whose every open date clashes with this one or is too close to it, or that has no open date and is spoiled by this study. Only its dates that suit me count. A date that doesn't suit me still gets its own warnings.
 - "This would rule out every date that you offered for" names each other study where my application is waiting and could be accepted for some offered date now, but for none once I was accepted for this one. My times play no part in that. A study that the first warning names isn't named in this one, even where the two come from different dates of one study.
@@ -58,17 +62,23 @@ A study that gives away the trick of another *spoils* it, and is its *spoiler*. 
 - A study's researcher sees an applicant's name, email address and note, even after they withdraw.
 - A plan has my shortlist, my waiting applications and my bookings. It suggests the earliest dates that fit, and keeps to those that I've offered to each study, unless another date for that one would fit in more studies. If none that I've offered to a study fits, it suggests another that does.
 - The plan moves a study to a later date if that makes room for another. On a very crowded plan, its search for room can give up.
-- My plan and its chart use only dates that suit me, as if the others weren't there, even ones that I've offered. If I'm busy for all of a study's open dates, it keeps its place in the order and says so. Otherwise "None of its dates fits with" names the studies that clash with, or are too close to, a date that I'm not busy for.
+- My plan and its chart use only dates that suit me, as if the others weren't there, even ones that I've offered. If I'm busy for all of a study's open dates, it keeps its place in the order and says so, unless they're all offers that really clash, when it names the bookings that they clash with. Otherwise "None of its dates fits with" names the studies that clash with, or are too close to, a date that I'm not busy for.
 - The studies on a loop get no place in the order, and no suggested date, until I drop one.
 - A shortlist holds 30 studies.
 - A closed study leaves the board and takes no new applications. Those that are waiting can still be accepted, and it still spoils others.
 - A date can be up to two years ahead, and repeat weekly up to 12 times. A study can't have two sessions that start together. A date shows its year unless that's this year.
-- A volunteer is mailed when they're accepted, declined or canceled. A mail that hasn't gone out yet is dropped if they withdraw, apply again or get a newer answer. Nobody is mailed about an edit to a study, such as a new room.
+- A volunteer is mailed when they're accepted, moved, declined or canceled. A mail that hasn't gone out yet is dropped if they withdraw, apply again or get a newer answer. Nobody is mailed about an edit to a study, such as a new room.
 - If an admin closes someone else's study, even one that was closed already, its researcher sees "Closed by an admin". Any admin can reopen it, from Closed studies, which People links to. An admin who closes their own study does so as its researcher.
 - Disabling someone, or making them a volunteer, closes their open studies in the same way, and they can no longer see or answer their applicants. Bookings and waiting applications stay. Their studies that were already closed count as closed by them, as do all that were closed before the board recorded who did it.
 - A study that an admin closed can't be reopened unless its researcher is an enabled researcher or admin. Enabling them doesn't reopen it.
-- Accepting a disabled volunteer is refused, and says why. They can still be declined.
+- Accepting or moving a disabled volunteer is refused, and says why. They can still be declined or unbooked.
 - The board adds up what people have earned, but doesn't pay them.
+
+**Moving a booking**
+- In Participants, a booking that hasn't begun has Move, beside Unbook. It stays the same booking, with its pay and note. It can be moved again, or back, and on a closed study too.
+- Move lists the study's other dates that haven't begun and aren't canceled, earliest first. One that can't be picked says "Full", or else "Not offered", or else "Clashes with another study". If none can be picked, it says "There's no other date to move them to."
+- A move that can't be made is refused, says why, changes nothing and mails nobody. My times never stop one.
+- "Your booking has moved" gives the study, the old and the new date and time, and the place. The old date is the one just before that move, even if the mail about it never went out.
 
 **My times**
 - Anyone can see and change their own, from My plan. They start with no entries and no rest.
@@ -77,4 +87,5 @@ A study that gives away the trick of another *spoils* it, and is its *spoiler*. 
 - Entries go by what the lab's clock shows at each moment of a session, even if the clocks change during it. A rest is time that really passes.
 - A date that doesn't suit me says "You're busy then.", or else names a session that it's too close to. I can still offer it, after a question that gives that reason. Where I tick dates, a real clash shows instead, and still bars it.
 - "Tick all that suit me" leaves just those dates ticked that can be offered, suit me and have no warning. It sends nothing.
-- Each offered date or booking that's still to come and doesn't suit me shows its reason on its study's page, in My plan and in My sessions, even if it's also full, clashes or is on a loop. In My plan, such an offer gives its date, with a link to change my dates.
+- Each offered date or booking that's still to come and doesn't suit me shows its reason on its study's page, in My plan and in My sessions, even if it's also full or is on a loop. In My plan, such an offer gives its date, with a link to change my dates.
+- An offered date that really clashes shows only that, wherever it's listed, and My plan doesn't say that it doesn't suit me. A booking that clashes shows both.
