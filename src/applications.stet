@@ -18,7 +18,7 @@ pub fn Slot.new(id: Str, session: Session) -> Slot {
 }
 
 // A session that's still to come. `conflict` says which of the user's bookings rules it out.
-// `unsuitable` says why it doesn't suit them, which doesn't rule it out.
+// If none does, `unsuitable` says why it doesn't suit them, which doesn't rule it out.
 pub data OpenDate { slot: Slot, places_left: Int, conflict: Text?, unsuitable: Text? }
 
 pub data OwnApplication {
@@ -100,11 +100,18 @@ pub fn open_dates(
   study_id: Str,
 ) -> List<OpenDate> {
   arranged = db.own_visits(user)
-  db.upcoming_sessions(study_id, now).map(((id, session)) => OpenDate {
-    slot: Slot(id, session),
-    places_left: db.places_left(study_id, id, session),
-    conflict: db.own_conflict(user, study_id, session, now),
-    unsuitable: db.why_unsuitable(diary, arranged, db.visit_to(study_id, session), now),
+  db.upcoming_sessions(study_id, now).map(((id, session)) => {
+    conflict = db.own_conflict(user, study_id, session, now)
+    OpenDate {
+      slot: Slot(id, session),
+      places_left: db.places_left(study_id, id, session),
+      conflict,
+      unsuitable: if conflict is none {
+        db.why_unsuitable(diary, arranged, db.visit_to(study_id, session), now)
+      } else {
+        none
+      },
+    }
   })
 }
 

@@ -258,6 +258,16 @@ pub fn suits(db: State, id: Str, session_id: Str) -> Bool {
   not is_busy(db, id, session_id) and not is_too_close
 }
 
+// Whether another of Vic's sessions spoils this one, is spoiled by it or overlaps it.
+pub fn clashes(db: State, id: Str, session_id: Str) -> Bool {
+  own = db.visit_to(id, db.sessions.get((id, session_id)) else panic("there's no such session"))
+  db.own_visits(fake_user("vic")).filter(other => other.study_id != id).any(other => {
+    (own.spoilers.has(other.study_id) and other.day <= own.day)
+      or (other.spoilers.has(id) and own.day <= other.day)
+      or max(own.starts, other.starts) < min(own.ends, other.ends)
+  })
+}
+
 // Vic is booked for the date, unless that's refused or it doesn't suit them.
 pub fn takes(edit db: State, id: Str, session_id: Str) -> Bool {
   suits(db, id, session_id) and books(edit db, "vic", id, session_id)

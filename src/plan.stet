@@ -7,7 +7,7 @@ import server/backend { Now, ServerZone, User }
 import ./applications { OwnApplication, Slot, Terms }
 import ./board { Link, link }
 import ./outlook { Outlook }
-import ./planning/clash { Visit }
+import ./planning/clash { Visit, fits }
 import ./planning/diary { Diary }
 import ./planning/order { Candidate, next_in_loop }
 import ./planning/schedule { Schedule }
@@ -228,11 +228,18 @@ fn timing(
   }
 
   dates = acceptable_dates(user, db, now, study.id)
-  (free, rest) = (dates.filter(date => not outlook.diary.is_busy_for(date)), outlook.diary.rest())
-  if free.is_empty() and not dates.is_empty() { return :busy }
-  in_the_way = (outlook.arranged + schedule.suggested).filter(
-    other => free.any(date => not date.goes_with(other, rest))
-  )
+  (free, rest) =
+    (dates.values().filter(date => not outlook.diary.is_busy_for(date)), outlook.diary.rest())
+  is_all_busy = free.is_empty() and not dates.is_empty()
+  if is_all_busy and not are_clashing_offers(user, db, outlook, study.id, dates) { return :busy }
+  in_the_way = if is_all_busy {
+    outlook.arranged.filter(other => dates.any((_, date) => date.clash_with(other) is not none))
+  } else {
+    (outlook.arranged + schedule.suggested).filter(
+      other => free.any(date => not date.goes_with(other, rest))
+    )
+  }
+
   if in_the_way.is_empty() {
     :no_dates
   } else {
@@ -240,15 +247,28 @@ fn timing(
   }
 }
 
+// The plan never says that a volunteer is busy on account of such dates alone.
+fn are_clashing_offers(
+  user: User,
+  db: State,
+  outlook: Outlook,
+  study_id: Str,
+  dates: Map<Text, Visit>,
+) -> Bool {
+  db.own_application(user, study_id) is some(sent)
+    and sent.status is :waiting
+    and dates.all((id, date) => sent.offered.has(id) and not fits(date, outlook.arranged))
+}
+
 // A closed study can only accept the dates that it has already been offered.
-fn acceptable_dates(user: User, db: State, now: Moment, study_id: Str) -> List<Visit> {
+fn acceptable_dates(user: User, db: State, now: Moment, study_id: Str) -> Map<Text, Visit> {
   var visits = db.open_visits(study_id, now)
   if not db.study(study_id).is_open {
     sent = db.own_application(user, study_id) else panic("a closed study's step is an application")
     visits.retain((session_id, _) => sent.offered.has(session_id))
   }
 
-  visits.values()
+  visits
 }
 
 fn own_slot(user: User, db: State, study_id: Str) -> Slot {

@@ -2,9 +2,9 @@
 // nothing of how the plan is worked out. Vic only takes a date if it suits them.
 import random
 import server/backend { fake_user }
-import ./applications
+import ./applications { OpenDate }
 import ./board
-import ./drawn { accepts, is_busy, seen, suits, takes, today, tx_of, utc }
+import ./drawn { accepts, clashes, is_busy, seen, suits, takes, today, tx_of, utc }
 import ./plan { Step }
 import ./rows/times { Times }
 import ./state { State }
@@ -136,6 +136,14 @@ fn without_bookings(db: State, ids: [Text]) -> State {
   after
 }
 
+// Whether the step has dates, and each is one that Vic offered, is busy for and has a clash with.
+fn has_only_clashing_offers(db: State, step: Step) -> Bool {
+  (id, offered) = (step.entry.id, offered_ids(step))
+  dates = db.open_visits(id, today()).keys().filter(it => db.study(id).is_open or offered.has(it))
+  not dates.is_empty()
+    and dates.all(it => offered.has(it) and is_busy(db, id, it) and clashes(db, id, it))
+}
+
 fn expect_fair_blame(db: State) {
   steps = plan.mine(fake_user("vic"), db, today(), utc()).steps
   booked = once_followed(db, steps)
@@ -143,6 +151,14 @@ fn expect_fair_blame(db: State) {
   unbooked.set_times("vic", Times {})
   for step in steps {
     id = step.entry.id
+    if step.timing is not :booked(_) and has_only_clashing_offers(db, step) {
+      :blocked(others) = step.timing else panic("the plan should name the clash")
+      var freed = without_bookings(db, others.map(it => it.id))
+      freed.set_times("vic", Times {})
+      expect can_all_be_done(freed, [id])
+      continue
+    }
+
     match step.timing {
       :blocked(others) =>
         expect can_all_be_done(without_bookings(booked, others.map(it => it.id)), [id])
@@ -165,20 +181,29 @@ fn expect_true_reason(db: State, id: Str, session_id: Str, why: Text?) {
   expect (why == "You're busy then.") == is_busy(db, id, session_id)
 }
 
-test "just the dates and bookings that don't suit have a reason, and the chart has none of them" (
+fn expect_true_date(db: State, id: Str, date: OpenDate) {
+  expect (date.conflict is not none) == clashes(db, id, date.slot.id)
+  if date.conflict is none {
+    expect_true_reason(db, id, date.slot.id, date.unsuitable)
+  } else {
+    expect date.unsuitable is none
+  }
+}
+
+test "what doesn't suit has a reason, unless it's a date that clashes, and the chart has none of it" (
   seed: u64,
 ) {
   vic = fake_user("vic")
   for db in drawn.boards(seed) {
     for id in drawn.ids {
       for choice in board.study(vic, db, today(), utc(), id).dates {
-        expect_true_reason(db, id, choice.date.slot.id, choice.date.unsuitable)
+        expect_true_date(db, id, choice.date)
       }
     }
 
     for sent in applications.mine(vic, db, today(), utc()) {
       id = sent.standing.study_id
-      for date in sent.offered { expect_true_reason(db, id, date.slot.id, date.unsuitable) }
+      for date in sent.offered { expect_true_date(db, id, date) }
       if sent.standing.status is :accepted and not sent.has_begun and sent.booked is some(slot) {
         expect_true_reason(db, id, slot.id, sent.unsuitable)
       } else {

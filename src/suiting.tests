@@ -4,7 +4,7 @@ import time
 import server/scenarios { TestClient, kill, start, wait }
 import ./account { joined }
 import ./applicants { Cast, accepting, book }
-import ./applications { application_to }
+import ./applications { application_to, withdraw_from }
 import ./main { play, play_in }
 import ./my_times { add_busy_hours, go_away, take_rest, times_of, tuesday }
 import ./outlook { offer, remarks, suggests }
@@ -329,7 +329,7 @@ test "my offers and my place stay when I'm busy for them, and each of my screens
   })
 }
 
-test "my plan says so once for a study that's on two loops, and for one that's out of reach" {
+test "my plan says so once for a study that's on two loops, until a spoiler rules its offer out" {
   play(() => {
     Cast { rae, sam, vic, doors, rooms } = Cast()
     hands = post_study(sam, "Hands", [doors])
@@ -343,9 +343,64 @@ test "my plan says so once for a study that's on two loops, and for one that's o
     expect vic.open_tab("/plan").count(css(".loop")) == 2 and plan_notes(vic) == [note]
 
     book(sam, vic, rooms, add_session(sam, rooms, 1))
-    expect plan_notes(vic) == [busy, note]
+    expect plan_notes(vic) == [busy]
     wait(1h)
-    expect vic.open_tab("/plan").texts(css(".out-of-reach .unsuitable")) == [note]
-    expect plan_notes(vic) == [note]
+    expect vic.open_tab("/plan").texts(css(".out-of-reach a")).has("Doors")
+    expect plan_notes(vic) == []
+  })
+}
+
+test "an offer that really clashes shows only that, until the clash is gone" {
+  play(() => {
+    Cast { rae, sam, vic, doors, .. } = Cast()
+    maze = post_study(sam, "Maze")
+    add_days(sam, maze, [2, 3])
+    offer(vic, maze, [2, 3])
+    book(rae, vic, doors, add_session(rae, doors, 2))
+    go_away(vic, 2, 2)
+    (second, third) = ("Tue, Mar 2 at 10:00 AM", "Wed, Mar 3 at 10:00 AM")
+    offers: List<Text> = ["Offered {second} · It now clashes.", "Offered {third}"]
+    expect statuses(vic, "/studies/{maze}") == offers
+    expect remarks(page_of(vic, maze))[0] == "It overlaps your Mar 2 session of “Doors”."
+    expect statuses(vic, "/sessions") == ["{second} · Room 1 · $20", busy] + offers
+    cards = vic.open_tab("/plan").texts(css(".step"))
+    expect cards.map(card => (card.contains("Doors"), card.contains("busy")))
+      == [(true, true), (false, false)]
+
+    withdraw_from(vic, doors)
+    for address in ["/sessions", "/studies/{maze}"] {
+      expect statuses(vic, address)[0] == "Offered {second} · {busy}"
+    }
+
+    expect plan_notes(vic) == ["You offered {second}. {busy} Change your dates"]
+  })
+}
+
+test "my plan doesn't say that I'm busy for a study whose only date is an offer that clashes" {
+  play(() => {
+    Cast { rae, sam, vic, doors, .. } = Cast()
+    maze = post_study(sam, "Maze")
+    add_days(sam, maze, [2])
+    offer(vic, maze, [2])
+    book(rae, vic, doors, add_session(rae, doors, 2))
+    go_away(vic, 2, 3)
+    expect steps(vic) == ["Doors: booked 2", "Maze: blocked by Doors"]
+
+    // Only my times are in the way of this one.
+    add_days(sam, maze, [3])
+    expect steps(vic) == ["Doors: booked 2", "Maze: busy"]
+  })
+}
+
+test "a booking that clashes still says that it doesn't suit me" {
+  play(() => {
+    Cast { rae, sam, vic, doors, .. } = Cast()
+    maze = post_study(sam, "Maze")
+    book(sam, vic, maze, add_session(sam, maze, 2))
+    book(rae, vic, doors, add_session(rae, doors, 3))
+    name_spoilers(rae, doors, [maze])
+    go_away(vic, 3, 3)
+    shown = statuses(vic, "/studies/{doors}")
+    expect shown[1] == busy and shown[2].contains("Too late") and plan_notes(vic) == [busy]
   })
 }

@@ -80,7 +80,6 @@ view OutOfReachList(studies: [OutOfReach]) {
           <div>
             <a href="/studies/{study.entry.id}">{study.entry.details.title}</a>
             <small>{study.reason}</small>
-            <UnsuitableDates entry={study.entry}/>
           </div>
           <DropButton entry={study.entry}/>
         </li>
