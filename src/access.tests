@@ -6,6 +6,7 @@ import ./account { joined, signed_in }
 import ./applicants { Cast, accepting, book, record }
 import ./applications { application_to, applying, withdraw_from }
 import ./main { play }
+import ./moving { moving }
 import ./my_times { add_any_hours, add_busy_hours, go_away, times_of }
 import ./people { invited }
 import ./sessions { add_session }
@@ -118,9 +119,10 @@ fn set_up_users(name: Str) -> Customer {
   add_busy_hours(volunteer, 2, 9, 12)
   go_away(volunteer, 4, 5)
   volunteer.send(Server.my_times.remove(times_of(volunteer).entries[1].id))
-  run_a_study(name, researcher, volunteer)
+  participant = joined("came-{name}")
+  run_a_study(name, researcher, volunteer, participant)
   Customer {
-    people: [researcher, copy volunteer],
+    people: [researcher, copy volunteer, participant],
     staff: [copy admin],
     staff_only: ["/_calls/people/*", "/_calls/studies/closed_by_admins"],
     refused: [(signed_out, "/_calls/account/me"), (volunteer, only_for_researchers)],
@@ -129,9 +131,7 @@ fn set_up_users(name: Str) -> Customer {
 }
 
 // This makes each call that needs several things to agree, so that the test has one to start from.
-fn run_a_study(name: Str, researcher: TestClient, volunteer: TestClient) {
-  // Someone else is booked, since the test doesn't try to accept as a person who is used afterward.
-  participant = joined("came-{name}")
+fn run_a_study(name: Str, researcher: TestClient, volunteer: TestClient, participant: TestClient) {
   [study, first, second] =
     ["Study", "Spoiler", "Sequel"].map(it => post_study(researcher, "{it} of {name}")) else never
   name_spoilers(researcher, study, [first, second])
@@ -144,7 +144,12 @@ fn run_a_study(name: Str, researcher: TestClient, volunteer: TestClient) {
 
   // The second lab is set up two hours after the first.
   hour = if name == access_test.names[0] { 10 } else { 12 }
-  book(researcher, participant, second, add_session(researcher, second, 1, hour))
+  (later, today) = (add_session(researcher, second, 25), add_session(researcher, second, 1, hour))
+
+  // Someone else is booked, since the test doesn't try to accept as a person who is used afterward.
+  participant.send(applying(second, [later, today]))
+  researcher.send(accepting(participant, second, later))
+  researcher.send(moving(participant, second, today))
   wait(2h)
   record(researcher, participant, second, true)
 }

@@ -1,4 +1,4 @@
-// The mail that tells a volunteer that they've been booked, declined or canceled.
+// The mail that tells a volunteer that they've been booked, moved, declined or canceled.
 import error
 import json { Json }
 import smtp
@@ -28,8 +28,32 @@ pub fn add(user: User, db: State, edit tx: Tx, study_id: Str, volunteer_id: Str)
 
 // The same, for an application that may no longer be the volunteer's current one.
 pub fn add_about(db: State, edit tx: Tx, study_id: Str, volunteer_id: Str, answered: Application) {
+  replace_unsent(edit tx, study_id, volunteer_id, letter(db, study_id, answered))
+}
+
+// The same, for a booking that has just been moved from this session.
+pub fn add_move(
+  user: User,
+  db: State,
+  edit tx: Tx,
+  study_id: Str,
+  volunteer_id: Str,
+  from: Session,
+) {
+  (moved, details) = (db.applicant(user, study_id, volunteer_id), db.study(study_id).details)
+  to = db.session_of(study_id, moved) else panic("a booking has a session")
+  news =
+    "Your booking for “{details.title}” {when_it_is(from)} has moved. It's now {when_it_is(to)}."
+  replace_unsent(edit tx, study_id, volunteer_id, Letter {
+    to: moved.email,
+    subject: "Your booking has moved",
+    text: "{news}\nWhere: {details.place}",
+  })
+}
+
+fn replace_unsent(edit tx: Tx, study_id: Str, volunteer_id: Str, newer: Letter) {
   drop_unsent(edit tx, study_id, volunteer_id)
-  Letters {}.add(edit tx, owner(study_id, volunteer_id), letter(db, study_id, answered))
+  Letters {}.add(edit tx, owner(study_id, volunteer_id), newer)
 }
 
 // An answer that's still waiting to go out would mislead once the application has moved on.

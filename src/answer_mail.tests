@@ -34,7 +34,7 @@ test "a volunteer is mailed when they're booked, declined or canceled, and nobod
   })
 }
 
-fn news_once_mail_is_back(name: Str) -> List<Text> {
+pub fn news_once_mail_is_back(name: Str) -> List<Text> {
   wait(10s)
   since = checkpoint()
   set_peer("smtp", :ok)

@@ -11,6 +11,41 @@ pub fn State.accept(edit self, tx: Tx, seen: Seen<Standing>, session_id: Str) {
     fail calls.invalid("That application isn't waiting for an answer.")
   }
 
+  @check_bookable(tx, seen.value, saved, session_id)
+  @applications.put((volunteer_id, study_id), Application {
+    ..saved,
+    status: :accepted,
+    session_id,
+  })
+}
+
+// The booking is one row, so this frees the old place and takes the new one at a stroke. It
+// returns the session that they've left.
+pub fn State.move_booking(edit self, tx: Tx, seen: Seen<Standing>, session_id: Str) -> Session {
+  Standing { volunteer_id, study_id, .. } = seen.value
+  saved = @application_to_answer(tx, seen)
+  if saved.status is not :accepted | :attended | :missed {
+    fail calls.invalid("They aren't booked.")
+  }
+
+  if saved.status is not :accepted or @has_begun(study_id, saved, tx.now) {
+    fail calls.invalid("Their session has already begun.")
+  }
+
+  if saved.session_id == session_id { fail calls.invalid("They're already booked for that date.") }
+  @check_bookable(tx, seen.value, saved, session_id)
+  @applications.put((volunteer_id, study_id), Application {
+    ..saved,
+    session_id,
+    moves: saved.moves + 1,
+  })
+
+  @session_of(study_id, saved) else panic("a booking has a session")
+}
+
+// Refuses a date that the volunteer can't be accepted for or moved to.
+fn State.check_bookable(self, tx: Tx, standing: Standing, saved: Application, session_id: Str) {
+  Standing { volunteer_id, study_id, .. } = standing
   if is_disabled(tx, volunteer_id) {
     fail calls.invalid("They can't be booked while their account is disabled.")
   }
@@ -28,12 +63,6 @@ pub fn State.accept(edit self, tx: Tx, seen: Seen<Standing>, session_id: Str) {
       "They can't be booked then, since it would clash with another study that they've joined. They can see which."
     )
   }
-
-  @applications.put((volunteer_id, study_id), Application {
-    ..saved,
-    status: :accepted,
-    session_id,
-  })
 }
 
 pub fn State.turn_down(edit self, tx: Tx, seen: Seen<Standing>, reply: Note) {

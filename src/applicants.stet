@@ -128,6 +128,17 @@ export mutation accept(
   answer_mail.add(user, db, edit tx, seen.value.study_id, seen.value.volunteer_id)
 }
 
+export mutation move(
+  user: User,
+  edit db: State,
+  edit tx: Tx,
+  seen: Seen<Standing>,
+  session_id: Text,
+) {
+  left = db.move_booking(tx, seen, session_id)
+  answer_mail.add_move(user, db, edit tx, seen.value.study_id, seen.value.volunteer_id, left)
+}
+
 // This turns down an application that's waiting, or calls off a booking.
 export mutation turn_down(
   user: User,

@@ -6,10 +6,22 @@ pub data Offer { session_ids: List<Text>, note: Note = "" }
 
 // An application as someone saw it when they decided what to do. If it has moved on since, the
 // decision is refused, so a late Withdraw can't undo a booking that its sender never saw.
-pub data Standing { volunteer_id: Text, study_id: Text, attempt: Int, status: Status }
+pub data Standing {
+  volunteer_id: Text,
+  study_id: Text,
+  attempt: Int,
+  status: Status,
+  moves: Int = 0,
+}
 
 pub fn Standing.new(volunteer_id: Str, study_id: Str, saved: Application) -> Standing {
-  Standing { volunteer_id, study_id, attempt: saved.attempt, status: saved.status }
+  Standing {
+    volunteer_id,
+    study_id,
+    attempt: saved.attempt,
+    status: saved.status,
+    moves: saved.moves,
+  }
 }
 
 // This also changes the dates of an application that's waiting, which keeps its place and loses no
@@ -51,6 +63,7 @@ pub fn State.apply(
     attempt: max(previous?.attempt else 0, last_ended) + 1,
     applied_at: waiting?.applied_at else tx.now,
     offered: offer.session_ids,
+    moves: 0,
     pay: max(wanted.details.pay, waiting?.pay else 0.00),
     email,
     note: offer.note,

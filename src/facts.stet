@@ -164,7 +164,13 @@ pub spec fn State.is_out_of_reach(self, volunteer_id: Str, study_id: Str, now: M
 // Whether the volunteer's application, or their lack of one, is still as they saw it.
 pub spec fn State.stands_as(self, volunteer_id: Str, study_id: Str, seen: Standing?) -> Bool {
   saved = @application_of(volunteer_id, study_id) else return seen is none
-  seen == Standing { volunteer_id, study_id, attempt: saved.attempt, status: saved.status }
+  seen == Standing {
+    volunteer_id,
+    study_id,
+    attempt: saved.attempt,
+    status: saved.status,
+    moves: saved.moves,
+  }
 }
 
 // Whether there's nothing against the caller's offering these dates.
@@ -189,6 +195,7 @@ pub spec fn State.may_accept(self, tx: Tx, seen: Standing, session_id: Str) -> B
     and saved.status is :waiting
     and seen.status is :waiting
     and seen.attempt == saved.attempt
+    and seen.moves == saved.moves
     and saved.offered.has(session_id)
     and @could_attend(volunteer_id, study_id, session_id, tx.now)
 }

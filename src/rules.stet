@@ -126,11 +126,22 @@ fn State.is_on_offer(
   found.is_open and found.researcher_id != tx.user_id and has_due_terms
 }
 
-// Only applying changes the dates and the pay, and only accepting chooses the session.
+// Only applying changes the dates and the pay, and only accepting or moving chooses the session.
 fn keeps_terms(previous: Application, changed: Application) -> Bool {
   changed.status is :waiting
     or ((changed.offered, changed.pay) == (previous.offered, previous.pay)
       and (changed.status is :accepted or changed.session_id == previous.session_id))
+}
+
+fn moves_keep_the_booking(before: State, after: State) -> Bool {
+  after.applications.all_changes(before.applications, (_, old_row, new_row) => {
+    (some(previous), some(changed)) = (old_row, new_row) else return true
+    if previous.status is not :accepted or changed.status is not :accepted { return true }
+    changed.session_id != previous.session_id
+      and changed.moves > previous.moves
+      and changed
+        == Application { ..previous, session_id: changed.session_id, moves: changed.moves }
+  })
 }
 
 // ## The record
@@ -172,7 +183,8 @@ fn only_displaced_are_ended(before: State, after: State) -> Bool {
 
 // ## Acceptances
 
-// Whether `rule` holds of the volunteer and the study of each application that has been accepted.
+// Whether `rule` holds of the volunteer and the study of each application that has been accepted
+// or moved.
 fn all_acceptances(before: State, after: State, rule: fn(Text, Text) -> Bool) -> Bool {
   after.applications.all_changes(before.applications, ((volunteer_id, study_id), _, new_row) => {
     new_row?.status != :accepted or rule(volunteer_id, study_id)

@@ -132,6 +132,12 @@ pub State is saved_state.Stored {
     )
     proved require kept_moves
 
+    kept_bookings = tx.keeps_rule(
+      "a move changes a booking's date and nothing else, and is counted",
+      moves_keep_the_booking(before, after),
+    )
+    proved require kept_bookings
+
     kept_record = tx.keeps_rule(
       "a session that has begun stays on its volunteer's record, with its date and pay",
       keeps_the_record(before, after, tx.now),

@@ -197,6 +197,34 @@ test "only the study's researcher answers an application, and can't change its p
   expect not may_save("rae", "vic", Application { ..application(:accepted, "10"), pay: 1.00 })
 }
 
+fn moved_to(session_id: Text) -> Application {
+  Application { ..application(:accepted, session_id), moves: 1 }
+}
+
+test "only the study's researcher moves a booking, before it begins, to a date that could be accepted" {
+  expect may_save("rae", "wen", moved_to("10"))
+  expect not may_save(each("wen", "sam"), "wen", moved_to("10"))
+  expect not may_save("rae", "xia", moved_to("10"))
+  expect not may_save("rae", "wen", moved_to(each("4", "unknown")))
+  expect not is_allowed("rae", :researcher, db => {
+    db.sessions.put(("doors", "20"), session_on(20))
+    db.applications.put(("wen", "doors"), moved_to("20"))
+  })
+}
+
+test "a move changes a booking's date and nothing else, and is counted" {
+  expect not may_save(
+    "rae",
+    "wen",
+    each(
+      moved_to("12"),
+      Application { ..moved_to("10"), moves: 0 },
+      Application { ..moved_to("10"), pay: 25.00 },
+      Application { ..moved_to("10"), note: "Another note." },
+    ),
+  )
+}
+
 test "a session that has begun stays on a volunteer's record" {
   expect may_save("wen", "wen", application(:withdrawn, "12"))
   expect not may_save("xia", "xia", each(application(:withdrawn, "4"), application(:waiting)))

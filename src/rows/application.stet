@@ -14,6 +14,8 @@ pub data Application {
   offered: List<Text>,
   // The session that they were accepted for. It stays if that's called off, to say which it was.
   session_id: Text? = none,
+  // How often the booking has been moved, so that even moving it there and back is a change.
+  moves: Int = 0,
   pay: Money,
   email: Text,
   note: Note,
@@ -52,7 +54,7 @@ pub table may_move(by: Party, from: Status, to: Status, has_begun: Bool) -> Bool
   :volunteer  | :waiting                          | :withdrawn             | _     => true
   :volunteer  | :accepted                         | :withdrawn             | false => true
   :researcher | :waiting                          | :accepted or :declined | _     => true
-  :researcher | :accepted                         | :canceled              | false => true
+  :researcher | :accepted                         | :accepted or :canceled | false => true
   :researcher | :accepted or :attended or :missed | :attended or :missed   | true  => true
   _           | _                                 | _                      | _     => false
 }
