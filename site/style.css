@@ -10,6 +10,9 @@ main.flow > .stack { --gap: 0.75rem; margin-top: 2rem }
 /* These space what's in them with a gap, so the look's margins would be counted twice. */
 :is(.grow, .application-status, .advice, .link-group, .order, .spoilers, .stack) > :is(h2, h3, p, hgroup, ul, ol) { margin-block: 0 }
 
+/* A dialog would otherwise take after the table cell that it's drawn in. */
+td dialog { white-space: normal; text-align: start }
+
 .account-link { display: flex; align-items: center; gap: 0.5rem; color: inherit; text-decoration: none }
 .short-form { max-width: 28rem }
 .pairs { display: grid; grid-template-columns: repeat(2, minmax(0, 1fr)); gap: 0.75rem }

@@ -6,13 +6,14 @@ import ./account
 import ./answer_mail
 import ./applications { Slot, booked_slot }
 import ./rows/application { Application }
+import ./rows/session { Session }
 import ./rows/study { Note }
 import ./state { Standing, State }
 
 // A researcher learns whether a date can be booked, but nothing of what it would clash with.
-pub type Availability = free | full | clashes
+pub type Availability = free | full | not_offered | clashes
 
-pub data OfferedDate { slot: Slot, availability: Availability }
+pub data DateChoice { slot: Slot, availability: Availability }
 
 pub data Applicant {
   standing: Standing,
@@ -22,7 +23,7 @@ pub data Applicant {
   pay: Money,
   applied_at: Moment,
   // While they're waiting, these are the dates that they offered which are still to come.
-  offered: List<OfferedDate>,
+  offered: List<DateChoice>,
   booked: Slot?,
   has_begun: Bool,
   // A session can come to clash with another, if a spoiler is named or a "missed" is corrected.
@@ -90,23 +91,48 @@ fn offered_dates(
   now: Moment,
   standing: Standing,
   saved: Application,
-) -> List<OfferedDate> {
-  study_id = standing.study_id
-  var dates = List<OfferedDate>()
-  for (id, session) in db.upcoming_sessions(study_id, now) {
-    if not saved.offered.has(id) { continue }
-    availability: Availability = if db.places_left(study_id, id, session) == 0 {
-      :full
-    } else if db.applicant_clashes(user, standing, session) {
-      :clashes
-    } else {
-      :free
-    }
+) -> List<DateChoice> {
+  db.upcoming_sessions(standing.study_id, now)
+    .filter(((id, _)) => saved.offered.has(id))
+    .map(((id, session)) => choice(user, db, standing, saved, id, session))
+}
 
-    dates.push(OfferedDate { slot: Slot(id, session), availability })
+// The study's other dates that are still to come, soonest first, for a booking that can be moved.
+export query other_dates(
+  user: User,
+  db: State,
+  now: Now,
+  study_id: Text,
+  volunteer_id: Text,
+) -> List<DateChoice> {
+  saved = db.applicant(user, study_id, volunteer_id)
+  if saved.status is not :accepted or db.has_begun(study_id, saved, now) { return [] }
+  standing = Standing(volunteer_id, study_id, saved)
+  db.upcoming_sessions(study_id, now)
+    .filter(((id, _)) => saved.session_id != id)
+    .map(((id, session)) => choice(user, db, standing, saved, id, session))
+}
+
+// A researcher only learns of a clash on a date that was offered to them.
+fn choice(
+  user: User,
+  db: State,
+  standing: Standing,
+  saved: Application,
+  id: Str,
+  session: Session,
+) -> DateChoice {
+  availability: Availability = if db.places_left(standing.study_id, id, session) == 0 {
+    :full
+  } else if not saved.offered.has(id) {
+    :not_offered
+  } else if db.applicant_clashes(user, standing, session) {
+    :clashes
+  } else {
+    :free
   }
 
-  dates
+  DateChoice { slot: Slot(id, session), availability }
 }
 
 export mutation accept(

@@ -1,10 +1,11 @@
-// The applications that are waiting for a researcher's answer.
+// The applications that are waiting for a researcher's answer, and the buttons that change a booking.
 import avatar { Avatar }
 import calls
 import icons { Icon }
 import widgets/dialog
 import widgets/toasts
-import ../../src/applicants { Applicant, OfferedDate }
+import ../../src/applicants { Applicant, DateChoice }
+import ../../src/applications { Slot }
 import ./wording
 
 pub view ApplicantList(waiting: [Applicant], has_dates: Bool) {
@@ -40,10 +41,11 @@ view ApplicantRow(applicant: Applicant) {
         <p class="warning">"Their dates have passed or been canceled."</p>
       }
       for date in applicant.offered key date.slot.id {
-        <Offer
-          name={applicant.name}
+        <DateRow
           date={date}
-          on.accept={
+          verb="Accept"
+          label="Accept {applicant.name} for"
+          on.pick={
             done = "{applicant.name} is booked for {wording.slot(date.slot)}."
             await Server.applicants.accept(@decision.seen, date.slot.id)
             toasts.show(done, kind: :success)
@@ -55,7 +57,8 @@ view ApplicantRow(applicant: Applicant) {
   </li>
 }
 
-view Offer(name: Str, date: OfferedDate, on.accept) {
+// The button's full label is `label` and then the date.
+view DateRow(date: DateChoice, verb: Str, label: Str, on.pick) {
   live when = wording.slot(date.slot)
 
   <div class="offer">
@@ -63,13 +66,14 @@ view Offer(name: Str, date: OfferedDate, on.accept) {
     match date.availability {
       :free => <button
         class="small primary"
-        aria-label="Accept {name} for {@when}"
-        on.click={await on.accept()}
+        aria-label="{label} {@when}"
+        on.click={await on.pick()}
       >
         <Icon name={icons.check}/>
-        "Accept"
+        {verb}
       </button>
       :full => <span class="badge">"Full"</span>
+      :not_offered => <span class="badge">"Not offered"</span>
       :clashes => <span class="badge danger">"Clashes with another study"</span>
     }
   </div>
@@ -100,4 +104,53 @@ pub view TurnDownButton(applicant: Applicant, verb: Str) {
       </form>
     </dialog.Dialog>
   }
+}
+
+pub view MoveButton(applicant: Applicant) {
+  live decision = calls.deciding_on(applicant.standing)
+  var is_asking = false
+
+  <button class="ghost small" aria-label="Move {applicant.name}" on.click={@is_asking = true}>
+    "Move"
+  </button>
+  if @is_asking {
+    <dialog.Dialog aria-label="Move {applicant.name}" on.close={@is_asking = false}>
+      <MoveChoices
+        applicant={applicant}
+        on.pick={
+          done = "{applicant.name} is now booked for {wording.slot(value)}."
+          await Server.applicants.move(@decision.seen, value.id)
+          @is_asking = false
+          toasts.show(done, kind: :success)
+        }
+        on.back={@is_asking = false}
+      />
+    </dialog.Dialog>
+  }
+}
+
+view MoveChoices(applicant: Applicant, on.pick: Slot, on.back) {
+  live dates =
+    Server.applicants.other_dates(applicant.standing.study_id, applicant.standing.volunteer_id)
+
+  <div class="move stack">
+    <hgroup>
+      <h2>"Move {applicant.name}"</h2>
+      if applicant.booked is some(slot) { <p>"They're booked for {wording.slot(slot)}."</p> }
+    </hgroup>
+    if @dates is some(dates) {
+      if not dates.any(date => date.availability is :free) {
+        <p class="warning">"There's no other date to move them to."</p>
+      }
+      for date in dates key date.slot.id {
+        <DateRow
+          date={date}
+          verb="Move here"
+          label="Move {applicant.name} to"
+          on.pick={await on.pick(date.slot)}
+        />
+      }
+    }
+    <footer><button type="button" on.click={on.back()}>"Back"</button></footer>
+  </div>
 }

@@ -4,7 +4,7 @@ import fields
 import extra/data_table { DataTable }
 import /share/money { Money }
 import ../../src/applicants { Applicant }
-import ./applicant_list { TurnDownButton }
+import ./applicant_list { MoveButton, TurnDownButton }
 import ./application_parts { tone }
 import ./wording
 
@@ -89,6 +89,7 @@ view Actions(applicant: Applicant, when: Str) {
 
   if @status is not :accepted | :attended | :missed { return }
   if not applicant.has_begun {
+    <MoveButton applicant={applicant}/>
     <TurnDownButton applicant={applicant} verb="Unbook"/>
     return
   }
