@@ -157,8 +157,11 @@ test "only the study's researcher moves a booking, and only before it has begun"
     (scene, wen) = (Booked(), joined("wen"))
     Booked { rae, sam, vic, doors, ninth, .. } = scene
     wen.send(applying(doors, [ninth]))
+    vic_id = application_to(vic, doors).standing.volunteer_id
     for other in [copy sam, copy wen, copy vic, signed_in("admin")] {
       expect scene.refusal(other, moving(vic, doors, ninth)) == "That's someone else's study."
+      expect other.send(Server.applicants.other_dates(doors, vic_id)) fails e
+        and e.kind is :forbidden
     }
 
     expect scene.refusal(rae, moving(wen, doors, ninth)) == "They aren't booked."

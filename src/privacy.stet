@@ -36,6 +36,7 @@ pub type Secret = shortlist(List<Text>) | times(Times)
 pub type Query =
   | me
   | applicants
+  | other_dates(volunteer_id: Text)
   | applications
   | counts
   | board
@@ -66,6 +67,8 @@ pub fn secret_changes_no_reply(
   match query {
     :me => agree(db, changed, it => account.me(user, it))
     :applicants => agree(db, changed, it => applicants.list(user, it, now, id))
+    :other_dates(volunteer_id) =>
+      agree(db, changed, it => applicants.other_dates(user, it, now, id, volunteer_id))
     :applications => agree(db, changed, it => applications.mine(user, it, now, lab_zone))
     :counts => agree(db, changed, it => attention.counts(user, it, now, lab_zone))
     :board => agree(db, changed, it => board.list(user, it, now, lab_zone))
@@ -91,6 +94,7 @@ pub type Mutation =
   | apply(Seen<Terms>, Seen<Standing?>, Offer)
   | withdraw(Seen<Standing>)
   | accept(Seen<Standing>, session_id: Text)
+  | move(Seen<Standing>, session_id: Text)
   | turn_down(Seen<Standing>, Note)
   | record_attendance(Seen<Standing>, did_attend: Bool)
 
@@ -118,13 +122,14 @@ pub fn secret_changes_no_refusal(
   prove if mutation is :apply(_, _, _) { is_same }
   prove if mutation is :withdraw(_) { is_same }
   prove if mutation is :accept(_, _) { is_same }
+  prove if mutation is :move(_, _) { is_same }
   prove if mutation is :turn_down(_, _) { is_same }
   prove if mutation is :record_attendance(_, _) { is_same }
   is_same
 }
 
 // Whoever has applied, someone who doesn't run a study is refused in just the same way if they ask
-// for its applicants or try to answer one.
+// for its applicants or try to answer or move one.
 pub fn applicants_change_no_refusal(
   db: State,
   other: State,
@@ -144,11 +149,16 @@ pub fn applicants_change_no_refusal(
   if is_theirs or tx.user_id != user.id or tx.role != user.role { return proof_only(true) }
   listing = agree(db, other, it => applicants.list(user, it, now, study_id))
   accepting = agree(db, other, it => try_out(user, copy it, copy tx, :accept(seen, session_id)))
+  picking =
+    agree(db, other, it => applicants.other_dates(user, it, now, study_id, seen.value.volunteer_id))
+  moving = agree(db, other, it => try_out(user, copy it, copy tx, :move(seen, session_id)))
   declining = agree(db, other, it => try_out(user, copy it, copy tx, :turn_down(seen, reply)))
   recording =
     agree(db, other, it => try_out(user, copy it, copy tx, :record_attendance(seen, did_attend)))
   proof_only(
-    if other.only_changes_applications(db) { listing and accepting and declining and recording }
+    if other.only_changes_applications(db) {
+      listing and accepting and picking and moving and declining and recording
+    }
   )
 }
 
@@ -164,6 +174,7 @@ fn try_out(user: User, take db: State, take tx: Tx, mutation: Mutation) {
     :apply(terms, seen, offer) => applications.apply(edit db, edit tx, terms, seen, offer)
     :withdraw(seen) => applications.withdraw(edit db, edit tx, seen)
     :accept(seen, id) => applicants.accept(user, edit db, edit tx, seen, id)
+    :move(seen, id) => applicants.move(user, edit db, edit tx, seen, id)
     :turn_down(seen, reply) => applicants.turn_down(user, edit db, edit tx, seen, reply)
     :record_attendance(seen, did_attend) =>
       applicants.record_attendance(edit db, edit tx, seen, did_attend)

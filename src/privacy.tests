@@ -6,9 +6,11 @@ import ./account { joined, signed_in }
 import ./applicants { accepting }
 import ./applications { application_to, applying_now, withdraw_from }
 import ./main { play }
+import ./moving { moving }
 import ./my_times { add_busy_hours, go_away, take_rest, times_of }
 import ./sessions { add_session }
 import ./studies { post_study, researcher }
+import ./people
 
 // `by` is its researcher's position among the people.
 data Posted { id: Text, by: Int, dates: List<Text> }
@@ -27,7 +29,7 @@ fn post_chain(people: [TestClient], edit rng: random.Rng) -> List<Posted> {
   posted
 }
 
-fn all_replies(person: TestClient, posted: [Posted]) -> List<Text> {
+fn all_replies(person: TestClient, posted: [Posted], volunteer_ids: [Text]) -> List<Text> {
   general = [
     person.post_call(Server.applications.mine()),
     person.post_call(Server.attention.counts()),
@@ -45,6 +47,7 @@ fn all_replies(person: TestClient, posted: [Posted]) -> List<Text> {
       person.post_call(Server.sessions.upcoming(study.id)),
       person.post_call(Server.studies.one(study.id)),
     ].map(reply => reply.body)
+      + volunteer_ids.map(id => person.post_call(Server.applicants.other_dates(study.id, id)).body)
   )
 }
 
@@ -66,6 +69,10 @@ fn take_a_step(people: [TestClient], posted: [Posted], edit rng: random.Rng) -> 
         its_researcher.send(accepting(volunteer, study.id, offered))
         return none
       }
+      (2 | 3, some(:accepted)) => {
+        its_researcher.send(moving(volunteer, study.id, date))
+        return none
+      }
       (4, some(:waiting)) => withdraw_from(volunteer, study.id)
       (5, some(:waiting)) => {
         seen = Seen.of(application_to(volunteer, study.id).standing)
@@ -75,7 +82,14 @@ fn take_a_step(people: [TestClient], posted: [Posted], edit rng: random.Rng) -> 
         change_times(volunteer, edit rng)
         return some([who])
       }
-      else => volunteer.send(applying_now(volunteer, study.id, [date]))
+      else => {
+        // They also offer another date that they could make, which a booking can be moved to.
+        spare = page.dates
+          .map(it => it.date)
+          .first_where(it => it.slot.id != date and it.places_left > 0 and it.conflict is none)
+        offered: List<Text> = if spare is some(it) { [date, it.slot.id] } else { [date] }
+        volunteer.send(applying_now(volunteer, study.id, offered))
+      }
     }
   } catch _ {
     return some([])
@@ -104,10 +118,12 @@ test "a shortlist and times only show to their owner, and an application to its 
       researcher("rae"), researcher("sam"), joined("vic"), joined("wen"), signed_in("admin"),
     ]
     posted = post_chain(people, edit rng)
-    var before = people.map(person => all_replies(person, posted))
+    volunteer_ids =
+      people[4].send(Server.people.list()).filter(it => it.role is :volunteer).map(it => it.id)
+    var before = people.map(person => all_replies(person, posted, volunteer_ids))
     for _ in 0..40 {
       may_know = take_a_step(people, posted, edit rng)
-      after = people.map(person => all_replies(person, posted))
+      after = people.map(person => all_replies(person, posted, volunteer_ids))
       if may_know is some(insiders) {
         for who in 0..people.size { expect (after[who] != before[who]) == insiders.has(who) }
       }

@@ -1,4 +1,5 @@
-// The applications that are waiting for a researcher's answer, and the buttons that change a booking.
+// The applications that are waiting for a researcher's answer, and the buttons that change a
+// booking.
 import avatar { Avatar }
 import calls
 import icons { Icon }
