@@ -22,6 +22,9 @@ pub fn State.accept(edit self, tx: Tx, seen: Seen<Standing>, session_id: Str) {
 // The booking is one row, so this frees the old place and takes the new one at a stroke. It
 // returns the session that they've left.
 pub fn State.move_booking(edit self, tx: Tx, seen: Seen<Standing>, session_id: Str) -> Session {
+  claim succeeds == (old self).may_move_booking(tx, seen.value, session_id)
+  claim if succeeds { @has_moved(old self, seen.value, session_id) }
+
   Standing { volunteer_id, study_id, .. } = seen.value
   saved = @application_to_answer(tx, seen)
   if saved.status is not :accepted | :attended | :missed {

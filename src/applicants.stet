@@ -97,6 +97,21 @@ fn offered_dates(
     .map(((id, session)) => choice(user, db, standing, saved, id, session))
 }
 
+// It can be picked just if they offered it and could attend, and no clash shows unless they offered
+// it.
+spec fn DateChoice.is_true_of(
+  self,
+  db: State,
+  volunteer_id: Str,
+  study_id: Str,
+  now: Moment,
+) -> Bool {
+  is_offered = db.application_of(volunteer_id, study_id)?.offered.has(@slot.id) == true
+  (@availability is :free)
+      == (is_offered and db.could_attend(volunteer_id, study_id, @slot.id, now))
+    and (is_offered or @availability is :full | :not_offered)
+}
+
 // The study's other dates that are still to come, soonest first, for a booking that can be moved.
 export query other_dates(
   user: User,
@@ -105,6 +120,10 @@ export query other_dates(
   study_id: Text,
   volunteer_id: Text,
 ) -> List<DateChoice> {
+  claim if succeeds {
+    every date in result { date.is_true_of(db, volunteer_id, study_id, now) }
+  }
+
   saved = db.applicant(user, study_id, volunteer_id)
   if saved.status is not :accepted or db.has_begun(study_id, saved, now) { return [] }
   standing = Standing(volunteer_id, study_id, saved)
@@ -161,6 +180,23 @@ export mutation move(
   seen: Seen<Standing>,
   session_id: Text,
 ) {
+  claim if user.id == old tx.user_id and user.role == old tx.role {
+    succeeds == (old db).may_move_booking(old tx, seen.value, session_id)
+  }
+
+  claim if succeeds { db.has_moved(old db, seen.value, session_id) }
+
+  // Whatever the rule is, nobody ends up with two places or none, or with other pay.
+  claim if succeeds {
+    db.has_one_place(seen.value.volunteer_id, seen.value.study_id, session_id)
+  }
+
+  claim if fails and user.id == old tx.user_id and user.role == old tx.role {
+    identical(db, old db)
+  }
+
+  claim db.pays_the_same_as(old db)
+
   left = db.move_booking(tx, seen, session_id)
   answer_mail.add_move(user, db, edit tx, seen.value.study_id, seen.value.volunteer_id, left)
 }
@@ -173,6 +209,10 @@ export mutation turn_down(
   seen: Seen<Standing>,
   reply: Note = "",
 ) {
+  claim if succeeds {
+    (old db).stands_as(seen.value.volunteer_id, seen.value.study_id, seen.value)
+  }
+
   db.turn_down(tx, seen, reply)
   answer_mail.add(user, db, edit tx, seen.value.study_id, seen.value.volunteer_id)
 }

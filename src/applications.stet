@@ -151,6 +151,10 @@ export mutation apply(
 }
 
 export mutation withdraw(edit db: State, edit tx: Tx, seen: Seen<Standing>) {
+  claim if succeeds {
+    (old db).stands_as(old tx.user_id, seen.value.study_id, seen.value)
+  }
+
   db.withdraw(tx, seen)
   answer_mail.drop_unsent(edit tx, seen.value.study_id, copy tx.user_id)
 }

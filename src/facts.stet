@@ -209,3 +209,44 @@ pub spec fn State.has_accepted(self, before: State, seen: Standing, session_id: 
       session_id,
     })
 }
+
+// Whether there's nothing against this move. `seen` is the booking as the caller saw it.
+pub spec fn State.may_move_booking(self, tx: Tx, seen: Standing, session_id: Str) -> Bool {
+  Standing { volunteer_id, study_id, .. } = seen
+  @studies.row(study_id)?.researcher_id == tx.user_id
+    and tx.role >= Role.researcher.rank()
+    and volunteer_id != tx.user_id
+    and tx.members.get(volunteer_id)?.disabled != true
+    and @stands_as(volunteer_id, study_id, seen)
+    and @application_of(volunteer_id, study_id) is some(saved)
+    and saved.status is :accepted
+    and not @has_begun(study_id, saved, tx.now)
+    and saved.session_id != session_id
+    and saved.offered.has(session_id)
+    and @could_attend(volunteer_id, study_id, session_id, tx.now)
+}
+
+// Whether this is `before` with that booking moved to the session, and no other change.
+pub spec fn State.has_moved(self, before: State, seen: Standing, session_id: Str) -> Bool {
+  before.application_of(seen.volunteer_id, seen.study_id) is some(booked)
+    and @application_of(seen.volunteer_id, seen.study_id) is some(moved)
+    and moved.moves == booked.moves + 1
+    and @only_saves(before, (seen.volunteer_id, seen.study_id), Application {
+      ..booked,
+      session_id,
+      moves: moved.moves,
+    })
+}
+
+// Whether the volunteer has a place at this session of the study, and at no other.
+pub spec fn State.has_one_place(self, volunteer_id: Str, study_id: Str, session_id: Str) -> Bool {
+  every id: Text {
+    @holds_place((volunteer_id, study_id), study_id, id) == (id == session_id)
+  }
+}
+
+pub spec fn State.pays_the_same_as(self, before: State) -> Bool {
+  every key: (Text, Text) {
+    @applications.row(key)?.pay == before.applications.row(key)?.pay
+  }
+}

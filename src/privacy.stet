@@ -122,6 +122,10 @@ pub fn secret_changes_no_refusal(
   prove if mutation is :apply(_, _, _) { is_same }
   prove if mutation is :withdraw(_) { is_same }
   prove if mutation is :accept(_, _) { is_same }
+  prove if mutation is :move(seen, id) {
+    changed.may_move_booking(tx, seen.value, id) == db.may_move_booking(tx, seen.value, id)
+  }
+
   prove if mutation is :move(_, _) { is_same }
   prove if mutation is :turn_down(_, _) { is_same }
   prove if mutation is :record_attendance(_, _) { is_same }
@@ -155,6 +159,8 @@ pub fn applicants_change_no_refusal(
   declining = agree(db, other, it => try_out(user, copy it, copy tx, :turn_down(seen, reply)))
   recording =
     agree(db, other, it => try_out(user, copy it, copy tx, :record_attendance(seen, did_attend)))
+  prove if other.only_changes_applications(db) { picking }
+  prove if other.only_changes_applications(db) { moving }
   proof_only(
     if other.only_changes_applications(db) {
       listing and accepting and picking and moving and declining and recording
