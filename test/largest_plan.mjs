@@ -114,6 +114,15 @@ async function checkScreens(rae, vic, id) {
   await checkScreen(rae, "applicants/list", { study_id: id });
 }
 
+// The dates to pick from, and then the move, are each timed as a screen.
+async function checkMove(rae, study_id) {
+  const applicant = async () => (await rae.call("applicants/list", { study_id }))[0];
+  const { standing, offered } = await applicant();
+  await rae.call("applicants/accept", { seen: standing, session_id: offered[0].slot.id });
+  await checkScreen(rae, "applicants/other_dates", { study_id, volunteer_id: standing.volunteer_id });
+  await checkScreen(rae, "applicants/move", { seen: (await applicant()).standing, session_id: offered.at(-1).slot.id });
+}
+
 try {
   await eventually(() => fetch(`${process.env.URL}/healthz`).then((reply) => reply.ok, () => false));
   const rae = new Client();
@@ -133,6 +142,7 @@ try {
     console.log("  with times");
     await addTimes(vic);
     await checkScreens(rae, vic, ids[15]);
+    await checkMove(rae, ids[15]);
   }
 } finally {
   server.kill();
