@@ -3,7 +3,7 @@
 A board for paid studies of how people see in virtual reality, some of which give away the trick of others.
 
 - **Volunteers** shortlist studies, and get an order and dates that keep them all open, with any loop pointed out. They're warned before a date would cost them another study, or every date that they've offered to one. They can say when they're busy and how long a rest they need, and the plan works around that.
-- **Researchers** post studies and their dates, name the studies that would spoil theirs, accept applicants and record who came.
+- **Researchers** post studies and their dates, name the studies that would spoil theirs, accept applicants, move bookings to other dates and record who came.
 - **Admins** make people researchers, and can close any study. Any admin can demote or disable another.
 
 NOTES.md has the rules, and the questions that are open.
@@ -22,22 +22,26 @@ Start reading at src/state.stet, which has the tables and lists the rules, and s
 ## What's proved
 The proofs are about calls that return, so none rules out a panic, which fails that one request. They take the store's word for what it saves, and sign-in's for who is calling. They stop at the server's reply, so what the page draws is only tested.
 
-**Every change that the server can save** keeps these rules (src/state.stet):
+**Every change that the server can save** keeps these rules (src/state.stet), in which a move counts as an acceptance:
 - No acceptance puts a spoiler on or before the day of a study that it spoils, whichever was arranged first. That goes by the spoilers that are named at the time. A later edit, or a correction of who came, can still make two bookings clash.
 - An acceptance is for a date that was offered, hasn't begun, isn't canceled and has a place, and it doesn't overlap another of the volunteer's. The places taken are just those of the people whose current application says that they're booked, came or missed it, and a session ends its study's minutes after it starts. Nobody is accepted while their account is disabled.
 - No study is made longer while anyone is waiting for it, or is booked for, came to or missed a session that wouldn't yet have ended at the new length. A missed one counts even if they've applied again since.
 - No session is moved, or shrunk or canceled while that would leave someone booked without a place.
 - Only a volunteer applies or withdraws for themselves, and only the study's researcher answers them. An application starts at the study's pay. While it's waiting it keeps the time that it was sent, and its pay can only rise to the study's. An answer doesn't change the pay.
+- Only the study's researcher moves a booking, and only before it has begun. A move changes its date and its count of moves, and nothing else, so never its pay.
 - A session that has begun stays saved, with its date and pay. All that can change is whether its researcher says that the volunteer came. A volunteer has at most one application to a study that's waiting, booked or done. That every saved session is then listed is only tested.
 - Only its researcher changes a study or its dates, though an admin may close it. Once a study is saved as closed by an admin, only an admin reopens it, and only while its researcher is an enabled researcher or admin. No study is deleted. Only their owner changes a shortlist or someone's times.
 
-**Applying and accepting** (src/facts.stet has the conditions):
+**Applying, accepting and moving** (src/facts.stet has the conditions):
 - An acceptance is refused only if there's something against it. Otherwise it books that volunteer for that session, and changes no other row.
+- A move is refused just when there's something against it, and then changes no row. Otherwise it leaves the volunteer with a place at the new session and at no other of that study's, and changes no other row.
+- Move, Unbook and Withdraw are refused if the booking has been moved since their page showed it, even if it has been moved back.
 - An application is refused if the one that its page showed has changed, and otherwise only if there's something against it. One that goes through is saved with the dates that were offered, at the pay that the volunteer was shown, or at their own if they were already waiting for more.
 - A new session starts when the lab's clock shows its day and time.
 
 **A researcher's lists and account** (src/applicants.stet and src/people.stet):
 - Someone who came is marked as clashing just when spoiling puts that session in the wrong order with another that they're booked for or have done. Someone who is booked is always marked then. Marking a booking for an overlap is only tested.
+- A date that Move lists can be picked just when the volunteer offered it, it's still to come and has a place, and it clashes with none of their other sessions. It never shows a clash on a date that they didn't offer. That it lists all the other dates, in order, is only tested.
 - Disabling someone, or making them a volunteer, leaves none of their studies open.
 
 **The plan that's sent,** compared with the saved rows (src/plan_claims.stet):
@@ -48,8 +52,8 @@ The proofs are about calls that return, so none rules out a panic, which fails t
 - A study in the order only goes without a date if each that the volunteer could get, and that suits them, clashes with or is too close to a date that the plan gives to another.
 
 **Privacy** (src/privacy.stet and src/access.stet):
-- Someone's shortlist and times make no difference to what any of today's queries sends to anyone else, or to whether they can shortlist, change their own times, apply, withdraw or answer an applicant. Warnings aren't saved, so that covers them too. No other mutation opens either, and changing one changes no other table, so no application or booking. This says nothing of how long a reply takes.
-- Someone who doesn't run a study gets the same refusal, whoever has applied, if they ask for its applicants or try to answer one.
+- Someone's shortlist and times make no difference to what any of today's queries sends to anyone else, or to whether they can shortlist, change their own times, apply, withdraw, answer an applicant or move a booking. Warnings aren't saved, so that covers them too. No other mutation opens either, and changing one changes no other table, so no application or booking. This says nothing of how long a reply takes.
+- Someone who doesn't run a study gets the same refusal, whoever has applied, if they ask for its applicants or for the dates that one could be moved to, or try to answer or move one.
 - The functions that hand out applications give a volunteer only their own, and a researcher only those to their own study. That no reply gives an applicant away in some other way is only tested.
 
 ## What's checked on every call
@@ -58,7 +62,7 @@ The proofs are about calls that return, so none rules out a panic, which fails t
 
 ## What's only tested
 - The warnings. On drawn boards, each date's warnings are compared with what happens when that date is really applied for and accepted. Half of the boards have a past, in which sessions have begun, been missed or been canceled, and spoilers have been named after a booking. Others give the volunteer busy hours, days away and a rest.
-- That the reason shown for a date or a booking is the right one, and that the chart has just the dates that suit. Both are compared with a model on drawn boards.
+- That the reason shown for a date or a booking is the right one, that a date which clashes shows only that, and that the chart has just the dates that suit. These are compared with a model on drawn boards.
 - That an entry is saved as it was sent, that Remove takes just that one, and that invalid times and a 51st entry are refused with a reason.
 - That the plan's dates are the earliest, keep to those that were offered, and leave out no study that other dates would make room for. On drawn boards of six studies, they're compared with every way of really booking them. The search for room gives up after 100 moves, and so misses a way on a few in 100 boards where 30 studies share 40 slots.
 - That every link of a loop is shown, whether a date is marked as applied for, that a closed study keeps to its offered dates, and the reasons that a plan gives.
@@ -98,6 +102,6 @@ For a hosting service, run `stet release --verify --target x86_64-linux-gnu` and
 - ADMIN_EMAIL and ADMIN_PASSWORD add an admin. Use an address that's yours, since its mail can reset the password. If no admin can sign in, a new address adds another.
 - SMTP is the mail relay's HOST:PORT, and SMTP_LOGIN is user:password@HOST if it needs a login. MAIL_FROM is the sender's address, and SITE_URL is where a mail's links lead.
 
-Data from before there were times opens with no entries and no rest. An earlier release refuses data that has anyone's times.
+Data from before there were times opens with no entries and no rest. An earlier release refuses data that has anyone's times. Data from before there were moves opens as it was, and an earlier release refuses it once a booking has been moved.
 
 An upgrade closes no studies. If someone was disabled or made a volunteer before that began to close their studies, those stay open until an admin closes them, or disables that person again.
