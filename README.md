@@ -20,39 +20,48 @@ Open http://127.0.0.1:8081, sign in, and post a study under My lab. Mail, such a
 Start reading at src/state.stet, which has the tables and lists the rules, and src/access.stet, which says who may see what. src/planning/ works out clashes, what suits a volunteer's times, orders and dates, and src/warnings.stet asks it what each date would cost. The page is in site/src/.
 
 ## What's proved
-The proofs are about calls that return, so none rules out a panic, which fails that one request. They take the store's word for what it saves, and sign-in's for who is calling. They stop at the server's reply, so what the page draws is only tested.
+The proofs are about calls that return, so none rules out a panic, which fails that one request. They take the store's word for what it saves, and sign-in's for who is calling. Most are about what's saved. Except where a rule below says so, that a screen or a mail gives the right date and pay is only tested, as is all that the page draws.
 
-**Every change that the server can save** keeps these rules (src/state.stet), in which a move counts as an acceptance:
+Two sessions *clash* if they overlap, or if one is on or before the day of a study that it spoils. A session counts as *done* once it has begun, unless it's marked as missed.
+
+**Every change that the server can save** keeps these rules (src/state.stet). Those about an acceptance also hold for a move.
 - No acceptance puts a spoiler on or before the day of a study that it spoils, whichever was arranged first. That goes by the spoilers that are named at the time. A later edit, or a correction of who came, can still make two bookings clash.
-- An acceptance is for a date that was offered, hasn't begun, isn't canceled and has a place, and it doesn't overlap another of the volunteer's. The places taken are just those of the people whose current application says that they're booked, came or missed it, and a session ends its study's minutes after it starts. Nobody is accepted while their account is disabled.
+- An acceptance is for a date that was offered, hasn't begun, isn't canceled and has a place, and that overlaps none of the volunteer's other sessions. Nobody is accepted while their account is disabled.
+- The places taken are just those of the people whose current application says that they're booked, came or missed it. A session ends its study's minutes after it starts.
 - No study is made longer while anyone is waiting for it, or is booked for, came to or missed a session that wouldn't yet have ended at the new length. A missed one counts even if they've applied again since.
-- No session is moved, or shrunk or canceled while that would leave someone booked without a place.
-- Only a volunteer applies or withdraws for themselves, and only the study's researcher answers them. An application starts at the study's pay. While it's waiting it keeps the time that it was sent, and its pay can only rise to the study's. An answer doesn't change the pay.
+- A session's day and time never change. It's never shrunk or canceled in a way that leaves someone booked without a place.
+- Nobody applies or withdraws in someone else's name, and only the study's researcher answers an application.
+- An application starts at the study's pay. While it's waiting it keeps the time that it was sent, and its pay can only rise to the study's. An answer doesn't change the pay.
 - Only the study's researcher moves a booking, and only before it has begun. A move changes its date and its count of moves, and nothing else, so never its pay.
-- A session that has begun stays saved, with its date and pay. All that can change is whether its researcher says that the volunteer came. A volunteer has at most one application to a study that's waiting, booked or done. That every saved session is then listed is only tested.
-- Only its researcher changes a study or its dates, though an admin may close it. Once a study is saved as closed by an admin, only an admin reopens it, and only while its researcher is an enabled researcher or admin. No study is deleted. Only their owner changes a shortlist or someone's times.
+- A session that has begun stays saved, with its date and pay. All that can change is whether its researcher says that the volunteer came. That every saved session is then listed is only tested.
+- A volunteer has at most one application to a study that's waiting, booked or done.
+- Only its researcher changes a study or its dates, though an admin may close it. Once a study is saved as closed by an admin, only an admin reopens it, and only while its researcher is an enabled researcher or admin. No study is deleted.
+- Only their owner changes a shortlist or someone's times.
 
-**Applying, accepting and moving** (src/facts.stet has the conditions):
-- An acceptance is refused only if there's something against it. Otherwise it books that volunteer for that session, and changes no other row.
-- A move is refused just when there's something against it, and then changes no row. Otherwise it leaves the volunteer with a place at the new session and at no other of that study's, and changes no other row.
+**Applying, accepting and moving** (src/facts.stet has the exact conditions):
+- An application is refused if the study's pay, length or place has changed since the page showed it, or if the volunteer's earlier one has since been answered, moved or withdrawn. That it's also refused once they've saved other dates or applied again, as from another tab, is only tested.
+- Otherwise it goes through if the study is open and someone else's, the volunteer isn't booked for it and hasn't done it, and each date is still to come, has a place and clashes with none of their sessions. It's saved with those dates, at the pay that they were shown, or at their own if they were already waiting for more.
+- A researcher can accept a waiting application, as their page showed it, for any date that the rules above allow. That books the volunteer for that session, and changes nothing else on the board.
+- They can likewise move a booking that hasn't begun to any other such date, so only to one that the volunteer offered. That leaves the volunteer with a place there and at no other session of the study, and changes nothing else on the board. A refused move changes nothing on it.
 - Move, Unbook and Withdraw are refused if the booking has been moved since their page showed it, even if it has been moved back.
-- An application is refused if the one that its page showed has changed, and otherwise only if there's something against it. One that goes through is saved with the dates that were offered, at the pay that the volunteer was shown, or at their own if they were already waiting for more.
-- A new session starts when the lab's clock shows its day and time.
+- A new session starts when the lab's clock shows its saved day and time. That those are the ones that the researcher asked for is only tested.
 
 **A researcher's lists and account** (src/applicants.stet and src/people.stet):
 - Someone who came is marked as clashing just when spoiling puts that session in the wrong order with another that they're booked for or have done. Someone who is booked is always marked then. Marking a booking for an overlap is only tested.
-- A date that Move lists can be picked just when the volunteer offered it, it's still to come and has a place, and it clashes with none of their other sessions. It never shows a clash on a date that they didn't offer. That it lists all the other dates, in order, is only tested.
+- A date that Move lists can be picked just when the volunteer offered it, it's still to come and has a place, and it clashes with none of their other sessions. It never shows a clash on a date that they didn't offer. That it lists all the other dates, in order and with the right day and time, is only tested.
 - Disabling someone, or making them a volunteer, leaves none of their studies open.
 
-**The plan that's sent,** compared with the saved rows (src/plan_claims.stet):
-- It has just the studies that the volunteer has shortlisted, is waiting for or is still to go to. Each is in the order, on a loop or out of reach. It's out of reach only if they've been to it or to one of its spoilers, it's their own, or it's closed and they aren't waiting for it.
+**The plan that's sent,** compared with what's saved (src/plan_claims.stet):
+- It has just the studies that the volunteer has shortlisted, is waiting for or is still to go to. Each is in the order, on a loop or out of reach. It's out of reach only if they've done it or one of its spoilers, it's their own, or it's closed and they aren't waiting for it.
 - The order never has a study before one that it spoils.
-- A booking is shown at its saved day and time. Any other date is a session of that study that's still to come and has a place, and it clashes with neither a booking nor another of the plan's dates.
+- A booking in the order is shown at its saved day and time. Any other date is a session of that study that's still to come and has a place, and it clashes with neither a booking nor another of the plan's dates.
 - Bookings aside, it has no date that the volunteer is busy for, or that's too close to a session that they're booked for or have done, or to another of its dates. They count as busy just when the lab's clock is in one of their entries at some moment of the session, even if the clocks change during it.
-- A study in the order only goes without a date if each that the volunteer could get, and that suits them, clashes with or is too close to a date that the plan gives to another.
+- A study in the order is never left without a date if it has one that the volunteer could get, that suits them, and that fits with the plan's other dates and their rest. It isn't proved that the plan changes those other dates to make room, and now and then it misses a way to, even with four studies (REVIEWS.md).
 
 **Privacy** (src/privacy.stet and src/access.stet):
-- Someone's shortlist and times make no difference to what any of today's queries sends to anyone else, or to whether they can shortlist, change their own times, apply, withdraw, answer an applicant or move a booking. Warnings aren't saved, so that covers them too. No other mutation opens either, and changing one changes no other table, so no application or booking. This says nothing of how long a reply takes.
+- My shortlist and my times make no difference to what any of today's screens is sent for anyone else. Warnings aren't saved, so that covers mine too. This says nothing of how long a reply takes.
+- Nor do they affect whether anyone else can shortlist, change their own times, apply, withdraw, answer an applicant or move a booking. No other kind of change reads them.
+- Changing my shortlist or my times changes no application or booking.
 - Someone who doesn't run a study gets the same refusal, whoever has applied, if they ask for its applicants or for the dates that one could be moved to, or try to answer or move one.
 - The functions that hand out applications give a volunteer only their own, and a researcher only those to their own study. That no reply gives an applicant away in some other way is only tested.
 
