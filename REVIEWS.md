@@ -35,3 +35,42 @@ I saw each of these. The rules allow them, but they could hurt someone.
 7. **"Save my dates" drops an offered date that's full just then,** without asking. If its place is freed, Vic can't be accepted for it without offering it again, and once booked can't be moved to it.
 8. **The limits in README.md still hold.** Two dates with no warning each cost Vic a third study. A researcher learned which other study Vic had booked, by naming one spoiler at a time and opening Move. A plan of 30 studies with 480 offered dates each took 2 seconds on my board.
 9. **"Two years ahead" is loose.** On 2027-01-09, a date on 2029-01-09 is refused, while weekly repeats are saved up to 2029-03-26.
+
+## 2027-01-09, a second look, at e246bb5
+
+**What I tried.** I looked where the review above didn't. The code hasn't changed since, so its bugs and questions still stand.
+- *In Chromium, on the built server:* the study form and the dates form through reloads, Back and other people's changes; questions left open during a change; odd amounts of pay; long names, titles and links, at widths from 360 to 1,920 pixels; and plans of 30 studies with up to 435 loops, which opened in half a second or less.
+- *Accounts:* invitations that are bypassed or outlive their sender, one address spelled two ways, two admins removing each other at once, posting while being disabled, and a restart with the first admin disabled.
+- *Data and mail:* an upgrade from the first saved layout with mail still unsent, a downgrade, a journal cut short, two servers on one folder, and a relay that refuses, defers or hangs on some addresses.
+- *Load:* over 50 drawn, crowded plans of 30 studies with 24 dates each, none of which took over 0.4 seconds, and eight large plans left open while someone else worked. Also some 20,000 random steps that mix bookings with edits, cancellations, closings, attendance and sessions beginning. None panicked, and the volunteers' lists agreed with the researchers'.
+
+I found no fault in the server. The three bugs are all in the page.
+
+### Bugs
+
+**1. A date that I've unticked ticks itself again, and I can then be booked for it.**
+- *Input.* Doors has January 11, 18 and 25, with one place each. Vic is waiting, and offered all three. On Doors's page, Vic unticks the 18th. Before Vic saves, Rae accepts Wen for the 18th, and then raises its places to 2. Vic presses "Save my dates".
+- *Right answer.* Vic offers the 11th and the 25th, since those are the dates that Vic left ticked. NOTES.md says "I'm only accepted for a date that I offered".
+- *What it did.* The 18th's box went when it filled, and came back ticked, with no notice. All three dates were saved, and Rae booked Vic for the 18th.
+- *Other ways in.* It also happens on a first application, after "Tick all that suit me", and when the place is freed by a withdrawal. A date that Vic ticked by hand comes back unticked. In each case the date has to fill and be freed while the page is open.
+
+**2. A long link in a study's description hides other text on its page.**
+- *Input.* The description is "You will walk through a series of virtual rooms and judge how wide each door is. It takes about an hour with breaks. Please fill in the consent form first: `https://docs.example.com/forms/d/e/1FAIpQLSdK3m9xQw7ZrT2vB8nYcH5uJ0aPeL6sG4iWoE1tXyRbNq7MfA/viewform?usp=sf_link`". "Who can take part" is "Adults with normal or corrected vision, who have not used a headset in the past week. Do not take part if you have epilepsy or migraines, or are pregnant." The study has six dates. Vic opens its page in a window 1,024 pixels wide.
+- *Right answer.* Vic can read all of it before applying.
+- *What it did.* The text runs 136 pixels under the Dates card, and no scrolling brings it out. The words "Do not take" are hidden, so it reads "…in the past week. part if you have epilepsy or migraines, or are pregnant." Part of the link is hidden too, even at 1,280 pixels. On a phone that's 390 pixels wide, the page becomes 722 wide.
+
+**3. On a tablet, the top bar runs over itself.** This only looks wrong, and the links still work.
+- *Input.* An admin called Alexandra Richardson opens Studies in a window 820 pixels wide.
+- *Right answer.* Each part of the bar can be read, and Sign out is in view.
+- *What it did.* "People" is printed over her avatar, the app's name is cut off, and Sign out is off the right edge. At 800 pixels, a volunteer with a name of 36 characters gets the same with "My sessions".
+
+### For the owner to decide
+I saw each of these. The rules allow them, but they could hurt someone.
+1. **One click on "Came" cancels a later booking, with no question and no way back.** Vic missed a session, applied again and is booked for the 18th. Rae presses "Came" on the old line by mistake, and then "Missed it". The booking stays canceled, and Vic is mailed so. Unbook asks first.
+2. **A spoiler that's typed but not picked is dropped without a word.** Rae types "Rooms" under "Studies that would spoil this one", and clicks "Post study" or Save. The study is saved with no spoiler, and the screen that follows doesn't list spoilers.
+3. **A spoiler that's named late is easy to miss.** Vic is booked for Rooms on the 11th and Doors on the 18th, and Rae then names Rooms as a spoiler of Doors. The screen that follows says nothing of a clash, no count in the bar changes, and nobody is mailed. Unless someone looks at the booking, Vic goes to both.
+4. **Two kinds of people who know the trick can still be accepted.** One is the researcher who runs the spoiler. The other is a volunteer with a second account, for which vic+2@example.com is enough.
+5. **Closing a study for a while takes away its warnings.** Vic has shortlisted Doors, and Rae closes it, though it has dates to come. The page of its spoiler then says "Any order will do", and doesn't warn of a date that rules Vic out should Doors reopen.
+6. **I can't take back one offered date once the study is closed.** My plan says "You're busy then. Change your dates", but that link leads to a page with no form. Rae can still book me for that day, unless I withdraw altogether.
+7. **Canceling a date tells nobody who is waiting for it.** The question says only "Nobody is booked for it." Those who offered just that date get no mail and can't be accepted, even if the same date is added again.
+8. **An admin has no button to close a study that its researcher has already closed,** though NOTES.md allows for that. So the admin can't stop it from being reopened.
