@@ -3,58 +3,7 @@
 // if the built server takes over a second to answer any screen's queries. Each board is
 // tried with no times, and then with 50 entries and a rest of 30 minutes.
 import assert from "node:assert/strict";
-import { spawn } from "node:child_process";
-import { randomUUID } from "node:crypto";
-import { setTimeout as sleep } from "node:timers/promises";
-
-const password = "a-long-password";
-const berlin = "CET-1CEST,M3.5.0,M10.5.0/3";
-const server = spawn(process.env.PROGRAM, {
-  env: { ...process.env, TZ: berlin, SMTP: "log", ADMIN_EMAIL: "rae@example.com", ADMIN_PASSWORD: password },
-  timeout: 120_000,
-});
-let printed = "";
-for (const stream of [server.stdout, server.stderr]) stream.on("data", (text) => (printed += text));
-
-async function eventually(attempt) {
-  for (let tries = 0; tries < 300; tries++) {
-    const found = await attempt();
-    if (found) return found;
-    await sleep(100);
-  }
-  assert.fail(`Gave up waiting. The server printed:\n${printed}`);
-}
-
-class Client {
-  cookie = "";
-
-  async post(name, args) {
-    const reply = await fetch(`${process.env.URL}/_calls/${name}`, {
-      method: "POST",
-      headers: { "content-type": "application/json", "idempotency-key": randomUUID(), cookie: this.cookie },
-      body: JSON.stringify(args),
-    });
-    this.cookie = reply.headers.getSetCookie().map((it) => it.split(";")[0]).join("; ") || this.cookie;
-    return reply;
-  }
-
-  async call(name, args = {}) {
-    const reply = await this.post(name, args);
-    const text = await reply.text();
-    assert.ok(reply.ok, `${name}: ${reply.status} ${text}`);
-    return JSON.parse(text);
-  }
-}
-
-async function joined(name) {
-  const client = new Client();
-  const form = { name, email: `${name}@example.com`, password };
-  printed = "";
-  await client.post("account/join", { ...form, code: null });
-  const code = await eventually(() => printed.match(/\b\w{4}-\w{4}-\w{4}\b/)?.[0]);
-  await client.call("account/join", { ...form, code });
-  return client;
-}
+import { inDays, joined, withServer } from "./support/server.mjs";
 
 // Each says whether study i is spoiled by study j, and on which day i's weekly dates begin. Some
 // also give its time of day.
@@ -67,8 +16,6 @@ const shapes = {
   "back to back, so that a rest crowds them": [() => false, () => 0, (i) => `10:${i % 2 ? 30 : "00"}`],
   "two chains, back to back": [(i, j) => j === i + 2, () => 0, (i) => `10:${i % 2 ? 30 : "00"}`],
 };
-
-const inDays = (days) => new Date(Date.now() + days * 86_400_000).toISOString().slice(0, 10);
 
 async function postBoard(rae, isSpoiledBy, firstDay, timeOf = () => "10:00") {
   const about = { topic: "depth", summary: "Look.", requirements: "", contact: "", place: "Lab" };
@@ -123,10 +70,7 @@ async function checkMove(rae, study_id) {
   await checkScreen(rae, "applicants/move", { seen: (await applicant()).standing, session_id: offered.at(-1).slot.id });
 }
 
-try {
-  await eventually(() => fetch(`${process.env.URL}/healthz`).then((reply) => reply.ok, () => false));
-  const rae = new Client();
-  await rae.call("account/sign_in", { email: "rae@example.com", password });
+await withServer(async (rae) => {
   for (const [n, [name, shape]] of Object.entries(shapes).entries()) {
     console.log(name);
     const [vic, ids] = [await joined(`vic${n}`), await postBoard(rae, ...shape)];
@@ -144,6 +88,4 @@ try {
     await checkScreens(rae, vic, ids[15]);
     await checkMove(rae, ids[15]);
   }
-} finally {
-  server.kill();
-}
+});
