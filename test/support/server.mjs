@@ -11,7 +11,7 @@ let printed = "";
 export const inDays = (days) => new Date(Date.now() + days * 86_400_000).toISOString().slice(0, 10);
 
 export async function eventually(attempt) {
-  for (let tries = 0; tries < 1500; tries++) {
+  for (const until = Date.now() + 30_000; Date.now() < until; ) {
     const found = await attempt();
     if (found) return found;
     await sleep(20);
