@@ -5,7 +5,7 @@ A study that gives away the trick of another *spoils* it, and is its *spoiler*. 
 *My times* are my weekly busy hours and my days away, which are *entries*, and my *rest* between sessions. I'm *busy* for a session if any part of it, at its study's present length, falls in an entry. Touching one doesn't count. Two sessions of different studies are *too close* if they don't overlap, but one starts less than my rest after the other ends. A date *suits* me unless I'm busy for it, or it's too close to a session that I'm booked for or have done.
 
 ## Open questions
-1. **Should a researcher be able to move me to a date that I didn't offer?** The ticket says "another of the study's dates", but it doesn't lift the rule that I'm only accepted for a date that I offered, and in its cases Vic offered them all. So that rule stands: Move lists such a date as "Not offered", and refuses it. That includes any date that was added after I applied, and I can't offer more once I'm booked. The alternatives are to allow any date, and leave me to withdraw if I can't make it, or to let me offer more dates while I'm booked.
+None.
 
 ## Rules that always hold
 **Who may do what**
@@ -76,6 +76,7 @@ A study that gives away the trick of another *spoils* it, and is its *spoiler*. 
 
 **Moving a booking**
 - In Participants, a booking that hasn't begun has Move, beside Unbook. It stays the same booking, with its pay and note. It can be moved again, or back, and on a closed study too.
+- I can't be moved to a date that I didn't offer, even one that was added after I applied.
 - Move lists the study's other dates that haven't begun and aren't canceled, earliest first. One that can't be picked says "Full", or else "Not offered", or else "Clashes with another study". If none can be picked, it says "There's no other date to move them to."
 - A move that can't be made is refused, says why, changes nothing and mails nobody. My times never stop one.
 - "Your booking has moved" gives the study, the old and the new date and time, and the place. The old date is the one just before that move, even if the mail about it never went out.
