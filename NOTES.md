@@ -73,6 +73,7 @@ None.
 - A study that an admin closed can't be reopened unless its researcher is an enabled researcher or admin. Enabling them doesn't reopen it.
 - Accepting or moving a disabled volunteer is refused, and says why. They can still be declined or unbooked.
 - The board adds up what people have earned, but doesn't pay them.
+- On every screen, from 360 to 1,920 pixels wide, long text that someone has typed never hides other text, is hidden by it or widens the page. A study's page shows all of it. The top bar, the board's cards and the plan's chart may end it with an ellipsis.
 
 **Moving a booking**
 - In Participants, a booking that hasn't begun has Move, beside Unbook. It stays the same booking, with its pay and note. It can be moved again, or back, and on a closed study too.

@@ -4,7 +4,10 @@
 
 :root { --radius: 0.7rem; --font-size: 0.9375rem }
 
-main { overflow-wrap: break-word }
+/* With break-word, a long link would still widen any grid or row that it's in. */
+body { overflow-wrap: anywhere }
+[role=option] { white-space: normal }
+
 main.flow > .stack { --gap: 0.75rem; margin-top: 2rem }
 
 /* These space what's in them with a gap, so the look's margins would be counted twice. */
@@ -13,7 +16,24 @@ main.flow > .stack { --gap: 0.75rem; margin-top: 2rem }
 /* A dialog would otherwise take after the table cell that it's drawn in. */
 td dialog { white-space: normal; text-align: start }
 
-.account-link { display: flex; align-items: center; gap: 0.5rem; color: inherit; text-decoration: none }
+/* A wide table's cells don't wrap, so one long name would push the other columns out of view. */
+@media (width > 48rem) {
+  td .typed { display: block; width: max-content; max-width: 16rem; white-space: normal }
+  td.wrap:not(:empty) { min-width: 10rem }
+}
+
+/* Someone's name only gets the room that the rest of the top bar leaves. */
+.shell > header > nav { flex: none }
+.shell > header > .account { flex: 1 1 0; justify-content: end; min-width: 5rem }
+.account-link { display: flex; align-items: center; gap: 0.5rem; min-width: 0; color: inherit; text-decoration: none }
+.account-link .wide-only { overflow: hidden; text-overflow: ellipsis }
+
+/* A tablet has no room for the icons of a researcher's four links, or an admin's five. */
+@media (48rem < width <= 60rem) {
+  .shell > header:has(nav a:nth-child(4)) { column-gap: 0.5rem; padding-inline: 1rem }
+  .shell nav:has(a:nth-child(4)) svg { display: none }
+}
+
 .short-form { max-width: 28rem }
 .pairs { display: grid; grid-template-columns: repeat(2, minmax(0, 1fr)); gap: 0.75rem }
 
@@ -32,7 +52,7 @@ fieldset[name=code] { display: contents }
 .study-rows :is(h2, h3) { font-size: 1.05rem }
 .study-rows :is(h2, h3) a { color: inherit; text-decoration: none }
 .study-rows :is(h2, h3) a:hover { text-decoration: underline }
-.study-rows .grow { display: grid; flex: 1 1 13rem; gap: 0.2rem; min-width: 0; overflow-wrap: anywhere }
+.study-rows .grow { display: grid; flex: 1 1 13rem; gap: 0.2rem; min-width: 0 }
 .swatch { flex: none; align-self: start; width: 3.25rem; height: 3.25rem; border-radius: var(--radius) }
 
 .halves { display: grid; grid-template-columns: minmax(0, 1fr); align-items: start; gap: 2rem }

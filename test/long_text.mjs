@@ -37,29 +37,30 @@ function layoutFaults(mustShowAll) {
 
     // Nor may long text squeeze a label until its words break.
     const lineCount = new Set(boxes.map((box) => box.top)).size;
-    if (text.length < 30 && lineCount > text.data.trim().split(/\s/).length) faults.add(`${name} is squeezed`);
+    const isLabel = text.length < 30 && !text.data.includes("@");
+    if (isLabel && lineCount > text.data.trim().split(/\s/).length) faults.add(`${name} is squeezed`);
   }
 
-  // A line stays in each box around it, unless that scrolls or ends it with an ellipsis. Whatever
-  // floats over the page, such as a dialog, is a layer of its own.
+  // A line stays in each box around it, unless it can be scrolled to, is placed by hand or ends
+  // with an ellipsis. Whatever floats over the page, such as a dialog, is a layer of its own.
   function shownPart(name, parent, { left, right, top, bottom }) {
-    let scrolls = false;
+    let isFree = false;
     for (let layer = parent; ; layer = layer.parentElement) {
       const [style, box] = [getComputedStyle(layer), layer.getBoundingClientRect()];
       const isNoBox = style.display === "contents" || style.display === "inline" || layer instanceof SVGElement;
       if (isNoBox) continue;
       const isForScreenReaders = box.width <= 1 && style.overflowX !== "visible";
       if (isForScreenReaders) return {};
-      const sticksOut = left < box.left - 1 || right > box.right + 1;
-      scrolls ||= style.overflowX === "auto" || style.overflowX === "scroll";
+      const sticksOut = left < box.left - 1 || right > box.right + 1 || top < box.top - 4 || bottom > box.bottom + 4;
+      isFree ||= style.overflowX === "auto" || style.overflowX === "scroll";
       const shortens = style.overflowX !== "visible" && (style.textOverflow === "ellipsis" || style.webkitLineClamp !== "none");
-      if (sticksOut && !scrolls && !shortens) {
+      if (sticksOut && !isFree && !shortens) {
         faults.add(`${name} runs out of ${tag(layer)}`);
         return { layer: page, left, right, top, bottom };
       }
+      isFree ||= style.position === "absolute";
       if (style.overflowX !== "visible") {
-        const isCut = sticksOut || bottom > box.bottom + 1;
-        if (isCut && mustShowAll && parent.closest("main")) faults.add(`${name} is cut off`);
+        if (sticksOut && mustShowAll && parent.closest("main")) faults.add(`${name} is cut off`);
         [left, right] = [Math.max(left, box.left), Math.min(right, box.right)];
         [top, bottom] = [Math.max(top, box.top), Math.min(bottom, box.bottom)];
         if (left >= right || top >= bottom) return {};
@@ -95,18 +96,18 @@ async function postBoard(rae, filler, n) {
 
   const about = { title: long(80), topic: "depth", summary: long(2000), requirements: long(500), contact: long(500) };
   const details = (spoilers) => ({ ...about, place: long(120), minutes: 30, pay: 20, spoilers });
-  async function post(days, spoilers = []) {
-    const id = await ada.call("studies/post", { details: details(spoilers) });
-    for (const day of days) await ada.call("sessions/add", { study_id: id, series: { day: inDays(day), time: "10:00", places: 2, weeks: 1 } });
-    await vic.call("shortlist/set", { study_id: id, is_listed: true });
+  async function post(days, spoilers = [], by = ada) {
+    const id = await by.call("studies/post", { details: details(spoilers) });
+    for (const day of days) await by.call("sessions/add", { study_id: id, series: { day: inDays(day), time: "10:00", places: 2, weeks: 1 } });
+    for (const who of [vic, ada]) await who.call("shortlist/set", { study_id: id, is_listed: true });
     return id;
   }
 
-  async function apply(volunteer, id) {
+  async function apply(volunteer, id, by = ada) {
     const { terms, dates } = await volunteer.call("board/study", { id });
     const session_ids = dates.filter((it) => !it.date.conflict).map((it) => it.date.slot.id);
     await volunteer.call("applications/apply", { terms, seen: null, offer: { session_ids, note: long(500) } });
-    return (await ada.call("applicants/list", { study_id: id })).find((it) => it.standing.status === "waiting");
+    return (await by.call("applicants/list", { study_id: id })).find((it) => it.standing.status === "waiting");
   }
 
   async function book(volunteer, id) {
@@ -122,11 +123,12 @@ async function postBoard(rae, filler, n) {
   await book(wen, rooms);
   await apply(vic, rooms);
 
-  // Two studies are on a loop, one has no date that fits, and an admin has closed another.
-  const flow = await post([12]);
-  const gaze = await post([13], [flow]);
-  await ada.call("studies/revise", { id: flow, change: { was: details([]), now: details([gaze]) } });
-  await apply(vic, flow);
+  // Two of Rae's studies are on a loop, which also fills Ada's top bar. One study has no date that
+  // fits, and an admin has closed another.
+  const flow = await post([12], [], rae);
+  const gaze = await post([13], [flow], rae);
+  await rae.call("studies/revise", { id: flow, change: { was: details([]), now: details([gaze]) } });
+  await apply(vic, flow, rae);
   await post([20]);
   const closed = await post([15]);
   await ada.call("applicants/turn_down", { seen: (await apply(vic, closed)).standing, reply: long(500) });

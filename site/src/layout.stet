@@ -60,7 +60,7 @@ pub view Shell(children: view()) in Layout {
           <NavLink href="/people" section="people" icon={icons.users} label="People"/>
         }
       </nav>
-      <div class="row">
+      <div class="row account">
         <a href="/account" class="account-link" aria-label="Your account">
           <Avatar name={@me.name}/>
           <span class="wide-only">{@me.name}</span>

@@ -55,6 +55,7 @@ pub view ParticipantTable(answered: List<Applicant>) {
     view cell(line, field) {
       applicant = answered.first_where(it => id_of(it) == line.id) else return
       match field {
+        "name" | "email" => <span class="typed">"{@table.cell_text(line, field)}"</span>
         "session" => if applicant.booked is some(slot) {
           <span class="when">{wording.slot(slot)}</span>
         }

@@ -63,7 +63,9 @@ view PeopleScreen() at "/people" in Shell {
   </header>
   <DataTable table={@table} label="People">
     view cell(line, field) {
-      if field != "actions" {
+      if field is "name" | "email" {
+        <span class="typed">"{@table.cell_text(line, field)}"</span>
+      } else if field != "actions" {
         "{@table.cell_text(line, field)}"
       } else if @everyone.first_where(it => it.id == line.id) is some(person)
           and person.may_change {

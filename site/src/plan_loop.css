@@ -3,8 +3,8 @@
 
 h2 { display: flex; align-items: center; gap: 0.5rem; color: var(--destructive) }
 ol { position: relative; display: grid; gap: 1.1rem; margin: 0; padding: 0; padding-inline-start: 1.6rem; list-style: none }
-li { position: relative; display: flex; align-items: center; gap: 0.5rem; margin: 0; padding: 0.55rem 0.9rem; border-radius: var(--radius); background: var(--card) }
-li > div { flex: 1 }
+li { position: relative; display: flex; flex-wrap: wrap; align-items: center; gap: 0.5rem; margin: 0; padding: 0.55rem 0.9rem; border-radius: var(--radius); background: var(--card) }
+li > div { flex: 1 1 8rem }
 a { color: inherit; font-weight: 600; text-decoration: none }
 small { display: block; color: var(--muted-foreground) }
 

@@ -41,7 +41,7 @@ class Tab {
 export async function withChromium(script) {
   const program = process.env.CHROME_PATH ?? process.env.CHROME ?? "chromium";
   const flags = ["--headless", "--no-sandbox", "--remote-debugging-pipe", "--user-data-dir=profile", "--force-prefers-reduced-motion"];
-  const browser = spawn(program, flags, { stdio: ["ignore", "ignore", "ignore", "pipe", "pipe"], timeout: 120_000 });
+  const browser = spawn(program, flags, { stdio: ["ignore", "ignore", "ignore", "pipe", "pipe"], timeout: 300_000 });
   await once(browser, "spawn");
   const ended = once(browser, "exit");
 

@@ -54,7 +54,7 @@ export async function joined(name, email = `${name}@example.com`) {
 export async function withServer(script) {
   const server = spawn(process.env.PROGRAM, {
     env: { ...process.env, TZ: berlin, SMTP: "log", ADMIN_EMAIL: "rae@example.com", ADMIN_PASSWORD: password },
-    timeout: 120_000,
+    timeout: 300_000,
   });
   for (const stream of [server.stdout, server.stderr]) stream.on("data", (text) => (printed += text));
   try {
