@@ -1,4 +1,5 @@
 // The box in which a researcher searches for the studies that would spoil theirs.
+import random
 import test_tabs { BrowserTab, css }
 import server/scenarios { TestClient }
 import ./applicants { Cast }
@@ -62,5 +63,53 @@ test "nor is an edit saved, whether or not the words match a study" {
     tab.type(box, "")
     tab.click("Save")
     expect saved_by(rae)[0].pay == 25.00 and saved_by(rae)[0].spoilers == [rooms]
+  })
+}
+
+// ## Drawn steps
+
+const searches = ["", "  ", "Maze", " ro", "Maze (sam)", "zzz", ","]
+
+fn take_a_step(tab: BrowserTab, edit rng: random.Rng) {
+  match rng.below(8) {
+    0 | 1 => tab.type(box, searches[rng.below(searches.size)])
+    2 => tab.paste(box, searches[1 + rng.below(searches.size - 1)])
+    3 => tab.press_in(box, ["escape", "backspace", "tab"][rng.below(3)])
+    4 => tab.reload()
+    5 if tab.count(css(".chip-remove")) == 1 => tab.click(css(".chip-remove"))
+    else => {
+      tab.press_in(box, "down")
+      if tab.count(css("[role=option]")) > 0 { tab.click(css("[role=option]:first-of-type")) }
+    }
+  }
+}
+
+test "whatever is done in the box, a study is saved just as the form shows it, or else is stopped" {
+  set_time_limit(120s)
+  (is_new, seed) = (each(true, false), each(0..4))
+  play(() => {
+    Cast { rae, sam, doors, .. } = Cast()
+    _ = post_study(sam, "Maze")
+    var rng = random.new(u64(seed))
+    for round in 0..4 {
+      tab = rae.open_tab(if is_new { "/lab/new" } else { "/lab/{doors}/edit" }, browser: "{round}")
+      for _ in 0..=rng.below(4) { take_a_step(tab, edit rng) }
+      for (field, text) in hands() + [("Title", "Round {round}")] { tab.type(field, text) }
+      (left, shown, before) = (tab.value(box), tab.texts(css(".spoilers .chip")), saved_by(rae))
+      if rng.below(2) == 0 { tab.press_in(box, "enter") } else { tab.click(css("footer .primary")) }
+      if left.is_blank() {
+        [saved] =
+          saved_by(rae).filter(it => it.title == "Round {round}") else panic("it isn't saved")
+        choices = rae.send(Server.studies.spoiler_choices())
+        named = saved.spoilers.filter_map(id => choices.first_where(it => it.id == id))
+        expect named.map(it => "{it.title} ({it.researcher}) ×") == shown
+      } else {
+        expect saved_by(rae) == before and beside_the_box(tab) == [message]
+        expect tab.value(box) == left and tab.texts(css(".spoilers .chip")) == shown
+        expect tab.value("Title") == "Round {round}"
+      }
+
+      tab.close()
+    }
   })
 }
