@@ -44,6 +44,7 @@ None.
 
 ## Other rules
 - Spoiling isn't passed on. If A spoils B and B spoils C, then A doesn't spoil C unless C names it.
+- While the box for a study's spoilers holds anything but spaces, "Post study" and Save save nothing, keep all that was entered, and say beside it "Pick a study from the list, or clear this box." Even a study's whole name has to be picked.
 - A researcher may name a spoiler after people are booked. The edit is saved and no booking is canceled, and the volunteer and the researchers are shown that it clashes.
 - A study can't be made longer while anyone is waiting for it, or is booked for, came to or missed a session that wouldn't yet have ended at the new length. A missed one counts even if they've applied again since. The refusal says why, and none of that edit is saved. It can always be shortened.
 - A researcher learns which of an applicant's offered dates can't be booked, and whether a booking has come to clash, but is never told the other study or its date. They may be able to work it out, and I'm told so wherever I can apply.

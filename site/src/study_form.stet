@@ -115,6 +115,7 @@ view SpoilerPicker(edit spoilers: Draft<List<Text>>, choices: [Choice]) {
       id="spoilers"
       placeholder="Search"
       form-part={edit @spoilers}
+      form-problem={if not @typed.is_blank() { "Pick a study from the list, or clear this box." }}
       chosen={@chosen}
       options={@options.filter(option => text_search.contains(option.label, @typed))}
       on.search={@typed = value}
