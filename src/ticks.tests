@@ -1,12 +1,14 @@
 // The boxes on a study's page, as its dates lose them and get them back.
 import calls { Edit }
+import random
 import test_tabs { BrowserTab, css }
 import server/scenarios { TestClient, wait }
 import ./account { joined }
 import ./applicants { Cast, accepting, book }
-import ./applications { application_to, applying, withdraw_from }
+import ./applications { application_to, applying, applying_now, withdraw_from }
 import ./main { play }
 import ./sessions { add_session }
+import ./studies
 
 with scenarios, test_tabs
 
@@ -76,5 +78,122 @@ test "a tick comes back too, and so does a box after Tick all that suit me and a
     expect boxes(tab) == "xx-"
     tab.click("Apply")
     expect offered_days(vic, doors) == [2, 9]
+  })
+}
+
+test "a box that I've set by hand lasts through a reload, and then through filling up" {
+  play(() => {
+    (Cast { rae, vic, doors, .. }, wen) = (Cast(), joined("wen"))
+    dates = days.map(day => add_session(rae, doors, day))
+    vic.send(applying(doors, dates[..2]))
+    tab = vic.open_tab("/studies/{doors}")
+    for at in [1, 2] { tab.click(labels[at]) }
+    tab.type(css("textarea"), "Mornings are best.")
+    tab.reload()
+    expect boxes(tab) == "x-x" and tab.value(css("textarea")) == "Mornings are best."
+    book(rae, wen, doors, dates[1])
+    expect boxes(tab) == "x.x"
+    withdraw_from(wen, doors)
+    expect boxes(tab) == "x-x"
+  })
+}
+
+// ## Drawn steps
+
+// What Vic's page should show, going by what has happened.
+data Model {
+  // How Vic has left each box. One that's none shows whether its date is offered.
+  left: List<Bool?> = [none, none, none],
+  offered: List<Int> = [],
+  // Wen is booked for one date at most.
+  full: Int? = none,
+  has_clash: Bool = false,
+  is_closed: Bool = false,
+  is_booked: Bool = false,
+}
+
+fn Model.has_box(self, at: Int) -> Bool {
+  not (@is_closed or @is_booked or @full == at or (@has_clash and at == 2))
+}
+
+fn Model.is_ticked(self, at: Int) -> Bool { @left[at] else @offered.has(at) }
+
+// A save says nothing about a date that has no box.
+fn Model.save(edit self, offered: List<Int>) {
+  @offered = offered
+  for at in 0..3 {
+    if @has_box(at) { @left[at] = none }
+  }
+}
+
+fn Model.boxes(self) -> Text {
+  marks =
+    [0, 1, 2].map(at => if not @has_box(at) { "." } else if @is_ticked(at) { "x" } else { "-" })
+  marks.join("")
+}
+
+test "whatever takes a box away, it comes back as I left it, and only ticked dates are sent" {
+  set_time_limit(120s)
+  seed = each(0..6)
+  play(() => {
+    (Cast { rae, sam, vic, doors, rooms }, wen) = (Cast(), joined("wen"))
+    (dates, tenth) = (days.map(day => add_session(rae, doors, day)), add_session(sam, rooms, 10))
+    tab = vic.open_tab("/studies/{doors}")
+    var rng = random.new(u64(seed)), model = Model {}
+    for _ in 0..40 {
+      at = rng.below(3)
+      to_send = [0, 1, 2].filter(it => model.has_box(it) and model.is_ticked(it))
+      match rng.below(13) {
+        _ if model.is_closed => {
+          rae.send(Server.studies.reopen(doors))
+          model.is_closed = false
+        }
+        _ if model.is_booked => {
+          withdraw_from(vic, doors)
+          model = Model { ..model, is_booked: false, offered: [] }
+        }
+        0..=3 if model.has_box(at) => {
+          tab.click(labels[at])
+          model.left[at] = not model.is_ticked(at)
+        }
+        4 => {
+          tab.click("Tick all that suit me")
+          model.left = [0, 1, 2].map(it => some(model.has_box(it)))
+        }
+        5 | 6 if model.full is none => {
+          book(rae, wen, doors, dates[at])
+          model.full = at
+        }
+        5 | 6 => {
+          withdraw_from(wen, doors)
+          model.full = none
+        }
+        7 => {
+          if model.has_clash { withdraw_from(vic, rooms) } else { book(sam, vic, rooms, tenth) }
+          model.has_clash = not model.has_clash
+        }
+        8 => {
+          rae.send(Server.studies.close(doors))
+          model.is_closed = true
+        }
+        9 if model.offered.has(at) and model.has_box(at) => {
+          rae.send(accepting(vic, doors, dates[at]))
+          model.is_booked = true
+        }
+        // Vic saves one date from another tab.
+        10 if model.has_box(at) => {
+          vic.send(applying_now(vic, doors, [dates[at]]))
+          model.save([at])
+        }
+        11 | 12 if not to_send.is_empty() => {
+          tab.click(css("form .primary"))
+          expect offered_days(vic, doors) == to_send.map(it => days[it])
+          model.save(to_send)
+        }
+        else => continue
+      }
+
+      expect boxes(tab) == model.boxes()
+    }
   })
 }
