@@ -33,6 +33,7 @@ None.
 
 **Bookings**
 - Every rule about being accepted for a date also holds for being moved to it, here and under Order.
+- I never offer a date that I left unticked.
 - I'm only accepted for a date that I offered, that hasn't begun and that isn't canceled.
 - No session has more people than places.
 - I'm never accepted for two sessions at the same time, and I take part in a study at most once.
@@ -55,6 +56,7 @@ None.
 - I'm owed the pay that was shown when I applied. While I'm waiting, saving my dates keeps my place among the applicants, and gives me the higher of my pay and the one now shown. I see my pay on the study's page, and its researcher sees it where they accept me.
 - Apply, "Save my dates" and Withdraw are refused if my application has changed since the page showed it, and so are Move and Unbook. A move is a change, even if I've since been moved back.
 - A date that's full, or that clashes with one of my bookings, can't be offered. One that would only cost me a study in my plan, or the dates that I've offered to it, can, after a warning.
+- A date that's full or clashes has no box and isn't sent. While the page is open, a box that goes comes back as I left it, by hand or by "Tick all that suit me", even if the study was closed meanwhile. A box that I haven't set shows whether I've offered its date, and so does each one that's there when I apply or save my dates, from any tab.
 - "This would leave no date for" names, once each, the other studies that have a suggested or offered date in my plan and would have none in the plan that I'd see once accepted. It also names any unbooked study in my plan whose every open date clashes with this one or is too close to it, or that has no open date and is spoiled by this study. Only its dates that suit me count. A date that doesn't suit me still gets its own warnings.
 - "This would rule out every date that you offered for" names each other study where my application is waiting and could be accepted for some offered date now, but for none once I was accepted for this one. My times play no part in that. A study that the first warning names isn't named in this one, even where the two come from different dates of one study.
 - A warning shows beside the date on the study's page, in the question before I apply there, and in My plan for the suggested date and those that I've offered. There it says "A date that you offered" if one of those would do the harm, and otherwise "That date".
@@ -89,6 +91,6 @@ None.
 - I add and remove entries one at a time, up to 50 in all. They may overlap or repeat, and days away that have passed count until I remove them.
 - Entries go by what the lab's clock shows at each moment of a session, even if the clocks change during it. A rest is time that really passes.
 - A date that doesn't suit me says "You're busy then.", or else names a session that it's too close to. I can still offer it, after a question that gives that reason. Where I tick dates, a real clash shows instead, and still bars it.
-- "Tick all that suit me" leaves just those dates ticked that can be offered, suit me and have no warning. It sends nothing.
+- "Tick all that suit me" leaves just those dates ticked that can be offered, suit me and have no warning, so one that has no box just then comes back unticked. It sends nothing.
 - Each offered date or booking that's still to come and doesn't suit me shows its reason on its study's page, in My plan and in My sessions, even if it's also full or is on a loop. In My plan, such an offer gives its date, with a link to change my dates.
 - An offered date that really clashes shows only that, wherever it's listed, and My plan doesn't say that it doesn't suit me. A booking that clashes shows both.

@@ -85,8 +85,9 @@ test "a box that I've set by hand lasts through a reload, and then through filli
   play(() => {
     (Cast { rae, vic, doors, .. }, wen) = (Cast(), joined("wen"))
     dates = days.map(day => add_session(rae, doors, day))
-    vic.send(applying(doors, dates[..2]))
     tab = vic.open_tab("/studies/{doors}")
+    for target in ["Tick all that suit me", labels[2], "Apply"] { tab.click(target) }
+    expect boxes(tab) == "xx-"
     for at in [1, 2] { tab.click(labels[at]) }
     tab.type(css("textarea"), "Mornings are best.")
     tab.reload()

@@ -7,21 +7,34 @@ import ../../src/state { Offer }
 import ../../src/warnings { Loss }
 import ./wording
 
-pub view ApplyForm(study: StudyPage) {
+// How the volunteer has left each date's box, by its id. Any other box shows whether its date is
+// offered.
+pub type Ticks = Map<Text, Bool>
+
+// A save settles the boxes that are there, and says nothing of a date that has none.
+pub fn forget_saved(edit ticks: Ticks, dates: [StudyDate]) {
+  for choice in dates {
+    if is_available(choice.date) { _ = ticks.swap_remove(choice.date.slot.id) }
+  }
+}
+
+pub view ApplyForm(study: StudyPage, edit ticks: Ticks) {
   live decision = calls.deciding_on(study.terms)
   live is_waiting = study.application?.standing.status == :waiting
   live offered = if @is_waiting { study.application?.offered else [] } else { [] }
 
-  // The boxes aren't tied to a var, since their ticks would then be lost by a reload. So each press
-  // of "Tick all that suit me" draws them afresh, with these ticked.
-  var suiting: List<Text>? = none
+  // A reload doesn't put back a form's fields once a handler has changed `ticks`. So only tasks
+  // change that, here and in DateChoice.
   var presses = 0
 
-  fn tick_all_that_suit() {
-    @suiting = study.dates
-      .filter(choice => is_available(choice.date) and is_trouble_free(choice))
-      .map(choice => choice.date.slot.id)
-    @presses += 1
+  task tick_all_that_suit {
+    run while @presses > 0
+    restart on @presses
+
+    @ticks = Map.of(
+      study.dates,
+      choice => (choice.date.slot.id, is_available(choice.date) and is_trouble_free(choice)),
+    )
   }
 
   action apply(offer: Offer) {
@@ -36,18 +49,19 @@ pub view ApplyForm(study: StudyPage) {
   }
 
   <form on.submit={apply(form)}>
-    <fieldset name="session_ids" aria-label="Dates that you can make" key={@presses}>
+    <fieldset name="session_ids" aria-label="Dates that you can make">
       for choice in study.dates key choice.date.slot.id {
         id = choice.date.slot.id
         <DateChoice
           choice={choice}
-          starts_ticked={@suiting?.has(id) else @offered.any(it => it.slot.id == id)}
+          is_ticked={@ticks.get(id) else @offered.any(it => it.slot.id == id)}
           is_locked={study.listing.is_mine}
+          on.tick={@ticks[id] = value}
         />
       }
     </fieldset>
     if not study.listing.is_mine and study.dates.any(choice => is_available(choice.date)) {
-      <button type="button" class="small" on.click={tick_all_that_suit()}>
+      <button type="button" class="small" on.click={@presses += 1}>
         "Tick all that suit me"
       </button>
       <label>
@@ -114,9 +128,16 @@ fn titles_of(studies: [Link]) -> List<Text> { studies.map(study => study.title) 
 fn is_available(date: OpenDate) -> Bool { date.places_left > 0 and date.conflict is none }
 
 // A date that can't be had has no box, so that a tick from earlier isn't sent.
-view DateChoice(choice: StudyDate, starts_ticked: Bool, is_locked: Bool) {
+view DateChoice(choice: StudyDate, is_ticked: Bool, is_locked: Bool, on.tick: Bool) {
   live date = choice.date
   live when = wording.slot(@date.slot)
+  var clicked: Bool? = none
+
+  task pass_on {
+    restart on @clicked
+
+    if @clicked.take() is some(is_on) { on.tick(is_on) }
+  }
 
   <label class="date" class.unavailable={not is_available(@date)}>
     if is_available(@date) and not is_locked {
@@ -124,7 +145,8 @@ view DateChoice(choice: StudyDate, starts_ticked: Bool, is_locked: Bool) {
         type="checkbox"
         name="session_ids"
         value={@date.slot.id}
-        checked={starts_ticked}
+        checked={@clicked else is_ticked}
+        on.change={@clicked = checked}
         aria-label={@when}
       />
     }
