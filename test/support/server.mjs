@@ -8,6 +8,9 @@ const password = "a-long-password";
 const berlin = "CET-1CEST,M3.5.0,M10.5.0/3";
 let printed = "";
 
+// `joined` finds its code in what the server prints. A script that has a relay adds each mail here.
+export const print = (text) => (printed += text);
+
 export const inDays = (days) => new Date(Date.now() + days * 86_400_000).toISOString().slice(0, 10);
 
 export async function eventually(attempt) {
@@ -51,12 +54,12 @@ export async function joined(name, email = `${name}@example.com`) {
 }
 
 // `script` is given the first admin, who is signed in.
-export async function withServer(script) {
+export async function withServer(script, settings = {}) {
   const server = spawn(process.env.PROGRAM, {
-    env: { ...process.env, TZ: berlin, SMTP: "log", ADMIN_EMAIL: "rae@example.com", ADMIN_PASSWORD: password },
+    env: { ...process.env, TZ: berlin, SMTP: "log", ADMIN_EMAIL: "rae@example.com", ADMIN_PASSWORD: password, ...settings },
     timeout: 300_000,
   });
-  for (const stream of [server.stdout, server.stderr]) stream.on("data", (text) => (printed += text));
+  for (const stream of [server.stdout, server.stderr]) stream.on("data", print);
   try {
     await eventually(() => fetch(`${process.env.URL}/healthz`).then((reply) => reply.ok, () => false));
     const rae = new Client();
