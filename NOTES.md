@@ -41,6 +41,7 @@ None.
 - A move happens whole or not at all. It never leaves me with two places in a study, or none.
 - A move never changes my pay.
 - Only the study's researcher moves my booking, and not even an admin can do it for them.
+- I never get a mail about a study after a newer one about it.
 - Changing my times never changes an application or a booking, or which dates a researcher can accept.
 
 ## Other rules
@@ -70,7 +71,7 @@ None.
 - A shortlist holds 30 studies.
 - A closed study leaves the board and takes no new applications. Those that are waiting can still be accepted, and it still spoils others.
 - A date can be up to two years ahead, and repeat weekly up to 12 times. A study can't have two sessions that start together. A date shows its year unless that's this year.
-- A volunteer is mailed when they're accepted, moved, declined or canceled. A mail that hasn't gone out yet is dropped if they withdraw, apply again or get a newer answer. Nobody is mailed about an edit to a study, such as a new room.
+- A volunteer is mailed when they're accepted, moved, declined or canceled. A mail that hasn't gone out yet is dropped if they withdraw, apply again or get a newer answer. One that the relay has already started on may still go out, and a newer one to them about that study waits for it. A slow mail holds up no screen and no other mail. Nobody is mailed about an edit to a study, such as a new room.
 - If an admin closes someone else's study, even one that was closed already, its researcher sees "Closed by an admin". Any admin can reopen it, from Closed studies, which People links to. An admin who closes their own study does so as its researcher.
 - Disabling someone, or making them a volunteer, closes their open studies in the same way, and they can no longer see or answer their applicants. Bookings and waiting applications stay. Their studies that were already closed count as closed by them, as do all that were closed before the board recorded who did it.
 - A study that an admin closed can't be reopened unless its researcher is an enabled researcher or admin. Enabling them doesn't reopen it.

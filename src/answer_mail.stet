@@ -84,10 +84,15 @@ fn when_it_is(session: Session) -> Text {
   "on {session.day} at {session.time.hour.zero_pad(2)}:{session.time.minute.zero_pad(2)}"
 }
 
+// A letter that's under way can't be called back, so a newer one with the same owner waits for it.
+// With the usual eight at a time, a few slow letters would hold up everyone's. This is more than
+// a canceled session sends.
+const sending: jobs.Options = jobs.Options { max_concurrent_per_owner: 1, max_concurrent: 128 }
+
 // Sends the letters until the server stops. account_mail logs what's wrong with the settings.
 pub fn send_letters() {
   (mailer, site_url) = (mail_settings.mailer(), mail_settings.site_url()) catch _ { return }
-  Letters {}.run_calls(database, :one_peer, job => send(mailer, site_url, job))
+  Letters {}.run_calls(database, :one_peer, job => send(mailer, site_url, job), options: sending)
 }
 
 fn send(mailer: Mailer, site_url: Href, job: jobs.Job<Letter>) {

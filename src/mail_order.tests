@@ -98,7 +98,7 @@ test "however slow the relay is, my mails about a study come in order, and end w
   })
 }
 
-test "slow mails don't hold up anyone else's, however many there are and however long they take" {
+test "even 20 slow mails hold up nobody else's, however long they take" {
   (count, since_then) = (each(1, 20), each(1s, 5m, 11m))
   play(() => {
     (Cast { rae, vic, doors, .. }, wen) = (Cast(), joined("wen"))
