@@ -1,9 +1,11 @@
 // Plans of a few studies, which a long rest leaves few ways to do.
+import random
 import time
 import server/backend { fake_user }
 import ./board
-import ./drawn { add_session, session_at, takes, today, utc }
+import ./drawn { add_session, applies, ids, session_at, takes, today, utc }
 import ./plan { Step }
+import ./planning/clash { Visit }
 import ./rows/session { Session }
 import ./rows/study { Details, Study }
 import ./rows/times { Times }
@@ -113,4 +115,108 @@ test "five studies that can all be done each get a date, though none spoils anot
     Posted { id: "Drift", minutes: 30, days: [2, 3, 4], hour: 13 },
     Posted { id: "Reach", minutes: 120, days: [3, 4], hour: 10, count: 4 },
   ]))
+}
+
+// ## Drawn plans, against a model that tries every choice of dates
+
+// Vic has four to six studies to book, with up to 24 dates each on three days, and has offered
+// some. They may also be booked for two more, so that the plan has over six in all.
+fn drawn_board(edit rng: random.Rng) -> State {
+  var wanted = copy ids[..4 + rng.below(3)].list(), studies = List<Posted>()
+  for n, id in wanted {
+    studies.push(Posted {
+      id,
+      minutes: [30, 60, 120][rng.below(3)],
+      spoilers: if rng.below(4) == 0 and wanted.get(n + 1 + rng.below(2)) is some(it) {
+        [it]
+      } else {
+        []
+      },
+      days: [
+        [2, 3, 4].list(),
+        [2, 3, 4].list(),
+        [2, 3].list(),
+        [2, 4].list(),
+        [3, 4].list(),
+      ][rng.below(5)],
+      hour: 9 + rng.below(7),
+      count: 1 + rng.below(8),
+      apart: [30, 60][rng.below(2)],
+    })
+  }
+
+  studies.push(Posted { id: "early", minutes: 30, days: [2], hour: 6 })
+  studies.push(Posted { id: "late", minutes: 30, days: [4], hour: 22 })
+  rng.shuffle(edit studies)
+  var db = board_of(studies)
+  for it in studies {
+    var dates = db.open_visits(it.id, today()).keys()
+    rng.shuffle(edit dates)
+    dates.truncate(1 + rng.below(12))
+    if not wanted.has(it.id) {
+      expect takes(edit db, it.id, dates[0])
+    } else if rng.below(3) == 0 {
+      expect applies(edit db, "vic", it.id, dates)
+    }
+  }
+
+  db
+}
+
+fn can_do_both(one: Visit, other: Visit) -> Bool {
+  (one.ends + 240m <= other.starts or other.ends + 240m <= one.starts)
+    and (one.day < other.day or not one.spoilers.has(other.study_id))
+    and (other.day < one.day or not other.spoilers.has(one.study_id))
+}
+
+// The other studies' dates that are left once Vic takes this one.
+fn left_by(taken: Visit, dates: [List<Visit>]) -> List<List<Visit>> {
+  dates.filter(all => not all.has(taken)).map(all => all.filter(it => can_do_both(it, taken)))
+}
+
+// Each list has one study's dates.
+fn has_a_way(dates: [List<Visit>]) -> Bool {
+  fewest = dates.min_by(all => all.size) else return true
+  fewest.any(date => has_a_way(left_by(date, dates)))
+}
+
+fn suiting_dates(db: State, id: Str) -> List<Visit> {
+  booked = db.own_visits(fake_user("vic"))
+  db.open_visits(id, today()).values().filter(it => booked.all(other => can_do_both(it, other)))
+}
+
+fn expect_exact_warnings(db: State, id: Str, dates: [List<Visit>]) {
+  (visits, others) = (db.open_visits(id, today()), dates.filter(all => all[0].study_id != id))
+  for choice in board.study(fake_user("vic"), db, today(), utc(), id).dates {
+    expect choice.rules_out.is_empty() == has_a_way(left_by(visits[choice.date.slot.id], others))
+  }
+}
+
+// A study only leaves its offered dates if there's no way with those, and the others' that are
+// kept.
+fn expect_offers_kept(db: State, steps: [Step]) {
+  for step in steps {
+    if step.timing is :offered(_) or step.entry.application is none { continue }
+    expect not has_a_way(steps.map(it => {
+      all = suiting_dates(db, it.entry.id)
+      if it != step and it.timing is not :offered(_) { return all }
+      offered = it.entry.application?.offered.map(date => date.slot.day.at(date.slot.time)) else []
+      all.filter(date => offered.has(date.starts))
+    }))
+  }
+}
+
+test "up to six studies each get a date if they can, and a warning says just when they no longer could" (
+  seed: u64,
+) {
+  var rng = random.new(seed)
+  for _ in 0..5 {
+    db = drawn_board(edit rng)
+    steps = steps_of(db).filter(step => step.timing is not :booked(_))
+    dates = steps.map(step => suiting_dates(db, step.entry.id))
+    if not has_a_way(dates) { continue }
+    expect_a_full_plan(db)
+    expect_offers_kept(db, steps)
+    for step in steps { expect_exact_warnings(db, step.entry.id, dates) }
+  }
 }
