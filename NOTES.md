@@ -22,12 +22,14 @@ None.
 - I'm never accepted for a study on or before the day of one that it spoils, or on or after the day of one that spoils it, whichever was arranged first.
 - My plan never puts a study before one that it spoils. If a loop makes that impossible, it shows me the loop.
 - I could be accepted for all the dates that my plan suggests, together. A study in its order only goes without a date if none that suits me would fit with those and my bookings, and leave me my rest.
+- With up to six studies to book, of up to 24 open dates each, my plan has a date for every one if they can all be done at times that suit me.
 - Bookings aside, my plan never gives me a date that I'm busy for, or that's too close to a booking or another of its dates.
 - A session that has begun never leaves my record, whatever I do. I can't withdraw from it, it can't be canceled, and only its researcher says whether I came.
 - A study is never deleted, and a session never moves to another time.
 
 **Warnings**
 - If another study has a date in my plan, and would have none once I was accepted for this date, I'm warned of that study before I apply.
+- Where my plan has a date for each of up to six studies to book, one of their dates has the warning "This would leave no date for" just when taking it would leave no way to do them all.
 - My warnings are mine alone. Nothing that anyone else sees or is refused depends on them or on my shortlist.
 - With 30 studies in my plan, 24 dates offered to each, 50 entries and a rest, every screen opens within a second.
 
@@ -65,9 +67,9 @@ None.
 - Its researcher can correct a missed session to "came" after I've applied again. That cancels my later application, if it's waiting or booked for a session that hasn't begun, and I'm mailed. The later one stays in both lists. The correction is refused while another of my sessions of that study has begun and isn't marked as missed.
 - A study's researcher sees an applicant's name, email address and note, even after they withdraw.
 - A plan has my shortlist, my waiting applications and my bookings. It suggests the earliest dates that fit, and keeps to those that I've offered to each study, unless another date for that one would fit in more studies. If none that I've offered to a study fits, it suggests another that does.
-- The plan moves a study to a later date if that makes room for another. On a very crowded plan, its search for room can give up.
+- The plan moves a study to a later date if that makes room for another. Its search for room can only give up if over six unbooked studies have dates that suit me.
 - My plan and its chart use only dates that suit me, as if the others weren't there, even ones that I've offered. If I'm busy for all of a study's open dates, it keeps its place in the order and says so, unless they're all offers that really clash, when it names the bookings that they clash with. Otherwise "None of its dates fits with" names the studies that clash with, or are too close to, a date that I'm not busy for.
-- The studies on a loop get no place in the order, and no suggested date, until I drop one.
+- The studies on a loop get no place in the order, and no suggested date, until I drop one. That holds even if the rest of the loop is booked, and a date would fit between those bookings.
 - A shortlist holds 30 studies.
 - A closed study leaves the board and takes no new applications. Those that are waiting can still be accepted, and it still spoils others.
 - A date can be up to two years ahead, and repeat weekly up to 12 times. A study can't have two sessions that start together. A date shows its year unless that's this year.

@@ -56,7 +56,7 @@ Two sessions *clash* if they overlap, or if one is on or before the day of a stu
 - The order never has a study before one that it spoils.
 - A booking in the order is shown at its saved day and time. Any other date is a session of that study that's still to come and has a place, and it clashes with neither a booking nor another of the plan's dates.
 - Bookings aside, it has no date that the volunteer is busy for, or that's too close to a session that they're booked for or have done, or to another of its dates. They count as busy just when the lab's clock is in one of their entries at some moment of the session, even if the clocks change during it.
-- A study in the order is never left without a date if it has one that the volunteer could get, that suits them, and that fits with the plan's other dates and their rest. It isn't proved that the plan changes those other dates to make room, and now and then it misses a way to, even with four studies (REVIEWS.md).
+- A study in the order is never left without a date if it has one that the volunteer could get, that suits them, and that fits with the plan's other dates and their rest. That the plan changes those other dates to make room is only tested.
 
 **Privacy** (src/privacy.stet and src/access.stet):
 - My shortlist and my times make no difference to what any of today's screens is sent for anyone else. Warnings aren't saved, so that covers mine too. This says nothing of how long a reply takes.
@@ -73,7 +73,8 @@ Two sessions *clash* if they overlap, or if one is on or before the day of a stu
 - The warnings. On drawn boards, each date's warnings are compared with what happens when that date is really applied for and accepted. Half of the boards have a past, in which sessions have begun, been missed or been canceled, and spoilers have been named after a booking. Others give the volunteer busy hours, days away and a rest.
 - That the reason shown for a date or a booking is the right one, that a date which clashes shows only that, and that the chart has just the dates that suit. These are compared with a model on drawn boards.
 - That an entry is saved as it was sent, that Remove takes just that one, and that invalid times and a 51st entry are refused with a reason.
-- That the plan's dates are the earliest, keep to those that were offered, and leave out no study that other dates would make room for. On drawn boards of six studies, they're compared with every way of really booking them. The search for room gives up after 100 moves, and so misses a way on a few in 100 boards where 30 studies share 40 slots.
+- That the plan's dates are the earliest, keep to those that were offered, and leave out no study that other dates would make room for. On drawn boards of six studies, they're compared with every way of really booking them.
+- That a plan with up to six studies to book has a date for each if they can all be done, and that a date is then warned of just when it would leave no way to. Drawn plans with up to 24 dates a study are compared with a model that tries every choice of dates.
 - That every link of a loop is shown, whether a date is marked as applied for, that a closed study keeps to its offered dates, and the reasons that a plan gives.
 - That a correction to "came" and a longer study are refused only when they have to be. Drawn histories of one study check both after every step, and that both lists keep each session that has begun.
 - That an admin's closing is saved as one, and their list of those studies. Drawn steps by an admin and a researcher are compared with a model.
@@ -84,13 +85,14 @@ Two sessions *clash* if they overlap, or if one is on or before the day of a stu
 
 ## Limits
 - A researcher can work out which studies an applicant or a past participant is booked for or has done, by naming one spoiler at a time and seeing what clashes. The application form warns of this.
+- The plan's search misses no way to make room while up to six unbooked studies have dates that suit, however many dates they have. With seven or more it gives up after 100 moves, and so misses a way on a few in 100 boards where 30 studies share 40 slots.
 - Plans have no cap. With 30 studies, My plan takes about a second at 120 offered dates each, and 15 at 480. Anyone who joins can ask for that.
 - Dates aren't warned of in combination, as the next section says.
 - The ticks that "Tick all that suit me" makes don't last through a reload.
 
 ## Where the warnings can be wrong
 A warning says what the plan would show after one acceptance, on the board as it is now.
-- On a very crowded plan, the planner can give up its search for room. A warning can then name a study that could still be fitted in. And a study that the plan has missed a date for is only named if the date rules it out by itself.
+- With over six studies to book, the planner can give up its search for room. A warning can then name a study that could still be fitted in. And a study that the plan has missed a date for is only named if the date rules it out by itself.
 - Each date is judged alone. Two dates for different studies may each have no warning, and together cost a third. The warning appears once one of them is accepted.
 - The plan counts on the volunteer changing their offered dates where that helps. So if a date only leaves those unusable by way of a third study, and other dates would do, there's no warning.
 - Studies on a loop have no dates in the plan, so they too are only named if a date rules them out by itself, and their own dates are only warned of on their pages. A date that would close a loop names all those on it that have a date now, though dropping one might save the rest.

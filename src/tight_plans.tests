@@ -120,9 +120,10 @@ test "five studies that can all be done each get a date, though none spoils anot
 // ## Drawn plans, against a model that tries every choice of dates
 
 // Vic has four to six studies to book, with up to 24 dates each on three days, and has offered
-// some. They may also be booked for two more, so that the plan has over six in all.
+// some. They're also booked for two more, so the plan can have over six in all.
 fn drawn_board(edit rng: random.Rng) -> State {
-  var wanted = copy ids[..4 + rng.below(3)].list(), studies = List<Posted>()
+  wanted = ids[..4 + rng.below(3)]
+  var studies = List<Posted>()
   for n, id in wanted {
     studies.push(Posted {
       id,
@@ -149,15 +150,15 @@ fn drawn_board(edit rng: random.Rng) -> State {
   studies.push(Posted { id: "late", minutes: 30, days: [4], hour: 22 })
   rng.shuffle(edit studies)
   var db = board_of(studies)
-  for it in studies {
-    var dates = db.open_visits(it.id, today()).keys()
+  for id in wanted {
+    var dates = db.open_visits(id, today()).keys()
     rng.shuffle(edit dates)
     dates.truncate(1 + rng.below(12))
-    if not wanted.has(it.id) {
-      expect takes(edit db, it.id, dates[0])
-    } else if rng.below(3) == 0 {
-      expect applies(edit db, "vic", it.id, dates)
-    }
+    if rng.below(3) == 0 { expect applies(edit db, "vic", id, dates) }
+  }
+
+  for id in ["early", "late"] {
+    expect takes(edit db, id, db.open_visits(id, today()).keys()[0])
   }
 
   db
@@ -188,6 +189,7 @@ fn suiting_dates(db: State, id: Str) -> List<Visit> {
 fn expect_exact_warnings(db: State, id: Str, dates: [List<Visit>]) {
   (visits, others) = (db.open_visits(id, today()), dates.filter(all => all[0].study_id != id))
   for choice in board.study(fake_user("vic"), db, today(), utc(), id).dates {
+    if choice.date.conflict is not none { continue }
     expect choice.rules_out.is_empty() == has_a_way(left_by(visits[choice.date.slot.id], others))
   }
 }
@@ -210,7 +212,7 @@ test "up to six studies each get a date if they can, and a warning says just whe
   seed: u64,
 ) {
   var rng = random.new(seed)
-  for _ in 0..5 {
+  for _ in 0..20 {
     db = drawn_board(edit rng)
     steps = steps_of(db).filter(step => step.timing is not :booked(_))
     dates = steps.map(step => suiting_dates(db, step.entry.id))
@@ -219,4 +221,15 @@ test "up to six studies each get a date if they can, and a warning says just whe
     expect_offers_kept(db, steps)
     for step in steps { expect_exact_warnings(db, step.entry.id, dates) }
   }
+}
+
+// If these stopped being tight, the test above would still pass.
+test "the drawn plans of six studies can often all be done, and often can't" {
+  var rng = random.new(1), found = List<Bool>()
+  while found.size < 50 {
+    db = drawn_board(edit rng)
+    if db.studies.has("f") { found.push(has_a_way(ids.map(id => suiting_dates(db, id)))) }
+  }
+
+  expect 10 <= found.count(it => it) <= 40
 }

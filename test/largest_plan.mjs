@@ -5,19 +5,29 @@
 import assert from "node:assert/strict";
 import { inDays, joined, withServer } from "./support/server.mjs";
 
-// Each says whether study i is spoiled by study j, and on which day i's weekly dates begin. Some
-// also give its time of day.
+// Study i has 24 weekly dates, which begin on this day, at this time.
+const weekly = (firstDay, timeOf = () => "10:00") => (i) =>
+  [0, 12 * 7].map((later) => ({ day: inDays(2 + firstDay(i) + later), time: timeOf(i), weeks: 12 }));
+
+// Study i has 24 dates that start a minute apart, dealt out over these days.
+const bunched = (daysOf) => (i) =>
+  Array.from({ length: 24 }, (_, n) => ({ day: inDays(daysOf(i)[n % daysOf(i).length]), time: `10:${10 + n}`, weeks: 1 }));
+
+// Each says whether study i is spoiled by study j, and which dates i has.
 const shapes = {
-  "no spoilers, and all want the same hours": [() => false, () => 0],
-  "each spoils all that come before it": [(i, j) => j > i, (i) => i],
-  "the same, but their dates run out in the other order": [(i, j) => j > i, (i) => 30 - i],
-  "two chains that want the same hours": [(i, j) => j === i + 2, () => 0],
-  "each spoils all the rest": [(i, j) => j !== i, (i) => i],
-  "back to back, so that a rest crowds them": [() => false, () => 0, (i) => `10:${i % 2 ? 30 : "00"}`],
-  "two chains, back to back": [(i, j) => j === i + 2, () => 0, (i) => `10:${i % 2 ? 30 : "00"}`],
+  "no spoilers, and all want the same hours": [() => false, weekly(() => 0)],
+  "each spoils all that come before it": [(i, j) => j > i, weekly((i) => i)],
+  "the same, but their dates run out in the other order": [(i, j) => j > i, weekly((i) => 30 - i)],
+  "two chains that want the same hours": [(i, j) => j === i + 2, weekly(() => 0)],
+  "each spoils all the rest": [(i, j) => j !== i, weekly((i) => i)],
+  "back to back, so that a rest crowds them": [() => false, weekly(() => 0, (i) => `10:${i % 2 ? 30 : "00"}`)],
+  "two chains, back to back": [(i, j) => j === i + 2, weekly(() => 0, (i) => `10:${i % 2 ? 30 : "00"}`)],
+
+  // Each of the others' dates leaves just these six, which are then tried in every order in vain.
+  "six want five slots, and the rest want one": [() => false, bunched((i) => (i < 6 ? [2, 3, 4, 5, 6] : [7]))],
 };
 
-async function postBoard(rae, isSpoiledBy, firstDay, timeOf = () => "10:00") {
+async function postBoard(rae, isSpoiledBy, datesOf) {
   const about = { topic: "depth", summary: "Look.", requirements: "", contact: "", place: "Lab" };
   const details = (i, spoilers) => ({ ...about, title: `Study ${i}`, minutes: 30, pay: 20, spoilers });
   const ids = [];
@@ -25,10 +35,7 @@ async function postBoard(rae, isSpoiledBy, firstDay, timeOf = () => "10:00") {
   for (const [i, id] of ids.entries()) {
     const spoilers = ids.filter((_, j) => isSpoiledBy(i, j));
     await rae.call("studies/revise", { id, change: { was: details(i, []), now: details(i, spoilers) } });
-    for (const later of [0, 12 * 7]) {
-      const day = inDays(2 + firstDay(i) + later);
-      await rae.call("sessions/add", { study_id: id, series: { day, time: timeOf(i), places: 1, weeks: 12 } });
-    }
+    for (const dates of datesOf(i)) await rae.call("sessions/add", { study_id: id, series: { ...dates, places: 1 } });
   }
   return ids;
 }

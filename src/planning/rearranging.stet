@@ -5,6 +5,9 @@ part of planner
 // gives up after this many moves, which are shared out among the studies that it's made for.
 const max_moves = 100
 
+// If no more studies than this have dates to choose from, it goes on to try them in every order.
+const max_for_full_search = 6
+
 // Adds each study that has no date, if there's a way to move the others that makes room for it.
 fn Planner.with_more_studies(
   self,
@@ -23,8 +26,7 @@ fn Planner.with_more_studies(
   for at in left_out {
     invariant @is_sound(chosen)
 
-    var moves_left = max_moves.ceil_div(left_out.size)
-    if @fit_in([at], chosen, [], dates, edit moves_left) is some(found) { chosen = found }
+    if @with_room_for(at, chosen, dates, left_out.size) is some(found) { chosen = found }
   }
 
   chosen
@@ -71,8 +73,7 @@ fn Planner.back_to_offers(self, take moved: List<Choice>, turns: [Int]) -> List<
     }
 
     allowed = @dates.map(all => all.filter(it => it.is_offered or not keeps_to_offer[it.study]))
-    var moves_left = max_moves.ceil_div(strayed.size)
-    if @fit_in([at], chosen, [], allowed, edit moves_left) is some(found) { chosen = found }
+    if @with_room_for(at, chosen, allowed, strayed.size) is some(found) { chosen = found }
   }
 
   chosen
@@ -99,6 +100,49 @@ fn Planner.earlier_date(self, own: Choice, chosen: [Choice]) -> Choice? {
       and (date.is_offered or not own.is_offered)
       and not chosen.any(other => @ousts(date, other))
   )
+}
+
+// Gives the study one of these dates, and leaves each of the chosen studies with one. It first tries
+// its share of the moves, since those leave most dates as they are.
+fn Planner.with_room_for(
+  self,
+  at: Int,
+  chosen: [Choice],
+  dates: [List<Choice>],
+  searches: Int,
+) -> List<Choice>? {
+  proved require @are_options(dates) and @is_sound(chosen) and @free.has(at)
+  claim if result is some(found) { @is_sound(found) }
+
+  var moves_left = max_moves.ceil_div(searches)
+  if @fit_in([at], chosen, [], dates, edit moves_left) is some(found) { return found }
+  if @free.count(it => not dates[it].is_empty()) > max_for_full_search { return none }
+  @in_some_order(@free.filter(it => it == at or chosen.any(own => own.study == it)), [], dates)
+}
+
+// Tries the waiting studies in every order, and gives each its earliest date that can follow those
+// before it. That misses no way to do them all. Taken in the order of any such way, each gets a
+// date that's no later than it has there, so the next one's date can still follow.
+// allow(may-not-terminate): each level dates one of at most `max_for_full_search` studies.
+fn Planner.in_some_order(
+  self,
+  waiting: [Int],
+  chosen: [Choice],
+  dates: [List<Choice>],
+) -> List<Choice>? {
+  proved require @are_options(dates) and @is_sound(chosen)
+  proved require every at in waiting { @free.has(at) }
+  claim if result is some(found) { @is_sound(found) }
+
+  if waiting.is_empty() { return chosen }
+  for at in waiting {
+    too_early = dates[at].partition_point(date => chosen.last() is some(last) and date.starts < last.ends + @rest)
+    earliest = try dates[at][too_early..].first_where(date => @fits(date, chosen))
+    found = @in_some_order(waiting.filter(it => it != at), @with_date(chosen, earliest), dates)
+    if found is not none { return found }
+  }
+
+  none
 }
 
 // Gives each waiting study a date. It may take one that clashes with others, and those studies then
