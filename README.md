@@ -12,7 +12,7 @@ NOTES.md has the rules, and the questions that are open.
 
     ADMIN_EMAIL=you@example.com ADMIN_PASSWORD=a-long-password stet run --watch
 
-Open http://127.0.0.1:8081, sign in, and post a study under My lab. Mail, such as the code that a volunteer needs to join, is printed. It also starts with no settings, but then has no admin to appoint researchers. This and the tests need Node 22.15 or later.
+Open http://127.0.0.1:8081, sign in, and post a study under My lab. Mail, such as the code that a volunteer needs to join, is printed. It also starts with no settings, but then has no admin to appoint researchers. This and the tests need Node 22.15 or later, and the tests also need Chromium.
 
     stet prove
     stet test --scripts
@@ -81,12 +81,16 @@ Two sessions *clash* if they overlap, or if one is on or before the day of a stu
 - That nobody can tell who is waiting for someone else's study. On drawn scenes, a private step has to change no byte of what an outsider's screens are sent. Fixed scenes are played with and without a secret, and every reply is compared: an application, a shortlist that changes warnings, someone's times, an email address, and which of two spoilers caused a refusal.
 - That the other mutations accept a valid request, that a study's sessions don't start together, and that visitors see no study.
 - That the server answers each screen's queries within a second, with 30 studies in a plan and 24 dates offered to each, both with no times and with 50 entries and a rest. The browser's share of the time was measured by hand.
-- The screens, mail, accounts, races, lost replies and crashes.
+- That long text hides nothing and widens no screen. With every field filled to its limit, each line of text on each screen is measured in Chromium, at 12 widths from 360 to 1,920 pixels.
+- That a study isn't saved while words are left in its spoilers' box, and that a date's box comes back as it was left. Both are tried with drawn steps.
+- That a volunteer's mails about a study reach the relay in order, and that slow ones hold up nobody else's. Drawn answers are sent through a relay with drawn delays.
+- The screens, the rest of the mail, accounts, races, lost replies and crashes.
 
 ## Limits
 - A researcher can work out which studies an applicant or a past participant is booked for or has done, by naming one spoiler at a time and seeing what clashes. The application form warns of this.
 - The plan's search misses no way to make room while up to six unbooked studies have dates that suit, however many dates they have. With seven or more it gives up after 100 moves, and so misses a way on a few in 100 boards where 30 studies share 40 slots.
 - Plans have no cap. With 30 studies, My plan takes about a second at 120 offered dates each, and 15 at 480. Anyone who joins can ask for that.
+- Up to 128 mails about applications go out at once, so if that many are slow, the rest wait. A relay that takes fewer connections delays some of a large batch. Nothing here stops a relay from reordering mails once it has taken them.
 - Dates aren't warned of in combination, as the next section says.
 - The ticks that "Tick all that suit me" makes don't last through a reload.
 
