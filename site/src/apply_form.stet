@@ -61,9 +61,7 @@ pub view ApplyForm(study: StudyPage, edit ticks: Ticks) {
       }
     </fieldset>
     if not study.listing.is_mine and study.dates.any(choice => is_available(choice.date)) {
-      <button type="button" class="small" on.click={@presses += 1}>
-        "Tick all that suit me"
-      </button>
+      <button type="button" class="small" on.click={@presses += 1}>"Tick all that suit me"</button>
       <label>
         "A note for the researcher, if you like"
         <textarea name="note" rows="2" value={study.application?.note else ""}></textarea>

@@ -102,8 +102,8 @@ fn Planner.earlier_date(self, own: Choice, chosen: [Choice]) -> Choice? {
   )
 }
 
-// Gives the study one of these dates, and leaves each of the chosen studies with one. It first tries
-// its share of the moves, since those leave most dates as they are.
+// Gives the study one of these dates, and leaves each of the chosen studies with one. It first
+// tries its share of the moves, since those leave most dates as they are.
 fn Planner.with_room_for(
   self,
   at: Int,
@@ -136,7 +136,9 @@ fn Planner.in_some_order(
 
   if waiting.is_empty() { return chosen }
   for at in waiting {
-    too_early = dates[at].partition_point(date => chosen.last() is some(last) and date.starts < last.ends + @rest)
+    too_early = dates[at].partition_point(
+      date => chosen.last() is some(last) and date.starts < last.ends + @rest
+    )
     earliest = try dates[at][too_early..].first_where(date => @fits(date, chosen))
     found = @in_some_order(waiting.filter(it => it != at), @with_date(chosen, earliest), dates)
     if found is not none { return found }
