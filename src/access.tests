@@ -2,16 +2,16 @@ import calls { Seen }
 import server/access_test { Customer }
 import server/scenarios { TestClient, anonymous, wait }
 import server/two_worlds
-import ./account { joined, signed_in }
 import ./applicants { Cast, accepting, book, record }
 import ./applications { application_to, applying, withdraw_from }
-import ./main { play }
+import ./board
 import ./moving { moving }
 import ./my_times { add_any_hours, add_busy_hours, go_away, times_of }
-import ./people { invited }
+import ./people
 import ./sessions { add_session }
 import ./studies { name_spoilers, post_study }
-import ./board
+import ./testing/accounts { invited, joined, signed_in }
+import ./testing/server { play }
 
 // This fails if a user can see or change what's another's, or use what's only for a higher role. It
 // finds each export by itself, and the list has what's meant to be shared.

@@ -1,10 +1,10 @@
 import calls { Seen }
 import server/scenarios { Checkpoint, checkpoint, last_as_reply, set_peer, wait }
-import ./account { joined }
 import ./applicants { Cast, accepting, book }
 import ./applications { application_to, applying, applying_now, withdraw_from }
-import ./main { play }
 import ./sessions { add_session }
+import ./testing/accounts { joined }
+import ./testing/server { play }
 
 with scenarios
 

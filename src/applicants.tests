@@ -1,13 +1,14 @@
 import tasks
 import test_tabs { css }
 import server/scenarios { TestClient, becomes_true, wait }
-import ./account { joined, signed_in }
 import ./applications { Terms, application_to, applying, applying_now, withdraw_from }
-import ./main { play }
 import ./rows/study { Details }
-import ./sessions { add_session, wait_until }
+import ./sessions { add_session }
 import ./state { Offer }
-import ./studies { name_spoilers, post_study, researcher, set_minutes, study_details }
+import ./studies { name_spoilers, post_study, set_minutes, study_details }
+import ./testing/accounts { joined, researcher, signed_in }
+import ./testing/dates { wait_until }
+import ./testing/server { play }
 
 // The call that accepts the volunteer's application as it stands now.
 pub fn accepting(volunteer: TestClient, study_id: Str, session_id: Str) -> calls.ExportCall<()> {

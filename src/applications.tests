@@ -1,12 +1,12 @@
 import test_tabs { css }
 import server/scenarios { TestClient, kill, start, wait }
-import ./account { joined }
 import ./applicants { Cast, book, record }
-import ./main { play }
+import ./board
 import ./sessions { add_session }
 import ./shortlist { shortlist }
-import ./studies { post_study, researcher, study_details }
-import ./board
+import ./studies { post_study, study_details }
+import ./testing/accounts { joined, researcher }
+import ./testing/server { play }
 
 // The call that applies for the first time to a study from `post_study`.
 pub fn applying(study_id: Str, session_ids: List<Text>) -> calls.ExportCall<()> {

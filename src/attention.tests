@@ -2,11 +2,11 @@ import test_tabs { css }
 import server/scenarios
 import ./applicants { Cast, book }
 import ./applications { applying }
-import ./account { joined }
-import ./main { play }
 import ./sessions { add_session }
 import ./shortlist { shortlist }
 import ./studies { name_spoilers }
+import ./testing/accounts { joined }
+import ./testing/server { play }
 
 with scenarios, test_tabs
 

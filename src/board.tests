@@ -1,12 +1,12 @@
 import test_tabs { css, open_tab }
 import server/scenarios { anonymous, becomes_true, wait }
-import ./account { join_by_form, joined, signed_in }
 import ./applicants { Cast, book }
 import ./applications { application_to, applying }
-import ./main { play }
 import ./sessions { add_session }
 import ./shortlist { shortlist }
-import ./studies { name_spoilers, post_study, researcher, study_details }
+import ./studies { name_spoilers, post_study, study_details }
+import ./testing/accounts { join_by_form, joined, researcher, signed_in }
+import ./testing/server { play }
 
 with scenarios, test_tabs
 

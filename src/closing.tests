@@ -3,15 +3,15 @@ import calls { Seen }
 import random
 import test_tabs { css }
 import server/scenarios { TestClient }
-import ./account { signed_in }
 import ./applicants { accepting, book }
 import ./applications { application_to, applying }
-import ./main { play }
-import ./people { invited }
+import ./board
+import ./people
 import ./roles { Role }
 import ./sessions { add_session }
-import ./studies { post_study, researcher, set_pay }
-import ./board
+import ./studies { post_study, set_pay }
+import ./testing/accounts { invited, researcher, signed_in }
+import ./testing/server { play }
 
 with scenarios, test_tabs
 

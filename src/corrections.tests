@@ -6,9 +6,10 @@ import server/scenarios { TestClient, checkpoint, kill, start, wait }
 import ./answer_mail { news_for }
 import ./applicants { Cast, accepting, book, record }
 import ./applications { applying_now }
-import ./main { play }
-import ./sessions { add_session, march, wait_until }
+import ./sessions { add_session }
 import ./studies { post_study, set_pay }
+import ./testing/dates { march, wait_until }
+import ./testing/server { play }
 
 with scenarios
 

@@ -3,15 +3,15 @@
 import calls { Seen }
 import random
 import server/scenarios { TestClient, wait }
-import ./account { joined }
 import ./applicants { Applicant }
 import ./applications { applying_now }
-import ./main { play }
+import ./board
 import ./rows/application { Status }
 import ./rows/study { Details }
 import ./sessions { add_session }
-import ./studies { post_study, researcher, set_minutes }
-import ./board
+import ./studies { post_study, set_minutes }
+import ./testing/accounts { joined, researcher }
+import ./testing/server { play }
 
 with scenarios
 

@@ -2,10 +2,10 @@
 import test_tabs { css }
 import server/scenarios
 import ./applicants { Cast }
-import ./main { play }
 import ./rows/study { Details }
 import ./sessions { add_session }
 import ./studies { edit_study }
+import ./testing/server { play }
 
 with scenarios, test_tabs
 

@@ -2,15 +2,15 @@
 import calls { Seen }
 import random
 import server/scenarios { Checkpoint, OutgoingCall, TestClient, checkpoint, set_peer, wait }
-import ./account { joined }
 import ./applicants { Cast, accepting, book }
 import ./applications { applying_now, withdraw_from }
-import ./main { play }
+import ./board
 import ./moving { moving }
 import ./rows/study { Details }
 import ./sessions { add_session }
 import ./studies { edit_study, post_study }
-import ./board
+import ./testing/accounts { joined }
+import ./testing/server { play }
 
 with scenarios
 

@@ -2,16 +2,17 @@
 import calls { Seen }
 import tasks
 import server/scenarios { TestClient, checkpoint, kill, last_as_reply, set_peer, start, wait }
-import ./account { joined, signed_in }
 import ./answer_mail { news_for, news_once_mail_is_back }
 import ./applicants { Cast, accepting, book, record }
 import ./applications { Terms, application_to, applying, withdraw_from }
-import ./main { play }
 import ./my_times { go_away }
-import ./sessions { add_session, wait_until }
+import ./people
+import ./sessions { add_session }
 import ./state { Offer }
 import ./studies { post_study, set_pay, study_details }
-import ./people
+import ./testing/accounts { joined, signed_in }
+import ./testing/dates { wait_until }
+import ./testing/server { play }
 
 with scenarios
 

@@ -1,12 +1,13 @@
 // What a researcher and a volunteer see of a move.
 import test_tabs { BrowserTab, css }
 import server/scenarios { becomes_true, kill, start, wait }
-import ./account { joined }
 import ./applicants { book }
-import ./main { play }
 import ./moving { Booked }
-import ./sessions { add_session, wait_until }
+import ./sessions { add_session }
 import ./studies { set_pay }
+import ./testing/accounts { joined }
+import ./testing/dates { wait_until }
+import ./testing/server { play }
 
 with scenarios, test_tabs
 

@@ -2,14 +2,13 @@ import tasks
 import test_tabs { css }
 import server/scenarios { TestClient, anonymous, kill, start }
 import server/two_worlds
-import ./account { joined, signed_in }
 import ./applicants { Cast, book }
 import ./applications { application_to, applying }
-import ./main { play }
-import ./sessions { add_session, at_hour, march }
+import ./sessions { add_session }
 import ./studies { post_study }
-
-pub const tuesday = 2
+import ./testing/accounts { joined, signed_in }
+import ./testing/dates { at_hour, march, tuesday }
+import ./testing/server { play }
 
 // An `until` of 0 is midnight.
 pub fn add_busy_hours(volunteer: TestClient, weekday: Int, from: Int, until: Int) {

@@ -1,14 +1,14 @@
 // What a volunteer is warned of, on a study's page and in their plan.
 import test_tabs { BrowserTab, css }
 import server/scenarios { TestClient }
-import ./account { joined }
 import ./applicants { Cast, accepting, book }
-import ./applications { application_to, applying, applying_now, withdraw_from }
-import ./main { play }
+import ./applications { application_to, applying_now, withdraw_from }
+import ./board
 import ./sessions { add_session }
 import ./shortlist { shortlist }
-import ./studies { name_spoilers, post_study, researcher }
-import ./board
+import ./studies { name_spoilers, post_study }
+import ./testing/accounts { joined, researcher }
+import ./testing/server { play }
 
 // Posts a study with a session at 10:00 on each of these days of March, and returns its id.
 fn post_on(by: TestClient, title: Str, days: List<Int>, spoilers: List<Text> = []) -> Text {

@@ -1,13 +1,13 @@
 import calls { Seen }
 import test_tabs { css }
 import server/scenarios { TestClient, becomes_true, wait }
-import ./account { joined }
 import ./applicants { Cast, book }
 import ./applications { application_to, applying }
-import ./main { play }
 import ./sessions { add_session }
 import ./shortlist { shortlist }
 import ./studies { name_spoilers, post_study }
+import ./testing/accounts { joined }
+import ./testing/server { play }
 
 with scenarios
 

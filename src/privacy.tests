@@ -2,15 +2,15 @@
 // that's private has to show to those who may know of it, and change no byte for anyone else.
 import random
 import server/scenarios { TestClient }
-import ./account { joined, signed_in }
 import ./applicants { accepting }
 import ./applications { application_to, applying_now, withdraw_from }
-import ./main { play }
 import ./moving { moving }
 import ./my_times { add_busy_hours, go_away, take_rest, times_of }
-import ./sessions { add_session }
-import ./studies { post_study, researcher }
 import ./people
+import ./sessions { add_session }
+import ./studies { post_study }
+import ./testing/accounts { joined, researcher, signed_in }
+import ./testing/server { play }
 
 // `by` is its researcher's position among the people.
 data Posted { id: Text, by: Int, dates: List<Text> }

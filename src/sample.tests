@@ -4,18 +4,18 @@
 import calls { Seen }
 import server/scenarios { TestClient, anonymous, checkpoint, wait }
 import /share/money { Money }
-import ./account { mailed_code, signed_in }
 import ./applicants { accepting, record }
+import ./applications
+import ./board
+import ./people
+import ./reset
 import ./roles { Role }
 import ./rows/study { Details, Topic }
 import ./sessions { add_session }
 import ./shortlist { shortlist }
 import ./state { Offer }
 import ./studies { name_spoilers }
-import ./people
-import ./reset
-import ./board
-import ./applications
+import ./testing/accounts { mailed_code, signed_in }
 
 // Maya is a volunteer, and Ines runs the study `doors`.
 pub data Board { maya: TestClient, ines: TestClient, doors: Text, rooms: Text }

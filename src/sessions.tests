@@ -2,20 +2,12 @@ import calls { Seen }
 import tasks
 import test_tabs { css }
 import server/scenarios { TestClient, wait }
-import ./account { joined, signed_in }
 import ./applicants { Cast, accepting, book }
 import ./applications { application_to, applying, applying_now }
-import ./main { play, play_in }
-import ./studies { post_study, researcher }
-
-// A scene starts on Monday 1 March 2027, just after 09:00.
-pub fn march(day: Int) -> time.Date { time.Date.of(2027, 3, day) else panic("there's no such day") }
-
-pub fn at_hour(hour: Int) -> time.TimeOfDay {
-  time.TimeOfDay.of(hour, 0, 0) else panic("no such hour")
-}
-
-pub fn wait_until(day: Int, hour: Int = 12) { wait(march(day).at(at_hour(hour)) - Clock.now()) }
+import ./studies { post_study }
+import ./testing/accounts { joined, researcher, signed_in }
+import ./testing/dates { at_hour, march }
+import ./testing/server { play, play_in }
 
 // Adds a session on that day of March, and returns its id.
 pub fn add_session(

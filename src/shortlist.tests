@@ -2,14 +2,14 @@ import calls { Seen }
 import test_tabs { css }
 import server/scenarios { TestClient, anonymous, kill, start, wait }
 import server/two_worlds
-import ./account { joined, signed_in }
 import ./applicants { Cast, accepting }
 import ./applications { applying }
-import ./main { play }
+import ./board
 import ./my_times { add_any_hours }
 import ./sessions { add_session }
-import ./studies { name_spoilers, post_study, researcher }
-import ./board
+import ./studies { name_spoilers, post_study }
+import ./testing/accounts { joined, researcher, signed_in }
+import ./testing/server { play }
 
 pub fn shortlist(volunteer: TestClient, study_ids: [Text]) {
   for id in study_ids { volunteer.send(Server.shortlist.set(id, true)) }

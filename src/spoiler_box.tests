@@ -3,9 +3,9 @@ import random
 import test_tabs { BrowserTab, css }
 import server/scenarios { TestClient }
 import ./applicants { Cast }
-import ./main { play }
 import ./rows/study { Details }
 import ./studies { post_study }
+import ./testing/server { play }
 
 with scenarios, test_tabs
 

@@ -1,15 +1,13 @@
 import test_tabs { css }
 import server/scenarios { TestClient }
 import /share/money { Money }
-import ./account { joined, signed_in }
 import ./applicants { accepting }
 import ./applications { applying }
-import ./main { play }
-import ./people { invited }
-import ./sessions { add_session }
 import ./board
-
-pub fn researcher(name: Str) -> TestClient { invited(name, :researcher).0 }
+import ./people
+import ./sessions { add_session }
+import ./testing/accounts { invited, joined, researcher, signed_in }
+import ./testing/server { play }
 
 // A study that takes an hour and pays 20.
 pub fn study_details(title: Str, spoilers: List<Text> = []) -> Details {

@@ -2,16 +2,17 @@
 import test_tabs { BrowserTab, css }
 import time
 import server/scenarios { TestClient, kill, start, wait }
-import ./account { joined }
 import ./applicants { Cast, accepting, book }
 import ./applications { application_to, withdraw_from }
-import ./main { play, play_in }
-import ./my_times { add_busy_hours, go_away, take_rest, times_of, tuesday }
+import ./my_times { add_busy_hours, go_away, take_rest, times_of }
 import ./outlook { offer, remarks, suggests }
 import ./plan { steps }
-import ./sessions { Series, add_session, march }
+import ./sessions { Series, add_session }
 import ./shortlist { shortlist }
 import ./studies { name_spoilers, post_study, set_minutes }
+import ./testing/accounts { joined }
+import ./testing/dates { march, tuesday }
+import ./testing/server { play, play_in }
 
 with scenarios, test_tabs
 

@@ -1,12 +1,13 @@
 // A volunteer keeps the length and the pay that they agreed to.
 import test_tabs { css }
 import server/scenarios { TestClient, wait }
-import ./account { joined }
 import ./applicants { Cast, accepting, book, record }
 import ./applications { applying, applying_now, withdraw_from }
-import ./main { play }
-import ./sessions { add_session, wait_until }
+import ./sessions { add_session }
 import ./studies { post_study, set_minutes, set_pay }
+import ./testing/accounts { joined }
+import ./testing/dates { wait_until }
+import ./testing/server { play }
 
 with scenarios, test_tabs
 

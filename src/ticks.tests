@@ -3,12 +3,12 @@ import calls { Edit }
 import random
 import test_tabs { BrowserTab, css }
 import server/scenarios { TestClient, wait }
-import ./account { joined }
 import ./applicants { Cast, accepting, book }
 import ./applications { application_to, applying, applying_now, withdraw_from }
-import ./main { play }
 import ./sessions { add_session }
 import ./studies
+import ./testing/accounts { joined }
+import ./testing/server { play }
 
 with scenarios, test_tabs
 

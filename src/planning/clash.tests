@@ -1,4 +1,4 @@
-import ../sessions { at_hour, march }
+import ../testing/dates { at_hour, march }
 
 // An hour's visit on that day of March.
 pub fn visit(study_id: Str, day: Int, hour: Int = 10, spoilers: List<Text> = []) -> Visit {

@@ -1,7 +1,7 @@
 import random
 import time
 import ../rows/times { BusyEntry, DaysAway, Hours }
-import ../sessions { march }
+import ../testing/dates { march }
 
 fn clock(hour: Int, minute: Int = 0) -> time.TimeOfDay {
   time.TimeOfDay.of(hour, minute, 0) else panic("there's no such time")
