@@ -2,15 +2,17 @@ import calls { Seen }
 import server/access_test { Customer }
 import server/scenarios { TestClient, anonymous, wait }
 import server/two_worlds
-import ./applicants { Cast, accepting, book, record }
-import ./applications { application_to, applying, withdraw_from }
+import ./applicants { Cast }
 import ./board
-import ./moving { moving }
-import ./my_times { add_any_hours, add_busy_hours, go_away, times_of }
+import ./my_times
 import ./people
-import ./sessions { add_session }
-import ./studies { name_spoilers, post_study }
+import ./studies
 import ./testing/accounts { invited, joined, signed_in }
+import ./testing/bookings {
+  accepting, application_to, applying, book, moving, record, withdraw_from,
+}
+import ./testing/lab { add_session, name_spoilers, post_study }
+import ./testing/secrets { add_any_hours, add_busy_hours, go_away, times_of }
 import ./testing/server { play }
 
 // This fails if a user can see or change what's another's, or use what's only for a higher role. It

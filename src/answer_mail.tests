@@ -1,9 +1,11 @@
 import calls { Seen }
 import server/scenarios { Checkpoint, checkpoint, last_as_reply, set_peer, wait }
-import ./applicants { Cast, accepting, book }
-import ./applications { application_to, applying, applying_now, withdraw_from }
-import ./sessions { add_session }
+import ./applicants { Cast }
+import ./applications
+import ./sessions
 import ./testing/accounts { joined }
+import ./testing/bookings { accepting, application_to, applying, applying_now, book, withdraw_from }
+import ./testing/lab { add_session }
 import ./testing/server { play }
 
 with scenarios

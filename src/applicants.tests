@@ -1,29 +1,18 @@
 import tasks
 import test_tabs { css }
 import server/scenarios { TestClient, becomes_true, wait }
-import ./applications { Terms, application_to, applying, applying_now, withdraw_from }
+import ./applications { Terms }
 import ./rows/study { Details }
-import ./sessions { add_session }
+import ./sessions
 import ./state { Offer }
-import ./studies { name_spoilers, post_study, set_minutes, study_details }
+import ./studies
 import ./testing/accounts { joined, researcher, signed_in }
+import ./testing/bookings {
+  accepting, application_to, applying, applying_now, book, record, withdraw_from,
+}
 import ./testing/dates { wait_until }
+import ./testing/lab { add_session, name_spoilers, post_study, set_minutes, study_details }
 import ./testing/server { play }
-
-// The call that accepts the volunteer's application as it stands now.
-pub fn accepting(volunteer: TestClient, study_id: Str, session_id: Str) -> calls.ExportCall<()> {
-  Server.applicants.accept(Seen.of(application_to(volunteer, study_id).standing), session_id)
-}
-
-pub fn book(by: TestClient, volunteer: TestClient, study_id: Str, session_id: Str) {
-  volunteer.send(applying_now(volunteer, study_id, [session_id]))
-  by.send(accepting(volunteer, study_id, session_id))
-}
-
-pub fn record(by: TestClient, volunteer: TestClient, study_id: Str, did_attend: Bool) {
-  seen = Seen.of(application_to(volunteer, study_id).standing)
-  by.send(Server.applicants.record_attendance(seen, did_attend))
-}
 
 // Rae runs Doors, which Sam's study Rooms spoils. Vic is a volunteer.
 pub data Cast { rae: TestClient, sam: TestClient, vic: TestClient, doors: Text, rooms: Text }

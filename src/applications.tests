@@ -1,42 +1,12 @@
 import test_tabs { css }
-import server/scenarios { TestClient, kill, start, wait }
-import ./applicants { Cast, book, record }
-import ./board
-import ./sessions { add_session }
-import ./shortlist { shortlist }
-import ./studies { post_study, study_details }
+import server/scenarios { kill, start, wait }
+import ./applicants { Cast }
+import ./studies
 import ./testing/accounts { joined, researcher }
+import ./testing/bookings { application_to, applying, applying_now, book, record, withdraw_from }
+import ./testing/lab { add_session, post_study, study_details }
+import ./testing/secrets { shortlist }
 import ./testing/server { play }
-
-// The call that applies for the first time to a study from `post_study`.
-pub fn applying(study_id: Str, session_ids: List<Text>) -> calls.ExportCall<()> {
-  terms = Seen.of(Terms(study_id, study_details("Any")))
-  Server.applications.apply(terms, Seen.of(none), Offer { session_ids })
-}
-
-// Applies, or changes the dates, from the study's page as it is now.
-pub fn applying_now(
-  volunteer: TestClient,
-  study_id: Str,
-  session_ids: List<Text>,
-) -> calls.ExportCall<()> {
-  page = volunteer.send(Server.board.study(study_id))
-  Server.applications.apply(Seen.of(page.terms), Seen.of(page.application?.standing), Offer {
-    session_ids,
-  })
-}
-
-// Their current application, which comes before any that it has displaced.
-pub fn application_to(volunteer: TestClient, study_id: Str) -> OwnApplication {
-  all = volunteer.send(Server.applications.mine())
-  all.first_where(it => it.standing.study_id == study_id) else panic("they haven't applied")
-}
-
-pub fn withdraw_from(volunteer: TestClient, study_id: Str) {
-  volunteer.send(
-    Server.applications.withdraw(Seen.of(application_to(volunteer, study_id).standing))
-  )
-}
 
 test "a volunteer applies, changes their dates, withdraws and applies again" with scenarios {
   play(() => {

@@ -1,11 +1,10 @@
 import test_tabs { css }
 import server/scenarios
-import ./applicants { Cast, book }
-import ./applications { applying }
-import ./sessions { add_session }
-import ./shortlist { shortlist }
-import ./studies { name_spoilers }
+import ./applicants { Cast }
 import ./testing/accounts { joined }
+import ./testing/bookings { applying, book }
+import ./testing/lab { add_session, name_spoilers }
+import ./testing/secrets { shortlist }
 import ./testing/server { play }
 
 with scenarios, test_tabs

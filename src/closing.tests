@@ -3,14 +3,14 @@ import calls { Seen }
 import random
 import test_tabs { css }
 import server/scenarios { TestClient }
-import ./applicants { accepting, book }
-import ./applications { application_to, applying }
+import ./applicants
 import ./board
 import ./people
 import ./roles { Role }
-import ./sessions { add_session }
-import ./studies { post_study, set_pay }
+import ./studies
 import ./testing/accounts { invited, researcher, signed_in }
+import ./testing/bookings { accepting, application_to, applying, book }
+import ./testing/lab { add_session, post_study, set_pay }
 import ./testing/server { play }
 
 with scenarios, test_tabs

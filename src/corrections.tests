@@ -4,11 +4,12 @@ import tasks
 import test_tabs { css }
 import server/scenarios { TestClient, checkpoint, kill, start, wait }
 import ./answer_mail { news_for }
-import ./applicants { Cast, accepting, book, record }
-import ./applications { applying_now }
-import ./sessions { add_session }
-import ./studies { post_study, set_pay }
+import ./applicants { Cast }
+import ./applications
+import ./sessions
+import ./testing/bookings { accepting, applying_now, book, record }
 import ./testing/dates { march, wait_until }
+import ./testing/lab { add_session, post_study, set_pay }
 import ./testing/server { play }
 
 with scenarios

@@ -13,8 +13,8 @@ import ./rows/session { Session }
 import ./rows/study { Details, Study }
 import ./rows/times { Busy, BusyEntry, DaysAway, Hours, Times }
 import ./state { Offer, Standing, State, empty_state }
-import ./studies { study_details }
 import ./testing/dates { at_hour, march }
+import ./testing/lab { study_details }
 
 // Each study's title is its id.
 pub const ids: List<Text> = ["a", "b", "c", "d", "e", "f"]

@@ -4,13 +4,14 @@ import calls { Seen }
 import random
 import server/scenarios { TestClient, wait }
 import ./applicants { Applicant }
-import ./applications { applying_now }
+import ./applications
 import ./board
 import ./rows/application { Status }
 import ./rows/study { Details }
-import ./sessions { add_session }
-import ./studies { post_study, set_minutes }
+import ./studies
 import ./testing/accounts { joined, researcher }
+import ./testing/bookings { applying_now }
+import ./testing/lab { add_session, post_study, set_minutes }
 import ./testing/server { play }
 
 with scenarios

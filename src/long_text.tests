@@ -3,8 +3,7 @@ import test_tabs { css }
 import server/scenarios
 import ./applicants { Cast }
 import ./rows/study { Details }
-import ./sessions { add_session }
-import ./studies { edit_study }
+import ./testing/lab { add_session, edit_study }
 import ./testing/server { play }
 
 with scenarios, test_tabs

@@ -2,14 +2,12 @@
 import calls { Seen }
 import random
 import server/scenarios { Checkpoint, OutgoingCall, TestClient, checkpoint, set_peer, wait }
-import ./applicants { Cast, accepting, book }
-import ./applications { applying_now, withdraw_from }
+import ./applicants { Cast }
 import ./board
-import ./moving { moving }
 import ./rows/study { Details }
-import ./sessions { add_session }
-import ./studies { edit_study, post_study }
 import ./testing/accounts { joined }
+import ./testing/bookings { accepting, applying_now, book, moving, withdraw_from }
+import ./testing/lab { add_session, edit_study, post_study }
 import ./testing/server { play }
 
 with scenarios

@@ -3,15 +3,19 @@ import calls { Seen }
 import tasks
 import server/scenarios { TestClient, checkpoint, kill, last_as_reply, set_peer, start, wait }
 import ./answer_mail { news_for, news_once_mail_is_back }
-import ./applicants { Cast, accepting, book, record }
-import ./applications { Terms, application_to, applying, withdraw_from }
-import ./my_times { go_away }
+import ./applicants { Cast }
+import ./applications { Terms }
 import ./people
-import ./sessions { add_session }
+import ./sessions
 import ./state { Offer }
-import ./studies { post_study, set_pay, study_details }
+import ./studies
 import ./testing/accounts { joined, signed_in }
+import ./testing/bookings {
+  accepting, application_to, applying, book, moving, record, withdraw_from,
+}
 import ./testing/dates { wait_until }
+import ./testing/lab { add_session, post_study, set_pay, study_details }
+import ./testing/secrets { go_away }
 import ./testing/server { play }
 
 with scenarios
@@ -38,11 +42,6 @@ pub fn Booked.new() -> Booked {
   rae.send(accepting(vic, doors, second))
   wait(10s)
   Booked { rae, sam, vic, doors, rooms, second, ninth, sixteenth }
-}
-
-// The call that moves the volunteer's booking as it stands now.
-pub fn moving(volunteer: TestClient, study_id: Str, session_id: Str) -> calls.ExportCall<()> {
-  Server.applicants.move(Seen.of(application_to(volunteer, study_id).standing), session_id)
 }
 
 pub fn Booked.move_to(self, session_id: Str) { @rae.send(moving(@vic, @doors, session_id)) }

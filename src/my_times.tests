@@ -1,33 +1,15 @@
 import tasks
 import test_tabs { css }
-import server/scenarios { TestClient, anonymous, kill, start }
+import server/scenarios { anonymous, kill, start }
 import server/two_worlds
-import ./applicants { Cast, book }
-import ./applications { application_to, applying }
-import ./sessions { add_session }
-import ./studies { post_study }
+import ./applicants { Cast }
+import ./sessions
 import ./testing/accounts { joined, signed_in }
+import ./testing/bookings { application_to, applying, book }
 import ./testing/dates { at_hour, march, tuesday }
+import ./testing/lab { add_session, post_study }
+import ./testing/secrets { add_any_hours, add_busy_hours, go_away, take_rest, times_of }
 import ./testing/server { play }
-
-// An `until` of 0 is midnight.
-pub fn add_busy_hours(volunteer: TestClient, weekday: Int, from: Int, until: Int) {
-  volunteer.send(Server.my_times.add_hours(weekday, at_hour(from), at_hour(until)))
-}
-
-// two_worlds can't make up a time of day, so its scenes give it a call to start from.
-pub fn add_any_hours(outsider: TestClient) { add_busy_hours(outsider, 7, 1, 2) }
-
-// These are days of March.
-pub fn go_away(volunteer: TestClient, first: Int, last: Int) {
-  volunteer.send(Server.my_times.add_days_away(march(first), march(last)))
-}
-
-pub fn take_rest(volunteer: TestClient, minutes: Rest) {
-  _ = volunteer.send(Server.my_times.set_rest(Edit.of(times_of(volunteer).rest, minutes)))
-}
-
-pub fn times_of(volunteer: TestClient) -> OwnTimes { volunteer.send(Server.my_times.mine()) }
 
 test "my times start empty, last through a restart, and are removed one at a time" with scenarios {
   play(() => {

@@ -1,13 +1,12 @@
 // What a volunteer is warned of, on a study's page and in their plan.
 import test_tabs { BrowserTab, css }
 import server/scenarios { TestClient }
-import ./applicants { Cast, accepting, book }
-import ./applications { application_to, applying_now, withdraw_from }
-import ./board
-import ./sessions { add_session }
-import ./shortlist { shortlist }
-import ./studies { name_spoilers, post_study }
+import ./applicants { Cast }
+import ./applications
 import ./testing/accounts { joined, researcher }
+import ./testing/bookings { accepting, application_to, book, offer, withdraw_from }
+import ./testing/lab { add_session, name_spoilers, post_study }
+import ./testing/secrets { shortlist }
 import ./testing/server { play }
 
 // Posts a study with a session at 10:00 on each of these days of March, and returns its id.
@@ -115,13 +114,6 @@ test "a date that I couldn't be accepted for still names what it rules out by it
 }
 
 // ## Applications that are waiting
-
-pub fn offer(volunteer: TestClient, id: Str, days: List<Int>) {
-  slots = volunteer.send(Server.board.study(id)).dates.map(it => it.date.slot)
-  volunteer.send(
-    applying_now(volunteer, id, slots.filter(it => days.has(Int(it.day.day))).map(it => it.id))
-  )
-}
 
 test "a date that would rule out every date that was offered to another study is warned of"
     with scenarios, test_tabs {

@@ -1,12 +1,12 @@
 import calls { Seen }
 import test_tabs { css }
 import server/scenarios { TestClient, becomes_true, wait }
-import ./applicants { Cast, book }
-import ./applications { application_to, applying }
-import ./sessions { add_session }
-import ./shortlist { shortlist }
-import ./studies { name_spoilers, post_study }
+import ./applicants { Cast }
+import ./studies
 import ./testing/accounts { joined }
+import ./testing/bookings { application_to, applying, book }
+import ./testing/lab { add_session, name_spoilers, post_study }
+import ./testing/secrets { shortlist }
 import ./testing/server { play }
 
 with scenarios

@@ -2,14 +2,11 @@
 // that's private has to show to those who may know of it, and change no byte for anyone else.
 import random
 import server/scenarios { TestClient }
-import ./applicants { accepting }
-import ./applications { application_to, applying_now, withdraw_from }
-import ./moving { moving }
-import ./my_times { add_busy_hours, go_away, take_rest, times_of }
 import ./people
-import ./sessions { add_session }
-import ./studies { post_study }
 import ./testing/accounts { joined, researcher, signed_in }
+import ./testing/bookings { accepting, application_to, applying_now, moving, withdraw_from }
+import ./testing/lab { add_session, post_study }
+import ./testing/secrets { add_busy_hours, go_away, take_rest, times_of }
 import ./testing/server { play }
 
 // `by` is its researcher's position among the people.

@@ -1,26 +1,13 @@
 import calls { Seen }
 import tasks
 import test_tabs { css }
-import server/scenarios { TestClient, wait }
-import ./applicants { Cast, accepting, book }
-import ./applications { application_to, applying, applying_now }
-import ./studies { post_study }
+import server/scenarios { wait }
+import ./applicants { Cast }
 import ./testing/accounts { joined, researcher, signed_in }
+import ./testing/bookings { accepting, application_to, applying, applying_now, book }
 import ./testing/dates { at_hour, march }
+import ./testing/lab { add_session, post_study }
 import ./testing/server { play, play_in }
-
-// Adds a session on that day of March, and returns its id.
-pub fn add_session(
-  by: TestClient,
-  study_id: Str,
-  day: Int,
-  hour: Int = 10,
-  places: Int = 1,
-) -> Text {
-  by.send(Server.sessions.add(study_id, Series { day: march(day), time: at_hour(hour), places }))
-  sessions = by.send(Server.sessions.upcoming(study_id))
-  (sessions.first_where(it => it.day == march(day) and it.time == at_hour(hour)) else never).id
-}
 
 test "a researcher adds weekly dates, resizes one and cancels another" with scenarios, test_tabs {
   play(() => {

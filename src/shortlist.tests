@@ -2,18 +2,14 @@ import calls { Seen }
 import test_tabs { css }
 import server/scenarios { TestClient, anonymous, kill, start, wait }
 import server/two_worlds
-import ./applicants { Cast, accepting }
-import ./applications { applying }
+import ./applicants { Cast }
+import ./applications
 import ./board
-import ./my_times { add_any_hours }
-import ./sessions { add_session }
-import ./studies { name_spoilers, post_study }
 import ./testing/accounts { joined, researcher, signed_in }
+import ./testing/bookings { accepting, applying }
+import ./testing/lab { add_session, name_spoilers, post_study }
+import ./testing/secrets { add_any_hours, shortlist }
 import ./testing/server { play }
-
-pub fn shortlist(volunteer: TestClient, study_ids: [Text]) {
-  for id in study_ids { volunteer.send(Server.shortlist.set(id, true)) }
-}
 
 fn shortlisted(volunteer: TestClient) -> List<Text> {
   volunteer.send(Server.board.list()).filter(it => it.is_shortlisted).map(it => it.details.title)

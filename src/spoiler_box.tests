@@ -4,7 +4,8 @@ import test_tabs { BrowserTab, css }
 import server/scenarios { TestClient }
 import ./applicants { Cast }
 import ./rows/study { Details }
-import ./studies { post_study }
+import ./studies
+import ./testing/lab { post_study }
 import ./testing/server { play }
 
 with scenarios, test_tabs

@@ -1,8 +1,8 @@
 // These tests break each rule in `State.rules` on purpose. The mutations never do, so nothing else
 // would notice if a rule were weakened or removed.
 import ./rows/study { Details }
-import ./studies { study_details }
 import ./testing/dates { at_hour, march }
+import ./testing/lab { study_details }
 
 pub fn empty_state() -> State { State {} }
 

@@ -1,40 +1,12 @@
 import test_tabs { css }
-import server/scenarios { TestClient }
-import /share/money { Money }
-import ./applicants { accepting }
-import ./applications { applying }
+import server/scenarios
+import ./applicants
 import ./board
 import ./people
-import ./sessions { add_session }
 import ./testing/accounts { invited, joined, researcher, signed_in }
+import ./testing/bookings { accepting, applying }
+import ./testing/lab { add_session, name_spoilers, post_study, study_details }
 import ./testing/server { play }
-
-// A study that takes an hour and pays 20.
-pub fn study_details(title: Str, spoilers: List<Text> = []) -> Details {
-  Details { title, summary: "Look around.", place: "Room 1", minutes: 60, pay: 20.00, spoilers }
-}
-
-// Returns the study's id.
-pub fn post_study(by: TestClient, title: Str, spoilers: List<Text> = []) -> Text {
-  by.send(Server.studies.post(study_details(title, spoilers)))
-}
-
-pub fn edit_study(by: TestClient, id: Str, change: fn(Details) -> Details) {
-  saved = by.send(Server.studies.one(id)).details
-  _ = by.send(Server.studies.revise(id, Edit.of(saved, change(saved))))
-}
-
-pub fn name_spoilers(by: TestClient, id: Str, spoilers: List<Text>) {
-  edit_study(by, id, saved => Details { ..saved, spoilers })
-}
-
-pub fn set_minutes(by: TestClient, id: Str, minutes: Int) {
-  edit_study(by, id, saved => Details { ..saved, minutes })
-}
-
-pub fn set_pay(by: TestClient, id: Str, pay: Money) {
-  edit_study(by, id, saved => Details { ..saved, pay })
-}
 
 test "a volunteer can't post a study" with scenarios {
   play(() => {

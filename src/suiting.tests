@@ -2,16 +2,17 @@
 import test_tabs { BrowserTab, css }
 import time
 import server/scenarios { TestClient, kill, start, wait }
-import ./applicants { Cast, accepting, book }
-import ./applications { application_to, withdraw_from }
-import ./my_times { add_busy_hours, go_away, take_rest, times_of }
-import ./outlook { offer, remarks, suggests }
+import ./applicants { Cast }
+import ./applications
+import ./my_times
+import ./outlook { remarks, suggests }
 import ./plan { steps }
-import ./sessions { Series, add_session }
-import ./shortlist { shortlist }
-import ./studies { name_spoilers, post_study, set_minutes }
+import ./sessions { Series }
 import ./testing/accounts { joined }
+import ./testing/bookings { accepting, application_to, book, offer, withdraw_from }
 import ./testing/dates { march, tuesday }
+import ./testing/lab { add_session, name_spoilers, post_study, set_minutes }
+import ./testing/secrets { add_busy_hours, go_away, shortlist, take_rest, times_of }
 import ./testing/server { play, play_in }
 
 with scenarios, test_tabs

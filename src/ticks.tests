@@ -3,11 +3,12 @@ import calls { Edit }
 import random
 import test_tabs { BrowserTab, css }
 import server/scenarios { TestClient, wait }
-import ./applicants { Cast, accepting, book }
-import ./applications { application_to, applying, applying_now, withdraw_from }
-import ./sessions { add_session }
+import ./applicants { Cast }
+import ./sessions
 import ./studies
 import ./testing/accounts { joined }
+import ./testing/bookings { accepting, application_to, applying, applying_now, book, withdraw_from }
+import ./testing/lab { add_session }
 import ./testing/server { play }
 
 with scenarios, test_tabs

@@ -10,7 +10,7 @@ import ./rows/session { Session }
 import ./rows/study { Details, Study }
 import ./rows/times { Times }
 import ./state { State, empty_state }
-import ./studies { study_details }
+import ./testing/lab { study_details }
 
 // On each of `days`, it has `count` sessions that start `apart` minutes apart, from `hour` on.
 data Posted {

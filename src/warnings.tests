@@ -7,7 +7,7 @@ import ./drawn { accepts, books, ids, session_at, suits, today, utc }
 import ./plan { Plan, Risk, Step }
 import ./rows/study { Study }
 import ./state { State, empty_state }
-import ./studies { study_details }
+import ./testing/lab { study_details }
 
 // The board once Vic has been accepted for this date, or none if they couldn't be.
 fn once_accepted(db: State, id: Str, session_id: Str) -> State? {

@@ -1,0 +1,48 @@
+// What a researcher does in a scene to their studies and those studies' dates.
+import calls { Edit }
+import server/scenarios { TestClient }
+import /share/money { Money }
+import ../rows/study { Details }
+import ../sessions { Series }
+import ../studies
+import ./dates { at_hour, march }
+
+// A study that takes an hour and pays 20.
+pub fn study_details(title: Str, spoilers: List<Text> = []) -> Details {
+  Details { title, summary: "Look around.", place: "Room 1", minutes: 60, pay: 20.00, spoilers }
+}
+
+// Returns the study's id.
+pub fn post_study(by: TestClient, title: Str, spoilers: List<Text> = []) -> Text {
+  by.send(Server.studies.post(study_details(title, spoilers)))
+}
+
+pub fn edit_study(by: TestClient, id: Str, change: fn(Details) -> Details) {
+  saved = by.send(Server.studies.one(id)).details
+  _ = by.send(Server.studies.revise(id, Edit.of(saved, change(saved))))
+}
+
+pub fn name_spoilers(by: TestClient, id: Str, spoilers: List<Text>) {
+  edit_study(by, id, saved => Details { ..saved, spoilers })
+}
+
+pub fn set_minutes(by: TestClient, id: Str, minutes: Int) {
+  edit_study(by, id, saved => Details { ..saved, minutes })
+}
+
+pub fn set_pay(by: TestClient, id: Str, pay: Money) {
+  edit_study(by, id, saved => Details { ..saved, pay })
+}
+
+// Adds a session on that day of March, and returns its id.
+pub fn add_session(
+  by: TestClient,
+  study_id: Str,
+  day: Int,
+  hour: Int = 10,
+  places: Int = 1,
+) -> Text {
+  by.send(Server.sessions.add(study_id, Series { day: march(day), time: at_hour(hour), places }))
+  sessions = by.send(Server.sessions.upcoming(study_id))
+  (sessions.first_where(it => it.day == march(day) and it.time == at_hour(hour)) else never).id
+}
