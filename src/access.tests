@@ -2,7 +2,7 @@ import calls { Seen }
 import server/access_test { Customer }
 import server/scenarios { TestClient, anonymous, wait }
 import server/two_worlds
-import ./applicants { Cast }
+import ./applicants
 import ./board
 import ./my_times
 import ./people
@@ -11,6 +11,7 @@ import ./testing/accounts { invited, joined, signed_in }
 import ./testing/bookings {
   accepting, application_to, applying, book, moving, record, withdraw_from,
 }
+import ./testing/cast { Cast }
 import ./testing/lab { add_session, name_spoilers, post_study }
 import ./testing/secrets { add_any_hours, add_busy_hours, go_away, times_of }
 import ./testing/server { play }

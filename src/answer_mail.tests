@@ -1,21 +1,16 @@
 import calls { Seen }
-import server/scenarios { Checkpoint, checkpoint, last_as_reply, set_peer, wait }
-import ./applicants { Cast }
+import server/scenarios { checkpoint, set_peer, wait }
+import ./applicants
 import ./applications
 import ./sessions
 import ./testing/accounts { joined }
 import ./testing/bookings { accepting, application_to, applying, applying_now, book, withdraw_from }
+import ./testing/cast { Cast }
 import ./testing/lab { add_session }
+import ./testing/mailbox { news_for, news_once_mail_is_back }
 import ./testing/server { play }
 
 with scenarios
-
-// The first line of each mail that they've been sent.
-pub fn news_for(name: Str, since: Checkpoint) -> List<Text> {
-  wait(10s)
-  since.outgoing_calls("MAIL {name}@example.com")
-    .map(call => Text(last_as_reply([call]).body.lines()[0]))
-}
 
 test "a volunteer is mailed when they're booked, declined or canceled, and nobody else is" {
   play(() => {
@@ -34,14 +29,6 @@ test "a volunteer is mailed when they're booked, declined or canceled, and nobod
     expect news_for("wen", since) == ["Your application to “Doors” was declined."]
     expect news_for("xia", since).is_empty()
   })
-}
-
-pub fn news_once_mail_is_back(name: Str) -> List<Text> {
-  wait(10s)
-  since = checkpoint()
-  set_peer("smtp", :ok)
-  wait(15m)
-  news_for(name, since)
 }
 
 test "if a booking is canceled while mail is down, only the cancellation goes out" {

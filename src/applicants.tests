@@ -1,28 +1,19 @@
 import tasks
 import test_tabs { css }
-import server/scenarios { TestClient, becomes_true, wait }
+import server/scenarios { becomes_true, wait }
 import ./applications { Terms }
 import ./rows/study { Details }
 import ./sessions
 import ./state { Offer }
 import ./studies
-import ./testing/accounts { joined, researcher, signed_in }
+import ./testing/accounts { joined, signed_in }
 import ./testing/bookings {
   accepting, application_to, applying, applying_now, book, record, withdraw_from,
 }
+import ./testing/cast { Cast }
 import ./testing/dates { wait_until }
 import ./testing/lab { add_session, name_spoilers, post_study, set_minutes, study_details }
 import ./testing/server { play }
-
-// Rae runs Doors, which Sam's study Rooms spoils. Vic is a volunteer.
-pub data Cast { rae: TestClient, sam: TestClient, vic: TestClient, doors: Text, rooms: Text }
-
-pub fn Cast.new() -> Cast {
-  (rae, sam) = (researcher("rae"), researcher("sam"))
-  rooms = post_study(sam, "Rooms")
-  doors = post_study(rae, "Doors", [rooms])
-  Cast { rae, sam, vic: joined("vic"), doors, rooms }
-}
 
 test "a spoiler has to be on a later day, whichever is accepted first" with scenarios {
   (rooms_day, is_doors_first) = (each(9, 10, 11), each(true, false))

@@ -1,9 +1,9 @@
 import test_tabs { css }
 import server/scenarios { kill, start, wait }
-import ./applicants { Cast }
 import ./studies
 import ./testing/accounts { joined, researcher }
 import ./testing/bookings { application_to, applying, applying_now, book, record, withdraw_from }
+import ./testing/cast { Cast }
 import ./testing/lab { add_session, post_study, study_details }
 import ./testing/secrets { shortlist }
 import ./testing/server { play }

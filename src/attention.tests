@@ -1,8 +1,8 @@
 import test_tabs { css }
 import server/scenarios
-import ./applicants { Cast }
 import ./testing/accounts { joined }
 import ./testing/bookings { applying, book }
+import ./testing/cast { Cast }
 import ./testing/lab { add_session, name_spoilers }
 import ./testing/secrets { shortlist }
 import ./testing/server { play }

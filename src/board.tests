@@ -1,9 +1,9 @@
 import test_tabs { css, open_tab }
 import server/scenarios { anonymous, becomes_true, wait }
-import ./applicants { Cast }
 import ./studies
 import ./testing/accounts { join_by_form, joined, researcher, signed_in }
 import ./testing/bookings { application_to, applying, book }
+import ./testing/cast { Cast }
 import ./testing/lab { add_session, name_spoilers, post_study, study_details }
 import ./testing/secrets { shortlist }
 import ./testing/server { play }

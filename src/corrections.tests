@@ -3,13 +3,14 @@ import calls { Seen }
 import tasks
 import test_tabs { css }
 import server/scenarios { TestClient, checkpoint, kill, start, wait }
-import ./answer_mail { news_for }
-import ./applicants { Cast }
+import ./applicants
 import ./applications
 import ./sessions
 import ./testing/bookings { accepting, applying_now, book, record }
+import ./testing/cast { Cast }
 import ./testing/dates { march, wait_until }
 import ./testing/lab { add_session, post_study, set_pay }
+import ./testing/mailbox { news_for }
 import ./testing/server { play }
 
 with scenarios

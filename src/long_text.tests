@@ -1,8 +1,8 @@
 // Long text on a study's page, laid out by Chromium.
 import test_tabs { css }
 import server/scenarios
-import ./applicants { Cast }
 import ./rows/study { Details }
+import ./testing/cast { Cast }
 import ./testing/lab { add_session, edit_study }
 import ./testing/server { play }
 

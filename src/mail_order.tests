@@ -2,11 +2,12 @@
 import calls { Seen }
 import random
 import server/scenarios { Checkpoint, OutgoingCall, TestClient, checkpoint, set_peer, wait }
-import ./applicants { Cast }
+import ./applicants
 import ./board
 import ./rows/study { Details }
 import ./testing/accounts { joined }
 import ./testing/bookings { accepting, applying_now, book, moving, withdraw_from }
+import ./testing/cast { Cast }
 import ./testing/lab { add_session, edit_study, post_study }
 import ./testing/server { play }
 

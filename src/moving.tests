@@ -2,64 +2,22 @@
 import calls { Seen }
 import tasks
 import server/scenarios { TestClient, checkpoint, kill, last_as_reply, set_peer, start, wait }
-import ./answer_mail { news_for, news_once_mail_is_back }
-import ./applicants { Cast }
-import ./applications { Terms }
+import ./applicants
+import ./applications
 import ./people
-import ./sessions
-import ./state { Offer }
 import ./studies
 import ./testing/accounts { joined, signed_in }
 import ./testing/bookings {
   accepting, application_to, applying, book, moving, record, withdraw_from,
 }
+import ./testing/cast { Booked }
 import ./testing/dates { wait_until }
-import ./testing/lab { add_session, post_study, set_pay, study_details }
+import ./testing/lab { add_session, post_study, set_pay }
+import ./testing/mailbox { news_for, news_once_mail_is_back }
 import ./testing/secrets { go_away }
 import ./testing/server { play }
 
 with scenarios
-
-// Doors has one place on each of 2, 9 and 16 March. Vic offered them all, and is booked for the
-// 2nd.
-pub data Booked {
-  rae: TestClient,
-  sam: TestClient,
-  vic: TestClient,
-  doors: Text,
-  rooms: Text,
-  second: Text,
-  ninth: Text,
-  sixteenth: Text,
-}
-
-pub fn Booked.new() -> Booked {
-  Cast { rae, sam, vic, doors, rooms } = Cast()
-  [sixteenth, second, ninth] = [16, 2, 9].map(day => add_session(rae, doors, day)) else never
-  offer = Offer { session_ids: [sixteenth, second, ninth], note: "I wear glasses." }
-  terms = Seen.of(Terms(doors, study_details("Doors")))
-  vic.send(Server.applications.apply(terms, Seen.of(none), offer))
-  rae.send(accepting(vic, doors, second))
-  wait(10s)
-  Booked { rae, sam, vic, doors, rooms, second, ninth, sixteenth }
-}
-
-pub fn Booked.move_to(self, session_id: Str) { @rae.send(moving(@vic, @doors, session_id)) }
-
-// The day that Vic is booked for, if they still are.
-pub fn Booked.day(self) -> Int? {
-  own = application_to(@vic, @doors)
-  if own.standing.status is :accepted { own.booked.map(slot => Int(slot.day.day)) } else { none }
-}
-
-pub fn Booked.taken(self) -> List<Int> {
-  @rae.send(Server.sessions.upcoming(@doors)).map(it => it.taken)
-}
-
-pub fn Booked.cancel(self, session_id: Str) {
-  session = @rae.send(Server.sessions.upcoming(@doors)).first_where(it => it.id == session_id)
-  @rae.send(Server.sessions.cancel(@doors, Seen.of(session else never)))
-}
 
 // Also checks that the call changes nothing and mails nobody.
 fn Booked.refusal(self, by: TestClient, call: calls.ExportCall<()>) -> Text {

@@ -2,10 +2,10 @@ import tasks
 import test_tabs { css }
 import server/scenarios { anonymous, kill, start }
 import server/two_worlds
-import ./applicants { Cast }
 import ./sessions
 import ./testing/accounts { joined, signed_in }
 import ./testing/bookings { application_to, applying, book }
+import ./testing/cast { Cast }
 import ./testing/dates { at_hour, march, tuesday }
 import ./testing/lab { add_session, post_study }
 import ./testing/secrets { add_any_hours, add_busy_hours, go_away, take_rest, times_of }

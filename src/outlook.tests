@@ -1,11 +1,13 @@
 // What a volunteer is warned of, on a study's page and in their plan.
-import test_tabs { BrowserTab, css }
+import test_tabs { css }
 import server/scenarios { TestClient }
-import ./applicants { Cast }
+import ./applicants
 import ./applications
 import ./testing/accounts { joined, researcher }
 import ./testing/bookings { accepting, application_to, book, offer, withdraw_from }
+import ./testing/cast { Cast }
 import ./testing/lab { add_session, name_spoilers, post_study }
+import ./testing/screens { remarks, suggests }
 import ./testing/secrets { shortlist }
 import ./testing/server { play }
 
@@ -26,15 +28,6 @@ fn Chain.new(doors_days: List<Int>, rooms_days: List<Int>, maze_days: List<Int>)
   doors = post_on(rae, "Doors", doors_days, [rooms])
   Chain { rae, vic: joined("vic"), doors, rooms, maze }
 }
-
-// What a study's page says beside each of its dates.
-pub fn remarks(tab: BrowserTab) -> List<Text> {
-  List.filled_by(tab.count(css(".date")), i => {
-    tab.texts(css(".date:nth-of-type({i + 1}) .why")).join(" ")
-  })
-}
-
-pub const suggests: Text = "Your plan suggests this date."
 
 test "a date that leaves no room for the middle of a chain is warned of, and can still be had"
     with scenarios, test_tabs {

@@ -1,31 +1,17 @@
 import calls { Seen }
 import test_tabs { css }
-import server/scenarios { TestClient, becomes_true, wait }
-import ./applicants { Cast }
+import server/scenarios { becomes_true, wait }
+import ./applicants
 import ./studies
 import ./testing/accounts { joined }
 import ./testing/bookings { application_to, applying, book }
+import ./testing/cast { Cast }
 import ./testing/lab { add_session, name_spoilers, post_study }
+import ./testing/screens { steps }
 import ./testing/secrets { shortlist }
 import ./testing/server { play }
 
 with scenarios
-
-// Gives a line for each step of the plan.
-pub fn steps(volunteer: TestClient) -> List<Text> {
-  volunteer.send(Server.plan.mine()).steps.map(step => {
-    when = match step.timing {
-      :booked(slot) => "booked {slot.day.day}"
-      :offered(slot) => "offered {slot.day.day}"
-      :suggested(slot) => "suggested {slot.day.day}"
-      :blocked(others) => "blocked by {others.map(other => other.title).join(", ")}"
-      :busy => "busy"
-      :no_dates => "no dates"
-    }
-
-    "{step.entry.details.title}: {when}"
-  })
-}
 
 test "the plan follows a volunteer from shortlist to booking, and passes over a full date" {
   play(() => {

@@ -2,9 +2,9 @@ import calls { Seen }
 import tasks
 import test_tabs { css }
 import server/scenarios { wait }
-import ./applicants { Cast }
 import ./testing/accounts { joined, researcher, signed_in }
 import ./testing/bookings { accepting, application_to, applying, applying_now, book }
+import ./testing/cast { Cast }
 import ./testing/dates { at_hour, march }
 import ./testing/lab { add_session, post_study }
 import ./testing/server { play, play_in }

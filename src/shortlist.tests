@@ -2,11 +2,12 @@ import calls { Seen }
 import test_tabs { css }
 import server/scenarios { TestClient, anonymous, kill, start, wait }
 import server/two_worlds
-import ./applicants { Cast }
+import ./applicants
 import ./applications
 import ./board
 import ./testing/accounts { joined, researcher, signed_in }
 import ./testing/bookings { accepting, applying }
+import ./testing/cast { Cast }
 import ./testing/lab { add_session, name_spoilers, post_study }
 import ./testing/secrets { add_any_hours, shortlist }
 import ./testing/server { play }

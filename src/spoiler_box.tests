@@ -2,9 +2,9 @@
 import random
 import test_tabs { BrowserTab, css }
 import server/scenarios { TestClient }
-import ./applicants { Cast }
 import ./rows/study { Details }
 import ./studies
+import ./testing/cast { Cast }
 import ./testing/lab { post_study }
 import ./testing/server { play }
 

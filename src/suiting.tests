@@ -2,16 +2,16 @@
 import test_tabs { BrowserTab, css }
 import time
 import server/scenarios { TestClient, kill, start, wait }
-import ./applicants { Cast }
+import ./applicants
 import ./applications
 import ./my_times
-import ./outlook { remarks, suggests }
-import ./plan { steps }
 import ./sessions { Series }
 import ./testing/accounts { joined }
 import ./testing/bookings { accepting, application_to, book, offer, withdraw_from }
+import ./testing/cast { Cast }
 import ./testing/dates { march, tuesday }
 import ./testing/lab { add_session, name_spoilers, post_study, set_minutes }
+import ./testing/screens { page_of, remarks, steps, suggests, timings }
 import ./testing/secrets { add_busy_hours, go_away, shortlist, take_rest, times_of }
 import ./testing/server { play, play_in }
 
@@ -24,14 +24,6 @@ fn add_days(by: TestClient, study_id: Str, days: List<Int>) {
 fn add_at(by: TestClient, study_id: Str, day: Int, at: Str) {
   series = Series { day: march(day), time: time.TimeOfDay.parse(at) else never, places: 1 }
   by.send(Server.sessions.add(study_id, series))
-}
-
-fn page_of(volunteer: TestClient, study_id: Str) -> BrowserTab {
-  volunteer.open_tab("/studies/{study_id}")
-}
-
-fn timings(volunteer: TestClient) -> List<Text> {
-  volunteer.open_tab("/plan").texts(css(".timing"))
 }
 
 const busy: Text = "You're busy then."

@@ -3,11 +3,11 @@ import calls { Edit }
 import random
 import test_tabs { BrowserTab, css }
 import server/scenarios { TestClient, wait }
-import ./applicants { Cast }
 import ./sessions
 import ./studies
 import ./testing/accounts { joined }
 import ./testing/bookings { accepting, application_to, applying, applying_now, book, withdraw_from }
+import ./testing/cast { Cast }
 import ./testing/lab { add_session }
 import ./testing/server { play }
 

@@ -1,0 +1,60 @@
+// The people and studies that scenes start from.
+import calls { Seen }
+import server/scenarios { TestClient, wait }
+import ../applications { Terms }
+import ../sessions
+import ../state { Offer }
+import ./accounts { joined, researcher }
+import ./bookings { accepting, application_to, moving }
+import ./lab { add_session, post_study, study_details }
+
+// Rae runs Doors, which Sam's study Rooms spoils. Vic is a volunteer.
+pub data Cast { rae: TestClient, sam: TestClient, vic: TestClient, doors: Text, rooms: Text }
+
+pub fn Cast.new() -> Cast {
+  (rae, sam) = (researcher("rae"), researcher("sam"))
+  rooms = post_study(sam, "Rooms")
+  doors = post_study(rae, "Doors", [rooms])
+  Cast { rae, sam, vic: joined("vic"), doors, rooms }
+}
+
+// Doors has one place on each of 2, 9 and 16 March. Vic offered them all, and is booked for the
+// 2nd.
+pub data Booked {
+  rae: TestClient,
+  sam: TestClient,
+  vic: TestClient,
+  doors: Text,
+  rooms: Text,
+  second: Text,
+  ninth: Text,
+  sixteenth: Text,
+}
+
+pub fn Booked.new() -> Booked {
+  Cast { rae, sam, vic, doors, rooms } = Cast()
+  [sixteenth, second, ninth] = [16, 2, 9].map(day => add_session(rae, doors, day)) else never
+  offer = Offer { session_ids: [sixteenth, second, ninth], note: "I wear glasses." }
+  terms = Seen.of(Terms(doors, study_details("Doors")))
+  vic.send(Server.applications.apply(terms, Seen.of(none), offer))
+  rae.send(accepting(vic, doors, second))
+  wait(10s)
+  Booked { rae, sam, vic, doors, rooms, second, ninth, sixteenth }
+}
+
+pub fn Booked.move_to(self, session_id: Str) { @rae.send(moving(@vic, @doors, session_id)) }
+
+// The day that Vic is booked for, if they still are.
+pub fn Booked.day(self) -> Int? {
+  own = application_to(@vic, @doors)
+  if own.standing.status is :accepted { own.booked.map(slot => Int(slot.day.day)) } else { none }
+}
+
+pub fn Booked.taken(self) -> List<Int> {
+  @rae.send(Server.sessions.upcoming(@doors)).map(it => it.taken)
+}
+
+pub fn Booked.cancel(self, session_id: Str) {
+  session = @rae.send(Server.sessions.upcoming(@doors)).first_where(it => it.id == session_id)
+  @rae.send(Server.sessions.cancel(@doors, Seen.of(session else never)))
+}
