@@ -2,9 +2,11 @@
 // with the words of NOTES.md.
 import random
 import server/backend { fake_user }
-import ./drawn { accepts, applies, clashes, seen, today, tx_of }
 import ./rows/application { Application }
 import ./state { State }
+import ./testing/boards { accepts, applies, seen, today, tx_of }
+import ./testing/drawn
+import ./testing/model { clashes }
 
 // Vic offers most of the dates that they can, and only then is booked, so some come to clash.
 fn with_bookings(take db: State, edit rng: random.Rng) -> State {

@@ -4,6 +4,7 @@ import ./rows/study { Details }
 import ./testing/dates { at_hour, march }
 import ./testing/lab { study_details }
 
+// No other module may build a State, so `empty_board` in testing/boards.tests gets one from here.
 pub fn empty_state() -> State { State {} }
 
 // It's noon on 5 March. Rae runs the study "doors", whose sessions are named after their days. Vic

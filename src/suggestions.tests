@@ -4,10 +4,12 @@ import random
 import server/backend { fake_user }
 import ./applications { OpenDate }
 import ./board
-import ./drawn { accepts, clashes, is_busy, seen, suits, takes, today, tx_of, utc }
 import ./plan { Step }
 import ./rows/times { Times }
 import ./state { State }
+import ./testing/boards { accepts, seen, today, tx_of, utc }
+import ./testing/drawn
+import ./testing/model { clashes, is_busy, suits, takes }
 
 fn date_of(step: Step) -> Text? {
   if step.timing is :suggested(slot) | :offered(slot) { slot.id } else { none }

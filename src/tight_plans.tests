@@ -3,14 +3,16 @@ import random
 import time
 import server/backend { fake_user }
 import ./board
-import ./drawn { add_session, applies, ids, session_at, takes, today, utc }
 import ./plan { Step }
 import ./planning/clash { Visit }
 import ./rows/session { Session }
 import ./rows/study { Details, Study }
 import ./rows/times { Times }
-import ./state { State, empty_state }
+import ./state { State }
+import ./testing/boards { applies, empty_board, put_session, session_at, today, utc }
+import ./testing/drawn { ids }
 import ./testing/lab { study_details }
+import ./testing/model { takes }
 
 // On each of `days`, it has `count` sessions that start `apart` minutes apart, from `hour` on.
 data Posted {
@@ -25,7 +27,7 @@ data Posted {
 
 // Vic has a rest of 240 minutes, and shortlists the studies in this order.
 fn board_of(studies: [Posted]) -> State {
-  var db = empty_state()
+  var db = empty_board()
   for it in studies {
     details = Details { ..study_details(it.id, it.spoilers), minutes: it.minutes }
     db.studies.insert(it.id, Study { researcher_id: "rae", details })
@@ -33,7 +35,7 @@ fn board_of(studies: [Posted]) -> State {
       first = session_at(day, it.hour)
       for later in List.filled_by(it.count, n => n * it.apart) {
         at = time.TimeOfDay.of(it.hour + later / 60, later % 60, 0) else never
-        add_session(edit db, it.id, Session { ..first, time: at, starts: first.day.at(at) })
+        put_session(edit db, it.id, Session { ..first, time: at, starts: first.day.at(at) })
       }
     }
   }

@@ -3,11 +3,13 @@
 import random
 import server/backend { fake_user }
 import ./board
-import ./drawn { accepts, books, ids, session_at, suits, today, utc }
 import ./plan { Plan, Risk, Step }
 import ./rows/study { Study }
-import ./state { State, empty_state }
+import ./state { State }
+import ./testing/boards { accepts, books, empty_board, session_at, today, utc }
+import ./testing/drawn { ids }
 import ./testing/lab { study_details }
+import ./testing/model { suits }
 
 // The board once Vic has been accepted for this date, or none if they couldn't be.
 fn once_accepted(db: State, id: Str, session_id: Str) -> State? {
@@ -144,7 +146,7 @@ test "so do they around my times, whether or not the date itself suits me" (seed
 // The drawn boards seldom have this tie. Studies c and d want the same hour, and each has to follow
 // one of a and b. Once both of those are booked, their order in the plan decides who gets it.
 test "a study that isn't in the plan yet is given the place in it that it would really have" {
-  var db = empty_state()
+  var db = empty_board()
   for (id, day) in [("a", 2), ("b", 3), ("c", 9), ("d", 9), ("e", 20), ("f", 21)] {
     spoilers: List<Text> = match id {
       "a" => ["c"]

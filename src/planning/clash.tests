@@ -1,10 +1,4 @@
-import ../testing/dates { at_hour, march }
-
-// An hour's visit on that day of March.
-pub fn visit(study_id: Str, day: Int, hour: Int = 10, spoilers: List<Text> = []) -> Visit {
-  starts = march(day).at(at_hour(hour))
-  Visit { study_id, spoilers, day: march(day), starts, ends: starts + 1h }
-}
+import ../testing/candidates { visit }
 
 test "a spoiler clashes on or before the day of the study that it spoils" {
   doors = visit("doors", 10, spoilers: ["rooms"])

@@ -2,6 +2,7 @@ import random
 import time
 import ../rows/times { BusyEntry, DaysAway, Hours }
 import ../testing/dates { march }
+import ../testing/model { is_busy_in_some_minute }
 
 fn clock(hour: Int, minute: Int = 0) -> time.TimeOfDay {
   time.TimeOfDay.of(hour, minute, 0) else panic("there's no such time")
@@ -45,25 +46,6 @@ test "days away may run from the calendar's first day to its last" {
   }
 
   expect diary_of([:away(always)], berlin).is_busy_for(lasting(march(2).at(clock(10)), 5))
-}
-
-// A slow and plain way to tell, for a session that starts on the minute.
-pub fn is_busy_in_some_minute(diary: Diary, visit: Visit) -> Bool {
-  var at = visit.starts
-  while at < visit.ends {
-    wall = diary.lab_zone.to_local(at)
-    is_in_an_entry = diary.times.entries.any(entry => match entry.busy {
-      :away(days) => days.first <= wall.date and wall.date <= days.last
-      :weekly(hours) => wall.date.weekday() == hours.weekday
-        and hours.from <= wall.time
-        and (wall.time < hours.until or hours.until == clock(0))
-    })
-
-    if is_in_an_entry { return true }
-    at += 1m
-  }
-
-  false
 }
 
 // Times are on or next to the hour, so that entries and sessions often touch.

@@ -1,3 +1,5 @@
+import ../testing/candidates { StudyNumber, linked_studies }
+
 // Reads studies such as "a<bc b c", in which a has to come before b and c.
 fn studies_in(text: Str) -> List<Candidate> {
   text.words().list().map(word => {
@@ -21,16 +23,6 @@ expect loops_in("a<bc b<c c").is_empty()
 expect loops_in("a<b b<ac c") == ["ab"]
 expect loops_in("a<b b<c c<a d<a") == ["abc"]
 expect loops_in("a<bc b<ac c<ab") == ["ab", "ac", "bc"]
-
-pub type StudyNumber = Int where 0 <= it <= 4
-
-// Five studies. The first of each pair has to come before the second.
-pub fn linked_studies(links: [(StudyNumber, StudyNumber)]) -> List<Candidate> {
-  List.filled_by(5, n => Candidate {
-    id: "{n}",
-    spoilers: links.filter(link => link.0 == n and link.1 != n).map(link => "{link.1}"),
-  })
-}
 
 // A slow and plain way to tell whether a chain of links leads from one study to another.
 fn leads_to(studies: [Candidate], from: Candidate, to: Candidate, max_steps: Int = 4) -> Bool {

@@ -1,6 +1,5 @@
 import random
-import ./clash { visit }
-import ./order { StudyNumber, linked_studies }
+import ../testing/candidates { StudyNumber, linked_studies, visit }
 
 fn study(id: Str, days: List<Int>, spoilers: List<Text> = [], hour: Int = 10) -> Candidate {
   Candidate { id, spoilers, dates: days.map(day => visit(id, day, hour, spoilers)) }

@@ -1,37 +1,18 @@
-// Draws small boards for other tests. Rae runs every study, and Vic is the volunteer. Applications
-// only change by the server's own code, so each board is one that could really come about.
-import calls { Seen }
+// Draws small boards at random. Applications only change by the server's own code, so each board is
+// one that could really come about.
 import random
-import zone
 import server/backend { fake_user }
-import server/saved_state { Tx }
-import ./applications
-import ./planning/diary { is_busy_in_some_minute }
-import ./roles { Role }
-import ./rows/application { Status }
-import ./rows/session { Session }
-import ./rows/study { Details, Study }
-import ./rows/times { Busy, BusyEntry, DaysAway, Hours, Times }
-import ./state { Offer, Standing, State, empty_state }
-import ./testing/dates { at_hour, march }
-import ./testing/lab { study_details }
+import ../applications
+import ../rows/application { Status }
+import ../rows/study { Details, Study }
+import ../rows/times { Busy, BusyEntry, DaysAway, Hours, Times }
+import ../state { State }
+import ./boards { applies, books, empty_board, put_session, seen, session_at, today, tx_of, utc }
+import ./dates { at_hour, march }
+import ./lab { study_details }
 
 // Each study's title is its id.
 pub const ids: List<Text> = ["a", "b", "c", "d", "e", "f"]
-
-pub fn today() -> Moment { march(1).at(at_hour(12)) }
-
-pub fn utc() -> zone.Zone { zone.Zone.new_utc() }
-
-pub fn tx_of(user_id: Str, now: Moment = today()) -> Tx {
-  saved_state.fake_tx(user_id, now, Role.researcher.rank())
-}
-
-// The day counts from 1 March, so 0 is yesterday.
-pub fn session_at(day: Int, hour: Int) -> Session {
-  date = march(1).plus_days(day - 1) else panic("there's no such day")
-  Session { day: date, time: at_hour(hour), starts: date.at(at_hour(hour)), places: 1 }
-}
 
 // A few boards of each kind, first as they're drawn and then with times for Vic.
 pub fn boards(seed: u64) -> List<State> {
@@ -65,7 +46,7 @@ pub fn with_times(take db: State, edit rng: random.Rng) -> State {
     afternoon =
       session_at(booked.map(visit => Int(visit.day.day)) else (2 + rng.below(4)), 12 + rng.below(3))
     if db.sessions.has((id, "{afternoon.starts}")) { continue }
-    add_session(edit db, id, afternoon)
+    put_session(edit db, id, afternoon)
     match rng.below(4) {
       0 => _ = books(edit db, "vic", id, "{afternoon.starts}")
       1 => _ = applies(edit db, "vic", id, ["{afternoon.starts}"])
@@ -95,7 +76,7 @@ pub fn board_with_a_past(edit rng: random.Rng) -> State {
   var db = drawn_studies(edit rng)
   for id in ids {
     if rng.below(4) == 0 { add_past_session(edit db, edit rng, id) }
-    if rng.below(4) == 0 { add_session(edit db, id, session_at(1, 13)) }
+    if rng.below(4) == 0 { put_session(edit db, id, session_at(1, 13)) }
   }
 
   add_hopes(edit db, edit rng)
@@ -111,7 +92,7 @@ pub fn board_with_a_past(edit rng: random.Rng) -> State {
 
 // The days and hours are few, so that sessions often overlap.
 fn drawn_studies(edit rng: random.Rng, is_crowded: Bool = false) -> State {
-  var db = empty_state(), ranked = copy ids
+  var db = empty_board(), ranked = copy ids
   rng.shuffle(edit ranked)
   (days, spoiler_odds) = (3 + rng.below(12), if is_crowded { 6 } else { 3 })
   for rank, id in ranked {
@@ -127,16 +108,11 @@ fn drawn_studies(edit rng: random.Rng, is_crowded: Bool = false) -> State {
     db.studies.insert(id, Study { researcher_id: "rae", details })
     for _ in 0..rng.below(6) {
       day = if is_crowded { rng.below(5) } else { rank + rng.below(days) }
-      add_session(edit db, id, session_at(2 + day, 10 + rng.below(2)))
+      put_session(edit db, id, session_at(2 + day, 10 + rng.below(2)))
     }
   }
 
   db
-}
-
-// A session's id is its start.
-pub fn add_session(edit db: State, id: Str, session: Session) {
-  db.sessions.put((id, "{session.starts}"), session)
 }
 
 // Gives Vic a shortlist, some applications and a few bookings. Wen fills a few sessions.
@@ -160,7 +136,7 @@ fn add_hopes(edit db: State, edit rng: random.Rng) {
 // It was yesterday or this morning, and may have begun this instant. Vic applied a week ago.
 fn add_past_session(edit db: State, edit rng: random.Rng, id: Str) {
   (session, last_week) = (session_at(rng.below(2), 10 + rng.below(3)), today() - 168h)
-  add_session(edit db, id, session)
+  put_session(edit db, id, session)
   if rng.below(5) == 0 {
     _ = applies(edit db, "vic", id, db.upcoming_sessions(id, last_week).map(it => it.0), last_week)
   } else if books(edit db, "vic", id, "{session.starts}", last_week) {
@@ -193,84 +169,6 @@ fn add_upset(edit db: State, edit rng: random.Rng, id: Str) {
   }
 
   db.studies.put(id, study)
-}
-
-pub fn seen(db: State, volunteer: Str, id: Str) -> Seen<Standing> {
-  saved = db.own_application(fake_user(volunteer), id) else panic("they haven't applied")
-  Seen.of(Standing(volunteer, id, saved))
-}
-
-// These three return false if they're refused.
-pub fn applies(
-  edit db: State,
-  volunteer: Str,
-  id: Str,
-  session_ids: List<Text>,
-  now: Moment = today(),
-) -> Bool {
-  standing = db.own_application(fake_user(volunteer), id).map(it => Standing(volunteer, id, it))
-  db.apply(tx_of(volunteer, now), id, Seen.of(standing), Offer { session_ids }, "") catch _ {
-    return false
-  }
-
-  true
-}
-
-pub fn accepts(
-  edit db: State,
-  volunteer: Str,
-  id: Str,
-  session_id: Str,
-  now: Moment = today(),
-) -> Bool {
-  if db.own_application(fake_user(volunteer), id) is none { return false }
-  db.accept(tx_of("rae", now), seen(db, volunteer, id), session_id) catch _ { return false }
-  true
-}
-
-// A closed study refuses an application, but may still accept one that's waiting.
-pub fn books(
-  edit db: State,
-  volunteer: Str,
-  id: Str,
-  session_id: Str,
-  now: Moment = today(),
-) -> Bool {
-  _ = applies(edit db, volunteer, id, [session_id], now)
-  accepts(edit db, volunteer, id, session_id, now)
-}
-
-// ## Vic's times, from the ticket's words
-
-pub fn is_busy(db: State, id: Str, session_id: Str) -> Bool {
-  session = db.sessions.get((id, session_id)) else panic("there's no such session")
-  is_busy_in_some_minute(db.own_diary(fake_user("vic"), utc()), db.visit_to(id, session))
-}
-
-pub fn suits(db: State, id: Str, session_id: Str) -> Bool {
-  own = db.visit_to(id, db.sessions.get((id, session_id)) else panic("there's no such session"))
-  rest = 1m * db.own_times(fake_user("vic")).rest
-  is_too_close = db.own_visits(fake_user("vic")).any(other => {
-    gap = max(own.starts, other.starts) - min(own.ends, other.ends)
-    other.study_id != id and gap >= 0s and gap < rest
-  })
-
-  not is_busy(db, id, session_id) and not is_too_close
-}
-
-// Whether another of Vic's sessions spoils this one, is spoiled by it or overlaps it.
-pub fn clashes(db: State, id: Str, session_id: Str) -> Bool {
-  own = db.visit_to(id, db.sessions.get((id, session_id)) else panic("there's no such session"))
-  db.own_visits(fake_user("vic")).filter(other => other.study_id != id).any(other => {
-    (own.spoilers.has(other.study_id) and other.day <= own.day)
-      or (other.spoilers.has(id) and own.day <= other.day)
-      or max(own.starts, other.starts) < min(own.ends, other.ends)
-  })
-}
-
-// Vic is booked for the date, unless that's refused or it doesn't suit them.
-pub fn takes(edit db: State, id: Str, session_id: Str) -> Bool {
-  suits(db, id, session_id) and books(edit db, "vic", id, session_id)
 }
 
 // If the boards stopped having one of these, the tests that use them would still pass.

@@ -4,19 +4,19 @@
 import calls { Seen }
 import server/scenarios { TestClient, anonymous, checkpoint, wait }
 import /share/money { Money }
-import ./applications
-import ./board
-import ./people
-import ./reset
-import ./roles { Role }
-import ./rows/study { Details, Topic }
-import ./sessions
-import ./state { Offer }
-import ./studies
-import ./testing/accounts { mailed_code, signed_in }
-import ./testing/bookings { accepting, record }
-import ./testing/lab { add_session, name_spoilers }
-import ./testing/secrets { shortlist }
+import ../applications
+import ../board
+import ../people
+import ../reset
+import ../roles { Role }
+import ../rows/study { Details, Topic }
+import ../sessions
+import ../state { Offer }
+import ../studies
+import ./accounts { mailed_code, signed_in }
+import ./bookings { accepting, record }
+import ./lab { add_session, name_spoilers }
+import ./secrets { shortlist }
 
 // Maya is a volunteer, and Ines runs the study `doors`.
 pub data Board { maya: TestClient, ines: TestClient, doors: Text, rooms: Text }

@@ -1,0 +1,76 @@
+// Builds and reads a board with no server, for tests that try thousands. Rae runs every study, and
+// Vic is the volunteer.
+import calls { Seen }
+import zone
+import server/backend { fake_user }
+import server/saved_state { Tx }
+import ../roles { Role }
+import ../rows/session { Session }
+import ../state { Offer, Standing, State, empty_state }
+import ./dates { at_hour, march }
+
+pub fn empty_board() -> State { empty_state() }
+
+pub fn today() -> Moment { march(1).at(at_hour(12)) }
+
+pub fn utc() -> zone.Zone { zone.Zone.new_utc() }
+
+pub fn tx_of(user_id: Str, now: Moment = today()) -> Tx {
+  saved_state.fake_tx(user_id, now, Role.researcher.rank())
+}
+
+// The day counts from 1 March, so 0 is yesterday.
+pub fn session_at(day: Int, hour: Int) -> Session {
+  date = march(1).plus_days(day - 1) else panic("there's no such day")
+  Session { day: date, time: at_hour(hour), starts: date.at(at_hour(hour)), places: 1 }
+}
+
+// A session's id is its start.
+pub fn put_session(edit db: State, id: Str, session: Session) {
+  db.sessions.put((id, "{session.starts}"), session)
+}
+
+pub fn seen(db: State, volunteer: Str, id: Str) -> Seen<Standing> {
+  saved = db.own_application(fake_user(volunteer), id) else panic("they haven't applied")
+  Seen.of(Standing(volunteer, id, saved))
+}
+
+// These three return false if they're refused.
+pub fn applies(
+  edit db: State,
+  volunteer: Str,
+  id: Str,
+  session_ids: List<Text>,
+  now: Moment = today(),
+) -> Bool {
+  standing = db.own_application(fake_user(volunteer), id).map(it => Standing(volunteer, id, it))
+  db.apply(tx_of(volunteer, now), id, Seen.of(standing), Offer { session_ids }, "") catch _ {
+    return false
+  }
+
+  true
+}
+
+pub fn accepts(
+  edit db: State,
+  volunteer: Str,
+  id: Str,
+  session_id: Str,
+  now: Moment = today(),
+) -> Bool {
+  if db.own_application(fake_user(volunteer), id) is none { return false }
+  db.accept(tx_of("rae", now), seen(db, volunteer, id), session_id) catch _ { return false }
+  true
+}
+
+// A closed study refuses an application, but may still accept one that's waiting.
+pub fn books(
+  edit db: State,
+  volunteer: Str,
+  id: Str,
+  session_id: Str,
+  now: Moment = today(),
+) -> Bool {
+  _ = applies(edit db, volunteer, id, [session_id], now)
+  accepts(edit db, volunteer, id, session_id, now)
+}
