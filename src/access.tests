@@ -12,7 +12,7 @@ import ./testing/bookings {
   accepting, application_to, applying, book, moving, record, withdraw_from,
 }
 import ./testing/cast { Cast }
-import ./testing/lab { add_session, name_spoilers, post_study }
+import ./testing/lab { add_session, add_sessions, name_spoilers, post_study }
 import ./testing/secrets { add_any_hours, add_busy_hours, go_away, times_of }
 import ./testing/server { play }
 
@@ -138,7 +138,7 @@ fn run_a_study(name: Str, researcher: TestClient, volunteer: TestClient, partici
   [study, first, second] =
     ["Study", "Spoiler", "Sequel"].map(it => post_study(researcher, "{it} of {name}")) else never
   name_spoilers(researcher, study, [first, second])
-  dates = [10, 11].map(day => add_session(researcher, study, day))
+  dates = add_sessions(researcher, study, [10, 11])
   volunteer.send(applying(study, dates))
   withdraw_from(volunteer, study)
   volunteer.send(applying(first, [add_session(researcher, first, 20)]))

@@ -12,7 +12,9 @@ import ./testing/bookings {
 }
 import ./testing/cast { Cast }
 import ./testing/dates { wait_until }
-import ./testing/lab { add_session, name_spoilers, post_study, set_minutes, study_details }
+import ./testing/lab {
+  add_session, add_sessions, name_spoilers, post_study, set_minutes, study_details,
+}
 import ./testing/server { play }
 
 test "a spoiler has to be on a later day, whichever is accepted first" with scenarios {
@@ -101,7 +103,7 @@ test "an acceptance needs a date that they offered, with a place, that's still t
     with scenarios {
   play(() => {
     Cast { rae, vic, doors, .. } = Cast()
-    [today, full, other] = [1, 9, 10].map(day => add_session(rae, doors, day)) else never
+    [today, full, other] = add_sessions(rae, doors, [1, 9, 10]) else never
     vic.send(applying(doors, [today, full]))
     book(rae, joined("wen"), doors, full)
     wait(1h)
@@ -186,7 +188,7 @@ test "a booking is saved once and still counts, even if the server crashes or it
 test "a researcher accepts one applicant and declines another" with scenarios, test_tabs {
   play(() => {
     (Cast { rae, sam, vic, doors, rooms }, wen) = (Cast(), joined("wen"))
-    dates = [4, 9].map(day => add_session(rae, doors, day))
+    dates = add_sessions(rae, doors, [4, 9])
     vic.send(applying(doors, dates))
     wen.send(applying(doors, [dates[0]]))
     book(sam, vic, rooms, add_session(sam, rooms, 8))

@@ -4,7 +4,7 @@ import ./studies
 import ./testing/accounts { join_by_form, joined, researcher, signed_in }
 import ./testing/bookings { application_to, applying, book }
 import ./testing/cast { Cast }
-import ./testing/lab { add_session, name_spoilers, post_study, study_details }
+import ./testing/lab { add_session, add_sessions, name_spoilers, post_study, study_details }
 import ./testing/secrets { shortlist }
 import ./testing/server { play }
 
@@ -70,7 +70,7 @@ test "it names a closed study that it spoils, to a volunteer who is still waitin
 test "a volunteer ticks dates, changes them, is booked and withdraws, even if a reply is lost" {
   play(() => {
     Cast { rae, vic, doors, .. } = Cast()
-    for day in [4, 9] { _ = add_session(rae, doors, day) }
+    _ = add_sessions(rae, doors, [4, 9])
     tab = vic.open_tab("/studies/{doors}")
     tab.click("Apply")
     expect tab.is_visible("Tick at least one date that you can make.")
@@ -167,7 +167,7 @@ test "a volunteer is asked before offering a date that would cost them a shortli
   play(() => {
     Cast { rae, sam, vic, doors, rooms } = Cast()
     _ = add_session(rae, doors, 9)
-    for day in [5, 9, 10, 12] { _ = add_session(sam, rooms, day, hour: 15) }
+    _ = add_sessions(sam, rooms, [5, 9, 10, 12], hour: 15)
     shortlist(vic, [doors, rooms])
     tab = vic.open_tab("/studies/{rooms}")
     warning: Text = "This would leave no date for “Doors”."

@@ -3,7 +3,7 @@ import test_tabs { css }
 import server/scenarios
 import ./rows/study { Details }
 import ./testing/cast { Cast }
-import ./testing/lab { add_session, edit_study }
+import ./testing/lab { add_sessions, edit_study }
 import ./testing/server { play }
 
 with scenarios, test_tabs
@@ -16,7 +16,7 @@ test "a long link hides nothing on its study's page, and doesn't widen it" {
   set_time_limit(120s)
   play(() => {
     Cast { rae, vic, doors, .. } = Cast()
-    for day in [2, 3, 4, 5, 9, 16] { _ = add_session(rae, doors, day) }
+    _ = add_sessions(rae, doors, [2, 3, 4, 5, 9, 16])
     for texts in [
       ["{summary} {link}", Text(requirements), "Call 555 0100"],
       [Text(summary), "{requirements} {link}", "Call 555 0100"],

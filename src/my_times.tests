@@ -6,7 +6,7 @@ import ./sessions
 import ./testing/accounts { joined, signed_in }
 import ./testing/bookings { application_to, applying, book }
 import ./testing/cast { Cast }
-import ./testing/dates { at_hour, march, tuesday }
+import ./testing/dates { clock, march, tuesday }
 import ./testing/lab { add_session, post_study }
 import ./testing/secrets { add_any_hours, add_busy_hours, go_away, take_rest, times_of }
 import ./testing/server { play }
@@ -21,7 +21,7 @@ test "my times start empty, last through a restart, and are removed one at a tim
     kill()
     start([])
 
-    evening = Busy.weekly(Hours { weekday: tuesday, from: at_hour(18), until: at_hour(0) })
+    evening = Busy.weekly(Hours { weekday: tuesday, from: clock(18), until: clock(0) })
     day_off = Busy.away(DaysAway { first: march(4), last: march(4) })
     saved = times_of(vic)
     expect saved.entries.map(it => it.busy) == [evening, evening, day_off] and saved.rest == 240
@@ -85,7 +85,7 @@ test "a 51st entry is refused, even if it's sent along with the 50th" with scena
     }
 
     both = [
-      vic.new_call(Server.my_times.add_hours(tuesday, at_hour(9), at_hour(12))),
+      vic.new_call(Server.my_times.add_hours(tuesday, clock(9), clock(12))),
       vic.new_call(Server.my_times.add_days_away(march(4), march(5))),
     ]
     simulate(only: [], () => {

@@ -6,26 +6,19 @@ import ./applications
 import ./testing/accounts { joined, researcher }
 import ./testing/bookings { accepting, application_to, book, offer, withdraw_from }
 import ./testing/cast { Cast }
-import ./testing/lab { add_session, name_spoilers, post_study }
+import ./testing/lab { add_session, add_sessions, name_spoilers, post_study }
 import ./testing/screens { remarks, suggests }
 import ./testing/secrets { shortlist }
 import ./testing/server { play }
-
-// Posts a study with a session at 10:00 on each of these days of March, and returns its id.
-fn post_on(by: TestClient, title: Str, days: List<Int>, spoilers: List<Text> = []) -> Text {
-  id = post_study(by, title, spoilers)
-  for day in days { _ = add_session(by, id, day) }
-  id
-}
 
 // Maze spoils Rooms, which spoils Doors. Rae runs them all.
 data Chain { rae: TestClient, vic: TestClient, doors: Text, rooms: Text, maze: Text }
 
 fn Chain.new(doors_days: List<Int>, rooms_days: List<Int>, maze_days: List<Int>) -> Chain {
   rae = researcher("rae")
-  maze = post_on(rae, "Maze", maze_days)
-  rooms = post_on(rae, "Rooms", rooms_days, [maze])
-  doors = post_on(rae, "Doors", doors_days, [rooms])
+  maze = post_study(rae, "Maze", days: maze_days)
+  rooms = post_study(rae, "Rooms", [maze], days: rooms_days)
+  doors = post_study(rae, "Doors", [rooms], days: doors_days)
   Chain { rae, vic: joined("vic"), doors, rooms, maze }
 }
 
@@ -76,10 +69,10 @@ test "in a longer chain, only the study that would lose its date is named"
     with scenarios, test_tabs {
   play(() => {
     (rae, vic) = (researcher("rae"), joined("vic"))
-    d = post_on(rae, "D", [7, 12])
-    c = post_on(rae, "C", [5, 8], [d])
-    b = post_on(rae, "B", [3, 6], [c])
-    shortlist(vic, [post_on(rae, "A", [4], [b]), b, c, d])
+    d = post_study(rae, "D", days: [7, 12])
+    c = post_study(rae, "C", [d], days: [5, 8])
+    b = post_study(rae, "B", [c], days: [3, 6])
+    shortlist(vic, [post_study(rae, "A", [b], days: [4]), b, c, d])
     expect remarks(vic.open_tab("/studies/{d}")) == ["This would leave no date for “C”.", suggests]
   })
 }
@@ -99,7 +92,7 @@ test "a date that I couldn't be accepted for still names what it rules out by it
   play(() => {
     Cast { rae, sam, doors, rooms, .. } = Cast()
     _ = add_session(rae, doors, 9)
-    for day in [5, 12] { _ = add_session(sam, rooms, day) }
+    _ = add_sessions(sam, rooms, [5, 12])
     shortlist(sam, [doors])
     expect remarks(sam.open_tab("/studies/{rooms}"))
       == ["This would leave no date for “Doors”.", ""]
@@ -159,7 +152,7 @@ test "a date can overlap one study's offered date and leave none for another"
     with scenarios, test_tabs {
   play(() => {
     Chain { rae, vic, doors, rooms, .. } = Chain([10], [5], [])
-    offer(vic, post_on(rae, "Hands", [5, 6]), [5])
+    offer(vic, post_study(rae, "Hands", days: [5, 6]), [5])
     shortlist(vic, [doors])
     expect remarks(vic.open_tab("/studies/{rooms}")) == [
       "This would leave no date for “Doors”. This would rule out every date that you offered for “Hands”.",
@@ -187,7 +180,7 @@ test "the question before I apply names both of two studies with the same title"
   play(() => {
     Chain { rae, vic, doors, rooms, .. } = Chain([9], [5], [])
     shortlist(vic, [doors])
-    offer(vic, post_on(rae, "Doors", [2, 10], [rooms]), [10])
+    offer(vic, post_study(rae, "Doors", [rooms], days: [2, 10]), [10])
     tab = vic.open_tab("/studies/{rooms}")
     tab.click("Fri, Mar 5 at 10:00 AM")
     tab.click("Apply")
@@ -202,7 +195,7 @@ test "it names each study once, whatever its title, its loss and the number of d
   play(() => {
     Chain { rae, vic, doors, rooms, .. } = Chain([first_day, 9], [5, 6], [])
     offer(vic, doors, [9])
-    offer(vic, post_on(rae, title, [second_day, 10], [rooms]), [10])
+    offer(vic, post_study(rae, title, [rooms], days: [second_day, 10]), [10])
     tab = vic.open_tab("/studies/{rooms}")
     for date in ["Fri, Mar 5", "Sat, Mar 6"] { tab.click("{date} at 10:00 AM") }
     tab.click("Apply")

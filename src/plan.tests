@@ -6,7 +6,7 @@ import ./studies
 import ./testing/accounts { joined }
 import ./testing/bookings { application_to, applying, book }
 import ./testing/cast { Cast }
-import ./testing/lab { add_session, name_spoilers, post_study }
+import ./testing/lab { add_session, add_sessions, name_spoilers, post_study }
 import ./testing/screens { steps }
 import ./testing/secrets { shortlist }
 import ./testing/server { play }
@@ -19,8 +19,8 @@ test "the plan follows a volunteer from shortlist to booking, and passes over a 
     shortlist(vic, [rooms, doors])
     expect steps(vic) == ["Doors: no dates", "Rooms: no dates"]
 
-    [full, ninth, twelfth] = [4, 9, 12].map(day => add_session(rae, doors, day)) else never
-    for day in [5, 9, 10, 15] { _ = add_session(sam, rooms, day, hour: 15) }
+    [full, ninth, twelfth] = add_sessions(rae, doors, [4, 9, 12]) else never
+    _ = add_sessions(sam, rooms, [5, 9, 10, 15], hour: 15)
     expect steps(vic) == ["Doors: suggested 4", "Rooms: suggested 5"]
     book(rae, joined("wen"), doors, full)
     expect steps(vic) == ["Doors: suggested 9", "Rooms: suggested 10"]
@@ -60,8 +60,8 @@ test "a study gives up its earliest date if that lets the others be done" {
   play(() => {
     Cast { rae, sam, vic, doors, rooms } = Cast()
     hands = post_study(rae, "Hands")
-    for day in [4, 20] { _ = add_session(rae, doors, day) }
-    for day in [4, 9] { _ = add_session(rae, hands, day) }
+    _ = add_sessions(rae, doors, [4, 20])
+    _ = add_sessions(rae, hands, [4, 9])
     _ = add_session(sam, rooms, 5)
     shortlist(vic, [doors, rooms, hands])
     expect steps(vic) == ["Doors: suggested 4", "Rooms: suggested 5", "Hands: suggested 9"]
@@ -92,7 +92,7 @@ test "a spoiler waits until tomorrow for a study that was done this morning" {
   play(() => {
     Cast { rae, sam, vic, doors, rooms } = Cast()
     book(rae, vic, doors, add_session(rae, doors, 1))
-    for day in [1, 2] { _ = add_session(sam, rooms, day, hour: 16) }
+    _ = add_sessions(sam, rooms, [1, 2], hour: 16)
     shortlist(vic, [rooms])
     wait(3h)
     expect steps(vic) == ["Rooms: suggested 2"]
@@ -115,7 +115,7 @@ test "no booking is blamed for a date that a closed study would never have given
     Cast { rae, vic, doors, .. } = Cast()
     hands = post_study(rae, "Hands")
     vic.send(applying(doors, [add_session(rae, doors, 1)]))
-    for day in [9, 12] { _ = add_session(rae, doors, day) }
+    _ = add_sessions(rae, doors, [9, 12])
     book(rae, vic, hands, add_session(rae, hands, 9))
     rae.send(Server.studies.close(doors))
     wait(2h)
@@ -132,7 +132,7 @@ test "a volunteer reads their plan, and applies for a date that it suggests" wit
     expect tab.is_visible("Browse the studies")
     hands = post_study(rae, "Hands", [rooms])
     _ = add_session(rae, doors, 9)
-    for day in [5, 12] { _ = add_session(sam, rooms, day) }
+    _ = add_sessions(sam, rooms, [5, 12])
     shortlist(vic, [rooms, hands, doors])
     tab.reload()
 
@@ -202,7 +202,7 @@ test "the chart puts each study on its day, and joins it to the one that it has 
     book(rae, vic, doors, add_session(rae, doors, 6))
     hands = post_study(rae, "Hands")
     _ = add_session(rae, hands, 2)
-    for day in [4, 9, 16, 30] { _ = add_session(sam, rooms, day) }
+    _ = add_sessions(sam, rooms, [4, 9, 16, 30])
     shortlist(vic, [rooms, hands])
 
     // It runs from the 2nd to the 16th, so a day is 6% wide. The 4th is too early for Rooms, and

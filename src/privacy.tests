@@ -5,7 +5,7 @@ import server/scenarios { TestClient }
 import ./people
 import ./testing/accounts { joined, researcher, signed_in }
 import ./testing/bookings { accepting, application_to, applying_now, moving, withdraw_from }
-import ./testing/lab { add_session, post_study }
+import ./testing/lab { add_sessions, post_study }
 import ./testing/secrets { add_busy_hours, go_away, take_rest, times_of }
 import ./testing/server { play }
 
@@ -20,7 +20,7 @@ fn post_chain(people: [TestClient], edit rng: random.Rng) -> List<Posted> {
     by = n % 2
     id = post_study(people[by], "Study {n}", spoilers)
     days = [2 + rng.below(4), 6 + rng.below(4), 10 + rng.below(4)]
-    posted.push(Posted { id, by, dates: days.map(day => add_session(people[by], id, day)) })
+    posted.push(Posted { id, by, dates: add_sessions(people[by], id, days) })
   }
 
   posted

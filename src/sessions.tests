@@ -5,7 +5,7 @@ import server/scenarios { wait }
 import ./testing/accounts { joined, researcher, signed_in }
 import ./testing/bookings { accepting, application_to, applying, applying_now, book }
 import ./testing/cast { Cast }
-import ./testing/dates { at_hour, march }
+import ./testing/dates { clock, march }
 import ./testing/lab { add_session, post_study }
 import ./testing/server { play, play_in }
 
@@ -37,7 +37,7 @@ test "a date in another year says which" with scenarios, test_tabs {
     Cast { rae, vic, doors, .. } = Cast()
     _ = add_session(rae, doors, 9)
     day = time.Date.of(2028, 3, 4) else never
-    rae.send(Server.sessions.add(doors, Series { day, time: at_hour(10), places: 1 }))
+    rae.send(Server.sessions.add(doors, Series { day, time: clock(10), places: 1 }))
     expect vic.open_tab("/studies/{doors}").texts(css(".when"))
       == ["Tue, Mar 9 at 10:00 AM", "Sat, Mar 4, 2028 at 10:00 AM"]
   })
@@ -49,7 +49,7 @@ test "no screen shows a day of another year without that year" with scenarios, t
     hands = post_study(rae, "Hands", [doors])
     day = time.Date.of(2028, 10, 2) else never
     for id in [copy doors, copy hands] {
-      rae.send(Server.sessions.add(id, Series { day, time: at_hour(10), places: 1, weeks: 2 }))
+      rae.send(Server.sessions.add(id, Series { day, time: clock(10), places: 1, weeks: 2 }))
     }
 
     book(rae, vic, hands, rae.send(Server.sessions.upcoming(hands))[0].id)
@@ -71,7 +71,7 @@ test "a date that has passed, is years away or is there already is refused" with
     expect add_session(rae, doors, 1, hour: 9) fails e and e.message == "That time has passed."
     far_off = Series {
       day: time.Date.of(9999, 12, 31) else never,
-      time: at_hour(9),
+      time: clock(9),
       places: 1,
       weeks: 12,
     }
@@ -80,7 +80,7 @@ test "a date that has passed, is years away or is there already is refused" with
 
     // A series is saved whole or not at all.
     _ = add_session(rae, doors, 11)
-    weekly = Series { day: march(4), time: at_hour(10), places: 1, weeks: 3 }
+    weekly = Series { day: march(4), time: clock(10), places: 1, weeks: 3 }
     expect rae.send(Server.sessions.add(doors, weekly)) fails e
       and e.message == "There's already a session at that time on 2027-03-11."
     expect rae.send(Server.sessions.upcoming(doors)).size == 1
@@ -122,12 +122,12 @@ test "a weekly date keeps its time when the clocks go forward, and a skipped tim
       and e.message == "The clocks skip that time on 2027-03-28."
     rae.send(Server.sessions.add(doors, Series {
       day: march(22),
-      time: at_hour(10),
+      time: clock(10),
       places: 1,
       weeks: 2,
     }))
 
-    wait(march(29).at(at_hour(8)) - 1m - Clock.now())
+    wait(march(29).at(clock(8)) - 1m - Clock.now())
     again = signed_in("rae")
     expect again.send(Server.sessions.upcoming(doors)).map(it => it.day) == [march(29)]
     wait(1m)

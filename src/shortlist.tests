@@ -8,7 +8,7 @@ import ./board
 import ./testing/accounts { joined, researcher, signed_in }
 import ./testing/bookings { accepting, applying }
 import ./testing/cast { Cast }
-import ./testing/lab { add_session, name_spoilers, post_study }
+import ./testing/lab { add_session, add_sessions, name_spoilers, post_study }
 import ./testing/secrets { add_any_hours, shortlist }
 import ./testing/server { play }
 
@@ -80,7 +80,7 @@ test "nor can they tell what a shortlist warns of, and an acceptance goes ahead 
     (maze, hands) = (post_study(rae, "Maze"), post_study(sam, "Hands"))
     name_spoilers(sam, rooms, [maze])
     _ = (add_session(rae, doors, 4), add_session(sam, rooms, 3), add_session(sam, hands, 6))
-    at_maze = [5, 15].map(day => add_session(rae, maze, day))
+    at_maze = add_sessions(rae, maze, [5, 15])
     at_rooms = add_session(sam, rooms, 9)
     vic.send(applying(maze, at_maze))
     vic.send(applying(rooms, [at_rooms]))

@@ -1,7 +1,8 @@
 // These tests break each rule in `State.rules` on purpose. The mutations never do, so nothing else
 // would notice if a rule were weakened or removed.
 import ./rows/study { Details }
-import ./testing/dates { at_hour, march }
+import ./testing/boards { session_at }
+import ./testing/dates { clock, march }
 import ./testing/lab { study_details }
 
 // No other module may build a State, so `empty_board` in testing/boards.tests gets one from here.
@@ -12,22 +13,18 @@ pub fn empty_state() -> State { State {} }
 fn sample_state() -> State {
   var sample = State {}
   sample.studies.insert("doors", study_of("rae"))
-  for day in [4, 10, 11, 12] { sample.sessions.insert(("doors", "{day}"), session_on(day)) }
+  for day in [4, 10, 11, 12] { sample.sessions.insert(("doors", "{day}"), session_at(day)) }
   sample.applications.insert(("vic", "doors"), application(:waiting))
   sample.applications.insert(("wen", "doors"), application(:accepted, "12"))
   sample.applications.insert(("xia", "doors"), application(:accepted, "4"))
   sample
 }
 
-fn noon() -> Moment { march(5).at(at_hour(12)) }
+fn noon() -> Moment { march(5).at(clock(12)) }
 
 fn application(status: Status, session_id: Text? = none) -> Application {
   offered: List<Text> = ["4", "10", "11", "12"]
   Application { status, session_id, offered, applied_at: noon(), pay: 20.00, email: "", note: "" }
-}
-
-fn session_on(day: Int, places: Int = 1) -> Session {
-  Session { day: march(day), time: at_hour(10), starts: march(day).at(at_hour(10)), places }
 }
 
 fn study_of(researcher_id: Str, spoilers: List<Text> = []) -> Study {
@@ -122,7 +119,7 @@ test "a study is never made longer than those who are waiting or still to finish
   // The session began two hours ago.
   var before = State {}
   before.studies.put("doors", study_of("rae"))
-  before.sessions.put(("doors", "5"), session_on(5))
+  before.sessions.put(("doors", "5"), session_at(5))
   before.applications.put(("vic", "doors"), application(status, "5"))
   changed = Study { ..study_of("rae"), details: Details { ..study_details("A study"), minutes } }
   longest = match status {
@@ -144,12 +141,12 @@ test "a study is never made longer than those who are waiting or still to finish
 
 test "a session is only changed by its researcher, before it begins, and is never moved" {
   key = ("doors", each("10", "new"))
-  expect is_allowed("rae", :researcher, db => db.sessions.put(key, session_on(10, places: 3)))
-  expect not is_allowed("sam", :admin, db => db.sessions.put(key, session_on(10, places: 3)))
-  expect not is_allowed("rae", :researcher, db => db.sessions.put(("doors", "10"), session_on(20)))
+  expect is_allowed("rae", :researcher, db => db.sessions.put(key, session_at(10, places: 3)))
+  expect not is_allowed("sam", :admin, db => db.sessions.put(key, session_at(10, places: 3)))
+  expect not is_allowed("rae", :researcher, db => db.sessions.put(("doors", "10"), session_at(20)))
   expect not is_allowed("rae", :researcher, db => db.sessions.remove(("doors", "10")))
 
-  canceled_late = Session { ..session_on(4), is_canceled: true }
+  canceled_late = Session { ..session_at(4), is_canceled: true }
   expect not is_allowed("rae", :researcher, db => db.sessions.put(("doors", "4"), canceled_late))
 }
 
@@ -208,7 +205,7 @@ test "only the study's researcher moves a booking, before it begins, to a date t
   expect not may_save("rae", "xia", moved_to("10"))
   expect not may_save("rae", "wen", moved_to(each("4", "unknown")))
   expect not is_allowed("rae", :researcher, db => {
-    db.sessions.put(("doors", "20"), session_on(20))
+    db.sessions.put(("doors", "20"), session_at(20))
     db.applications.put(("wen", "doors"), moved_to("20"))
   })
 }
@@ -278,7 +275,7 @@ test "only its researcher corrects one to came, at its own pay, unless a later s
 test "an acceptance is for a date that was offered, is still to come and has a place" {
   expect not may_save("rae", "vic", application(:accepted, each("4", "12", "unknown")))
   expect not is_allowed("rae", :researcher, db => {
-    db.sessions.put(("doors", "20"), session_on(20))
+    db.sessions.put(("doors", "20"), session_at(20))
     db.applications.put(("vic", "doors"), application(:accepted, "20"))
   })
 }
@@ -293,11 +290,7 @@ fn may_accept_with_rooms_on(
   var before = sample_state()
   before.studies.put("doors", study_of("rae", doors_spoilers))
   before.studies.put("rooms", study_of("sam", rooms_spoilers))
-  before.sessions.put(("rooms", "1"), Session {
-    ..session_on(day),
-    starts: march(day).at(at_hour(hour)),
-  })
-
+  before.sessions.put(("rooms", "1"), session_at(day, hour))
   before.applications.put(("vic", "rooms"), application(:accepted, "1"))
   is_allowed_from(
     before,
@@ -320,10 +313,10 @@ test "nobody is accepted for two sessions at the same time" {
 
 test "a session isn't shrunk or canceled from under the people who are booked for it" {
   var before = sample_state()
-  before.sessions.put(("doors", "12"), session_on(12, places: 3))
+  before.sessions.put(("doors", "12"), session_at(12, places: 3))
   before.applications.put(("vic", "doors"), application(:accepted, "12"))
-  changed = each(session_on(12, places: 2), session_on(12), Session {
-    ..session_on(12, places: 3),
+  changed = each(session_at(12, places: 2), session_at(12), Session {
+    ..session_at(12, places: 3),
     is_canceled: true,
   })
 

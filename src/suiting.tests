@@ -1,30 +1,19 @@
 // What a volunteer's times do to their plan, their warnings and the dates that they're shown.
 import test_tabs { BrowserTab, css }
-import time
 import server/scenarios { TestClient, kill, start, wait }
 import ./applicants
 import ./applications
 import ./my_times
-import ./sessions { Series }
 import ./testing/accounts { joined }
 import ./testing/bookings { accepting, application_to, book, offer, withdraw_from }
 import ./testing/cast { Cast }
-import ./testing/dates { march, tuesday }
-import ./testing/lab { add_session, name_spoilers, post_study, set_minutes }
+import ./testing/dates { tuesday }
+import ./testing/lab { add_session, add_sessions, name_spoilers, post_study, set_minutes }
 import ./testing/screens { page_of, remarks, steps, suggests, timings }
 import ./testing/secrets { add_busy_hours, go_away, shortlist, take_rest, times_of }
 import ./testing/server { play, play_in }
 
 with scenarios, test_tabs
-
-fn add_days(by: TestClient, study_id: Str, days: List<Int>) {
-  for day in days { _ = add_session(by, study_id, day) }
-}
-
-fn add_at(by: TestClient, study_id: Str, day: Int, at: Str) {
-  series = Series { day: march(day), time: time.TimeOfDay.parse(at) else never, places: 1 }
-  by.send(Server.sessions.add(study_id, series))
-}
 
 const busy: Text = "You're busy then."
 const too_close: Text = "Too close to your Mar 2 session of “Doors”."
@@ -33,8 +22,8 @@ const costs_doors: Text = "This would leave no date for “Doors”."
 test "my plan and its warnings pass over my busy hours, until I remove them" {
   play(() => {
     Cast { rae, sam, vic, doors, rooms } = Cast()
-    add_days(rae, doors, [2, 10])
-    add_days(sam, rooms, [5, 12])
+    _ = add_sessions(rae, doors, [2, 10])
+    _ = add_sessions(sam, rooms, [5, 12])
     shortlist(vic, [doors, rooms])
     expect steps(vic) == ["Doors: suggested 2", "Rooms: suggested 5"]
     expect remarks(page_of(vic, doors)) + remarks(page_of(vic, rooms))
@@ -60,7 +49,7 @@ test "my plan and its warnings pass over my busy hours, until I remove them" {
 test "my busy hours are on the lab's clock" {
   play_in("JST-9", () => {
     Cast { rae, vic, doors, .. } = Cast()
-    for day in [2, 3] { _ = add_session(rae, doors, day, hour: 8) }
+    _ = add_sessions(rae, doors, [2, 3], hour: 8)
     shortlist(vic, [doors])
     add_busy_hours(vic, tuesday, 8, 9)
     expect steps(vic) == ["Doors: suggested 3"]
@@ -71,7 +60,7 @@ test "my plan leaves me my rest, and names the study that it's in the way of" {
   play(() => {
     Cast { rae, sam, vic, doors, .. } = Cast()
     (maze, at_doors) = (post_study(sam, "Maze"), add_session(rae, doors, 2))
-    for at in ["11:00", "11:30"] { add_at(sam, maze, 2, at) }
+    for minute in [0, 30] { _ = add_session(sam, maze, 2, 11, minute) }
     shortlist(vic, [doors, maze])
     first: Text = "Suggested: Tue, Mar 2 at 10:00 AM"
     expect timings(vic) == [first, "Suggested: Tue, Mar 2 at 11:00 AM"]
@@ -91,8 +80,8 @@ test "my plan leaves me my rest, and names the study that it's in the way of" {
 test "a study keeps its place if I'm busy for all its dates, and is warned of as if it had none" {
   play(() => {
     Cast { rae, sam, vic, doors, rooms } = Cast()
-    add_days(rae, doors, [2])
-    add_days(sam, rooms, [4, 12])
+    _ = add_sessions(rae, doors, [2])
+    _ = add_sessions(sam, rooms, [4, 12])
     go_away(vic, 1, 5)
     shortlist(vic, [rooms, doors])
     expect vic.open_tab("/plan").texts(css(".steps h3")) == ["Doors", "Rooms"]
@@ -100,7 +89,7 @@ test "a study keeps its place if I'm busy for all its dates, and is warned of as
       == ["You're busy for all of its open dates.", "Suggested: Fri, Mar 12 at 10:00 AM"]
     expect remarks(page_of(vic, rooms)) == [busy + " " + costs_doors, costs_doors]
 
-    add_days(rae, doors, [10])
+    _ = add_sessions(rae, doors, [10])
     expect steps(vic) == ["Doors: suggested 10", "Rooms: suggested 12"]
     expect remarks(page_of(vic, rooms)) == [busy + " " + costs_doors, suggests]
   })
@@ -109,8 +98,8 @@ test "a study keeps its place if I'm busy for all its dates, and is warned of as
 test "an offered date that I'm busy for leaves my plan, but can still be ruled out" {
   play(() => {
     Cast { rae, sam, vic, doors, rooms } = Cast()
-    add_days(rae, doors, [2, 10])
-    add_days(sam, rooms, [5])
+    _ = add_sessions(rae, doors, [2, 10])
+    _ = add_sessions(sam, rooms, [5])
     offer(vic, doors, [10])
     go_away(vic, 10, 10)
     expect steps(vic) == ["Doors: suggested 2"]
@@ -128,7 +117,7 @@ test "I can offer a date that doesn't suit me, after a question that says why" {
   play(() => {
     Cast { rae, sam, vic, doors, .. } = Cast()
     maze = post_study(sam, "Maze")
-    for (day, at) in [(2, "11:00"), (3, "10:00"), (4, "10:00")] { add_at(sam, maze, day, at) }
+    for (day, hour) in [(2, 11), (3, 10), (4, 10)] { _ = add_session(sam, maze, day, hour) }
     book(rae, vic, doors, add_session(rae, doors, 2))
     take_rest(vic, 31)
     go_away(vic, 3, 4)
@@ -154,7 +143,7 @@ test "I can offer a date that doesn't suit me, after a question that says why" {
 test "the question gives both a date's warning and its reason" {
   play(() => {
     Cast { sam, vic, doors, rooms, .. } = Cast()
-    add_days(sam, rooms, [4])
+    _ = add_sessions(sam, rooms, [4])
     shortlist(vic, [doors])
     go_away(vic, 4, 4)
     tab = page_of(vic, rooms)
@@ -169,7 +158,10 @@ test "a real clash comes before being busy, and that before a session that I've 
   play(() => {
     Cast { rae, sam, vic, doors, .. } = Cast()
     maze = post_study(sam, "Maze")
-    for at in ["10:30", "11:00", "12:00", "13:00"] { add_at(sam, maze, 1, at) }
+    for (hour, minute) in [(10, 30), (11, 0), (12, 0), (13, 0)] {
+      _ = add_session(sam, maze, 1, hour, minute)
+    }
+
     book(rae, vic, doors, add_session(rae, doors, 1))
     take_rest(vic, 120)
     add_busy_hours(vic, 1, 11, 12)
@@ -193,9 +185,12 @@ test "I'm busy for any part of a session but its edges, and can tick all the oth
     maze = post_study(sam, "Maze")
     add_busy_hours(vic, tuesday, 11, 12)
     go_away(vic, 4, 5)
-    for at in ["10:00", "10:01", "11:59", "12:00"] { add_at(sam, maze, 2, at) }
-    for (day, at) in [(3, "23:00"), (3, "23:01"), (5, "23:59"), (6, "00:00")] {
-      add_at(sam, maze, day, at)
+    for (hour, minute) in [(10, 0), (10, 1), (11, 59), (12, 0)] {
+      _ = add_session(sam, maze, 2, hour, minute)
+    }
+
+    for (day, hour, minute) in [(3, 23, 0), (3, 23, 1), (5, 23, 59), (6, 0, 0)] {
+      _ = add_session(sam, maze, day, hour, minute)
     }
 
     tab = page_of(vic, maze)
@@ -217,8 +212,8 @@ test "I'm busy for any part of a session but its edges, and can tick all the oth
 test "ticking all that suit me leaves out full dates and warnings, and only Apply sends them" {
   play(() => {
     Cast { rae, sam, vic, doors, rooms } = Cast()
-    add_days(rae, doors, [4])
-    add_days(sam, rooms, [3, 8, 9, 10])
+    _ = add_sessions(rae, doors, [4])
+    _ = add_sessions(sam, rooms, [3, 8, 9, 10])
     book(sam, joined("wen"), rooms, add_session(sam, rooms, 11))
     shortlist(vic, [doors])
     offer(vic, rooms, [3, 8])
@@ -253,7 +248,7 @@ test "a researcher can accept a date that's too close, and only I see both booki
   play(() => {
     Cast { rae, sam, vic, doors, .. } = Cast()
     (maze, at_eleven) = (post_study(sam, "Maze"), "Tue, Mar 2 at 11:00 AM")
-    for at in ["11:00", "11:30"] { add_at(sam, maze, 2, at) }
+    for minute in [0, 30] { _ = add_session(sam, maze, 2, 11, minute) }
     take_rest(vic, 31)
     book(rae, vic, doors, add_session(rae, doors, 2))
     tab = page_of(vic, maze)
@@ -293,7 +288,7 @@ test "my offers and my place stay when I'm busy for them, and each of my screens
   play(() => {
     Cast { sam, vic, .. } = Cast()
     maze = post_study(sam, "Maze")
-    add_days(sam, maze, [2, 3, 9])
+    _ = add_sessions(sam, maze, [2, 3, 9])
     for volunteer in [copy vic, joined("wen")] { offer(volunteer, maze, [2, 3]) }
     applicants = sam.send(Server.applicants.list(maze))
     (second, third) = ("Tue, Mar 2 at 10:00 AM", "Wed, Mar 3 at 10:00 AM")
@@ -329,7 +324,7 @@ test "my plan says so once for a study that's on two loops, until a spoiler rule
     hands = post_study(sam, "Hands", [doors])
     name_spoilers(sam, rooms, [doors])
     name_spoilers(rae, doors, [rooms, hands])
-    add_days(rae, doors, [4])
+    _ = add_sessions(rae, doors, [4])
     offer(vic, doors, [4])
     shortlist(vic, [rooms, hands])
     go_away(vic, 1, 4)
@@ -348,7 +343,7 @@ test "an offer that really clashes shows only that, until the clash is gone" {
   play(() => {
     Cast { rae, sam, vic, doors, .. } = Cast()
     maze = post_study(sam, "Maze")
-    add_days(sam, maze, [2, 3])
+    _ = add_sessions(sam, maze, [2, 3])
     offer(vic, maze, [2, 3])
     book(rae, vic, doors, add_session(rae, doors, 2))
     go_away(vic, 2, 2)
@@ -374,14 +369,14 @@ test "my plan doesn't say that I'm busy for a study whose only date is an offer 
   play(() => {
     Cast { rae, sam, vic, doors, .. } = Cast()
     maze = post_study(sam, "Maze")
-    add_days(sam, maze, [2])
+    _ = add_sessions(sam, maze, [2])
     offer(vic, maze, [2])
     book(rae, vic, doors, add_session(rae, doors, 2))
     go_away(vic, 2, 3)
     expect steps(vic) == ["Doors: booked 2", "Maze: blocked by Doors"]
 
     // Only my times are in the way of this one.
-    add_days(sam, maze, [3])
+    _ = add_sessions(sam, maze, [3])
     expect steps(vic) == ["Doors: booked 2", "Maze: busy"]
   })
 }

@@ -8,7 +8,7 @@ import ./studies
 import ./testing/accounts { joined }
 import ./testing/bookings { accepting, application_to, applying, applying_now, book, withdraw_from }
 import ./testing/cast { Cast }
-import ./testing/lab { add_session }
+import ./testing/lab { add_session, add_sessions }
 import ./testing/server { play }
 
 with scenarios, test_tabs
@@ -40,7 +40,7 @@ test "a date that I've unticked comes back unticked once it's freed, and isn't o
   is_place_added = each(true, false)
   play(() => {
     (Cast { rae, vic, doors, .. }, wen) = (Cast(), joined("wen"))
-    dates = days.map(day => add_session(rae, doors, day))
+    dates = add_sessions(rae, doors, days)
     vic.send(applying(doors, dates))
     tab = vic.open_tab("/studies/{doors}")
     tab.click(labels[1])
@@ -63,7 +63,7 @@ test "a date that I've unticked comes back unticked once it's freed, and isn't o
 test "a tick comes back too, and so does a box after Tick all that suit me and a clash" {
   play(() => {
     (Cast { rae, sam, vic, doors, rooms }, wen) = (Cast(), joined("wen"))
-    dates = days.map(day => add_session(rae, doors, day))
+    dates = add_sessions(rae, doors, days)
     tab = vic.open_tab("/studies/{doors}")
     tab.click(labels[1])
     book(rae, wen, doors, dates[1])
@@ -85,7 +85,7 @@ test "a tick comes back too, and so does a box after Tick all that suit me and a
 test "a box that I've set by hand lasts through a reload, and then through filling up" {
   play(() => {
     (Cast { rae, vic, doors, .. }, wen) = (Cast(), joined("wen"))
-    dates = days.map(day => add_session(rae, doors, day))
+    dates = add_sessions(rae, doors, days)
     tab = vic.open_tab("/studies/{doors}")
     for target in ["Tick all that suit me", labels[2], "Apply"] { tab.click(target) }
     expect boxes(tab) == "xx-"
@@ -139,7 +139,7 @@ test "whatever takes a box away, it comes back as I left it, and only ticked dat
   seed = each(0..6)
   play(() => {
     (Cast { rae, sam, vic, doors, rooms }, wen) = (Cast(), joined("wen"))
-    (dates, tenth) = (days.map(day => add_session(rae, doors, day)), add_session(sam, rooms, 10))
+    (dates, tenth) = (add_sessions(rae, doors, days), add_session(sam, rooms, 10))
     tab = vic.open_tab("/studies/{doors}")
     var rng = random.new(u64(seed)), model = Model {}
     for _ in 0..40 {

@@ -1,11 +1,9 @@
 // Plans of a few studies, which a long rest leaves few ways to do.
 import random
-import time
 import server/backend { fake_user }
 import ./board
 import ./plan { Step }
 import ./planning/clash { Visit }
-import ./rows/session { Session }
 import ./rows/study { Details, Study }
 import ./rows/times { Times }
 import ./state { State }
@@ -32,10 +30,8 @@ fn board_of(studies: [Posted]) -> State {
     details = Details { ..study_details(it.id, it.spoilers), minutes: it.minutes }
     db.studies.insert(it.id, Study { researcher_id: "rae", details })
     for day in it.days {
-      first = session_at(day, it.hour)
       for later in List.filled_by(it.count, n => n * it.apart) {
-        at = time.TimeOfDay.of(it.hour + later / 60, later % 60, 0) else never
-        put_session(edit db, it.id, Session { ..first, time: at, starts: first.day.at(at) })
+        put_session(edit db, it.id, session_at(day, it.hour + later / 60, later % 60))
       }
     }
   }

@@ -1,12 +1,8 @@
 import random
 import time
 import ../rows/times { BusyEntry, DaysAway, Hours }
-import ../testing/dates { march }
+import ../testing/dates { clock, march }
 import ../testing/model { is_busy_in_some_minute }
-
-fn clock(hour: Int, minute: Int = 0) -> time.TimeOfDay {
-  time.TimeOfDay.of(hour, minute, 0) else panic("there's no such time")
-}
 
 fn diary_of(all: [Busy], rule: Str = "UTC0") -> Diary {
   lab_zone = zone.parse_posix(rule) else panic("there's no such zone")

@@ -7,11 +7,11 @@ import server/saved_state { Tx }
 import ../roles { Role }
 import ../rows/session { Session }
 import ../state { Offer, Standing, State, empty_state }
-import ./dates { at_hour, march }
+import ./dates { clock, march }
 
 pub fn empty_board() -> State { empty_state() }
 
-pub fn today() -> Moment { march(1).at(at_hour(12)) }
+pub fn today() -> Moment { march(1).at(clock(12)) }
 
 pub fn utc() -> zone.Zone { zone.Zone.new_utc() }
 
@@ -20,9 +20,9 @@ pub fn tx_of(user_id: Str, now: Moment = today()) -> Tx {
 }
 
 // The day counts from 1 March, so 0 is yesterday.
-pub fn session_at(day: Int, hour: Int) -> Session {
-  date = march(1).plus_days(day - 1) else panic("there's no such day")
-  Session { day: date, time: at_hour(hour), starts: date.at(at_hour(hour)), places: 1 }
+pub fn session_at(day: Int, hour: Int = 10, minute: Int = 0, places: Int = 1) -> Session {
+  (date, at) = (march(1).plus_days(day - 1) else panic("there's no such day"), clock(hour, minute))
+  Session { day: date, time: at, starts: date.at(at), places }
 }
 
 // A session's id is its start.

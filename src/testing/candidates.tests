@@ -1,11 +1,11 @@
 // Visits and candidates, for the tests in planning/.
 import ../planning/clash { Visit }
 import ../planning/order { Candidate }
-import ./dates { at_hour, march }
+import ./dates { clock, march }
 
 // An hour's visit on that day of March.
 pub fn visit(study_id: Str, day: Int, hour: Int = 10, spoilers: List<Text> = []) -> Visit {
-  starts = march(day).at(at_hour(hour))
+  starts = march(day).at(clock(hour))
   Visit { study_id, spoilers, day: march(day), starts, ends: starts + 1h }
 }
 

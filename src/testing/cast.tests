@@ -6,7 +6,7 @@ import ../sessions
 import ../state { Offer }
 import ./accounts { joined, researcher }
 import ./bookings { accepting, application_to, moving }
-import ./lab { add_session, post_study, study_details }
+import ./lab { add_sessions, post_study, study_details }
 
 // Rae runs Doors, which Sam's study Rooms spoils. Vic is a volunteer.
 pub data Cast { rae: TestClient, sam: TestClient, vic: TestClient, doors: Text, rooms: Text }
@@ -33,7 +33,7 @@ pub data Booked {
 
 pub fn Booked.new() -> Booked {
   Cast { rae, sam, vic, doors, rooms } = Cast()
-  [sixteenth, second, ninth] = [16, 2, 9].map(day => add_session(rae, doors, day)) else never
+  [sixteenth, second, ninth] = add_sessions(rae, doors, [16, 2, 9]) else never
   offer = Offer { session_ids: [sixteenth, second, ninth], note: "I wear glasses." }
   terms = Seen.of(Terms(doors, study_details("Doors")))
   vic.send(Server.applications.apply(terms, Seen.of(none), offer))

@@ -4,10 +4,10 @@ import server/scenarios { wait }
 
 pub fn march(day: Int) -> time.Date { time.Date.of(2027, 3, day) else panic("there's no such day") }
 
-pub fn at_hour(hour: Int) -> time.TimeOfDay {
-  time.TimeOfDay.of(hour, 0, 0) else panic("no such hour")
+pub fn clock(hour: Int, minute: Int = 0) -> time.TimeOfDay {
+  time.TimeOfDay.of(hour, minute, 0) else panic("there's no such time")
 }
 
-pub fn wait_until(day: Int, hour: Int = 12) { wait(march(day).at(at_hour(hour)) - Clock.now()) }
+pub fn wait_until(day: Int, hour: Int = 12) { wait(march(day).at(clock(hour)) - Clock.now()) }
 
 pub const tuesday = 2

@@ -8,7 +8,7 @@ import ../rows/study { Details, Study }
 import ../rows/times { Busy, BusyEntry, DaysAway, Hours, Times }
 import ../state { State }
 import ./boards { applies, books, empty_board, put_session, seen, session_at, today, tx_of, utc }
-import ./dates { at_hour, march }
+import ./dates { clock, march }
 import ./lab { study_details }
 
 // Each study's title is its id.
@@ -33,7 +33,7 @@ pub fn with_times(take db: State, edit rng: random.Rng) -> State {
     busy: Busy = if rng.below(2) == 0 {
       :away(DaysAway { first: march(day), last: march(day + rng.below(2)) })
     } else {
-      :weekly(Hours { weekday: 1 + day % 7, from: at_hour(hour), until: at_hour(hour + 1) })
+      :weekly(Hours { weekday: 1 + day % 7, from: clock(hour), until: clock(hour + 1) })
     }
 
     entries.push(BusyEntry { id: "{n}", busy })

@@ -5,16 +5,23 @@ import /share/money { Money }
 import ../rows/study { Details }
 import ../sessions { Series }
 import ../studies
-import ./dates { at_hour, march }
+import ./dates { clock, march }
 
 // A study that takes an hour and pays 20.
 pub fn study_details(title: Str, spoilers: List<Text> = []) -> Details {
   Details { title, summary: "Look around.", place: "Room 1", minutes: 60, pay: 20.00, spoilers }
 }
 
-// Returns the study's id.
-pub fn post_study(by: TestClient, title: Str, spoilers: List<Text> = []) -> Text {
-  by.send(Server.studies.post(study_details(title, spoilers)))
+// It gets a session at 10:00 on each of these days of March. Returns the study's id.
+pub fn post_study(
+  by: TestClient,
+  title: Str,
+  spoilers: List<Text> = [],
+  days: List<Int> = [],
+) -> Text {
+  id = by.send(Server.studies.post(study_details(title, spoilers)))
+  _ = add_sessions(by, id, days)
+  id
 }
 
 pub fn edit_study(by: TestClient, id: Str, change: fn(Details) -> Details) {
@@ -40,9 +47,15 @@ pub fn add_session(
   study_id: Str,
   day: Int,
   hour: Int = 10,
+  minute: Int = 0,
   places: Int = 1,
 ) -> Text {
-  by.send(Server.sessions.add(study_id, Series { day: march(day), time: at_hour(hour), places }))
+  series = Series { day: march(day), time: clock(hour, minute), places }
+  by.send(Server.sessions.add(study_id, series))
   sessions = by.send(Server.sessions.upcoming(study_id))
-  (sessions.first_where(it => it.day == march(day) and it.time == at_hour(hour)) else never).id
+  (sessions.first_where(it => it.day == series.day and it.time == series.time) else never).id
+}
+
+pub fn add_sessions(by: TestClient, study_id: Str, days: [Int], hour: Int = 10) -> List<Text> {
+  days.map(day => add_session(by, study_id, day, hour))
 }

@@ -5,7 +5,7 @@ import ../planning/clash { Visit }
 import ../planning/diary { Diary }
 import ../state { State }
 import ./boards { books, utc }
-import ./dates { at_hour }
+import ./dates { clock }
 
 // A slow and plain way to tell, for a session that starts on the minute.
 pub fn is_busy_in_some_minute(diary: Diary, visit: Visit) -> Bool {
@@ -16,7 +16,7 @@ pub fn is_busy_in_some_minute(diary: Diary, visit: Visit) -> Bool {
       :away(days) => days.first <= wall.date and wall.date <= days.last
       :weekly(hours) => wall.date.weekday() == hours.weekday
         and hours.from <= wall.time
-        and (wall.time < hours.until or hours.until == at_hour(0))
+        and (wall.time < hours.until or hours.until == clock(0))
     })
 
     if is_in_an_entry { return true }

@@ -4,7 +4,7 @@ import server/scenarios { TestClient }
 import ../my_times { OwnTimes }
 import ../rows/times { Rest }
 import ../shortlist
-import ./dates { at_hour, march }
+import ./dates { clock, march }
 
 pub fn shortlist(volunteer: TestClient, study_ids: [Text]) {
   for id in study_ids { volunteer.send(Server.shortlist.set(id, true)) }
@@ -12,7 +12,7 @@ pub fn shortlist(volunteer: TestClient, study_ids: [Text]) {
 
 // An `until` of 0 is midnight.
 pub fn add_busy_hours(volunteer: TestClient, weekday: Int, from: Int, until: Int) {
-  volunteer.send(Server.my_times.add_hours(weekday, at_hour(from), at_hour(until)))
+  volunteer.send(Server.my_times.add_hours(weekday, clock(from), clock(until)))
 }
 
 // two_worlds can't make up a time of day, so its scenes give it a call to start from.
