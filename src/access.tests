@@ -1,16 +1,12 @@
-import calls { Seen }
 import server/access_test { Customer }
 import server/scenarios { TestClient, anonymous, wait }
 import server/two_worlds
-import ./applicants
 import ./board
 import ./my_times
 import ./people
 import ./studies
 import ./testing/accounts { invited, joined, signed_in }
-import ./testing/bookings {
-  accepting, application_to, applying, book, moving, record, withdraw_from,
-}
+import ./testing/bookings { accepting, applying, book, moving, record, turning_down, withdraw_from }
 import ./testing/cast { Cast }
 import ./testing/lab { add_session, add_sessions, name_spoilers, post_study }
 import ./testing/secrets { add_any_hours, add_busy_hours, go_away, times_of }
@@ -142,8 +138,7 @@ fn run_a_study(name: Str, researcher: TestClient, volunteer: TestClient, partici
   volunteer.send(applying(study, dates))
   withdraw_from(volunteer, study)
   volunteer.send(applying(first, [add_session(researcher, first, 20)]))
-  seen = Seen.of(application_to(volunteer, first).standing)
-  researcher.send(Server.applicants.turn_down(seen, "Sorry, {name}."))
+  researcher.send(turning_down(volunteer, first, "Sorry, {name}."))
 
   // The second lab is set up two hours after the first.
   hour = if name == access_test.names[0] { 10 } else { 12 }

@@ -1,12 +1,10 @@
-import calls { Seen }
 import server/scenarios { checkpoint, set_peer, wait }
-import ./applicants
-import ./applications
-import ./sessions
 import ./testing/accounts { joined }
-import ./testing/bookings { accepting, application_to, applying, applying_now, book, withdraw_from }
+import ./testing/bookings {
+  accepting, application_to, applying, applying_now, book, turning_down, withdraw_from, withdrawing,
+}
 import ./testing/cast { Cast }
-import ./testing/lab { add_session }
+import ./testing/lab { add_session, canceling }
 import ./testing/mailbox { news_for, news_once_mail_is_back }
 import ./testing/server { play }
 
@@ -18,9 +16,9 @@ test "a volunteer is mailed when they're booked, declined or canceled, and nobod
     (session, since) = (add_session(rae, doors, 4, hour: 14, places: 2), checkpoint())
     for volunteer in [copy wen, xia] { volunteer.send(applying(doors, [session])) }
     book(rae, vic, doors, session)
-    rae.send(Server.applicants.turn_down(Seen.of(application_to(wen, doors).standing), "Sorry."))
+    rae.send(turning_down(wen, doors, "Sorry."))
     wait(10s)
-    rae.send(Server.sessions.cancel(doors, Seen.of(rae.send(Server.sessions.upcoming(doors))[0])))
+    rae.send(canceling(rae, doors, session))
 
     expect news_for("vic", since) == [
       "You're booked for “Doors” on 2027-03-04 at 14:00.",
@@ -36,7 +34,7 @@ test "if a booking is canceled while mail is down, only the cancellation goes ou
     Cast { rae, vic, doors, .. } = Cast()
     set_peer("smtp", :down)
     book(rae, vic, doors, add_session(rae, doors, 4))
-    rae.send(Server.applicants.turn_down(Seen.of(application_to(vic, doors).standing), ""))
+    rae.send(turning_down(vic, doors))
     expect news_once_mail_is_back("vic")
       == ["Your booking for “Doors” on 2027-03-04 at 10:00 is canceled."]
   })
@@ -66,13 +64,11 @@ test "whatever happens while mail is down, only what's still true goes out" {
     vic.send(applying(doors, [session]))
     set_peer("smtp", :down)
     for move in moves {
-      seen = Seen.of(application_to(vic, doors).standing)
-
       // A move may be refused, which mustn't lose the mail either.
       _ = match move {
         :accept => rae.post_call(accepting(vic, doors, session))
-        :turn_down => rae.post_call(Server.applicants.turn_down(seen, ""))
-        :withdraw => vic.post_call(Server.applications.withdraw(seen))
+        :turn_down => rae.post_call(turning_down(vic, doors))
+        :withdraw => vic.post_call(withdrawing(vic, doors))
         :apply => vic.post_call(applying_now(vic, doors, [session]))
       }
     }

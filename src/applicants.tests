@@ -1,14 +1,13 @@
 import tasks
 import test_tabs { css }
 import server/scenarios { becomes_true, wait }
-import ./applications { Terms }
 import ./rows/study { Details }
 import ./sessions
-import ./state { Offer }
 import ./studies
 import ./testing/accounts { joined, signed_in }
 import ./testing/bookings {
-  accepting, application_to, applying, applying_now, book, record, withdraw_from,
+  accepting, application_to, applying, applying_now, book, record, turning_down, withdraw_from,
+  withdrawing,
 }
 import ./testing/cast { Cast }
 import ./testing/dates { wait_until }
@@ -89,11 +88,7 @@ test "a long session overlaps one that starts before it's over" with scenarios {
     longer = Details { ..study_details("Hands"), minutes: 61 }
     hands = rae.send(Server.studies.post(longer))
     at_ten = add_session(rae, hands, 10)
-    vic.send(Server.applications.apply(Seen.of(Terms(hands, longer)), Seen.of(none), Offer {
-      session_ids: [at_ten],
-    }))
-
-    rae.send(accepting(vic, hands, at_ten))
+    book(rae, vic, hands, at_ten)
     expect vic.send(applying(doors, [add_session(rae, doors, 10, hour: 11)])) fails e
       and e.message == "It overlaps your Mar 10 session of “Hands”."
   })
@@ -122,7 +117,7 @@ test "neither side can act on an application that has moved on since they saw it
     vic.send(applying_now(vic, doors, [early, late]))
     expect rae.send(late_acceptance) fails e and e.code == "changed_elsewhere"
 
-    late_withdrawal = Server.applications.withdraw(Seen.of(application_to(vic, doors).standing))
+    late_withdrawal = withdrawing(vic, doors)
     rae.send(accepting(vic, doors, late))
     expect vic.send(late_withdrawal) fails e and e.code == "changed_elsewhere"
     expect vic.send(applying_now(vic, doors, [early])) fails e
@@ -136,7 +131,7 @@ test "only its own researcher sees or answers a study's applicants" with scenari
     Cast { rae, sam, vic, doors, .. } = Cast()
     session = add_session(rae, doors, 4)
     vic.send(applying(doors, [session]))
-    declining = Server.applicants.turn_down(Seen.of(application_to(vic, doors).standing), "No.")
+    declining = turning_down(vic, doors, "No.")
     for other in [sam, copy vic, signed_in("admin")] {
       expect other.send(Server.applicants.list(doors)) fails e and e.kind is :forbidden
       expect other.send(accepting(vic, doors, session)) fails e and e.kind is :forbidden

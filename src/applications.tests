@@ -2,7 +2,9 @@ import test_tabs { css }
 import server/scenarios { kill, start, wait }
 import ./studies
 import ./testing/accounts { joined, researcher }
-import ./testing/bookings { application_to, applying, applying_now, book, record, withdraw_from }
+import ./testing/bookings {
+  application_to, applying, applying_now, book, offered_days, record, withdraw_from, withdrawing,
+}
 import ./testing/cast { Cast }
 import ./testing/lab { add_session, post_study, study_details }
 import ./testing/secrets { shortlist }
@@ -15,7 +17,7 @@ test "a volunteer applies, changes their dates, withdraws and applies again" wit
     (early, late) = (add_session(rae, doors, 4), add_session(rae, doors, 9))
     vic.send(applying(doors, [late]))
     vic.send(applying_now(vic, doors, [late, early]))
-    expect application_to(vic, doors).offered.map(date => date.slot.day.day) == [4, 9]
+    expect offered_days(vic, doors) == [4, 9]
 
     withdraw_from(vic, doors)
     expect application_to(vic, doors).standing.status is :withdrawn
@@ -62,7 +64,7 @@ test "nobody can withdraw someone else's application" with scenarios {
     (rae, vic, wen) = (researcher("rae"), joined("vic"), joined("wen"))
     doors = post_study(rae, "Doors")
     vic.send(applying(doors, [add_session(rae, doors, 4)]))
-    theirs = Server.applications.withdraw(Seen.of(application_to(vic, doors).standing))
+    theirs = withdrawing(vic, doors)
     for other in [rae, wen] { expect other.send(theirs) fails e and e.kind is :not_found }
   })
 }

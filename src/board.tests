@@ -2,7 +2,7 @@ import test_tabs { css, open_tab }
 import server/scenarios { anonymous, becomes_true, wait }
 import ./studies
 import ./testing/accounts { join_by_form, joined, researcher, signed_in }
-import ./testing/bookings { application_to, applying, book }
+import ./testing/bookings { application_to, applying, book, offered_days }
 import ./testing/cast { Cast }
 import ./testing/lab { add_session, add_sessions, name_spoilers, post_study, study_details }
 import ./testing/secrets { shortlist }
@@ -181,7 +181,7 @@ test "a volunteer is asked before offering a date that would cost them a shortli
     expect vic.send(Server.applications.mine()).is_empty()
     tab.click("Apply")
     tab.click("Apply anyway")
-    expect application_to(vic, rooms).offered.map(it => it.slot.day.day) == [9, 12]
+    expect offered_days(vic, rooms) == [9, 12]
   })
 }
 

@@ -1,5 +1,4 @@
 // An admin's decisions stick: closing a study, and disabling or demoting someone.
-import calls { Seen }
 import random
 import test_tabs { css }
 import server/scenarios { TestClient }
@@ -9,7 +8,7 @@ import ./people
 import ./roles { Role }
 import ./studies
 import ./testing/accounts { invited, researcher, signed_in }
-import ./testing/bookings { accepting, application_to, applying, book }
+import ./testing/bookings { accepting, application_to, applying, book, turning_down }
 import ./testing/lab { add_session, post_study, set_pay }
 import ./testing/server { play }
 
@@ -82,9 +81,9 @@ test "a disabled volunteer can still be declined" {
     (rae, (vic, vic_id)) = (researcher("rae"), invited("vic"))
     doors = post_study(rae, "Doors")
     vic.send(applying(doors, [add_session(rae, doors, 4)]))
-    seen = Seen.of(application_to(vic, doors).standing)
+    declining = turning_down(vic, doors)
     signed_in("admin").send(Server.people.set_disabled(vic_id, true))
-    rae.send(Server.applicants.turn_down(seen, ""))
+    rae.send(declining)
     expect rae.send(Server.applicants.list(doors))[0].standing.status is :declined
   })
 }

@@ -76,6 +76,7 @@ fn Lab.take_a_step(self, edit rng: random.Rng) -> Step {
   Step { move, line, was_saved, details, before, after: @lines() }
 }
 
+// A line may be one that has been set aside, which the helpers in testing/ can't reach.
 fn Lab.make(self, move: Move, line: Applicant?, edit rng: random.Rng) -> Bool {
   match (move, line) {
     (:wait, _) => wait(1m * (60 + 30 * rng.below(3)))

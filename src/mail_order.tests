@@ -1,12 +1,10 @@
 // Which mails a slow relay takes, and in what order.
-import calls { Seen }
 import random
 import server/scenarios { Checkpoint, OutgoingCall, TestClient, checkpoint, set_peer, wait }
-import ./applicants
 import ./board
 import ./rows/study { Details }
 import ./testing/accounts { joined }
-import ./testing/bookings { accepting, applying_now, book, moving, withdraw_from }
+import ./testing/bookings { accepting, applying_now, book, moving, turning_down, withdraw_from }
 import ./testing/cast { Cast }
 import ./testing/lab { add_session, edit_study, post_study }
 import ./testing/server { play }
@@ -57,7 +55,7 @@ fn advance(
       withdraw_from(volunteer, id)
       return false
     }
-    (1, _) => rae.send(Server.applicants.turn_down(Seen.of(sent.standing), "#{step}"))
+    (1, _) => rae.send(turning_down(volunteer, id, "#{step}"))
     (_, none) => rae.send(accepting(volunteer, id, dates[0]))
     (_, some(slot)) => rae.send(moving(volunteer, id, dates.filter(it => it != slot.id)[0]))
   }

@@ -3,12 +3,12 @@ import calls { Seen }
 import tasks
 import server/scenarios { TestClient, checkpoint, kill, last_as_reply, set_peer, start, wait }
 import ./applicants
-import ./applications
 import ./people
 import ./studies
 import ./testing/accounts { joined, signed_in }
 import ./testing/bookings {
-  accepting, application_to, applying, book, moving, record, withdraw_from,
+  accepting, application_to, applying, book, moving, record, turning_down, withdraw_from,
+  withdrawing,
 }
 import ./testing/cast { Booked }
 import ./testing/dates { wait_until }
@@ -176,13 +176,13 @@ test "Move, Unbook and Withdraw are refused from before a move, even if it has b
   play(() => {
     scene = Booked()
     Booked { rae, vic, doors, sixteenth, .. } = scene
-    seen = Seen.of(application_to(vic, doors).standing)
+    (move, unbook, withdraw) =
+      (moving(vic, doors, sixteenth), turning_down(vic, doors), withdrawing(vic, doors))
     scene.move_to(scene.ninth)
     if is_moved_back { scene.move_to(scene.second) }
-    expect rae.send(Server.applicants.move(seen, sixteenth)) fails e
-      and e.code == "changed_elsewhere"
-    expect rae.send(Server.applicants.turn_down(seen, "")) fails e and e.code == "changed_elsewhere"
-    expect vic.send(Server.applications.withdraw(seen)) fails e and e.code == "changed_elsewhere"
+    expect rae.send(move) fails e and e.code == "changed_elsewhere"
+    expect rae.send(unbook) fails e and e.code == "changed_elsewhere"
+    expect vic.send(withdraw) fails e and e.code == "changed_elsewhere"
     expect scene.day() == if is_moved_back { 2 } else { 9 }
 
     late = moving(vic, doors, sixteenth)
@@ -220,7 +220,7 @@ test "of two moves and a withdrawal that are sent at once, just one is saved" {
     all = [
       rae.new_call(moving(vic, doors, scene.ninth)),
       rae.new_call(moving(vic, doors, scene.sixteenth)),
-      vic.new_call(Server.applications.withdraw(Seen.of(application_to(vic, doors).standing))),
+      vic.new_call(withdrawing(vic, doors)),
     ]
     simulate(only: [], () => {
       saved = tasks.map_index(3, i => Int(all[i].send().status() < 300))

@@ -1,10 +1,8 @@
-import calls { Seen }
 import test_tabs { css }
 import server/scenarios { becomes_true, wait }
-import ./applicants
 import ./studies
 import ./testing/accounts { joined }
-import ./testing/bookings { application_to, applying, book }
+import ./testing/bookings { applying, book, offered_days, turning_down }
 import ./testing/cast { Cast }
 import ./testing/lab { add_session, add_sessions, name_spoilers, post_study }
 import ./testing/screens { steps }
@@ -153,9 +151,9 @@ test "a volunteer reads their plan, and applies for a date that it suggests" wit
     tab.click("Apply to Rooms")
     tab.click("Apply")
     expect tab.texts(css(".steps .badge")) == ["Applied"]
-    expect application_to(vic, rooms).offered.map(date => date.slot.day.day) == [12]
+    expect offered_days(vic, rooms) == [12]
 
-    sam.send(Server.applicants.turn_down(Seen.of(application_to(vic, rooms).standing), ""))
+    sam.send(turning_down(vic, rooms))
     expect becomes_true(15s, () => tab.is_visible("Your last application to it was declined."))
   })
 }

@@ -4,7 +4,9 @@ import random
 import server/scenarios { TestClient }
 import ./people
 import ./testing/accounts { joined, researcher, signed_in }
-import ./testing/bookings { accepting, application_to, applying_now, moving, withdraw_from }
+import ./testing/bookings {
+  accepting, application_to, applying_now, moving, turning_down, withdraw_from,
+}
 import ./testing/lab { add_sessions, post_study }
 import ./testing/secrets { add_busy_hours, go_away, take_rest, times_of }
 import ./testing/server { play }
@@ -71,10 +73,7 @@ fn take_a_step(people: [TestClient], posted: [Posted], edit rng: random.Rng) -> 
         return none
       }
       (4, some(:waiting)) => withdraw_from(volunteer, study.id)
-      (5, some(:waiting)) => {
-        seen = Seen.of(application_to(volunteer, study.id).standing)
-        its_researcher.send(Server.applicants.turn_down(seen, "Sorry."))
-      }
+      (5, some(:waiting)) => its_researcher.send(turning_down(volunteer, study.id, "Sorry."))
       (6 | 7, _) => {
         change_times(volunteer, edit rng)
         return some([who])

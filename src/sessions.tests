@@ -1,4 +1,3 @@
-import calls { Seen }
 import tasks
 import test_tabs { css }
 import server/scenarios { wait }
@@ -6,7 +5,7 @@ import ./testing/accounts { joined, researcher, signed_in }
 import ./testing/bookings { accepting, application_to, applying, applying_now, book }
 import ./testing/cast { Cast }
 import ./testing/dates { clock, march }
-import ./testing/lab { add_session, post_study }
+import ./testing/lab { add_session, canceling, post_study }
 import ./testing/server { play, play_in }
 
 test "a researcher adds weekly dates, resizes one and cancels another" with scenarios, test_tabs {
@@ -91,12 +90,10 @@ test "a session that has begun leaves the list, and can't be canceled" with scen
   play(() => {
     rae = researcher("rae")
     doors = post_study(rae, "Doors")
-    _ = add_session(rae, doors, 1)
-    seen = Seen.of(rae.send(Server.sessions.upcoming(doors))[0])
+    late = canceling(rae, doors, add_session(rae, doors, 1))
     wait(1h)
     expect rae.send(Server.sessions.upcoming(doors)).is_empty()
-    expect rae.send(Server.sessions.cancel(doors, seen)) fails e
-      and e.message == "That session has already begun."
+    expect rae.send(late) fails e and e.message == "That session has already begun."
   })
 }
 
@@ -142,13 +139,13 @@ test "canceling a session cancels just its own bookings, once they've all been s
     (session, other) = (add_session(rae, doors, 4, places: 2), add_session(rae, doors, 9))
     book(rae, xia, doors, other)
     book(rae, vic, doors, session)
-    behind = Seen.of(rae.send(Server.sessions.upcoming(doors))[0])
+    behind = canceling(rae, doors, session)
     book(rae, wen, doors, session)
-    expect rae.send(Server.sessions.cancel(doors, behind)) fails e and e.code == "changed_elsewhere"
+    expect rae.send(behind) fails e and e.code == "changed_elsewhere"
     expect rae.send(Server.sessions.set_places(doors, session, Edit.of(2, 1))) fails e
       and e.message == "2 people are already booked for it."
 
-    rae.send(Server.sessions.cancel(doors, Seen.of(rae.send(Server.sessions.upcoming(doors))[0])))
+    rae.send(canceling(rae, doors, session))
     expect [copy vic, wen, xia].map(it => application_to(it, doors).standing.status)
       == [:canceled, :canceled, :accepted]
     expect vic.send(applying_now(vic, doors, [session])) fails e

@@ -5,7 +5,7 @@ import ./applicants
 import ./applications
 import ./my_times
 import ./testing/accounts { joined }
-import ./testing/bookings { accepting, application_to, book, offer, withdraw_from }
+import ./testing/bookings { accepting, application_to, book, offer, offered_days, withdraw_from }
 import ./testing/cast { Cast }
 import ./testing/dates { tuesday }
 import ./testing/lab { add_session, add_sessions, name_spoilers, post_study, set_minutes }
@@ -227,7 +227,7 @@ test "ticking all that suit me leaves out full dates and warnings, and only Appl
       tab.click("Wed, Mar 10 at 10:00 AM")
     }
 
-    expect application_to(vic, rooms).offered.map(it => it.slot.day.day) == [3, 8]
+    expect offered_days(vic, rooms) == [3, 8]
     tab.click("Save my dates")
     sent = application_to(vic, rooms)
     expect sent.offered.map(it => it.slot.day.day) == [9] and sent.note == "Mornings are best."

@@ -2,11 +2,11 @@
 import calls { Edit }
 import random
 import test_tabs { BrowserTab, css }
-import server/scenarios { TestClient, wait }
+import server/scenarios { wait }
 import ./sessions
 import ./studies
 import ./testing/accounts { joined }
-import ./testing/bookings { accepting, application_to, applying, applying_now, book, withdraw_from }
+import ./testing/bookings { accepting, applying, applying_now, book, offered_days, withdraw_from }
 import ./testing/cast { Cast }
 import ./testing/lab { add_session, add_sessions }
 import ./testing/server { play }
@@ -30,10 +30,6 @@ fn boxes(tab: BrowserTab) -> Text {
   })
 
   marks.join("")
-}
-
-fn offered_days(volunteer: TestClient, study_id: Str) -> List<Int> {
-  application_to(volunteer, study_id).offered.map(date => Int(date.slot.day.day))
 }
 
 test "a date that I've unticked comes back unticked once it's freed, and isn't offered" {

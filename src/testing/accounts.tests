@@ -22,12 +22,13 @@ pub fn post_join(name: Str, code: Text?) -> Reply {
   anonymous().post_call(Server.account.join(name, "{name}@example.com", "a-password", code))
 }
 
-// Returns someone whom the admin has invited, and their account's id.
+// Returns someone whom the admin has invited, and their account's id. "Ann Lee" is then
+// `signed_in("ann")`.
 pub fn invited(name: Str, role: Role = :volunteer) -> (TestClient, Text) {
-  (admin, since) = (signed_in("admin"), checkpoint())
-  admin.send(Server.people.invite(name, "{name}@example.com", role))
-  anonymous().send(Server.reset.set_password(mailed_code(name, since), "a-password"))
-  (signed_in(name), id_of(admin, name))
+  (admin, login, since) = (signed_in("admin"), name.cut(' ').0.lower_ascii(), checkpoint())
+  admin.send(Server.people.invite(name, "{login}@example.com", role))
+  anonymous().send(Server.reset.set_password(mailed_code(login, since), "a-password"))
+  (signed_in(login), id_of(admin, login))
 }
 
 pub fn researcher(name: Str) -> TestClient { invited(name, :researcher).0 }

@@ -1,12 +1,9 @@
 // The people and studies that scenes start from.
-import calls { Seen }
 import server/scenarios { TestClient, wait }
-import ../applications { Terms }
 import ../sessions
-import ../state { Offer }
 import ./accounts { joined, researcher }
-import ./bookings { accepting, application_to, moving }
-import ./lab { add_sessions, post_study, study_details }
+import ./bookings { accepting, application_to, applying_now, moving }
+import ./lab { add_sessions, canceling, post_study }
 
 // Rae runs Doors, which Sam's study Rooms spoils. Vic is a volunteer.
 pub data Cast { rae: TestClient, sam: TestClient, vic: TestClient, doors: Text, rooms: Text }
@@ -34,9 +31,7 @@ pub data Booked {
 pub fn Booked.new() -> Booked {
   Cast { rae, sam, vic, doors, rooms } = Cast()
   [sixteenth, second, ninth] = add_sessions(rae, doors, [16, 2, 9]) else never
-  offer = Offer { session_ids: [sixteenth, second, ninth], note: "I wear glasses." }
-  terms = Seen.of(Terms(doors, study_details("Doors")))
-  vic.send(Server.applications.apply(terms, Seen.of(none), offer))
+  vic.send(applying_now(vic, doors, [sixteenth, second, ninth], "I wear glasses."))
   rae.send(accepting(vic, doors, second))
   wait(10s)
   Booked { rae, sam, vic, doors, rooms, second, ninth, sixteenth }
@@ -54,7 +49,4 @@ pub fn Booked.taken(self) -> List<Int> {
   @rae.send(Server.sessions.upcoming(@doors)).map(it => it.taken)
 }
 
-pub fn Booked.cancel(self, session_id: Str) {
-  session = @rae.send(Server.sessions.upcoming(@doors)).first_where(it => it.id == session_id)
-  @rae.send(Server.sessions.cancel(@doors, Seen.of(session else never)))
-}
+pub fn Booked.cancel(self, session_id: Str) { @rae.send(canceling(@rae, @doors, session_id)) }

@@ -1,5 +1,5 @@
 // What a researcher does in a scene to their studies and those studies' dates.
-import calls { Edit }
+import calls { Edit, Seen }
 import server/scenarios { TestClient }
 import /share/money { Money }
 import ../rows/study { Details }
@@ -58,4 +58,10 @@ pub fn add_session(
 
 pub fn add_sessions(by: TestClient, study_id: Str, days: [Int], hour: Int = 10) -> List<Text> {
   days.map(day => add_session(by, study_id, day, hour))
+}
+
+// The call that cancels the session, with the bookings that it has now.
+pub fn canceling(by: TestClient, study_id: Str, session_id: Str) -> calls.ExportCall<()> {
+  shown = by.send(Server.sessions.upcoming(study_id)).first_where(it => it.id == session_id)
+  Server.sessions.cancel(study_id, Seen.of(shown else panic("that session isn't to come")))
 }

@@ -1,20 +1,14 @@
 // A board with realistic studies on it, for looking at the screens:
 //
 //     stet eval src/main.stet 'sample.Board().maya.open_tab("/plan").screenshot("plan")'
-import calls { Seen }
-import server/scenarios { TestClient, anonymous, checkpoint, wait }
+import server/scenarios { TestClient, wait }
 import /share/money { Money }
-import ../applications
 import ../board
-import ../people
-import ../reset
-import ../roles { Role }
 import ../rows/study { Details, Topic }
 import ../sessions
-import ../state { Offer }
 import ../studies
-import ./accounts { mailed_code, signed_in }
-import ./bookings { accepting, record }
+import ./accounts { invited, researcher }
+import ./bookings { accepting, applying_now, record }
 import ./lab { add_session, name_spoilers }
 import ./secrets { shortlist }
 
@@ -22,8 +16,8 @@ import ./secrets { shortlist }
 pub data Board { maya: TestClient, ines: TestClient, doors: Text, rooms: Text }
 
 pub fn Board.new() -> Board {
-  (ines, tomas) = (person("Ines Okafor", :researcher), person("Tomas Lindqvist", :researcher))
-  (maya, jun, omar) = (person("Maya Chen"), person("Jun Park"), person("Omar Haddad"))
+  (ines, tomas) = (researcher("Ines Okafor"), researcher("Tomas Lindqvist"))
+  (maya, jun, omar) = (invited("Maya Chen").0, invited("Jun Park").0, invited("Omar Haddad").0)
   glow = post(tomas, "Matching lights at dusk", :color, 30, 12.00, [9, 16])
   flow = post(tomas, "Which way are you drifting?", :motion, 40, 15.00, [5, 12, 19])
   gaze = post(ines, "Spot the odd one out", :attention, 25, 10.00, [3, 11])
@@ -41,28 +35,21 @@ pub fn Board.new() -> Board {
     (tomas, maya, glow, dusk),
     (ines, omar, doors, first_door),
   ] {
-    apply(volunteer, study, "")
+    offer_all(volunteer, study)
     by.send(accepting(volunteer, study, session))
   }
 
   wait(3h)
   record(tomas, maya, glow, true)
 
-  apply(maya, doors, "I wear contact lenses. Is that all right?")
-  apply(maya, hand, "")
-  apply(jun, doors, "")
-  apply(jun, rooms, "")
+  offer_all(maya, doors, "I wear contact lenses. Is that all right?")
+  offer_all(maya, hand)
+  offer_all(jun, doors)
+  offer_all(jun, rooms)
   tomas.send(accepting(jun, rooms, tomas.send(Server.sessions.upcoming(rooms))[1].id))
   tomas.send(accepting(maya, hand, tomas.send(Server.sessions.upcoming(hand))[1].id))
   shortlist(maya, [maze, rooms, doors, flow, gaze, glow])
   Board { maya, ines, doors, rooms }
-}
-
-fn person(name: Str, role: Role = :volunteer) -> TestClient {
-  (login, since) = (name.cut(' ').0.lower_ascii(), checkpoint())
-  signed_in("admin").send(Server.people.invite(name, "{login}@example.com", role))
-  anonymous().send(Server.reset.set_password(mailed_code(login, since), "a-password"))
-  signed_in(login)
 }
 
 fn post(
@@ -93,9 +80,7 @@ fn post(
   id
 }
 
-// Offers every date.
-fn apply(volunteer: TestClient, study_id: Str, note: Str) {
-  study = volunteer.send(Server.board.study(study_id))
-  offer = Offer { session_ids: study.dates.map(it => it.date.slot.id), note }
-  volunteer.send(Server.applications.apply(Seen.of(study.terms), Seen.of(none), offer))
+fn offer_all(volunteer: TestClient, study_id: Str, note: Str = "") {
+  session_ids = volunteer.send(Server.board.study(study_id)).dates.map(it => it.date.slot.id)
+  volunteer.send(applying_now(volunteer, study_id, session_ids, note))
 }
