@@ -2,6 +2,7 @@ import server/access_test { Customer }
 import server/scenarios { TestClient, anonymous, wait }
 import server/two_worlds
 import ./board
+import ./main { play }
 import ./my_times
 import ./people
 import ./studies
@@ -10,7 +11,6 @@ import ./testing/bookings { accepting, applying, book, moving, record, turning_d
 import ./testing/cast { Cast }
 import ./testing/lab { add_session, add_sessions, name_spoilers, post_study }
 import ./testing/secrets { add_any_hours, add_busy_hours, go_away, times_of }
-import ./testing/server { play }
 
 // This fails if a user can see or change what's another's, or use what's only for a higher role. It
 // finds each export by itself, and the list has what's meant to be shared.

@@ -1,7 +1,7 @@
 import test_tabs { open_tab }
 import server/scenarios { anonymous, checkpoint }
+import ./main { play }
 import ./testing/accounts { joined, mailed_code, post_join, sign_in_by_form }
-import ./testing/server { play }
 
 test "signing in takes the right password, which its owner can change" with scenarios, test_tabs {
   play(() => {

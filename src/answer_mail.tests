@@ -1,4 +1,5 @@
 import server/scenarios { checkpoint, set_peer, wait }
+import ./main { play }
 import ./testing/accounts { joined }
 import ./testing/bookings {
   accepting, application_to, applying, applying_now, book, turning_down, withdraw_from, withdrawing,
@@ -6,7 +7,6 @@ import ./testing/bookings {
 import ./testing/cast { Cast }
 import ./testing/lab { add_session, canceling }
 import ./testing/mailbox { news_for, news_once_mail_is_back }
-import ./testing/server { play }
 
 with scenarios
 

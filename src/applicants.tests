@@ -1,6 +1,7 @@
 import tasks
 import test_tabs { css }
 import server/scenarios { becomes_true, wait }
+import ./main { play }
 import ./rows/study { Details }
 import ./sessions
 import ./studies
@@ -14,7 +15,6 @@ import ./testing/dates { wait_until }
 import ./testing/lab {
   add_session, add_sessions, name_spoilers, post_study, set_minutes, study_details,
 }
-import ./testing/server { play }
 
 test "a spoiler has to be on a later day, whichever is accepted first" with scenarios {
   (rooms_day, is_doors_first) = (each(9, 10, 11), each(true, false))

@@ -1,5 +1,6 @@
 import test_tabs { css }
 import server/scenarios { kill, start, wait }
+import ./main { play }
 import ./studies
 import ./testing/accounts { joined, researcher }
 import ./testing/bookings {
@@ -8,7 +9,6 @@ import ./testing/bookings {
 import ./testing/cast { Cast }
 import ./testing/lab { add_session, post_study, study_details }
 import ./testing/secrets { shortlist }
-import ./testing/server { play }
 
 test "a volunteer applies, changes their dates, withdraws and applies again" with scenarios {
   play(() => {

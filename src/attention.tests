@@ -1,11 +1,11 @@
 import test_tabs { css }
 import server/scenarios
+import ./main { play }
 import ./testing/accounts { joined }
 import ./testing/bookings { applying, book }
 import ./testing/cast { Cast }
 import ./testing/lab { add_session, name_spoilers }
 import ./testing/secrets { shortlist }
-import ./testing/server { play }
 
 with scenarios, test_tabs
 

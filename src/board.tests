@@ -1,12 +1,12 @@
 import test_tabs { css, open_tab }
 import server/scenarios { anonymous, becomes_true, wait }
+import ./main { play }
 import ./studies
 import ./testing/accounts { join_by_form, joined, researcher, signed_in }
 import ./testing/bookings { application_to, applying, book, offered_days }
 import ./testing/cast { Cast }
 import ./testing/lab { add_session, add_sessions, name_spoilers, post_study, study_details }
 import ./testing/secrets { shortlist }
-import ./testing/server { play }
 
 with scenarios, test_tabs
 

@@ -4,13 +4,13 @@ import test_tabs { css }
 import server/scenarios { TestClient }
 import ./applicants
 import ./board
+import ./main { play }
 import ./people
 import ./roles { Role }
 import ./studies
 import ./testing/accounts { invited, researcher, signed_in }
 import ./testing/bookings { accepting, application_to, applying, book, turning_down }
 import ./testing/lab { add_session, post_study, set_pay }
-import ./testing/server { play }
 
 with scenarios, test_tabs
 

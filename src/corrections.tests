@@ -5,13 +5,13 @@ import test_tabs { css }
 import server/scenarios { TestClient, checkpoint, kill, start, wait }
 import ./applicants
 import ./applications
+import ./main { play }
 import ./sessions
 import ./testing/bookings { accepting, applying_now, book, record }
 import ./testing/cast { Cast }
 import ./testing/dates { march, wait_until }
 import ./testing/lab { add_session, post_study, set_pay }
 import ./testing/mailbox { news_for }
-import ./testing/server { play }
 
 with scenarios
 

@@ -6,13 +6,13 @@ import server/scenarios { TestClient, wait }
 import ./applicants { Applicant }
 import ./applications
 import ./board
+import ./main { play }
 import ./rows/application { Status }
 import ./rows/study { Details }
 import ./studies
 import ./testing/accounts { joined, researcher }
 import ./testing/bookings { applying_now }
 import ./testing/lab { add_session, post_study, set_minutes }
-import ./testing/server { play }
 
 with scenarios
 

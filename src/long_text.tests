@@ -1,10 +1,10 @@
 // Long text on a study's page, laid out by Chromium.
 import test_tabs { css }
 import server/scenarios
+import ./main { play }
 import ./rows/study { Details }
 import ./testing/cast { Cast }
 import ./testing/lab { add_sessions, edit_study }
-import ./testing/server { play }
 
 with scenarios, test_tabs
 

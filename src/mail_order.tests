@@ -2,12 +2,12 @@
 import random
 import server/scenarios { Checkpoint, OutgoingCall, TestClient, checkpoint, set_peer, wait }
 import ./board
+import ./main { play }
 import ./rows/study { Details }
 import ./testing/accounts { joined }
 import ./testing/bookings { accepting, applying_now, book, moving, turning_down, withdraw_from }
 import ./testing/cast { Cast }
 import ./testing/lab { add_session, edit_study, post_study }
-import ./testing/server { play }
 
 with scenarios
 

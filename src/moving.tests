@@ -3,6 +3,7 @@ import calls { Seen }
 import tasks
 import server/scenarios { TestClient, checkpoint, kill, last_as_reply, set_peer, start, wait }
 import ./applicants
+import ./main { play }
 import ./people
 import ./studies
 import ./testing/accounts { joined, signed_in }
@@ -15,7 +16,6 @@ import ./testing/dates { wait_until }
 import ./testing/lab { add_session, post_study, set_pay }
 import ./testing/mailbox { news_for, news_once_mail_is_back }
 import ./testing/secrets { go_away }
-import ./testing/server { play }
 
 with scenarios
 

@@ -1,12 +1,12 @@
 // What a researcher and a volunteer see of a move.
 import test_tabs { BrowserTab, css }
 import server/scenarios { becomes_true, kill, start, wait }
+import ./main { play }
 import ./testing/accounts { joined }
 import ./testing/bookings { book }
 import ./testing/cast { Booked }
 import ./testing/dates { wait_until }
 import ./testing/lab { add_session, set_pay }
-import ./testing/server { play }
 
 with scenarios, test_tabs
 

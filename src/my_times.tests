@@ -2,6 +2,7 @@ import tasks
 import test_tabs { css }
 import server/scenarios { anonymous, kill, start }
 import server/two_worlds
+import ./main { play }
 import ./sessions
 import ./testing/accounts { joined, signed_in }
 import ./testing/bookings { application_to, applying, book }
@@ -9,7 +10,6 @@ import ./testing/cast { Cast }
 import ./testing/dates { clock, march, tuesday }
 import ./testing/lab { add_session, post_study }
 import ./testing/secrets { add_any_hours, add_busy_hours, go_away, take_rest, times_of }
-import ./testing/server { play }
 
 test "my times start empty, last through a restart, and are removed one at a time" with scenarios {
   play(() => {

@@ -3,13 +3,13 @@ import test_tabs { css }
 import server/scenarios { TestClient }
 import ./applicants
 import ./applications
+import ./main { play }
 import ./testing/accounts { joined, researcher }
 import ./testing/bookings { accepting, application_to, book, offer, withdraw_from }
 import ./testing/cast { Cast }
 import ./testing/lab { add_session, add_sessions, name_spoilers, post_study }
 import ./testing/screens { remarks, suggests }
 import ./testing/secrets { shortlist }
-import ./testing/server { play }
 
 // Maze spoils Rooms, which spoils Doors. Rae runs them all.
 data Chain { rae: TestClient, vic: TestClient, doors: Text, rooms: Text, maze: Text }

@@ -1,8 +1,8 @@
 import test_tabs { css }
 import server/scenarios { anonymous, checkpoint }
+import ./main { play }
 import ./reset
 import ./testing/accounts { id_of, invited, mailed_code, signed_in }
-import ./testing/server { play }
 
 test "an admin invites someone as an admin, demotes them, and disables them"
     with scenarios, test_tabs {

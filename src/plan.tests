@@ -1,5 +1,6 @@
 import test_tabs { css }
 import server/scenarios { becomes_true, wait }
+import ./main { play }
 import ./studies
 import ./testing/accounts { joined }
 import ./testing/bookings { applying, book, offered_days, turning_down }
@@ -7,7 +8,6 @@ import ./testing/cast { Cast }
 import ./testing/lab { add_session, add_sessions, name_spoilers, post_study }
 import ./testing/screens { steps }
 import ./testing/secrets { shortlist }
-import ./testing/server { play }
 
 with scenarios
 

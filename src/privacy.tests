@@ -2,6 +2,7 @@
 // that's private has to show to those who may know of it, and change no byte for anyone else.
 import random
 import server/scenarios { TestClient }
+import ./main { play }
 import ./people
 import ./testing/accounts { joined, researcher, signed_in }
 import ./testing/bookings {
@@ -9,7 +10,6 @@ import ./testing/bookings {
 }
 import ./testing/lab { add_sessions, post_study }
 import ./testing/secrets { add_busy_hours, go_away, take_rest, times_of }
-import ./testing/server { play }
 
 // `by` is its researcher's position among the people.
 data Posted { id: Text, by: Int, dates: List<Text> }

@@ -1,8 +1,8 @@
 import test_tabs { open_tab }
 import server/scenarios { anonymous, checkpoint }
 import ./account
+import ./main { play }
 import ./testing/accounts { joined, mailed_code, sign_in_by_form }
-import ./testing/server { play }
 
 test "a mailed link replaces a forgotten password, and works once" with scenarios, test_tabs {
   play(() => {

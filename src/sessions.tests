@@ -1,12 +1,12 @@
 import tasks
 import test_tabs { css }
 import server/scenarios { wait }
+import ./main { play, play_in }
 import ./testing/accounts { joined, researcher, signed_in }
 import ./testing/bookings { accepting, application_to, applying, applying_now, book }
 import ./testing/cast { Cast }
 import ./testing/dates { clock, march }
 import ./testing/lab { add_session, canceling, post_study }
-import ./testing/server { play, play_in }
 
 test "a researcher adds weekly dates, resizes one and cancels another" with scenarios, test_tabs {
   play(() => {

@@ -5,12 +5,12 @@ import server/two_worlds
 import ./applicants
 import ./applications
 import ./board
+import ./main { play }
 import ./testing/accounts { joined, researcher, signed_in }
 import ./testing/bookings { accepting, applying }
 import ./testing/cast { Cast }
 import ./testing/lab { add_session, add_sessions, name_spoilers, post_study }
 import ./testing/secrets { add_any_hours, shortlist }
-import ./testing/server { play }
 
 fn shortlisted(volunteer: TestClient) -> List<Text> {
   volunteer.send(Server.board.list()).filter(it => it.is_shortlisted).map(it => it.details.title)

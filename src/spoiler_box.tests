@@ -2,11 +2,11 @@
 import random
 import test_tabs { BrowserTab, css }
 import server/scenarios { TestClient }
+import ./main { play }
 import ./rows/study { Details }
 import ./studies
 import ./testing/cast { Cast }
 import ./testing/lab { post_study }
-import ./testing/server { play }
 
 with scenarios, test_tabs
 

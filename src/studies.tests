@@ -2,11 +2,11 @@ import test_tabs { css }
 import server/scenarios
 import ./applicants
 import ./board
+import ./main { play }
 import ./people
 import ./testing/accounts { invited, joined, researcher, signed_in }
 import ./testing/bookings { accepting, applying }
 import ./testing/lab { add_session, name_spoilers, post_study, study_details }
-import ./testing/server { play }
 
 test "a volunteer can't post a study" with scenarios {
   play(() => {

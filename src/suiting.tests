@@ -3,6 +3,7 @@ import test_tabs { BrowserTab, css }
 import server/scenarios { TestClient, kill, start, wait }
 import ./applicants
 import ./applications
+import ./main { play, play_in }
 import ./my_times
 import ./testing/accounts { joined }
 import ./testing/bookings { accepting, application_to, book, offer, offered_days, withdraw_from }
@@ -11,7 +12,6 @@ import ./testing/dates { tuesday }
 import ./testing/lab { add_session, add_sessions, name_spoilers, post_study, set_minutes }
 import ./testing/screens { page_of, remarks, steps, suggests, timings }
 import ./testing/secrets { add_busy_hours, go_away, shortlist, take_rest, times_of }
-import ./testing/server { play, play_in }
 
 with scenarios, test_tabs
 

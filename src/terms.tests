@@ -1,13 +1,13 @@
 // A volunteer keeps the length and the pay that they agreed to.
 import test_tabs { css }
 import server/scenarios { TestClient, wait }
+import ./main { play }
 import ./studies
 import ./testing/accounts { joined }
 import ./testing/bookings { accepting, applying, applying_now, book, record, withdraw_from }
 import ./testing/cast { Cast }
 import ./testing/dates { wait_until }
 import ./testing/lab { add_session, post_study, set_minutes, set_pay }
-import ./testing/server { play }
 
 with scenarios, test_tabs
 

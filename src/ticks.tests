@@ -3,13 +3,13 @@ import calls { Edit }
 import random
 import test_tabs { BrowserTab, css }
 import server/scenarios { wait }
+import ./main { play }
 import ./sessions
 import ./studies
 import ./testing/accounts { joined }
 import ./testing/bookings { accepting, applying, applying_now, book, offered_days, withdraw_from }
 import ./testing/cast { Cast }
 import ./testing/lab { add_session, add_sessions }
-import ./testing/server { play }
 
 with scenarios, test_tabs
 
