@@ -3,17 +3,15 @@
 import random
 import server/backend { fake_user }
 import ./applications { OpenDate }
-import ./board
 import ./plan { Step }
 import ./rows/times { Times }
 import ./state { State }
-import ./testing/boards { accepts, seen, today, tx_of, utc }
+import ./testing/boards {
+  accepts, applications_of, date_of, dated_ids, offered_ids, plan_of, seen, study_page_of, today,
+  tx_of,
+}
 import ./testing/drawn
 import ./testing/model { clashes, is_busy, suits, takes }
-
-fn date_of(step: Step) -> Text? {
-  if step.timing is :suggested(slot) | :offered(slot) { slot.id } else { none }
-}
 
 // The board once Vic has been booked for each step's date.
 fn once_followed(db: State, steps: [Step]) -> State {
@@ -26,7 +24,7 @@ fn once_followed(db: State, steps: [Step]) -> State {
 }
 
 fn expect_true_plan(db: State, edit rng: random.Rng) {
-  var steps = plan.mine(fake_user("vic"), db, today(), utc()).steps
+  var steps = plan_of(db).steps
   rng.shuffle(edit steps)
   after = once_followed(db, steps)
   for step in steps {
@@ -68,8 +66,8 @@ fn can_all_be_done(db: State, ids: [Text], as_offered: [Text] = []) -> Bool {
 }
 
 fn expect_no_needless_loss(db: State) {
-  steps = plan.mine(fake_user("vic"), db, today(), utc()).steps
-  dated = steps.filter(step => date_of(step) is not none).map(step => step.entry.id)
+  steps = plan_of(db).steps
+  dated = dated_ids(steps)
   for step in steps {
     if step.timing is :blocked(_) | :busy | :no_dates {
       expect not can_all_be_done(db, [step.entry.id] + dated)
@@ -81,12 +79,8 @@ test "a study only goes without a date if no other dates for the rest would make
   for db in drawn.boards(seed) { expect_no_needless_loss(db) }
 }
 
-fn offered_ids(step: Step) -> List<Text> {
-  step.entry.application?.offered.map(date => date.slot.id) else []
-}
-
 fn expect_earliest_dates(db: State) {
-  steps = plan.mine(fake_user("vic"), db, today(), utc()).steps
+  steps = plan_of(db).steps
   for step in steps {
     own = date_of(step) else continue
     after = once_followed(db, steps.filter(other => other != step))
@@ -104,8 +98,8 @@ test "no study could have an earlier date, unless it left those that were offere
 }
 
 fn expect_no_needless_change(db: State) {
-  steps = plan.mine(fake_user("vic"), db, today(), utc()).steps
-  dated = steps.filter(step => date_of(step) is not none).map(step => step.entry.id)
+  steps = plan_of(db).steps
+  dated = dated_ids(steps)
   kept = steps.filter(step => step.timing is :offered(_)).map(step => step.entry.id)
   for step in steps {
     date = date_of(step) else continue
@@ -147,7 +141,7 @@ fn has_only_clashing_offers(db: State, step: Step) -> Bool {
 }
 
 fn expect_fair_blame(db: State) {
-  steps = plan.mine(fake_user("vic"), db, today(), utc()).steps
+  steps = plan_of(db).steps
   booked = once_followed(db, steps)
   var unbooked = without_bookings(booked, drawn.ids)
   unbooked.set_times("vic", Times {})
@@ -195,15 +189,12 @@ fn expect_true_date(db: State, id: Str, date: OpenDate) {
 test "what doesn't suit has a reason, unless it's a date that clashes, and the chart has none of it" (
   seed: u64,
 ) {
-  vic = fake_user("vic")
   for db in drawn.boards(seed) {
     for id in drawn.ids {
-      for choice in board.study(vic, db, today(), utc(), id).dates {
-        expect_true_date(db, id, choice.date)
-      }
+      for choice in study_page_of(db, id).dates { expect_true_date(db, id, choice.date) }
     }
 
-    for sent in applications.mine(vic, db, today(), utc()) {
+    for sent in applications_of(db) {
       id = sent.standing.study_id
       for date in sent.offered { expect_true_date(db, id, date) }
       if sent.standing.status is :accepted and not sent.has_begun and sent.booked is some(slot) {
@@ -213,7 +204,7 @@ test "what doesn't suit has a reason, unless it's a date that clashes, and the c
       }
     }
 
-    for step in plan.mine(vic, db, today(), utc()).steps {
+    for step in plan_of(db).steps {
       open = db.upcoming_sessions(step.entry.id, today()).filter(((session_id, _)) => {
         var trial = copy db
         takes(edit trial, step.entry.id, session_id)

@@ -1,15 +1,14 @@
 // Plans of a few studies, which a long rest leaves few ways to do.
 import random
 import server/backend { fake_user }
-import ./board
 import ./plan { Step }
 import ./planning/clash { Visit }
-import ./rows/study { Details, Study }
 import ./rows/times { Times }
 import ./state { State }
-import ./testing/boards { applies, empty_board, put_session, session_at, today, utc }
+import ./testing/boards {
+  applies, empty_board, plan_of, put_session, put_study, session_at, study_page_of, today,
+}
 import ./testing/drawn { ids }
-import ./testing/lab { study_details }
 import ./testing/model { takes }
 
 // On each of `days`, it has `count` sessions that start `apart` minutes apart, from `hour` on.
@@ -27,8 +26,7 @@ data Posted {
 fn board_of(studies: [Posted]) -> State {
   var db = empty_board()
   for it in studies {
-    details = Details { ..study_details(it.id, it.spoilers), minutes: it.minutes }
-    db.studies.insert(it.id, Study { researcher_id: "rae", details })
+    put_study(edit db, it.id, it.spoilers, it.minutes)
     for day in it.days {
       for later in List.filled_by(it.count, n => n * it.apart) {
         put_session(edit db, it.id, session_at(day, it.hour + later / 60, later % 60))
@@ -41,12 +39,10 @@ fn board_of(studies: [Posted]) -> State {
   db
 }
 
-fn steps_of(db: State) -> List<Step> { plan.mine(fake_user("vic"), db, today(), utc()).steps }
-
 // Every step has a date and no warning, and Vic can be accepted for them all and have their rest.
 fn expect_a_full_plan(db: State) {
   var after = copy db
-  for step in steps_of(db) {
+  for step in plan_of(db).steps {
     if step.timing is :booked(_) { continue }
     expect step.timing is :suggested(slot) | :offered(slot)
       and takes(edit after, step.entry.id, slot.id)
@@ -84,7 +80,7 @@ test "four studies that can all be done each get a date, whatever order they're 
   for at in [each(0..4), each(0..3), each(0..2), 0] { studies.push(left.remove(at)) }
   db = board_of(studies)
   expect_a_full_plan(db)
-  dates = steps_of(db).filter_map(step => {
+  dates = plan_of(db).steps.filter_map(step => {
     :suggested(slot) = step.timing else return none
     "{step.entry.id} {slot.day.day} {slot.time.hour}"
   })
@@ -95,7 +91,7 @@ test "four studies that can all be done each get a date, whatever order they're 
 
 test "just those of their dates that would leave no way to do them all are warned of" {
   id = each("Doors", "Hands", "Maze", "Rooms")
-  for choice in board.study(fake_user("vic"), board_of(four_studies()), today(), utc(), id).dates {
+  for choice in study_page_of(board_of(four_studies()), id).dates {
     (day, hour) = (choice.date.slot.day.day, choice.date.slot.time.hour)
     expect choice.rules_out.is_empty() == match id {
       "Maze" => day == 4 and hour >= 15
@@ -186,7 +182,7 @@ fn suiting_dates(db: State, id: Str) -> List<Visit> {
 
 fn expect_exact_warnings(db: State, id: Str, dates: [List<Visit>]) {
   (visits, others) = (db.open_visits(id, today()), dates.filter(all => all[0].study_id != id))
-  for choice in board.study(fake_user("vic"), db, today(), utc(), id).dates {
+  for choice in study_page_of(db, id).dates {
     if choice.date.conflict is not none { continue }
     expect choice.rules_out.is_empty() == has_a_way(left_by(visits[choice.date.slot.id], others))
   }
@@ -212,7 +208,7 @@ test "up to six studies each get a date if they can, and a warning says just whe
   var rng = random.new(seed)
   for _ in 0..20 {
     db = drawn_board(edit rng)
-    steps = steps_of(db).filter(step => step.timing is not :booked(_))
+    steps = plan_of(db).steps.filter(step => step.timing is not :booked(_))
     dates = steps.map(step => suiting_dates(db, step.entry.id))
     if not has_a_way(dates) { continue }
     expect_a_full_plan(db)

@@ -2,13 +2,13 @@
 // for that date and is accepted. It knows nothing of how the warnings are worked out.
 import random
 import server/backend { fake_user }
-import ./board
 import ./plan { Plan, Risk, Step }
-import ./rows/study { Study }
 import ./state { State }
-import ./testing/boards { accepts, books, empty_board, session_at, today, utc }
+import ./testing/boards {
+  accepts, books, dated_ids, empty_board, offered_ids, plan_of, put_study, session_at,
+  study_page_of, today,
+}
 import ./testing/drawn { ids }
-import ./testing/lab { study_details }
 import ./testing/model { suits }
 
 // The board once Vic has been accepted for this date, or none if they couldn't be.
@@ -26,12 +26,6 @@ fn has_a_date_that_suits(db: State, id: Str) -> Bool {
     .any(it => suits(db, id, it.0) and once_accepted(db, id, it.0) is not none)
 }
 
-fn plan_of(db: State) -> Plan { plan.mine(fake_user("vic"), db, today(), utc()) }
-
-fn dated(of: Plan) -> List<Text> {
-  of.steps.filter(step => step.timing is :suggested(_) | :offered(_)).map(step => step.entry.id)
-}
-
 fn unbooked(of: Plan) -> List<Text> {
   entries = of.steps.map(step => step.entry) + of.loops.flat_map(members => members)
   entries.filter(it => it.application?.standing.status != :accepted).map(it => it.id)
@@ -42,7 +36,7 @@ fn left_without_a_date(before: State, after: State, id: Str) -> List<Text> {
   (was, now) = (plan_of(before), plan_of(after))
   ids.filter(other => {
     if other == id or not unbooked(was).has(other) { return false }
-    if dated(was).has(other) { return not dated(now).has(other) }
+    if dated_ids(was.steps).has(other) { return not dated_ids(now.steps).has(other) }
     if has_a_date_that_suits(before, other) { return not has_a_date_that_suits(after, other) }
     before.study(other).details.spoilers.has(id)
   })
@@ -71,7 +65,7 @@ data Cost { session_id: Text, lost: List<Text>, undone: List<Text> }
 fn expect_true_warnings(db: State) {
   for id in ids {
     var costs = List<Cost>()
-    for choice in board.study(fake_user("vic"), db, today(), utc(), id).dates {
+    for choice in study_page_of(db, id).dates {
       session_id = choice.date.slot.id
       after = once_accepted(db, id, session_id) else continue
       lost = left_without_a_date(db, after, id)
@@ -90,8 +84,7 @@ fn expect_true_warnings(db: State) {
 // The plan speaks for the dates that were offered and the one that it suggests, and names each
 // study once, for the worse of its losses.
 fn expect_true_risks(step: Step, costs: [Cost]) {
-  offered_ids = step.entry.application?.offered.map(date => date.slot.id) else []
-  offered = costs.filter(it => offered_ids.has(it.session_id))
+  offered = costs.filter(it => offered_ids(step).has(it.session_id))
   all = offered + costs.filter(it => step.timing is :suggested(slot) and slot.id == it.session_id)
   expected = ids.filter_map(id => {
     if all.any(it => it.lost.has(id)) {
@@ -154,14 +147,14 @@ test "a study that isn't in the plan yet is given the place in it that it would 
       else => []
     }
 
-    db.studies.insert(id, Study { researcher_id: "rae", details: study_details(id, spoilers) })
+    put_study(edit db, id, spoilers)
     db.sessions.insert((id, "only"), session_at(day, 10))
   }
 
   db.set_shortlist("vic", ["c", "d"])
   (booked, other) = each(("a", "b"), ("b", "a"))
   expect books(edit db, "vic", booked, "only")
-  page = board.study(fake_user("vic"), db, today(), utc(), other)
+  page = study_page_of(db, other)
   expect page.dates[0].rules_out.map(it => it.id).join("") == if other == "a" { "" } else { "d" }
   expect_true_warnings(db)
 }
@@ -174,8 +167,7 @@ test "a study's page names each study that it spoils and that the volunteer coul
       db.own_visits(fake_user("vic")).filter(it => it.starts > today()).map(it => it.study_id)
     for sensitive in to_come + ids.filter(id => can_be_done(db, id)) {
       for spoiler in db.study(sensitive).details.spoilers {
-        expect board.study(fake_user("vic"), db, today(), utc(), spoiler).spoils
-          .any(it => it.id == sensitive)
+        expect study_page_of(db, spoiler).spoils.any(it => it.id == sensitive)
       }
     }
   }

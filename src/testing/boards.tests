@@ -4,12 +4,15 @@ import calls { Seen }
 import zone
 import server/backend { fake_user }
 import server/saved_state { Tx }
+import ../applications { OwnApplication }
+import ../board { StudyPage }
+import ../plan { Plan, Step }
 import ../roles { Role }
 import ../rows/session { Session }
+import ../rows/study { Details, Study }
 import ../state { Offer, Standing, State, empty_state }
 import ./dates { clock, march }
-
-pub fn empty_board() -> State { empty_state() }
+import ./lab { study_details }
 
 pub fn today() -> Moment { march(1).at(clock(12)) }
 
@@ -17,6 +20,16 @@ pub fn utc() -> zone.Zone { zone.Zone.new_utc() }
 
 pub fn tx_of(user_id: Str, now: Moment = today()) -> Tx {
   saved_state.fake_tx(user_id, now, Role.researcher.rank())
+}
+
+// ## Building a board
+
+pub fn empty_board() -> State { empty_state() }
+
+// Its title is its id.
+pub fn put_study(edit db: State, id: Str, spoilers: List<Text>, minutes: Int = 60) {
+  details = Details { ..study_details(id, spoilers), minutes }
+  db.studies.insert(id, Study { researcher_id: "rae", details })
 }
 
 // The day counts from 1 March, so 0 is yesterday.
@@ -29,6 +42,8 @@ pub fn session_at(day: Int, hour: Int = 10, minute: Int = 0, places: Int = 1) ->
 pub fn put_session(edit db: State, id: Str, session: Session) {
   db.sessions.put((id, "{session.starts}"), session)
 }
+
+// ## Applying and accepting
 
 pub fn seen(db: State, volunteer: Str, id: Str) -> Seen<Standing> {
   saved = db.own_application(fake_user(volunteer), id) else panic("they haven't applied")
@@ -73,4 +88,30 @@ pub fn books(
 ) -> Bool {
   _ = applies(edit db, volunteer, id, [session_id], now)
   accepts(edit db, volunteer, id, session_id, now)
+}
+
+// ## What Vic is sent
+
+pub fn plan_of(db: State) -> Plan { plan.mine(fake_user("vic"), db, today(), utc()) }
+
+pub fn study_page_of(db: State, id: Str) -> StudyPage {
+  board.study(fake_user("vic"), db, today(), utc(), id)
+}
+
+pub fn applications_of(db: State) -> List<OwnApplication> {
+  applications.mine(fake_user("vic"), db, today(), utc())
+}
+
+// The id of the session that the plan gives a study that isn't booked.
+pub fn date_of(step: Step) -> Text? {
+  if step.timing is :suggested(slot) | :offered(slot) { slot.id } else { none }
+}
+
+// The ids of the studies that it gives one.
+pub fn dated_ids(steps: [Step]) -> List<Text> {
+  steps.filter(step => date_of(step) is not none).map(step => step.entry.id)
+}
+
+pub fn offered_ids(step: Step) -> List<Text> {
+  step.entry.application?.offered.map(date => date.slot.id) else []
 }

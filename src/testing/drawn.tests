@@ -2,16 +2,16 @@
 // one that could really come about.
 import random
 import server/backend { fake_user }
-import ../applications
 import ../rows/application { Status }
-import ../rows/study { Details, Study }
+import ../rows/study { Study }
 import ../rows/times { Busy, BusyEntry, DaysAway, Hours, Times }
 import ../state { State }
-import ./boards { applies, books, empty_board, put_session, seen, session_at, today, tx_of, utc }
+import ./boards {
+  applications_of, applies, books, empty_board, put_session, put_study, seen, session_at, today,
+  tx_of,
+}
 import ./dates { clock, march }
-import ./lab { study_details }
 
-// Each study's title is its id.
 pub const ids: List<Text> = ["a", "b", "c", "d", "e", "f"]
 
 // A few boards of each kind, first as they're drawn and then with times for Vic.
@@ -104,8 +104,7 @@ fn drawn_studies(edit rng: random.Rng, is_crowded: Bool = false) -> State {
       }
     }
 
-    details = Details { ..study_details(id, spoilers), minutes: 60 + 30 * rng.below(2) }
-    db.studies.insert(id, Study { researcher_id: "rae", details })
+    put_study(edit db, id, spoilers, minutes: 60 + 30 * rng.below(2))
     for _ in 0..rng.below(6) {
       day = if is_crowded { rng.below(5) } else { rank + rng.below(days) }
       put_session(edit db, id, session_at(2 + day, 10 + rng.below(2)))
@@ -175,7 +174,7 @@ fn add_upset(edit db: State, edit rng: random.Rng, id: Str) {
 test "the boards with a past often have each thing that can befall an application" {
   var rng = random.new(1), found = List<Text>()
   for _ in 0..200 {
-    for sent in applications.mine(fake_user("vic"), board_with_a_past(edit rng), today(), utc()) {
+    for sent in applications_of(board_with_a_past(edit rng)) {
       found.push(sent.standing.status.name)
       if sent.standing.status is :accepted and sent.has_begun { found.push("begun") }
       if sent.standing.status is :waiting and sent.offered.is_empty() { found.push("lapsed") }
@@ -193,7 +192,7 @@ test "the boards with times often have offers and bookings that don't suit, for 
   var rng = random.new(1), found = List<Text>()
   for _ in 0..300 {
     db = with_times(board_with_a_past(edit rng), edit rng)
-    for sent in applications.mine(fake_user("vic"), db, today(), utc()) {
+    for sent in applications_of(db) {
       if sent.unsuitable is some(why) { found.push("booked: {why}") }
       if sent.standing.status is not :waiting { continue }
       for why in sent.offered.filter_map(date => date.unsuitable) { found.push("offered: {why}") }
