@@ -1,5 +1,5 @@
 // What a volunteer's times do to their plan, their warnings and the dates that they're shown.
-import test_tabs { BrowserTab, css }
+import test_tabs { css }
 import server/scenarios { TestClient, kill, start, wait }
 import ./applicants
 import ./applications
@@ -10,7 +10,7 @@ import ./testing/bookings { accepting, application_to, book, offer, offered_days
 import ./testing/cast { Cast }
 import ./testing/dates { tuesday }
 import ./testing/lab { add_session, add_sessions, name_spoilers, post_study, set_minutes }
-import ./testing/screens { page_of, remarks, steps, suggests, timings }
+import ./testing/screens { boxes, page_of, remarks, steps, suggests, timings }
 import ./testing/secrets { add_busy_hours, go_away, shortlist, take_rest, times_of }
 
 with scenarios, test_tabs
@@ -173,12 +173,6 @@ test "a real clash comes before being busy, and that before a session that I've 
   })
 }
 
-// Has an x for each of the page's boxes that's ticked, and a dash for each that isn't.
-fn ticks(tab: BrowserTab) -> Text {
-  boxes = tab.texts(css(".date:not(.unavailable) .when"))
-  boxes.map(when => if tab.is_checked(when) { "x" } else { "-" }).join("")
-}
-
 test "I'm busy for any part of a session but its edges, and can tick all the others at once" {
   play(() => {
     Cast { sam, vic, .. } = Cast()
@@ -198,9 +192,9 @@ test "I'm busy for any part of a session but its edges, and can tick all the oth
 
     tab.click("Tue, Mar 2 at 11:59 AM")
     tab.reload()
-    expect ticks(tab) == "--x-----"
+    expect boxes(tab) == "--x-----"
     tab.click("Tick all that suit me")
-    expect ticks(tab) == "x--xx--x"
+    expect boxes(tab) == "x--xx--x"
     expect vic.send(Server.applications.mine()).is_empty()
 
     set_minutes(sam, maze, 59)
@@ -219,11 +213,11 @@ test "ticking all that suit me leaves out full dates and warnings, and only Appl
     offer(vic, rooms, [3, 8])
     go_away(vic, 8, 8)
     tab = page_of(vic, rooms)
-    expect ticks(tab) == "xx--"
+    expect boxes(tab) == "xx--."
     tab.type(css("textarea"), "Mornings are best.")
     for _ in 0..2 {
       tab.click("Tick all that suit me")
-      expect ticks(tab) == "--xx"
+      expect boxes(tab) == "--xx."
       tab.click("Wed, Mar 10 at 10:00 AM")
     }
 

@@ -1,8 +1,8 @@
 // The boxes on a study's page, as its dates lose them and get them back.
 import calls { Edit }
 import random
-import test_tabs { BrowserTab, css }
-import server/scenarios { wait }
+import test_tabs { css }
+import server/scenarios
 import ./main { play }
 import ./sessions
 import ./studies
@@ -10,6 +10,7 @@ import ./testing/accounts { joined }
 import ./testing/bookings { accepting, applying, applying_now, book, offered_days, withdraw_from }
 import ./testing/cast { Cast }
 import ./testing/lab { add_session, add_sessions }
+import ./testing/screens { boxes }
 
 with scenarios, test_tabs
 
@@ -21,17 +22,6 @@ const labels: List<Text> = [
   "Tue, Mar 16 at 10:00 AM",
 ]
 
-// Once the page has heard of any change, each date is ticked (x), unticked (-) or has no box (.).
-fn boxes(tab: BrowserTab) -> Text {
-  wait(5s)
-  marks = labels.map(label => {
-    if tab.count(css("input[aria-label='{label}']")) == 0 { return "." }
-    if tab.is_checked(label) { "x" } else { "-" }
-  })
-
-  marks.join("")
-}
-
 test "a date that I've unticked comes back unticked once it's freed, and isn't offered" {
   is_place_added = each(true, false)
   play(() => {
@@ -41,14 +31,14 @@ test "a date that I've unticked comes back unticked once it's freed, and isn't o
     tab = vic.open_tab("/studies/{doors}")
     tab.click(labels[1])
     book(rae, wen, doors, dates[1])
-    expect boxes(tab) == "x.x"
+    expect boxes(tab, after: 5s) == "x.x"
     if is_place_added {
       _ = rae.send(Server.sessions.set_places(doors, dates[1], Edit.of(1, 2)))
     } else {
       withdraw_from(wen, doors)
     }
 
-    expect boxes(tab) == "x-x"
+    expect boxes(tab, after: 5s) == "x-x"
     tab.click("Save my dates")
     expect offered_days(vic, doors) == [2, 16]
     expect rae.send(accepting(vic, doors, dates[1])) fails e
@@ -63,16 +53,16 @@ test "a tick comes back too, and so does a box after Tick all that suit me and a
     tab = vic.open_tab("/studies/{doors}")
     tab.click(labels[1])
     book(rae, wen, doors, dates[1])
-    expect boxes(tab) == "-.-"
+    expect boxes(tab, after: 5s) == "-.-"
     withdraw_from(wen, doors)
-    expect boxes(tab) == "-x-"
+    expect boxes(tab, after: 5s) == "-x-"
 
     tab.click("Tick all that suit me")
     tab.click(labels[2])
     book(sam, vic, rooms, add_session(sam, rooms, 10))
-    expect boxes(tab) == "xx."
+    expect boxes(tab, after: 5s) == "xx."
     withdraw_from(vic, rooms)
-    expect boxes(tab) == "xx-"
+    expect boxes(tab, after: 5s) == "xx-"
     tab.click("Apply")
     expect offered_days(vic, doors) == [2, 9]
   })
@@ -84,15 +74,15 @@ test "a box that I've set by hand lasts through a reload, and then through filli
     dates = add_sessions(rae, doors, days)
     tab = vic.open_tab("/studies/{doors}")
     for target in ["Tick all that suit me", labels[2], "Apply"] { tab.click(target) }
-    expect boxes(tab) == "xx-"
+    expect boxes(tab, after: 5s) == "xx-"
     for at in [1, 2] { tab.click(labels[at]) }
     tab.type(css("textarea"), "Mornings are best.")
     tab.reload()
-    expect boxes(tab) == "x-x" and tab.value(css("textarea")) == "Mornings are best."
+    expect boxes(tab, after: 5s) == "x-x" and tab.value(css("textarea")) == "Mornings are best."
     book(rae, wen, doors, dates[1])
-    expect boxes(tab) == "x.x"
+    expect boxes(tab, after: 5s) == "x.x"
     withdraw_from(wen, doors)
-    expect boxes(tab) == "x-x"
+    expect boxes(tab, after: 5s) == "x-x"
   })
 }
 
@@ -125,6 +115,7 @@ fn Model.save(edit self, offered: List<Int>) {
 }
 
 fn Model.boxes(self) -> Text {
+  if @is_closed or @is_booked { return "" }  // The page then lists no dates.
   marks =
     [0, 1, 2].map(at => if not @has_box(at) { "." } else if @is_ticked(at) { "x" } else { "-" })
   marks.join("")
@@ -191,7 +182,7 @@ test "whatever takes a box away, it comes back as I left it, and only ticked dat
         else => continue
       }
 
-      expect boxes(tab) == model.boxes()
+      expect boxes(tab, after: 5s) == model.boxes()
     }
   })
 }

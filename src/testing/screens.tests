@@ -1,6 +1,6 @@
 // Reads back what a volunteer is shown in a scene.
 import test_tabs { BrowserTab, css }
-import server/scenarios { TestClient }
+import server/scenarios { TestClient, wait }
 import ../plan
 
 // ## A study's page
@@ -17,6 +17,18 @@ pub fn remarks(tab: BrowserTab) -> List<Text> {
 }
 
 pub const suggests: Text = "Your plan suggests this date."
+
+// Each of its dates is ticked (x), unticked (-) or has no box (.). `after` gives the page time to
+// hear of someone else's change.
+pub fn boxes(tab: BrowserTab, after: Duration = 0s) -> Text {
+  wait(after)
+  marks = tab.texts(css(".date .when")).map(label => {
+    if tab.count(css("input[aria-label='{label}']")) == 0 { return "." }
+    if tab.is_checked(label) { "x" } else { "-" }
+  })
+
+  marks.join("")
+}
 
 // ## My plan
 
