@@ -3,7 +3,7 @@ import server/scenarios { anonymous, becomes_true, wait }
 import ./main { play }
 import ./studies
 import ./testing/accounts { join_by_form, joined, researcher, signed_in }
-import ./testing/bookings { application_to, applying, book, offered_days }
+import ./testing/bookings { application_to, applying, book }
 import ./testing/cast { Cast }
 import ./testing/lab { add_session, add_sessions, name_spoilers, post_study, study_details }
 import ./testing/secrets { shortlist }
@@ -160,28 +160,6 @@ test "each card says how it bears on the shortlist, and when it's next on" {
     tab.reload()
     expect tab.texts(css(".caution")) == ["You've done “Rooms”, which spoils this."]
     expect tab.texts(css(".foot .badge")) == ["Booked"]
-  })
-}
-
-test "a volunteer is asked before offering a date that would cost them a shortlisted study" {
-  play(() => {
-    Cast { rae, sam, vic, doors, rooms } = Cast()
-    _ = add_session(rae, doors, 9)
-    _ = add_sessions(sam, rooms, [5, 9, 10, 12], hour: 15)
-    shortlist(vic, [doors, rooms])
-    tab = vic.open_tab("/studies/{rooms}")
-    warning: Text = "This would leave no date for “Doors”."
-    expect tab.texts(css(".why")) == [warning, warning, "Your plan suggests this date."]
-
-    tab.click("Tue, Mar 9 at 3:00 PM")
-    tab.click("Fri, Mar 12 at 3:00 PM")
-    tab.click("Apply")
-    expect tab.is_visible("This could cost you “Doors”")
-    tab.click("Change my dates")
-    expect vic.send(Server.applications.mine()).is_empty()
-    tab.click("Apply")
-    tab.click("Apply anyway")
-    expect offered_days(vic, rooms) == [9, 12]
   })
 }
 

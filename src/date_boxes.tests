@@ -1,16 +1,21 @@
-// The boxes on a study's page, as its dates lose them and get them back.
+// The boxes on a study's page, in which a volunteer ticks the dates that they can make.
 import calls { Edit }
 import random
 import test_tabs { css }
 import server/scenarios
+import ./applications
 import ./main { play }
 import ./sessions
 import ./studies
 import ./testing/accounts { joined }
-import ./testing/bookings { accepting, applying, applying_now, book, offered_days, withdraw_from }
+import ./testing/bookings {
+  accepting, application_to, applying, applying_now, book, offer, offered_days, withdraw_from,
+}
 import ./testing/cast { Cast }
-import ./testing/lab { add_session, add_sessions }
-import ./testing/screens { boxes }
+import ./testing/dates { tuesday }
+import ./testing/lab { add_session, add_sessions, post_study, set_minutes }
+import ./testing/screens { boxes, busy, page_of, remarks }
+import ./testing/secrets { add_busy_hours, go_away, shortlist }
 
 with scenarios, test_tabs
 
@@ -83,6 +88,63 @@ test "a box that I've set by hand lasts through a reload, and then through filli
     expect boxes(tab, after: 5s) == "x.x"
     withdraw_from(wen, doors)
     expect boxes(tab, after: 5s) == "x-x"
+  })
+}
+
+// ## Tick all that suit me
+
+test "I'm busy for any part of a session but its edges, and can tick all the others at once" {
+  play(() => {
+    Cast { sam, vic, .. } = Cast()
+    maze = post_study(sam, "Maze")
+    add_busy_hours(vic, tuesday, 11, 12)
+    go_away(vic, 4, 5)
+    for (hour, minute) in [(10, 0), (10, 1), (11, 59), (12, 0)] {
+      _ = add_session(sam, maze, 2, hour, minute)
+    }
+
+    for (day, hour, minute) in [(3, 23, 0), (3, 23, 1), (5, 23, 59), (6, 0, 0)] {
+      _ = add_session(sam, maze, day, hour, minute)
+    }
+
+    tab = page_of(vic, maze)
+    expect remarks(tab) == ["", busy, busy, "", "", busy, busy, ""]
+
+    tab.click("Tue, Mar 2 at 11:59 AM")
+    tab.reload()
+    expect boxes(tab) == "--x-----"
+    tab.click("Tick all that suit me")
+    expect boxes(tab) == "x--xx--x"
+    expect vic.send(Server.applications.mine()).is_empty()
+
+    set_minutes(sam, maze, 59)
+    tab.reload()
+    expect remarks(tab) == ["", "", busy, "", "", "", busy, ""]
+  })
+}
+
+test "ticking all that suit me leaves out full dates and warnings, and only Apply sends them" {
+  play(() => {
+    Cast { rae, sam, vic, doors, rooms } = Cast()
+    _ = add_sessions(rae, doors, [4])
+    _ = add_sessions(sam, rooms, [3, 8, 9, 10])
+    book(sam, joined("wen"), rooms, add_session(sam, rooms, 11))
+    shortlist(vic, [doors])
+    offer(vic, rooms, [3, 8])
+    go_away(vic, 8, 8)
+    tab = page_of(vic, rooms)
+    expect boxes(tab) == "xx--."
+    tab.type(css("textarea"), "Mornings are best.")
+    for _ in 0..2 {
+      tab.click("Tick all that suit me")
+      expect boxes(tab) == "--xx."
+      tab.click("Wed, Mar 10 at 10:00 AM")
+    }
+
+    expect offered_days(vic, rooms) == [3, 8]
+    tab.click("Save my dates")
+    sent = application_to(vic, rooms)
+    expect sent.offered.map(it => it.slot.day.day) == [9] and sent.note == "Mornings are best."
   })
 }
 

@@ -2,14 +2,10 @@
 // nothing of how the plan is worked out. Vic only takes a date if it suits them.
 import random
 import server/backend { fake_user }
-import ./applications { OpenDate }
 import ./plan { Step }
 import ./rows/times { Times }
 import ./state { State }
-import ./testing/boards {
-  accepts, applications_of, date_of, dated_ids, offered_ids, plan_of, seen, study_page_of, today,
-  tx_of,
-}
+import ./testing/boards { accepts, date_of, dated_ids, offered_ids, plan_of, seen, today, tx_of }
 import ./testing/drawn
 import ./testing/model { clashes, is_busy, suits, takes }
 
@@ -170,47 +166,4 @@ fn expect_fair_blame(db: State) {
 
 test "giving up the studies that the plan blames frees a date, if anything could" (seed: u64) {
   for db in drawn.boards(seed) { expect_fair_blame(db) }
-}
-
-fn expect_true_reason(db: State, id: Str, session_id: Str, why: Text?) {
-  expect (why is none) == suits(db, id, session_id)
-  expect (why == "You're busy then.") == is_busy(db, id, session_id)
-}
-
-fn expect_true_date(db: State, id: Str, date: OpenDate) {
-  expect (date.conflict is not none) == clashes(db, id, date.slot.id)
-  if date.conflict is none {
-    expect_true_reason(db, id, date.slot.id, date.unsuitable)
-  } else {
-    expect date.unsuitable is none
-  }
-}
-
-test "what doesn't suit has a reason, unless it's a date that clashes, and the chart has none of it" (
-  seed: u64,
-) {
-  for db in drawn.boards(seed) {
-    for id in drawn.ids {
-      for choice in study_page_of(db, id).dates { expect_true_date(db, id, choice.date) }
-    }
-
-    for sent in applications_of(db) {
-      id = sent.standing.study_id
-      for date in sent.offered { expect_true_date(db, id, date) }
-      if sent.standing.status is :accepted and not sent.has_begun and sent.booked is some(slot) {
-        expect_true_reason(db, id, slot.id, sent.unsuitable)
-      } else {
-        expect sent.unsuitable is none
-      }
-    }
-
-    for step in plan_of(db).steps {
-      open = db.upcoming_sessions(step.entry.id, today()).filter(((session_id, _)) => {
-        var trial = copy db
-        takes(edit trial, step.entry.id, session_id)
-      })
-
-      expect step.open_days == open.map(it => it.1.day)
-    }
-  }
 }

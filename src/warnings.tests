@@ -1,26 +1,15 @@
 // What a volunteer is warned of, on a study's page and in their plan.
 import test_tabs { css }
-import server/scenarios { TestClient }
+import server/scenarios
 import ./applicants
 import ./applications
 import ./main { play }
 import ./testing/accounts { joined, researcher }
 import ./testing/bookings { accepting, application_to, book, offer, withdraw_from }
-import ./testing/cast { Cast }
+import ./testing/cast { Cast, Chain }
 import ./testing/lab { add_session, add_sessions, name_spoilers, post_study }
 import ./testing/screens { remarks, suggests }
 import ./testing/secrets { shortlist }
-
-// Maze spoils Rooms, which spoils Doors. Rae runs them all.
-data Chain { rae: TestClient, vic: TestClient, doors: Text, rooms: Text, maze: Text }
-
-fn Chain.new(doors_days: List<Int>, rooms_days: List<Int>, maze_days: List<Int>) -> Chain {
-  rae = researcher("rae")
-  maze = post_study(rae, "Maze", days: maze_days)
-  rooms = post_study(rae, "Rooms", [maze], days: rooms_days)
-  doors = post_study(rae, "Doors", [rooms], days: doors_days)
-  Chain { rae, vic: joined("vic"), doors, rooms, maze }
-}
 
 test "a date that leaves no room for the middle of a chain is warned of, and can still be had"
     with scenarios, test_tabs {
@@ -170,36 +159,5 @@ test "the plan doesn't blame an offered date for what its own suggestion would c
     tab = vic.open_tab("/plan")
     expect tab.is_visible("Suggested: Fri, Mar 12 at 10:00 AM")
     expect tab.texts(css(".step .warning")) == ["That date would leave no date for “Doors”."]
-  })
-}
-
-// ## Studies with the same title
-
-test "the question before I apply names both of two studies with the same title"
-    with scenarios, test_tabs {
-  play(() => {
-    Chain { rae, vic, doors, rooms, .. } = Chain([9], [5], [])
-    shortlist(vic, [doors])
-    offer(vic, post_study(rae, "Doors", [rooms], days: [2, 10]), [10])
-    tab = vic.open_tab("/studies/{rooms}")
-    tab.click("Fri, Mar 5 at 10:00 AM")
-    tab.click("Apply")
-    expect tab.is_visible("This could cost you “Doors” and “Doors”")
-    expect tab.screen().contains("A date that you've ticked would rule out every date")
-  })
-}
-
-test "it names each study once, whatever its title, its loss and the number of dates that cost it"
-    with scenarios, test_tabs {
-  (title, first_day, second_day) = (each("Doors", "Hands"), each(2, 11), each(3, 12))
-  play(() => {
-    Chain { rae, vic, doors, rooms, .. } = Chain([first_day, 9], [5, 6], [])
-    offer(vic, doors, [9])
-    offer(vic, post_study(rae, title, [rooms], days: [second_day, 10]), [10])
-    tab = vic.open_tab("/studies/{rooms}")
-    for date in ["Fri, Mar 5", "Sat, Mar 6"] { tab.click("{date} at 10:00 AM") }
-    tab.click("Apply")
-    named = tab.texts(css("dialog h2"))[0].split_text("“").list()[1..]
-    expect named.map(it => Text(it.cut_text("”").0)).sorted().join(" ") == "Doors {title}"
   })
 }

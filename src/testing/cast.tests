@@ -50,3 +50,14 @@ pub fn Booked.taken(self) -> List<Int> {
 }
 
 pub fn Booked.cancel(self, session_id: Str) { @rae.send(canceling(@rae, @doors, session_id)) }
+
+// Maze spoils Rooms, which spoils Doors. Rae runs them all.
+pub data Chain { rae: TestClient, vic: TestClient, doors: Text, rooms: Text, maze: Text }
+
+pub fn Chain.new(doors_days: List<Int>, rooms_days: List<Int>, maze_days: List<Int>) -> Chain {
+  rae = researcher("rae")
+  maze = post_study(rae, "Maze", days: maze_days)
+  rooms = post_study(rae, "Rooms", [maze], days: rooms_days)
+  doors = post_study(rae, "Doors", [rooms], days: doors_days)
+  Chain { rae, vic: joined("vic"), doors, rooms, maze }
+}

@@ -17,6 +17,8 @@ pub fn remarks(tab: BrowserTab) -> List<Text> {
 }
 
 pub const suggests: Text = "Your plan suggests this date."
+pub const busy: Text = "You're busy then."
+pub const too_close: Text = "Too close to your Mar 2 session of “Doors”."
 
 // Each of its dates is ticked (x), unticked (-) or has no box (.). `after` gives the page time to
 // hear of someone else's change.
