@@ -1,3 +1,4 @@
+// A researcher accepts or declines an applicant, and records who came.
 import tasks
 import test_tabs { css }
 import server/scenarios { becomes_true, wait }

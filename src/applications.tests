@@ -1,3 +1,4 @@
+// A volunteer applies, changes their dates and withdraws, and sees that in My sessions.
 import test_tabs { css }
 import server/scenarios { kill, start, wait }
 import ./main { play }
@@ -7,7 +8,7 @@ import ./testing/bookings {
   application_to, applying, applying_now, book, offered_days, record, withdraw_from, withdrawing,
 }
 import ./testing/cast { Cast }
-import ./testing/lab { add_session, post_study, study_details }
+import ./testing/lab { add_session, post_study }
 import ./testing/secrets { shortlist }
 
 test "a volunteer applies, changes their dates, withdraws and applies again" with scenarios {
@@ -42,20 +43,6 @@ test "an application needs an open study of someone else's, and dates that are t
     rae.send(Server.studies.close(doors))
     expect vic.send(applying(doors, [later])) fails e and e.message.contains("no longer taking")
     expect vic.send(Server.applications.mine()).is_empty()
-  })
-}
-
-test "a cut in pay stops an application that hasn't seen it, and spares one that's in"
-    with scenarios {
-  play(() => {
-    (rae, vic, wen) = (researcher("rae"), joined("vic"), joined("wen"))
-    doors = post_study(rae, "Doors")
-    session = add_session(rae, doors, 4)
-    vic.send(applying(doors, [session]))
-    cheaper = Details { ..study_details("Doors"), pay: 5.00 }
-    _ = rae.send(Server.studies.revise(doors, calls.Edit.of(study_details("Doors"), cheaper)))
-    expect wen.send(applying(doors, [session])) fails e and e.code == "changed_elsewhere"
-    expect application_to(vic, doors).pay == 20.00
   })
 }
 
@@ -120,28 +107,6 @@ test "My sessions sorts a volunteer's applications, and adds up their pay"
     ]
     expect tab.texts(css(".earlier .badge")) == ["Withdrawn", "Missed", "Took part"]
     expect tab.count(css(".earlier button")) == 0
-  })
-}
-
-test "every screen keeps to the pay that they applied for" with scenarios, test_tabs {
-  play(() => {
-    (rae, vic) = (researcher("rae"), joined("vic"))
-    doors = post_study(rae, "Doors")
-    book(rae, vic, doors, add_session(rae, doors, 1))
-    cheaper = Details { ..study_details("Doors"), pay: 5.00 }
-    _ = rae.send(Server.studies.revise(doors, calls.Edit.of(study_details("Doors"), cheaper)))
-
-    tab = vic.open_tab("/plan")
-    expect tab.is_visible("Dates found for 1 of 1, paying $20 in all.")
-    expect tab.is_visible("$20 · 60 min · Room 1")
-    tab.visit("/sessions")
-    expect tab.texts(css(".stats dd")) == ["1", "$20", "0", "$0"]
-
-    wait(2h)
-    record(rae, vic, doors, true)
-    tab.reload()
-    expect tab.texts(css(".stats dd")) == ["0", "$0", "1", "$20"]
-    expect rae.open_tab("/lab/{doors}").texts(css(".stats dd")) == ["0", "0", "1", "$20"]
   })
 }
 

@@ -1,3 +1,4 @@
+// The board's cards, and a study's page.
 import test_tabs { css, open_tab }
 import server/scenarios { anonymous, becomes_true, wait }
 import ./main { play }

@@ -1,4 +1,5 @@
-// An admin's decisions stick: closing a study, and disabling or demoting someone.
+// Closing and reopening a study, and what disabling or demoting someone does to the board.
+import calls { Edit }
 import random
 import test_tabs { css }
 import server/scenarios { TestClient }
@@ -8,14 +9,46 @@ import ./main { play }
 import ./people
 import ./roles { Role }
 import ./studies
-import ./testing/accounts { invited, researcher, signed_in }
+import ./testing/accounts { invited, joined, researcher, signed_in }
 import ./testing/bookings { accepting, application_to, applying, book, turning_down }
-import ./testing/lab { add_session, post_study, set_pay }
+import ./testing/lab { add_session, post_study, set_pay, study_details }
 
 with scenarios, test_tabs
 
 fn on_the_board(viewer: TestClient) -> List<Text> {
   viewer.send(Server.board.list()).map(it => it.details.title)
+}
+
+test "a closed study leaves the board until it's reopened" {
+  play(() => {
+    (rae, vic) = (researcher("rae"), joined("vic"))
+    tab = rae.open_tab("/lab/{post_study(rae, "Doors")}")
+    tab.click("Close to applicants")
+    expect vic.send(Server.board.list()).is_empty()
+    tab.click("Reopen")
+    expect vic.send(Server.board.list()).size == 1
+  })
+}
+
+test "an admin can close someone's study and undo that, but nobody else can change it" {
+  play(() => {
+    (rae, sam, admin) = (researcher("rae"), researcher("sam"), signed_in("admin"))
+    doors = post_study(rae, "Doors")
+    expect sam.send(Server.studies.close(doors)) fails e and e.kind is :forbidden
+    admin.send(Server.studies.close(doors))
+    change = Edit.of(study_details("Doors"), study_details("Mine now"))
+    for other in [copy sam, copy admin] {
+      expect other.send(Server.studies.revise(doors, change)) fails e and e.kind is :forbidden
+      expect other.send(Server.studies.mine()).is_empty()
+    }
+
+    expect sam.send(Server.studies.reopen(doors)) fails e and e.kind is :forbidden
+    admin.send(Server.studies.reopen(doors))
+    rae.send(Server.studies.close(doors))
+    for other in [copy sam, copy admin] {
+      expect other.send(Server.studies.reopen(doors)) fails e and e.kind is :forbidden
+    }
+  })
 }
 
 test "a study that an admin has closed stays closed until an admin reopens it" {
@@ -73,6 +106,18 @@ test "disabling a researcher closes their studies, and a disabled volunteer isn'
     expect rae_again.send(acceptance) fails e and e.message.contains("account is disabled")
     admin.send(Server.people.set_disabled(vic_id, false))
     rae_again.send(acceptance)
+  })
+}
+
+test "a researcher who is made a volunteer no longer sees or answers their applicants" {
+  play(() => {
+    ((rae, rae_id), vic) = (invited("rae", :researcher), joined("vic"))
+    doors = post_study(rae, "Doors")
+    session = add_session(rae, doors, 4)
+    vic.send(applying(doors, [session]))
+    signed_in("admin").send(Server.people.set_role(rae_id, :volunteer))
+    expect rae.send(Server.applicants.list(doors)) fails e and e.kind is :forbidden
+    expect rae.send(accepting(vic, doors, session)) fails e and e.kind is :forbidden
   })
 }
 

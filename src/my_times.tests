@@ -1,3 +1,4 @@
+// Entering a volunteer's times, and keeping them private.
 import tasks
 import test_tabs { css }
 import server/scenarios { anonymous, kill, start }

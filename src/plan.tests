@@ -1,3 +1,4 @@
+// My plan, with no times to work around: its order, its dates, its loops and its chart.
 import test_tabs { css }
 import server/scenarios { becomes_true, wait }
 import ./main { play }

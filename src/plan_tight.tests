@@ -1,4 +1,4 @@
-// Plans of a few studies, which a long rest leaves few ways to do.
+// Plans of a few studies, which a long rest leaves few ways to do, and their warnings.
 import random
 import server/backend { fake_user }
 import ./plan { Step }

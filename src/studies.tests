@@ -1,12 +1,8 @@
 import test_tabs { css }
 import server/scenarios
-import ./applicants
-import ./board
 import ./main { play }
-import ./people
-import ./testing/accounts { invited, joined, researcher, signed_in }
-import ./testing/bookings { accepting, applying }
-import ./testing/lab { add_session, name_spoilers, post_study, study_details }
+import ./testing/accounts { joined, researcher }
+import ./testing/lab { name_spoilers, post_study, study_details }
 
 test "a volunteer can't post a study" with scenarios {
   play(() => {
@@ -67,51 +63,5 @@ test "an edit from a screen that's out of date doesn't undo a newer one" with sc
     late = Edit.of(study_details("Doors"), study_details("Far doors"))
     expect rae.send(Server.studies.revise(doors, late)) fails _
     expect rae.send(Server.studies.one(doors)).details.spoilers == [rooms]
-  })
-}
-
-test "a closed study leaves the board until it's reopened" with scenarios, test_tabs {
-  play(() => {
-    (rae, vic) = (researcher("rae"), joined("vic"))
-    tab = rae.open_tab("/lab/{post_study(rae, "Doors")}")
-    tab.click("Close to applicants")
-    expect vic.send(Server.board.list()).is_empty()
-    tab.click("Reopen")
-    expect vic.send(Server.board.list()).size == 1
-  })
-}
-
-test "an admin can close someone's study and undo that, but nobody else can change it"
-    with scenarios {
-  play(() => {
-    (rae, sam, admin) = (researcher("rae"), researcher("sam"), signed_in("admin"))
-    doors = post_study(rae, "Doors")
-    expect sam.send(Server.studies.close(doors)) fails e and e.kind is :forbidden
-    admin.send(Server.studies.close(doors))
-    change = Edit.of(study_details("Doors"), study_details("Mine now"))
-    for other in [copy sam, copy admin] {
-      expect other.send(Server.studies.revise(doors, change)) fails e and e.kind is :forbidden
-      expect other.send(Server.studies.mine()).is_empty()
-    }
-
-    expect sam.send(Server.studies.reopen(doors)) fails e and e.kind is :forbidden
-    admin.send(Server.studies.reopen(doors))
-    rae.send(Server.studies.close(doors))
-    for other in [copy sam, copy admin] {
-      expect other.send(Server.studies.reopen(doors)) fails e and e.kind is :forbidden
-    }
-  })
-}
-
-test "a researcher who is made a volunteer no longer sees or answers their applicants"
-    with scenarios {
-  play(() => {
-    ((rae, rae_id), vic) = (invited("rae", :researcher), joined("vic"))
-    doors = post_study(rae, "Doors")
-    session = add_session(rae, doors, 4)
-    vic.send(applying(doors, [session]))
-    signed_in("admin").send(Server.people.set_role(rae_id, :volunteer))
-    expect rae.send(Server.applicants.list(doors)) fails e and e.kind is :forbidden
-    expect rae.send(accepting(vic, doors, session)) fails e and e.kind is :forbidden
   })
 }

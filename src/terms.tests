@@ -3,8 +3,10 @@ import test_tabs { css }
 import server/scenarios { TestClient, wait }
 import ./main { play }
 import ./studies
-import ./testing/accounts { joined }
-import ./testing/bookings { accepting, applying, applying_now, book, record, withdraw_from }
+import ./testing/accounts { joined, researcher }
+import ./testing/bookings {
+  accepting, application_to, applying, applying_now, book, record, withdraw_from,
+}
 import ./testing/cast { Cast }
 import ./testing/dates { wait_until }
 import ./testing/lab { add_session, post_study, set_minutes, set_pay }
@@ -56,6 +58,39 @@ test "a missed session holds a study to its length, even after I've applied agai
     expect set_minutes(sam, maze, 121) fails e and e.message.contains("wouldn't have ended yet")
     set_minutes(sam, maze, 120)
     expect sam.send(Server.studies.one(maze)).details.minutes == 120
+  })
+}
+
+test "a cut in pay stops an application that hasn't seen it, and spares one that's in" {
+  play(() => {
+    (rae, vic, wen) = (researcher("rae"), joined("vic"), joined("wen"))
+    doors = post_study(rae, "Doors")
+    session = add_session(rae, doors, 4)
+    vic.send(applying(doors, [session]))
+    set_pay(rae, doors, 5.00)
+    expect wen.send(applying(doors, [session])) fails e and e.code == "changed_elsewhere"
+    expect application_to(vic, doors).pay == 20.00
+  })
+}
+
+test "every screen keeps to the pay that they applied for" {
+  play(() => {
+    (rae, vic) = (researcher("rae"), joined("vic"))
+    doors = post_study(rae, "Doors")
+    book(rae, vic, doors, add_session(rae, doors, 1))
+    set_pay(rae, doors, 5.00)
+
+    tab = vic.open_tab("/plan")
+    expect tab.is_visible("Dates found for 1 of 1, paying $20 in all.")
+    expect tab.is_visible("$20 · 60 min · Room 1")
+    tab.visit("/sessions")
+    expect tab.texts(css(".stats dd")) == ["1", "$20", "0", "$0"]
+
+    wait(2h)
+    record(rae, vic, doors, true)
+    tab.reload()
+    expect tab.texts(css(".stats dd")) == ["0", "$0", "1", "$20"]
+    expect rae.open_tab("/lab/{doors}").texts(css(".stats dd")) == ["0", "0", "1", "$20"]
   })
 }
 
