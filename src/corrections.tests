@@ -10,7 +10,7 @@ import ./sessions
 import ./testing/bookings { accepting, applying_now, book, record }
 import ./testing/cast { Cast }
 import ./testing/dates { march, wait_until }
-import ./testing/lab { add_session, post_study, set_pay }
+import ./testing/lab { add_session, add_sessions, post_study, set_pay }
 import ./testing/mailbox { news_for }
 
 with scenarios
@@ -73,6 +73,39 @@ test "the correction pays what that session paid, cancels a later booking, and c
       and e.message.contains("already taken part")
     expect rae.open_tab("/lab/{doors}?tab=participants").texts(css("tbody .badge"))
       == ["Booked", "Now clashes with another study"]
+  })
+}
+
+test "taking a correction back leaves the later booking canceled, and I can apply a third time"
+    with test_tabs {
+  play(() => {
+    Cast { rae, vic, doors, .. } = Cast()
+    [second, ninth, sixteenth] = add_sessions(rae, doors, [2, 9, 16]) else never
+    book(rae, vic, doors, second)
+    wait_until(3)
+    record(rae, vic, doors, false)
+    book(rae, vic, doors, sixteenth)
+    wait(10s)
+
+    (lab, since) = (rae.open_tab("/lab/{doors}?tab=participants"), checkpoint())
+    for answer in ["came", "missed it"] { lab.click("vic {answer} on Tue, Mar 2 at 10:00 AM") }
+    expect lab.texts(css("tbody .when, tbody .badge"))
+      == ["Tue, Mar 2 at 10:00 AM", "Missed", "Tue, Mar 16 at 10:00 AM", "Canceled"]
+    expect news_for("vic", since)
+      == ["Your booking for “Doors” on 2027-03-16 at 10:00 is canceled."]
+
+    book(rae, vic, doors, ninth)
+    lab.reload()
+    expect lab.texts(css("tbody .when, tbody .badge")) == [
+      "Tue, Mar 2 at 10:00 AM", "Missed",
+      "Tue, Mar 9 at 10:00 AM", "Booked",
+      "Tue, Mar 16 at 10:00 AM", "Canceled",
+    ]
+    expect vic.open_tab("/sessions").texts(css(".study-rows strong, .study-rows .badge")) == [
+      "Tue, Mar 9 at 10:00 AM", "Booked",
+      "Tue, Mar 16 at 10:00 AM", "Canceled",
+      "Tue, Mar 2 at 10:00 AM", "Missed",
+    ]
   })
 }
 

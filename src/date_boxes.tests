@@ -33,7 +33,7 @@ test "a date that I've unticked comes back unticked once it's freed, and isn't o
     (Cast { rae, vic, doors, .. }, wen) = (Cast(), joined("wen"))
     dates = add_sessions(rae, doors, days)
     vic.send(applying(doors, dates))
-    tab = vic.open_tab("/studies/{doors}")
+    tab = page_of(vic, doors)
     tab.click(labels[1])
     book(rae, wen, doors, dates[1])
     expect boxes(tab, after: 5s) == "x.x"
@@ -51,11 +51,27 @@ test "a date that I've unticked comes back unticked once it's freed, and isn't o
   })
 }
 
+test "an offered date that's full when I save comes back unticked, and is no longer offered" {
+  play(() => {
+    (Cast { rae, vic, doors, .. }, wen) = (Cast(), joined("wen"))
+    dates = add_sessions(rae, doors, days)
+    vic.send(applying(doors, dates))
+    tab = page_of(vic, doors)
+    book(rae, wen, doors, dates[1])
+    expect boxes(tab, after: 5s) == "x.x"
+    tab.click("Save my dates")
+    withdraw_from(wen, doors)
+    expect boxes(tab, after: 5s) == "x-x"
+    expect rae.send(accepting(vic, doors, dates[1])) fails e
+      and e.message == "They didn't offer that date."
+  })
+}
+
 test "a tick comes back too, and so does a box after Tick all that suit me and a clash" {
   play(() => {
     (Cast { rae, sam, vic, doors, rooms }, wen) = (Cast(), joined("wen"))
     dates = add_sessions(rae, doors, days)
-    tab = vic.open_tab("/studies/{doors}")
+    tab = page_of(vic, doors)
     tab.click(labels[1])
     book(rae, wen, doors, dates[1])
     expect boxes(tab, after: 5s) == "-.-"
@@ -77,7 +93,7 @@ test "a box that I've set by hand lasts through a reload, and then through filli
   play(() => {
     (Cast { rae, vic, doors, .. }, wen) = (Cast(), joined("wen"))
     dates = add_sessions(rae, doors, days)
-    tab = vic.open_tab("/studies/{doors}")
+    tab = page_of(vic, doors)
     for target in ["Tick all that suit me", labels[2], "Apply"] { tab.click(target) }
     expect boxes(tab, after: 5s) == "xx-"
     for at in [1, 2] { tab.click(labels[at]) }
@@ -189,7 +205,7 @@ test "whatever takes a box away, it comes back as I left it, and only ticked dat
   play(() => {
     (Cast { rae, sam, vic, doors, rooms }, wen) = (Cast(), joined("wen"))
     (dates, tenth) = (add_sessions(rae, doors, days), add_session(sam, rooms, 10))
-    tab = vic.open_tab("/studies/{doors}")
+    tab = page_of(vic, doors)
     var rng = random.new(u64(seed)), model = Model {}
     for _ in 0..40 {
       at = rng.below(3)

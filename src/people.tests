@@ -2,7 +2,7 @@ import test_tabs { css }
 import server/scenarios { anonymous, checkpoint }
 import ./main { play }
 import ./reset
-import ./testing/accounts { id_of, invited, mailed_code, signed_in }
+import ./testing/accounts { id_of, invited, joined, mailed_code, signed_in }
 
 test "an admin invites someone as an admin, demotes them, and disables them"
     with scenarios, test_tabs {
@@ -26,6 +26,24 @@ test "an admin invites someone as an admin, demotes them, and disables them"
     expect office.texts(css("tbody tr:last-child td"))[..4]
       == ["ann", "ann@example.com", "Researcher", "Disabled"]
     expect ann.send(Server.people.list()) fails e and e.kind is :signed_out
+  })
+}
+
+test "withdrawing an invitation ends its link, and frees its address for a volunteer"
+    with scenarios, test_tabs {
+  play(() => {
+    (admin, since) = (signed_in("admin"), checkpoint())
+    admin.send(Server.people.invite("Ann", "ann@example.com", :researcher))
+    (office, code) = (admin.open_tab("/people"), mailed_code("ann", since))
+    expect office.texts(css("tbody tr:last-child td"))[..4]
+      == ["Ann", "ann@example.com", "Researcher", "Invited"]
+    office.click("Change ann@example.com")
+    office.click("Withdraw invitation")
+    expect office.texts(css("tbody td:first-child")) == ["Admin"]
+
+    expect anonymous().send(Server.reset.set_password(code, "a-password")) fails e
+      and e.message == "This link has been used or has expired."
+    expect joined("ann").send(Server.account.me()).role is :volunteer
   })
 }
 

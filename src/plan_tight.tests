@@ -6,7 +6,8 @@ import ./planning/clash { Visit }
 import ./rows/times { Times }
 import ./state { State }
 import ./testing/boards {
-  applies, empty_board, plan_of, put_session, put_study, session_at, study_page_of, today,
+  applies, dated_ids, empty_board, plan_of, put_session, put_study, session_at, study_page_of,
+  today,
 }
 import ./testing/drawn { ids }
 import ./testing/model { takes }
@@ -75,10 +76,15 @@ fn four_studies() -> List<Posted> {
   ]
 }
 
-test "four studies that can all be done each get a date, whatever order they're shortlisted in" {
+// Each turn takes one of those that are left.
+fn four_in_order(turns: [Int]) -> List<Posted> {
   var left = four_studies(), studies = List<Posted>()
-  for at in [each(0..4), each(0..3), each(0..2), 0] { studies.push(left.remove(at)) }
-  db = board_of(studies)
+  for at in turns { studies.push(left.remove(at)) }
+  studies
+}
+
+test "four studies that can all be done each get a date, whatever order they're shortlisted in" {
+  db = board_of(four_in_order([each(0..4), each(0..3), each(0..2), 0]))
   expect_a_full_plan(db)
   dates = plan_of(db).steps.filter_map(step => {
     :suggested(slot) = step.timing else return none
@@ -87,6 +93,15 @@ test "four studies that can all be done each get a date, whatever order they're 
 
   expect dates[..2] is ["Doors 2 12", "Hands 3 13"] | ["Hands 2 13", "Doors 3 12"]
   expect dates[2..] == ["Rooms 4 9", "Maze 4 15"]
+}
+
+test "so do they in a plan of seven, whose other three have no dates and come last" {
+  undated = ["Glow", "Flow", "Gaze"].map(id => Posted { id, minutes: 60, days: [], hour: 10 })
+  db = board_of(four_in_order([each(0..4), each(0..3), each(0..2), 0]) + undated)
+  steps = plan_of(db).steps
+  expect dated_ids(steps[..4]).sorted() == ["Doors", "Hands", "Maze", "Rooms"]
+  expect steps[4..].map(step => step.entry.id) == ["Glow", "Flow", "Gaze"]
+  expect steps.all(step => step.puts_at_risk.is_empty())
 }
 
 test "just those of their dates that would leave no way to do them all are warned of" {

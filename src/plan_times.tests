@@ -3,7 +3,9 @@ import test_tabs { css }
 import server/scenarios { kill, start }
 import ./main { play, play_in }
 import ./my_times
-import ./testing/bookings { book, offer }
+import ./studies
+import ./testing/accounts { joined }
+import ./testing/bookings { book, offer, withdraw_from }
 import ./testing/cast { Cast }
 import ./testing/dates { tuesday }
 import ./testing/lab { add_session, add_sessions, post_study }
@@ -106,6 +108,8 @@ test "an offered date that I'm busy for leaves my plan, but can still be ruled o
   })
 }
 
+// ## Why a study has no date
+
 test "my plan doesn't say that I'm busy for a study whose only date is an offer that clashes" {
   play(() => {
     Cast { rae, sam, vic, doors, .. } = Cast()
@@ -119,5 +123,45 @@ test "my plan doesn't say that I'm busy for a study whose only date is an offer 
     // Only my times are in the way of this one.
     _ = add_sessions(sam, maze, [3])
     expect steps(vic) == ["Doors: booked 2", "Maze: busy"]
+  })
+}
+
+const all_busy: Text = "You're busy for all of its open dates."
+const blocked_by_rooms: Text = "None of its dates fits with “Rooms”."
+const rooms_booked: Text = "Fri, Mar 5 at 10:00 AM"
+
+test "why a closed study has no date goes by just the dates that I offered it" {
+  play(() => {
+    Cast { rae, sam, vic, doors, rooms } = Cast()
+    _ = add_sessions(rae, doors, [2, 9, 16])
+    offer(vic, doors, [9])
+    rae.send(Server.studies.close(doors))
+    go_away(vic, 9, 9)
+    expect timings(vic) == [all_busy]
+
+    book(sam, vic, rooms, add_session(sam, rooms, 5))
+    expect timings(vic) == [blocked_by_rooms, rooms_booked]
+    expect not vic.open_tab("/plan").screen().contains("busy")
+
+    withdraw_from(vic, rooms)
+    vic.send(Server.my_times.remove(times_of(vic).entries[0].id))
+    expect timings(vic) == ["Tue, Mar 9 at 10:00 AM"]
+    expect vic.open_tab("/plan").texts(css(".steps .badge")) == ["Applied"]
+  })
+}
+
+test "a booking is only blamed for dates that I haven't offered while I'm free for one of them" {
+  play(() => {
+    Cast { rae, sam, vic, doors, rooms } = Cast()
+    dates = add_sessions(rae, doors, [2, 9, 16])
+    shortlist(vic, [doors])
+    book(sam, vic, rooms, add_session(sam, rooms, 5))
+    expect timings(vic) == ["Suggested: Tue, Mar 2 at 10:00 AM", rooms_booked]
+    go_away(vic, 2, 2)
+    expect timings(vic) == [blocked_by_rooms, rooms_booked]
+    go_away(vic, 9, 16)
+    expect timings(vic) == [all_busy, rooms_booked]
+    book(rae, joined("wen"), doors, dates[0])
+    expect timings(vic) == [all_busy, rooms_booked]
   })
 }

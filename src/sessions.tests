@@ -1,12 +1,14 @@
 import tasks
 import test_tabs { css }
-import server/scenarios { wait }
+import server/scenarios { checkpoint, wait }
 import ./main { play, play_in }
 import ./testing/accounts { joined, researcher, signed_in }
-import ./testing/bookings { accepting, application_to, applying, applying_now, book }
+import ./testing/bookings { accepting, application_to, applying, applying_now, book, offer }
 import ./testing/cast { Cast }
 import ./testing/dates { clock, march }
-import ./testing/lab { add_session, canceling, post_study }
+import ./testing/lab { add_session, add_sessions, canceling, post_study }
+import ./testing/mailbox { news_for }
+import ./testing/screens { timings }
 
 test "a researcher adds weekly dates, resizes one and cancels another" with scenarios, test_tabs {
   play(() => {
@@ -150,6 +152,27 @@ test "canceling a session cancels just its own bookings, once they've all been s
       == [:canceled, :canceled, :accepted]
     expect vic.send(applying_now(vic, doors, [session])) fails e
       and e.message.contains("has been canceled")
+  })
+}
+
+test "a date that's canceled and added again is a new one, which nobody has offered"
+    with scenarios, test_tabs {
+  play(() => {
+    Cast { rae, vic, doors, .. } = Cast()
+    dates = add_sessions(rae, doors, [2, 9, 16])
+    offer(vic, doors, [9])
+    since = checkpoint()
+    rae.send(canceling(rae, doors, dates[1]))
+    added_again = add_session(rae, doors, 9)
+
+    expect news_for("vic", since) == []
+    expect vic.open_tab("/sessions")
+      .is_visible("The dates that you offered have passed or been canceled.")
+    expect rae.open_tab("/lab/{doors}").is_visible("Their dates have passed or been canceled.")
+    expect rae.send(accepting(vic, doors, added_again)) fails e
+      and e.message == "They didn't offer that date."
+    expect timings(vic) == ["Suggested: Tue, Mar 2 at 10:00 AM"]
+    expect vic.open_tab("/plan").is_visible("Change your dates")
   })
 }
 

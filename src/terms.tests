@@ -5,11 +5,12 @@ import ./main { play }
 import ./studies
 import ./testing/accounts { joined, researcher }
 import ./testing/bookings {
-  accepting, application_to, applying, applying_now, book, record, withdraw_from,
+  accepting, application_to, applying, applying_now, book, offer, record, withdraw_from,
 }
 import ./testing/cast { Cast }
 import ./testing/dates { wait_until }
-import ./testing/lab { add_session, post_study, set_minutes, set_pay }
+import ./testing/lab { add_session, add_sessions, name_spoilers, post_study, set_minutes, set_pay }
+import ./testing/secrets { shortlist }
 
 with scenarios, test_tabs
 
@@ -91,6 +92,27 @@ test "every screen keeps to the pay that they applied for" {
     tab.reload()
     expect tab.texts(css(".stats dd")) == ["0", "$0", "1", "$20"]
     expect rae.open_tab("/lab/{doors}").texts(css(".stats dd")) == ["0", "0", "1", "$20"]
+  })
+}
+
+test "my plan shows the pay that I applied for, even on a loop, until I withdraw" {
+  play(() => {
+    Cast { rae, sam, vic, doors, rooms } = Cast()
+    _ = (add_sessions(rae, doors, [2, 9, 16]), add_session(sam, rooms, 20))
+    shortlist(vic, [doors, rooms])
+    offer(vic, doors, [9])
+    set_pay(rae, doors, 25.00)
+    tab = vic.open_tab("/plan")
+    expect tab.texts(css(".step h3")) == ["Doors", "Rooms"]
+    expect tab.texts(css(".step p.muted"))[0] == "$20 · 60 min · Room 1"
+    expect tab.is_visible("Dates found for 2 of 2, paying $40 in all.")
+
+    name_spoilers(sam, rooms, [doors])
+    tab.reload()
+    expect tab.texts(css(".loop li"))[0].starts_with("Doors · $20")
+    withdraw_from(vic, doors)
+    tab.reload()
+    expect tab.texts(css(".loop li"))[0].starts_with("Doors · $25")
   })
 }
 
