@@ -184,13 +184,18 @@ fn candidate(
         and any done, it in visits { it == date and db.could_get(user.id, id, done, now) }
     }
 
-    if found.booked is not none or not fits(visit, arranged) { continue }
+    if found.booked is not none { continue }
     is_offered =
       application is some(sent) and sent.status is :waiting and sent.offered.has(session_id)
-    prove db.could_get(user.id, id, session_id, now) == (is_offered or is_open)
-    if is_offered { found.offered.push(visit.starts) }
+    prove db.could_get(user.id, id, session_id, now)
+      == ((is_offered or is_open) and fits(visit, arranged))
+
+    // A closed study can only accept the dates that it has already been offered.
     if not (is_offered or is_open) { continue }
-    if diary.suits(visit, arranged) {
+    if is_offered { found.offered.push(visit.starts) }
+    if not fits(visit, arranged) {
+      found.clashing.push(visit)
+    } else if diary.suits(visit, arranged) {
       found.dates.push(visit)
     } else {
       found.unsuitable.push(visit)

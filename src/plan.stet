@@ -227,48 +227,32 @@ fn timing(
     return if study.offered.has(visit.starts) { :offered(slot) } else { :suggested(slot) }
   }
 
-  dates = acceptable_dates(user, db, now, study.id)
-  (free, rest) =
-    (dates.values().filter(date => not outlook.diary.is_busy_for(date)), outlook.diary.rest())
-  is_all_busy = free.is_empty() and not dates.is_empty()
-  if is_all_busy and not are_clashing_offers(user, db, outlook, study.id, dates) { return :busy }
-  in_the_way = if is_all_busy {
-    outlook.arranged.filter(other => dates.any((_, date) => date.clash_with(other) is not none))
-  } else {
-    (outlook.arranged + schedule.suggested).filter(
-      other => free.any(date => not date.goes_with(other, rest))
-    )
-  }
-
-  if in_the_way.is_empty() {
-    :no_dates
-  } else {
-    :blocked(in_the_way.map(it => link(db, it.study_id)))
-  }
+  why_undated(db, outlook, schedule.suggested, study)
 }
 
-// The plan never says that a volunteer is busy on account of such dates alone.
-fn are_clashing_offers(
-  user: User,
-  db: State,
-  outlook: Outlook,
-  study_id: Str,
-  dates: Map<Text, Visit>,
-) -> Bool {
-  db.own_application(user, study_id) is some(sent)
-    and sent.status is :waiting
-    and dates.all((id, date) => sent.offered.has(id) and not fits(date, outlook.arranged))
-}
+fn why_undated(db: State, outlook: Outlook, suggested: [Visit], study: Candidate) -> Timing {
+  dates = study.acceptable_dates()
+  if dates.is_empty() { return :no_dates }
 
-// A closed study can only accept the dates that it has already been offered.
-fn acceptable_dates(user: User, db: State, now: Moment, study_id: Str) -> Map<Text, Visit> {
-  var visits = db.open_visits(study_id, now)
-  if not db.study(study_id).is_open {
-    sent = db.own_application(user, study_id) else panic("a closed study's step is an application")
-    visits.retain((session_id, _) => sent.offered.has(session_id))
+  // If they could make some of its dates, the rest of the plan is in the way of those.
+  not_busy = dates.filter(date => not outlook.diary.is_busy_for(date))
+  if not not_busy.is_empty() {
+    return :blocked(in_the_way(db, not_busy, outlook.arranged + suggested, outlook.diary.rest()))
   }
 
+  // An offered date that clashes with a booking only ever shows that, whatever their times are.
+  if dates.all(date => study.offered.has(date.starts) and not fits(date, outlook.arranged)) {
+    return :blocked(in_the_way(db, dates, outlook.arranged, 0s))
+  }
+
+  :busy
+}
+
+// The studies of those visits that clash with one of the dates, or are less than `rest` from it.
+fn in_the_way(db: State, dates: [Visit], visits: [Visit], rest: Duration) -> List<Link> {
   visits
+    .filter(visit => dates.any(date => not date.goes_with(visit, rest)))
+    .map(visit => link(db, visit.study_id))
 }
 
 fn own_slot(user: User, db: State, study_id: Str) -> Slot {
