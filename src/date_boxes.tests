@@ -164,6 +164,18 @@ test "ticking all that suit me leaves out full dates and warnings, and only Appl
   })
 }
 
+test "after ticking all that suit me, a reload doesn't put back a box that I'd set before" {
+  play(() => {
+    Cast { rae, vic, doors, .. } = Cast()
+    _ = add_sessions(rae, doors, days)
+    tab = page_of(vic, doors)
+    for target in [labels[0], "Tick all that suit me"] { tab.click(target) }
+    expect boxes(tab) == "xxx"
+    tab.reload()
+    expect boxes(tab, after: 5s) == "---"
+  })
+}
+
 // ## Drawn steps
 
 // What Vic's page should show, going by what has happened.

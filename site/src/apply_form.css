@@ -10,8 +10,9 @@ fieldset { display: grid; gap: 0.4rem; margin: 0; padding: 0; border: 0 }
   border-radius: var(--radius);
 }
 
-.date:has(:checked) { border-color: var(--ring); background: var(--selected) }
-.date input { margin: 0 }
+/* The box is drawn by date_boxes.stet, so these rules only reach it by its class. */
+.date:has(.box:checked) { border-color: var(--ring); background: var(--selected) }
+.box { margin: 0 }
 .when { grid-column: 2; font-weight: 500 }
 .places { color: var(--muted-foreground); font-size: 0.875em; font-weight: 400 }
 .why { grid-column: 2 / 4; font-size: 0.875em; font-weight: 400 }

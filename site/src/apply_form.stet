@@ -1,41 +1,17 @@
-// The form in which a volunteer ticks the dates that they can make.
+// The form in which a volunteer applies, and the question that it asks if a date could cost them.
 import calls
 import widgets/dialog
-import ../../src/applications { OpenDate }
+import ../../src/applications
 import ../../src/board { Link, StudyDate, StudyPage }
 import ../../src/state { Offer }
 import ../../src/warnings { Loss }
+import ./date_boxes { DateBox, has_box, has_warning, is_trouble_free, study_ticks, tick_all_button }
 import ./wording
 
-// How the volunteer has left each date's box, by its id. Any other box shows whether its date is
-// offered.
-pub type Ticks = Map<Text, Bool>
-
-// A save settles the boxes that are there, and says nothing of a date that has none.
-pub fn forget_saved(edit ticks: Ticks, dates: [StudyDate]) {
-  for choice in dates {
-    if is_available(choice.date) { _ = ticks.swap_remove(choice.date.slot.id) }
-  }
-}
-
-pub view ApplyForm(study: StudyPage, edit ticks: Ticks) {
+pub view ApplyForm(study: StudyPage, ticks: study_ticks) {
   live decision = calls.deciding_on(study.terms)
   live is_waiting = study.application?.standing.status == :waiting
-  live offered = if @is_waiting { study.application?.offered else [] } else { [] }
-
-  // A reload doesn't put back a form's fields once a handler has changed `ticks`. So only tasks
-  // change that, here and in DateChoice.
-  var presses = 0
-
-  task tick_all_that_suit {
-    run while @presses > 0
-    restart on @presses
-
-    @ticks = Map.of(
-      study.dates,
-      choice => (choice.date.slot.id, is_available(choice.date) and is_trouble_free(choice)),
-    )
-  }
+  live tick_all = tick_all_button(ticks)
 
   action apply(offer: Offer) {
     skip if running
@@ -51,17 +27,13 @@ pub view ApplyForm(study: StudyPage, edit ticks: Ticks) {
   <form on.submit={apply(form)}>
     <fieldset name="session_ids" aria-label="Dates that you can make">
       for choice in study.dates key choice.date.slot.id {
-        id = choice.date.slot.id
-        <DateChoice
-          choice={choice}
-          is_ticked={@ticks.get(id) else @offered.any(it => it.slot.id == id)}
-          is_locked={study.listing.is_mine}
-          on.tick={@ticks[id] = value}
-        />
+        <DateChoice choice={choice} ticks={ticks} is_locked={study.listing.is_mine}/>
       }
     </fieldset>
-    if not study.listing.is_mine and study.dates.any(choice => is_available(choice.date)) {
-      <button type="button" class="small" on.click={@presses += 1}>"Tick all that suit me"</button>
+    if not study.listing.is_mine and study.dates.any(choice => has_box(choice.date)) {
+      <button type="button" class="small" on.click={@tick_all.press()}>
+        "Tick all that suit me"
+      </button>
       <label>
         "A note for the researcher, if you like"
         <textarea name="note" rows="2" value={study.application?.note else ""}></textarea>
@@ -74,14 +46,6 @@ pub view ApplyForm(study: StudyPage, edit ticks: Ticks) {
       </button>
     }
   </form>
-}
-
-fn has_warning(choice: StudyDate) -> Bool {
-  not choice.rules_out.is_empty() or not choice.rules_out_offers.is_empty()
-}
-
-fn is_trouble_free(choice: StudyDate) -> Bool {
-  choice.date.unsuitable is none and not has_warning(choice)
 }
 
 fn is_worth_it(ticked: List<StudyDate>) -> Bool {
@@ -123,30 +87,13 @@ fn each_once(studies: [Link]) -> List<Link> {
 
 fn titles_of(studies: [Link]) -> List<Text> { studies.map(study => study.title) }
 
-fn is_available(date: OpenDate) -> Bool { date.places_left > 0 and date.conflict is none }
-
-// A date that can't be had has no box, so that a tick from earlier isn't sent.
-view DateChoice(choice: StudyDate, is_ticked: Bool, is_locked: Bool, on.tick: Bool) {
+view DateChoice(choice: StudyDate, ticks: study_ticks, is_locked: Bool) {
   live date = choice.date
   live when = wording.slot(@date.slot)
-  var clicked: Bool? = none
 
-  task pass_on {
-    restart on @clicked
-
-    if @clicked.take() is some(is_on) { on.tick(is_on) }
-  }
-
-  <label class="date" class.unavailable={not is_available(@date)}>
-    if is_available(@date) and not is_locked {
-      <input
-        type="checkbox"
-        name="session_ids"
-        value={@date.slot.id}
-        checked={@clicked else is_ticked}
-        on.change={@clicked = checked}
-        aria-label={@when}
-      />
+  <label class="date" class.unavailable={not has_box(@date)}>
+    if has_box(@date) and not is_locked {
+      <DateBox ticks={ticks} id={@date.slot.id} class="box" aria-label={@when}/>
     }
     <span class="when">{@when}</span>
     <span class="places">

@@ -4,7 +4,8 @@ import icons { Icon }
 import ../../src/board { Link, StudyPage }
 import ./advice { AdviceNotes }
 import ./application_parts { ApplicationStatus, StatusBadge, WithdrawButton }
-import ./apply_form { ApplyForm, Ticks, forget_saved }
+import ./apply_form { ApplyForm }
+import ./date_boxes { study_ticks }
 import ./layout { Shell }
 import ./shortlist_button { ShortlistButton }
 import ./study_parts { Facts, Pattern }
@@ -90,16 +91,7 @@ view Links(links: [Link]) {
 
 view TakingPart(study: StudyPage) {
   live status = study.application?.standing.status
-  live attempt = study.application?.standing.attempt else 0
-
-  // These are kept here since the form goes away while the study is closed, or they're booked.
-  var ticks: Ticks = Map()
-
-  task settle_ticks {
-    restart on @attempt
-
-    forget_saved(edit @ticks, study.dates)
-  }
+  live ticks = study_ticks(study)
 
   if study.application is some(application) {
     <div class="row">
@@ -122,6 +114,6 @@ view TakingPart(study: StudyPage) {
   } else if study.dates.is_empty() {
     <p class="muted">"There are no dates just now."</p>
   } else {
-    <ApplyForm study={study} ticks={edit @ticks} key={@attempt}/>
+    <ApplyForm study={study} ticks={@ticks} key={@ticks.attempt}/>
   }
 }
