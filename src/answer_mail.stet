@@ -56,7 +56,7 @@ fn replace_unsent(edit tx: Tx, study_id: Str, volunteer_id: Str, newer: Letter) 
   Letters {}.add(edit tx, owner(study_id, volunteer_id), newer)
 }
 
-// An answer that's still waiting to go out would mislead once the application has moved on.
+// An answer that's still waiting to go out would mislead once the application has changed.
 pub fn drop_unsent(edit tx: Tx, study_id: Str, volunteer_id: Str) {
   Letters {}.remove_for(edit tx, owner(study_id, volunteer_id))
 }

@@ -51,21 +51,21 @@ test "someone who withdraws while mail is down isn't then told that they're book
   })
 }
 
-type Move = accept | turn_down | withdraw | apply
+type Action = accept | turn_down | withdraw | apply
 
 test "whatever happens while mail is down, only what's still true goes out" {
-  moves = [
-    each(Move.accept, Move.turn_down),
-    each(Move.accept, Move.turn_down, Move.withdraw, Move.apply),
+  actions = [
+    each(Action.accept, Action.turn_down),
+    each(Action.accept, Action.turn_down, Action.withdraw, Action.apply),
   ]
   play(() => {
     Cast { rae, vic, doors, .. } = Cast()
     session = add_session(rae, doors, 4)
     vic.send(applying(doors, [session]))
     set_peer("smtp", :down)
-    for move in moves {
-      // A move may be refused, which mustn't lose the mail either.
-      _ = match move {
+    for action in actions {
+      // An action may be refused, which mustn't lose the mail either.
+      _ = match action {
         :accept => rae.post_call(accepting(vic, doors, session))
         :turn_down => rae.post_call(turning_down(vic, doors))
         :withdraw => vic.post_call(withdrawing(vic, doors))

@@ -109,7 +109,7 @@ test "an acceptance needs a date that they offered, with a place, that's still t
   })
 }
 
-test "neither side can act on an application that has moved on since they saw it" with scenarios {
+test "neither side can act on an application that has changed since they saw it" with scenarios {
   play(() => {
     Cast { rae, vic, doors, .. } = Cast()
     (early, late) = (add_session(rae, doors, 4), add_session(rae, doors, 9))

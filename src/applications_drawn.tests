@@ -16,12 +16,12 @@ import ./testing/lab { add_session, post_study, set_minutes }
 
 with scenarios
 
-type Move = apply | withdraw | accept | turn_down | came | missed | wait | set_minutes(Int)
+type Action = apply | withdraw | accept | turn_down | came | missed | wait | set_minutes(Int)
 
-// `line` is the application that the move was about. `details` are the study's as they were before
-// it, and the lists are the researcher's.
+// `line` is the application that the action was about. `details` are the study's as they were
+// before it, and the lists are the researcher's.
 data Step {
-  move: Move,
+  action: Action,
   line: Applicant?,
   was_saved: Bool,
   details: Details,
@@ -49,13 +49,13 @@ fn Lab.lines(self) -> List<Applicant> { @rae.send(Server.applicants.list(@study)
 fn Lab.volunteer(self, line: Applicant) -> TestClient { @volunteers[Int(line.name == "wen")] }
 
 // Some are listed again, so that people often miss a session and get as far as another.
-const moves: List<Move> = [
+const actions: List<Action> = [
   :apply, :apply, :apply, :accept, :accept, :accept, :wait, :wait, :wait, :missed, :missed, :missed,
   :came, :came, :withdraw, :turn_down, :set_minutes(40), :set_minutes(100),
 ]
 
-fn suits(move: Move, line: Applicant) -> Bool {
-  match move {
+fn is_likely_for(action: Action, line: Applicant) -> Bool {
+  match action {
     :accept => line.standing.status is :waiting
     :came => line.standing.status is :missed
     :missed => is_live(line) and line.has_begun
@@ -64,21 +64,21 @@ fn suits(move: Move, line: Applicant) -> Bool {
 }
 
 fn Lab.take_a_step(self, edit rng: random.Rng) -> Step {
-  (move, before) = (moves[rng.below(moves.size)], @lines())
-  likely = if rng.below(8) == 0 { before } else { before.filter(it => suits(move, it)) }
+  (action, before) = (actions[rng.below(actions.size)], @lines())
+  likely = if rng.below(8) == 0 { before } else { before.filter(it => is_likely_for(action, it)) }
   line = likely.get(rng.below(max(1, likely.size))).map(it => copy it)
   details = @rae.send(Server.studies.one(@study)).details
-  was_saved = @make(move, line, edit rng) catch e {
+  was_saved = @make(action, line, edit rng) catch e {
     expect e.kind is :invalid
     false
   }
 
-  Step { move, line, was_saved, details, before, after: @lines() }
+  Step { action, line, was_saved, details, before, after: @lines() }
 }
 
 // A line may be one that has been set aside, which the helpers in testing/ can't reach.
-fn Lab.make(self, move: Move, line: Applicant?, edit rng: random.Rng) -> Bool {
-  match (move, line) {
+fn Lab.make(self, action: Action, line: Applicant?, edit rng: random.Rng) -> Bool {
+  match (action, line) {
     (:wait, _) => wait(1m * (60 + 30 * rng.below(3)))
     (:set_minutes(minutes), _) => set_minutes(@rae, @study, minutes)
     (:apply, _) => {
@@ -97,7 +97,7 @@ fn Lab.make(self, move: Move, line: Applicant?, edit rng: random.Rng) -> Bool {
       @rae.send(Server.applicants.accept(Seen.of(it.standing), session_id))
     }
     (:came | :missed, some(it)) =>
-      @rae.send(Server.applicants.record_attendance(Seen.of(it.standing), move is :came))
+      @rae.send(Server.applicants.record_attendance(Seen.of(it.standing), action is :came))
   }
 
   true
@@ -127,7 +127,7 @@ test "a session that has begun stays on both lists, with its date and pay, and a
     for was in step.before.filter(is_on_record) {
       kept =
         lines_of(was.name, step.after).filter(it => is_on_record(it) and it.booked == was.booked)
-      status = match step.move {
+      status = match step.action {
         :came if step.was_saved and step.line == was => Status.attended
         :missed if step.was_saved and step.line == was => :missed
         else => was.standing.status
@@ -152,12 +152,12 @@ test "a correction is only refused while another session has begun and isn't mar
   set_time_limit(2m)
   check_each_step(seed, (_, step) => {
     line = step.line else return
-    if step.move is not :came | :missed or not is_on_record(line) { return }
+    if step.action is not :came | :missed or not is_on_record(line) { return }
     others = lines_of(line.name, step.before).filter(it => it != line)
     has_taken_part = others.any(it => is_on_record(it) and it.standing.status is not :missed)
-    expect step.was_saved == (step.move is :missed or not has_taken_part)
+    expect step.was_saved == (step.action is :missed or not has_taken_part)
     for was in others {
-      is_canceled = step.move is :came and step.was_saved and is_live(was)
+      is_canceled = step.action is :came and step.was_saved and is_live(was)
       expect lines_of(line.name, step.after)
           .filter(it => it.standing.attempt == was.standing.attempt)
           .map(it => it.standing.status)
@@ -169,7 +169,7 @@ test "a correction is only refused while another session has begun and isn't mar
 test "a study can be made longer just when everyone has left, or would have by now" (seed: u64) {
   set_time_limit(2m)
   check_each_step(seed, (_, step) => {
-    :set_minutes(minutes) = step.move else return
+    :set_minutes(minutes) = step.action else return
     has_left = step.before
       .filter(it => is_live(it) or it.standing.status is :missed)
       .all(
@@ -209,7 +209,7 @@ test "the histories have corrections of earlier sessions, whatever came after th
       line = step.line else return
       if not is_on_record(line) { return }
       latest = lines_of(line.name, step.before).max_by(it => it.standing.attempt) else never
-      if step.move is :came and latest != line {
+      if step.action is :came and latest != line {
         found.push(if step.was_saved { latest.standing.status.name } else { "refused" })
       }
     })

@@ -4,7 +4,7 @@ part of state
 // What a volunteer sends to apply.
 pub data Offer { session_ids: List<Text>, note: Note = "" }
 
-// An application as someone saw it when they decided what to do. If it has moved on since, the
+// An application as someone saw it when they decided what to do. If it has changed since, the
 // decision is refused, so a late Withdraw can't undo a booking that its sender never saw.
 pub data Standing {
   volunteer_id: Text,

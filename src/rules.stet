@@ -72,7 +72,7 @@ fn is_run_by(study: Study, tx: Tx) -> Bool {
 
 // ## Applications
 
-fn only_allowed_moves(before: State, after: State, tx: Tx) -> Bool {
+fn only_allowed_changes(before: State, after: State, tx: Tx) -> Bool {
   after.applications.all_changes(before.applications, (key, old_row, new_row) => {
     (volunteer_id, study_id) = key
     changed = new_row else return false
@@ -90,7 +90,8 @@ fn only_allowed_moves(before: State, after: State, tx: Tx) -> Bool {
         and not (previous.status is :attended or (previous.status is :accepted and has_begun))
     }
 
-    may_move(by, previous.status, changed.status, has_begun) and keeps_terms(previous, changed)
+    may_change_status(by, previous.status, changed.status, has_begun)
+      and keeps_terms(previous, changed)
   })
 }
 
@@ -166,7 +167,7 @@ fn keeps_the_record(before: State, after: State, now: Moment) -> Bool {
 }
 
 // Each new row in `ended` is the application that another has just displaced. If that was waiting
-// or booked, it has been canceled. `only_allowed_moves` says who may displace it.
+// or booked, it has been canceled. `only_allowed_changes` says who may displace it.
 fn only_displaced_are_ended(before: State, after: State) -> Bool {
   after.ended.all_changes(before.ended, ((volunteer_id, study_id, attempt), _, new_row) => {
     aside = new_row else return true

@@ -22,7 +22,7 @@ import ./planning/clash { Visit }
 import ./planning/diary { Diary }
 import ./roles { Role }
 import ./rows/application {
-  Application, ApplicationIndexes, Ended, EndedIndexes, Party, Status, may_move,
+  Application, ApplicationIndexes, Ended, EndedIndexes, Party, Status, may_change_status,
 }
 import ./rows/session { Session }
 import ./rows/study { Note, Study }
@@ -47,8 +47,9 @@ pub type State {
   applications: store.Table<(Text, Text), Application, store.InMemory, ApplicationIndexes> =
     store.Table(),
 
-  // A missed session moves here when its volunteer applies again. If it's corrected to "came", it
-  // changes places with their application, so the one that counts is always in the table above.
+  // A missed session is set aside here when its volunteer applies again. If it's corrected to
+  // "came", it changes places with their application, so the one that counts is always in the table
+  // above.
   ended: store.Table<(Text, Text, Int), Ended, store.InMemory, EndedIndexes> = store.Table(),
 }
 
@@ -115,7 +116,7 @@ pub State is saved_state.Stored {
     proved require kept_lengths
 
     kept_sessions = tx.keeps_rule(
-      "a session is only changed by its researcher, before it begins, and is never moved",
+      "a session is only changed by its researcher, before it begins, and keeps its day and time",
       only_own_sessions(before, after, tx),
     )
     proved require kept_sessions
@@ -126,17 +127,17 @@ pub State is saved_state.Stored {
     )
     proved require kept_places
 
-    kept_moves = tx.keeps_rule(
+    kept_applications = tx.keeps_rule(
       "an application only takes the steps that its volunteer or its researcher may take",
-      only_allowed_moves(before, after, tx),
+      only_allowed_changes(before, after, tx),
     )
-    proved require kept_moves
+    proved require kept_applications
 
-    kept_bookings = tx.keeps_rule(
+    kept_moves = tx.keeps_rule(
       "a move changes a booking's date and nothing else, and is counted",
       moves_keep_the_booking(before, after),
     )
-    proved require kept_bookings
+    proved require kept_moves
 
     kept_record = tx.keeps_rule(
       "a session that has begun stays on its volunteer's record, with its date and pay",
@@ -156,11 +157,11 @@ pub State is saved_state.Stored {
     )
     proved require kept_order
 
-    kept_times = tx.keeps_rule(
+    kept_apart = tx.keeps_rule(
       "nobody is accepted for two sessions at the same time",
       all_acceptances(before, after, (volunteer, study) => after.is_free_then(volunteer, study)),
     )
-    proved require kept_times
+    proved require kept_apart
 
     kept_accounts = tx.keeps_rule(
       "nobody is accepted while their account is disabled",

@@ -139,7 +139,7 @@ test "a study is never made longer than those who are waiting or still to finish
     == (minutes <= longest)
 }
 
-test "a session is only changed by its researcher, before it begins, and is never moved" {
+test "a session is only changed by its researcher, before it begins, and keeps its day and time" {
   key = ("doors", each("10", "new"))
   expect is_allowed("rae", :researcher, db => db.sessions.put(key, session_at(10, places: 3)))
   expect not is_allowed("sam", :admin, db => db.sessions.put(key, session_at(10, places: 3)))

@@ -180,7 +180,7 @@ fn Planner.best_dates(self) -> List<Choice> {
   turns = @turns(@dates)
   improved = @brought_forward(@back_to_offers(@most_studies(@dates), turns))
 
-  // A move can free a date for a study that the search had given up on.
+  // Rearranging can free a date for a study that the search had given up on.
   @with_earliest(improved, @dates, turns)
 }
 

@@ -1,14 +1,17 @@
-// Improves on the planner's first choice of dates, by moving some to make room for others.
+// Improves on the planner's first choice of dates, by changing some to make room for others.
 part of planner
 
-// Finding room can take exponential time, and the warnings plan again for every date. So a search
-// gives up after this many moves, which are shared out among the studies that it's made for.
-const max_moves = 100
+// Finding room can take exponential time, and the warnings plan again for every date. So the quick
+// search, `fit_in`, stops after trying this many dates, which are shared out among the studies that
+// it's made for.
+const max_tries = 100
 
-// If no more studies than this have dates to choose from, it goes on to try them in every order.
+// If that finds nothing, and no more studies than this have dates to choose from, `in_some_order`
+// searches in full. Otherwise the planner gives up.
 const max_for_full_search = 6
 
-// Adds each study that has no date, if there's a way to move the others that makes room for it.
+// Adds each study that has no date, if there's a way to rearrange the others that makes room for
+// it.
 fn Planner.with_more_studies(
   self,
   take first_choice: List<Choice>,
@@ -52,14 +55,14 @@ fn Planner.has_days_for(
   true
 }
 
-// Moves each study back to a date that was offered, if that costs no study its date, and takes none
+// Puts each study back on a date that was offered, if that costs no study its date, and takes none
 // off its own offered dates.
-fn Planner.back_to_offers(self, take moved: List<Choice>, turns: [Int]) -> List<Choice> {
-  proved require @is_sound(moved)
+fn Planner.back_to_offers(self, take rearranged: List<Choice>, turns: [Int]) -> List<Choice> {
+  proved require @is_sound(rearranged)
   proved require every at in turns { @free.has(at) }
   claim @is_sound(result)
 
-  var chosen = moved
+  var chosen = rearranged
   strayed = turns.filter(
     at => chosen.any(it => it.study == at and not it.is_offered)
       and @dates[at].any(it => it.is_offered)
@@ -79,13 +82,13 @@ fn Planner.back_to_offers(self, take moved: List<Choice>, turns: [Int]) -> List<
   chosen
 }
 
-// A move can free an earlier date for another study. None leaves an offered date for one that
+// Rearranging can free an earlier date for another study. None leaves an offered date for one that
 // isn't.
-fn Planner.brought_forward(self, take moved: List<Choice>) -> List<Choice> {
-  proved require @is_sound(moved)
+fn Planner.brought_forward(self, take rearranged: List<Choice>) -> List<Choice> {
+  proved require @is_sound(rearranged)
   claim @is_sound(result)
 
-  var chosen = moved
+  var chosen = rearranged
   loop {
     invariant @is_sound(chosen)
 
@@ -102,8 +105,8 @@ fn Planner.earlier_date(self, own: Choice, chosen: [Choice]) -> Choice? {
   )
 }
 
-// Gives the study one of these dates, and leaves each of the chosen studies with one. It first
-// tries its share of the moves, since those leave most dates as they are.
+// Gives the study one of these dates, and leaves each of the chosen studies with one. The quick
+// search goes first, since it leaves most dates as they are.
 fn Planner.with_room_for(
   self,
   at: Int,
@@ -114,8 +117,8 @@ fn Planner.with_room_for(
   proved require @are_options(dates) and @is_sound(chosen) and @free.has(at)
   claim if result is some(found) { @is_sound(found) }
 
-  var moves_left = max_moves.ceil_div(searches)
-  if @fit_in([at], chosen, [], dates, edit moves_left) is some(found) { return found }
+  var tries_left = max_tries.ceil_div(searches)
+  if @fit_in([at], chosen, [], dates, edit tries_left) is some(found) { return found }
   if @free.count(it => not dates[it].is_empty()) > max_for_full_search { return none }
   @in_some_order(@free.filter(it => it == at or chosen.any(own => own.study == it)), [], dates)
 }
@@ -148,34 +151,39 @@ fn Planner.in_some_order(
 }
 
 // Gives each waiting study a date. It may take one that clashes with others, and those studies then
-// wait in turn. A date in `moved` is never taken away again, so the search can't go round in
+// wait in turn. A date in `pinned` is never taken away again, so the search can't go round in
 // circles.
-// allow(may-not-terminate): each level uses up one of at most `max_moves`.
+// allow(may-not-terminate): each level uses up one of at most `max_tries`.
 fn Planner.fit_in(
   self,
   waiting: [Int],
   chosen: [Choice],
-  moved: [Choice],
+  pinned: [Choice],
   dates: [List<Choice>],
-  edit moves_left: Int,
+  edit tries_left: Int,
 ) -> List<Choice>? {
   proved require @are_options(dates) and @is_sound(chosen)
   proved require every at in waiting { @free.has(at) }
   claim if result is some(found) { @is_sound(found) }
 
   // The study with the fewest dates left goes first, and starts with those that oust the fewest.
-  at = waiting.min_by(it => dates[it].count(date => @fits(date, moved))) else return chosen
+  at = waiting.min_by(it => dates[it].count(date => @fits(date, pinned))) else return chosen
   options = dates[at]
-    .filter(date => @fits(date, moved))
+    .filter(date => @fits(date, pinned))
     .map(date => (date, chosen.count(other => @ousts(date, other))))
     .sorted_by(((_, count)) => count)
   for (date, _) in options {
-    if moves_left <= 0 { return none }
-    moves_left -= 1
+    if tries_left <= 0 { return none }
+    tries_left -= 1
     ousted = chosen.filter(other => @ousts(date, other)).map(other => other.study)
     next = @with_date(chosen, date)
-    found =
-      @fit_in(ousted + waiting.filter(it => it != at), next, moved + [date], dates, edit moves_left)
+    found = @fit_in(
+      ousted + waiting.filter(it => it != at),
+      next,
+      pinned + [date],
+      dates,
+      edit tries_left,
+    )
     if found is not none { return found }
   }
 

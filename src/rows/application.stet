@@ -48,7 +48,7 @@ pub EndedIndexes is store.Indexes<(Text, Text, Int), Ended> {
 pub type Party = volunteer | researcher
 
 // Who may take an application from one status to another. `has_begun` is about its session.
-pub table may_move(by: Party, from: Status, to: Status, has_begun: Bool) -> Bool {
+pub table may_change_status(by: Party, from: Status, to: Status, has_begun: Bool) -> Bool {
   :volunteer  | :accepted or :attended            | :waiting               | _     => false
   :volunteer  | _                                 | :waiting               | _     => true
   :volunteer  | :waiting                          | :withdrawn             | _     => true
@@ -63,7 +63,7 @@ pub table may_move(by: Party, from: Status, to: Status, has_begun: Bool) -> Bool
 claim every from: Status {
   every to: Status {
     every has_begun: Bool {
-      if may_move(:volunteer, from, to, has_begun) { to is :waiting | :withdrawn }
+      if may_change_status(:volunteer, from, to, has_begun) { to is :waiting | :withdrawn }
     }
   }
 }
@@ -72,7 +72,7 @@ claim every from: Status {
 // volunteer's record. Otherwise someone who has seen a trick could pass for a newcomer.
 claim every by: Party {
   every to: Status {
-    if may_move(by, :accepted, to, true) or may_move(by, :attended, to, true) {
+    if may_change_status(by, :accepted, to, true) or may_change_status(by, :attended, to, true) {
       by is :researcher and to is :attended | :missed
     }
   }
