@@ -216,7 +216,7 @@ pub fn State.applicant_clashes(self, user: User, standing: Standing, session: Se
   }
 
   _ = @applicant(user, standing.study_id, standing.volunteer_id)
-  @first_clash(standing.volunteer_id, @visit_to(standing.study_id, session)) is not none
+  @first_clash(standing.volunteer_id, @new_visit(standing.study_id, session)) is not none
 }
 
 pub fn State.applicant_is_out_of_order(self, user: User, standing: Standing) -> Bool {

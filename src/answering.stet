@@ -61,7 +61,7 @@ fn State.check_bookable(self, tx: Tx, standing: Standing, saved: Application, se
   }
 
   // The other study and its date are the volunteer's own business, so this names neither.
-  if @first_clash(volunteer_id, @visit_to(study_id, session)) is not none {
+  if @first_clash(volunteer_id, @new_visit(study_id, session)) is not none {
     fail calls.invalid(
       "They can't be booked then, since it would clash with another study that they've joined. They can see which."
     )

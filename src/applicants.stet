@@ -13,7 +13,8 @@ import ./state { Standing, State }
 // A researcher learns whether a date can be booked, but nothing of what it would clash with.
 pub type Availability = free | full | not_offered | clashes
 
-pub data DateChoice { slot: Slot, availability: Availability }
+// A date that an applicant might be accepted for or moved to.
+pub data ApplicantDate { slot: Slot, availability: Availability }
 
 pub data Applicant {
   standing: Standing,
@@ -23,7 +24,7 @@ pub data Applicant {
   pay: Money,
   applied_at: Moment,
   // While they're waiting, these are the dates that they offered which are still to come.
-  offered: List<DateChoice>,
+  offered: List<ApplicantDate>,
   booked: Slot?,
   has_begun: Bool,
   // A session can come to clash with another, if a spoiler is named or a "missed" is corrected.
@@ -91,15 +92,15 @@ fn offered_dates(
   now: Moment,
   standing: Standing,
   saved: Application,
-) -> List<DateChoice> {
+) -> List<ApplicantDate> {
   db.upcoming_sessions(standing.study_id, now)
     .filter(((id, _)) => saved.offered.has(id))
-    .map(((id, session)) => choice(user, db, standing, saved, id, session))
+    .map(((id, session)) => applicant_date(user, db, standing, saved, id, session))
 }
 
 // It can be picked just if they offered it and could attend, and no clash shows unless they offered
 // it.
-spec fn DateChoice.is_true_of(
+spec fn ApplicantDate.is_true_of(
   self,
   db: State,
   volunteer_id: Str,
@@ -119,7 +120,7 @@ export query other_dates(
   now: Now,
   study_id: Text,
   volunteer_id: Text,
-) -> List<DateChoice> {
+) -> List<ApplicantDate> {
   claim if succeeds {
     every date in result { date.is_true_of(db, volunteer_id, study_id, now) }
   }
@@ -129,18 +130,18 @@ export query other_dates(
   standing = Standing(volunteer_id, study_id, saved)
   db.upcoming_sessions(study_id, now)
     .filter(((id, _)) => saved.session_id != id)
-    .map(((id, session)) => choice(user, db, standing, saved, id, session))
+    .map(((id, session)) => applicant_date(user, db, standing, saved, id, session))
 }
 
 // A researcher only learns of a clash on a date that was offered to them.
-fn choice(
+fn applicant_date(
   user: User,
   db: State,
   standing: Standing,
   saved: Application,
   id: Str,
   session: Session,
-) -> DateChoice {
+) -> ApplicantDate {
   availability: Availability = if db.places_left(standing.study_id, id, session) == 0 {
     :full
   } else if not saved.offered.has(id) {
@@ -151,7 +152,7 @@ fn choice(
     :free
   }
 
-  DateChoice { slot: Slot(id, session), availability }
+  ApplicantDate { slot: Slot(id, session), availability }
 }
 
 export mutation accept(

@@ -82,7 +82,7 @@ pub fn shown(
       none
     },
     unsuitable: if to_come is some(session) {
-      db.why_unsuitable(diary, db.own_visits(user), db.visit_to(study_id, session), now)
+      db.why_unsuitable(diary, db.own_visits(user), db.new_visit(study_id, session), now)
     } else {
       none
     },
@@ -107,7 +107,7 @@ pub fn open_dates(
       places_left: db.places_left(study_id, id, session),
       conflict,
       unsuitable: if conflict is none {
-        db.why_unsuitable(diary, arranged, db.visit_to(study_id, session), now)
+        db.why_unsuitable(diary, arranged, db.new_visit(study_id, session), now)
       } else {
         none
       },

@@ -3,7 +3,7 @@ import time
 import server/backend { Now, ServerZone, User }
 import ./account
 import ./applications { OpenDate, OwnApplication, Terms }
-import ./outlook { Outlook, spoiled_by, visit_to }
+import ./outlook { Outlook, spoiled_by, find_visit }
 import ./rows/application { Status }
 import ./rows/study { Details, Study }
 import ./state { State }
@@ -112,7 +112,7 @@ fn listing(user: User, db: State, now: Moment, outlook: Outlook, id: Str, study:
 }
 
 fn advice(db: State, now: Moment, outlook: Outlook, id: Str, spoilers: [Text]) -> Advice {
-  if visit_to(outlook.arranged, id) is some(visit) and visit.starts <= now { return Advice {} }
+  if find_visit(outlook.arranged, id) is some(visit) and visit.starts <= now { return Advice {} }
   if spoiled_by(outlook.arranged, spoilers, now) is some(spoiler_id) {
     return Advice { spoiled_by: db.title(spoiler_id) }
   }

@@ -80,5 +80,5 @@ pub fn State.open_visits(self, study_id: Str, now: Moment) -> Map<Text, Visit> {
 
   with_places =
     @upcoming_sessions(study_id, now).filter(((id, it)) => @places_left(study_id, id, it) > 0)
-  Map.of(with_places, ((id, session)) => (id, @visit_to(study_id, session)))
+  Map.of(with_places, ((id, session)) => (id, @new_visit(study_id, session)))
 }

@@ -25,7 +25,7 @@ test "what doesn't suit has a reason, unless it's a date that clashes, and the c
 ) {
   for db in drawn.boards(seed) {
     for id in drawn.ids {
-      for choice in study_page_of(db, id).dates { expect_true_date(db, id, choice.date) }
+      for listed in study_page_of(db, id).dates { expect_true_date(db, id, listed.date) }
     }
 
     for sent in applications_of(db) {

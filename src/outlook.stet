@@ -137,7 +137,7 @@ fn obstacle(user: User, db: State, now: Moment, arranged: [Visit], id: Str) -> T
   proved require db.are_bookings_of(user.id, arranged)
   claim if succeeds { (result is not none) == db.is_out_of_reach(user.id, id, now) }
 
-  if visit_to(arranged, id) is some(visit) {
+  if find_visit(arranged, id) is some(visit) {
     return if visit.starts <= now { "You've already taken part." } else { none }
   }
 
@@ -167,7 +167,7 @@ fn candidate(
   }
 
   Study { details, is_open, .. } = db.study(id)
-  var found = Candidate { id, spoilers: details.spoilers, booked: visit_to(arranged, id) }
+  var found = Candidate { id, spoilers: details.spoilers, booked: find_visit(arranged, id) }
   application = db.own_application(user, id)
   visits = db.open_visits(id, now)
   for session_id, visit in visits {
@@ -205,7 +205,7 @@ fn candidate(
   found
 }
 
-pub fn visit_to(arranged: [Visit], study_id: Str) -> Visit? {
+pub fn find_visit(arranged: [Visit], study_id: Str) -> Visit? {
   arranged.first_where(it => it.study_id == study_id)
 }
 

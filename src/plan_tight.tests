@@ -106,9 +106,9 @@ test "so do they in a plan of seven, whose other three have no dates and come la
 
 test "just those of their dates that would leave no way to do them all are warned of" {
   id = each("Doors", "Hands", "Maze", "Rooms")
-  for choice in study_page_of(board_of(four_studies()), id).dates {
-    (day, hour) = (choice.date.slot.day.day, choice.date.slot.time.hour)
-    expect choice.rules_out.is_empty() == match id {
+  for listed in study_page_of(board_of(four_studies()), id).dates {
+    (day, hour) = (listed.date.slot.day.day, listed.date.slot.time.hour)
+    expect listed.rules_out.is_empty() == match id {
       "Maze" => day == 4 and hour >= 15
       "Rooms" => day == 4
       else => day < 4
@@ -197,9 +197,9 @@ fn suiting_dates(db: State, id: Str) -> List<Visit> {
 
 fn expect_exact_warnings(db: State, id: Str, dates: [List<Visit>]) {
   (visits, others) = (db.open_visits(id, today()), dates.filter(all => all[0].study_id != id))
-  for choice in study_page_of(db, id).dates {
-    if choice.date.conflict is not none { continue }
-    expect choice.rules_out.is_empty() == has_a_way(left_by(visits[choice.date.slot.id], others))
+  for listed in study_page_of(db, id).dates {
+    if listed.date.conflict is not none { continue }
+    expect listed.rules_out.is_empty() == has_a_way(left_by(visits[listed.date.slot.id], others))
   }
 }
 

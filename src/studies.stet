@@ -16,7 +16,7 @@ pub data OwnStudy {
 }
 
 // A study that could be named as a spoiler.
-pub data Choice { key id: Text, title: Text, researcher: Text }
+pub data SpoilerChoice { key id: Text, title: Text, researcher: Text }
 
 // The newest comes first.
 export query mine(user: User, db: State, now: Now) -> List<OwnStudy> {
@@ -39,9 +39,9 @@ fn shown(user: User, db: State, now: Moment, id: Str, study: Study) -> OwnStudy 
 }
 
 // Closed studies are here too, since people who did one still know its trick.
-export query spoiler_choices(user: User, db: State) -> List<Choice> {
+export query spoiler_choices(user: User, db: State) -> List<SpoilerChoice> {
   state.check_researcher(user)
-  db.studies.all().reversed().map(row => Choice {
+  db.studies.all().reversed().map(row => SpoilerChoice {
     id: row.key(),
     title: row.value().details.title,
     researcher: account.name_of(db, row.value().researcher_id),

@@ -40,7 +40,7 @@ fn State.visits_of(self, volunteer_id: Str) -> List<Visit> {
     .filter_map(key => @booked_visit(volunteer_id, key.1))
 }
 
-pub fn State.visit_to(self, study_id: Str, session: Session) -> Visit {
+pub fn State.new_visit(self, study_id: Str, session: Session) -> Visit {
   Visit(study_id, @study(study_id), session)
 }
 
@@ -71,7 +71,7 @@ fn State.spoils_or_is_spoiled(self, volunteer_id: Str, study_id: Str) -> Bool {
 
 // Tells a volunteer why they can't go to this session, if one of their other studies is in the way.
 fn State.conflict(self, volunteer_id: Str, study_id: Str, session: Session, now: Moment) -> Text? {
-  wanted = @visit_to(study_id, session)
+  wanted = @new_visit(study_id, session)
   other = try @first_clash(volunteer_id, wanted)
   booking = @booking_in_words(other, now)
   match try wanted.clash_with(other) {

@@ -65,13 +65,13 @@ data Cost { session_id: Text, lost: List<Text>, undone: List<Text> }
 fn expect_true_warnings(db: State) {
   for id in ids {
     var costs = List<Cost>()
-    for choice in study_page_of(db, id).dates {
-      session_id = choice.date.slot.id
+    for listed in study_page_of(db, id).dates {
+      session_id = listed.date.slot.id
       after = once_accepted(db, id, session_id) else continue
       lost = left_without_a_date(db, after, id)
       undone = applications_undone(db, after, id).filter(it => not lost.has(it))
-      expect choice.rules_out.map(it => it.id).sorted() == lost
-      expect choice.rules_out_offers.map(it => it.id).sorted() == undone
+      expect listed.rules_out.map(it => it.id).sorted() == lost
+      expect listed.rules_out_offers.map(it => it.id).sorted() == undone
       costs.push(Cost { session_id, lost, undone })
     }
 

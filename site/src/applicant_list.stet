@@ -5,7 +5,7 @@ import calls
 import icons { Icon }
 import widgets/dialog
 import widgets/toasts
-import ../../src/applicants { Applicant, DateChoice }
+import ../../src/applicants { Applicant, ApplicantDate }
 import ../../src/applications { Slot }
 import ./wording
 
@@ -59,7 +59,7 @@ view ApplicantRow(applicant: Applicant) {
 }
 
 // The button's full label is `label` and then the date.
-view DateRow(date: DateChoice, verb: Str, label: Str, on.pick) {
+view DateRow(date: ApplicantDate, verb: Str, label: Str, on.pick) {
   live when = wording.slot(date.slot)
 
   <div class="offer">

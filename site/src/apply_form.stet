@@ -19,18 +19,18 @@ pub view ApplyForm(study: StudyPage, ticks: study_ticks) {
     // This is taken at the press, since the application may change while they're being asked.
     // allow(unchecked-edit): Apply has to work at once on a page that shows a withdrawal.
     seen = calls.Seen.of(study.application?.standing)
-    ticked = study.dates.filter(choice => offer.session_ids.has(choice.date.slot.id))
+    ticked = study.dates.filter(listed => offer.session_ids.has(listed.date.slot.id))
     if not ticked.all(is_trouble_free) and not await is_worth_it(ticked) { return }
     await Server.applications.apply(@decision.seen, seen, offer)
   }
 
   <form on.submit={apply(form)}>
     <fieldset name="session_ids" aria-label="Dates that you can make">
-      for choice in study.dates key choice.date.slot.id {
-        <DateChoice choice={choice} ticks={ticks} is_locked={study.listing.is_mine}/>
+      for listed in study.dates key listed.date.slot.id {
+        <DateLabel listed={listed} ticks={ticks} is_locked={study.listing.is_mine}/>
       }
     </fieldset>
-    if not study.listing.is_mine and study.dates.any(choice => has_box(choice.date)) {
+    if not study.listing.is_mine and study.dates.any(listed => has_box(listed.date)) {
       <button type="button" class="small" on.click={@tick_all.press()}>
         "Tick all that suit me"
       </button>
@@ -49,8 +49,8 @@ pub view ApplyForm(study: StudyPage, ticks: study_ticks) {
 }
 
 fn is_worth_it(ticked: List<StudyDate>) -> Bool {
-  no_date = each_once(ticked.flat_map(choice => choice.rules_out))
-  no_offer = each_once(ticked.flat_map(choice => choice.rules_out_offers))
+  no_date = each_once(ticked.flat_map(listed => listed.rules_out))
+  no_offer = each_once(ticked.flat_map(listed => listed.rules_out_offers))
     .filter(study => not no_date.has(study))
   is_costly = ticked.any(has_warning)
   var detail: Text = if is_costly {
@@ -63,7 +63,7 @@ fn is_worth_it(ticked: List<StudyDate>) -> Bool {
     detail += " A date that you've ticked {wording.warning(:offered_dates, titles_of(no_offer))}"
   }
 
-  for why, dates in wording.unsuitable_dates(ticked.map(choice => choice.date)) {
+  for why, dates in wording.unsuitable_dates(ticked.map(listed => listed.date)) {
     detail += " You've ticked {dates}. {why}"
   }
 
@@ -87,8 +87,8 @@ fn each_once(studies: [Link]) -> List<Link> {
 
 fn titles_of(studies: [Link]) -> List<Text> { studies.map(study => study.title) }
 
-view DateChoice(choice: StudyDate, ticks: study_ticks, is_locked: Bool) {
-  live date = choice.date
+view DateLabel(listed: StudyDate, ticks: study_ticks, is_locked: Bool) {
+  live date = listed.date
   live when = wording.slot(@date.slot)
 
   <label class="date" class.unavailable={not has_box(@date)}>
@@ -105,11 +105,11 @@ view DateChoice(choice: StudyDate, ticks: study_ticks, is_locked: Bool) {
     </span>
     if @date.conflict is some(conflict) {
       <span class="why danger">{conflict}</span>
-    } else if not is_trouble_free(choice) {
+    } else if not is_trouble_free(listed) {
       if @date.unsuitable is some(why) { <span class="why warning">{why}</span> }
-      <WarningNote loss={:every_date} titles={titles_of(choice.rules_out)}/>
-      <WarningNote loss={:offered_dates} titles={titles_of(choice.rules_out_offers)}/>
-    } else if choice.is_suggested {
+      <WarningNote loss={:every_date} titles={titles_of(listed.rules_out)}/>
+      <WarningNote loss={:offered_dates} titles={titles_of(listed.rules_out_offers)}/>
+    } else if listed.is_suggested {
       <span class="why success">"Your plan suggests this date."</span>
     }
   </label>

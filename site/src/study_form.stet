@@ -5,7 +5,7 @@ import text_search
 import widgets/combobox
 import /share/money { currency }
 import ../../src/rows/study { Details, Topic }
-import ../../src/studies { Choice }
+import ../../src/studies { SpoilerChoice }
 import ./layout { Field, Shell }
 import ./wording
 
@@ -57,7 +57,7 @@ view EditStudyScreen(id: Text) at "/lab/{id}/edit" in Shell {
   </form>
 }
 
-view StudyFields(edit study: Draft<Details>, choices: [Choice]) {
+view StudyFields(edit study: Draft<Details>, choices: [SpoilerChoice]) {
   <div class="fields">
     <div class="span-2"><Field label="Title" value={edit @study.title} required/></div>
     <label>
@@ -96,7 +96,7 @@ view StudyFields(edit study: Draft<Details>, choices: [Choice]) {
   <SpoilerPicker spoilers={edit @study.spoilers} choices={choices}/>
 }
 
-view SpoilerPicker(edit spoilers: Draft<List<Text>>, choices: [Choice]) {
+view SpoilerPicker(edit spoilers: Draft<List<Text>>, choices: [SpoilerChoice]) {
   var typed = ""
   live options = choices.map(choice => combobox.Option {
     value: choice.id,

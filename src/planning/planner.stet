@@ -20,7 +20,7 @@ pub type Planner {
   // For each study, the dates that fit what's arranged.
   dates: List<List<Choice>>,
   // The studies that aren't on a loop.
-  pub readonly free: List<Int>,
+  pub readonly off_loop: List<Int>,
 }
   claim are_consistent(@studies) and @rest >= 0s
   claim @spoils.size == @studies.size and every a in 0..@studies.size {
@@ -30,7 +30,7 @@ pub type Planner {
   claim @dates.size == @studies.size and every at, all in @dates {
     are_dates_of(at, all, @studies, @arranged) and has_each_date(at, all, @studies, @arranged)
   }
-  claim @free.all_distinct(at => at) and every at in @free { 0 <= at < @studies.size }
+  claim @off_loop.all_distinct(at => at) and every at in @off_loop { 0 <= at < @studies.size }
 
 // It's a date of a study that isn't booked, and it fits what's arranged.
 spec fn is_possible(choice: Choice, studies: [Candidate], arranged: [Visit]) -> Bool {
@@ -62,11 +62,11 @@ spec fn Planner.are_options(self, dates: [List<Choice>]) -> Bool {
 // These can all be booked, and each is for a different study that isn't on a loop.
 spec fn Planner.is_sound(self, chosen: [Choice]) -> Bool {
   (every choice in chosen {
-    is_possible(choice, @studies, @arranged) and @free.has(choice.study)
-  }) and none_clash(chosen, @studies, @rest)
+    is_possible(choice, @studies, @arranged) and @off_loop.has(choice.study)
+  }) and all_go_together(chosen, @studies, @rest)
 }
 
-// The study has a date, or else each of these clashes with one that's chosen.
+// The study has a date, or else none of these goes with all that are chosen.
 spec fn Planner.is_settled(self, at: Int, all: [Choice], chosen: [Choice]) -> Bool {
   (any choice in chosen { choice.study == at }) or every date in all {
     any other in chosen {
@@ -75,7 +75,7 @@ spec fn Planner.is_settled(self, at: Int, all: [Choice], chosen: [Choice]) -> Bo
   }
 }
 
-spec fn none_clash(dates: [Choice], studies: [Candidate], rest: Duration) -> Bool {
+spec fn all_go_together(dates: [Choice], studies: [Candidate], rest: Duration) -> Bool {
   every i in 0..dates.size {
     every j in 0..i {
       dates[i].study != dates[j].study
@@ -90,7 +90,7 @@ pub fn Planner.new(studies: [Candidate], arranged: [Visit], rest: Duration) -> P
   proved require are_consistent(studies)
   claim result.studies == studies and result.arranged == arranged and result.rest == rest
   claim every at in 0..studies.size {
-    result.free.has(at) == not order.loop_positions(studies).any(members => members.has(at))
+    result.off_loop.has(at) == not order.loop_positions(studies).any(members => members.has(at))
   }
 
   on_a_loop = Set.of(order.loop_positions(studies).flat_map(members => members))
@@ -100,7 +100,7 @@ pub fn Planner.new(studies: [Candidate], arranged: [Visit], rest: Duration) -> P
     rest,
     spoils: studies.map(one => studies.map(other => one.spoils(other))),
     dates: List.filled_by(studies.size, at => choices(studies, at, arranged)),
-    free: List.filled_by(studies.size, at => at).filter(at => not on_a_loop.has(at)),
+    off_loop: List.filled_by(studies.size, at => at).filter(at => not on_a_loop.has(at)),
   }
 }
 
@@ -126,31 +126,31 @@ fn Choice.visit(self, studies: [Candidate]) -> Visit {
   Visit { study_id: study.id, spoilers: study.spoilers, day: @day, starts: @starts, ends: @ends }
 }
 
-// To the planner, being too close is a clash like any other.
-fn Planner.clashes(self, one: Choice, other: Choice) -> Bool {
-  claim result == (not one.visit(@studies).goes_with(other.visit(@studies), @rest))
+// This is `Visit.goes_with`, made quick: the two neither clash nor are too close.
+fn Planner.go_together(self, one: Choice, other: Choice) -> Bool {
+  claim result == one.visit(@studies).goes_with(other.visit(@studies), @rest)
 
-  (@spoils[one.study][other.study] and one.day <= other.day)
+  not ((@spoils[one.study][other.study] and one.day <= other.day)
     or (@spoils[other.study][one.study] and other.day <= one.day)
     or (one.starts.micros() < other.ends.micros() + @rest.micros()
       and other.starts.micros() < one.ends.micros() + @rest.micros()
-      and (one.study != other.study or (one.starts < other.ends and other.starts < one.ends)))
+      and (one.study != other.study or (one.starts < other.ends and other.starts < one.ends))))
 }
 
-fn Planner.fits(self, date: Choice, others: [Choice]) -> Bool {
-  not others.any(other => @clashes(date, other))
+fn Planner.goes_with_all(self, date: Choice, others: [Choice]) -> Bool {
+  others.all(other => @go_together(date, other))
 }
 
 pub fn Planner.suggested(self) -> List<Visit> {
   claim can_all_be_booked(result, @arranged, @rest)
   claim result.all_distinct(visit => visit.study_id)
   claim every visit in result {
-    any at in @free {
+    any at in @off_loop {
       @studies[at].booked is none and @studies[at].dates.has(visit)
     }
   }
 
-  claim every at in @free { is_served(@studies[at], result, @arranged, @rest) }
+  claim every at in @off_loop { is_served(@studies[at], result, @arranged, @rest) }
 
   @best_dates().map(choice => choice.visit(@studies))
 }
@@ -163,7 +163,7 @@ pub fn Planner.undated_once_booked(self, visit: Visit) -> List<Text>? {
   if not is_possible_date and not @studies[at].unsuitable.has(visit) { return none }
   booked = Choice(at, @studies[at], visit)
   chosen =
-    @most_studies(@dates.map(all => all.filter(it => it.study != at and not @clashes(it, booked))))
+    @most_studies(@dates.map(all => all.filter(it => it.study != at and @go_together(it, booked))))
   var undated = List<Text>()
   for other, study in @studies {
     if other != at and not chosen.any(it => it.study == other) { undated.push(study.id) }
@@ -175,7 +175,7 @@ pub fn Planner.undated_once_booked(self, visit: Visit) -> List<Text>? {
 // This keeps to the dates that they've offered, unless others would let them do more studies.
 fn Planner.best_dates(self) -> List<Choice> {
   claim @is_sound(result)
-  claim every at in @free { @is_settled(at, @dates[at], result) }
+  claim every at in @off_loop { @is_settled(at, @dates[at], result) }
 
   turns = @turns(@dates)
   improved = @brought_forward(@back_to_offers(@most_studies(@dates), turns))
@@ -194,20 +194,25 @@ fn Planner.most_studies(self, dates: [List<Choice>]) -> List<Choice> {
   })
 
   turns = @turns(dates)
-  (kept, free) =
+  (kept, earliest) =
     (@with_earliest([], as_offered, @turns(as_offered)), @with_earliest([], dates, turns))
 
   // A study whose offered dates don't fit with those that are kept may have another that does.
-  first_choice = if free.size > kept.size { free } else { @with_earliest(kept, dates, turns) }
+  first_choice = if earliest.size > kept.size {
+    earliest
+  } else {
+    @with_earliest(kept, dates, turns)
+  }
+
   @with_more_studies(first_choice, dates, turns)
 }
 
 // The sensitive studies choose first. Where two studies want the same hour, the one whose dates run
 // out first gets it.
 fn Planner.turns(self, dates: [List<Choice>]) -> List<Int> {
-  claim is_permutation(result, @free)
+  claim is_permutation(result, @off_loop)
 
-  by_urgency = @free.sorted_by(at => dates[at].last()?.starts else no_date)
+  by_urgency = @off_loop.sorted_by(at => dates[at].last()?.starts else no_date)
   sorted = order.sensitive_first_by(by_urgency, (one, other) => @spoils[one][other])
   if not sorted.stuck.is_empty() { panic("the loops have been taken out") }
   sorted.order
@@ -221,14 +226,14 @@ fn Planner.with_earliest(
   turns: [Int],
 ) -> List<Choice> {
   proved require @are_options(dates) and @is_sound(settled)
-  proved require every at in turns { @free.has(at) }
+  proved require every at in turns { @off_loop.has(at) }
   claim @is_sound(result)
   claim every at in turns { @is_settled(at, dates[at], result) }
 
   var chosen = settled
   for at in turns {
     if chosen.any(it => it.study == at) { continue }
-    earliest = dates[at].first_where(date => @fits(date, chosen))
+    earliest = dates[at].first_where(date => @goes_with_all(date, chosen))
     if earliest is some(date) { chosen.push(date) }
   }
 

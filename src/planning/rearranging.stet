@@ -19,7 +19,7 @@ fn Planner.with_more_studies(
   turns: [Int],
 ) -> List<Choice> {
   proved require @are_options(dates) and @is_sound(first_choice)
-  proved require every at in turns { @free.has(at) }
+  proved require every at in turns { @off_loop.has(at) }
   claim @is_sound(result)
 
   var chosen = first_choice
@@ -59,7 +59,7 @@ fn Planner.has_days_for(
 // off its own offered dates.
 fn Planner.back_to_offers(self, take rearranged: List<Choice>, turns: [Int]) -> List<Choice> {
   proved require @is_sound(rearranged)
-  proved require every at in turns { @free.has(at) }
+  proved require every at in turns { @off_loop.has(at) }
   claim @is_sound(result)
 
   var chosen = rearranged
@@ -114,13 +114,13 @@ fn Planner.with_room_for(
   dates: [List<Choice>],
   searches: Int,
 ) -> List<Choice>? {
-  proved require @are_options(dates) and @is_sound(chosen) and @free.has(at)
+  proved require @are_options(dates) and @is_sound(chosen) and @off_loop.has(at)
   claim if result is some(found) { @is_sound(found) }
 
   var tries_left = max_tries.ceil_div(searches)
   if @fit_in([at], chosen, [], dates, edit tries_left) is some(found) { return found }
-  if @free.count(it => not dates[it].is_empty()) > max_for_full_search { return none }
-  @in_some_order(@free.filter(it => it == at or chosen.any(own => own.study == it)), [], dates)
+  if @off_loop.count(it => not dates[it].is_empty()) > max_for_full_search { return none }
+  @in_some_order(@off_loop.filter(it => it == at or chosen.any(own => own.study == it)), [], dates)
 }
 
 // Tries the waiting studies in every order, and gives each its earliest date that can follow those
@@ -134,7 +134,7 @@ fn Planner.in_some_order(
   dates: [List<Choice>],
 ) -> List<Choice>? {
   proved require @are_options(dates) and @is_sound(chosen)
-  proved require every at in waiting { @free.has(at) }
+  proved require every at in waiting { @off_loop.has(at) }
   claim if result is some(found) { @is_sound(found) }
 
   if waiting.is_empty() { return chosen }
@@ -142,7 +142,7 @@ fn Planner.in_some_order(
     too_early = dates[at].partition_point(
       date => chosen.last() is some(last) and date.starts < last.ends + @rest
     )
-    earliest = try dates[at][too_early..].first_where(date => @fits(date, chosen))
+    earliest = try dates[at][too_early..].first_where(date => @goes_with_all(date, chosen))
     found = @in_some_order(waiting.filter(it => it != at), @with_date(chosen, earliest), dates)
     if found is not none { return found }
   }
@@ -150,8 +150,8 @@ fn Planner.in_some_order(
   none
 }
 
-// Gives each waiting study a date. It may take one that clashes with others, and those studies then
-// wait in turn. A date in `pinned` is never taken away again, so the search can't go round in
+// Gives each waiting study a date. It may take one that doesn't go with others, and those studies
+// then wait in turn. A date in `pinned` is never taken away again, so the search can't go round in
 // circles.
 // allow(may-not-terminate): each level uses up one of at most `max_tries`.
 fn Planner.fit_in(
@@ -163,13 +163,14 @@ fn Planner.fit_in(
   edit tries_left: Int,
 ) -> List<Choice>? {
   proved require @are_options(dates) and @is_sound(chosen)
-  proved require every at in waiting { @free.has(at) }
+  proved require every at in waiting { @off_loop.has(at) }
   claim if result is some(found) { @is_sound(found) }
 
   // The study with the fewest dates left goes first, and starts with those that oust the fewest.
-  at = waiting.min_by(it => dates[it].count(date => @fits(date, pinned))) else return chosen
+  at = waiting.min_by(it => dates[it].count(date => @goes_with_all(date, pinned)))
+    else return chosen
   options = dates[at]
-    .filter(date => @fits(date, pinned))
+    .filter(date => @goes_with_all(date, pinned))
     .map(date => (date, chosen.count(other => @ousts(date, other))))
     .sorted_by(((_, count)) => count)
   for (date, _) in options {
@@ -191,16 +192,16 @@ fn Planner.fit_in(
 }
 
 fn Planner.ousts(self, date: Choice, other: Choice) -> Bool {
-  other.study != date.study and @clashes(date, other)
+  other.study != date.study and not @go_together(date, other)
 }
 
-// The date replaces its study's own, and any that it clashes with.
+// The date replaces its study's own, and any that it doesn't go with.
 fn Planner.with_date(self, chosen: [Choice], date: Choice) -> List<Choice> {
   proved require @is_sound(chosen)
-  proved require is_possible(date, @studies, @arranged) and @free.has(date.study)
+  proved require is_possible(date, @studies, @arranged) and @off_loop.has(date.study)
   claim @is_sound(result)
 
-  var kept = chosen.filter(other => other.study != date.study and not @clashes(date, other))
+  var kept = chosen.filter(other => other.study != date.study and @go_together(date, other))
   kept.push(date)
   kept
 }

@@ -21,9 +21,13 @@ pub fn Schedule.new(studies: [Candidate], arranged: [Visit], rest: Duration) -> 
 
   loops = order.loops(studies)
   planner = Planner(studies, arranged, rest)
-  (free, suggested) = (planner.free.map(at => studies[at]), planner.suggested())
+  (off_loop, suggested) = (planner.off_loop.map(at => studies[at]), planner.suggested())
   visits = arranged + suggested
-  Schedule { order: in_order(free.sorted_by(study => listed_at(study, visits))), suggested, loops }
+  Schedule {
+    order: in_order(off_loop.sorted_by(study => listed_at(study, visits))),
+    suggested,
+    loops,
+  }
 }
 
 // The order is safe. The suggestions can all be had, and each is a date of a different study in the

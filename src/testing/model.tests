@@ -28,11 +28,11 @@ pub fn is_busy_in_some_minute(diary: Diary, visit: Visit) -> Bool {
 
 pub fn is_busy(db: State, id: Str, session_id: Str) -> Bool {
   session = db.sessions.get((id, session_id)) else panic("there's no such session")
-  is_busy_in_some_minute(db.own_diary(fake_user("vic"), utc()), db.visit_to(id, session))
+  is_busy_in_some_minute(db.own_diary(fake_user("vic"), utc()), db.new_visit(id, session))
 }
 
 pub fn suits(db: State, id: Str, session_id: Str) -> Bool {
-  own = db.visit_to(id, db.sessions.get((id, session_id)) else panic("there's no such session"))
+  own = db.new_visit(id, db.sessions.get((id, session_id)) else panic("there's no such session"))
   rest = 1m * db.own_times(fake_user("vic")).rest
   is_too_close = db.own_visits(fake_user("vic")).any(other => {
     gap = max(own.starts, other.starts) - min(own.ends, other.ends)
@@ -44,7 +44,7 @@ pub fn suits(db: State, id: Str, session_id: Str) -> Bool {
 
 // Whether another of Vic's sessions spoils this one, is spoiled by it or overlaps it.
 pub fn clashes(db: State, id: Str, session_id: Str) -> Bool {
-  own = db.visit_to(id, db.sessions.get((id, session_id)) else panic("there's no such session"))
+  own = db.new_visit(id, db.sessions.get((id, session_id)) else panic("there's no such session"))
   db.own_visits(fake_user("vic")).filter(other => other.study_id != id).any(other => {
     (own.spoilers.has(other.study_id) and other.day <= own.day)
       or (other.spoilers.has(id) and own.day <= other.day)
