@@ -4,8 +4,9 @@ import fields
 import extra/data_table { DataTable }
 import /share/money { Money }
 import ../../src/applicants { Applicant }
-import ./applicant_list { MoveButton, TurnDownButton }
+import ./answer_parts { TurnDownButton }
 import ./application_parts { tone }
+import ./move_button { MoveButton }
 import ./wording
 
 // What the table sorts and searches by.

@@ -1,0 +1,1 @@
+.move { --gap: 0.6rem }
