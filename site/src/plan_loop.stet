@@ -2,7 +2,7 @@
 import icons { Icon }
 import ../../src/plan { Entry }
 import ./application_parts { StatusBadge }
-import ./plan_step { DropButton }
+import ./plan_step { DropButton, pay_of }
 import ./wording
 
 pub view Loop(members: [Entry]) {
@@ -25,7 +25,7 @@ pub view Loop(members: [Entry]) {
         <li>
           <div>
             <a href="/studies/{member.id}">{member.details.title}</a>
-            " · {wording.pay(member.application?.pay else member.details.pay)}"
+            " · {wording.pay(pay_of(member))}"
             <small>"has to come before “{next.details.title}”"</small>
           </div>
           if member.application is some(application) { <StatusBadge application={application}/> }

@@ -4,7 +4,7 @@ import ../../src/plan { Entry, OutOfReach, Step }
 import ./layout { Shell }
 import ./plan_chart { PlanChart, planned_day }
 import ./plan_loop { Loop }
-import ./plan_step { DropButton, StepRow, UnsuitableDates, unsuitable_notes }
+import ./plan_step { DropButton, StepRow, UnsuitableDates, pay_of, unsuitable_notes }
 import ./wording
 
 view PlanScreen() at "/plan" in Shell {
@@ -54,8 +54,7 @@ view UnsuitableOnLoops(entries: [Entry]) {
 
 view Steps(steps: [Step]) {
   live dated = steps.filter(step => planned_day(step) is not none)
-  live pay =
-    wording.total_pay(@dated.map(step => step.entry.application?.pay else step.entry.details.pay))
+  live pay = wording.total_pay(@dated.map(step => pay_of(step.entry)))
 
   <div class="stack">
     <hgroup>

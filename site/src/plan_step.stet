@@ -2,6 +2,7 @@
 import calls
 import icons { Icon }
 import widgets/dialog
+import /share/money { Money }
 import ../../src/applications { Slot }
 import ../../src/board { Link }
 import ../../src/plan { Entry, Risk, Step }
@@ -11,9 +12,11 @@ import ../../src/warnings { Loss }
 import ./application_parts { WithdrawButton }
 import ./wording
 
+// An application keeps its own pay, whatever the study offers now.
+pub fn pay_of(entry: Entry) -> Money { entry.application?.pay else entry.details.pay }
+
 pub view StepRow(step: Step, number: Int) {
   live entry = step.entry
-  live pay = @entry.application?.pay else @entry.details.pay
 
   <li class="card step">
     <span
@@ -27,7 +30,7 @@ pub view StepRow(step: Step, number: Int) {
       <h3><a href="/studies/{@entry.id}">{@entry.details.title}</a></h3>
       <p class="timing"><When step={step}/></p>
       <p class="muted">
-        "{wording.pay(@pay)} · {@entry.details.minutes} min · {@entry.details.place}"
+        "{wording.pay(pay_of(@entry))} · {@entry.details.minutes} min · {@entry.details.place}"
       </p>
       <Cautions step={step}/>
     </div>
