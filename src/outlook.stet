@@ -59,8 +59,9 @@ pub spec fn describes(
     }
 }
 
-// This is the only query code that reads a shortlist, and the rest get the volunteer's times from
-// it too. That's what lets privacy.stet prove that no reply depends on someone else's.
+// This is the only query code that reads a shortlist. A query makes its Outlook first and passes it
+// on, or just its Diary if it needs no shortlist, as `applications.mine` does. That's what lets
+// privacy.stet prove that no reply depends on someone else's.
 pub fn Outlook.new(user: User, db: State, now: Moment, lab_zone: zone.Zone) -> Outlook {
   claim if succeeds { identical(result.diary, db.own_diary(user, lab_zone)) }
   claim if succeeds { result.is_true_of(db, user.id, now) }

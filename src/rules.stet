@@ -202,7 +202,7 @@ fn State.is_bookable(self, volunteer_id: Str, study_id: Str, now: Moment) -> Boo
     and @places_taken(study_id, id) <= session.places
 }
 
-// This is the brief's rule. It doesn't use planning/clash.stet, so that each checks the other.
+// This is SPEC.md's rule. It doesn't use planning/clash.stet, so that each checks the other.
 fn State.is_in_order(self, volunteer_id: Str, study_id: Str) -> Bool {
   @applications.all().under(volunteer_id).keys().all(((_, other_id)) => {
     other_id == study_id

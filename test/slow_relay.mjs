@@ -41,7 +41,7 @@ await once(relay, "listening");
 
 const mailsTo = (name) => arrived.filter((it) => it.to === name).map((it) => it.text);
 
-// ## The ticket's case
+// ## A mail that's replaced while the relay is slow to take it
 
 const days = [2, 9, 16].map(inDays);
 

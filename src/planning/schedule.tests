@@ -88,7 +88,7 @@ test "so does it if it's too close to every date" {
 
 type Day = Int where 2 <= it <= 9
 
-// Tries every choice of days, and goes by the brief's words alone.
+// Tries every choice of days, and goes by SPEC.md's words alone.
 fn can_do_all(studies: [Candidate], days: List<Int> = []) -> Bool {
   if studies.get(days.size) is some(next) {
     return next.dates.any(date => can_do_all(studies, days + [Int(date.day.day)]))
