@@ -4,9 +4,8 @@
 None.
 
 ## Words
-- A study that gives away the trick of another *spoils* it, and is its *spoiler*. The other is the *sensitive* one, and has to be done first.
-- Two sessions *clash* if they overlap, or if one is on or before the day of a study that it spoils.
-- A session is *done* once it has begun, unless its researcher marks it as missed.
+README.md says what *spoil*, *clash* and *done* mean.
+- A study that spoils another is its *spoiler*, and the other is the *sensitive* one.
 - To *move* a booking is to give it another date of the same study.
 - *My times* are my weekly busy hours and my days away, which are *entries*, and my *rest* between sessions.
 - I'm *busy* for a session if any part of it, at its study's present length, falls in an entry. Touching one doesn't count.
@@ -20,7 +19,7 @@ None.
 - Only a researcher or an admin posts a study. Only the one who posted it edits it, gives it dates, sees and answers its applicants, and moves their bookings.
 - An admin can close anyone's study, and only an admin undoes that.
 - My shortlist, my times and my warnings are mine alone. Nobody else sees or changes them, not even an admin, and nothing that anyone else sees or is refused depends on them.
-- Nobody applies or withdraws in my name, and I can apply to any study but my own.
+- Anyone, even a researcher, may volunteer for any study but their own. Nobody applies or withdraws in my name.
 
 **Bookings**
 - I'm never accepted for or moved to a date that clashes with a session that I'm booked for or have done, whichever was arranged first.
@@ -45,16 +44,16 @@ None.
 **Studies and their dates**
 - Spoiling isn't passed on. If A spoils B and B spoils C, then A doesn't spoil C unless C names it.
 - While the box for a study's spoilers holds anything but spaces, "Post study" and Save save nothing, keep all that was entered, and say beside it "Pick a study from the list, or clear this box." Even a study's whole name has to be picked.
-- A researcher may name a spoiler after people are booked. No booking is canceled, and the volunteer and the researchers are shown that it clashes.
-- A study can always be shortened. If it can't be made longer, the refusal says why, and none of that edit is saved.
+- If naming a spoiler makes two bookings clash, neither is canceled, and the volunteer and the researchers are shown that they clash.
+- A study can always be shortened. README.md says when it can't be made longer. The refusal says why, and none of that edit is saved.
 - A date can be up to two years ahead, and repeat weekly up to 12 times. A study can't have two sessions that start together. A date shows its year unless that's this year.
 
 **Applying and being answered**
-- I have one application to a study at a time. I offer any number of its dates, and the researcher picks one.
+- I offer any number of a study's dates, and its researcher picks one.
 - A date that's full or clashes has no box, and can't be offered. One that has a warning or doesn't suit me can, after a question that says why.
 - While the page is open, a box that goes comes back as I left it, even if the study was closed meanwhile. A box that I haven't set shows whether I've offered its date, and so does each one that's there when I apply or save my dates, from any tab.
 - "Tick all that suit me" leaves just those dates ticked that have a box, suit me and have no warning, so one that has no box just then comes back unticked. It sends nothing.
-- I'm owed the pay that was shown when I applied. While I'm waiting, saving my dates keeps my place among the applicants, and gives me the higher of my pay and the one now shown. I see my pay on the study's page, and its researcher sees it where they accept me.
+- While I'm waiting, saving my dates keeps my place among the applicants, and gives me the higher of my pay and the one now shown. I see my pay on the study's page, and its researcher sees it where they accept me.
 - Apply, "Save my dates", Withdraw, Move and Unbook are refused if my application has changed since the page showed it. A move is a change, even if I've since been moved back.
 - A study's researcher sees my name, email address and note, even after I withdraw. They learn which of my offered dates can't be booked, and whether my booking has come to clash, but are never told the other study or its date. Wherever I can apply, I'm told that they may work it out.
 - I can apply again after withdrawing, being declined or canceled, or missing a session. That starts afresh, and replaces the earlier application. But every missed session stays, with its date and pay, in My sessions and among the study's participants.
@@ -65,7 +64,7 @@ None.
 - A move that's refused says why, and mails nobody.
 
 **Who came**
-- A missed session spoils nobody. If its researcher corrects it to "came", it counts again, even if it then clashes with a booking that was made meanwhile.
+- If a missed session is corrected to "came", it counts again, even if it then clashes with a booking that was made meanwhile.
 - That correction cancels my later application to the study, if it's waiting or booked for a session that hasn't begun, and I'm mailed. The later one stays in both lists. The correction is refused while another of my sessions of that study is done.
 - "Now clashes with another study" stays on someone who came, or appears later, for as long as spoiling puts that session in the wrong order with another that they're booked for or have done. An overlap alone doesn't mark someone who came.
 - The board adds up what people have earned, but doesn't pay them.
