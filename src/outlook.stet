@@ -6,7 +6,6 @@ import ./planning/clash { Visit, fits }
 import ./planning/diary { Diary }
 import ./planning/order { Candidate, are_consistent }
 import ./planning/schedule { Schedule }
-import ./rows/study { Study }
 import ./state { State }
 
 pub type Outlook {
@@ -167,10 +166,9 @@ fn candidate(
       and every date in result.dates { date.study_id == id and date.spoilers == result.spoilers }
   }
 
-  Study { details, is_open, .. } = db.study(id)
+  details = db.study(id).details
   var found = Candidate { id, spoilers: details.spoilers, booked: find_visit(arranged, id) }
-  application = db.own_application(user, id)
-  visits = db.open_visits(id, now)
+  (visits, offered) = (acceptable_dates(user, db, now, id), offered_sessions(user, db, id))
   for session_id, visit in visits {
     invariant every done, date in visits {
       if not _rest.has(done)
@@ -185,18 +183,10 @@ fn candidate(
         and any done, it in visits { it == date and db.could_get(user.id, id, done, now) }
     }
 
-    if found.booked is not none { continue }
-    is_offered =
-      application is some(sent) and sent.status is :waiting and sent.offered.has(session_id)
+    if found.booked is not none or not fits(visit, arranged) { continue }
     prove db.could_get(user.id, id, session_id, now)
-      == ((is_offered or is_open) and fits(visit, arranged))
-
-    // A closed study can only accept the dates that it has already been offered.
-    if not (is_offered or is_open) { continue }
-    if is_offered { found.offered.push(visit.starts) }
-    if not fits(visit, arranged) {
-      found.clashing.push(visit)
-    } else if diary.suits(visit, arranged) {
+    if offered.has(session_id) { found.offered.push(visit.starts) }
+    if diary.suits(visit, arranged) {
       found.dates.push(visit)
     } else {
       found.unsuitable.push(visit)
@@ -204,6 +194,23 @@ fn candidate(
   }
 
   found
+}
+
+// The study's open dates, by id. A closed study can only accept those that it has been offered.
+pub fn acceptable_dates(user: User, db: State, now: Moment, id: Str) -> Map<Text, Visit> {
+  var visits = db.open_visits(id, now)
+  if not db.study(id).is_open {
+    offered = offered_sessions(user, db, id)
+    visits.retain((session_id, _) => offered.has(session_id))
+  }
+
+  visits
+}
+
+// The sessions that are offered to the study, in an application that's waiting.
+pub fn offered_sessions(user: User, db: State, id: Str) -> List<Text> {
+  sent = db.own_application(user, id) else return []
+  if sent.status is :waiting { sent.offered } else { [] }
 }
 
 pub fn find_visit(arranged: [Visit], study_id: Str) -> Visit? {

@@ -6,7 +6,7 @@ import time
 import server/backend { Now, ServerZone, User }
 import ./applications { OwnApplication, Slot, Terms }
 import ./board { Link, link }
-import ./outlook { Outlook }
+import ./outlook { Outlook, acceptable_dates, offered_sessions }
 import ./planning/clash { Visit, fits }
 import ./planning/diary { Diary }
 import ./planning/order { Candidate, next_in_loop }
@@ -227,22 +227,30 @@ fn timing(
     return if study.offered.has(visit.starts) { :offered(slot) } else { :suggested(slot) }
   }
 
-  why_undated(db, outlook, schedule.suggested, study)
+  why_undated(user, db, now, outlook, schedule.suggested, study.id)
 }
 
-fn why_undated(db: State, outlook: Outlook, suggested: [Visit], study: Candidate) -> Timing {
-  dates = study.acceptable_dates()
+fn why_undated(
+  user: User,
+  db: State,
+  now: Moment,
+  outlook: Outlook,
+  suggested: [Visit],
+  study_id: Str,
+) -> Timing {
+  dates = acceptable_dates(user, db, now, study_id)
   if dates.is_empty() { return :no_dates }
 
   // If they could make some of its dates, the rest of the plan is in the way of those.
-  not_busy = dates.filter(date => not outlook.diary.is_busy_for(date))
+  not_busy = dates.values().filter(date => not outlook.diary.is_busy_for(date))
   if not not_busy.is_empty() {
     return :blocked(in_the_way(db, not_busy, outlook.arranged + suggested, outlook.diary.rest()))
   }
 
   // An offered date that clashes with a booking only ever shows that, whatever their times are.
-  if dates.all(date => study.offered.has(date.starts) and not fits(date, outlook.arranged)) {
-    return :blocked(in_the_way(db, dates, outlook.arranged, 0s))
+  offered = offered_sessions(user, db, study_id)
+  if dates.all((id, date) => offered.has(id) and not fits(date, outlook.arranged)) {
+    return :blocked(in_the_way(db, dates.values(), outlook.arranged, 0s))
   }
 
   :busy

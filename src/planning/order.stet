@@ -12,9 +12,7 @@ pub data Candidate {
   dates: List<Visit> = [],
   // The ones that don't suit them. These are never suggested, but can still be offered.
   unsuitable: List<Visit> = [],
-  // The ones that they could be accepted for, if those didn't clash with a booking.
-  clashing: List<Visit> = [],
-  // The starts of those of any kind that are offered in an application that's waiting.
+  // The starts of those of either kind that are offered in an application that's waiting.
   offered: List<Moment> = [],
 }
 
@@ -27,10 +25,6 @@ pub spec fn are_consistent(studies: [Candidate]) -> Bool {
   }
 }
 
-// The dates that its researcher could accept, if the volunteer had no other bookings.
-pub fn Candidate.acceptable_dates(self) -> List<Visit> { @dates + @unsuitable + @clashing }
-
-// This leaves out any that clash.
 pub fn Candidate.offered_dates(self) -> List<Visit> {
   (@dates + @unsuitable).filter(date => @offered.has(date.starts))
 }
